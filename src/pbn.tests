@@ -1,0 +1,94 @@
+import ./model
+
+fn deal_tag(seed: u64) -> Text { "[Deal \"{model.shuffled_deal(seed).written()}\"]" }
+
+// Returns each board's number and line, and then each problem.
+fn outline(text: [u8]) -> Text {
+  contents = parse_file(text)
+  boards = contents.boards.map(board => "{board.number}@{board.line}")
+  (boards + contents.problems.map(problem => "{problem.line}: {problem.message}")).join(", ")
+}
+
+test "a dealing program's export" {
+  text = """
+    % PBN 2.1
+    [Event "Monday pairs"]
+    [Board "7"]
+    [Dealer "S"]
+    {deal_tag(1)}
+
+    [Board "8"]
+    {deal_tag(2)}
+    [OptimumResultTable "Declarer;Denomination\\2R;Result\\2R"]
+    N NT  7
+    """
+  expect outline(text) == "7@5, 8@8"
+  expect outline("\u{feff}" + text.replace("\n", "\r\n")) == "7@5, 8@8"
+  expect parse_file(text).boards[1].deal == notation.parse_deal(model.shuffled_deal(2).written())
+}
+
+test "tags may share a line, come in any order and lack blank lines between games" {
+  expect outline("[ board  \"3\" ]{deal_tag(1)}[BOARD\"5\"]{deal_tag(2)}") == "3@1, 5@1"
+  expect outline("{deal_tag(1)}\n[Board \"3\"]\n{deal_tag(2)}\n[Board \"5\"]") == "3@1, 5@3"
+}
+
+test "a board with no usable number follows the one before" {
+  expect outline("{deal_tag(1)}\n \r\n[Board \"9\"]{deal_tag(2)}\n{deal_tag(3)}")
+    == "1@1, 9@3, 10@4"
+  expect outline("[Board \"{each("?", "", "-4", "9223372036854775807")}\"]{deal_tag(1)}") == "1@1"
+}
+
+test "deals in comments aren't read" {
+  tag = deal_tag(1)
+  expect outline("% {tag}\n; {tag}\n\{ {tag}\n\n{tag} }\n%{tag}\n{tag}") == "1@7"
+}
+
+test "nothing in a string or a line's comment hides a later deal" {
+  before = each(
+    `[Event "a { b ; c"]`,
+    `[Event "the \"{\" cup"]`,
+    `[Site "C:\"]`,
+    `[Event "unclosed]`,
+    `; {`,
+    `% {`,
+    `"Smith {" 55%`,
+    `[`,
+  )
+  expect outline("{before}\n{deal_tag(1)}") == "1@2"
+}
+
+test "a file needn't be UTF-8" {
+  expect outline(concat(["[Site \"Malm", [0xf6], "\"]\n", deal_tag(1)])) == "1@2"
+}
+
+test "a board that's listed for several tables counts once" {
+  first = "[Board \"1\"]{deal_tag(1)}\n"
+  expect outline(first + first + "[Board \"#\"][Deal \"#\"]") == "1@1"
+  expect outline(first + "[Board \"2\"][Deal \"#\"]") == "1@1, 2@2"
+  expect outline(first + deal_tag(1)) == "1@1, 2@2"
+  expect outline(first + "[Board \"1\"]{deal_tag(2)}") == "1@1, 1@2"
+}
+
+test "what can't be read is a problem, and the other boards are still read" {
+  good = deal_tag(1)
+  expect outline("[Board \"4\"]\n\n{good}") == "5@3, 1: board 4 has no Deal tag"
+  expect outline("[Deal \"N:\n{good}") == "2@2, 1: board 1: the deal isn't in quotes"
+  expect outline("{good}\n[Deal \"N:\"]\n[Deal \"#\"]")
+    == "1@1, 2: board 2: the deal has 0 hands, not 4, "
+      + "3: board 3: the deal doesn't begin with N:, E:, S: or W:"
+  expect outline("{good}\n\{ oops\n{good}")
+    == "1@1, 2: this comment is never closed, so the rest of the file is unread"
+}
+
+test "one damaged byte never loses a board in silence" (position: u16, new_byte: u8) {
+  var text = "[Board \"1\"]\n{deal_tag(1)}\n\n[Board \"2\"]\n{deal_tag(2)}\n".into_bytes()
+  text[Int(position) % text.size] = new_byte
+  contents = parse_file(text)
+  expect contents.boards.size == 2 or not contents.problems.is_empty()
+}
+
+test "a file can be cut off anywhere" {
+  text = "% a\n[Board \"1\"] \{ b }\n[Site \"\\\"\"] ; c\n{deal_tag(1)}"
+  size = each(0..text.size)
+  expect parse_file(text.bytes[..size]).boards.size == Int(size == text.size - 1)
+}
