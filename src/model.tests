@@ -28,3 +28,57 @@ pub fn PlainDeal.written(self, first_seat: Int = 0) -> Text {
 
   text
 }
+
+// Hands move `turns` seats clockwise, and suit s becomes suit `new_suits[s]`.
+pub data PlainChange { turns: Int, new_suits: [Int; 4] }
+
+pub data PlainRules { rotates_seats: Bool, exchanges_suits: Bool, low_ranks: Int }
+
+pub fn plain_changes(rotates_seats: Bool, exchanges_suits: Bool) -> List<PlainChange> {
+  var changes = List<PlainChange>()
+  for turns in 0..if rotates_seats { 4 } else { 1 } {
+    for a in 0..4 {
+      for b in 0..4 {
+        for c in 0..4 {
+          if a == b or a == c or b == c { continue }
+          new_suits = [a, b, c, 6 - a - b - c]
+          if exchanges_suits or new_suits == [0, 1, 2, 3] {
+            changes.push(PlainChange { turns, new_suits })
+          }
+        }
+      }
+    }
+  }
+
+  changes
+}
+
+pub fn PlainDeal.changed(self, change: PlainChange) -> PlainDeal {
+  var owners = List.filled(52, 0)
+  for card, seat in @owners {
+    owners[13 * change.new_suits[card / 13] + card % 13] = (seat + change.turns) % 4
+  }
+
+  PlainDeal { owners }
+}
+
+// Tries every allowed change. Returns the fewest cards that are left out of place by one that
+// matches all the high cards, which is 0 for an exact repeat, or none if there's no such change.
+pub fn fewest_moved(earlier: PlainDeal, planned: PlainDeal, rules: PlainRules) -> Int? {
+  plain_changes(rules.rotates_seats, rules.exchanges_suits)
+    .filter_map(change => {
+      var moved = 0
+      for card, seat in earlier.owners {
+        if planned.owners[13 * change.new_suits[card / 13] + card % 13]
+            == (seat + change.turns) % 4 {
+          continue
+        }
+
+        if card % 13 >= rules.low_ranks { return none }
+        moved += 1
+      }
+
+      some(moved)
+    })
+    .min()
+}

@@ -1,0 +1,69 @@
+// The changes that can disguise a deal, and which of them the director wants to see through.
+import ./cards { Layout, SuitOwners, Turns, pair_low_bits }
+
+type SuitIndex = Int where 0 <= it < 4
+
+// Every hand moves `turns` seats clockwise, and suit i takes the cards of suit `sources[i]`.
+pub data Change { turns: Turns, sources: [SuitIndex; 4] } where is_each_suit_once(sources)
+
+// How many ranks are ignored, from the two upward. The ace always counts.
+pub type LowRanks = Int where 0 <= it < 13
+
+pub data Equivalence { rotates_seats: Bool, exchanges_suits: Bool, low_ranks: LowRanks }
+
+fn is_each_suit_once(suits: [SuitIndex; 4]) -> Bool {
+  [a, b, c, d] = suits
+  a != b and a != c and a != d and b != c and b != d and c != d
+}
+
+pub fn Change.suits_moved(self) -> Int { [0, 1, 2, 3].count(suit => @sources[suit] != suit) }
+
+// Lists the allowed changes with the simplest first: fewest suits moved, and then fewest turns.
+pub fn Equivalence.changes(self) -> List<Change> {
+  var changes = List<Change>()
+  for digits in 0..256 {
+    sources: [SuitIndex; 4] = [digits >> 6, (digits >> 4) & 3, (digits >> 2) & 3, digits & 3]
+    if not is_each_suit_once(sources) { continue }
+    for turns in 0..4 { changes.push(Change { turns, sources }) }
+  }
+
+  changes.retain(
+    change => (@rotates_seats or change.turns == 0)
+      and (@exchanges_suits or change.suits_moved() == 0)
+  )
+  changes.sorted_by(change => (change.suits_moved(), change.turns))
+}
+
+// The bits of a suit's owners that belong to the cards that count.
+pub fn high_card_bits(low_ranks: LowRanks) -> SuitOwners {
+  claim every rank in 0..13 {
+    owner_at(result, rank) == if rank < low_ranks { 0 } else { 3 }
+  }
+
+  0x3ff_ffff & (u32.max_value() <<% (2 * low_ranks))
+}
+
+pub spec fn owner_at(owners: u32, rank: Int) -> u32 { (owners >> (2 * rank)) & 3 }
+
+pub fn Change.apply(self, layout: Layout) -> Layout {
+  claim every suit in 0..4 {
+    every rank in 0..13 {
+      owner_at(result.suits[suit], rank)
+        == (owner_at(layout.suits[@sources[suit]], rank) + @turns) % 4
+    }
+  }
+
+  var suits = layout.suits
+  for suit in 0..4 { suits[suit] = turned(layout.suits[@sources[suit]], @turns) }
+  Layout { suits }
+}
+
+// Adds `turns` to all thirteen owners at once. No carry leaves its pair of bits.
+fn turned(owners: SuitOwners, turns: Turns) -> SuitOwners {
+  claim every rank in 0..13 {
+    owner_at(result, rank) == (owner_at(owners, rank) + turns) % 4
+  }
+
+  addend = u32(turns) * pair_low_bits
+  owners ^ addend ^ ((owners & addend & pair_low_bits) << 1)
+}

@@ -1,0 +1,74 @@
+// Finds the change that connects two deals, and decides whether the match is exact.
+import ./cards { Card, Layout, Suit, SuitOwners, pair_low_bits }
+import ./changes { Change, LowRanks, high_card_bits, owner_at }
+
+// In a near match, some of the ignored low cards are in other hands.
+pub type Closeness = exact | near
+
+pub data Link { change: Change, closeness: Closeness }
+
+spec fn suit_agrees(first: u32, second: u32, low_ranks: Int) -> Bool {
+  every rank in 0..13 {
+    rank < low_ranks or owner_at(first, rank) == owner_at(second, rank)
+  }
+}
+
+spec fn high_cards_agree(first: Layout, second: Layout, low_ranks: Int) -> Bool {
+  every suit in 0..4 {
+    suit_agrees(first.suits[suit], second.suits[suit], low_ranks)
+  }
+}
+
+// Of the changes that connect the deals, this picks the one that leaves the fewest low cards out of
+// place, and of those the first.
+pub fn connect(earlier: Layout, planned: Layout, allowed: [Change], low_ranks: LowRanks) -> Link? {
+  claim (result is not none)
+    == allowed.any(change => high_cards_agree(change.apply(earlier), planned, low_ranks))
+  claim if result is some(link) {
+    allowed.has(link.change) and high_cards_agree(link.change.apply(earlier), planned, low_ranks)
+  }
+
+  claim if result is some(link) {
+    match link.closeness {
+      :exact => link.change.apply(earlier) == planned
+      :near => every change in allowed { change.apply(earlier) != planned }
+    }
+  }
+
+  if allowed.first_where(change => change.apply(earlier) == planned) is some(change) {
+    return Link { change, closeness: :exact }
+  }
+
+  near = allowed.filter(change => has_same_high_cards(change.apply(earlier), planned, low_ranks))
+  closest = try near.min_by(change => moved_cards(change.apply(earlier), planned).size)
+  Link { change: closest, closeness: :near }
+}
+
+fn has_same_high_cards(first: Layout, second: Layout, low_ranks: LowRanks) -> Bool {
+  claim result == high_cards_agree(first, second, low_ranks)
+
+  for suit in 0..4 {
+    if not has_same_high_ranks(first.suits[suit], second.suits[suit], low_ranks) { return false }
+  }
+
+  true
+}
+
+fn has_same_high_ranks(first: SuitOwners, second: SuitOwners, low_ranks: LowRanks) -> Bool {
+  claim result == suit_agrees(first, second, low_ranks)
+
+  ((first ^ second) & high_card_bits(low_ranks)) == 0
+}
+
+// Lists the cards whose owners differ, by suit and from the top down.
+pub fn moved_cards(first: Layout, second: Layout) -> List<Card> {
+  var moved = List<Card>()
+  for suit in Suit.all {
+    for rank in reverse 0..13 {
+      card = Card { suit, rank }
+      if first.owner(card) != second.owner(card) { moved.push(card) }
+    }
+  }
+
+  moved
+}
