@@ -2,11 +2,20 @@
 import random
 import ./cards { Layout }
 import ./changes { Equivalence }
+import ./deal { Deal }
 import ./model { PlainDeal, PlainRules }
 import ./notation
+import ./pbn { Board }
 
-pub fn packed(plain: PlainDeal) -> Layout {
-  (notation.parse_deal(plain.written()) catch e { panic("a sample was refused: {e}") }).layout
+fn checked(plain: PlainDeal) -> Deal {
+  notation.parse_deal(plain.written()) catch e { panic("a sample was refused: {e}") }
+}
+
+pub fn packed(plain: PlainDeal) -> Layout { checked(plain).layout }
+
+// Numbers the boards from 1, with one on each line.
+pub fn boards(deals: [PlainDeal]) -> List<Board> {
+  List.filled_by(deals.size, at => Board { number: at + 1, line: at + 1, deal: checked(deals[at]) })
 }
 
 pub fn plain_rules(equivalence: Equivalence) -> PlainRules {
@@ -26,16 +35,24 @@ pub fn base_deal(seed: u64) -> PlainDeal {
 }
 
 // Each of these happens half the time: seats rotate, suits are exchanged, and two cards swap hands.
-pub fn disguised(deal: PlainDeal, edit rng: random.Rng) -> PlainDeal {
+pub fn disguised(original: PlainDeal, edit rng: random.Rng) -> PlainDeal {
   changes = model.plain_changes(rng.below(2) == 0, rng.below(2) == 0)
-  var result_deal = deal.changed(changes[rng.below(changes.size)])
+  var changed = original.changed(changes[rng.below(changes.size)])
   if rng.below(2) == 0 {
     ranks = 1 + rng.below(13)
-    result_deal.owners.swap(
-      13 * rng.below(4) + rng.below(ranks),
-      13 * rng.below(4) + rng.below(ranks),
-    )
+    changed.owners.swap(13 * rng.below(4) + rng.below(ranks), 13 * rng.below(4) + rng.below(ranks))
   }
 
-  result_deal
+  changed
+}
+
+// Up to eight disguises of just three deals, which mostly come round in order, so as to form runs.
+pub fn related_deals(seed: u64, edit rng: random.Rng) -> List<PlainDeal> {
+  var deals = List<PlainDeal>()
+  for at in 0..rng.below(9) {
+    which = if rng.below(4) == 0 { rng.below(3) } else { at % 3 }
+    deals.push(disguised(base_deal(seed +% u64(which)), edit rng))
+  }
+
+  deals
 }
