@@ -1,0 +1,139 @@
+// Words the findings for the director.
+import ./cards { Seat, Suit, rank_letters }
+import ./changes { LowRanks }
+import ./links { Closeness }
+import ./repeats { BoardSet, Repeat }
+import ./runs { Run }
+
+pub data Finding { earlier_name: Text, run: Run }
+
+pub data Report {
+  planned: [BoardSet],
+  low_ranks: LowRanks,
+  findings: List<Finding>,
+  archived_boards: Int,
+  problems: Int,
+}
+
+pub fn Report.write<E>(self, add: fn([u8]) fails E) {
+  for closeness in Closeness.all {
+    section = @findings
+      .filter(finding => finding.run.closeness() == closeness)
+      .sorted_by(finding => planned_place(finding.run.first()))
+    if section.is_empty() { continue }
+    add("{@heading(closeness)}\n\n")
+    for finding in section { add("{@describe(finding)}\n") }
+  }
+
+  add(@summary())
+}
+
+fn planned_place(repeat: Repeat) -> (Int, Int) { (repeat.planned_set, repeat.planned.position) }
+
+fn Report.heading(self, closeness: Closeness) -> Text {
+  match closeness {
+    :exact => "EXACT REPEATS: all 52 cards match"
+    :near => "NEAR REPEATS: these match only if {@ignored_cards()} are ignored"
+  }
+}
+
+fn Report.ignored_cards(self) -> Text {
+  if @low_ranks == 1 { "twos" } else { "cards from 2 to {Char(rank_letters[@low_ranks - 1])}" }
+}
+
+fn Report.describe(self, finding: Finding) -> Text {
+  (first, last) = (finding.run.first(), finding.run.last())
+  planned = "{@planned[first.planned_set].name} {boards(first.planned.board.number, last.planned.board.number)}"
+  earlier = "{finding.earlier_name} {boards(first.earlier.board.number, last.earlier.board.number)}"
+  size = finding.run.repeats.size
+  var text = if size == 1 {
+    "{planned} repeats {earlier}\n"
+  } else {
+    "{planned} repeat {earlier}, a run of {size}\n"
+  }
+
+  for repeat in finding.run.repeats { text.add(describe_pair(repeat)) }
+  text
+}
+
+fn boards(first: Int, last: Int) -> Text {
+  if first == last { "board {first}" } else { "boards {first}-{last}" }
+}
+
+// Each pair has its own label, so that a line that's quoted by itself can't mislead.
+fn describe_pair(repeat: Repeat) -> Text {
+  (planned, earlier) = (repeat.planned.board, repeat.earlier.board)
+  steps = connecting_steps(repeat)
+  ending = if steps.is_empty() { "unchanged" } else { "with these changes" }
+  var text = "  {repeat.link.closeness.name}: board {planned.number} (line {planned.line})"
+    + " is board {earlier.number} (line {earlier.line}) {ending}\n"
+  for step in steps { text.add("    {step}\n") }
+  text
+}
+
+// Lists what to do to the earlier deal, in order, to get the planned one.
+fn connecting_steps(repeat: Repeat) -> List<Text> {
+  change = repeat.link.change
+  var steps = List<Text>()
+  if change.turns != 0 {
+    moves = Seat.all.map(seat => "{seat.title} to {seat.turned(change.turns).title}")
+    steps.push("seats: {moves.join(", ")}")
+  }
+
+  if change.suits_moved() != 0 {
+    moves = Suit.all
+      .map(suit => (Suit.all[change.sources[Int(suit)]], suit))
+      .filter(((from, to)) => from != to)
+      .sorted_by(((from, _)) => Int(from))
+      .map(((from, to)) => "{from.name} to {to.name}")
+    steps.push("suits: {moves.join(", ")}")
+  }
+
+  if repeat.link.closeness is :near {
+    (before, after) =
+      (change.apply(repeat.earlier.board.deal.layout), repeat.planned.board.deal.layout)
+    moves = links.moved_cards(before, after)
+      .map(card => "{card} {before.owner(card).title} to {after.owner(card).title}")
+    steps.push("low cards: {moves.join(", ")}")
+  }
+
+  steps
+}
+
+fn Report.summary(self) -> Text {
+  planned_boards = @planned.sum(set => set.boards.size)
+  var text = "Checked {counted(planned_boards, "planned board")} and {counted(@archived_boards, "archived board")}.\n"
+
+  exact = @repeated_boards(:exact)
+  near = @repeated_boards(:near).difference(exact)
+  if not @findings.is_empty() {
+    text.add("Planned boards that repeat exactly: {exact.size.with_commas()}\n")
+    if @low_ranks > 0 {
+      text.add(
+        "Planned boards that repeat only if {@ignored_cards()} are ignored: {near.size.with_commas()}\n"
+      )
+    }
+  }
+
+  if @problems > 0 {
+    text.add("THE CHECK IS INCOMPLETE: {counted(@problems, "problem")} in reading the deals.\n")
+  } else if @findings.is_empty() {
+    text.add("No repeats.\n")
+  }
+
+  text
+}
+
+fn Report.repeated_boards(self, closeness: Closeness) -> Set<(Int, Int)> {
+  var places = Set<(Int, Int)>()
+  for finding in @findings {
+    if finding.run.closeness() != closeness { continue }
+    for repeat in finding.run.repeats { places.add(planned_place(repeat)) }
+  }
+
+  places
+}
+
+fn counted(count: Int, noun: Str) -> Text {
+  "{count.with_commas()} {noun}{if count == 1 { "" } else { "s" }}"
+}
