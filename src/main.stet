@@ -12,8 +12,8 @@ import ./sources { Source }
 // Checks planned bridge deals against an archive and against each other. Exits with 0 if there are
 // no repeats, 1 if there are some, and 2 if the check is incomplete.
 data Options {
-  planned: Planned,         // a PBN file of upcoming deals
-  archive: List<cli.File>,  // a PBN file of past deals
+  planned: Planned,         // a PBN file or a folder of upcoming deals
+  archive: List<cli.File>,  // a PBN file or a folder of past deals
   fixed_seats: Bool,        // don't look for rotated seats
   fixed_suits: Bool,        // don't look for exchanged suits
   // also find near repeats, ignoring cards up to RANK (2-9, T, J, Q or K)
@@ -63,13 +63,10 @@ fn findings_in(earlier_name: Str, take found: List<repeats.Repeat>) -> List<Find
   runs.find_runs(found).map(run => Finding { earlier_name, run })
 }
 
-fn named_sources(files: [cli.File]) -> List<Source> {
-  files.map(file => Source { name: file.text(), path: file.path() })
-}
-
 fn check(options: Options) -> u8 {
-  var problems = List<Text>(), sets = List<repeats.BoardSet>()
-  for loaded in cores.map(named_sources(options.planned), source => source.load()) {
+  (planned, archive) = (sources.list(options.planned), sources.list(options.archive))
+  var problems = planned.problems + archive.problems, sets = List<repeats.BoardSet>()
+  for loaded in cores.map(planned.sources, source => source.load()) {
     problems.append(loaded.problems)
     sets.push(loaded.set)
   }
@@ -77,7 +74,7 @@ fn check(options: Options) -> u8 {
   equivalence = options.equivalence()
   plan = Plan(sets, equivalence)
   var findings = List<Finding>(), archived_boards = 0
-  for searched in cores.map(named_sources(options.archive), source => search(plan, source)) {
+  for searched in cores.map(archive.sources, source => search(plan, source)) {
     archived_boards += searched.boards
     findings.append(searched.findings)
     problems.append(searched.problems)
@@ -94,6 +91,7 @@ fn check(options: Options) -> u8 {
     low_ranks: equivalence.low_ranks,
     findings,
     archived_boards,
+    passed_over: planned.passed_over + archive.passed_over,
     problems: problems.size,
   }
 

@@ -97,6 +97,34 @@ test "what can't be read makes the check incomplete, and the rest is still check
   })
 }
 
+test "folders are searched for .pbn files at any depth" with scenarios {
+  with_tool(() => {
+    write_file("past/2025/june.PBN", pbn_text([shuffled_deal(5)]))
+    write_file("past/2026/may.pbn", pbn_text([shuffled_deal(6)]))
+    write_file("past/notes/tea.txt", "milk")
+    run = run_command("fresh.pbn -a past/")
+    expect run.exit_code == 1
+    expect run.stdout.contains("fresh.pbn board 2 repeats past/2025/june.PBN board 1\n")
+    expect run.stdout.contains("2 archived boards.\nPassed over 1 file not named *.pbn.\n")
+    expect run_command("past -a fresh.pbn").exit_code == 1
+
+    empty = run_command("fresh.pbn -a past/notes")
+    expect (empty.exit_code, empty.stderr)
+      == (2, "repeats: past/notes: no .pbn files in this folder\n")
+  })
+}
+
+test "a folder that can't be read makes the check incomplete" with scenarios {
+  with_tool(() => {
+    write_file("past/locked/june.pbn", pbn_text([shuffled_deal(5)]))
+    write_file("past/may.pbn", pbn_text([shuffled_deal(6)]))
+    scenarios.main_host().edit_disk((edit disk) => { disk.denied = ["past/locked"] })
+    run = run_command("fresh.pbn -a past")
+    expect run.exit_code == 2 and run.stdout.contains("1 archived board.\nTHE CHECK IS INCOMPLETE")
+    expect run.stderr == "repeats: past/locked: access is denied\n"
+  })
+}
+
 test "a wrong command line is refused" with scenarios {
   with_tool(() => {
     for arguments in ["", "-a old.pbn", "fresh.pbn -l A", "fresh.pbn -l 1", "fresh.pbn -l 22"] {

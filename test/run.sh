@@ -29,5 +29,16 @@ expect_text out 'new.pbn board 1 repeats old.pbn board 1'
 expect_exit 2 "$PROGRAM" new.pbn --archive missing
 expect_text err 'no such file or folder'
 
+# Deals behind a link in a folder are never left out in silence.
+mkdir past elsewhere
+echo '[Deal "N:AKQJT98765432... .AKQJT98765432.. ..AKQJT98765432. ...AKQJT98765432"]' > past/a.pbn
+cp new.pbn elsewhere/b.pbn
+ln -s ../elsewhere past/more
+expect_exit 2 "$PROGRAM" new.pbn --archive past
+expect_text err "past/more: this link wasn't followed"
+expect_exit 1 "$PROGRAM" new.pbn --archive past/more
+
+cat old.pbn | expect_exit 1 "$PROGRAM" new.pbn --archive /dev/stdin
+
 expect_exit 0 "$PROGRAM" --help
 expect_text out usage
