@@ -1,0 +1,75 @@
+#!/usr/bin/env python3
+"""Hides disguised boards in forty years of daily sessions, and checks that just those are found."""
+import os
+import random
+import subprocess
+import time
+
+SESSIONS, BOARDS = 40 * 365, 36
+rng = random.Random(1)
+
+
+def shuffled():
+    """Returns the seat of card 13 * suit + rank, where the ace is rank 0."""
+    return rng.sample([0, 1, 2, 3] * 13, 52)
+
+
+def disguised(deal):
+    turns, suits = rng.randrange(4), rng.sample(range(4), 4)
+    return [(seat + turns) % 4 for suit in suits for seat in deal[13 * suit:13 * suit + 13]]
+
+
+def game(number, deal):
+    hands = [["", "", "", ""] for _ in range(4)]
+    for card, seat in enumerate(deal):
+        hands[seat][card // 13] += "AKQJT98765432"[card % 13]
+    written = " ".join(".".join(hand) for hand in hands)
+    return (f'[Event "Club pairs"]\n[Site "The hall"]\n[Date "2026.01.05"]\n[Board "{number}"]\n'
+            f'[West ""]\n[North ""]\n[East ""]\n[South ""]\n[Dealer "N"]\n[Vulnerable "None"]\n'
+            f'[Deal "N:{written}"]\n[Scoring "MP"]\n[Declarer ""]\n[Contract ""]\n[Result ""]\n\n')
+
+
+def save(path, deals):
+    with open(path, "w") as file:
+        file.writelines(game(at + 1, deal) for at, deal in enumerate(deals))
+
+
+def check(arguments, expected_code):
+    start = time.monotonic()
+    run = subprocess.run([os.environ["PROGRAM"], *arguments], capture_output=True, text=True)
+    print(f"{' '.join(arguments)}: {time.monotonic() - start:.2f} s")
+    assert (run.returncode, run.stderr) == (expected_code, ""), run
+    return [line for line in run.stdout.splitlines() if line and not line.startswith(" ")]
+
+
+os.mkdir("archive")
+kept = {}
+for session in range(SESSIONS):
+    deals = [shuffled() for _ in range(BOARDS)]
+    save(f"archive/{session:05}.pbn", deals)
+    if session in (0, 7000, SESSIONS - 1):
+        kept[session] = deals
+
+planned = [shuffled() for _ in range(BOARDS)]
+planned[0] = kept[0][0]
+planned[4:16] = map(disguised, kept[7000][20:32])
+near = kept[SESSIONS - 1][35]
+low_card = next(card for card in range(52) if card % 13 >= 5 and near[card] != near[12])
+near[12], near[low_card] = near[low_card], near[12]
+planned[35] = disguised(near)
+save("tonight.pbn", planned)
+
+lines = check(["tonight.pbn", "--archive", "archive", "--ignore-low", "9"], 1)
+assert lines == [
+    "EXACT REPEATS: all 52 cards match",
+    "tonight.pbn board 1 repeats archive/00000.pbn board 1",
+    "tonight.pbn boards 5-16 repeat archive/07000.pbn boards 21-32, a run of 12",
+    "NEAR REPEATS: these match only if cards from 2 to 9 are ignored",
+    "tonight.pbn board 36 repeats archive/14599.pbn board 36",
+    "Checked 36 planned boards and 525,600 archived boards.",
+    "Planned boards that repeat exactly: 13",
+    "Planned boards that repeat only if cards from 2 to 9 are ignored: 1",
+], lines
+
+lines = check(["archive"], 0)
+assert lines == ["Checked 525,600 planned boards and 0 archived boards.", "No repeats."], lines
