@@ -59,3 +59,24 @@ test "no card can be changed, dropped or added unnoticed" (
 
   expect complaint(text.utf8_lossy()) != "accepted"
 }
+
+test "the fast version reads a tidy deal by itself" (seed: u64, first: Turns) {
+  text = model.shuffled_deal(seed).written(first)
+  expect parse_tidy_deal(text) == plain_parse_deal(text)
+}
+
+test "the fast version accepts no more than the plain one" (
+  seed: u64,
+  swaps: List<(u8, u8)>,
+  overwrite: (u8, u8)?,
+) {
+  var text = model.shuffled_deal(seed).written().into_bytes()
+  for (from, to) in swaps.first_items(2) { text.swap(from % 69, to % 69) }
+  if overwrite is some((at, byte)) { text[at % 69] = byte }
+  expect parse_tidy_deal(text) == (some(plain_parse_deal(text)) catch _ { none })
+}
+
+test "four copies of a card don't add up to the next rank" {
+  expect complaint("N:AKQJT98762222... .AKQJT98765432.. ..AKQJT98765432. ...AKQJT98765432")
+    == "S2 is dealt twice"
+}
