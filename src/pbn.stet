@@ -1,5 +1,6 @@
 // Reads the boards in a file of Portable Bridge Notation. Only the Board and Deal tags matter here.
 // The rest is passed over as bytes, so a file can be in UTF-8 or in Latin-1.
+import masks
 import ./deal { Deal }
 import ./notation
 
@@ -25,6 +26,14 @@ const blanks = ascii_set(" \t\r")
 const name_letters = ascii_set_where(c => c is 'a'..='z' | 'A'..='Z' | '0'..='9' | '_')
 
 pub fn parse_file(bytes: [u8]) -> Contents {
+  tested claim same as plain_parse_file
+
+  scan(bytes, skips_lines: true)
+}
+
+fn plain_parse_file(bytes: [u8]) -> Contents { scan(bytes, skips_lines: false) }
+
+fn scan(bytes: [u8], skips_lines: Bool) -> Contents {
   text = bytes.strip_prefix("\u{feff}") else bytes
   var collector = Collector {}, game = Game {}, line = 1, at = past_escape(text, 0)
   loop {
@@ -33,6 +42,12 @@ pub fn parse_file(bytes: [u8]) -> Contents {
     at += 1
     match mark {
       '\n' => {
+        if skips_lines {
+          (size, lines) = other_lines(text[at - 1..])
+          at += size
+          line += lines
+        }
+
         line += 1
         at = text.skip(at, blanks)
         if text.get(at) == '\n' { collector.add(replace(edit game, Game {})) }
@@ -69,6 +84,35 @@ pub fn parse_file(bytes: [u8]) -> Contents {
 
   collector.add(game)
   collector.contents
+}
+
+// Measures the whole lines that can be skipped, in bytes and in lines, after the line break that
+// `text` begins with. Most of a file is such lines. Strings and comments end with their line, apart
+// from those in braces, so a line only matters if it may be blank, or have a brace, a Board tag or
+// a Deal tag.
+simd fn other_lines(text: [u8]) -> (Int, Int) {
+  var at: Size = 0, last_break = 0, breaks = 0
+  while at + 32 + 5 <= text.size {
+    block = text[at..at + 32 + 5]
+    stops = masks.bitmask_x32(k => may_matter(block[k], block[k + 1], block[k + 3], block[k + 5]))
+
+    // This keeps the line breaks up to and including the first stop.
+    found = masks.bitmask_x32(k => block[k] == '\n') & (stops ^ (stops -% 1))
+    if found != 0 { last_break = at + 31 - found.leading_zeros() }
+    breaks += found.count_ones()
+    if stops != 0 { break }
+    at += 32
+  }
+
+  (last_break, max(breaks - 1, 0))
+}
+
+// Takes a byte and those 1, 3 and 5 places after it, which tell "[Deal " from "[Dealer", "[Date"
+// and "[Declarer". A false alarm only costs time.
+inline fn may_matter(byte: u8, next: u8, third: u8, fifth: u8) -> Bool {
+  may_be_deal = ((next | 0x20) == 'd') & ((third | 0x20) == 'a') & ((fifth | 0x20) != 'e')
+  may_be_tag = may_be_deal | ((next | 0x20) == 'b') | (next <= ' ')
+  (byte == '{') | ((byte == '[') & may_be_tag) | ((byte == '\n') & (next <= ' '))
 }
 
 // A line that begins with % is a comment.

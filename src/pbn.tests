@@ -1,3 +1,4 @@
+import random
 import ./model
 
 fn deal_tag(seed: u64) -> Text { "[Deal \"{model.shuffled_deal(seed).written()}\"]" }
@@ -91,4 +92,40 @@ test "a file can be cut off anywhere" {
   text = "% a\n[Board \"1\"] \{ b }\n[Site \"\\\"\"] ; c\n{deal_tag(1)}"
   size = each(0..text.size)
   expect parse_file(text.bytes[..size]).boards.size == Int(size == text.size - 1)
+}
+
+test "skipping lines changes nothing" (seed: u64) {
+  pieces: List<Text> = [
+    "\n",
+    "\n",
+    "\n",
+    "\n",
+    "\r\n",
+    " ",
+    "\t",
+    "\"",
+    "\\",
+    "\{",
+    "}",
+    ";",
+    "%",
+    "[",
+    "[Board \"7\"]",
+    "[ board\"#\"]",
+    "[Deal]",
+    "[dEAL\"#\"]",
+    "[\tDeal \"\"]",
+    deal_tag(1),
+    deal_tag(2),
+    "[Dealer \"N\"]\n",
+    "[Event \"A name that's longer than one block of bytes\"]\n",
+  ]
+  var rng = random.new(seed), text = ""
+  for _ in 0..rng.below(80) { text.add(pieces[rng.below(pieces.size)]) }
+  expect parse_file(text) == plain_parse_file(text)
+}
+
+test "the usual tags are skipped, as far as the next deal" {
+  usual = "[Date \"2026.01.05\"]\n[Dealer \"N\"]\n[Declarer \"\"]\n[Vulnerable \"None\"]\n"
+  expect other_lines("\n{usual}{deal_tag(1)}") == (usual.size, 4)
 }
