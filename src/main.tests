@@ -1,6 +1,8 @@
 // These tests run the real main on a simulated machine.
+import random
 import server/scenarios { CommandResult, run_command, start_command, write_file }
-import ./model { PlainChange, PlainDeal, shuffled_deal }
+import ./model { PlainChange, PlainDeal, PlainRules, shuffled_deal }
+import ./samples
 
 fn pbn_text(deals: [PlainDeal]) -> Text {
   var text = ""
@@ -75,6 +77,57 @@ test "each option turns just its own equivalence on or off" with scenarios {
       run = run_command("near -a freak --ignore-low {rank}")
       expect run.exit_code == 1 and run.stdout.starts_with("NEAR REPEATS")
     }
+  })
+}
+
+// Returns how the report has to begin its line about this pair, if it's a repeat.
+fn pair_line(
+  deals: [PlainDeal],
+  at: Int,
+  earlier: [PlainDeal],
+  earlier_at: Int,
+  rules: PlainRules,
+) -> Text? {
+  moved = try model.fewest_moved(earlier[earlier_at], deals[at], rules)
+  "  {if moved == 0 { "exact" } else { "near" }}: board {at + 1} (line {3 * at + 2})"
+    + " is board {earlier_at + 1} (line {3 * earlier_at + 2}"
+}
+
+test "the command reports just the pairs that the plain version finds" (
+  seed: u64,
+  equivalence: Equivalence,
+) with scenarios {
+  var rng = random.new(seed)
+  planned = samples.related_deals(seed, edit rng) + [samples.base_deal(seed)]
+  archived = samples.related_deals(seed, edit rng) + [shuffled_deal(seed +% 3)]
+  rules = samples.plain_rules(equivalence)
+  var expected = List<Text>()
+  for at in 0..planned.size {
+    for earlier_at in 0..archived.size {
+      if pair_line(planned, at, archived, earlier_at, rules) is some(line) { expected.push(line) }
+    }
+
+    for earlier_at in 0..at {
+      if pair_line(planned, at, planned, earlier_at, rules) is some(line) { expected.push(line) }
+    }
+  }
+
+  var arguments = "planned -a archived"
+  if not rules.rotates_seats { arguments.add(" --fixed-seats") }
+  if not rules.exchanges_suits { arguments.add(" --fixed-suits") }
+  if rules.low_ranks > 0 {
+    arguments.add(" -l {Char("23456789TJQK"[rules.low_ranks - 1])}")
+  }
+
+  with_tool(() => {
+    write_file("planned", pbn_text(planned))
+    write_file("archived", pbn_text(archived))
+    run = run_command(arguments)
+    pairs = run.stdout.lines()
+      .filter(line => line.contains("(line "))
+      .map(line => "{line.cut_last(')').0}")
+    expect pairs.sorted() == expected.sorted()
+    expect run.exit_code == if expected.is_empty() { 0 } else { 1 }
   })
 }
 

@@ -80,3 +80,8 @@ test "four copies of a card don't add up to the next rank" {
   expect complaint("N:AKQJT98762222... .AKQJT98765432.. ..AKQJT98765432. ...AKQJT98765432")
     == "S2 is dealt twice"
 }
+
+test "a space can't stand in for a dot" {
+  expect complaint(sample.replace("876.5432 JT9", "876 5432.JT9"))
+    == "North's hand isn't four suits with dots between them"
+}
