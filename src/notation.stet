@@ -1,6 +1,5 @@
 // Reads a deal as PBN writes it: the first seat, and then four hands clockwise, each with its
 // spades, hearts, diamonds and clubs, as in "N:AKQ.JT9.876.5432 JT9.876.5432.AKQ …".
-import arrays
 import ./cards { Card, Seat, Suit, rank_letters }
 import ./deal { Deal, Hands, Holding, Misdeal }
 
@@ -35,9 +34,15 @@ const tidy_size = 69
 
 // What each byte adds to a running sum. The low 32 bits add up the cards' holding bits, and two of
 // the bytes above them count the spaces, and the separators of either kind.
-const byte_weights: [u64; 256] = arrays.filled_by(byte => weight_of(u8(byte)))
+const byte_weights: [u64; 256] = weight_table()
 const spaces_shift = 32
 const separators_shift = 56
+
+fn weight_table() -> [u64; 256] {
+  var weights = [u64(0); 256]
+  for byte in 0..256 { weights[byte] = weight_of(u8(byte)) }
+  weights
+}
 
 fn weight_of(byte: u8) -> u64 {
   match byte {

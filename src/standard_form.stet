@@ -3,7 +3,6 @@
 // The form is the least of the up to 96 layouts that the allowed changes make, with the low cards
 // blanked. Sorting a layout's suits gives the least of its 24 exchanges, so only the four rotations
 // are compared. They're worked on side by side, in 64 bytes of vector registers.
-import arrays
 import ./cards { Layout }
 import ./changes { Equivalence, high_card_bits }
 
@@ -14,10 +13,17 @@ pub type StandardForm = (u64, u64)
 type Rotations = [u32; 16]
 
 // Entry 16t + n is the two owners in the nibble n, after t turns.
-const turned_nibbles: [u8; 64] = arrays.filled_by(entry => turned_nibble(entry % 16, entry / 16))
+const turned_nibbles: [u8; 64] = nibble_table()
 
-fn turned_nibble(nibble: Int, turns: Int) -> u8 {
-  u8((nibble + turns) % 4 + 4 * ((nibble / 4 + turns) % 4))
+fn nibble_table() -> [u8; 64] {
+  var entries = [u8(0); 64]
+  for turns in 0..4 {
+    for nibble in 0..16 {
+      entries[16 * turns + nibble] = u8((nibble + turns) % 4 + 4 * ((nibble / 4 + turns) % 4))
+    }
+  }
+
+  entries
 }
 
 pub simd fn standard_form(layout: Layout, equivalence: Equivalence) -> StandardForm {
@@ -72,11 +78,8 @@ inline fn form_at(lanes: Rotations, first: Int) -> StandardForm {
 
 fn plain_standard_form(layout: Layout, equivalence: Equivalence) -> StandardForm {
   forms = equivalence.changes().map(change => {
-    [a, b, c, d] = arrays.map(
-      change.apply(layout).suits,
-      suit => u64(suit & high_card_bits(equivalence.low_ranks)),
-    )
-    ((a << 32) | b, (c << 32) | d)
+    kept = change.apply(layout).suits.map(suit => u64(suit & high_card_bits(equivalence.low_ranks)))
+    ((kept[0] << 32) | kept[1], (kept[2] << 32) | kept[3])
   })
 
   forms.min() else panic("leaving a deal unchanged is always allowed")
