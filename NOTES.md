@@ -14,5 +14,25 @@
 2. No repeat is missed: whatever a plain search through all the allowed changes finds is reported.
 3. No repeat is made up: the change that I'm shown really turns the earlier deal into the planned one.
 4. A match that ignores low cards is never called exact, and an exact one is never called anything else.
-5. A reused run of boards is reported whole, and has only boards that repeat, in order.
+5. A run has only boards that repeat, in order, and is never cut short without a reason.
 6. I'm never given the all-clear if a file or a deal couldn't be read.
+
+## Other rules
+- A run is two or more boards that are next to each other, and numbered one after another, in both
+  files. Its boards may be renumbered, and each may have its own change. They're all exact or all
+  near, so a near repeat in a reused set splits the run.
+- Every matching pair is reported. Of two planned boards, the one that's named or listed later is
+  the repeat. The totals count each planned board once, as exact if any of its matches is.
+- If several changes connect a pair, the one shown moves the fewest low cards, then the fewest
+  suits, and then turns the fewest seats clockwise. Low cards are named as they are after the seats
+  and suits have changed.
+- Dealer, vulnerability, date and every other tag but Board and Deal play no part.
+- A board with no whole number in its Board tag takes the number after the one before it.
+- Games in a row with the same board number and the same deal are one board, played at several tables.
+- These make the check incomplete: a misdeal, a deal with an unknown hand, a board with no deal, a
+  comment that's never closed, a file with no deals, a named folder with no `*.pbn` files, and a link
+  inside a folder. A link that's named on the command line is followed.
+- Other files in a folder are counted in the summary, and not read. A file that's named on the
+  command line is read whatever it's called.
+- A file that's both planned and in the archive, or is planned twice, repeats itself. It isn't left
+  out, since that would clear a set that was picked from the archive by mistake.
