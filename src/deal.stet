@@ -92,3 +92,68 @@ fn pack(suit: Suit, north: Holding, east: Holding, south: Holding, west: Holding
 fn lowest_card(suit: Suit, holding: u32) -> Card {
   Card { suit, rank: holding.trailing_zeros() / 2 }
 }
+
+// Eight deals' hands, by seat and then by deal. Bit 16s + r is set if the hand has rank r of suit
+// s, and the three spare bits of each suit are ignored.
+pub type EightHands = [[u64; 8]; 4]
+
+const whole_pack: u64 = 0x1fff_1fff_1fff_1fff
+
+// Lane 4k + s is the owners of suit s in deal k, if bit k of `accepted` is set.
+pub type EightDeals { owners: [SuitOwners; 32], accepted: u16 }
+
+// Does what Deal.of does for eight deals side by side, without saying what's wrong with a misdeal.
+pub inline fn EightDeals.of(hands: EightHands) -> EightDeals {
+  // If four hands of thirteen cover the pack, no card can be in two of them.
+  var faults = [u64(0); 8]
+  for k in 0..8 {
+    faults[k] = ~(hands[0][k] | hands[1][k] | hands[2][k] | hands[3][k]) & whole_pack
+  }
+
+  for seat in 0..4 {
+    for k in 0..8 {
+      faults[k] |= u64((hands[seat][k] & whole_pack).count_ones()) ^ 13
+    }
+  }
+
+  var east_west = [u64(0); 8], south_west = [u64(0); 8], owners: [SuitOwners; 32] = [0; 32]
+  for k in 0..8 { east_west[k] = (hands[1][k] | hands[3][k]) & whole_pack }
+  for k in 0..8 { south_west[k] = (hands[2][k] | hands[3][k]) & whole_pack }
+  for half in 0..2 {
+    var low = [u32(0); 16], high = [u32(0); 16]
+    for k in 0..16 {
+      low[k] = u16.wrap(east_west[4 * half + k / 4] >> (16 * (k % 4)))
+    }
+
+    for k in 0..16 {
+      high[k] = u16.wrap(south_west[4 * half + k / 4] >> (16 * (k % 4)))
+    }
+
+    for k in 0..16 {
+      owners[16 * half + k] = spread(low[k]) | (spread(high[k]) << 1)
+    }
+  }
+
+  var accepted: u16 = 0
+  for k in 0..8 {
+    accepted |= if faults[k] == 0 { u16(1) << k } else { 0 }
+  }
+
+  EightDeals { owners, accepted }
+}
+
+// Moves bit r of thirteen to bit 2r.
+inline fn spread(ranks: u32) -> u32 {
+  bytes = (ranks | (ranks <<% 8)) & 0x00ff_00ff
+  nibbles = (bytes | (bytes << 4)) & 0x0f0f_0f0f
+  pairs = (nibbles | (nibbles << 2)) & 0x3333_3333
+  (pairs | (pairs << 1)) & pair_low_bits
+}
+
+pub inline fn EightDeals.get(self, at: Int) -> Deal? {
+  require 0 <= at < 8
+
+  if ((@accepted >> at) & 1) == 0 { return none }
+  suits = @owners[4 * at..4 * at + 4]
+  Deal { layout: Layout { suits: [suits[0], suits[1], suits[2], suits[3]] } }
+}

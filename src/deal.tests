@@ -1,3 +1,5 @@
+import random
+
 const whole: Holding = 0x155_5555
 const ace: Holding = 1 << 24
 
@@ -19,4 +21,26 @@ test "a misdeal says what's wrong" {
   expect Deal.of(with_spades([whole, 0, ace, 0])) fails :dealt_twice(ace_of_spades)
   expect Deal.of(with_spades([whole ^ ace, 0, 0, 0])) fails :missing(ace_of_spades)
   expect Deal.of(with_spades([whole ^ ace, ace, 0, 0])) fails :wrong_size(:north, 12)
+}
+
+test "eight deals at once are judged and packed as each is alone" (seed: u64) {
+  var rng = random.new(seed), eight: EightHands = [[0; 8]; 4], expected = List<Deal?>()
+  for k in 0..8 {
+    var hands: Hands = [[0; 4]; 4], owners = List.filled_by(52, card => card % 4)
+    rng.shuffle(edit owners)
+
+    // A card or two may then be given to a hand, or taken from it.
+    var moves = List.filled_by(52, card => (card, owners[card]))
+    card = rng.below(52)
+    for _ in 0..rng.below(3) { moves.push((card, rng.below(4))) }
+    for (moved, seat) in moves {
+      hands[moved / 13][seat] ^= u32(1) << (2 * (moved % 13))
+      eight[seat][k] ^= u64(1) << (16 * (moved / 13) + moved % 13)
+    }
+
+    expected.push(some(Deal.of(hands)) catch _ { none })
+  }
+
+  deals = EightDeals.of(eight)
+  expect List.filled_by(8, k => deals.get(k)) == expected
 }

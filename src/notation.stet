@@ -23,69 +23,11 @@ pub BadNotation is Shown {
   }
 }
 
-pub fn parse_deal(text: [u8]) -> Deal {
-  tested claim same as plain_parse_deal
-
-  parse_tidy_deal(text) else plain_parse_deal(text)
-}
-
-// A seat and a colon, 52 cards, 12 dots and 3 spaces.
-const tidy_size = 69
-
-// What each byte adds to a running sum. The low 32 bits add up the cards' holding bits, and two of
-// the bytes above them count the spaces, and the separators of either kind.
-const byte_weights: [u64; 256] = weight_table()
-const spaces_shift = 32
-const separators_shift = 56
-
-fn weight_table() -> [u64; 256] {
-  var weights = [u64(0); 256]
-  for byte in 0..256 { weights[byte] = weight_of(u8(byte)) }
-  weights
-}
-
-fn weight_of(byte: u8) -> u64 {
-  match byte {
-    '.' => u64(1) << separators_shift
-    ' ' => (u64(1) << separators_shift) + (u64(1) << spaces_shift)
-    else => rank_letters.bytes.find(byte.upper_ascii()).map(rank => u64(1) << (2 * rank)) else 0
-  }
-}
-
-// Reads a legal deal with no spare spaces, without branching on its cards. Anything else is left to
-// the plain version, which can say what's wrong.
-//
-// Stray bytes and doubled cards need no test of their own. There's room for only 52 cards, and
-// either fault leaves fewer than 52 bits set, which Deal.of refuses.
-fn parse_tidy_deal(text: [u8]) -> Deal? {
-  if text.size != tidy_size or text[1] != ':' { return none }
-  first = try seat_of(text[0])
-
-  // Entry i ends up as the sum of all that comes before the end of holding i.
-  var sums = [u64(0); tidy_size], sum: u64 = 0
-  for at in 2..tidy_size {
-    sums[sum >> separators_shift] = sum
-    sum += byte_weights[text[at]]
-  }
-
-  if sum >> separators_shift != 15 { return none }
-  sums[15] = sum
-
-  var hands: Hands = [[0; 4]; 4], before: u32 = 0
-  for at in 0..16 {
-    if u8.wrap(sums[at] >> spaces_shift) != at / 4 { return none }
-    hands[at % 4][Int(first.turned(at / 4))] = try Holding.of(u32.wrap(sums[at]) - before)
-    before = u32.wrap(sums[at])
-  }
-
-  some(Deal.of(hands)) catch _ { none }
-}
-
-fn seat_of(letter: u8) -> Seat? {
+pub fn seat_of(letter: u8) -> Seat? {
   Seat.all.first_where(seat => seat.letter == letter.upper_ascii())
 }
 
-fn plain_parse_deal(text: [u8]) -> Deal {
+pub fn parse_deal(text: [u8]) -> Deal {
   ([letter], some(rest)) = text.trim().cut(':') else fail BadNotation.no_first_seat
   first = seat_of(letter) else fail BadNotation.no_first_seat
   written = rest.words().list()

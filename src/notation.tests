@@ -60,29 +60,8 @@ test "no card can be changed, dropped or added unnoticed" (
   expect complaint(text.utf8_lossy()) != "accepted"
 }
 
-test "the fast version reads a tidy deal by itself" (seed: u64, first: Turns) {
-  text = model.shuffled_deal(seed).written(first)
-  expect parse_tidy_deal(text) == plain_parse_deal(text)
-}
-
-test "the fast version accepts no more than the plain one" (
-  seed: u64,
-  swaps: List<(u8, u8)>,
-  overwrite: (u8, u8)?,
-) {
-  var text = model.shuffled_deal(seed).written().into_bytes()
-  for (from, to) in swaps.first_items(2) { text.swap(from % 69, to % 69) }
-  if overwrite is some((at, byte)) { text[at % 69] = byte }
-  plain = some(plain_parse_deal(text)) catch _ { none }
-  is_tidy = not text.any(byte => byte.is_space() and byte != ' ')
-  expect parse_tidy_deal(text) == if is_tidy { plain } else { none }
-  expect (some(parse_deal(text)) catch _ { none }) == plain
-}
-
-test "a form feed between hands is left to the plain version" {
-  text = sample.replace_first(" ", "\u{c}")
-  expect parse_tidy_deal(text) is none
-  expect parse_deal(text) == parse_deal(sample)
+test "a form feed can come between hands" {
+  expect parse_deal(sample.replace_first(" ", "\u{c}")) == parse_deal(sample)
 }
 
 test "four copies of a card don't add up to the next rank" {

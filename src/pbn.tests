@@ -122,10 +122,5 @@ test "skipping lines changes nothing" (seed: u64) {
   ]
   var rng = random.new(seed), text = ""
   for _ in 0..rng.below(80) { text.add(pieces[rng.below(pieces.size)]) }
-  expect parse_file(text) == plain_parse_file(text)
-}
-
-test "the usual tags are skipped, as far as the next deal" {
-  usual = "[Date \"2026.01.05\"]\n[Dealer \"N\"]\n[Declarer \"\"]\n[Vulnerable \"None\"]\n"
-  expect other_lines("\n{usual}{deal_tag(1)}") == (usual.size, 4)
+  expect parse_file(text) == plain_pbn.plain_parse_file(text)
 }
