@@ -1,6 +1,7 @@
 // Finds the games in PBN text, and leaves their deals unparsed. A game is PBN's word for a board's
 // record, which ends at a blank line.
 import masks
+import ./tidy_deals { tidy_size }
 import ./syntax { blanks, marks, name_letters, past_escape, past_string, quoted_value }
 
 // In PBN, "#" stands for the value in the game before.
@@ -46,6 +47,7 @@ pub fn find_games(bytes: [u8]) -> Games {
         at += size
       }
       else => {
+        tag_start = at - 1
         name_start = text.skip(at, blanks)
         at = text.skip(name_start, name_letters)
         name = text[name_start..at]
@@ -53,7 +55,11 @@ pub fn find_games(bytes: [u8]) -> Games {
         // A second tag of one kind also begins a game, for files that lack the blank lines.
         if name.equals_no_case_ascii("Board") {
           if tags.board is not none { games.add(replace(edit tags, Tags {})) }
-          tags.board = Tag { line, value: quoted_value(text, at) }
+          if tags.deal is none and games.add_usual(text, tag_start, edit line) is some(end) {
+            at = end
+          } else {
+            tags.board = Tag { line, value: quoted_value(text, at) }
+          }
         } else if name.equals_no_case_ascii("Deal") {
           if tags.deal is not none { games.add(replace(edit tags, Tags {})) }
           tags.deal = Tag { line, value: quoted_value(text, at) }
@@ -86,6 +92,116 @@ fn numbering_of(value: [u8]) -> Numbering {
   if value == "#" { return :same }
   digits = value.trim().parse_digits(10) else return :next
   :given(u32.of(digits) else return :next)
+}
+
+const board_opening: Str = "[Board \""
+const deal_opening: Str = "[Deal \""
+
+// Adds games for as long as they have the usual form: a numbered Board tag, and then a Deal tag of
+// a tidy deal's size, each at the start of a line, with no brace before either and no blank line
+// between them. The first Board tag is at `start`, on `line`. Returns where to go on from, and
+// moves `line` there, or returns none if the first game is unusual.
+simd fn Games.add_usual(edit self, text: [u8], start: Size, edit line: Int) -> Size? {
+  from text
+
+  var end: Size? = none, at = start, lines = line
+  while board_number(text[at..]) is some(number) {
+    at = next_stop(text, at + 1, edit lines, stops_at_blank: true)
+    if not opens_line(text, at, deal_opening) { break }
+    value_start = at + deal_opening.size
+    value_end = value_start + tidy_size
+    if value_end >= text.size or text[value_end] != '"' { break }
+    value = text[value_start..value_end]
+    if has_string_mark(value) { break }
+
+    @list.push(Game { numbering: :given(number), deal: :quoted, line: lines })
+    @values.push(value)
+    (end, line) = (value_end + 1, lines)
+
+    at = next_stop(text, value_end + 1, edit lines, stops_at_blank: false)
+    if not opens_line(text, at, board_opening) {
+      if text[value_end..at].find_last('\n') is some(last_break) {
+        (end, line) = (value_end + last_break, lines - 1)
+      }
+
+      break
+    }
+  }
+
+  end
+}
+
+// Whether `opening` is at `at`, and begins a line. Strings and comments end with their line, apart
+// from those in braces, so it's then a real tag.
+inline fn opens_line(text: [u8], at: Size, opening: Str) -> Bool {
+  text[at - 1] == '\n' and text[at..].starts_with(opening)
+}
+
+inline fn board_number(text: [u8]) -> u32? {
+  digits = try text.strip_prefix(board_opening)
+  var number = 0
+  for size, byte in digits.first_items(10) {
+    if not byte.is_digit() {
+      return if byte == '"' and size > 0 { u32(number) } else { none }
+    }
+
+    number = 10 * number + (byte - '0')
+  }
+
+  none
+}
+
+inline fn has_string_mark(value: [u8]) -> Bool {
+  require value.size == tidy_size
+
+  (masks.bitmask_x64(k => is_string_mark(value[k + 5]))
+      | masks.bitmask_x16(k => is_string_mark(value[k])))
+    != 0
+}
+
+inline fn is_string_mark(byte: u8) -> Bool { (byte == '"') | (byte == '\\') | (byte == '\n') }
+
+// A block's bytes are each judged with the five that follow.
+const block_reach = 64 + 5
+
+// Returns where the next brace, Board tag or Deal tag may be, or else a place near the end with
+// none before it, and counts the line breaks on the way.
+inline fn next_stop(text: [u8], start: Size, edit lines: Int, stops_at_blank: Bool) -> Size {
+  var at = start
+  while at + block_reach <= text.size {
+    (stops, breaks) = classify(text[at..at + block_reach], stops_at_blank)
+    if stops != 0 {
+      lines += (breaks & ~stops & (stops -% 1)).count_ones()
+      return at + stops.trailing_zeros()
+    }
+
+    lines += breaks.count_ones()
+    at += 64
+  }
+
+  // The last block overlaps the one before.
+  last = text.size - block_reach
+  if last < 0 or at - last >= 64 { return at }
+  (all_stops, all_breaks) = classify(text[last..], stops_at_blank)
+  size = min((all_stops >> (at - last)).trailing_zeros(), 64 - (at - last))
+  lines += ((all_breaks >> (at - last)) & ~(u64.max_value() <<% size)).count_ones()
+  at + size
+}
+
+// Returns a block's stops and its line breaks. "[Board" and "[Deal" have an A three bytes on, and
+// "[Dealer" is the only other usual tag that does. A false alarm only costs time.
+inline fn classify(block: [u8], stops_at_blank: Bool) -> (u64, u64) {
+  require block.size == block_reach
+
+  stops = masks.bitmask_x64(k => {
+    is_spaced = block[k + 1] <= ' '
+    may_be_name = ((block[k + 3] | 0x20) == 'a') & ((block[k + 5] | 0x20) != 'e')
+    (block[k] == '{')
+      | ((block[k] == '[') & (may_be_name | is_spaced))
+      | (stops_at_blank & (block[k] == '\n') & is_spaced)
+  })
+
+  (stops, masks.bitmask_x64(k => block[k] == '\n'))
 }
 
 // Measures the whole lines that can be skipped, in bytes and in lines, after the line break that

@@ -1,8 +1,22 @@
 import ./model
+import ./samples
 
 fn deal_tag(seed: u64) -> Text { "[Deal \"{model.shuffled_deal(seed).written()}\"]" }
 
 test "the usual tags are skipped, as far as the next deal" {
   usual = "[Date \"2026.01.05\"]\n[Dealer \"N\"]\n[Declarer \"\"]\n[Vulnerable \"None\"]\n"
   expect other_lines("\n{usual}{deal_tag(1)}") == (usual.size, 4)
+}
+
+test "the fast path takes every game of a usual export" {
+  export =
+    [1, 2, 30].map(number => samples.exported_game(number, model.shuffled_deal(1), number == 2))
+  text = export.join("").replace("\n", each("\n", "\r\n"))
+  var games = Games {}, line = 3
+  end = games.add_usual(text, text.find_bytes("[Board") else 0, edit line)
+  expect games.list.map(game => (game.numbering, game.line))
+    == [(:given(1), 8), (:given(2), 18), (:given(30), 49)]
+  expect end is some(at)
+    and not text[at..].contains("[Deal ")
+    and line == 1 + text[..at].count("\n")
 }

@@ -1,5 +1,6 @@
 import random
 import ./model
+import ./samples
 
 fn deal_tag(seed: u64) -> Text { "[Deal \"{model.shuffled_deal(seed).written()}\"]" }
 
@@ -123,4 +124,20 @@ test "skipping lines changes nothing" (seed: u64) {
   var rng = random.new(seed), text = ""
   for _ in 0..rng.below(80) { text.add(pieces[rng.below(pieces.size)]) }
   expect parse_file(text) == plain_pbn.plain_parse_file(text)
+}
+
+test "a damaged export reads as it does in the plain version" (seed: u64) {
+  var rng = random.new(seed)
+  text = samples.damaged_export(edit rng, 12)
+  expect parse_file(text) == plain_pbn.plain_parse_file(text)
+}
+
+test "no mark in a usual game goes unnoticed, wherever it is" {
+  games = [1, 2].map(number => samples.exported_game(number, model.shuffled_deal(1), false))
+  mark = each("\n", "\"", "\\", "\{", ";", "%", " ").bytes[0]
+  for at in 0..games[0].size + games[1].size {
+    var text = games.join("").into_bytes()
+    text[at] = mark
+    expect parse_file(text) == plain_pbn.plain_parse_file(text)
+  }
 }

@@ -56,3 +56,74 @@ pub fn related_deals(seed: u64, edit rng: random.Rng) -> List<PlainDeal> {
 
   deals
 }
+
+// A game as a dealing program exports it, with a double-dummy table if `has_table`.
+pub fn exported_game(number: Int, deal: PlainDeal, has_table: Bool) -> Text {
+  var text = """
+    [Event "Monday pairs"]
+    [Date "2026.01.05"]
+    [Board "{number}"]
+    [North "A. Player"]
+    [South "B. Partner"]
+    [Dealer "N"]
+    [Vulnerable "None"]
+    [Deal "{deal.written(number % 4)}"]
+    [Declarer ""]
+
+    """
+  if has_table {
+    text.add("[OptimumResultTable \"Declarer;Denomination\\2R;Result\\2R\"]\n")
+    text.add("N NT  7\n".repeat(20))
+  }
+
+  text + "\n"
+}
+
+const damage: List<Text> = [
+  "\n",
+  "\n\n",
+  "\n \r\n",
+  " ",
+  "\"",
+  "\\",
+  "\{",
+  "}",
+  "\{ note }",
+  ";",
+  "%",
+  "[",
+  "#",
+  "0",
+  "9999999999",
+  "\u{feff}",
+  "\n[Board \"7\"]\n",
+  "[ board\"#\"]",
+  "\n[Deal \"#\"]\n",
+  "[\tDeal \"\"]",
+  "\n[Play \"N\"]\n",
+]
+
+// Up to `most_games` exported games, some of them played at several tables, with a little damage.
+// Most of it is close to a Board or a Deal tag, where it's likeliest to matter.
+pub fn damaged_export(edit rng: random.Rng, most_games: Int) -> List<u8> {
+  require most_games > 0
+
+  var written = if rng.below(2) == 0 { "% PBN 2.1\n" } else { "" }, number = 1
+  for _ in 0..=rng.below(most_games) {
+    written.add(exported_game(number, model.shuffled_deal(u64(number % 5)), rng.below(3) == 0))
+    number += Int(rng.below(4) > 0)
+  }
+
+  var text = (if rng.below(2) == 0 { written.replace("\n", "\r\n") } else { written }).into_bytes()
+  tags = text.find_all_bytes("[Board ") + text.find_all_bytes("[Deal ")
+  for _ in 0..rng.below(4) {
+    near_tag = tags[rng.below(tags.size)] + rng.below(if rng.below(2) == 0 { 12 } else { 80 })
+    at = if rng.below(4) == 0 or near_tag >= text.size { rng.below(text.size) } else { near_tag }
+    piece = damage[rng.below(damage.size)]
+    replaced = if rng.below(2) == 0 { 0 } else { text[at..].first_items(piece.size).size }
+    text.replace_range(at, at + replaced, copy piece.bytes)
+  }
+
+  if rng.below(4) == 0 { text.truncate(rng.below(text.size)) }
+  text
+}
