@@ -4,10 +4,11 @@ import io
 import system
 import ./cards { Rank, rank_letters }
 import ./changes { Equivalence }
+import ./reading
 import ./repeats { Plan }
 import ./report { Finding, Report }
 import ./runs
-import ./sources { Source }
+import ./sources { Batch }
 
 // Checks planned bridge deals against an archive and against each other. Exits with 0 if there are
 // no repeats, 1 if there are some, and 2 if the check is incomplete.
@@ -50,13 +51,20 @@ fn Options.equivalence(self) -> Equivalence {
   }
 }
 
-// All that's kept of an archived file.
-data Searched { boards: Int, findings: List<Finding>, problems: List<Text> }
+// All that's kept of a batch of archived files.
+data Searched { boards: Int = 0, findings: List<Finding> = [], problems: List<Text> = [] }
 
-fn search(plan: Plan, source: Source) -> Searched {
-  sources.Loaded { set, problems } = source.load()
-  findings = findings_in(set.name, plan.repeats_of_archived(set.boards))
-  Searched { boards: set.boards.size, findings, problems }
+fn search(plan: Plan, batch: Batch) -> Searched {
+  var searched = Searched {}
+  for loaded in reading.load(batch) {
+    searched.boards += loaded.set.boards.size
+    searched.findings.append(
+      findings_in(loaded.set.name, plan.repeats_of_archived(loaded.set.boards))
+    )
+    searched.problems.append(loaded.problems)
+  }
+
+  searched
 }
 
 fn findings_in(earlier_name: Str, take found: List<repeats.Repeat>) -> List<Finding> {
@@ -66,15 +74,18 @@ fn findings_in(earlier_name: Str, take found: List<repeats.Repeat>) -> List<Find
 fn check(options: Options) -> u8 {
   (planned, archive) = (sources.list(options.planned), sources.list(options.archive))
   var problems = planned.problems + archive.problems, sets = List<repeats.BoardSet>()
-  for loaded in cores.map(planned.sources, source => source.load()) {
-    problems.append(loaded.problems)
-    sets.push(loaded.set)
+  loaded_batches = cores.map(planned.batches, batch => reading.load(batch))
+  for batch in take loaded_batches {
+    for loaded in take batch {
+      problems.append(loaded.problems)
+      sets.push(loaded.set)
+    }
   }
 
   equivalence = options.equivalence()
   plan = Plan(sets, equivalence)
   var findings = List<Finding>(), archived_boards = 0
-  for searched in cores.map(archive.sources, source => search(plan, source)) {
+  for searched in cores.map(archive.batches, batch => search(plan, batch)) {
     archived_boards += searched.boards
     findings.append(searched.findings)
     problems.append(searched.problems)

@@ -167,6 +167,18 @@ test "folders are searched for .pbn files at any depth" with scenarios {
   })
 }
 
+test "a folder's files are taken in order of name, around its folders" with scenarios {
+  with_tool(() => {
+    names = List.filled_by(
+      40,
+      at => "{at.zero_pad(2)}{if at % 19 == 1 { "/deep.pbn/a" } else { "" }}.pbn",
+    )
+    for name in reverse names { write_file("past/{name}", "") }
+    expect run_command("fresh.pbn -a past").stderr.lines()
+      == names.map(name => "repeats: past/{name}: no PBN deals in this file").map(line => line[..])
+  })
+}
+
 test "a folder that can't be read makes the check incomplete" with scenarios {
   with_tool(() => {
     write_file("past/locked/june.pbn", pbn_text([shuffled_deal(5)]))

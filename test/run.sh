@@ -42,3 +42,10 @@ cat old.pbn | expect_exit 1 "$PROGRAM" new.pbn --archive /dev/stdin
 
 expect_exit 0 "$PROGRAM" --help
 expect_text out usage
+
+# A name that isn't UTF-8 is read too, and its stray byte sorts after other letters.
+mkdir names
+cp new.pbn "names/$(printf '\200').pbn"
+cp new.pbn names/é.pbn
+expect_exit 1 "$PROGRAM" names
+expect_text out 'repeats names/é.pbn board 1'
