@@ -1,8 +1,10 @@
 // Indexes the planned boards by their standard forms, and looks earlier boards up among them. So an
 // archive is searched a file at a time, and only its repeats are kept.
 import ./changes { Change, Equivalence }
+import ./fingerprints { Fingerprints, fingerprints_of }
 import ./links { Link }
 import ./pbn { Board }
+import ./sieve { Sieve }
 import ./standard_form { StandardForm, standard_form }
 
 pub data BoardSet { name: Text, boards: List<Board> }
@@ -20,18 +22,21 @@ pub type Plan {
   equivalence: Equivalence,
   allowed: List<Change>,
   places: Map<StandardForm, List<Place>>,
+  sieve: Sieve,
 }
 
 pub fn Plan.new(take sets: List<BoardSet>, equivalence: Equivalence) -> Plan {
-  var places = Map<StandardForm, List<Place>>()
+  var places = Map<StandardForm, List<Place>>(), prints = Fingerprints()
   for set, board_set in sets {
+    prints.extend(fingerprints_of(board_set.boards, equivalence))
     for position, board in board_set.boards {
       form = standard_form(board.deal.layout, equivalence)
       places.get_or_insert(form, []).push(Place { set, position })
     }
   }
 
-  Plan { sets, equivalence, allowed: equivalence.changes(), places }
+  (sieve, _) = Sieve.of([prints], 8)
+  Plan { sets, equivalence, allowed: equivalence.changes(), places, sieve }
 }
 
 // Finds the planned boards that repeat any of these archived ones.
@@ -46,7 +51,9 @@ pub fn Plan.repeats_of_planned(self, set: Int) -> List<Repeat> {
 
 fn Plan.repeats_of(self, boards: [Board], is_wanted: fn(Int, Place) -> Bool) -> List<Repeat> {
   var repeats = List<Repeat>()
-  for position, earlier in boards {
+  for position, print in fingerprints_of(boards, @equivalence) {
+    if not @sieve.may_have(print) { continue }
+    earlier = boards[position]
     places = @places.get(standard_form(earlier.deal.layout, @equivalence)) else continue
     for place in places {
       if not is_wanted(position, place) { continue }

@@ -2,24 +2,28 @@
 //
 // The form is the least of the up to 96 layouts that the allowed changes make, with the low cards
 // blanked. Sorting a layout's suits gives the least of its 24 exchanges, so only the four rotations
-// are compared. They're worked on side by side, in 64 bytes of vector registers.
-import ./cards { Layout }
+// are compared. Eight deals are worked on side by side, in vector registers.
+import ./cards { Layout, Turns }
 import ./changes { Equivalence, high_card_bits }
 
 // The owners of the first two suits, and of the last two.
 pub type StandardForm = (u64, u64)
 
-// Lane 4t + s is suit s, after t turns.
-type Rotations = [u32; 16]
+// The two halves of eight deals' forms.
+pub type EightForms = [[u64; 8]; 2]
 
-// Entry 16t + n is the two owners in the nibble n, after t turns.
-const turned_nibbles: [u8; 64] = nibble_table()
+// Lane 4k + s is suit s of deal k.
+type FourDeals = [u32; 16]
 
-fn nibble_table() -> [u8; 64] {
-  var entries = [u8(0); 64]
+// Entry n of row t is the two owners in the nibble n, after t turns, as a byte's low or high half.
+const turned_low_nibbles: [[u8; 16]; 4] = nibble_table(0)
+const turned_high_nibbles: [[u8; 16]; 4] = nibble_table(4)
+
+fn nibble_table(shift: Int) -> [[u8; 16]; 4] {
+  var entries = [[u8(0); 16]; 4]
   for turns in 0..4 {
     for nibble in 0..16 {
-      entries[16 * turns + nibble] = u8((nibble + turns) % 4 + 4 * ((nibble / 4 + turns) % 4))
+      entries[turns][nibble] = u8((nibble + turns) % 4 + 4 * ((nibble / 4 + turns) % 4)) << shift
     }
   }
 
@@ -29,51 +33,103 @@ fn nibble_table() -> [u8; 64] {
 pub simd fn standard_form(layout: Layout, equivalence: Equivalence) -> StandardForm {
   tested claim same as plain_standard_form
 
-  var lanes = rotations(layout)
-  kept = high_card_bits(equivalence.low_ranks)
-  for k in 0..16 { lanes[k] &= kept }
-  if equivalence.exchanges_suits { sort_suits(edit lanes) }
+  forms = eight_forms(_ => layout, equivalence)
+  (forms[0][0], forms[1][0])
+}
 
-  unturned = form_at(lanes, 0)
-  if not equivalence.rotates_seats { return unturned }
-  min(min(unturned, form_at(lanes, 4)), min(form_at(lanes, 8), form_at(lanes, 12)))
+pub inline fn eight_forms(layout_at: fn(Int) -> Layout, equivalence: Equivalence) -> EightForms {
+  var deals: [FourDeals; 2] = [[0; 16]; 2]
+  for row in 0..2 {
+    (a, b) = (layout_at(4 * row).suits, layout_at(4 * row + 1).suits)
+    (c, d) = (layout_at(4 * row + 2).suits, layout_at(4 * row + 3).suits)
+    for k in 0..16 {
+      deals[row][k] = if k < 4 {
+        a[k % 4]
+      } else if k < 8 {
+        b[k % 4]
+      } else if k < 12 {
+        c[k % 4]
+      } else {
+        d[k % 4]
+      }
+    }
+  }
+
+  var least = forms_after(deals, 0, equivalence)
+  if equivalence.rotates_seats {
+    keep_lesser(edit least, forms_after(deals, 1, equivalence))
+    keep_lesser(edit least, forms_after(deals, 2, equivalence))
+    keep_lesser(edit least, forms_after(deals, 3, equivalence))
+  }
+
+  least
+}
+
+// The least forms that exchanging suits can reach after this many turns.
+inline fn forms_after(deals: [FourDeals; 2], turns: Turns, equivalence: Equivalence) -> EightForms {
+  kept = high_card_bits(equivalence.low_ranks)
+  var rows = deals, forms: EightForms = [[0; 8]; 2]
+  for row in 0..2 {
+    if turns != 0 { turn_seats(edit rows[row], turns) }
+    for k in 0..16 { rows[row][k] &= kept }
+    if equivalence.exchanges_suits { sort_suits(edit rows[row]) }
+  }
+
+  var words = [[u64(0); 8]; 2]
+  for row in 0..2 {
+    var swapped: FourDeals = [0; 16]
+    for k in 0..16 { swapped[k] = rows[row][k ^ 1] }
+    bytes = bytes_of(swapped)
+    for k in 0..8 { words[row][k] = bytes.load_le64(8 * k) }
+  }
+
+  for half in 0..2 {
+    for k in 0..8 { forms[half][k] = words[k / 4][2 * (k % 4) + half] }
+  }
+
+  forms
+}
+
+inline fn keep_lesser(edit least: EightForms, forms: EightForms) {
+  for k in 0..8 {
+    is_less =
+      (forms[0][k] < least[0][k]) | ((forms[0][k] == least[0][k]) & (forms[1][k] < least[1][k]))
+    least[1][k] = if is_less { forms[1][k] } else { least[1][k] }
+    least[0][k] = min(forms[0][k], least[0][k])
+  }
 }
 
 // Turns the seats with two byte shuffles, one for each nibble. The unused top bits of a lane are
 // turned too, so the caller has to blank them.
-inline fn rotations(layout: Layout) -> Rotations {
-  var lanes: Rotations = [0; 16], bytes = [u8(0); 64]
-  for k in 0..16 { lanes[k] = layout.suits[k % 4] }
-  for k in 0..64 { bytes[k] = u8.wrap(lanes[k / 4] >> (8 * (k % 4))) }
-  for k in 0..64 {
-    bytes[k] = turned_nibbles[(k & 48) + Int(bytes[k] & 15)]
-      | (turned_nibbles[(k & 48) + Int(bytes[k] >> 4)] <<% 4)
-  }
-
+inline fn turn_seats(edit lanes: FourDeals, turns: Turns) {
+  (low, high) = (turned_low_nibbles[turns], turned_high_nibbles[turns])
+  var bytes = bytes_of(lanes)
+  for k in 0..64 { bytes[k] = low[bytes[k] & 15] | high[bytes[k] >> 4] }
   for k in 0..16 { lanes[k] = bytes.load_le32(4 * k) }
-  lanes
+}
+
+inline fn bytes_of(lanes: FourDeals) -> [u8; 64] {
+  var bytes = [u8(0); 64]
+  for k in 0..64 { bytes[k] = u8.wrap(lanes[k / 4] >> (8 * (k % 4))) }
+  bytes
 }
 
 // A sorting network for each group of four lanes.
-inline fn sort_suits(edit lanes: Rotations) {
+inline fn sort_suits(edit lanes: FourDeals) {
   exchange_suits(edit lanes, 1)
   exchange_suits(edit lanes, 2)
   exchange_suits(edit lanes, 3)
 }
 
 // Shuffles each lane k against lane k ^ partner, and leaves the lesser suit in the earlier lane.
-inline fn exchange_suits(edit lanes: Rotations, partner: Int) {
+inline fn exchange_suits(edit lanes: FourDeals, partner: Int) {
   require 0 <= partner < 4
 
-  var others: Rotations = [0; 16]
+  var others: FourDeals = [0; 16]
   for k in 0..16 { others[k] = lanes[k ^ partner] }
   for k in 0..16 {
     lanes[k] = if k < (k ^ partner) { min(lanes[k], others[k]) } else { max(lanes[k], others[k]) }
   }
-}
-
-inline fn form_at(lanes: Rotations, first: Int) -> StandardForm {
-  ((u64(lanes[first]) << 32) | lanes[first + 1], (u64(lanes[first + 2]) << 32) | lanes[first + 3])
 }
 
 fn plain_standard_form(layout: Layout, equivalence: Equivalence) -> StandardForm {
