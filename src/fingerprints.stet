@@ -48,6 +48,13 @@ pub simd fn Fingerprints.extend(edit self, prints: [Fingerprint]) {
   for print in prints { @rests.push(u32.wrap(print)) }
 }
 
+pub fn Fingerprints.list(self) -> List<Fingerprint> { List.filled_by(@size(), at => @at(at)) }
+
+pub fn Fingerprints.shrink_to_fit(edit self) {
+  @tops.shrink_to_fit()
+  @rests.shrink_to_fit()
+}
+
 // Visits the fingerprints whose top byte is from `lowest` to `highest`.
 pub inline fn Fingerprints.each_between(self, lowest: u8, highest: u8, visit: fn(Fingerprint)) {
   whole_blocks = @size() - @size() % 64

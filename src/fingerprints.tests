@@ -8,7 +8,7 @@ test "boards share a fingerprint just when the plain version finds a repeat" (
 ) {
   var rng = random.new(seed)
   deals = samples.related_deals(seed, edit rng) + samples.related_deals(seed, edit rng)
-  prints = fingerprints_of(samples.boards(deals), equivalence)
+  prints = fingerprints_of(samples.boards(deals).map(placed => placed.board), equivalence)
   expect prints.size == deals.size
   for at in 1..deals.size {
     other = rng.below(at)
@@ -26,7 +26,7 @@ test "packed fingerprints come back, and a range of top bytes picks out its own"
   var rng = random.new(seed), packed = Fingerprints(), visited = List<Fingerprint>()
   prints: List<Fingerprint> = List.filled_by(size, _ => u64(rng.below(1 << 40)))
   packed.extend(prints)
-  expect List.filled_by(packed.size(), at => packed.at(at)) == prints
+  expect packed.list() == prints
 
   packed.each_between(lowest, highest, print => visited.push(print))
   expect visited == prints.filter(print => lowest <= print >> 32 <= highest)

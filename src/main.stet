@@ -1,14 +1,14 @@
 import cli
-import cores
 import io
+import parallel
 import system
 import ./cards { Rank, rank_letters }
 import ./changes { Equivalence }
-import ./reading
 import ./repeats { Plan }
 import ./report { Finding, Report }
 import ./runs
-import ./sources { Batch }
+import ./screening
+import ./sources
 
 // Checks planned bridge deals against an archive and against each other. Exits with 0 if there are
 // no repeats, 1 if there are some, and 2 if the check is incomplete.
@@ -51,49 +51,28 @@ fn Options.equivalence(self) -> Equivalence {
   }
 }
 
-// All that's kept of a batch of archived files.
-data Searched { boards: Int = 0, findings: List<Finding> = [], problems: List<Text> = [] }
-
-fn search(plan: Plan, batch: Batch) -> Searched {
-  var searched = Searched {}
-  for loaded in reading.load(batch) {
-    searched.boards += loaded.set.boards.size
-    searched.findings.append(
-      findings_in(loaded.set.name, plan.repeats_of_archived(loaded.set.boards))
-    )
-    searched.problems.append(loaded.problems)
-  }
-
-  searched
-}
-
 fn findings_in(earlier_name: Str, take found: List<repeats.Repeat>) -> List<Finding> {
   runs.find_runs(found).map(run => Finding { earlier_name, run })
 }
 
 fn check(options: Options) -> u8 {
-  (planned, archive) = (sources.list(options.planned), sources.list(options.archive))
-  var problems = planned.problems + archive.problems, sets = List<repeats.BoardSet>()
-  loaded_batches = cores.map(planned.batches, batch => reading.load(batch))
-  for batch in take loaded_batches {
-    for loaded in take batch {
-      problems.append(loaded.problems)
-      sets.push(loaded.set)
-    }
-  }
-
+  (planned_files, archive_files) = (sources.list(options.planned), sources.list(options.archive))
   equivalence = options.equivalence()
-  plan = Plan(sets, equivalence)
-  var findings = List<Finding>(), archived_boards = 0
-  for searched in cores.map(archive.batches, batch => search(plan, batch)) {
-    archived_boards += searched.boards
-    findings.append(searched.findings)
-    problems.append(searched.problems)
-  }
+  (planned, archived) = screening.screen(planned_files, archive_files, equivalence)
+  problems = planned_files.problems + archive_files.problems + planned.problems + archived.problems
 
-  for at, set in plan.sets {
-    findings.append(findings_in(set.name, plan.repeats_of_planned(at)))
-  }
+  plan = Plan(planned.sets, equivalence)
+  found = parallel.filled_by(archived.sets.size + plan.sets.size, at => {
+    if archived.sets.get(at) is some(set) {
+      return findings_in(set.name, plan.repeats_of_archived(set.boards))
+    }
+
+    own = at - archived.sets.size
+    findings_in(plan.sets[own].name, plan.repeats_of_planned(own))
+  })
+
+  var findings = List<Finding>()
+  for more in take found { findings.append(more) }
 
   for problem in problems { Log.line("repeats: {system.unquoted_line(problem)}") }
   exit_code: u8 = if not problems.is_empty() { 2 } else if findings.is_empty() { 0 } else { 1 }
@@ -101,8 +80,9 @@ fn check(options: Options) -> u8 {
     planned: plan.sets,
     low_ranks: equivalence.low_ranks,
     findings,
-    archived_boards,
-    passed_over: planned.passed_over + archive.passed_over,
+    planned_boards: planned.boards,
+    archived_boards: archived.boards,
+    passed_over: planned_files.passed_over + archive_files.passed_over,
     problems: problems.size,
   }
 

@@ -11,6 +11,7 @@ pub data Report {
   planned: [BoardSet],
   low_ranks: LowRanks,
   findings: List<Finding>,
+  planned_boards: Int,
   archived_boards: Int,
   passed_over: Int = 0,
   problems: Int,
@@ -102,8 +103,7 @@ fn connecting_steps(repeat: Repeat) -> List<Text> {
 }
 
 fn Report.summary(self) -> Text {
-  planned_boards = @planned.sum(set => set.boards.size)
-  var text = "Checked {counted(planned_boards, "planned board")} and {counted(@archived_boards, "archived board")}.\n"
+  var text = "Checked {counted(@planned_boards, "planned board")} and {counted(@archived_boards, "archived board")}.\n"
 
   if @passed_over > 0 {
     text.add("Passed over {counted(@passed_over, "file")} not named *.pbn.\n")

@@ -19,6 +19,7 @@ fn report_text(
     planned: plan.sets,
     low_ranks,
     findings,
+    planned_boards: planned.size,
     archived_boards: archived.size,
     problems,
   }.write(piece => output.extend(piece))

@@ -1,22 +1,21 @@
 import random
 import ./changes { Equivalence }
 import ./model
-import ./pbn { Board }
 import ./repeats { BoardSet, Plan }
 import ./samples
 
 const loosest = Equivalence { rotates_seats: true, exchanges_suits: true, low_ranks: 8 }
 
-fn boards_of(seeds: [u64]) -> List<Board> { samples.boards(seeds.map(model.shuffled_deal)) }
+fn boards_of(seeds: [u64]) -> List<Placed> { samples.boards(seeds.map(model.shuffled_deal)) }
 
-fn runs_between(planned: [List<Board>], earlier: [Board]) -> List<Run> {
+fn runs_between(planned: [List<Placed>], earlier: [Placed]) -> List<Run> {
   find_runs(
     Plan(planned.map(boards => BoardSet { name: "", boards }), loosest).repeats_of_archived(earlier)
   )
 }
 
 // Returns each run's first planned board, first earlier board and length.
-fn outline(planned: [List<Board>], earlier: [Board]) -> List<(Int, Int, Int)> {
+fn outline(planned: [List<Placed>], earlier: [Placed]) -> List<(Int, Int, Int)> {
   runs_between(planned, earlier)
     .map(
       run => (run.first().planned.board.number, run.first().earlier.board.number, run.repeats.size)
@@ -39,7 +38,7 @@ test "a set that was played twice gives two runs" {
 
 test "a run ends at a gap in either set's numbers" {
   var gapped = boards_of([1, 2, 3])
-  gapped[2].number = 4
+  gapped[2].board.number = 4
   expect outline([gapped], boards_of([1, 2, 3])) == [(1, 1, 2), (4, 3, 1)]
   expect outline([boards_of([1, 2, 3])], gapped) == [(1, 1, 2), (3, 4, 1)]
 }

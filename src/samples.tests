@@ -6,6 +6,7 @@ import ./deal { Deal }
 import ./model { PlainDeal, PlainRules }
 import ./notation
 import ./pbn { Board }
+import ./repeats { Placed }
 
 fn checked(plain: PlainDeal) -> Deal {
   notation.parse_deal(plain.written()) catch e { panic("a sample was refused: {e}") }
@@ -14,8 +15,11 @@ fn checked(plain: PlainDeal) -> Deal {
 pub fn packed(plain: PlainDeal) -> Layout { checked(plain).layout }
 
 // Numbers the boards from 1, with one on each line.
-pub fn boards(deals: [PlainDeal]) -> List<Board> {
-  List.filled_by(deals.size, at => Board { number: at + 1, line: at + 1, deal: checked(deals[at]) })
+pub fn boards(deals: [PlainDeal]) -> List<Placed> {
+  List.filled_by(deals.size, at => Placed {
+    position: at,
+    board: Board { number: at + 1, line: at + 1, deal: checked(deals[at]) },
+  })
 }
 
 pub fn plain_rules(equivalence: Equivalence) -> PlainRules {

@@ -15,7 +15,7 @@ test "nothing is forgotten, and whatever comes twice is an echo" (
   second: List<Fingerprint>,
 ) {
   (sieve, echoes) = Sieve.of([packed(first), packed(second)], 8)
-  echoed = List.filled_by(echoes.size(), at => echoes.at(at))
+  echoed = echoes.list()
   all = first + second
   for print in all {
     expect sieve.may_have(print)
@@ -28,7 +28,7 @@ test "a large set is shared among cores, and still holds back most strangers" {
   prints = random_prints(3 * few, edit rng) + [0, (1 << 40) - 1]
   twice = prints.last_items(1000)
   (sieve, echoes) = Sieve.of([packed(prints), packed(twice)], 8)
-  echoed = Set.of(List.filled_by(echoes.size(), at => echoes.at(at)))
+  echoed = Set.of(echoes.list())
   expect prints.all(print => sieve.may_have(print)) and twice.all(print => echoed.has(print))
   expect echoes.size() < prints.size / 50
   expect random_prints(10_000, edit rng).count(print => sieve.may_have(print)) < 500

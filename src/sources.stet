@@ -11,8 +11,17 @@ pub data Source { name: Text, path: Path }
 // between them, which takes a fraction of the memory that a Source for each would.
 pub type Batch = lone(Source) | in_folder(Source, Text)
 
-// `passed_over` counts the files in folders that aren't named as PBN files.
-pub data Listing { batches: List<Batch> = [], problems: List<Text> = [], passed_over: Int = 0 }
+// `passed_over` counts the files in folders that aren't named as PBN files. A device counts as a
+// pipe, since neither can be read twice.
+pub data Listing {
+  batches: List<Batch> = [],
+  problems: List<Text> = [],
+  passed_over: Int = 0,
+  has_pipe: Bool = false,
+}
+
+// A file's batch, and its place in that batch.
+pub data FileId { batch: Int, index: Int }
 
 // `kind` is :unknown if it has to be looked up.
 data Entry { name: Text, kind: system.FileKind }
@@ -21,6 +30,7 @@ data Entry { name: Text, kind: system.FileKind }
 type Item =
   | folder(Source, is_named: Bool)
   | files(Batch)
+  | pipe(Source)
   | problem(Text)
   | other_files(Int)
   | start_of_named
@@ -28,6 +38,14 @@ type Item =
 
 pub fn Source.below(self, name: Str) -> Source {
   Source { name: "{@name.trim_suffix("/")}/{name}", path: "{@path}/{name}" }
+}
+
+pub fn Listing.source(self, file: FileId) -> Source {
+  match @batches[file.batch] {
+    :lone(source) => source
+    :in_folder(folder, names) =>
+      folder.below(names.split('/').get(file.index) else panic("a file's id comes from its batch"))
+  }
 }
 
 pub fn list(named: [cli.File]) -> Listing {
@@ -39,6 +57,10 @@ pub fn list(named: [cli.File]) -> Listing {
     match take item {
       :folder(_, _) => panic("every folder has been opened")
       :files(batch) => listing.batches.push(batch)
+      :pipe(source) => {
+        listing.batches.push(:lone(source))
+        listing.has_pipe = true
+      }
       :problem(message) => listing.problems.push(message)
       :other_files(count) => listing.passed_over += count
       :start_of_named => batches_before = listing.batches.size
@@ -53,7 +75,12 @@ pub fn list(named: [cli.File]) -> Listing {
 
 fn named_item(take source: Source) -> Item {
   details = io.stat(source.path) catch e { return :problem(e.unquoted()) }
-  if details?.kind == :folder { :folder(source, is_named: true) } else { :files(:lone(source)) }
+  kind = details?.kind else :file
+  if kind is :folder { :folder(source, is_named: true) } else { lone_item(source, kind) }
+}
+
+fn lone_item(take source: Source, kind: system.FileKind) -> Item {
+  if kind is :file { :files(:lone(source)) } else { :pipe(source) }
 }
 
 // Opens all the folders of one depth, on several cores.
@@ -121,7 +148,7 @@ fn odd_item(take entry: Source, listed_kind: system.FileKind) -> Item? {
   } else if kind is :link {
     :problem("{entry.name}: this link wasn't followed, and may lead to more deals")
   } else if entry.name.bytes.ends_with_no_case_ascii(".pbn") {
-    :files(:lone(entry))
+    lone_item(entry, kind)
   } else {
     none
   }

@@ -39,6 +39,7 @@ expect_text err "past/more: this link wasn't followed"
 expect_exit 1 "$PROGRAM" new.pbn --archive past/more
 
 cat old.pbn | expect_exit 1 "$PROGRAM" new.pbn --archive /dev/stdin
+cat new.pbn | expect_exit 1 "$PROGRAM" /dev/stdin --archive old.pbn
 
 expect_exit 0 "$PROGRAM" --help
 expect_text out usage

@@ -1,0 +1,86 @@
+// What's kept from one core's turn at reading, which is far less than the boards that it read.
+import ./changes { Equivalence }
+import ./fingerprints { Fingerprint, Fingerprints, fingerprints_of }
+import ./pbn { Board }
+import ./repeats { Placed }
+import ./sieve { Sieve }
+import ./sources { FileId }
+
+// What to keep of the boards.
+pub type Goal = fingerprints | fingerprints_and_boards | boards_through(read Sieve)
+
+pub data Picked { file: FileId, placed: Placed, print: Fingerprint }
+
+pub type Flaw = unreadable(Text) | no_deals | at_line(pbn.Problem)
+
+// A part is read in stretches, which are the files from `first_file` on. If it keeps fingerprints,
+// `ends` counts those up to the end of each stretch.
+pub data Part {
+  first_file: FileId,
+  boards: Int = 0,
+  prints: Fingerprints = Fingerprints(),
+  ends: List<u32> = [],
+  picked: List<Picked> = [],
+  flaws: List<(FileId, Flaw)> = [],
+}
+
+pub fn Part.add_file(edit self, file: FileId, bytes: [u8], goal: Goal, equivalence: Equivalence) {
+  contents = pbn.parse_file(bytes)
+  if contents.boards.is_empty() and contents.problems.is_empty() { @flaws.push((file, :no_deals)) }
+  for problem in contents.problems { @flaws.push((file, :at_line(problem))) }
+  @add_boards(file, 0, contents.boards, goal, equivalence)
+}
+
+// Keeps the place of a file whose boards aren't in this part.
+pub fn Part.skip_file(edit self) { @ends.push(u32(@prints.size())) }
+
+fn Part.add_boards(
+  edit self,
+  file: FileId,
+  first_position: Int,
+  boards: [Board],
+  goal: Goal,
+  equivalence: Equivalence,
+) {
+  prints = fingerprints_of(boards, equivalence)
+  @boards += boards.size
+  match goal {
+    :boards_through(sieve) => for at, print in prints {
+      if sieve.may_have(print) { @pick(file, first_position + at, boards[at], print) }
+    }
+    :fingerprints => @add_prints(prints)
+    :fingerprints_and_boards => {
+      @add_prints(prints)
+      for at, print in prints { @pick(file, first_position + at, boards[at], print) }
+    }
+  }
+}
+
+fn Part.pick(edit self, file: FileId, position: Int, board: Board, print: Fingerprint) {
+  @picked.push(Picked { file, placed: Placed { position, board }, print })
+}
+
+fn Part.add_prints(edit self, prints: [Fingerprint]) {
+  @prints.extend(prints)
+  @ends.push(u32(@prints.size()))
+}
+
+// Gives back the lists' spare room, since there may be thousands of parts.
+pub fn Part.finish(edit self) {
+  @prints.shrink_to_fit()
+  @ends.shrink_to_fit()
+}
+
+// The stretch that has the board with this place among the part's fingerprints.
+pub fn Part.stretch_of(self, board: Int) -> Int { @ends.partition_point(end => end <= board) }
+
+pub fn Part.start_of(self, stretch: Int) -> Int {
+  if stretch == 0 { 0 } else { @ends[stretch - 1] }
+}
+
+// Whether these are still the boards of a stretch, as far as their fingerprints can tell.
+pub fn Part.has_stretch(self, stretch: Int, boards: [Board], equivalence: Equivalence) -> Bool {
+  start = @start_of(stretch)
+  fingerprints_of(boards, equivalence)
+    == List.filled_by(@ends[stretch] - start, at => @prints.at(start + at))
+}

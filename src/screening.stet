@@ -1,0 +1,85 @@
+// Narrows the planned and archived boards down to those that may be repeats, or be repeated.
+//
+// Only the planned boards' fingerprints are kept at first. The archive is sifted by those, and then
+// the few planned boards whose fingerprints turn out to be shared are read again.
+import cores
+import printf
+import ./changes { Equivalence }
+import ./fingerprints { Fingerprints }
+import ./parts { Goal, Part, Picked }
+import ./reading
+import ./repeats { BoardSet }
+import ./sieve { Sieve }
+import ./sources { FileId, Listing }
+import ./suspects
+
+// `sets` has the boards that need a closer look, by file, and `boards` counts all that were read.
+pub data Screened { sets: List<BoardSet>, boards: Int, problems: List<Text> }
+
+// More bits would make fewer false suspects, but a large plan's sieve would outgrow the caches.
+const sieve_bits_each = 8
+
+// Returns the plan and the archive. If the planned files can't be read twice, because they change
+// or because starting again would find a pipe empty, all their boards are kept instead.
+pub fn screen(
+  planned: Listing,
+  archive: Listing,
+  equivalence: Equivalence,
+) -> (Screened, Screened) {
+  if not planned.has_pipe and not archive.has_pipe {
+    {
+      return screen_by(:fingerprints, planned, archive, equivalence)
+    } catch _ {}
+  }
+
+  screen_by(:fingerprints_and_boards, planned, archive, equivalence) catch _ {
+    panic("boards that are kept aren't read again")
+  }
+}
+
+fn screen_by(
+  goal: Goal,
+  planned: Listing,
+  archive: Listing,
+  equivalence: Equivalence,
+) -> (Screened, Screened) fails reading.Changed {
+  plan_parts = reading.read_all(planned, goal, equivalence)
+  plan_prints = prints_of(plan_parts)
+  (sieve, echoes) = Sieve.of(plan_prints, sieve_bits_each)
+
+  archive_parts = reading.read_all(archive, :boards_through(sieve), equivalence)
+  archive_picks = archive_parts.flat_map(part => part.picked)
+  var archive_prints = Fingerprints()
+  archive_prints.extend(archive_picks.map(pick => pick.print))
+
+  wanted = suspects.find(plan_prints, echoes, archive_prints)
+  with_suspects = List.filled_by(wanted.size, at => at).filter(at => not wanted[at].is_empty())
+  plan_picks =
+    cores.map(with_suspects, at => reading.recall(planned, plan_parts[at], wanted[at], equivalence))
+  (gather(planned, plan_parts, plan_picks.flatten()), gather(archive, archive_parts, archive_picks))
+}
+
+fn prints_of(parts: [Part]) -> List<read Fingerprints> {
+  var sets = List<read Fingerprints>()
+  for part in parts { sets.push(part.prints) }
+  sets
+}
+
+fn gather(listing: Listing, parts: [Part], picks: [Picked]) -> Screened {
+  sets = picks.chunks_by(pick => pick.file).map(group => BoardSet {
+    name: shown_name(listing, group[0].file),
+    boards: group.map(pick => pick.placed),
+  })
+
+  problems = parts.flat_map(part => part.flaws).map(((file, flaw)) => match flaw {
+    :unreadable(message) => message
+    :no_deals => "{shown_name(listing, file)}: no PBN deals in this file"
+    :at_line(problem) => "{shown_name(listing, file)}:{problem.line}: {problem.message}"
+  })
+
+  Screened { sets, boards: parts.sum(part => part.boards), problems }
+}
+
+fn shown_name(listing: Listing, file: FileId) -> Text {
+  printf.replace_control_chars(listing.source(file).name)
+}

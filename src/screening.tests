@@ -1,0 +1,59 @@
+import system { FakeDisk }
+import ./model
+import ./samples
+import ./sources { Source }
+
+with Fs, Disk, FileInfo, FileControl = FakeDisk.new()
+
+const exact_only = Equivalence { rotates_seats: true, exchanges_suits: true, low_ranks: 0 }
+
+fn export_of(seeds: [u64]) -> List<u8> {
+  games = List.filled_by(
+    seeds.size,
+    at => samples.exported_game(at + 1, model.shuffled_deal(seeds[at]), false),
+  )
+  games.join("").into_bytes()
+}
+
+fn folder(name: Str, files: Str) -> Listing {
+  Listing { batches: [:in_folder(Source { name, path: "./{name}" }, files)] }
+}
+
+// Returns the number of boards, and then the names and positions of those that were kept.
+fn outline(screened: Screened) -> Text {
+  sets = screened.sets.map(set => " {set.name} {set.boards.map(placed => placed.position)}")
+  "{screened.boards}{sets.join("")}"
+}
+
+fn screened_folders(has_pipe: Bool = false) -> (Text, Text) {
+  planned = Listing { ..folder("new", "a/gone/b/c"), has_pipe }
+  (plan, archive) = screen(planned, folder("old", "a/b"), exact_only)
+  (outline(plan), outline(archive))
+}
+
+fn fill_disk() {
+  Fs.files["new/a"] = export_of([1, 2, 3])
+  Fs.files["new/b"] = export_of([4, 5])
+  Fs.files["new/c"] = export_of([6, 7, 2])
+  Fs.files["old/a"] = export_of([8, 9])
+  Fs.files["old/b"] = export_of([10, 6, 3])
+}
+
+const expected = ("8 new/a [1, 2] new/c [0, 2]", "5 old/b [1, 2]")
+
+test "only the boards that share a fingerprint are kept" {
+  fill_disk()
+  expect screened_folders(has_pipe: each(false, true)) == expected
+}
+
+test "a planned file that changes between its readings is checked as it is now" {
+  fill_disk()
+  Fs.read.answer_next(:ok(export_of(each([u64(2), 3, 1], [u64(3), 2, 9], [u64(1), 2, 11]))))
+  expect screened_folders() == expected
+}
+
+test "nothing is read twice if there's a pipe" {
+  fill_disk()
+  Fs.read.answer_next(:ok(export_of([2])))
+  expect screened_folders(has_pipe: true) == ("6 new/a [0] new/c [0, 2]", "5 old/b [1]")
+}
