@@ -12,17 +12,38 @@ pub type DealTag = quoted | unquoted | absent
 // `line` is where the Deal tag is, or else the Board tag.
 pub data Game { numbering: Numbering, deal: DealTag, line: Int }
 
+// A place that's outside any game, string or comment, so that a search can start there.
+pub data Gap { at: Size, line: Int }
+
 // `values` has each game's deal as it's written, or nothing if it has none in quotes.
-pub data Games { list: List<Game> = [], values: List<[u8]> = [], unclosed_comment: Int? = none }
+pub data Games {
+  list: List<Game> = [],
+  values: List<[u8]> = [],
+  end: Gap,
+  unclosed_comment: Int? = none,
+}
+
+// Where some text is in its file. It begins at a gap on `first_line`.
+pub data Extent { first_line: Int, starts_file: Bool, ends_file: Bool }
 
 // A tag's value is none if it isn't in quotes.
 data Tag { line: Int, value: [u8]? }
 
 data Tags { board: Tag? = none, deal: Tag? = none }
 
-pub fn find_games(bytes: [u8]) -> Games {
-  text = bytes.strip_prefix("\u{feff}") else bytes
-  var games = Games {}, tags = Tags {}, line = 1, at = past_escape(text, 0)
+// Finds the games that begin before `until`, and the gap after them. If the file goes on, a game
+// that may go on too is left for a later search.
+pub fn find_games(bytes: [u8], extent: Extent, until: Int) -> Games {
+  text = if extent.ends_file {
+    bytes
+  } else {
+    bytes[..bytes.find_last('\n').map(at => at + 1) else 0]
+  }
+
+  var games = Games { end: Gap { at: 0, line: extent.first_line } }, finished = 0
+  var tags = Tags {}
+  var line = extent.first_line
+  var at = if extent.starts_file { past_opening(text) } else { 0 }
   loop {
     at += text[at..].find_in(marks) else break
     mark = text[at]
@@ -52,24 +73,43 @@ pub fn find_games(bytes: [u8]) -> Games {
         at = text.skip(name_start, name_letters)
         name = text[name_start..at]
 
+        is_board = name.equals_no_case_ascii("Board")
+        if not is_board and not name.equals_no_case_ascii("Deal") { continue }
+
         // A second tag of one kind also begins a game, for files that lack the blank lines.
-        if name.equals_no_case_ascii("Board") {
-          if tags.board is not none { games.add(replace(edit tags, Tags {})) }
-          if tags.deal is none and games.add_usual(text, tag_start, edit line) is some(end) {
-            at = end
-          } else {
-            tags.board = Tag { line, value: quoted_value(text, at) }
-          }
-        } else if name.equals_no_case_ascii("Deal") {
-          if tags.deal is not none { games.add(replace(edit tags, Tags {})) }
-          tags.deal = Tag { line, value: quoted_value(text, at) }
+        if (if is_board { tags.board } else { tags.deal }) is not none {
+          games.add(replace(edit tags, Tags {}))
         }
+
+        if tags.board is none and tags.deal is none {
+          (games.end, finished) = (Gap { at: tag_start, line }, games.list.size)
+          if tag_start >= until { return games }
+          if games.add_usual(text, until) {
+            (at, line, finished) = (games.end.at, games.end.line, games.list.size)
+            continue
+          }
+        }
+
+        tag = Tag { line, value: quoted_value(text, at) }
+        if is_board { tags.board = tag } else { tags.deal = tag }
       }
     }
   }
 
-  games.add(tags)
+  if extent.ends_file {
+    games.add(tags)
+    games.end = Gap { at: text.size, line }
+  } else {
+    games.list.truncate(finished)
+    games.values.truncate(finished)
+    games.unclosed_comment = none
+  }
+
   games
+}
+
+fn past_opening(text: [u8]) -> Int {
+  past_escape(text, if text.starts_with(byte_order_mark) { byte_order_mark.size } else { 0 })
 }
 
 fn Games.add(edit self, tags: Tags) {
@@ -94,17 +134,18 @@ fn numbering_of(value: [u8]) -> Numbering {
   :given(u32.of(digits) else return :next)
 }
 
+const byte_order_mark: Str = "\u{feff}"
 const board_opening: Str = "[Board \""
 const deal_opening: Str = "[Deal \""
 
 // Adds games for as long as they have the usual form: a numbered Board tag, and then a Deal tag of
 // a tidy deal's size, each at the start of a line, with no brace before either and no blank line
-// between them. The first Board tag is at `start`, on `line`. Returns where to go on from, and
-// moves `line` there, or returns none if the first game is unusual.
-simd fn Games.add_usual(edit self, text: [u8], start: Size, edit line: Int) -> Size? {
+// between them. Starts at `end`, moves it past them, and returns whether there were any.
+simd fn Games.add_usual(edit self, text: [u8], until: Int) -> Bool {
   from text
 
-  var end: Size? = none, at = start, lines = line
+  games_before = @list.size
+  var at = @end.at, lines = @end.line
   while board_number(text[at..]) is some(number) {
     at = next_stop(text, at + 1, edit lines, stops_at_blank: true)
     if not opens_line(text, at, deal_opening) { break }
@@ -116,19 +157,19 @@ simd fn Games.add_usual(edit self, text: [u8], start: Size, edit line: Int) -> S
 
     @list.push(Game { numbering: :given(number), deal: :quoted, line: lines })
     @values.push(value)
-    (end, line) = (value_end + 1, lines)
+    @end = Gap { at: value_end + 1, line: lines }
 
     at = next_stop(text, value_end + 1, edit lines, stops_at_blank: false)
-    if not opens_line(text, at, board_opening) {
+    if at >= until or not opens_line(text, at, board_opening) {
       if text[value_end..at].find_last('\n') is some(last_break) {
-        (end, line) = (value_end + last_break, lines - 1)
+        @end = Gap { at: value_end + last_break, line: lines - 1 }
       }
 
       break
     }
   }
 
-  end
+  @list.size > games_before
 }
 
 // Whether `opening` is at `at`, and begins a line. Strings and comments end with their line, apart

@@ -14,13 +14,24 @@ pub data Problem { line: Int, message: Text }
 
 pub data Contents { boards: List<Board> = [], problems: List<Problem> = [] }
 
-type Collector { contents: Contents = Contents {}, last_number: Int = 0, last_deal: Deal? = none }
+// A place between two games, with all that's needed to read on from there. The default is a file's
+// start.
+pub data Mark { at: Size = 0, line: Int = 1, last_number: Int = 0, last_deal: Deal? = none }
+
+type Collector { contents: Contents = Contents {}, last_number: Int, last_deal: Deal? }
 
 pub fn parse_file(bytes: [u8]) -> Contents {
   tested claim same as plain_pbn.plain_parse_file
 
-  found = games.find_games(bytes)
-  var collector = Collector {}
+  parse_stretch(bytes, Mark {}, bytes.size, ends_file: true).0
+}
+
+// Takes a file's bytes from `start` on, and reads the games that begin before the offset `until`,
+// as far as those bytes hold them whole. Also returns where to go on from.
+pub fn parse_stretch(bytes: [u8], start: Mark, until: Size, ends_file: Bool) -> (Contents, Mark) {
+  extent = games.Extent { first_line: start.line, starts_file: start.at == 0, ends_file }
+  found = games.find_games(bytes, extent, until - start.at)
+  var collector = Collector { last_number: start.last_number, last_deal: start.last_deal }
   collector.contents.boards.reserve(found.list.size)
   for first in 0..found.list.size by 8 {
     values = found.values[first..].first_items(8)
@@ -32,7 +43,8 @@ pub fn parse_file(bytes: [u8]) -> Contents {
     collector.refuse(line, "this comment is never closed, so the rest of the file is unread")
   }
 
-  collector.contents
+  Collector { contents, last_number, last_deal } = take collector
+  (contents, Mark { at: start.at + found.end.at, line: found.end.line, last_number, last_deal })
 }
 
 fn Collector.refuse(edit self, line: Int, take message: Text) {

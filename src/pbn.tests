@@ -141,3 +141,27 @@ test "no mark in a usual game goes unnoticed, wherever it is" {
     expect parse_file(text) == plain_pbn.plain_parse_file(text)
   }
 }
+
+test "a file that's read in stretches reads as it does whole" (seed: u64) {
+  var rng = random.new(seed), mark = Mark {}, read_so_far = Contents {}
+  text = samples.damaged_export(edit rng, 12)
+  while mark.at < text.size {
+    end = min(mark.at + rng.below(1500), text.size)
+    until = mark.at + rng.below(1500)
+    (contents, next) = parse_stretch(text[mark.at..end], mark, until, end == text.size)
+    read_so_far.boards.extend(contents.boards)
+    read_so_far.problems.extend(contents.problems)
+
+    // After a comment that's never closed, only the file's end lets the reader go on.
+    if next.at == mark.at and rng.below(8) == 0 {
+      (rest, _) = parse_stretch(text[mark.at..], mark, text.size, true)
+      read_so_far.boards.extend(rest.boards)
+      read_so_far.problems.extend(rest.problems)
+      break
+    }
+
+    mark = next
+  }
+
+  expect read_so_far == plain_pbn.plain_parse_file(text)
+}
