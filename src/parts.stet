@@ -1,7 +1,7 @@
 // What's kept from one core's turn at reading, which is far less than the boards that it read.
 import ./changes { Equivalence }
 import ./fingerprints { Fingerprint, Fingerprints, fingerprints_of }
-import ./pbn { Board }
+import ./pbn { Board, Contents, Mark }
 import ./repeats { Placed }
 import ./sieve { Sieve }
 import ./sources { FileId }
@@ -13,10 +13,13 @@ pub data Picked { file: FileId, placed: Placed, print: Fingerprint }
 
 pub type Flaw = unreadable(Text) | no_deals | at_line(pbn.Problem)
 
-// A part is read in stretches, which are the files from `first_file` on. If it keeps fingerprints,
-// `ends` counts those up to the end of each stretch.
+// A part is read in stretches, which are either the files from `first_file` on, or else the pieces
+// of that file between `marks`. If it keeps fingerprints, `ends` counts those up to each stretch's
+// end.
 pub data Part {
   first_file: FileId,
+  first_position: Int = 0,
+  marks: List<Mark> = [],
   boards: Int = 0,
   prints: Fingerprints = Fingerprints(),
   ends: List<u32> = [],
@@ -29,6 +32,18 @@ pub fn Part.add_file(edit self, file: FileId, bytes: [u8], goal: Goal, equivalen
   if contents.boards.is_empty() and contents.problems.is_empty() { @flaws.push((file, :no_deals)) }
   for problem in contents.problems { @flaws.push((file, :at_line(problem))) }
   @add_boards(file, 0, contents.boards, goal, equivalence)
+}
+
+pub fn Part.add_stretch(
+  edit self,
+  start: Mark,
+  contents: Contents,
+  goal: Goal,
+  equivalence: Equivalence,
+) {
+  if goal is :fingerprints { @marks.push(start) }
+  for problem in contents.problems { @flaws.push((@first_file, :at_line(problem))) }
+  @add_boards(@first_file, @boards, contents.boards, goal, equivalence)
 }
 
 // Keeps the place of a file whose boards aren't in this part.
@@ -69,6 +84,26 @@ fn Part.add_prints(edit self, prints: [Fingerprint]) {
 pub fn Part.finish(edit self) {
   @prints.shrink_to_fit()
   @ends.shrink_to_fit()
+}
+
+pub fn Part.finish_at(edit self, end: Mark) {
+  if not @marks.is_empty() { @marks.push(end) }
+  @marks.shrink_to_fit()
+  @finish()
+}
+
+// Moves a piece of a file down by the lines and the boards that have turned out to come before it.
+pub fn Part.shift(edit self, lines: Int, boards: Int) {
+  @first_position += boards
+  for edit mark in @marks { mark.line += lines }
+  for edit pick in @picked {
+    pick.placed.position += boards
+    pick.placed.board.line += lines
+  }
+
+  for edit entry in @flaws {
+    if edit entry.1 is :at_line(problem) { problem.line += lines }
+  }
 }
 
 // The stretch that has the board with this place among the part's fingerprints.

@@ -2,43 +2,97 @@
 import cores
 import io
 import ./changes { Equivalence }
+import ./large_files { LargeFile }
 import ./parts { Goal, Part, Picked }
 import ./repeats { Placed }
-import ./sources { Batch, FileId, Listing, Source }
-import ./pbn
+import ./sources { Batch, FileId, Listing }
+import ./pbn { Board }
 
 // A file no longer has the boards that it had when it was first read.
 pub data Changed {}
 
+// A file of more bytes than this isn't held whole.
+const largest_small_file = 256 << 10
+
+// A file's parts are in order, but the large files' come after the others.
 pub fn read_all(listing: Listing, goal: Goal, equivalence: Equivalence) -> List<Part> {
   numbers = List.filled_by(listing.batches.size, number => number)
-  cores.map(numbers, number => read_batch(listing.batches[number], number, goal, equivalence))
+  batches =
+    cores.map(numbers, number => read_batch(listing.batches[number], number, goal, equivalence))
+  var all = List<Part>(), large = List<LargeFile>()
+  all.reserve(batches.size)
+  for (part, left) in take batches {
+    all.push(part)
+    large.append(left)
+  }
+
+  outcomes = large_files.read_all(large, goal, equivalence)
+  for at, outcome in take outcomes {
+    match take outcome {
+      some(file_parts) => all.append(file_parts)
+
+      // A whole read says what's wrong, and copes with a file that's being written.
+      none => {
+        var part = Part { first_file: large[at].id }
+        read_whole(edit part, large[at].id, large[at].path, goal, equivalence)
+        all.push(part)
+      }
+    }
+  }
+
+  all
 }
 
-fn read_batch(batch: Batch, number: Int, goal: Goal, equivalence: Equivalence) -> Part {
-  var part = Part { first_file: FileId { batch: number, index: 0 } }
+// Also returns the large files, which it leaves unread.
+fn read_batch(
+  batch: Batch,
+  number: Int,
+  goal: Goal,
+  equivalence: Equivalence,
+) -> (Part, List<LargeFile>) {
+  var part = Part { first_file: FileId { batch: number, index: 0 } }, large = List<LargeFile>()
   match batch {
-    :lone(source) => read_file(edit part, part.first_file, source, goal, equivalence)
+    :lone(source) =>
+      read_file(edit part, edit large, part.first_file, source.path, goal, equivalence)
     :in_folder(folder, names) => {
       // A name is quicker to find in an open folder, but its whole path gives the right message.
       opened = some(io.Folder.open_to_read(folder.path)) catch _ { none }
       for index, name in names.split('/').list() {
         file = FileId { batch: number, index }
-        if opened is some(open) and (some(open.read(name)) catch _ { none }) is some(bytes) {
+        if opened is some(open)
+            and (some(open.read(name, largest_small_file)) catch _ { none }) is some(bytes) {
           part.add_file(file, bytes, goal, equivalence)
         } else {
-          read_file(edit part, file, folder.below(name), goal, equivalence)
+          read_file(edit part, edit large, file, folder.below(name).path, goal, equivalence)
         }
       }
     }
   }
 
   part.finish()
-  part
+  (part, large)
 }
 
-fn read_file(edit part: Part, file: FileId, source: Source, goal: Goal, equivalence: Equivalence) {
-  bytes = io.read(source.path) catch e {
+fn read_file(
+  edit part: Part,
+  edit large: List<LargeFile>,
+  id: FileId,
+  path: Path,
+  goal: Goal,
+  equivalence: Equivalence,
+) {
+  if (io.stat(path) catch _ { none }) is some(details)
+      and details.kind is :file
+      and details.size > largest_small_file {
+    large.push(LargeFile { id, path, details })
+    part.skip_file()
+  } else {
+    read_whole(edit part, id, path, goal, equivalence)
+  }
+}
+
+fn read_whole(edit part: Part, file: FileId, path: Path, goal: Goal, equivalence: Equivalence) {
+  bytes = io.read(path) catch e {
     part.flaws.push((file, :unreadable(e.unquoted())))
     return part.skip_file()
   }
@@ -52,16 +106,45 @@ pub fn recall(listing: Listing, part: Part, wanted: [Int], equivalence: Equivale
     fails Changed {
   if not part.picked.is_empty() { return wanted.map(board => part.picked[board]) }
 
+  {
+    if part.marks.is_empty() {
+      return recall_by(part, wanted, equivalence, stretch => {
+        file = FileId { ..part.first_file, index: part.first_file.index + stretch }
+        (file, 0, pbn.parse_file(io.read(listing.source(file).path)).boards)
+      })
+    }
+
+    reader = large_files.Reader.open(listing.source(part.first_file).path)
+    recall_by(
+      part,
+      wanted,
+      equivalence,
+      stretch => (
+        part.first_file,
+        part.first_position + part.start_of(stretch),
+        reader.boards_between(part.marks[stretch], part.marks[stretch + 1]),
+      ),
+    )
+  } catch _ {
+    fail Changed {}
+  }
+}
+
+// `read_stretch` returns a stretch's file, the position there of its first board, and its boards.
+fn recall_by(
+  part: Part,
+  wanted: [Int],
+  equivalence: Equivalence,
+  read_stretch: fn(Int) -> (FileId, Int, List<Board>) fails io.Error,
+) -> List<Picked> {
   var picked = List<Picked>()
   for group in wanted.chunks_by(board => part.stretch_of(board)) {
     stretch = part.stretch_of(group[0])
-    file = FileId { ..part.first_file, index: part.first_file.index + stretch }
-    bytes = io.read(listing.source(file).path) catch _ { fail Changed {} }
-    boards = pbn.parse_file(bytes).boards
+    (file, first_position, boards) = read_stretch(stretch)
     if not part.has_stretch(stretch, boards, equivalence) { fail Changed {} }
     for board in group {
-      position = board - part.start_of(stretch)
-      placed = Placed { position, board: boards[position] }
+      at = board - part.start_of(stretch)
+      placed = Placed { position: first_position + at, board: boards[at] }
       picked.push(Picked { file, placed, print: part.prints.at(board) })
     }
   }

@@ -65,17 +65,21 @@ fn prints_of(parts: [Part]) -> List<read Fingerprints> {
   sets
 }
 
-fn gather(listing: Listing, parts: [Part], picks: [Picked]) -> Screened {
+fn gather(listing: Listing, parts: [Part], take picks: List<Picked>) -> Screened {
+  picks.sort_by(pick => pick.file)
   sets = picks.chunks_by(pick => pick.file).map(group => BoardSet {
     name: shown_name(listing, group[0].file),
     boards: group.map(pick => pick.placed),
   })
 
-  problems = parts.flat_map(part => part.flaws).map(((file, flaw)) => match flaw {
-    :unreadable(message) => message
-    :no_deals => "{shown_name(listing, file)}: no PBN deals in this file"
-    :at_line(problem) => "{shown_name(listing, file)}:{problem.line}: {problem.message}"
-  })
+  problems = parts
+    .flat_map(part => part.flaws)
+    .sorted_by(((file, _)) => file)
+    .map(((file, flaw)) => match flaw {
+      :unreadable(message) => message
+      :no_deals => "{shown_name(listing, file)}: no PBN deals in this file"
+      :at_line(problem) => "{shown_name(listing, file)}:{problem.line}: {problem.message}"
+    })
 
   Screened { sets, boards: parts.sum(part => part.boards), problems }
 }

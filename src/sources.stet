@@ -23,6 +23,8 @@ pub data Listing {
 // A file's batch, and its place in that batch.
 pub data FileId { batch: Int, index: Int }
 
+pub FileId is Ordered
+
 // `kind` is :unknown if it has to be looked up.
 data Entry { name: Text, kind: system.FileKind }
 

@@ -73,3 +73,35 @@ assert lines == [
 
 lines = check(["archive"], 0)
 assert lines == ["Checked 525,600 planned boards and 0 archived boards.", "No repeats."], lines
+
+# The same sessions as one exported file, which is read in pieces, here from inside a folder.
+os.mkdir("export")
+with open("export/all.pbn", "w", newline="\r\n") as export:
+    for session in range(SESSIONS):
+        with open(f"archive/{session:05}.pbn") as file:
+            export.write(file.read())
+    export.write('[Board "99"]\n')
+save("export/next.pbn", planned)
+
+
+def line_of(session, board):
+    return 16 * (BOARDS * session + board - 1) + 11
+
+
+def check_export(arguments, expected_pairs):
+    run = subprocess.run([os.environ["PROGRAM"], *arguments], capture_output=True, text=True)
+    problem = f"repeats: export/all.pbn:{16 * BOARDS * SESSIONS + 1}: board 99 has no Deal tag\n"
+    assert (run.returncode, run.stderr) == (2, problem), run
+    assert "boards 5-16 repeat export/all.pbn boards 21-32, a run of 12\n" in run.stdout, run
+    pairs = [line.rpartition(")")[0] for line in run.stdout.splitlines() if "(line " in line]
+    assert pairs == [
+        f"  {kind}: board {board} (line {line_of(0, board)})"
+        f" is board {earlier} (line {line_of(session, earlier)}"
+        for kind, board, session, earlier in expected_pairs
+    ], pairs
+
+
+exact = [("exact", 1, 0, 1)] + [("exact", board, 7000, board + 16) for board in range(5, 17)]
+check_export(["export"], exact)
+check_export(["export/next.pbn", "--archive", "export/all.pbn", "--ignore-low", "9"],
+             exact + [("near", 36, SESSIONS - 1, 36)])

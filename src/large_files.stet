@@ -1,0 +1,194 @@
+// Reads large files a window at a time, on all cores.
+//
+// What a place in a file means depends on all that comes before it, since it may be in a comment,
+// or its board may take its number from the last. So each job guesses its first mark from the bytes
+// just before its own. The jobs are then joined in order, and any that guessed wrong is done again.
+import cores
+import io
+import ./changes { Equivalence }
+import ./parts { Goal, Part }
+import ./pbn { Board, Contents, Mark }
+import ./sources { FileId }
+
+// `details` are from before the file was read.
+pub data LargeFile { id: FileId, path: Path, details: io.Stat }
+
+// These are in bytes, and only change the speed. A window fits a core's first cache, and a margin
+// holds a few games.
+pub data Sizes { window: Positive = 32 << 10, margin: Positive = 4 << 10, job: Positive = 2 << 20 }
+
+type Positive = Size where it > 0
+
+data Job { file: Int, start: Size }
+
+// The lines are counted from wherever the job's guess began.
+data Attempt { start: Mark, end: Mark, part: Part }
+
+// A file's boards come from attempts, whose lines have to be shifted, and from what they missed.
+type Piece = attempt(Int, line_shift: Int) | missed(Part)
+
+pub type Reader { file: io.File, size: Size, sizes: Sizes }
+
+// Returns each file's parts in order, or none if it failed or changed while it was being read.
+pub fn read_all(
+  files: [LargeFile],
+  goal: Goal,
+  equivalence: Equivalence,
+  sizes: Sizes = Sizes {},
+) -> List<List<Part>?> {
+  var jobs = List<Job>(), first_jobs = List<Int>()
+  for file, large in files {
+    first_jobs.push(jobs.size)
+    for start in 0..large.details.size by sizes.job { jobs.push(Job { file, start }) }
+  }
+
+  first_jobs.push(jobs.size)
+  var attempts = cores.map(
+    jobs,
+    job => attempt(files[job.file], job.start, goal, equivalence, sizes) catch _ { none },
+  )
+  joined = cores.map(List.filled_by(files.size, file => file), file => {
+    own = attempts[first_jobs[file]..first_jobs[file + 1]]
+    some(join(files[file], own, goal, equivalence, sizes)) catch _ { none }
+  })
+
+  var results = List<List<Part>?>()
+  for file, outcome in take joined {
+    results.push(match take outcome {
+      some(pieces) => put_together(pieces, edit attempts[first_jobs[file]..first_jobs[file + 1]])
+      none => none
+    })
+  }
+
+  results
+}
+
+// A job gives up on a game or a comment that's longer than itself. Otherwise every job in a file of
+// unclosed comments would read to the end.
+fn attempt(
+  large: LargeFile,
+  from: Size,
+  goal: Goal,
+  equivalence: Equivalence,
+  sizes: Sizes,
+) -> Attempt? {
+  reader = Reader.open(large.path, sizes)
+  start = reader.read(Mark { at: max(from - sizes.margin, 0) }, from, sizes.job, (_, _) => {})
+  if start.at < from { return none }
+  (part, end) = reader.read_part(large.id, start, from + sizes.job, sizes.job, goal, equivalence)
+  Attempt { start, end, part }
+}
+
+fn join(
+  large: LargeFile,
+  attempts: [Attempt?],
+  goal: Goal,
+  equivalence: Equivalence,
+  sizes: Sizes,
+) -> List<Piece> {
+  var pieces = List<Piece>(), mark = Mark {}
+  reader = Reader.open(large.path, sizes)
+  for number, outcome in attempts {
+    tried = outcome else continue
+    catch_up(reader, large.id, edit mark, tried.start.at, goal, equivalence, edit pieces)
+    if mark == Mark { ..tried.start, line: mark.line } {
+      line_shift = mark.line - tried.start.line
+      pieces.push(:attempt(number, line_shift))
+      mark = Mark { ..tried.end, line: tried.end.line + line_shift }
+    }
+  }
+
+  catch_up(reader, large.id, edit mark, reader.size, goal, equivalence, edit pieces)
+  if io.stat(large.path) != large.details { fail reader.file.error(:changed) }
+  pieces
+}
+
+fn catch_up(
+  reader: Reader,
+  id: FileId,
+  edit mark: Mark,
+  until: Size,
+  goal: Goal,
+  equivalence: Equivalence,
+  edit pieces: List<Piece>,
+) {
+  if mark.at >= until { return }
+  (part, end) = reader.read_part(id, mark, until, reader.size, goal, equivalence)
+  pieces.push(:missed(part))
+  mark = end
+}
+
+fn put_together(take pieces: List<Piece>, edit attempts: [Attempt?]) -> List<Part> {
+  var whole = List<Part>(), position = 0
+  for piece in take pieces {
+    var (part, line_shift) = match take piece {
+      :missed(missed) => (missed, 0)
+      :attempt(number, shift) =>
+        ((attempts[number].take() else panic("only a finished attempt is joined")).part, shift)
+    }
+
+    part.shift(line_shift, position)
+    position += part.boards
+    whole.push(part)
+  }
+
+  if position == 0
+      and whole.all(part => part.flaws.is_empty())
+      and edit whole.first() is some(part) {
+    part.flaws.push((part.first_file, :no_deals))
+  }
+
+  whole
+}
+
+pub fn Reader.open(path: Path, sizes: Sizes = Sizes {}) -> Reader {
+  file = io.open(path)
+  Reader { size: file.size(), file, sizes }
+}
+
+// Returns the boards of the games between two marks.
+pub fn Reader.boards_between(self, start: Mark, end: Mark) -> List<Board> {
+  var boards = List<Board>()
+  _ = @read(start, end.at, @size, (_, contents) => boards.extend(contents.boards))
+  boards
+}
+
+fn Reader.read_part(
+  self,
+  id: FileId,
+  start: Mark,
+  until: Size,
+  longest: Size,
+  goal: Goal,
+  equivalence: Equivalence,
+) -> (Part, Mark) {
+  var part = Part { first_file: id }
+  end = @read(
+    start,
+    until,
+    longest,
+    (mark, contents) => part.add_stretch(mark, contents, goal, equivalence),
+  )
+  part.finish_at(end)
+  (part, end)
+}
+
+// Visits the stretches that have the games from `start` up to the offset `until`, and returns the
+// mark after them. Stops short if a window of `longest` bytes doesn't hold the next game.
+fn Reader.read(self, start: Mark, until: Size, longest: Size, visit: fn(Mark, Contents)) -> Mark {
+  var mark = start, buffer = List<u8>(), too_short = 0
+  while mark.at < min(until, @size) and too_short < longest {
+    usual = min(@sizes.window, until - mark.at + @sizes.margin)
+    size = min(max(usual, 2 * too_short), @size - mark.at)
+    buffer.grow_to(size, 0)
+    if @file.read_at(mark.at, edit buffer[..size]) < size { fail @file.error(:changed) }
+
+    (contents, next) =
+      pbn.parse_stretch(buffer[..size], mark, until, ends_file: mark.at + size == @size)
+    too_short = if next.at == mark.at { size } else { 0 }
+    if too_short == 0 { visit(mark, contents) }
+    mark = next
+  }
+
+  mark
+}

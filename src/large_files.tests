@@ -1,0 +1,87 @@
+import random
+import system { FakeDisk }
+import ./model
+import ./plain_pbn
+import ./samples
+
+with Fs, Disk, FileInfo, FileControl = FakeDisk.new()
+
+const exact_only = Equivalence { rotates_seats: true, exchanges_suits: true, low_ranks: 0 }
+
+fn saved(text: [u8]) -> LargeFile {
+  Fs.files["large"] = copy text
+  details = io.stat("large") else panic("it was just saved")
+  LargeFile { id: FileId { batch: 0, index: 0 }, path: "large", details }
+}
+
+fn parts_of(text: [u8], goal: Goal, sizes: Sizes) -> List<Part> {
+  read_all([saved(text)], goal, exact_only, sizes)[0] else panic("the file didn't change")
+}
+
+fn any_sizes(edit rng: random.Rng) -> Sizes {
+  Sizes { window: 1 + rng.below(1500), margin: 1 + rng.below(1000), job: 100 + rng.below(2500) }
+}
+
+// One file in four has no Board tags, so that no job can guess its boards' numbers.
+fn any_text(edit rng: random.Rng) -> List<u8> {
+  text = samples.damaged_export(edit rng, 20) + ['\n']
+  if rng.below(4) == 0 { text.replace("[Board ", "[Round ") } else { text }
+}
+
+test "a file's parts have what the plain reader finds, however it's divided" (seed: u64) {
+  var rng = random.new(seed)
+  text = any_text(edit rng)
+  expected = plain_pbn.plain_parse_file(text)
+  found = parts_of(text, :fingerprints_and_boards, any_sizes(edit rng))
+  expect found.flat_map(part => part.picked).map(pick => (pick.placed.position, pick.placed.board))
+    == List.filled_by(expected.boards.size, at => (at, expected.boards[at]))
+
+  flaws = found.flat_map(part => part.flaws).map(((_, flaw)) => flaw)
+  if expected == Contents {} {
+    expect flaws == [:no_deals]
+  } else {
+    expect flaws == expected.problems.map(problem => parts.Flaw.at_line(problem))
+  }
+}
+
+test "each stretch can be read again from its marks" (seed: u64) {
+  var rng = random.new(seed), boards = List<Board>()
+  text = any_text(edit rng)
+  sizes = any_sizes(edit rng)
+  for part in parts_of(text, :fingerprints, sizes) {
+    expect part.first_position == boards.size
+    for stretch in 0..part.ends.size {
+      again =
+        Reader.open("large", sizes).boards_between(part.marks[stretch], part.marks[stretch + 1])
+      expect part.has_stretch(stretch, again, exact_only)
+      boards.extend(again)
+    }
+  }
+
+  expect boards == plain_pbn.plain_parse_file(text).boards
+}
+
+fn usual_export() -> Text {
+  List
+    .filled_by(
+      40,
+      at => samples.exported_game(at / 2 + 1, model.shuffled_deal(u64(at / 2)), at % 3 == 0),
+    )
+    .join("")
+}
+
+test "every job guesses right in a usual file, even of several tables' results" {
+  (large, sizes) = (saved(usual_export()), Sizes { window: 1500, margin: 1000, job: 2000 })
+  attempts = List.filled_by(
+    large.details.size.ceil_div(sizes.job),
+    job => attempt(large, job * sizes.job, :fingerprints, exact_only, sizes),
+  )
+  pieces = join(large, attempts, :fingerprints, exact_only, sizes)
+  expect pieces.size == attempts.size and pieces.all(piece => piece is :attempt(_, _))
+}
+
+test "a file that changes or goes missing has no parts" {
+  large = saved(usual_export())
+  if each(true, false) { io.save("large", usual_export() + "\n") } else { io.remove("large") }
+  expect read_all([large], :fingerprints, exact_only)[0] is none
+}
