@@ -31,6 +31,9 @@ data Tag { line: Int, value: [u8]? }
 
 data Tags { board: Tag? = none, deal: Tag? = none }
 
+// An exported game seldom has fewer bytes than this.
+const usual_game_size = 256
+
 // Finds the games that begin before `until`, and the gap after them. If the file goes on, a game
 // that may go on too is left for a later search.
 pub fn find_games(bytes: [u8], extent: Extent, until: Int) -> Games {
@@ -41,6 +44,8 @@ pub fn find_games(bytes: [u8], extent: Extent, until: Int) -> Games {
   }
 
   var games = Games { end: Gap { at: 0, line: extent.first_line } }, finished = 0
+  games.list.reserve(text.size / usual_game_size)
+  games.values.reserve(text.size / usual_game_size)
   var tags = Tags {}
   var line = extent.first_line
   var at = if extent.starts_file { past_opening(text) } else { 0 }
@@ -147,7 +152,8 @@ simd fn Games.add_usual(edit self, text: [u8], until: Int) -> Bool {
   games_before = @list.size
   var at = @end.at, lines = @end.line
   while board_number(text[at..]) is some(number) {
-    at = next_stop(text, at + 1, edit lines, stops_at_blank: true)
+    (block, offset) = next_stop(text, at + 1, edit lines, is_before_deal: true)
+    at = block + offset
     if not opens_line(text, at, deal_opening) { break }
     value_start = at + deal_opening.size
     value_end = value_start + tidy_size
@@ -159,9 +165,12 @@ simd fn Games.add_usual(edit self, text: [u8], until: Int) -> Bool {
     @values.push(value)
     @end = Gap { at: value_end + 1, line: lines }
 
-    at = next_stop(text, value_end + 1, edit lines, stops_at_blank: false)
+    // The rest of that block is in the tag. Going on from its end, and not from the tag's, lets the
+    // processor start this search before it has finished the last.
+    (next_block, next_offset) = next_stop(text, block + 64, edit lines, is_before_deal: false)
+    at = next_block + next_offset
     if at >= until or not opens_line(text, at, board_opening) {
-      if text[value_end..at].find_last('\n') is some(last_break) {
+      if text[value_end..max(at, value_end)].find_last('\n') is some(last_break) {
         @end = Gap { at: value_end + last_break, line: lines - 1 }
       }
 
@@ -207,13 +216,18 @@ const block_reach = 64 + 5
 
 // Returns where the next brace, Board tag or Deal tag may be, or else a place near the end with
 // none before it, and counts the line breaks on the way.
-inline fn next_stop(text: [u8], start: Size, edit lines: Int, stops_at_blank: Bool) -> Size {
+inline fn next_stop(
+  text: [u8],
+  start: Size,
+  edit lines: Int,
+  is_before_deal: Bool,
+) -> (Size, Size) {
   var at = start
   while at + block_reach <= text.size {
-    (stops, breaks) = classify(text[at..at + block_reach], stops_at_blank)
+    (stops, breaks) = classify(text[at..at + block_reach], is_before_deal)
     if stops != 0 {
-      lines += (breaks & ~stops & (stops -% 1)).count_ones()
-      return at + stops.trailing_zeros()
+      lines += (breaks & ~(u64.max_value() <<% stops.trailing_zeros())).count_ones()
+      return (at, stops.trailing_zeros())
     }
 
     lines += breaks.count_ones()
@@ -222,26 +236,32 @@ inline fn next_stop(text: [u8], start: Size, edit lines: Int, stops_at_blank: Bo
 
   // The last block overlaps the one before.
   last = text.size - block_reach
-  if last < 0 or at - last >= 64 { return at }
-  (all_stops, all_breaks) = classify(text[last..], stops_at_blank)
+  if last < 0 or at - last >= 64 { return (at, 0) }
+  (all_stops, all_breaks) = classify(text[last..], is_before_deal)
   size = min((all_stops >> (at - last)).trailing_zeros(), 64 - (at - last))
   lines += ((all_breaks >> (at - last)) & ~(u64.max_value() <<% size)).count_ones()
-  at + size
+  (at, size)
 }
 
-// Returns a block's stops and its line breaks. "[Board" and "[Deal" have an A three bytes on, and
-// "[Dealer" is the only other usual tag that does. A false alarm only costs time.
-inline fn classify(block: [u8], stops_at_blank: Bool) -> (u64, u64) {
+// Returns a block's stops and its line breaks. A false alarm only costs time.
+//
+// A bracket differs from a brace only in bit 5, so that bit is set wherever a bracket would matter,
+// and one comparison finds both. It matters if there's no letter after it, or an A three bytes on,
+// as in "[Board" and "[Deal". The only other usual tag with that A is "[Dealer", before the deal.
+inline fn classify(block: [u8], is_before_deal: Bool) -> (u64, u64) {
   require block.size == block_reach
 
-  stops = masks.bitmask_x64(k => {
-    is_spaced = block[k + 1] <= ' '
-    may_be_name = ((block[k + 3] | 0x20) == 'a') & ((block[k + 5] | 0x20) != 'e')
-    (block[k] == '{')
-      | ((block[k] == '[') & (may_be_name | is_spaced))
-      | (stops_at_blank & (block[k] == '\n') & is_spaced)
-  })
+  var marked = [u8(0); 64]
+  for k in 0..64 {
+    // Taking 2 from an A borrows from bit 5, and from any other letter it doesn't.
+    third = block[k + 3]
+    less = if is_before_deal and block[k + 5] == 'e' { third } else { third -% 2 }
+    marked[k] = block[k] | (((third ^ less) | ~(block[k + 1] >> 1)) & 0x20)
+  }
 
+  stops = masks.bitmask_x64(
+    k => (marked[k] == '{') | (is_before_deal & (block[k] == '\n') & (block[k + 1] <= ' '))
+  )
   (stops, masks.bitmask_x64(k => block[k] == '\n'))
 }
 
