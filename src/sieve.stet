@@ -1,6 +1,7 @@
 // A Bloom filter: a set of fingerprints that never forgets one, but may claim a few that it wasn't
 // given. Each sets four bits of one word, so a lookup is a single read.
 import parallel
+import random
 import ./fingerprints { Fingerprint, Fingerprints }
 
 // Each top byte has an equal share of the words.
@@ -38,13 +39,24 @@ simd fn fill_share(
 ) -> List<Fingerprint> {
   (size, start) = (words.size * shares, words.size * share)
   (lowest, highest) = (u8(256 * share / shares), u8(256 * (share + 1) / shares - 1))
-  var echoes = List<Fingerprint>()
+
+  // A fresh page that's read before it's written is faulted in twice.
+  words.fill(0)
+
+  // The words are fetched as a set's share is picked out, so they're at hand when it's added.
+  var own = List<Fingerprint>(), echoes = List<Fingerprint>()
   for set in sets {
+    own.clear()
     set.each_between(lowest, highest, print => {
+      words.prefetch(word_of(print, size) - start)
+      own.push(print)
+    })
+
+    for print in own {
       edit word = words[word_of(print, size) - start]
       if (bits_of(print) & ~word) == 0 { echoes.push(print) }
       word |= bits_of(print)
-    })
+    }
   }
 
   echoes
@@ -56,10 +68,18 @@ pub inline fn Sieve.may_have(self, print: Fingerprint) -> Bool {
 
 inline fn word_of(print: Fingerprint, size: Size) -> Int { Int((print << 24).mul_high(u64(size))) }
 
-// The word is chosen by a fingerprint's top bits, and these by its lowest 24.
+// The word is chosen by a fingerprint's top bits, and these by its lowest 14.
 inline fn bits_of(print: Fingerprint) -> u64 {
-  (u64(1) << Int(print & 63))
-    | (u64(1) << Int((print >> 6) & 63))
-    | (u64(1) << Int((print >> 12) & 63))
-    | (u64(1) << Int((print >> 18) & 63))
+  patterns[u8.wrap(print >> 6)].rotate_left(Int(print & 63))
+}
+
+const patterns: [u64; 256] = pattern_table()
+
+fn pattern_table() -> [u64; 256] {
+  var entries = [u64(0); 256], rng = random.new(1)
+  for edit pattern in entries {
+    while pattern.count_ones() < 4 { pattern |= u64(1) << rng.below(64) }
+  }
+
+  entries
 }

@@ -6,8 +6,8 @@ import ./sieve { Sieve }
 // A sieve that holds only a few of the fingerprints can afford to be this fine.
 const fine_bits_each = 32
 
-// For each planned set, returns the places of its shared fingerprints in rising order, and perhaps
-// a few others. `echoes` has to have every fingerprint that's planned twice.
+// For each planned set, returns the places of its shared fingerprints in rising order. `echoes` has
+// to have every fingerprint that's planned twice.
 pub fn find(
   planned: [read Fingerprints],
   echoes: Fingerprints,
@@ -16,15 +16,17 @@ pub fn find(
   (wanted, _) = Sieve.of([echoes, archived], fine_bits_each)
   hits = parallel.map(planned, set => places_through(wanted, set))
 
-  // Most echoes were false. Among the hits alone, a fine sieve hears hardly any but the true ones.
-  var hit_prints = Fingerprints()
+  // Most echoes were false, and sorting the hits puts the true pairs side by side.
+  var hit_prints = List<Fingerprint>(), shared = Set.of(archived.list())
   for at, places in hits {
     hit_prints.extend(places.map(place => planned[at].at(place)))
   }
 
-  (_, true_echoes) = Sieve.of([hit_prints], fine_bits_each)
+  hit_prints.sort_by_int(print => Int(print))
+  for at in 1..hit_prints.size {
+    if hit_prints[at] == hit_prints[at - 1] { shared.add(hit_prints[at]) }
+  }
 
-  shared = Set.of(true_echoes.list() + archived.list())
   parallel.filled_by(
     planned.size,
     at => hits[at].filter(place => shared.has(planned[at].at(place))),
