@@ -13,9 +13,9 @@ import ./sources { FileId }
 // `details` are from before the file was read.
 pub data LargeFile { id: FileId, path: Path, details: io.Stat }
 
-// These are in bytes, and only change the speed. A window fits a core's first cache, and a margin
+// These are in bytes, and only change the speed. A window stays in a core's cache, and a margin
 // holds a few games.
-pub data Sizes { window: Positive = 32 << 10, margin: Positive = 4 << 10, job: Positive = 2 << 20 }
+pub data Sizes { window: Positive = 64 << 10, margin: Positive = 4 << 10, job: Positive = 2 << 20 }
 
 type Positive = Size where it > 0
 
@@ -73,8 +73,19 @@ fn attempt(
   sizes: Sizes,
 ) -> Attempt? {
   reader = Reader.open(large.path, sizes)
-  start = reader.read(Mark { at: max(from - sizes.margin, 0) }, from, sizes.job, (_, _) => {})
-  if start.at < from { return none }
+
+  // With no board to go by, the guess is unlikely to be right.
+  var has_seen_board = false
+  start = reader.read(
+    Mark { at: max(from - sizes.margin, 0) },
+    from,
+    sizes.window,
+    (_, contents) => {
+      has_seen_board = has_seen_board or not contents.boards.is_empty()
+    },
+  )
+
+  if from > 0 and (start.at < from or not has_seen_board) { return none }
   (part, end) = reader.read_part(large.id, start, from + sizes.job, sizes.job, goal, equivalence)
   Attempt { start, end, part }
 }
@@ -179,7 +190,9 @@ fn Reader.read(self, start: Mark, until: Size, longest: Size, visit: fn(Mark, Co
   var mark = start, buffer = List<u8>(), too_short = 0
   while mark.at < min(until, @size) and too_short < longest {
     usual = min(@sizes.window, until - mark.at + @sizes.margin)
-    size = min(max(usual, 2 * too_short), @size - mark.at)
+
+    // A window that was too short is read again, so the next is much longer.
+    size = min(max(usual, 8 * too_short), @size - mark.at)
     buffer.grow_to(size, 0)
     if @file.read_at(mark.at, edit buffer[..size]) < size { fail @file.error(:changed) }
 
