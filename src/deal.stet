@@ -102,19 +102,83 @@ const whole_pack: u64 = 0x1fff_1fff_1fff_1fff
 // Lane 4k + s is the owners of suit s in deal k, if bit k of `accepted` is set.
 pub type EightDeals { owners: [SuitOwners; 32], accepted: u16 }
 
+spec fn holds(hand: u64, suit: Int, rank: Int) -> u64 { (hand >> (16 * suit + rank)) & 1 }
+
+spec fn is_legal(north: u64, east: u64, south: u64, west: u64) -> Bool {
+  (every suit in 0..4 {
+    every rank in 0..13 {
+      holds(north, suit, rank)
+          + holds(east, suit, rank)
+          + holds(south, suit, rank)
+          + holds(west, suit, rank)
+        == 1
+    }
+  })
+    and (north & whole_pack).count_ones() == 13
+    and (east & whole_pack).count_ones() == 13
+    and (south & whole_pack).count_ones() == 13
+    and (west & whole_pack).count_ones() == 13
+}
+
+// Each card's two bits name the seat that has it, which is North if no other does.
+spec fn names_owners(owners: u32, suit: Int, east: u64, south: u64, west: u64) -> Bool {
+  every rank in 0..13 {
+    u64((owners >> (2 * rank)) & 3)
+      == holds(east | west, suit, rank) + 2 * holds(south | west, suit, rank)
+  }
+}
+
 // Does what Deal.of does for eight deals side by side, without saying what's wrong with a misdeal.
 pub inline fn EightDeals.of(hands: EightHands) -> EightDeals {
-  // If four hands of thirteen cover the pack, no card can be in two of them.
-  var faults = [u64(0); 8]
-  for k in 0..8 {
-    faults[k] = ~(hands[0][k] | hands[1][k] | hands[2][k] | hands[3][k]) & whole_pack
+  claim every k in 0..8 {
+    (result.get(k) is not none) == is_legal(hands[0][k], hands[1][k], hands[2][k], hands[3][k])
   }
 
-  for seat in 0..4 {
-    for k in 0..8 {
-      faults[k] |= u64((hands[seat][k] & whole_pack).count_ones()) ^ 13
+  claim every k in 0..8 {
+    if result.get(k) is some(deal) {
+      every suit in 0..4 {
+        names_owners(deal.layout.suits[suit], suit, hands[1][k], hands[2][k], hands[3][k])
+      }
     }
   }
+
+  EightDeals { owners: pack_eight(hands), accepted: legal_lanes(hands) }
+}
+
+inline fn legal_lanes(hands: EightHands) -> u16 {
+  claim every k in 0..8 {
+    (((result >> k) & 1) != 0) == is_legal(hands[0][k], hands[1][k], hands[2][k], hands[3][k])
+  }
+
+  var faults = [u64(0); 8]
+  for k in 0..8 {
+    invariant every j in 0..k {
+      (faults[j] == 0) == is_legal(hands[0][j], hands[1][j], hands[2][j], hands[3][j])
+    }
+
+    faults[k] = faults_in(hands[0][k], hands[1][k], hands[2][k], hands[3][k])
+  }
+
+  zero_lanes(faults)
+}
+
+inline fn zero_lanes(lanes: [u64; 8]) -> u16 {
+  claim every k in 0..8 { (((result >> k) & 1) != 0) == (lanes[k] == 0) }
+
+  var zeros: u16 = 0
+  for k in 0..8 {
+    zeros |= if lanes[k] == 0 { u16(1) << k } else { 0 }
+  }
+
+  zeros
+}
+
+inline fn pack_eight(hands: EightHands) -> [SuitOwners; 32] {
+  claim every k in 0..8 {
+    every suit in 0..4 {
+      names_owners(result[4 * k + suit], suit, hands[1][k], hands[2][k], hands[3][k])
+    }
+  } by bits
 
   var east_west = [u64(0); 8], south_west = [u64(0); 8], owners: [SuitOwners; 32] = [0; 32]
   for k in 0..8 { east_west[k] = (hands[1][k] | hands[3][k]) & whole_pack }
@@ -134,12 +198,25 @@ pub inline fn EightDeals.of(hands: EightHands) -> EightDeals {
     }
   }
 
-  var accepted: u16 = 0
-  for k in 0..8 {
-    accepted |= if faults[k] == 0 { u16(1) << k } else { 0 }
-  }
+  owners
+}
 
-  EightDeals { owners, accepted }
+inline fn faults_in(north: u64, east: u64, south: u64, west: u64) -> u64 {
+  claim (result == 0) == is_legal(north, east, south, west)
+
+  twice = (north & east) | (south & west) | ((north | east) & (south | west))
+  missing = ~(north | east | south | west)
+  ((twice | missing) & whole_pack)
+    | size_fault(north)
+    | size_fault(east)
+    | size_fault(south)
+    | size_fault(west)
+}
+
+inline fn size_fault(hand: u64) -> u64 {
+  claim (result == 0) == ((hand & whole_pack).count_ones() == 13)
+
+  u64((hand & whole_pack).count_ones()) ^ 13
 }
 
 // Moves bit r of thirteen to bit 2r.
