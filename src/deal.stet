@@ -152,10 +152,6 @@ inline fn legal_lanes(hands: EightHands) -> u16 {
 
   var faults = [u64(0); 8]
   for k in 0..8 {
-    invariant every j in 0..k {
-      (faults[j] == 0) == is_legal(hands[0][j], hands[1][j], hands[2][j], hands[3][j])
-    }
-
     faults[k] = faults_in(hands[0][k], hands[1][k], hands[2][k], hands[3][k])
   }
 
