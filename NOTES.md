@@ -36,3 +36,5 @@
   command line is read whatever it's called.
 - A file that's both planned and in the archive, or is planned twice, repeats itself. It isn't left
   out, since that would clear a set that was picked from the archive by mistake.
+- Part of a planned file may be read twice. If its deals have changed in between, the check starts
+  again and reads each file once.

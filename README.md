@@ -44,15 +44,35 @@ It exits with 0 if there are no repeats, and 1 if there are some. If a file or a
 it says which on standard error, checks the rest, and exits with 2, as it does for a wrong option.
 
 ## Speed
-Each card's owner is packed into two bits. Vector shuffles make a deal's four rotations and sort
-their suits to reach a standard form (src/standard_form.stet), which is looked up among the planned
-boards. On four cores, an evening's 36 boards were checked against forty years of daily sessions
-(525,600 deals in 14,600 files, 148 MB) in 0.08 s and 13 MB. Each file is read whole, and every
-matching pair is held until it's printed, so `-l K` on that archive takes over 1 GB.
+These times are for 400 years of daily sessions (5,256,000 deals, 2.3 GB) on four cores with AVX-512,
+with the files in the system's cache. Forty years take about a tenth as long, and under 8 MB.
+`--ignore-low 9` adds up to a tenth, and a processor with only AVX2 about a fifth.
+
+| Checking | As 146,000 files | As one file |
+|-|-|-|
+| An evening's 36 boards against it | 0.45 s, 8 MB | 0.21 s, 4 MB |
+| A year's 13,140 boards against it | 0.47 s, 8 MB | 0.21 s, 5 MB |
+| The archive against itself | 0.47 s, 45 MB | 0.27 s, 41 MB |
+
+Over half of that time is the system's, in opening and copying the files.
+
+1. Folders are listed and read on all cores (src/sources.stet, src/reading.stet). So is a large
+   file, a window at a time (src/large_files.stet).
+2. Vector code finds the games (src/games.stet), and checks eight deals at once, packing each card's
+   owner into two bits (src/tidy_deals.stet). Unusual text takes a slower, general path.
+3. Vector shuffles rotate each deal's seats and sort its suits to reach a standard form
+   (src/standard_form.stet), which is boiled down to a fingerprint of five bytes.
+4. Only the planned boards' fingerprints are kept, and the archive is sifted by them. The few planned
+   boards whose fingerprints are shared are read again (src/screening.stet).
+5. The boards that are left are matched by their whole standard forms (src/repeats.stet).
+
+A pipe is read whole, and makes the program keep every planned board. Every matching pair is held
+until it's printed, so an evening against forty years with `-l K` takes over 1 GB.
 
 ## What's proved
 - Four hands are accepted just when they have every card once and thirteen each, and the packed deal
-  records each card's owner. Reading the hands from text is only tested.
+  records each card's owner. That holds for one deal and for eight at once. Reading the hands from
+  text is only tested.
 - When two deals are compared under a list of changes, they're linked just when one of the changes
   matches all the cards that count, and the link has such a change. It's called exact only if all 52
   cards match, and near only if no change in the list matches all 52. Making that list, choosing the
@@ -61,8 +81,9 @@ matching pair is held until it's printed, so `-l K` on that archive takes over 1
 
 ## What's only tested
 - That no repeat is missed. The standard form, the search and the whole command are compared with a
-  plain version that tries every change on every pair, card by card (src/model.tests).
+  plain version that tries every change on every pair, card by card (src/model.tests). So are the
+  fingerprints, and the screening is tested to keep every board whose fingerprint is shared.
 - That runs are in order and as long as they can be, and that following the printed changes turns
   the earlier deal into the planned one.
-- Reading PBN, where the fast paths are compared with plain ones, and that a file or a deal that
-  can't be read rules out the all-clear.
+- Reading PBN, whole or in pieces, which is compared with a plain reader (src/plain_pbn.stet), and
+  that a file or a deal that can't be read rules out the all-clear.

@@ -1,8 +1,8 @@
 // Finds the games in PBN text, and leaves their deals unparsed. A game is PBN's word for a board's
 // record, which ends at a blank line.
 import masks
-import ./tidy_deals { tidy_size }
 import ./syntax { blanks, marks, name_letters, past_escape, past_string, quoted_value }
+import ./tidy_deals { tidy_size }
 
 // In PBN, "#" stands for the value in the game before.
 pub type Numbering = given(u32) | same | next
@@ -214,8 +214,9 @@ inline fn is_string_mark(byte: u8) -> Bool { (byte == '"') | (byte == '\\') | (b
 // A block's bytes are each judged with the five that follow.
 const block_reach = 64 + 5
 
-// Returns where the next brace, Board tag or Deal tag may be, or else a place near the end with
-// none before it, and counts the line breaks on the way.
+// Returns where the next brace, Board tag or Deal tag may be, as a block's start and an offset, or
+// else a place near the end with none before it. Counts the line breaks on the way. Before a deal,
+// it also stops at what may be a blank line.
 inline fn next_stop(
   text: [u8],
   start: Size,

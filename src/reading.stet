@@ -4,9 +4,9 @@ import io
 import ./changes { Equivalence }
 import ./large_files { LargeFile }
 import ./parts { Goal, Part, Picked }
+import ./pbn { Board }
 import ./repeats { Placed }
 import ./sources { Batch, FileId, Listing }
-import ./pbn { Board }
 
 // A file no longer has the boards that it had when it was first read.
 pub data Changed {}
