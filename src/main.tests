@@ -150,6 +150,68 @@ test "what can't be read makes the check incomplete, and the rest is still check
   })
 }
 
+test "each kind of problem rules out the all-clear, in the plan or in the archive" with scenarios {
+  with_tool(() => {
+    good = pbn_text([shuffled_deal(6)])
+    write_file("notes/tea.txt", "milk")
+    write_file("mixed/good.pbn", good)
+    write_file("mixed/locked/june.pbn", good)
+    write_file("locked.pbn", good)
+    write_file("empty.pbn", "")
+    write_file("misdeal.pbn", good.replace_first("A", "K"))
+    write_file("unknown_hand.pbn", good + "[Deal \"N:- - - -\"]")
+    write_file("no_deal.pbn", good + "[Board \"2\"]")
+    write_file("comment.pbn", good + "\{")
+    write_file("large_no_deal.pbn", samples.large_export([6, 7]) + "[Board \"3\"]".bytes)
+    write_file("large_empty.pbn", "; nothing\n".repeat(30_000))
+    scenarios.main_host().edit_disk((edit disk) => { disk.denied = ["mixed/locked", "locked.pbn"] })
+
+    name = each(
+      "gone",
+      "notes",
+      "mixed",
+      "locked.pbn",
+      "empty.pbn",
+      "misdeal.pbn",
+      "unknown_hand.pbn",
+      "no_deal.pbn",
+      "comment.pbn",
+      "large_no_deal.pbn",
+      "large_empty.pbn",
+    )
+    for arguments in ["fresh.pbn {name} -a old.pbn", "fresh.pbn -a {name} -a old.pbn"] {
+      run = run_command(arguments)
+      expect run.exit_code == 2
+      expect run.stdout.ends_with("THE CHECK IS INCOMPLETE: 1 problem in reading the deals.\n")
+      expect run.stderr.starts_with("repeats: {name}") and run.stderr.lines().size == 1
+    }
+  })
+}
+
+test "whichever calls the disk fails, the report is whole or says that it isn't" with scenarios {
+  with_tool(() => {
+    write_file("new/small.pbn", pbn_text([shuffled_deal(1), shuffled_deal(7)]))
+    write_file("new/more/large.pbn", samples.large_export([8, 9]))
+    write_file("past/large.pbn", samples.large_export([7, 10]))
+    write_file("past/small.pbn", pbn_text([shuffled_deal(9)]))
+    arguments = "new -a past -a old.pbn"
+    whole = run_command(arguments)
+    expect whole.stdout.ends_with("Planned boards that repeat exactly: 3\n")
+
+    // After some calls, one fails, or a few in a row, or all the rest.
+    more_than_all = 100
+    (passing, failing) = (each(0..=more_than_all), each(1, 3, 1000))
+    scenarios.main_host()
+      .edit_disk((edit disk) => { disk.failing_calls = [passing] + List.filled(failing - 1, 0) })
+
+    run = run_command(arguments)
+    if run != whole {
+      expect run.exit_code == 2 and run.stderr != "" and passing < more_than_all
+      expect run.stdout.contains("THE CHECK IS INCOMPLETE")
+    }
+  })
+}
+
 test "folders are searched for .pbn files at any depth" with scenarios {
   with_tool(() => {
     write_file("past/2025/june.PBN", pbn_text([shuffled_deal(5)]))

@@ -83,6 +83,16 @@ pub fn exported_game(number: Int, deal: PlainDeal, has_table: Bool) -> Text {
   text + "\n"
 }
 
+// These shuffles' deals, with enough comments among them that the file is read a window at a time.
+pub fn large_export(seeds: [u64]) -> List<u8> {
+  comments = "; {"-".repeat(997)}\n".repeat(300 / seeds.size)
+  games = List.filled_by(
+    seeds.size,
+    at => exported_game(at + 1, model.shuffled_deal(seeds[at]), false) + comments,
+  )
+  games.join("").into_bytes()
+}
+
 const damage: List<Text> = [
   "\n",
   "\n\n",

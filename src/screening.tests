@@ -25,9 +25,14 @@ fn outline(screened: Screened) -> Text {
   "{screened.boards}{sets.join("")}"
 }
 
-fn screened_folders(has_pipe: Bool = false) -> (Text, Text) {
-  planned = Listing { ..folder("new", "a/gone/b/c"), has_pipe }
-  (plan, archive) = screen(planned, folder("old", "a/b"), exact_only)
+type Pipe = nowhere | planned | archived
+
+fn screened_folders(pipe: Pipe = :nowhere) -> (Text, Text) {
+  (plan, archive) = screen(
+    Listing { ..folder("new", "a/gone/b/c"), has_pipe: pipe is :planned },
+    Listing { ..folder("old", "a/b"), has_pipe: pipe is :archived },
+    exact_only,
+  )
   (outline(plan), outline(archive))
 }
 
@@ -43,7 +48,7 @@ const expected = ("8 new/a [1, 2] new/c [0, 2]", "5 old/b [1, 2]")
 
 test "only the boards that share a fingerprint are kept" {
   fill_disk()
-  expect screened_folders(has_pipe: each(false, true)) == expected
+  expect screened_folders(each(Pipe.all)) == expected
 }
 
 test "a planned file that changes between its readings is checked as it is now" {
@@ -55,5 +60,6 @@ test "a planned file that changes between its readings is checked as it is now" 
 test "nothing is read twice if there's a pipe" {
   fill_disk()
   Fs.read.answer_next(:ok(export_of([2])))
-  expect screened_folders(has_pipe: true) == ("6 new/a [0] new/c [0, 2]", "5 old/b [1]")
+  expect screened_folders(each(Pipe.planned, :archived))
+    == ("6 new/a [0] new/c [0, 2]", "5 old/b [1]")
 }

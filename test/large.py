@@ -105,3 +105,13 @@ exact = [("exact", 1, 0, 1)] + [("exact", board, 7000, board + 16) for board in 
 check_export(["export"], exact)
 check_export(["export/next.pbn", "--archive", "export/all.pbn", "--ignore-low", "9"],
              exact + [("near", 36, SESSIONS - 1, 36)])
+
+# A run of 7 MB crosses the pieces that both of its files are read in.
+deals = [shuffled() for _ in range(25_000)]
+save("long.pbn", deals)
+save("longer.pbn", [shuffled() for _ in range(500)] + deals)
+for arguments in (["longer.pbn", "--archive", "long.pbn"], ["long.pbn", "longer.pbn"]):
+    lines = check(arguments, 1)
+    assert lines[1:-2] == [
+        "longer.pbn boards 501-25500 repeat long.pbn boards 1-25000, a run of 25000"
+    ], lines[:10]

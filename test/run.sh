@@ -41,6 +41,15 @@ expect_exit 1 "$PROGRAM" new.pbn --archive past/more
 cat old.pbn | expect_exit 1 "$PROGRAM" new.pbn --archive /dev/stdin
 cat new.pbn | expect_exit 1 "$PROGRAM" /dev/stdin --archive old.pbn
 
+# A pipe can't be read again, so the check mustn't start again when a planned file changes. This
+# writer only gets past opening the pipe once the plan has been read.
+mkfifo pipe.pbn
+cp new.pbn changing.pbn
+timeout 20 sh -c 'exec > pipe.pbn; cp past/a.pbn changing.pbn; cat old.pbn' &
+expect_exit 1 timeout 20 "$PROGRAM" changing.pbn --archive pipe.pbn
+expect_text out 'changing.pbn board 1 repeats pipe.pbn board 1'
+wait
+
 expect_exit 0 "$PROGRAM" --help
 expect_text out usage
 

@@ -1,0 +1,70 @@
+import random
+import system { FakeDisk }
+import ./large_files { Sizes }
+import ./plain_pbn
+import ./samples
+import ./sources { Source }
+
+with Fs, Disk, FileInfo, FileControl = FakeDisk.new()
+
+const exact_only = Equivalence { rotates_seats: true, exchanges_suits: true, low_ranks: 0 }
+
+fn saved(text: [u8]) -> Listing {
+  Fs.files["deals"] = copy text
+  Listing { batches: [:lone(Source { name: "deals", path: "deals" })] }
+}
+
+fn plain_boards(text: [u8]) -> List<Placed> {
+  boards = plain_pbn.plain_parse_file(text).boards
+  List.filled_by(boards.size, position => Placed { position, board: boards[position] })
+}
+
+test "a large file is read whole if one of its windows can't be read" {
+  text = samples.large_export([1, 2, 3])
+  listing = saved(text)
+  Disk.read_at_yielding.answer_next(each(:failed(:busy), :ok(0)))
+  Disk.read_at_yielding.answer_next(each(:failed(:busy), :ok(0)))
+  found = read_all(listing, :fingerprints_and_boards, exact_only)
+  expect found.flat_map(part => part.picked).map(pick => pick.placed) == plain_boards(text)
+  expect found.all(part => part.flaws.is_empty())
+}
+
+test "a large file that can't be opened has a flaw" {
+  listing = saved(samples.large_export([1, 2, 3]))
+  Disk.open.answer_next(:failed(:denied))
+  Disk.open.answer_next(:failed(:denied))
+  Fs.read.answer_next(:failed(:denied))
+  expect read_all(listing, :fingerprints, exact_only).flat_map(part => part.flaws)
+    == [(FileId { batch: 0, index: 0 }, :unreadable("deals: access is denied"))]
+}
+
+test "boards that are recalled from a file's pieces have their places in the whole file" (
+  seed: u64,
+) {
+  var rng = random.new(seed)
+  text = samples.damaged_export(edit rng, 20) + ['\n']
+  (listing, expected) = (saved(text), plain_boards(text))
+  details = io.stat("deals") else panic("it was just saved")
+  large = LargeFile { id: FileId { batch: 0, index: 0 }, path: "deals", details }
+  sizes = Sizes { window: 1 + rng.below(1500), margin: 1000, job: 500 + rng.below(1500) }
+  pieces = large_files.read_all([large], :fingerprints, exact_only, sizes)[0] else panic("no parts")
+
+  var before = 0
+  for part in pieces {
+    wanted = List.filled_by(part.boards, at => at).filter(_ => rng.below(3) > 0)
+    expect recall(listing, part, wanted, exact_only).map(pick => pick.placed)
+      == wanted.map(at => expected[before + at])
+    before += part.boards
+  }
+
+  expect before == expected.size
+}
+
+test "a large file's boards aren't recalled once they have changed" {
+  listing = saved(samples.large_export([1, 2, 3]))
+  part = read_all(listing, :fingerprints, exact_only)[1]
+  expect recall(listing, part, [0], exact_only).size == 1
+
+  Fs.files["deals"] = each(samples.large_export([4, 2, 3]), [])
+  expect recall(listing, part, [0], exact_only) fails Changed {}
+}
