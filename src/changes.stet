@@ -12,16 +12,27 @@ pub type LowRanks = Int where 0 <= it < 13
 pub data Equivalence { rotates_seats: Bool, exchanges_suits: Bool, low_ranks: LowRanks }
 
 fn is_each_suit_once(suits: [SuitIndex; 4]) -> Bool {
+  claim result == (suits.has(0) and suits.has(1) and suits.has(2) and suits.has(3))
+
   [a, b, c, d] = suits
   a != b and a != c and a != d and b != c and b != d and c != d
 }
 
 pub fn Change.suits_moved(self) -> Int { [0, 1, 2, 3].count(suit => @sources[suit] != suit) }
 
+pub spec fn Equivalence.allows(self, change: Change) -> Bool {
+  (@rotates_seats or change.turns == 0)
+    and (@exchanges_suits or every suit in 0..4 { change.sources[suit] == suit })
+}
+
 // Lists the allowed changes with the simplest first: fewest suits moved, and then fewest turns.
 pub fn Equivalence.changes(self) -> List<Change> {
+  claim every change: Change { result.has(change) == @allows(change) }
+
   var changes = List<Change>()
   for digits in 0..256 {
+    invariant every change: Change { digits_of(change) >= digits or changes.has(change) }
+
     sources: [SuitIndex; 4] = [digits >> 6, (digits >> 4) & 3, (digits >> 2) & 3, digits & 3]
     if not is_each_suit_once(sources) { continue }
     for turns in 0..4 { changes.push(Change { turns, sources }) }
@@ -32,6 +43,10 @@ pub fn Equivalence.changes(self) -> List<Change> {
       and (@exchanges_suits or change.suits_moved() == 0)
   )
   changes.sorted_by(change => (change.suits_moved(), change.turns))
+}
+
+spec fn digits_of(change: Change) -> Int {
+  64 * change.sources[0] + 16 * change.sources[1] + 4 * change.sources[2] + change.sources[3]
 }
 
 // The bits of a suit's owners that belong to the cards that count.
