@@ -68,13 +68,17 @@ pub fn Change.apply(self, layout: Layout) -> Layout {
     }
   }
 
+  claim every suit in 0..4 {
+    result.suits[suit] == turned(layout.suits[@sources[suit]], @turns)
+  }
+
   var suits = layout.suits
   for suit in 0..4 { suits[suit] = turned(layout.suits[@sources[suit]], @turns) }
   Layout { suits }
 }
 
 // Adds `turns` to all thirteen owners at once. No carry leaves its pair of bits.
-fn turned(owners: SuitOwners, turns: Turns) -> SuitOwners {
+pub fn turned(owners: SuitOwners, turns: Turns) -> SuitOwners {
   claim every rank in 0..13 {
     owner_at(result, rank) == (owner_at(owners, rank) + turns) % 4
   }

@@ -1,9 +1,10 @@
 // Boils a deal's standard form down to five bytes. Deals that repeat each other always share a
 // fingerprint, and others seldom do, so few boards need a closer look.
 import masks
+import ./cards { Layout }
 import ./changes { Equivalence }
 import ./pbn { Board }
-import ./standard_form { StandardForm, eight_forms, standard_form }
+import ./standard_form { StandardForm, eight_forms, form_of, standard_form }
 
 // Among five million boards, about a dozen pairs share 40 bits by chance.
 pub type Fingerprint = u64 where it < 1 << 40
@@ -12,10 +13,17 @@ pub type Fingerprint = u64 where it < 1 << 40
 pub type Fingerprints { tops: List<u8> = [], rests: List<u32> = [] } where tops.size == rests.size
 
 pub simd fn fingerprints_of(boards: [Board], equivalence: Equivalence) -> List<Fingerprint> {
-  tested claim same as plain_fingerprints_of
+  claim result.size == boards.size
+  claim every at, board in boards { result[at] == fingerprint_of(board.deal.layout, equivalence) }
+  claim same as plain_fingerprints_of
 
   var prints = List<Fingerprint>.filled(boards.size.round_up(8), 0)
   for first in 0..boards.size by 8 {
+    invariant prints.size == boards.size.round_up(8)
+    invariant every at in 0..min(first, boards.size) {
+      prints[at] == fingerprint_of(boards[at].deal.layout, equivalence)
+    }
+
     forms = eight_forms(k => boards[min(first + k, boards.size - 1)].deal.layout, equivalence)
     edit eight = prints[first..first + 8]
     for k in 0..8 { eight[k] = scramble((forms[0][k], forms[1][k])) }
@@ -23,6 +31,12 @@ pub simd fn fingerprints_of(boards: [Board], equivalence: Equivalence) -> List<F
 
   prints.truncate(boards.size)
   prints
+}
+
+pub spec fn fingerprint_of(layout: Layout, equivalence: Equivalence) -> Fingerprint {
+  opaque
+
+  scramble(form_of(layout, equivalence))
 }
 
 fn plain_fingerprints_of(boards: [Board], equivalence: Equivalence) -> List<Fingerprint> {

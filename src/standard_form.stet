@@ -3,8 +3,10 @@
 // The form is the least of the up to 96 layouts that the allowed changes make, with the low cards
 // blanked. Sorting a layout's suits gives the least of its 24 exchanges, so only the four rotations
 // are compared. Eight deals are worked on side by side, in vector registers.
-import ./cards { Layout, Turns }
-import ./changes { Equivalence, high_card_bits }
+import ./cards { Layout, SuitOwners, Turns }
+import ./changes { Change, Equivalence, LowRanks, high_card_bits, turned }
+
+part proofs/standard_form
 
 // The owners of the first two suits, and of the last two.
 pub type StandardForm = (u64, u64)
@@ -31,13 +33,16 @@ fn nibble_table(shift: Int) -> [[u8; 16]; 4] {
 }
 
 pub simd fn standard_form(layout: Layout, equivalence: Equivalence) -> StandardForm {
-  tested claim same as plain_standard_form
+  claim result == form_of(layout, equivalence)
+  claim same as plain_standard_form
 
   forms = eight_forms(_ => layout, equivalence)
   (forms[0][0], forms[1][0])
 }
 
 pub inline fn eight_forms(layout_at: fn(Int) -> Layout, equivalence: Equivalence) -> EightForms {
+  claim every k in 0..8 { form_at(result, k) == form_of(layout_at(k), equivalence) }
+
   var deals: [FourDeals; 2] = [[0; 16]; 2]
   for row in 0..2 {
     (a, b) = (layout_at(4 * row).suits, layout_at(4 * row + 1).suits)
@@ -55,6 +60,7 @@ pub inline fn eight_forms(layout_at: fn(Int) -> Layout, equivalence: Equivalence
     }
   }
 
+  prove every k in 0..8 { suits_at(deals[k / 4], k % 4) == suits_of(layout_at(k)) }
   var least = forms_after(deals, 0, equivalence)
   if equivalence.rotates_seats {
     keep_lesser(edit least, forms_after(deals, 1, equivalence))
@@ -67,14 +73,32 @@ pub inline fn eight_forms(layout_at: fn(Int) -> Layout, equivalence: Equivalence
 
 // The least forms that exchanging suits can reach after this many turns.
 inline fn forms_after(deals: [FourDeals; 2], turns: Turns, equivalence: Equivalence) -> EightForms {
-  kept = high_card_bits(equivalence.low_ranks)
-  var rows = deals, forms: EightForms = [[0; 8]; 2]
-  for row in 0..2 {
-    if turns != 0 { turn_seats(edit rows[row], turns) }
-    for k in 0..16 { rows[row][k] &= kept }
-    if equivalence.exchanges_suits { sort_suits(edit rows[row]) }
+  claim every k in 0..8 {
+    form_at(result, k) == joined(arranged(suits_at(deals[k / 4], k % 4), turns, equivalence))
   }
 
+  var rows = deals
+  for row in 0..2 { arrange(edit rows[row], turns, equivalence) }
+  forms_in(rows)
+}
+
+// Turns the seats, blanks the low cards, and sorts the suits if they may be exchanged.
+inline fn arrange(edit lanes: FourDeals, turns: Turns, equivalence: Equivalence) {
+  claim every deal in 0..4 {
+    suits_at(lanes, deal) == arranged(suits_at(old lanes, deal), turns, equivalence)
+  }
+
+  kept = high_card_bits(equivalence.low_ranks)
+  if turns != 0 { turn_seats(edit lanes, turns) }
+  for k in 0..16 { lanes[k] &= kept }
+  prove every k in 0..16 { lanes[k] == counted((old lanes)[k], turns, equivalence) }
+  if equivalence.exchanges_suits { sort_suits(edit lanes) }
+}
+
+inline fn forms_in(rows: [FourDeals; 2]) -> EightForms {
+  claim every k in 0..8 { form_at(result, k) == joined(suits_at(rows[k / 4], k % 4)) } by bits
+
+  var forms: EightForms = [[0; 8]; 2]
   var words = [[u64(0); 8]; 2]
   for row in 0..2 {
     var swapped: FourDeals = [0; 16]
@@ -91,6 +115,10 @@ inline fn forms_after(deals: [FourDeals; 2], turns: Turns, equivalence: Equivale
 }
 
 inline fn keep_lesser(edit least: EightForms, forms: EightForms) {
+  claim every k in 0..8 {
+    form_at(least, k) == lesser(form_at(old least, k), form_at(forms, k))
+  }
+
   for k in 0..8 {
     is_less =
       (forms[0][k] < least[0][k]) | ((forms[0][k] == least[0][k]) & (forms[1][k] < least[1][k]))
@@ -102,6 +130,10 @@ inline fn keep_lesser(edit least: EightForms, forms: EightForms) {
 // Turns the seats with two byte shuffles, one for each nibble. The unused top bits of a lane are
 // turned too, so the caller has to blank them.
 inline fn turn_seats(edit lanes: FourDeals, turns: Turns) {
+  claim every k in 0..16 {
+    (lanes[k] & 0x3ff_ffff) == turned((old lanes)[k] & 0x3ff_ffff, turns)
+  } by bits
+
   (low, high) = (turned_low_nibbles[turns], turned_high_nibbles[turns])
   var bytes = bytes_of(lanes)
   for k in 0..64 { bytes[k] = low[bytes[k] & 15] | high[bytes[k] >> 4] }
@@ -116,6 +148,8 @@ inline fn bytes_of(lanes: FourDeals) -> [u8; 64] {
 
 // A sorting network for each group of four lanes.
 inline fn sort_suits(edit lanes: FourDeals) {
+  claim every deal in 0..4 { suits_at(lanes, deal) == in_order(suits_at(old lanes, deal)) }
+
   exchange_suits(edit lanes, 1)
   exchange_suits(edit lanes, 2)
   exchange_suits(edit lanes, 3)
@@ -124,6 +158,14 @@ inline fn sort_suits(edit lanes: FourDeals) {
 // Shuffles each lane k against lane k ^ partner, and leaves the lesser suit in the earlier lane.
 inline fn exchange_suits(edit lanes: FourDeals, partner: Int) {
   require 0 <= partner < 4
+  claim every k in 0..16 {
+    lanes[k]
+      == if k < (k ^ partner) {
+        min((old lanes)[k], (old lanes)[k ^ partner])
+      } else {
+        max((old lanes)[k], (old lanes)[k ^ partner])
+      }
+  }
 
   var others: FourDeals = [0; 16]
   for k in 0..16 { others[k] = lanes[k ^ partner] }
@@ -133,10 +175,15 @@ inline fn exchange_suits(edit lanes: FourDeals, partner: Int) {
 }
 
 fn plain_standard_form(layout: Layout, equivalence: Equivalence) -> StandardForm {
-  forms = equivalence.changes().map(change => {
-    kept = change.apply(layout).suits.map(suit => u64(suit & high_card_bits(equivalence.low_ranks)))
-    ((kept[0] << 32) | kept[1], (kept[2] << 32) | kept[3])
-  })
+  claim result == form_of(layout, equivalence)
 
+  proof is_least(layout, equivalence)
+  proof is_reached(layout, equivalence)
+  forms = equivalence.changes().map(change => blanked(change.apply(layout), equivalence.low_ranks))
   forms.min() else panic("leaving a deal unchanged is always allowed")
+}
+
+fn blanked(layout: Layout, low_ranks: LowRanks) -> StandardForm {
+  ([a, b, c, d], kept) = (layout.suits, high_card_bits(low_ranks))
+  ((u64(a & kept) << 32) | (b & kept), (u64(c & kept) << 32) | (d & kept))
 }
