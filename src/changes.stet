@@ -25,6 +25,27 @@ pub spec fn Equivalence.allows(self, change: Change) -> Bool {
     and (@exchanges_suits or every suit in 0..4 { change.sources[suit] == suit })
 }
 
+pub spec fn suit_agrees(first: u32, second: u32, low_ranks: Int) -> Bool {
+  every rank in 0..13 {
+    rank < low_ranks or owner_at(first, rank) == owner_at(second, rank)
+  }
+}
+
+pub spec fn high_cards_agree(first: Layout, second: Layout, low_ranks: Int) -> Bool {
+  every suit in 0..4 {
+    suit_agrees(first.suits[suit], second.suits[suit], low_ranks)
+  }
+}
+
+// What it means for one deal to repeat another.
+pub spec fn Equivalence.is_repeat(self, earlier: Layout, planned: Layout) -> Bool {
+  opaque
+
+  any change: Change {
+    @allows(change) and high_cards_agree(change.apply(earlier), planned, @low_ranks)
+  }
+}
+
 // Lists the allowed changes with the simplest first: fewest suits moved, and then fewest turns.
 pub fn Equivalence.changes(self) -> List<Change> {
   claim every change: Change { result.has(change) == @allows(change) }

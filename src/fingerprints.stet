@@ -4,7 +4,7 @@ import masks
 import ./cards { Layout }
 import ./changes { Equivalence }
 import ./pbn { Board }
-import ./standard_form { StandardForm, eight_forms, form_of, standard_form }
+import ./standard_form { StandardForm, eight_forms, form_of, same_form_means_repeat, standard_form }
 
 // Among five million boards, about a dozen pairs share 40 bits by chance.
 pub type Fingerprint = u64 where it < 1 << 40
@@ -37,6 +37,18 @@ pub spec fn fingerprint_of(layout: Layout, equivalence: Equivalence) -> Fingerpr
   opaque
 
   scramble(form_of(layout, equivalence))
+}
+
+// Sifting by fingerprints can't part a deal from its repeat.
+pub proof fn repeats_share_a_fingerprint(
+  earlier: Layout,
+  planned: Layout,
+  equivalence: Equivalence,
+) {
+  require equivalence.is_repeat(earlier, planned)
+  claim fingerprint_of(earlier, equivalence) == fingerprint_of(planned, equivalence)
+
+  same_form_means_repeat(earlier, planned, equivalence)
 }
 
 fn plain_fingerprints_of(boards: [Board], equivalence: Equivalence) -> List<Fingerprint> {

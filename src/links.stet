@@ -1,23 +1,11 @@
 // Finds the change that connects two deals, and decides whether the match is exact.
 import ./cards { Card, Layout, Suit, SuitOwners, pair_low_bits }
-import ./changes { Change, LowRanks, high_card_bits, owner_at }
+import ./changes { Change, LowRanks, high_card_bits, high_cards_agree, suit_agrees }
 
 // In a near match, some of the ignored low cards are in other hands.
 pub type Closeness = exact | near
 
 pub data Link { change: Change, closeness: Closeness }
-
-spec fn suit_agrees(first: u32, second: u32, low_ranks: Int) -> Bool {
-  every rank in 0..13 {
-    rank < low_ranks or owner_at(first, rank) == owner_at(second, rank)
-  }
-}
-
-spec fn high_cards_agree(first: Layout, second: Layout, low_ranks: Int) -> Bool {
-  every suit in 0..4 {
-    suit_agrees(first.suits[suit], second.suits[suit], low_ranks)
-  }
-}
 
 // Of the changes that connect the deals, this picks the one that leaves the fewest low cards out of
 // place, and of those the first.

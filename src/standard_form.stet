@@ -4,9 +4,11 @@
 // blanked. Sorting a layout's suits gives the least of its 24 exchanges, so only the four rotations
 // are compared. Eight deals are worked on side by side, in vector registers.
 import ./cards { Layout, SuitOwners, Turns }
-import ./changes { Change, Equivalence, LowRanks, high_card_bits, turned }
+import ./changes {
+  Change, Equivalence, LowRanks, high_card_bits, high_cards_agree, suit_agrees, turned,
+}
 
-part proofs/standard_form
+part proofs/standard_form, proofs/shared_forms
 
 // The owners of the first two suits, and of the last two.
 pub type StandardForm = (u64, u64)
@@ -38,6 +40,25 @@ pub simd fn standard_form(layout: Layout, equivalence: Equivalence) -> StandardF
 
   forms = eight_forms(_ => layout, equivalence)
   (forms[0][0], forms[1][0])
+}
+
+// Two deals have the same form just when one repeats the other.
+pub proof fn same_form_means_repeat(earlier: Layout, planned: Layout, equivalence: Equivalence) {
+  claim (form_of(earlier, equivalence) == form_of(planned, equivalence))
+    == equivalence.is_repeat(earlier, planned)
+
+  prove every change: Change {
+    if equivalence.allows(change)
+        and high_cards_agree(change.apply(earlier), planned, equivalence.low_ranks) {
+      form_of(earlier, equivalence) == form_of(planned, equivalence)
+    }
+  } by {
+    repeats_share_a_form(earlier, planned, change, equivalence)
+  }
+
+  if form_of(earlier, equivalence) == form_of(planned, equivalence) {
+    shared_form_gives_a_change(earlier, planned, equivalence)
+  }
 }
 
 pub inline fn eight_forms(layout_at: fn(Int) -> Layout, equivalence: Equivalence) -> EightForms {
