@@ -1,11 +1,29 @@
 // Finds the change that connects two deals, and decides whether the match is exact.
 import ./cards { Card, Layout, Suit, SuitOwners, pair_low_bits }
-import ./changes { Change, LowRanks, high_card_bits, high_cards_agree, suit_agrees }
+import ./changes { Change, Equivalence, LowRanks, high_card_bits, high_cards_agree, suit_agrees }
 
 // In a near match, some of the ignored low cards are in other hands.
 pub type Closeness = exact | near
 
 pub data Link { change: Change, closeness: Closeness }
+
+// The change is allowed and matches the cards that count. The link is exact if it matches all 52,
+// and near only if no allowed change does.
+pub spec fn Link.is_true_of(
+  self,
+  earlier: Layout,
+  planned: Layout,
+  equivalence: Equivalence,
+) -> Bool {
+  equivalence.allows(@change)
+    and high_cards_agree(@change.apply(earlier), planned, equivalence.low_ranks)
+    and match @closeness {
+      :exact => @change.apply(earlier) == planned
+      :near => every change: Change {
+        not equivalence.allows(change) or change.apply(earlier) != planned
+      }
+    }
+}
 
 // Of the changes that connect the deals, this picks the one that leaves the fewest low cards out of
 // place, and of those the first.
