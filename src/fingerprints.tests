@@ -23,11 +23,15 @@ test "packed fingerprints come back, and a range of top bytes picks out its own"
   lowest: u8,
   highest: u8,
 ) {
-  var rng = random.new(seed), packed = Fingerprints(), visited = List<Fingerprint>()
+  var rng = random.new(seed)
+  var packed = Fingerprints()
+  var visited = List<Fingerprint>()
+  var picked: List<Fingerprint> = [1]
   prints: List<Fingerprint> = List.filled_by(size, _ => u64(rng.below(1 << 40)))
   packed.extend(prints)
   expect packed.list() == prints
 
-  packed.each_between(lowest, highest, print => visited.push(print))
+  packed.pick_between(lowest, highest, edit picked, print => visited.push(print))
   expect visited == prints.filter(print => lowest <= print >> 32 <= highest)
+  expect picked == visited
 }
