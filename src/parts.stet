@@ -1,6 +1,6 @@
 // What's kept from one core's turn at reading, which is far less than the boards that it read.
 import ./changes { Equivalence }
-import ./fingerprints { Fingerprint, Fingerprints, fingerprints_of }
+import ./fingerprints { Fingerprint, Fingerprints, fingerprint_of, fingerprints_of }
 import ./pbn { Board, Contents, Mark }
 import ./repeats { Placed }
 import ./sieve { Sieve }
@@ -57,17 +57,79 @@ fn Part.add_boards(
   goal: Goal,
   equivalence: Equivalence,
 ) {
+  // Each board leaves its fingerprint, unless it's being sifted.
+  claim @prints.items()
+    == (old self).prints.items()
+      + if goal is :boards_through(_) {
+        []
+      } else {
+        boards.map(board => fingerprint_of(board.deal.layout, equivalence))
+      }
+
+  // Each board that the goal wants is kept, with its file, its position and its fingerprint.
+  claim (old @picked).is_prefix_of(@picked)
+  claim every at, board in boards {
+    if goal.wants(fingerprint_of(board.deal.layout, equivalence)) {
+      has_pick(
+        @picked,
+        file,
+        first_position + at,
+        board,
+        fingerprint_of(board.deal.layout, equivalence),
+      )
+    }
+  }
+
+  claim @boards == old @boards + boards.size and @flaws == old @flaws
+
   prints = fingerprints_of(boards, equivalence)
   @boards += boards.size
   match goal {
     :boards_through(sieve) => for at, print in prints {
+      invariant (old @picked).is_prefix_of(@picked)
+      invariant every done in 0..at {
+        if sieve.passes(prints[done]) {
+          has_pick(@picked, file, first_position + done, boards[done], prints[done])
+        }
+      }
+
       if sieve.may_have(print) { @pick(file, first_position + at, boards[at], print) }
     }
     :fingerprints => @add_prints(prints)
     :fingerprints_and_boards => {
       @add_prints(prints)
-      for at, print in prints { @pick(file, first_position + at, boards[at], print) }
+      for at, print in prints {
+        invariant (old @picked).is_prefix_of(@picked)
+        invariant every done in 0..at {
+          has_pick(@picked, file, first_position + done, boards[done], prints[done])
+        }
+
+        @pick(file, first_position + at, boards[at], print)
+      }
     }
+  }
+}
+
+spec fn Goal.wants(self, print: Fingerprint) -> Bool {
+  match self {
+    :fingerprints => false
+    :fingerprints_and_boards => true
+    :boards_through(sieve) => sieve.passes(print)
+  }
+}
+
+spec fn has_pick(
+  picks: [Picked],
+  file: FileId,
+  position: Int,
+  board: Board,
+  print: Fingerprint,
+) -> Bool {
+  any pick in picks {
+    pick.file == file
+      and pick.placed.position == position
+      and pick.placed.board == board
+      and pick.print == print
   }
 }
 

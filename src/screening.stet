@@ -5,7 +5,7 @@
 import cores
 import printf
 import ./changes { Equivalence }
-import ./fingerprints { Fingerprints }
+import ./fingerprints { Fingerprints, copies_in }
 import ./parts { Goal, Part, Picked }
 import ./reading
 import ./repeats { BoardSet }
@@ -43,9 +43,23 @@ fn screen_by(
   archive: Listing,
   equivalence: Equivalence,
 ) -> (Screened, Screened) fails reading.Changed {
+  // The archive is sifted by a sieve that passes every planned fingerprint.
+  claim before reading.read_all(_, asked, _) {
+    if asked is :boards_through(sieve) and goal is not :boards_through(_) {
+      last reading.read_all returned parts and every part in parts {
+        every print in part.prints.items() { sieve.passes(print) }
+      }
+    }
+  }
+
   plan_parts = reading.read_all(planned, goal, equivalence)
   plan_prints = prints_of(plan_parts)
   (sieve, echoes) = Sieve.of(plan_prints, sieve_bits_each)
+  prove every at, part in plan_parts {
+    every print in part.prints.items() {
+      plan_prints[at].items().count_of(print) >= 1 and copies_in(plan_prints, print) >= 1
+    }
+  }
 
   archive_parts = reading.read_all(archive, :boards_through(sieve), equivalence)
   archive_picks = archive_parts.flat_map(part => part.picked)
@@ -53,6 +67,15 @@ fn screen_by(
   archive_prints.extend(archive_picks.map(pick => pick.print))
 
   wanted = suspects.find(plan_prints, echoes, archive_prints)
+
+  // A planned board is wanted just if its fingerprint is planned twice, or came through the sieve.
+  prove every at, part in plan_parts {
+    every place, print in part.prints.items() {
+      wanted[at].has(place)
+        == (copies_in(plan_prints, print) >= 2 or archive_picks.any(pick => pick.print == print))
+    }
+  }
+
   with_suspects = List.filled_by(wanted.size, at => at).filter(at => not wanted[at].is_empty())
   plan_picks =
     cores.map(with_suspects, at => reading.recall(planned, plan_parts[at], wanted[at], equivalence))
@@ -60,19 +83,50 @@ fn screen_by(
 }
 
 fn prints_of(parts: [Part]) -> List<read Fingerprints> {
+  claim result.size == parts.size
+  claim every at, part in parts { result[at].items() == part.prints.items() }
+
   var sets = List<read Fingerprints>()
   for part in parts { sets.push(part.prints) }
   sets
 }
 
 fn gather(listing: Listing, parts: [Part], take picks: List<Picked>) -> Screened {
+  Screened {
+    sets: sets_of(listing, picks),
+    boards: parts.sum(part => part.boards),
+    problems: problems_in(listing, parts),
+  }
+}
+
+fn sets_of(listing: Listing, take picks: List<Picked>) -> List<BoardSet> {
+  claim every pick in old picks {
+    any set in result { set.boards.has(pick.placed) }
+  }
+
   picks.sort_by(pick => pick.file)
-  sets = picks.chunks_by(pick => pick.file).map(group => BoardSet {
+  groups = picks.chunks_by(pick => pick.file)
+  prove groups.flatten() == picks
+  prove every pick in picks {
+    any group in groups { group.has(pick) }
+  }
+
+  sets = groups.map(group => BoardSet {
     name: shown_name(listing, group[0].file),
     boards: group.map(pick => pick.placed),
   })
 
-  problems = parts
+  prove every at, group in groups {
+    every pick in group { sets[at].boards.has(pick.placed) }
+  }
+
+  sets
+}
+
+fn problems_in(listing: Listing, parts: [Part]) -> List<Text> {
+  claim result.size == parts.sum(part => part.flaws.size)
+
+  parts
     .flat_map(part => part.flaws)
     .sorted_by(((file, _)) => file)
     .map(((file, flaw)) => match flaw {
@@ -80,8 +134,6 @@ fn gather(listing: Listing, parts: [Part], take picks: List<Picked>) -> Screened
       :no_deals => "{shown_name(listing, file)}: no PBN deals in this file"
       :at_line(problem) => "{shown_name(listing, file)}:{problem.line}: {problem.message}"
     })
-
-  Screened { sets, boards: parts.sum(part => part.boards), problems }
 }
 
 fn shown_name(listing: Listing, file: FileId) -> Text {
