@@ -1,12 +1,11 @@
 import cli
 import io
-import parallel
 import system
 import ./cards { Rank, rank_letters }
 import ./changes { Equivalence }
+import ./findings
 import ./repeats { Plan }
-import ./report { Finding, Report }
-import ./runs
+import ./report { Report }
 import ./screening
 import ./sources
 
@@ -51,10 +50,6 @@ fn Options.equivalence(self) -> Equivalence {
   }
 }
 
-fn findings_in(earlier_name: Str, take found: List<repeats.Repeat>) -> List<Finding> {
-  runs.find_runs(found).map(run => Finding { earlier_name, run })
-}
-
 fn check(options: Options) -> u8 {
   (planned_files, archive_files) = (sources.list(options.planned), sources.list(options.archive))
   equivalence = options.equivalence()
@@ -62,24 +57,14 @@ fn check(options: Options) -> u8 {
   problems = planned_files.problems + archive_files.problems + planned.problems + archived.problems
 
   plan = Plan(planned.sets, equivalence)
-  found = parallel.filled_by(archived.sets.size + plan.sets.size, at => {
-    if archived.sets.get(at) is some(set) {
-      return findings_in(set.name, plan.repeats_of_archived(set.boards))
-    }
-
-    own = at - archived.sets.size
-    findings_in(plan.sets[own].name, plan.repeats_of_planned(own))
-  })
-
-  var findings = List<Finding>()
-  for more in take found { findings.append(more) }
+  found = findings.find_all(plan, archived.sets)
 
   for problem in problems { Log.line("repeats: {system.unquoted_line(problem)}") }
-  exit_code: u8 = if not problems.is_empty() { 2 } else if findings.is_empty() { 0 } else { 1 }
+  exit_code: u8 = if not problems.is_empty() { 2 } else if found.is_empty() { 0 } else { 1 }
   outcome = Report {
     planned: plan.sets,
     low_ranks: equivalence.low_ranks,
-    findings,
+    findings: found,
     planned_boards: planned.boards,
     archived_boards: archived.boards,
     passed_over: planned_files.passed_over + archive_files.passed_over,

@@ -1,11 +1,9 @@
 // Words the findings for the director.
 import ./cards { Seat, Suit, rank_letters }
 import ./changes { LowRanks }
+import ./findings { Finding }
 import ./links { Closeness }
 import ./repeats { BoardSet, Repeat }
-import ./runs { Run }
-
-pub data Finding { earlier_name: Text, run: Run }
 
 pub data Report {
   planned: [BoardSet],

@@ -12,13 +12,12 @@ fn report_text(
 ) -> Text {
   equivalence = Equivalence { rotates_seats: true, exchanges_suits: true, low_ranks }
   plan = Plan([BoardSet { name: "new", boards: samples.boards(planned) }], equivalence)
-  findings = runs.find_runs(plan.repeats_of_archived(samples.boards(archived)))
-    .map(run => Finding { earlier_name: "old", run })
+  found = findings.find_all(plan, [BoardSet { name: "old", boards: samples.boards(archived) }])
   var output = List<u8>()
   Report {
     planned: plan.sets,
     low_ranks,
-    findings,
+    findings: found,
     planned_boards: planned.size,
     archived_boards: archived.size,
     problems,

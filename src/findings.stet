@@ -1,0 +1,140 @@
+// Compares every set of boards with the plan, on all cores.
+import parallel
+import ./repeats { BoardSet, Placed, Plan, Repeat, has_pair }
+import ./runs { Run }
+
+pub data Finding { earlier_name: Text, run: Run }
+
+spec fn reports(
+  findings: [Finding],
+  earlier_name: Str,
+  earlier: Placed,
+  set: Int,
+  planned: Placed,
+) -> Bool {
+  any finding in findings {
+    finding.earlier_name == earlier_name and has_pair(finding.run.repeats, earlier, set, planned)
+  }
+}
+
+// Every planned board that repeats one of this archived set is reported.
+spec fn cover_archived(findings: [Finding], plan: Plan, past: BoardSet) -> Bool {
+  every earlier in past.boards {
+    every set, upcoming in plan.sets {
+      every planned in upcoming.boards {
+        if plan.equivalence.is_repeat(earlier.layout(), planned.layout()) {
+          reports(findings, past.name, earlier, set, planned)
+        }
+      }
+    }
+  }
+}
+
+// Every planned board that repeats an earlier one in the plan's set `own` is reported.
+spec fn cover_planned(findings: [Finding], plan: Plan, own: Int) -> Bool {
+  require 0 <= own < plan.sets.size
+
+  every index, earlier in plan.sets[own].boards {
+    every set, upcoming in plan.sets {
+      every later, planned in upcoming.boards {
+        if (own, index) < (set, later)
+            and plan.equivalence.is_repeat(earlier.layout(), planned.layout()) {
+          reports(findings, plan.sets[own].name, earlier, set, planned)
+        }
+      }
+    }
+  }
+}
+
+// No repeat in it is made up, or has the wrong label.
+spec fn Finding.is_true(self, plan: Plan) -> Bool {
+  every repeat in @run.repeats {
+    repeat.link.is_true_of(repeat.earlier.layout(), repeat.planned.layout(), plan.equivalence)
+  }
+}
+
+pub fn find_all(plan: Plan, archived: [BoardSet]) -> List<Finding> {
+  claim every finding in result { finding.is_true(plan) }
+  claim every past in archived { cover_archived(result, plan, past) }
+  claim every own in 0..plan.sets.size { cover_planned(result, plan, own) }
+
+  found = parallel.filled_by(archived.size + plan.sets.size, at => findings_at(plan, archived, at))
+  spec all = found
+  prove every at, past in archived { cover_archived(all[at], plan, past) }
+  prove every own in 0..plan.sets.size { cover_planned(all[archived.size + own], plan, own) }
+
+  var findings = List<Finding>()
+  for done, more in take found {
+    invariant every at in 0..done {
+      every finding in all[at] { findings.has(finding) }
+    }
+
+    invariant every finding in findings { finding.is_true(plan) }
+
+    findings.append(more)
+  }
+
+  prove every at, past in archived { cover_archived(findings, plan, past) } by {
+    more_cover_more(all[at], findings)
+  }
+
+  prove every own in 0..plan.sets.size { cover_planned(findings, plan, own) } by {
+    more_cover_more(all[archived.size + own], findings)
+  }
+
+  findings
+}
+
+proof fn more_cover_more(few: [Finding], more: [Finding]) {
+  require every finding in few { more.has(finding) }
+  claim every plan: Plan {
+    every past: BoardSet {
+      if cover_archived(few, plan, past) { cover_archived(more, plan, past) }
+    }
+  }
+
+  claim every plan: Plan {
+    every own in 0..plan.sets.size {
+      if cover_planned(few, plan, own) { cover_planned(more, plan, own) }
+    }
+  }
+}
+
+// The sets are numbered through the archive, and then through the plan.
+fn findings_at(plan: Plan, archived: [BoardSet], at: Int) -> List<Finding> {
+  require 0 <= at < archived.size + plan.sets.size
+  claim every finding in result { finding.is_true(plan) }
+  claim if at < archived.size {
+    cover_archived(result, plan, archived[at])
+  } else {
+    cover_planned(result, plan, at - archived.size)
+  }
+
+  if archived.get(at) is some(set) {
+    return findings_in(set.name, plan.repeats_of_archived(set.boards))
+  }
+
+  own = at - archived.size
+  findings_in(plan.sets[own].name, plan.repeats_of_planned(own))
+}
+
+fn findings_in(earlier_name: Str, take found: List<Repeat>) -> List<Finding> {
+  claim every finding in result {
+    every repeat in finding.run.repeats { (old found).has(repeat) }
+  }
+
+  claim every repeat in old found {
+    reports(result, earlier_name, repeat.earlier, repeat.planned_set, repeat.planned)
+  }
+
+  all_runs = runs.find_runs(found)
+  prove every run in all_runs {
+    every repeat in run.repeats { all_runs.flat_map(each => each.repeats).has(repeat) }
+  }
+
+  prove every repeat in old found {
+    any run in all_runs { run.repeats.has(repeat) }
+  }
+
+  all_runs.map(run => Finding { earlier_name, run })
+}
