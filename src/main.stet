@@ -50,7 +50,26 @@ fn Options.equivalence(self) -> Equivalence {
   }
 }
 
+// Listing the files and screening them have turned up nothing that couldn't be read.
+spec fn has_met_no_problem() -> Bool {
+  (every sources.list(_) returned listing { listing.problems.is_empty() })
+    and every screening.screen(_, _, _) returned both {
+      both.0.problems.is_empty() and both.1.problems.is_empty()
+    }
+}
+
 fn check(options: Options) -> u8 {
+  claim if succeeds { (result != 2) == has_met_no_problem() }
+  claim if succeeds and result != 2 {
+    last findings.find_all returned found and result == if found.is_empty() { 0 } else { 1 }
+  }
+
+  claim before Report.write(outcome, _) {
+    (outcome.problems <= 0) == has_met_no_problem()
+      and last findings.find_all returned found
+      and outcome.findings == found
+  }
+
   (planned_files, archive_files) = (sources.list(options.planned), sources.list(options.archive))
   equivalence = options.equivalence()
   (planned, archived) = screening.screen(planned_files, archive_files, equivalence)
@@ -60,7 +79,6 @@ fn check(options: Options) -> u8 {
   found = findings.find_all(plan, archived.sets)
 
   for problem in problems { Log.line("repeats: {system.unquoted_line(problem)}") }
-  exit_code: u8 = if not problems.is_empty() { 2 } else if found.is_empty() { 0 } else { 1 }
   outcome = Report {
     planned: plan.sets,
     low_ranks: equivalence.low_ranks,
@@ -72,10 +90,13 @@ fn check(options: Options) -> u8 {
   }
 
   io.with_stdout(add => outcome.write(add))
-  exit_code
+  outcome.verdict().exit_code
 }
 
 fn main() -> u8 {
+  claim every check(_) returned code { result == code }
+  claim if check failed _ { result == 2 }
+
   options = cli.read<Options>("repeats") catch e { return cli.report(e) }
   check(options) catch e { io.report(2, "repeats: the report is incomplete: {e}") }
 }

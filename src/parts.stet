@@ -28,6 +28,14 @@ pub data Part {
 }
 
 pub fn Part.add_file(edit self, file: FileId, bytes: [u8], goal: Goal, equivalence: Equivalence) {
+  // A file with a problem, or with no boards, leaves a flaw.
+  claim if pbn.parse_file(bytes) returns contents
+      and (contents.problems.size > 0 or contents.boards.is_empty()) {
+    @flaws.size > old @flaws.size
+  }
+
+  claim (old @flaws).is_prefix_of(@flaws)
+
   contents = pbn.parse_file(bytes)
   if contents.boards.is_empty() and contents.problems.is_empty() { @flaws.push((file, :no_deals)) }
   for problem in contents.problems { @flaws.push((file, :at_line(problem))) }
@@ -41,6 +49,8 @@ pub fn Part.add_stretch(
   goal: Goal,
   equivalence: Equivalence,
 ) {
+  claim @flaws.size == old @flaws.size + contents.problems.size
+
   if goal is :fingerprints { @marks.push(start) }
   for problem in contents.problems { @flaws.push((@first_file, :at_line(problem))) }
   @add_boards(@first_file, @boards, contents.boards, goal, equivalence)

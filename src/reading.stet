@@ -92,6 +92,8 @@ fn read_file(
 }
 
 fn read_whole(edit part: Part, file: FileId, path: Path, goal: Goal, equivalence: Equivalence) {
+  claim if io.read failed _ { part.flaws.size > old part.flaws.size } else { Part.add_file called }
+
   bytes = io.read(path) catch e {
     part.flaws.push((file, :unreadable(e.unquoted())))
     return part.skip_file()

@@ -15,6 +15,17 @@ pub data Report {
   problems: Int,
 }
 
+pub table Verdict | exit_code: u8 {
+  all_clear       | 0
+  repeats         | 1
+  incomplete      | 2
+}
+
+// Both the last line and the exit code come from this.
+pub fn Report.verdict(self) -> Verdict {
+  if @problems > 0 { :incomplete } else if @findings.is_empty() { :all_clear } else { :repeats }
+}
+
 pub fn Report.write<E>(self, add: fn([u8]) fails E) {
   for closeness in Closeness.all {
     section = @findings
@@ -118,13 +129,18 @@ fn Report.summary(self) -> Text {
     }
   }
 
-  if @problems > 0 {
-    text.add("THE CHECK IS INCOMPLETE: {counted(@problems, "problem")} in reading the deals.\n")
-  } else if @findings.is_empty() {
-    text.add("No repeats.\n")
-  }
+  text + @last_line()
+}
 
-  text
+fn Report.last_line(self) -> Text {
+  claim (result == "No repeats.\n") == (@problems <= 0 and @findings.is_empty())
+
+  match @verdict() {
+    :all_clear => "No repeats.\n"
+    :repeats => ""
+    :incomplete =>
+      "THE CHECK IS INCOMPLETE: {counted(@problems, "problem")} in reading the deals.\n"
+  }
 }
 
 fn Report.repeated_boards(self, closeness: Closeness) -> Set<(Int, Int)> {

@@ -52,6 +52,13 @@ fn screen_by(
     }
   }
 
+  // Every flaw that either reading met is among the problems.
+  claim if succeeds and result.0.problems.is_empty() and result.1.problems.is_empty() {
+    every reading.read_all(_, _, _) returned parts {
+      every part in parts { part.flaws.is_empty() }
+    }
+  }
+
   plan_parts = reading.read_all(planned, goal, equivalence)
   plan_prints = prints_of(plan_parts)
   (sieve, echoes) = Sieve.of(plan_prints, sieve_bits_each)
