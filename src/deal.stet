@@ -22,16 +22,27 @@ pub Misdeal is Shown {
   }
 }
 
-spec fn copies(holding: Holding, rank: Int) -> u32 { (holding >> (2 * rank)) & 1 }
+pub spec fn copies(holding: Holding, rank: Int) -> u32 { (holding >> (2 * rank)) & 1 }
 
-spec fn has_each_rank_once(north: Holding, east: Holding, south: Holding, west: Holding) -> Bool {
+pub spec fn has_each_rank_once(
+  north: Holding,
+  east: Holding,
+  south: Holding,
+  west: Holding,
+) -> Bool {
   every rank in 0..13 {
     copies(north, rank) + copies(east, rank) + copies(south, rank) + copies(west, rank) == 1
   }
 }
 
 // Each card's two bits name the seat that has it.
-spec fn records(owners: u32, north: Holding, east: Holding, south: Holding, west: Holding) -> Bool {
+pub spec fn records(
+  owners: u32,
+  north: Holding,
+  east: Holding,
+  south: Holding,
+  west: Holding,
+) -> Bool {
   every rank in 0..13 {
     match (owners >> (2 * rank)) & 3 {
       0 => copies(north, rank) == 1
@@ -42,11 +53,11 @@ spec fn records(owners: u32, north: Holding, east: Holding, south: Holding, west
   }
 }
 
-spec fn has_every_card_once(hands: Hands) -> Bool {
+pub spec fn has_every_card_once(hands: Hands) -> Bool {
   every suit in hands { has_each_rank_once(suit[0], suit[1], suit[2], suit[3]) }
 }
 
-spec fn has_thirteen_each(hands: Hands) -> Bool {
+pub spec fn has_thirteen_each(hands: Hands) -> Bool {
   every seat in 0..4 {
     hands[0][seat].count_ones()
         + hands[1][seat].count_ones()
