@@ -108,14 +108,14 @@ fn lowest_card(suit: Suit, holding: u32) -> Card {
 // s, and the three spare bits of each suit are ignored.
 pub type EightHands = [[u64; 8]; 4]
 
-const whole_pack: u64 = 0x1fff_1fff_1fff_1fff
+pub const whole_pack: u64 = 0x1fff_1fff_1fff_1fff
 
 // Lane 4k + s is the owners of suit s in deal k, if bit k of `accepted` is set.
 pub type EightDeals { owners: [SuitOwners; 32], accepted: u16 }
 
-spec fn holds(hand: u64, suit: Int, rank: Int) -> u64 { (hand >> (16 * suit + rank)) & 1 }
+pub spec fn holds(hand: u64, suit: Int, rank: Int) -> u64 { (hand >> (16 * suit + rank)) & 1 }
 
-spec fn is_legal(north: u64, east: u64, south: u64, west: u64) -> Bool {
+pub spec fn is_legal(north: u64, east: u64, south: u64, west: u64) -> Bool {
   (every suit in 0..4 {
     every rank in 0..13 {
       holds(north, suit, rank)
@@ -132,7 +132,7 @@ spec fn is_legal(north: u64, east: u64, south: u64, west: u64) -> Bool {
 }
 
 // Each card's two bits name the seat that has it, which is North if no other does.
-spec fn names_owners(owners: u32, suit: Int, east: u64, south: u64, west: u64) -> Bool {
+pub spec fn names_owners(owners: u32, suit: Int, east: u64, south: u64, west: u64) -> Bool {
   every rank in 0..13 {
     u64((owners >> (2 * rank)) & 3)
       == holds(east | west, suit, rank) + 2 * holds(south | west, suit, rank)
