@@ -1,11 +1,12 @@
 // Reads tidy deals eight at a time, with no branch on their cards. A tidy deal is a legal one with
 // no spare spaces, so each hand is 16 bytes, and the four fill a vector. Anything else is left to
 // notation.stet, which can say what's wrong.
-import ./cards { Seat, rank_letters }
-import ./deal { EightDeals, EightHands }
-import ./notation { rank_named, seat_named }
+import ./changes { owner_at }
+import ./cards { Layout, Seat, rank_letters }
+import ./deal { EightDeals, EightHands, holds, is_legal, names_owners, whole_pack }
+import ./notation { mentions, rank_named, seat_named, spells, spells_hand }
 
-part proofs/tidy_bits
+part proofs/tidy_bits, proofs/tidy_text
 
 // A seat and a colon, 52 cards, 12 dots and 3 spaces.
 pub const tidy_size = 69
@@ -44,11 +45,24 @@ fn seat_table() -> [u8; 256] {
 
 pub simd fn parse_eight(values: [[u8]]) -> EightDeals {
   require values.size <= 8
-  tested claim every k, value in values {
-    result.get(k) is none or result.get(k) == plain_deal(value)
+  claim every k in 0..8 {
+    if result.get(k) is some(deal) { k < values.size and spells(values[k], deal.layout) }
   }
 
-  EightDeals.of(hands_of(values))
+  claim every k, value in values { result.get(k) is none or result.get(k) == plain_deal(value) }
+
+  hands = hands_of(values)
+  deals = EightDeals.of(hands)
+  prove every k in 0..8 {
+    if deals.get(k) is some(deal) { k < values.size and spells(values[k], deal.layout) }
+  } by {
+    if deals.get(k) is some(deal) {
+      prove hands[0][k] != 0
+      legal_bits_spell(values[k], [hands[0][k], hands[1][k], hands[2][k], hands[3][k]], deal.layout)
+    }
+  }
+
+  deals
 }
 
 // North's hand is left empty in a deal that's short of dots.
