@@ -112,6 +112,13 @@ pub fn parse_deal(text: [u8]) -> Deal {
   deal_of(written, first)
 }
 
+pub fn legal_deal(text: [u8]) -> Deal? {
+  claim never panics
+  claim terminates
+
+  some(parse_deal(text)) catch _ { none }
+}
+
 fn deal_of(written: [[u8]], first: Seat) -> Deal {
   require written.size == 4
   claim if succeeds { spells_hands(written, Int(first), result.layout) }

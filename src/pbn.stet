@@ -3,6 +3,7 @@
 import ./deal { Deal }
 import ./games { Game }
 import ./notation
+import ./pbn_rules { Reading, Seen }
 import ./plain_pbn
 import ./tidy_deals
 
@@ -13,6 +14,14 @@ pub data Board { number: Int, line: Int, deal: Deal }
 pub data Problem { line: Int, message: Text }
 
 pub data Contents { boards: List<Board> = [], problems: List<Problem> = [] }
+
+pub spec fn Board.seen(self) -> Seen { Seen { number: @number, line: @line, deal: @deal } }
+
+// These are the reading's boards, and there's a problem for each line that it couldn't read.
+pub spec fn Contents.are(self, reading: Reading) -> Bool {
+  @boards.map(board => board.seen()) == reading.boards
+    and @problems.map(problem => problem.line) == reading.problems
+}
 
 // A place between two games, with all that's needed to read on from there. The default is a file's
 // start.

@@ -3,6 +3,10 @@
 import ./deal { Deal }
 import ./notation
 import ./pbn { Board, Contents, Problem }
+import ./pbn_rules {
+  Entry, OpenGame, OpenTag, Reading, after, after_all, ending, entries_of, fresh, reading_of, scan,
+  step,
+}
 import ./syntax { blanks, marks, name_letters, past_escape, past_string, quoted_value }
 
 // A tag's value is none if it isn't in quotes.
@@ -13,17 +17,55 @@ data Game { board: Tag? = none, deal: Tag? = none }
 
 type Collector { contents: Contents = Contents {}, last_number: Int = 0, last_deal: Deal? = none }
 
+spec fn open_tag(tag: Tag?) -> OpenTag? {
+  held = tag else return none
+  OpenTag { line: held.line, value: held.value }
+}
+
+spec fn Game.open(self) -> OpenGame { OpenGame { board: open_tag(@board), deal: open_tag(@deal) } }
+
+spec fn Collector.reading(self) -> Reading {
+  Reading {
+    boards: @contents.boards.map(board => board.seen()),
+    problems: @contents.problems.map(problem => problem.line),
+    last_number: @last_number,
+    last_deal: @last_deal,
+  }
+}
+
 pub fn plain_parse_file(bytes: [u8]) -> Contents {
+  claim result.are(reading_of(bytes))
+
   text = bytes.strip_prefix("\u{feff}") else bytes
   var collector = Collector {}, game = Game {}, line = 1, at = past_escape(text, 0)
+  prove text[at..] == bytes[pbn_rules.opening_size(bytes)..]
   loop {
+    invariant 0 <= at <= text.size
+    invariant after_all(collector.reading(), scan(text[at..], line, game.open()))
+      == reading_of(bytes)
+
+    proof pbn_rules.passes_unmarked_bytes(
+      text,
+      at,
+      at + text[at..].find_in_or_end(marks),
+      line,
+      game.open(),
+    )
     at += text[at..].find_in(marks) else break
+    spec (start, before, next) = (at, collector.reading(), step(text[at..], line, game.open()))
+    proof pbn_rules.takes_a_step(text, at, line, game.open())
+    proof pbn_rules.reads_in_turn(
+      before,
+      next.ended,
+      scan(text[at + next.size..], next.line, next.open),
+    )
     mark = text[at]
     at += 1
     match mark {
       '\n' => {
         line += 1
         at = text.skip(at, blanks)
+        prove at == start + text[start..].skip(1, blanks)
         if text.get(at) == '\n' { collector.add(replace(edit game, Game {})) }
         at = past_escape(text, at)
       }
@@ -33,6 +75,8 @@ pub fn plain_parse_file(bytes: [u8]) -> Contents {
         size = text[at..].find('}') else {
           collector.add(game)
           collector.refuse(line, "this comment is never closed, so the rest of the file is unread")
+          proof pbn_rules.reads_in_turn(before, ending(game.open()), [:unclosed_comment(line)])
+          prove collector.reading() == after_all(before, next.ended)
           return collector.contents
         }
 
@@ -43,6 +87,8 @@ pub fn plain_parse_file(bytes: [u8]) -> Contents {
         name_start = text.skip(at, blanks)
         at = text.skip(name_start, name_letters)
         name = text[name_start..at]
+        prove name_start == start + text[start..].skip(1, blanks)
+          and at == start + text[start..].skip(name_start - start, name_letters)
 
         // A second tag of one kind also begins a game, for files that lack the blank lines.
         if name.equals_no_case_ascii("Board") {
@@ -54,6 +100,9 @@ pub fn plain_parse_file(bytes: [u8]) -> Contents {
         }
       }
     }
+
+    prove at == start + next.size and line == next.line and game.open() == next.open
+    prove collector.reading() == after_all(before, next.ended)
   }
 
   collector.add(game)
@@ -61,10 +110,15 @@ pub fn plain_parse_file(bytes: [u8]) -> Contents {
 }
 
 fn Collector.refuse(edit self, line: Int, take message: Text) {
+  claim @reading()
+    == Reading { ..(old self).reading(), problems: (old self).reading().problems + [line] }
+
   @contents.problems.push(Problem { line, message })
 }
 
 fn Collector.add(edit self, game: Game) {
+  claim @reading() == after_all((old self).reading(), ending(game.open()))
+
   first_tag = game.board else game.deal else return
   number = @number_of(game)
   earlier_deal = @last_deal.take()

@@ -5,15 +5,54 @@ pub const string_marks = ascii_set("\"\\\n")
 pub const blanks = ascii_set(" \t\r")
 pub const name_letters = ascii_set_where(c => c is 'a'..='z' | 'A'..='Z' | '0'..='9' | '_')
 
+pub spec fn escape_size(rest: [u8]) -> Int {
+  claim 0 <= result <= rest.size
+
+  if rest.first() == '%' { rest.find_or_end('\n') } else { 0 }
+}
+
+// `rest` begins just after the opening quote.
+pub spec fn string_size(rest: [u8]) -> Int {
+  decreases rest.size
+  claim 0 <= result <= rest.size and every at in 0..result { rest[at] != '\n' }
+
+  if rest.size == 0 or rest[0] == '\n' { return 0 }
+  if rest[0] == '"' { return 1 }
+  size = if rest[0] == '\\' and rest.get(1) is some('"' | '\\') { 2 } else { 1 }
+  size + string_size(rest[size..])
+}
+
+pub spec fn value_in_quotes(rest: [u8]) -> List<u8>? {
+  opaque
+
+  quote = rest.skip(0, blanks)
+  if rest.get(quote) != '"' { return none }
+  end = quote + 1 + rest[quote + 1..].find_in_or_end(string_marks)
+  if rest.get(end) == '"' { rest[quote + 1..end] } else { none }
+}
+
 // A line that begins with % is a comment.
 pub fn past_escape(text: [u8], at: Int) -> Int {
+  require 0 <= at <= text.size
+  claim result == at + escape_size(text[at..])
+
   if text.get(at) == '%' { at + text[at..].find_or_end('\n') } else { at }
 }
 
 // A string that isn't closed ends with its line, so that a stray quote can't hide later deals.
 pub fn past_string(text: [u8], start: Int) -> Int {
+  require 0 <= start <= text.size
+  claim result == start + string_size(text[start..])
+
   var at = start
   loop {
+    invariant start <= at <= text.size
+      and at + string_size(text[at..]) == start + string_size(text[start..])
+
+    prove every i in at..at + text[at..].find_in_or_end(string_marks) + 1 {
+      i + string_size(text[i..]) == at + string_size(text[at..])
+    }
+
     at += text[at..].find_in(string_marks) else return text.size
     match text[at] {
       '\n' => return at
@@ -24,6 +63,10 @@ pub fn past_string(text: [u8], start: Int) -> Int {
 }
 
 pub fn quoted_value(text: [u8], at: Int) -> [u8]? {
+  require 0 <= at <= text.size
+  claim result == value_in_quotes(text[at..])
+
+  prove text.skip(at, blanks) == at + text[at..].skip(0, blanks)
   rest = try text[text.skip(at, blanks)..].strip_prefix("\"")
   size = try rest.find_in(string_marks)
   if rest[size] == '"' { rest[..size] } else { none }

@@ -49,7 +49,9 @@ pub simd fn parse_eight(values: [[u8]]) -> EightDeals {
     if result.get(k) is some(deal) { k < values.size and spells(values[k], deal.layout) }
   }
 
-  claim every k, value in values { result.get(k) is none or result.get(k) == plain_deal(value) }
+  claim every k, value in values {
+    result.get(k) is none or result.get(k) == notation.legal_deal(value)
+  }
 
   hands = hands_of(values)
   deals = EightDeals.of(hands)
@@ -125,10 +127,6 @@ inline fn empty_if_short_of_dots(edit hands: EightHands) {
     dots = hands[0][k] & hands[1][k] & hands[2][k] & hands[3][k] & three_dots
     hands[0][k] = if dots == three_dots { hands[0][k] } else { 0 }
   }
-}
-
-fn plain_deal(value: [u8]) -> deal.Deal? {
-  some(notation.parse_deal(value)) catch _ { none }
 }
 
 // Lane 2s + h has the bits for half h of seat s's sixteen bytes. They're all 0 if the text doesn't

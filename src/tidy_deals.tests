@@ -9,7 +9,7 @@ fn tidy_deal(text: [u8]) -> Deal? { parse_eight([text]).get(0) }
 
 // The fast version has to agree with the plain one, except that it leaves odd spacing alone.
 fn expected_deal(text: [u8]) -> Deal? {
-  if text.any(byte => byte.is_space() and byte != ' ') { none } else { plain_deal(text) }
+  if text.any(byte => byte.is_space() and byte != ' ') { none } else { notation.legal_deal(text) }
 }
 
 test "the fast version reads a tidy deal by itself" (seed: u64, first: Turns) {
@@ -50,7 +50,7 @@ test "each of eight deals is judged by itself" (seed: u64) {
 
   deals = parse_eight(texts.map(text => text[..]))
   for k in 0..8 {
-    expect deals.get(k) == if k < texts.size { plain_deal(texts[k]) } else { none }
+    expect deals.get(k) == if k < texts.size { notation.legal_deal(texts[k]) } else { none }
   }
 }
 

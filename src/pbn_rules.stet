@@ -1,0 +1,204 @@
+// What a PBN file says, as rules for claims to use. Nothing here is built. The plain reader and the
+// fast one are both proved to follow them.
+import ./deal { Deal }
+import ./notation
+import ./syntax { blanks, escape_size, name_letters, string_size, value_in_quotes }
+
+// A tag's value is none if it isn't in quotes.
+pub spec data OpenTag { line: Int, value: List<u8>? }
+
+// The tags of the game that hasn't ended yet.
+pub spec data OpenGame { board: OpenTag?, deal: OpenTag? }
+
+pub spec type Number = given(Int) | same | next
+
+// A game's `deal` is none if it has none in quotes.
+pub spec type Entry = game(Number, line: Int, deal: List<u8>?) | unclosed_comment(line: Int)
+
+// One string, comment, tag name, line break or other byte, and how things stand after it.
+pub spec data Step { size: Int, line: Int, open: OpenGame, ended: List<Entry> }
+
+pub spec fn no_game() -> OpenGame { OpenGame { board: none, deal: none } }
+
+pub spec fn number_in(value: [u8]) -> Number {
+  opaque
+
+  if value == "#" { return :same }
+  if value.trim().parse_digits(10) is some(digits) and digits < 1 << 32 {
+    :given(digits)
+  } else {
+    :next
+  }
+}
+
+pub spec fn ending(open: OpenGame) -> [Entry] {
+  tag = (if open.deal is none { open.board } else { open.deal }) else return []
+  number: Number = if open.board?.value is some(value) { number_in(value) } else { :next }
+  [:game(number, tag.line, open.deal?.value)]
+}
+
+pub spec fn breaks_in(text: [u8]) -> Int { text.count(byte => byte == '\n') }
+
+// A blank line ends a game.
+pub spec fn break_step(rest: [u8], line: Int, open: OpenGame) -> Step {
+  require rest.size > 0
+
+  first = rest.skip(1, blanks)
+  size = first + escape_size(rest[first..])
+  if rest.get(first) == '\n' {
+    return Step { size, line: line + 1, open: no_game(), ended: ending(open) }
+  }
+
+  Step { size, line: line + 1, open, ended: [] }
+}
+
+pub spec fn comment_step(rest: [u8], line: Int, open: OpenGame) -> Step {
+  require rest.size > 0
+
+  size = 1 + rest[1..].find_or_end('}')
+  if size < rest.size {
+    return Step { size, line: line + breaks_in(rest[1..size]), open, ended: [] }
+  }
+
+  Step { size, line, open: no_game(), ended: ending(open) + [:unclosed_comment(line)] }
+}
+
+// So does a second tag of one kind.
+pub spec fn tag_step(rest: [u8], line: Int, open: OpenGame) -> Step {
+  require rest.size > 0
+
+  name_start = rest.skip(1, blanks)
+  size = rest.skip(name_start, name_letters)
+  (name, tag) = (rest[name_start..size], OpenTag { line, value: value_in_quotes(rest[size..]) })
+  is_board = name.equals_no_case_ascii("Board")
+  if not is_board and not name.equals_no_case_ascii("Deal") {
+    return Step { size, line, open, ended: [] }
+  }
+
+  is_second = (if is_board { open.board } else { open.deal }) is not none
+  kept = if is_second { no_game() } else { open }
+  ended: [Entry] = if is_second { ending(open) } else { [] }
+  Step {
+    size,
+    line,
+    open: if is_board { OpenGame { ..kept, board: tag } } else { OpenGame { ..kept, deal: tag } },
+    ended,
+  }
+}
+
+pub spec fn step(rest: [u8], line: Int, open: OpenGame) -> Step {
+  opaque
+
+  require rest.size > 0
+  claim 0 < result.size <= rest.size
+
+  match rest[0] {
+    '\n' => break_step(rest, line, open)
+    '{' => comment_step(rest, line, open)
+    '[' => tag_step(rest, line, open)
+    ';' => Step { size: 1 + rest[1..].find_or_end('\n'), line, open, ended: [] }
+    '"' => Step { size: 1 + string_size(rest[1..]), line, open, ended: [] }
+    else => Step { size: 1, line, open, ended: [] }
+  }
+}
+
+// The entries in the rest of a file.
+pub spec fn scan(rest: [u8], line: Int, open: OpenGame) -> [Entry] {
+  opaque
+
+  decreases rest.size
+
+  if rest.size == 0 { return ending(open) }
+  next = step(rest, line, open)
+  next.ended + scan(rest[next.size..], next.line, next.open)
+}
+
+// A file may begin with a byte order mark, and then with a comment.
+pub spec fn opening_size(file: [u8]) -> Int {
+  claim 0 <= result <= file.size
+
+  mark_size = if file.starts_with("\u{feff}") { 3 } else { 0 }
+  mark_size + escape_size(file[mark_size..])
+}
+
+pub spec fn entries_of(file: [u8]) -> [Entry] { scan(file[opening_size(file)..], 1, no_game()) }
+
+pub spec data Seen { number: Int, line: Int, deal: Deal }
+
+// The boards so far, the lines of what couldn't be read, and the last game's number and deal.
+pub spec data Reading {
+  boards: List<Seen>,
+  problems: List<Int>,
+  last_number: Int,
+  last_deal: Deal?,
+}
+
+pub spec fn fresh(last_number: Int, last_deal: Deal?) -> Reading {
+  Reading { boards: [], problems: [], last_number, last_deal }
+}
+
+pub spec fn deal_in(value: [u8]) -> Deal? {
+  opaque
+
+  if value.size <= 1 << 48 { notation.legal_deal(value) } else { none }
+}
+
+// Each entry is a board or a problem, unless it's the board before, played at another table.
+pub spec fn after(before: Reading, entry: Entry) -> Reading {
+  opaque
+
+  match entry {
+    :unclosed_comment(line) => Reading { ..before, problems: before.problems + [line] }
+    :game(numbering, line, value) => {
+      number = match numbering {
+        :given(given) => given
+        :same => before.last_number
+        :next => before.last_number + 1
+      }
+
+      found: Deal? = if value is some(text) {
+        if text == "#" { before.last_deal } else { deal_in(text) }
+      } else {
+        none
+      }
+
+      now = Reading { ..before, last_number: number, last_deal: found }
+      deal = found else return Reading { ..now, problems: now.problems + [line] }
+      if number == before.last_number and found == before.last_deal { return now }
+      Reading { ..now, boards: now.boards + [Seen { number, line, deal }] }
+    }
+  }
+}
+
+pub spec fn after_all(start: Reading, entries: [Entry]) -> Reading {
+  last = entries.last() else return start
+  after(after_all(start, entries[..entries.size - 1]), last)
+}
+
+pub spec fn reading_of(file: [u8]) -> Reading { after_all(fresh(0, none), entries_of(file)) }
+
+pub proof fn takes_a_step(text: [u8], at: Int, line: Int, open: OpenGame) {
+  require 0 <= at < text.size
+
+  spec next = step(text[at..], line, open)
+  claim scan(text[at..], line, open)
+    == next.ended + scan(text[at + next.size..], next.line, next.open)
+}
+
+pub proof fn passes_unmarked_bytes(text: [u8], at: Int, end: Int, line: Int, open: OpenGame) {
+  require 0 <= at <= end <= text.size, every i in at..end { not syntax.marks.has(text[i]) }
+  decreases end - at
+  claim scan(text[at..], line, open) == scan(text[end..], line, open)
+
+  if at < end {
+    takes_a_step(text, at, line, open)
+    passes_unmarked_bytes(text, at + 1, end, line, open)
+  }
+}
+
+pub proof fn reads_in_turn(start: Reading, first: [Entry], then: [Entry]) {
+  decreases then.size
+  claim after_all(start, first + then) == after_all(after_all(start, first), then)
+
+  if then.size > 0 { reads_in_turn(start, first, then[..then.size - 1]) }
+}
