@@ -2,7 +2,10 @@
 // record, which ends at a blank line.
 import masks
 import ./syntax { blanks, marks, name_letters, past_escape, past_string, quoted_value }
+import ./pbn_rules { breaks_in }
 import ./tidy_deals { tidy_size }
+
+part proofs/quiet_text
 
 // In PBN, "#" stands for the value in the game before.
 pub type Numbering = given(u32) | same | next
@@ -223,9 +226,18 @@ inline fn next_stop(
   edit lines: Int,
   is_before_deal: Bool,
 ) -> (Size, Size) {
+  require start <= text.size
+  claim start <= result.0 and result.0 + result.1 <= text.size
+  claim is_quiet(text, start, result.0 + result.1, is_before_deal)
+  claim lines == old lines + breaks_in(text[start..result.0 + result.1])
+
   var at = start
   while at + block_reach <= text.size {
+    invariant start <= at <= text.size and is_quiet(text, start, at, is_before_deal)
+    invariant lines == old lines + breaks_in(text[start..at])
+
     (stops, breaks) = classify(text[at..at + block_reach], is_before_deal)
+    proof block_is_passed(text, at, 0, stops, breaks, stops.trailing_zeros(), is_before_deal)
     if stops != 0 {
       lines += (breaks & ~(u64.max_value() <<% stops.trailing_zeros())).count_ones()
       return (at, stops.trailing_zeros())
@@ -240,6 +252,7 @@ inline fn next_stop(
   if last < 0 or at - last >= 64 { return (at, 0) }
   (all_stops, all_breaks) = classify(text[last..], is_before_deal)
   size = min((all_stops >> (at - last)).trailing_zeros(), 64 - (at - last))
+  proof block_is_passed(text, last, at - last, all_stops, all_breaks, size, is_before_deal)
   lines += ((all_breaks >> (at - last)) & ~(u64.max_value() <<% size)).count_ones()
   (at, size)
 }
@@ -251,6 +264,7 @@ inline fn next_stop(
 // as in "[Board" and "[Deal". The only other usual tag with that A is "[Dealer", before the deal.
 inline fn classify(block: [u8], is_before_deal: Bool) -> (u64, u64) {
   require block.size == block_reach
+  claim describe(block, result.0, result.1, is_before_deal)
 
   var marked = [u8(0); 64]
   for k in 0..64 {
@@ -271,15 +285,33 @@ inline fn classify(block: [u8], is_before_deal: Bool) -> (u64, u64) {
 // from those in braces, so a line only matters if it may be blank, or have a brace, a Board tag or
 // a Deal tag.
 simd fn other_lines(text: [u8]) -> (Int, Int) {
+  proved require text.first() == '\n'
+  claim 0 <= result.0 < text.size and text[result.0] == '\n'
+  claim is_quiet(text, 0, result.0, true) and result.1 == breaks_in(text[..result.0])
+
   var at: Size = 0, last_break = 0, breaks = 0
   while at + 32 + 5 <= text.size {
+    invariant at <= text.size and is_quiet(text, 0, at, true) and breaks == breaks_in(text[..at])
+    invariant 0 <= last_break <= at and last_break < text.size and text[last_break] == '\n'
+    invariant max(breaks - 1, 0) == breaks_in(text[..last_break])
+
     block = text[at..at + 32 + 5]
     stops = masks.bitmask_x32(k => may_matter(block[k], block[k + 1], block[k + 3], block[k + 5]))
 
     // This keeps the line breaks up to and including the first stop.
     found = masks.bitmask_x32(k => block[k] == '\n') & (stops ^ (stops -% 1))
+    spec (quiet, seen) = (stops.trailing_zeros(), min(stops.trailing_zeros() + 1, 32))
+    prove every k in 0..quiet { not has_bit32(stops, k) and is_quiet_at(text, at + k, true) }
+    prove every k in 0..32 { has_bit32(found, k) == (k < seen and text[at + k] == '\n') } by {
+      up_to_first_stop(stops)
+    }
+
+    proof last_break_is_found(text, at, found, seen)
+    prove at > 0 or found != 0
     if found != 0 { last_break = at + 31 - found.leading_zeros() }
     breaks += found.count_ones()
+    prove is_quiet(text, 0, at + quiet, true) and breaks == breaks_in(text[..at + seen])
+    prove max(breaks - 1, 0) == breaks_in(text[..last_break])
     if stops != 0 { break }
     at += 32
   }
@@ -290,6 +322,8 @@ simd fn other_lines(text: [u8]) -> (Int, Int) {
 // Takes a byte and those 1, 3 and 5 places after it, which tell "[Deal " from "[Dealer", "[Date"
 // and "[Declarer". A false alarm only costs time.
 inline fn may_matter(byte: u8, next: u8, third: u8, fifth: u8) -> Bool {
+  claim result or is_quiet_byte(byte, next, third, fifth, true)
+
   may_be_deal = ((next | 0x20) == 'd') & ((third | 0x20) == 'a') & ((fifth | 0x20) != 'e')
   may_be_tag = may_be_deal | ((next | 0x20) == 'b') | (next <= ' ')
   (byte == '{') | ((byte == '[') & may_be_tag) | ((byte == '\n') & (next <= ' '))
