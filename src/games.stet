@@ -1,11 +1,15 @@
 // Finds the games in PBN text, and leaves their deals unparsed. A game is PBN's word for a board's
 // record, which ends at a blank line.
 import masks
-import ./syntax { blanks, marks, name_letters, past_escape, past_string, quoted_value }
-import ./pbn_rules { breaks_in }
+import ./syntax {
+  blanks, marks, name_letters, past_escape, past_string, quoted_value, string_size, value_in_quotes,
+}
+import ./pbn_rules {
+  Entry, Number, OpenGame, OpenTag, breaks_in, ending, no_game, number_in, scan, step, takes_a_step,
+}
 import ./tidy_deals { tidy_size }
 
-part proofs/quiet_text
+part proofs/quiet_text, proofs/usual_games
 
 // In PBN, "#" stands for the value in the game before.
 pub type Numbering = given(u32) | same | next
@@ -24,6 +28,28 @@ pub data Games {
   values: List<[u8]> = [],
   end: Gap,
   unclosed_comment: Int? = none,
+}
+
+// The games in the terms of pbn_rules.stet.
+pub spec fn Games.entries(self) -> [Entry] {
+  opaque
+
+  claim result.size == @list.size
+  claim every at, game in @list { result[at] == game.entry(@values.get(at) else []) }
+
+  range_list(0, @list.size).map(at => @list[at].entry(@values.get(at) else []))
+}
+
+pub spec fn Game.entry(self, value: [u8]) -> Entry {
+  :game(@numbering.as_rule(), @line, if @deal is :quoted { value } else { none })
+}
+
+spec fn Numbering.as_rule(self) -> Number {
+  match self {
+    :given(number) => :given(number)
+    :same => :same
+    :next => :next
+  }
 }
 
 // Where some text is in its file. It begins at a gap on `first_line`.
@@ -151,10 +177,31 @@ const deal_opening: Str = "[Deal \""
 // between them. Starts at `end`, moves it past them, and returns whether there were any.
 simd fn Games.add_usual(edit self, text: [u8], until: Int) -> Bool {
   from text
+  proved require @list.size == @values.size and @end.at <= text.size
+  claim @list.size == @values.size and old @end.at <= @end.at <= text.size
+  claim @unclosed_comment == old @unclosed_comment
+  claim leads(text, (old self).progress(), @progress())
+  claim if result {
+    @end.at > old @end.at
+  } else {
+    @entries() == (old self).entries() and @end == old @end
+  }
 
+  spec start = @progress()
   games_before = @list.size
   var at = @end.at, lines = @end.line
   while board_number(text[at..]) is some(number) {
+    invariant @list.size == @values.size and start.at <= @end.at <= at <= text.size
+    invariant if @list.size > games_before {
+      @end.at > start.at
+    } else {
+      @list.size == games_before and @entries() == start.entries and @end == old @end
+    }
+
+    invariant leads(text, start, @progress())
+      and leads(text, start, between_games(at, lines, @entries()))
+
+    spec at_board = between_games(at, lines, @entries())
     (block, offset) = next_stop(text, at + 1, edit lines, is_before_deal: true)
     at = block + offset
     if not opens_line(text, at, deal_opening) { break }
@@ -164,9 +211,14 @@ simd fn Games.add_usual(edit self, text: [u8], until: Int) -> Bool {
     value = text[value_start..value_end]
     if has_string_mark(value) { break }
 
-    @list.push(Game { numbering: :given(number), deal: :quoted, line: lines })
-    @values.push(value)
+    proof usual_game_leads(text, at_board, number, at, lines)
+    @push(Game { numbering: :given(number), deal: :quoted, line: lines }, value)
     @end = Gap { at: value_end + 1, line: lines }
+    spec past_deal = @progress()
+    prove leads(text, at_board, past_deal)
+    proof leads_on(text, start, at_board, past_deal)
+    prove every i in block + 64..value_end + 1 { text[i] != '\n' }
+    prove breaks_in(text[block + 64..value_end + 1]) == 0
 
     // The rest of that block is in the tag. Going on from its end, and not from the tag's, lets the
     // processor start this search before it has finished the last.
@@ -174,14 +226,28 @@ simd fn Games.add_usual(edit self, text: [u8], until: Int) -> Bool {
     at = next_block + next_offset
     if at >= until or not opens_line(text, at, board_opening) {
       if text[value_end..max(at, value_end)].find_last('\n') is some(last_break) {
+        proof last_break_leads(text, past_deal, block + 64, value_end + last_break, at)
         @end = Gap { at: value_end + last_break, line: lines - 1 }
+        proof leads_on(text, start, past_deal, @progress())
       }
 
       break
     }
+
+    proof last_break_leads(text, past_deal, block + 64, at - 1, at)
+    proof leads_on(text, start, past_deal, between_games(at, lines, @entries()))
   }
 
   @list.size > games_before
+}
+
+inline fn Games.push(edit self, game: Game, value: [u8]) {
+  from value
+  proved require @list.size == @values.size
+  claim @list.size == @values.size and @entries() == (old self).entries() + [game.entry(value)]
+
+  @list.push(game)
+  @values.push(value)
 }
 
 // Whether `opening` is at `at`, and begins a line. Strings and comments end with their line, apart
@@ -191,10 +257,20 @@ inline fn opens_line(text: [u8], at: Size, opening: Str) -> Bool {
 }
 
 inline fn board_number(text: [u8]) -> u32? {
+  claim if result is some(number) { is_board_tag(text, number) }
+
   digits = try text.strip_prefix(board_opening)
   var number = 0
   for size, byte in digits.first_items(10) {
+    invariant number == value_of_digits(digits[..size], 10)
+      and every i in 0..size { digits[i].is_digit() }
+
     if not byte.is_digit() {
+      prove text.skip(8, decimal_digits) == 8 + size and text[8..8 + size] == digits[..size]
+      prove if size > 0 and number < 1 << 32 { number_in(digits[..size]) == :given(number) } by {
+        digits_are_a_number(digits[..size])
+      }
+
       return if byte == '"' and size > 0 { u32(number) } else { none }
     }
 
@@ -206,6 +282,7 @@ inline fn board_number(text: [u8]) -> u32? {
 
 inline fn has_string_mark(value: [u8]) -> Bool {
   require value.size == tidy_size
+  claim result or every byte in value { not syntax.string_marks.has(byte) }
 
   (masks.bitmask_x64(k => is_string_mark(value[k + 5]))
       | masks.bitmask_x16(k => is_string_mark(value[k])))
