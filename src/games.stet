@@ -5,11 +5,12 @@ import ./syntax {
   blanks, marks, name_letters, past_escape, past_string, quoted_value, string_size, value_in_quotes,
 }
 import ./pbn_rules {
-  Entry, Number, OpenGame, OpenTag, breaks_in, ending, no_game, number_in, scan, step, takes_a_step,
+  Entry, Number, OpenGame, OpenTag, begin, breaks_in, ending, entries_from, no_game, number_in,
+  scan, step, takes_a_step,
 }
 import ./tidy_deals { tidy_size }
 
-part proofs/quiet_text, proofs/usual_games
+part proofs/quiet_text, proofs/usual_games, proofs/windows
 
 // In PBN, "#" stands for the value in the game before.
 pub type Numbering = given(u32) | same | next
@@ -40,6 +41,10 @@ pub spec fn Games.entries(self) -> [Entry] {
   range_list(0, @list.size).map(at => @list[at].entry(@values.get(at) else []))
 }
 
+pub spec fn Games.last_entry(self) -> [Entry] {
+  if @unclosed_comment is some(line) { [:unclosed_comment(line)] } else { [] }
+}
+
 pub spec fn Game.entry(self, value: [u8]) -> Entry {
   :game(@numbering.as_rule(), @line, if @deal is :quoted { value } else { none })
 }
@@ -55,6 +60,13 @@ spec fn Numbering.as_rule(self) -> Number {
 // Where some text is in its file. It begins at a gap on `first_line`.
 pub data Extent { first_line: Int, starts_file: Bool, ends_file: Bool }
 
+// The entries in the rest of the file are these, and then those after the gap.
+pub spec fn Extent.divides(self, rest: [u8], entries: [Entry], gap: Gap) -> Bool {
+  gap.at <= rest.size
+    and entries_from(rest, @first_line, @starts_file)
+      == entries + entries_from(rest[gap.at..], gap.line, @starts_file and gap.at == 0)
+}
+
 // A tag's value is none if it isn't in quotes.
 data Tag { line: Int, value: [u8]? }
 
@@ -66,6 +78,16 @@ const usual_game_size = 256
 // Finds the games that begin before `until`, and the gap after them. If the file goes on, a game
 // that may go on too is left for a later search.
 pub fn find_games(bytes: [u8], extent: Extent, until: Int) -> Games {
+  claim result.list.size == result.values.size and result.end.at <= bytes.size
+  claim if extent.ends_file and until >= bytes.size { result.end.at == bytes.size }
+
+  // Whatever follows these bytes, what's found and what's left are all that's there.
+  claim every rest: List<u8> {
+    if begin(bytes, rest, extent.ends_file) {
+      extent.divides(rest, result.entries() + result.last_entry(), result.end)
+    }
+  }
+
   text = if extent.ends_file {
     bytes
   } else {
@@ -78,15 +100,27 @@ pub fn find_games(bytes: [u8], extent: Extent, until: Int) -> Games {
   var tags = Tags {}
   var line = extent.first_line
   var at = if extent.starts_file { past_opening(text) } else { 0 }
+  proof starts_on_track(text, extent)
   loop {
+    invariant 0 <= at <= text.size and games.end.at <= text.size and games.unclosed_comment is none
+    invariant 0 <= finished <= games.list.size == games.values.size
+    invariant is_gap(text, extent, games.entries()[..finished], games.end)
+    invariant is_on_track_or_over(text, extent, games.at(at, line, tags))
+
+    proof unmarked_bytes_keep_track(text, extent, games.at(at, line, tags))
     at += text[at..].find_in(marks) else break
+    spec var from = games.at(at, line, tags)
+    spec found_before = games.entries()
     mark = text[at]
     at += 1
     match mark {
       '\n' => {
         (size, lines) = other_lines(text[at - 1..])
+        proof other_lines_keep_track(text, extent, from, size)
+        spec from = games.at(at - 1 + size, line + lines, tags)
         line += lines + 1
         at = text.skip(at + size, blanks)
+        prove at == from.at + text[from.at..].skip(1, blanks)
         if text.get(at) == '\n' { games.add(replace(edit tags, Tags {})) }
         at = past_escape(text, at)
       }
@@ -94,6 +128,12 @@ pub fn find_games(bytes: [u8], extent: Extent, until: Int) -> Games {
       '"' => at = past_string(text, at)
       '{' => {
         size = text[at..].find('}') else {
+          proof step_keeps_track(text, extent, from)
+          prove stepped(text, from) == between_games(
+            text.size,
+            line,
+            games.entries() + ending(tags.open()) + [:unclosed_comment(line)],
+          )
           games.unclosed_comment = line
           break
         }
@@ -106,6 +146,11 @@ pub fn find_games(bytes: [u8], extent: Extent, until: Int) -> Games {
         name_start = text.skip(at, blanks)
         at = text.skip(name_start, name_letters)
         name = text[name_start..at]
+        prove name_start == tag_start + text[tag_start..].skip(1, blanks)
+        prove at == tag_start + text[tag_start..].skip(name_start - tag_start, name_letters)
+        prove name == text[tag_start..][name_start - tag_start..at - tag_start]
+        prove stepped(text, from).at == at and (extent.ends_file or at < text.size)
+        proof step_keeps_track(text, extent, from)
 
         is_board = name.equals_no_case_ascii("Board")
         if not is_board and not name.equals_no_case_ascii("Deal") { continue }
@@ -115,10 +160,16 @@ pub fn find_games(bytes: [u8], extent: Extent, until: Int) -> Games {
           games.add(replace(edit tags, Tags {}))
         }
 
+        prove stepped(text, games.at(tag_start, line, tags)) == stepped(text, from)
+        spec from = games.at(tag_start, line, tags)
+        proof step_keeps_track(text, extent, from)
         if tags.board is none and tags.deal is none {
+          proof track_gives_a_gap(text, extent, from)
           (games.end, finished) = (Gap { at: tag_start, line }, games.list.size)
           if tag_start >= until { return games }
           if games.add_usual(text, until) {
+            proof leading_keeps_track(text, extent, from, games.progress())
+            proof track_gives_a_gap(text, extent, games.progress())
             (at, line, finished) = (games.end.at, games.end.line, games.list.size)
             continue
           }
@@ -128,14 +179,24 @@ pub fn find_games(bytes: [u8], extent: Extent, until: Int) -> Games {
         if is_board { tags.board = tag } else { tags.deal = tag }
       }
     }
+
+    prove games.at(at, line, tags) == stepped(text, from)
+    proof step_keeps_track(text, extent, from)
   }
 
   if extent.ends_file {
+    prove is_on_track(
+      text,
+      extent,
+      between_games(text.size, line, games.entries() + ending(tags.open()) + games.last_entry()),
+    )
     games.add(tags)
     games.end = Gap { at: text.size, line }
   } else {
+    spec kept = games.entries()[..finished]
     games.list.truncate(finished)
     games.values.truncate(finished)
+    prove games.entries() == kept
     games.unclosed_comment = none
   }
 
@@ -143,11 +204,16 @@ pub fn find_games(bytes: [u8], extent: Extent, until: Int) -> Games {
 }
 
 fn past_opening(text: [u8]) -> Int {
+  claim result == pbn_rules.opening_size(text)
+
   past_escape(text, if text.starts_with(byte_order_mark) { byte_order_mark.size } else { 0 })
 }
 
 fn Games.add(edit self, tags: Tags) {
   from tags
+  proved require @list.size == @values.size
+  claim @list.size == @values.size and @entries() == (old self).entries() + ending(tags.open())
+  claim @end == old @end and @unclosed_comment == old @unclosed_comment
 
   tag = tags.deal else tags.board else return
   deal: DealTag = if tags.deal is none {
@@ -158,11 +224,13 @@ fn Games.add(edit self, tags: Tags) {
     :quoted
   }
 
-  @list.push(Game { numbering: numbering_of(tags.board?.value else ""), deal, line: tag.line })
-  @values.push(tags.deal?.value else "")
+  numbering = numbering_of(tags.board?.value else "")
+  @push(Game { numbering, deal, line: tag.line }, tags.deal?.value else "")
 }
 
 fn numbering_of(value: [u8]) -> Numbering {
+  claim result.as_rule() == number_in(value)
+
   if value == "#" { return :same }
   digits = value.trim().parse_digits(10) else return :next
   :given(u32.of(digits) else return :next)

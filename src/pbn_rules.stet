@@ -121,7 +121,15 @@ pub spec fn opening_size(file: [u8]) -> Int {
   mark_size + escape_size(file[mark_size..])
 }
 
-pub spec fn entries_of(file: [u8]) -> [Entry] { scan(file[opening_size(file)..], 1, no_game()) }
+// The entries in the rest of a file, from a place between two games.
+pub spec fn entries_from(rest: [u8], line: Int, starts_file: Bool) -> [Entry] {
+  scan(if starts_file { rest[opening_size(rest)..] } else { rest }, line, no_game())
+}
+
+// `bytes` are the first of the rest of a file, or all of it if `ends_file`.
+pub spec fn begin(bytes: [u8], rest: [u8], ends_file: Bool) -> Bool {
+  if ends_file { bytes == rest } else { bytes.is_prefix_of(rest) }
+}
 
 pub spec data Seen { number: Int, line: Int, deal: Deal }
 
@@ -175,7 +183,9 @@ pub spec fn after_all(start: Reading, entries: [Entry]) -> Reading {
   after(after_all(start, entries[..entries.size - 1]), last)
 }
 
-pub spec fn reading_of(file: [u8]) -> Reading { after_all(fresh(0, none), entries_of(file)) }
+pub spec fn reading_of(file: [u8]) -> Reading {
+  after_all(fresh(0, none), entries_from(file, 1, true))
+}
 
 pub proof fn takes_a_step(text: [u8], at: Int, line: Int, open: OpenGame) {
   require 0 <= at < text.size

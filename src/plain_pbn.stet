@@ -4,8 +4,7 @@ import ./deal { Deal }
 import ./notation
 import ./pbn { Board, Contents, Problem }
 import ./pbn_rules {
-  Entry, OpenGame, OpenTag, Reading, after, after_all, ending, entries_of, fresh, reading_of, scan,
-  step,
+  Entry, OpenGame, OpenTag, Reading, after, after_all, ending, fresh, reading_of, scan, step,
 }
 import ./syntax { blanks, marks, name_letters, past_escape, past_string, quoted_value }
 

@@ -1,0 +1,208 @@
+// Shows that searching a window of whole lines is like searching the file that it's from. No step
+// looks past its line's end, apart from a line break's, or a brace's.
+part of games
+
+spec fn open_tag(tag: Tag?) -> OpenTag? {
+  held = tag else return none
+  OpenTag { line: held.line, value: held.value }
+}
+
+spec fn Tags.open(self) -> OpenGame { OpenGame { board: open_tag(@board), deal: open_tag(@deal) } }
+
+spec fn Games.at(self, at: Int, line: Int, tags: Tags) -> Progress {
+  Progress { at, line, open: tags.open(), entries: @entries() }
+}
+
+spec fn stepped(text: [u8], from: Progress) -> Progress {
+  require 0 <= from.at < text.size
+
+  next = step(text[from.at..], from.line, from.open)
+  Progress {
+    at: from.at + next.size,
+    line: next.line,
+    open: next.open,
+    entries: from.entries + next.ended,
+  }
+}
+
+spec fn is_window(text: [u8], extent: Extent) -> Bool {
+  extent.ends_file or text.size == 0 or text[text.size - 1] == '\n'
+}
+
+// Going on from here gives the right entries, whatever the rest of the file is.
+spec fn is_on_track(text: [u8], extent: Extent, progress: Progress) -> Bool {
+  opaque
+
+  every rest: List<u8> {
+    if begin(text, rest, extent.ends_file) {
+      outcome(rest, progress) == entries_from(rest, extent.first_line, extent.starts_file)
+    }
+  }
+}
+
+// The step that reaches a window's end may be wrong, so whatever follows the last gap is dropped.
+spec fn is_on_track_or_over(text: [u8], extent: Extent, progress: Progress) -> Bool {
+  is_on_track(text, extent, progress) or not extent.ends_file and progress.at == text.size
+}
+
+spec fn is_gap(text: [u8], extent: Extent, entries: [Entry], gap: Gap) -> Bool {
+  opaque
+
+  every rest: List<u8> {
+    if begin(text, rest, extent.ends_file) { extent.divides(rest, entries, gap) }
+  }
+}
+
+proof fn string_ends_alike(text: [u8], rest: [u8]) {
+  require text.is_prefix_of(rest), text.last() == '\n'
+  decreases text.size
+  claim string_size(text) == string_size(rest)
+
+  if text[0] != '\n' and text[0] != '"' {
+    size = if text[0] == '\\' and text.get(1) is some('"' | '\\') { 2 } else { 1 }
+    string_ends_alike(text[size..], rest[size..])
+  }
+}
+
+proof fn skip_ends_alike(text: [u8], rest: [u8], from: Int, set: AsciiSet) {
+  require text.is_prefix_of(rest), 0 <= from < text.size, not set.has(text[text.size - 1])
+  claim text.skip(from, set) == rest.skip(from, set) and text.skip(from, set) < text.size
+}
+
+proof fn line_ends_alike(text: [u8], rest: [u8]) {
+  require text.is_prefix_of(rest), text.last() == '\n'
+  claim text.find_or_end('\n') == rest.find_or_end('\n')
+  claim syntax.escape_size(text) == syntax.escape_size(rest)
+}
+
+proof fn value_is_alike(text: [u8], rest: [u8]) {
+  require text.is_prefix_of(rest), text.last() == '\n'
+  claim value_in_quotes(text) == value_in_quotes(rest)
+
+  skip_ends_alike(text, rest, 0, blanks)
+  quote = text.skip(0, blanks)
+  if text[quote] == '"' {
+    size = text[quote + 1..].find_in_or_end(syntax.string_marks)
+    prove text[quote + 1..][text.size - quote - 2] == '\n' and quote + 1 + size < text.size
+    prove rest[quote + 1..].find_in_or_end(syntax.string_marks) == size
+  }
+}
+
+proof fn step_is_alike(text: [u8], rest: [u8], line: Int, open: OpenGame) {
+  require text.is_prefix_of(rest), text.last() == '\n', step(text, line, open).size < text.size
+  claim step(text, line, open) == step(rest, line, open)
+
+  skip_ends_alike(text, rest, 1, blanks)
+  first = text.skip(1, blanks)
+  if text[0] == '\n' {
+    line_ends_alike(text[first..], rest[first..])
+    prove pbn_rules.break_step(text, line, open) == pbn_rules.break_step(rest, line, open)
+  } else if text[0] == '[' {
+    skip_ends_alike(text, rest, first, name_letters)
+    size = text.skip(first, name_letters)
+    value_is_alike(text[size..], rest[size..])
+    prove text[first..size] == rest[first..size]
+    prove pbn_rules.tag_step(text, line, open) == pbn_rules.tag_step(rest, line, open)
+  } else if text[0] == '{' {
+    size = 1 + text[1..].find_or_end('}')
+    prove size < text.size and 1 + rest[1..].find_or_end('}') == size
+    prove text[1..size] == rest[1..size]
+    prove pbn_rules.comment_step(text, line, open) == pbn_rules.comment_step(rest, line, open)
+  } else {
+    line_ends_alike(text[1..], rest[1..])
+    string_ends_alike(text[1..], rest[1..])
+  }
+}
+
+proof fn starts_on_track(text: [u8], extent: Extent) {
+  require is_window(text, extent)
+
+  spec at = if extent.starts_file { pbn_rules.opening_size(text) } else { 0 }
+  claim is_on_track_or_over(text, extent, between_games(at, extent.first_line, []))
+  claim is_gap(text, extent, [], Gap { at: 0, line: extent.first_line })
+
+  if not extent.ends_file and text.size > 0 {
+    prove every rest: List<u8> {
+      if text.is_prefix_of(rest) { pbn_rules.opening_size(rest) == pbn_rules.opening_size(text) }
+    } by {
+      prove text.starts_with(byte_order_mark) == rest.starts_with(byte_order_mark)
+      size = if text.starts_with(byte_order_mark) { 3 } else { 0 }
+      line_ends_alike(text[size..], rest[size..])
+    }
+  }
+}
+
+proof fn step_keeps_track(text: [u8], extent: Extent, from: Progress) {
+  require is_window(text, extent), 0 <= from.at < text.size
+
+  spec then = stepped(text, from)
+  claim if extent.ends_file or then.at < text.size {
+    is_on_track(text, extent, from) == is_on_track(text, extent, then)
+  }
+
+  if extent.ends_file or then.at < text.size {
+    prove every rest: List<u8> {
+      if begin(text, rest, extent.ends_file) { outcome(rest, from) == outcome(rest, then) }
+    } by {
+      if not extent.ends_file {
+        step_is_alike(text[from.at..], rest[from.at..], from.line, from.open)
+      }
+
+      takes_a_step(rest, from.at, from.line, from.open)
+    }
+  }
+}
+
+proof fn leading_keeps_track(text: [u8], extent: Extent, from: Progress, then: Progress) {
+  require is_on_track(text, extent, from), leads(text, from, then)
+  claim is_on_track(text, extent, then)
+}
+
+proof fn unmarked_bytes_keep_track(text: [u8], extent: Extent, from: Progress) {
+  require 0 <= from.at <= text.size, is_on_track_or_over(text, extent, from)
+
+  spec then = Progress { ..from, at: from.at + text[from.at..].find_in_or_end(marks) }
+  claim is_on_track_or_over(text, extent, then)
+
+  prove every at in from.at..then.at {
+    not marks.has(text[from.at..][at - from.at]) and not marks.has(text[at])
+  }
+
+  prove every rest: List<u8> {
+    if text.is_prefix_of(rest) { outcome(rest, from) == outcome(rest, then) }
+  } by {
+    pbn_rules.passes_unmarked_bytes(rest, from.at, then.at, from.line, from.open)
+  }
+}
+
+proof fn other_lines_keep_track(text: [u8], extent: Extent, from: Progress, size: Int) {
+  require 0 <= from.at, 0 <= size, from.at + size < text.size, text[from.at + size] == '\n'
+  require is_on_track(text, extent, from), is_quiet(text[from.at..], 0, size, true)
+
+  spec then = Progress {
+    ..from,
+    at: from.at + size,
+    line: from.line + breaks_in(text[from.at..][..size]),
+  }
+
+  claim is_on_track(text, extent, then)
+
+  prove every at in from.at..then.at {
+    is_quiet_at(text[from.at..], at - from.at, true) and is_quiet_at(text, at, true)
+  }
+
+  quiet_text_leads(text, from, then.at, true)
+  leading_keeps_track(text, extent, from, then)
+}
+
+proof fn track_gives_a_gap(text: [u8], extent: Extent, from: Progress) {
+  require is_on_track(text, extent, from), from.open == no_game(), 0 <= from.at <= text.size
+  require from.at > 0 or text.first() == '['
+  claim every gap: Gap {
+    if gap.at == from.at and gap.line == from.line { is_gap(text, extent, from.entries, gap) }
+  }
+
+  prove every rest: List<u8> {
+    if from.at == 0 and text.is_prefix_of(rest) { pbn_rules.opening_size(rest) == 0 }
+  }
+}
