@@ -41,6 +41,12 @@ pub spec fn Games.entries(self) -> [Entry] {
   range_list(0, @list.size).map(at => @list[at].entry(@values.get(at) else []))
 }
 
+// Each game has a value, which is empty unless its deal is in quotes.
+pub spec fn Games.is_well_formed(self) -> Bool {
+  @list.size == @values.size
+    and every at, game in @list { game.deal is :quoted or @values[at].size == 0 }
+}
+
 pub spec fn Games.last_entry(self) -> [Entry] {
   if @unclosed_comment is some(line) { [:unclosed_comment(line)] } else { [] }
 }
@@ -78,7 +84,7 @@ const usual_game_size = 256
 // Finds the games that begin before `until`, and the gap after them. If the file goes on, a game
 // that may go on too is left for a later search.
 pub fn find_games(bytes: [u8], extent: Extent, until: Int) -> Games {
-  claim result.list.size == result.values.size and result.end.at <= bytes.size
+  claim result.is_well_formed() and result.end.at <= bytes.size
   claim if extent.ends_file and until >= bytes.size { result.end.at == bytes.size }
 
   // Whatever follows these bytes, what's found and what's left are all that's there.
@@ -103,7 +109,7 @@ pub fn find_games(bytes: [u8], extent: Extent, until: Int) -> Games {
   proof starts_on_track(text, extent)
   loop {
     invariant 0 <= at <= text.size and games.end.at <= text.size and games.unclosed_comment is none
-    invariant 0 <= finished <= games.list.size == games.values.size
+    invariant 0 <= finished <= games.list.size and games.is_well_formed()
     invariant is_gap(text, extent, games.entries()[..finished], games.end)
     invariant is_on_track_or_over(text, extent, games.at(at, line, tags))
 
@@ -211,8 +217,8 @@ fn past_opening(text: [u8]) -> Int {
 
 fn Games.add(edit self, tags: Tags) {
   from tags
-  proved require @list.size == @values.size
-  claim @list.size == @values.size and @entries() == (old self).entries() + ending(tags.open())
+  proved require @is_well_formed()
+  claim @is_well_formed() and @entries() == (old self).entries() + ending(tags.open())
   claim @end == old @end and @unclosed_comment == old @unclosed_comment
 
   tag = tags.deal else tags.board else return
@@ -245,8 +251,8 @@ const deal_opening: Str = "[Deal \""
 // between them. Starts at `end`, moves it past them, and returns whether there were any.
 simd fn Games.add_usual(edit self, text: [u8], until: Int) -> Bool {
   from text
-  proved require @list.size == @values.size and @end.at <= text.size
-  claim @list.size == @values.size and old @end.at <= @end.at <= text.size
+  proved require @is_well_formed() and @end.at <= text.size
+  claim @is_well_formed() and old @end.at <= @end.at <= text.size
   claim @unclosed_comment == old @unclosed_comment
   claim leads(text, (old self).progress(), @progress())
   claim if result {
@@ -259,7 +265,7 @@ simd fn Games.add_usual(edit self, text: [u8], until: Int) -> Bool {
   games_before = @list.size
   var at = @end.at, lines = @end.line
   while board_number(text[at..]) is some(number) {
-    invariant @list.size == @values.size and start.at <= @end.at <= at <= text.size
+    invariant @is_well_formed() and start.at <= @end.at <= at <= text.size
     invariant if @list.size > games_before {
       @end.at > start.at
     } else {
@@ -311,8 +317,8 @@ simd fn Games.add_usual(edit self, text: [u8], until: Int) -> Bool {
 
 inline fn Games.push(edit self, game: Game, value: [u8]) {
   from value
-  proved require @list.size == @values.size
-  claim @list.size == @values.size and @entries() == (old self).entries() + [game.entry(value)]
+  proved require @is_well_formed() and (game.deal is :quoted or value.size == 0)
+  claim @is_well_formed() and @entries() == (old self).entries() + [game.entry(value)]
 
   @list.push(game)
   @values.push(value)

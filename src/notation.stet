@@ -89,6 +89,32 @@ pub spec fn spells(text: [u8], layout: Layout) -> Bool {
     and every turns in 0..4 { spells_hand(hands[turns], layout, (first + turns) % 4) }
 }
 
+// The layout that a text spells, if there is one.
+pub spec fn spelled_by(text: [u8]) -> Layout? {
+  opaque
+
+  layout = Layout {
+    suits: [
+      owners_in(text, 0, 13),
+      owners_in(text, 1, 13),
+      owners_in(text, 2, 13),
+      owners_in(text, 3, 13),
+    ],
+  }
+
+  if spells(text, layout) { layout } else { none }
+}
+
+pub proof fn spelling_is_found(text: [u8], layout: Layout) {
+  claim spells(text, layout) == (spelled_by(text) == layout)
+
+  if spells(text, layout) {
+    prove every suit in 0..4 { owners_in(text, suit, 13) == layout.suits[suit] } by {
+      owners_are_found(text, layout, suit, 13)
+    }
+  }
+}
+
 pub fn seat_of(letter: u8) -> Seat? {
   claim seat_named(letter) == if result is some(seat) { Int(seat) } else { 4 }
 
@@ -99,6 +125,12 @@ pub fn parse_deal(text: [u8]) -> Deal {
   claim if succeeds { spells(text, result.layout) }
   claim every layout: Layout {
     if spells(text, layout) { succeeds and result.layout == layout }
+  }
+
+  claim if succeeds { spelled_by(text) == result.layout } else { spelled_by(text) is none }
+
+  prove every layout: Layout { spells(text, layout) == (spelled_by(text) == layout) } by {
+    spelling_is_found(text, layout)
   }
 
   ([letter], some(rest)) = text.trim().cut(':') else fail BadNotation.no_first_seat

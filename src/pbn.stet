@@ -1,9 +1,9 @@
 // Reads the boards in a file of Portable Bridge Notation. Only the Board and Deal tags matter here.
 // The rest is passed over as bytes, so a file can be in UTF-8 or in Latin-1.
 import ./deal { Deal }
-import ./games { Game }
+import ./games { Game, Games }
 import ./notation
-import ./pbn_rules { Reading, Seen }
+import ./pbn_rules { Reading, Seen, after, after_all, begin, entries_from, fresh, reading_of }
 import ./plain_pbn
 import ./tidy_deals
 
@@ -15,7 +15,7 @@ pub data Problem { line: Int, message: Text }
 
 pub data Contents { boards: List<Board> = [], problems: List<Problem> = [] }
 
-pub spec fn Board.seen(self) -> Seen { Seen { number: @number, line: @line, deal: @deal } }
+pub spec fn Board.seen(self) -> Seen { Seen { number: @number, line: @line, deal: @deal.layout } }
 
 // These are the reading's boards, and there's a problem for each line that it couldn't read.
 pub spec fn Contents.are(self, reading: Reading) -> Bool {
@@ -27,40 +27,131 @@ pub spec fn Contents.are(self, reading: Reading) -> Bool {
 // start.
 pub data Mark { at: Size = 0, line: Int = 1, last_number: Int = 0, last_deal: Deal? = none }
 
+// What the rules find in the rest of a file, from this mark on.
+pub spec fn Mark.reading(self, rest: [u8]) -> Reading {
+  opaque
+
+  after_all(fresh(@last_number, @last_deal?.layout), entries_from(rest, @line, @at == 0))
+}
+
+// Reading from `start` gives these contents, and then whatever reading from `end` gives.
+pub spec fn Contents.lie_between(self, start: Mark, end: Mark, rest: [u8]) -> Bool {
+  if not (0 <= end.at - start.at <= rest.size) { return false }
+  (all, later) = (start.reading(rest), end.reading(rest[end.at - start.at..]))
+  all.boards == @boards.map(board => board.seen()) + later.boards
+    and all.problems == @problems.map(problem => problem.line) + later.problems
+}
+
 type Collector { contents: Contents = Contents {}, last_number: Int, last_deal: Deal? }
 
+spec fn Collector.reading(self) -> Reading {
+  Reading {
+    boards: @contents.boards.map(board => board.seen()),
+    problems: @contents.problems.map(problem => problem.line),
+    last_number: @last_number,
+    last_deal: @last_deal?.layout,
+  }
+}
+
 pub fn parse_file(bytes: [u8]) -> Contents {
+  claim result.are(reading_of(bytes))
+
+  // Beside that, this says that the problems are worded alike, and that this reader doesn't panic.
   tested claim same as plain_pbn.plain_parse_file
 
-  parse_stretch(bytes, Mark {}, bytes.size, ends_file: true).0
+  (contents, end) = parse_stretch(bytes, Mark {}, bytes.size, ends_file: true)
+  prove contents.lie_between(Mark {}, end, bytes)
+  proof nothing_follows_the_end(end)
+  contents
+}
+
+// The two readers find the same boards, and problems on the same lines.
+pub proof fn readers_agree(bytes: [u8]) {
+  claim if parse_file(bytes) returns fast and plain_pbn.plain_parse_file(bytes) returns plain {
+    fast.boards == plain.boards
+      and fast.problems.map(problem => problem.line) == plain.problems.map(problem => problem.line)
+  }
+}
+
+pub proof fn nothing_follows_the_end(end: Mark) {
+  claim end.reading([]).boards == [] and end.reading([]).problems == []
 }
 
 // Takes a file's bytes from `start` on, and reads the games that begin before the offset `until`,
 // as far as those bytes hold them whole. Also returns where to go on from.
 pub fn parse_stretch(bytes: [u8], start: Mark, until: Size, ends_file: Bool) -> (Contents, Mark) {
+  claim start.at <= result.1.at <= start.at + bytes.size
+  claim if ends_file and until >= start.at + bytes.size { result.1.at == start.at + bytes.size }
+
+  // So however a file is cut into stretches, they add up to what it has when it's read whole.
+  claim every rest: List<u8> {
+    if begin(bytes, rest, ends_file) { result.0.lie_between(start, result.1, rest) }
+  }
+
   extent = games.Extent { first_line: start.line, starts_file: start.at == 0, ends_file }
   found = games.find_games(bytes, extent, until - start.at)
+  Collector { contents, last_number, last_deal } = collect(found, start)
+  end = Mark { at: start.at + found.end.at, line: found.end.line, last_number, last_deal }
+  spec (before, entries) =
+    (fresh(start.last_number, start.last_deal?.layout), found.entries() + found.last_entry())
+  prove every rest: List<u8> {
+    if begin(bytes, rest, ends_file) { contents.lie_between(start, end, rest) }
+  } by {
+    later = entries_from(rest[found.end.at..], end.line, end.at == 0)
+    prove entries_from(rest, start.line, start.at == 0) == entries + later
+    pbn_rules.reads_in_turn(before, entries, later)
+    pbn_rules.reading_adds_on(after_all(before, entries), later)
+  }
+
+  (contents, end)
+}
+
+inline fn collect(found: Games, start: Mark) -> Collector {
+  proved require found.is_well_formed()
+  spec before = fresh(start.last_number, start.last_deal?.layout)
+  claim result.reading() == after_all(before, found.entries() + found.last_entry())
+
   var collector = Collector { last_number: start.last_number, last_deal: start.last_deal }
   collector.contents.boards.reserve(found.list.size)
-  for first in 0..found.list.size by 8 {
+  for eight in 0..found.list.size.ceil_div(8) {
+    invariant collector.reading()
+      == after_all(before, found.entries()[..min(8 * eight, found.list.size)])
+
+    first = 8 * eight
     values = found.values[first..].first_items(8)
     deals = tidy_deals.parse_eight(values)
-    for k, value in values { collector.add(found.list[first + k], value, deals.get(k)) }
+    for k, value in values {
+      invariant collector.reading() == after_all(before, found.entries()[..first + k])
+
+      prove if deals.get(k) is some(deal) {
+        value.size > 1 and notation.spelled_by(value) == deal.layout
+      } by {
+        if deals.get(k) is some(deal) { notation.spelling_is_found(value, deal.layout) }
+      }
+
+      collector.add(found.list[first + k], value, deals.get(k))
+    }
   }
 
   if found.unclosed_comment is some(line) {
     collector.refuse(line, "this comment is never closed, so the rest of the file is unread")
   }
 
-  Collector { contents, last_number, last_deal } = take collector
-  (contents, Mark { at: start.at + found.end.at, line: found.end.line, last_number, last_deal })
+  collector
 }
 
 fn Collector.refuse(edit self, line: Int, take message: Text) {
+  claim @reading()
+    == Reading { ..(old self).reading(), problems: (old self).reading().problems + [line] }
+
   @contents.problems.push(Problem { line, message })
 }
 
 inline fn Collector.add(edit self, game: Game, value: [u8], tidy: Deal?) {
+  proved require tidy is none
+    or game.deal is :quoted and value != "#" and tidy?.layout == notation.spelled_by(value)
+  claim @reading() == after((old self).reading(), game.entry(value))
+
   number = match game.numbering {
     :given(given) => Int(given)
     :same => @last_number

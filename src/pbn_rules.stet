@@ -1,6 +1,6 @@
 // What a PBN file says, as rules for claims to use. Nothing here is built. The plain reader and the
 // fast one are both proved to follow them.
-import ./deal { Deal }
+import ./cards { Layout }
 import ./notation
 import ./syntax { blanks, escape_size, name_letters, string_size, value_in_quotes }
 
@@ -131,24 +131,18 @@ pub spec fn begin(bytes: [u8], rest: [u8], ends_file: Bool) -> Bool {
   if ends_file { bytes == rest } else { bytes.is_prefix_of(rest) }
 }
 
-pub spec data Seen { number: Int, line: Int, deal: Deal }
+pub spec data Seen { number: Int, line: Int, deal: Layout }
 
 // The boards so far, the lines of what couldn't be read, and the last game's number and deal.
 pub spec data Reading {
   boards: List<Seen>,
   problems: List<Int>,
   last_number: Int,
-  last_deal: Deal?,
+  last_deal: Layout?,
 }
 
-pub spec fn fresh(last_number: Int, last_deal: Deal?) -> Reading {
+pub spec fn fresh(last_number: Int, last_deal: Layout?) -> Reading {
   Reading { boards: [], problems: [], last_number, last_deal }
-}
-
-pub spec fn deal_in(value: [u8]) -> Deal? {
-  opaque
-
-  if value.size <= 1 << 48 { notation.legal_deal(value) } else { none }
 }
 
 // Each entry is a board or a problem, unless it's the board before, played at another table.
@@ -164,8 +158,8 @@ pub spec fn after(before: Reading, entry: Entry) -> Reading {
         :next => before.last_number + 1
       }
 
-      found: Deal? = if value is some(text) {
-        if text == "#" { before.last_deal } else { deal_in(text) }
+      found: Layout? = if value is some(text) {
+        if text == "#" { before.last_deal } else { notation.spelled_by(text) }
       } else {
         none
       }
@@ -211,4 +205,18 @@ pub proof fn reads_in_turn(start: Reading, first: [Entry], then: [Entry]) {
   claim after_all(start, first + then) == after_all(after_all(start, first), then)
 
   if then.size > 0 { reads_in_turn(start, first, then[..then.size - 1]) }
+}
+
+// Only the last number and deal carry over from one entry to the next.
+pub proof fn reading_adds_on(start: Reading, entries: [Entry]) {
+  decreases entries.size
+
+  spec more = after_all(fresh(start.last_number, start.last_deal), entries)
+  claim after_all(start, entries) == Reading {
+    ..more,
+    boards: start.boards + more.boards,
+    problems: start.problems + more.problems,
+  }
+
+  if entries.size > 0 { reading_adds_on(start, entries[..entries.size - 1]) }
 }

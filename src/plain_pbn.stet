@@ -28,7 +28,7 @@ spec fn Collector.reading(self) -> Reading {
     boards: @contents.boards.map(board => board.seen()),
     problems: @contents.problems.map(problem => problem.line),
     last_number: @last_number,
-    last_deal: @last_deal,
+    last_deal: @last_deal?.layout,
   }
 }
 

@@ -130,3 +130,57 @@ proof fn one_layout_is_dealt(hands: Hands, a: Layout, b: Layout) {
     }
   }
 }
+
+spec fn has_card(text: [u8], seat: Int, suit: Int, rank: Int) -> Bool {
+  opaque
+
+  ([letter], some(rest)) = text.trim().cut(':') else return false
+  hand = rest.word_list().get((seat + 4 - seat_named(letter)) % 4) else return false
+  mentions(hand.parts('.').get(suit) else [], rank) > 0
+}
+
+// The owners of a suit's lowest `ranks` cards, as a text has them.
+spec fn owners_in(text: [u8], suit: Int, ranks: Int) -> cards.SuitOwners {
+  require 0 <= ranks <= 13
+  decreases ranks
+
+  if ranks == 0 { return 0 }
+  rank = ranks - 1
+  seat: u32 = if has_card(text, 1, suit, rank) {
+    1
+  } else if has_card(text, 2, suit, rank) {
+    2
+  } else if has_card(text, 3, suit, rank) {
+    3
+  } else {
+    0
+  }
+
+  (owners_in(text, suit, rank) | (seat <<% (2 * rank))) & 0x3ff_ffff
+}
+
+proof fn owner_has_card(text: [u8], layout: Layout, seat: Int, suit: Int, rank: Int) {
+  require spells(text, layout), 0 <= seat < 4, 0 <= suit < 4, 0 <= rank < 13
+  claim has_card(text, seat, suit, rank) == (owner_at(layout.suits[suit], rank) == seat)
+
+  if text.trim().cut(':') is ([letter], some(rest)) {
+    turns = (seat + 4 - seat_named(letter)) % 4
+    prove (seat_named(letter) + turns) % 4 == seat
+    prove spells_hand(rest.word_list()[turns], layout, seat)
+  }
+}
+
+proof fn owners_are_found(text: [u8], layout: Layout, suit: Int, ranks: Int) {
+  require spells(text, layout), 0 <= suit < 4, 0 <= ranks <= 13
+  decreases ranks
+  claim owners_in(text, suit, ranks) == (layout.suits[suit] & ~(u32.max_value() <<% (2 * ranks)))
+
+  if ranks > 0 {
+    owners_are_found(text, layout, suit, ranks - 1)
+    prove every seat in 0..4 {
+      has_card(text, seat, suit, ranks - 1) == (owner_at(layout.suits[suit], ranks - 1) == seat)
+    } by {
+      owner_has_card(text, layout, seat, suit, ranks - 1)
+    }
+  }
+}
