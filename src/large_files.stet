@@ -6,8 +6,10 @@
 import cores
 import io
 import ./changes { Equivalence }
+import ./deal { Deal }
 import ./parts { Goal, Part }
 import ./pbn { Board, Contents, Mark }
+import ./pbn_rules { begin }
 import ./sources { FileId }
 
 // `details` are from before the file was read.
@@ -25,7 +27,38 @@ data Job { file: Int, start: Size }
 data Attempt { start: Mark, end: Mark, part: Part }
 
 // A file's boards come from attempts, whose lines have to be shifted, and from what they missed.
-type Piece = attempt(Int, line_shift: Int) | missed(Part)
+type Piece = attempt(Int, line_shift: Int) | missed(Attempt)
+
+// A mark, with its line counted from the file's start.
+spec data Joint { at: Int, line: Int, last_number: Int, last_deal: Deal? }
+
+spec fn joint_at(mark: Mark, line_shift: Int) -> Joint {
+  Joint {
+    at: mark.at,
+    line: mark.line + line_shift,
+    last_number: mark.last_number,
+    last_deal: mark.last_deal,
+  }
+}
+
+// Where a piece begins and ends.
+spec fn Piece.joints(self, attempts: [Attempt?]) -> (Joint, Joint)? {
+  match self {
+    :missed(read) => (joint_at(read.start, 0), joint_at(read.end, 0))
+    :attempt(number, shift) => if attempts.get(number) is some(some(tried)) {
+      (joint_at(tried.start, shift), joint_at(tried.end, shift))
+    } else {
+      none
+    }
+  }
+}
+
+// Where the pieces end, if each begins just where the one before ends, and the first at the start.
+spec fn end_of_chain(pieces: [Piece], attempts: [Attempt?]) -> Joint? {
+  last = pieces.last() else return Joint { at: 0, line: 1, last_number: 0, last_deal: none }
+  (start, end) = last.joints(attempts) else return none
+  if end_of_chain(pieces[..pieces.size - 1], attempts) == start { end } else { none }
+}
 
 pub type Reader { file: io.File, size: Size, sizes: Sizes }
 
@@ -97,9 +130,19 @@ fn join(
   equivalence: Equivalence,
   sizes: Sizes,
 ) -> List<Piece> {
+  // However the jobs guessed, the pieces cover the file with no gap and no overlap.
+  claim if succeeds {
+    end_of_chain(result, attempts) is some(end)
+      and any Reader.open(_, _) returned reader { end.at >= reader.size }
+  }
+
+  claim if succeeds { last io.stat returned details and details == large.details }
+
   var pieces = List<Piece>(), mark = Mark {}
   reader = Reader.open(large.path, sizes)
   for number, outcome in attempts {
+    invariant end_of_chain(pieces, attempts) == joint_at(mark, 0)
+
     tried = outcome else continue
     catch_up(reader, large.id, edit mark, tried.start.at, goal, equivalence, edit pieces)
     if mark == Mark { ..tried.start, line: mark.line } {
@@ -123,9 +166,18 @@ fn catch_up(
   equivalence: Equivalence,
   edit pieces: List<Piece>,
 ) {
+  claim if succeeds and until >= reader.size { mark.at >= reader.size }
+  claim if succeeds {
+    every attempts: List<Attempt?> {
+      if end_of_chain(old pieces, attempts) == joint_at(old mark, 0) {
+        end_of_chain(pieces, attempts) == joint_at(mark, 0)
+      }
+    }
+  }
+
   if mark.at >= until { return }
   (part, end) = reader.read_part(id, mark, until, reader.size, goal, equivalence)
-  pieces.push(:missed(part))
+  pieces.push(:missed(Attempt { start: mark, end, part }))
   mark = end
 }
 
@@ -133,7 +185,7 @@ fn put_together(take pieces: List<Piece>, edit attempts: [Attempt?]) -> List<Par
   var whole = List<Part>(), position = 0
   for piece in take pieces {
     var (part, line_shift) = match take piece {
-      :missed(missed) => (missed, 0)
+      :missed(missed) => (missed.part, 0)
       :attempt(number, shift) =>
         ((attempts[number].take() else panic("only a finished attempt is joined")).part, shift)
     }
@@ -173,6 +225,8 @@ fn Reader.read_part(
   goal: Goal,
   equivalence: Equivalence,
 ) -> (Part, Mark) {
+  claim if succeeds and min(until, longest) >= @size { result.1.at >= @size }
+
   var part = Part { first_file: id }
   end = @read(
     start,
@@ -187,8 +241,36 @@ fn Reader.read_part(
 // Visits the stretches that have the games from `start` up to the offset `until`, and returns the
 // mark after them. Stops short if a window of `longest` bytes doesn't hold the next game.
 fn Reader.read(self, start: Mark, until: Size, longest: Size, visit: fn(Mark, Contents)) -> Mark {
+  claim if succeeds and min(until, longest) >= @size { result.at >= @size }
+
+  // Each window is what the file holds where the last stretch ended.
+  claim before pbn.parse_stretch(window, from, _, ends_file) {
+    every file: List<u8> {
+      if io.holds(@file.name, file) and file.size == @size {
+        from.at <= file.size and begin(window, file[from.at..], ends_file)
+      }
+    }
+  }
+
+  claim before pbn.parse_stretch(_, from, _, _) {
+    if pbn.parse_stretch called {
+      last pbn.parse_stretch returned stretch and stretch.1 == from
+    } else {
+      from == start
+    }
+  }
+
+  claim never uses files except [files.read]
+
   var mark = start, buffer = List<u8>(), too_short = 0
   while mark.at < min(until, @size) and too_short < longest {
+    invariant until < @size or mark.at >= @size or too_short < @size
+    invariant if pbn.parse_stretch called {
+      last pbn.parse_stretch returned stretch and stretch.1 == mark
+    } else {
+      mark == start
+    }
+
     usual = min(@sizes.window, until - mark.at + @sizes.margin)
 
     // A window that was too short is read again, so the next is much longer.
