@@ -19,4 +19,5 @@ test "the simplest changes come first" {
   expect changes[0] == Change { turns: 0, sources: [0, 1, 2, 3] }
   expect changes[3] == Change { turns: 3, sources: [0, 1, 2, 3] }
   expect changes[4].suits_moved() == 2
+  expect changes.map(change => (change.suits_moved(), change.turns)).is_sorted()
 }

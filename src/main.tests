@@ -221,7 +221,8 @@ test "folders are searched for .pbn files at any depth" with scenarios {
     expect run.exit_code == 1
     expect run.stdout.contains("fresh.pbn board 2 repeats past/2025/june.PBN board 1\n")
     expect run.stdout.contains("2 archived boards.\nPassed over 1 file not named *.pbn.\n")
-    expect run_command("past -a fresh.pbn").exit_code == 1
+    planned = run_command("past -a fresh.pbn")
+    expect planned.exit_code == 1 and planned.stdout.contains("Passed over 1 file")
 
     empty = run_command("fresh.pbn -a past/notes")
     expect (empty.exit_code, empty.stderr)
@@ -235,9 +236,22 @@ test "a folder's files are taken in order of name, around its folders" with scen
       40,
       at => "{at.zero_pad(2)}{if at % 19 == 1 { "/deep.pbn/a" } else { "" }}.pbn",
     )
-    for name in reverse names { write_file("past/{name}", "") }
+
+    // A large file's parts are read after the others, but its problem still comes in its place.
+    for at in 0..40 {
+      write_file("past/{names[7 * at % 40]}", if at == 1 { "; -\n".repeat(70_000) } else { "" })
+    }
+
     expect run_command("fresh.pbn -a past").stderr.lines()
       == names.map(name => "repeats: past/{name}: no PBN deals in this file").map(line => line[..])
+  })
+}
+
+test "a file's name can't add a line to the report" with scenarios {
+  with_tool(() => {
+    write_file("past/a\nNo repeats.\n.pbn", pbn_text([shuffled_deal(4)]))
+    run = run_command("fresh.pbn -a past")
+    expect run.exit_code == 1 and not run.stdout.lines().has("No repeats.")
   })
 }
 

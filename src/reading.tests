@@ -1,6 +1,7 @@
 import random
 import system { FakeDisk }
 import ./large_files { Sizes }
+import ./model
 import ./plain_pbn
 import ./samples
 import ./sources { Source }
@@ -67,4 +68,33 @@ test "a large file's boards aren't recalled once they have changed" {
 
   Fs.files["deals"] = each(samples.large_export([4, 2, 3]), [])
   expect recall(listing, part, [0], exact_only) fails Changed {}
+}
+
+test "boards are recalled from their own files, among large and missing ones in a folder" {
+  contents = [
+    samples.exported_game(1, model.shuffled_deal(1), false).into_bytes(),
+    samples.large_export([2, 3]),
+    [],
+    samples.large_export([4]),
+    samples.exported_game(1, model.shuffled_deal(5), false).into_bytes(),
+  ]
+  for index, text in contents {
+    if not text.is_empty() { Fs.files["new/{index}"] = text }
+  }
+
+  listing = Listing { batches: [:in_folder(Source { name: "new", path: "new" }, "0/1/2/3/4")] }
+
+  // If their windows can't be read, both large files are read whole.
+  for _ in 0..each(0, 4) { Disk.read_at_yielding.answer_next(:failed(:busy)) }
+  var recalled = List<(Int, Placed)>(), expected = List<(Int, Placed)>()
+  for part in read_all(listing, :fingerprints, exact_only) {
+    picks = recall(listing, part, List.filled_by(part.boards, at => at), exact_only)
+    recalled.extend(picks.map(pick => (pick.file.index, pick.placed)))
+  }
+
+  for index, text in contents {
+    expected.extend(plain_boards(text).map(placed => (index, placed)))
+  }
+
+  expect recalled.sorted_by(((index, _)) => index) == expected
 }

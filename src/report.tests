@@ -56,6 +56,16 @@ test "exact and near repeats have their own sections, runs and counts" {
     """
 }
 
+test "a board with both kinds of match counts once, as exact" {
+  freak = PlainDeal { owners: List.filled_by(52, card => card / 13) }
+  var near_freak = freak
+  near_freak.owners.swap(0, 13)
+  (low_ranks, ignored) = each((1, "twos"), (2, "cards from 2 to 3"))
+  text = report_text([freak], [near_freak, freak], low_ranks)
+  expect text.contains("NEAR REPEATS: these match only if {ignored} are ignored\n")
+  expect text.ends_with("exactly: 1\nPlanned boards that repeat only if {ignored} are ignored: 0\n")
+}
+
 test "there's no all-clear after a problem" {
   checked = "Checked 1 planned board and 0 archived boards.\n"
   expect report_text([model.shuffled_deal(1)], [], 0) == checked + "No repeats.\n"

@@ -43,12 +43,17 @@ cat new.pbn | expect_exit 1 "$PROGRAM" /dev/stdin --archive old.pbn
 
 # A pipe can't be read again, so the check mustn't start again when a planned file changes. This
 # writer only gets past opening the pipe once the plan has been read.
-mkfifo pipe.pbn
+mkdir piped
+mkfifo piped/a.pbn
 cp new.pbn changing.pbn
-timeout 20 sh -c 'exec > pipe.pbn; cp past/a.pbn changing.pbn; cat old.pbn' &
-expect_exit 1 timeout 20 "$PROGRAM" changing.pbn --archive pipe.pbn
-expect_text out 'changing.pbn board 1 repeats pipe.pbn board 1'
+timeout 20 sh -c 'exec > piped/a.pbn; cp past/a.pbn changing.pbn; cat old.pbn' &
+expect_exit 1 timeout 20 "$PROGRAM" changing.pbn --archive piped/a.pbn
+expect_text out 'changing.pbn board 1 repeats piped/a.pbn board 1'
 wait
+
+# A pipe that's only found in a folder isn't read, and isn't left out in silence.
+expect_exit 2 timeout 20 "$PROGRAM" new.pbn --archive piped
+expect_text err "piped/a.pbn: it's a pipe"
 
 expect_exit 0 "$PROGRAM" --help
 expect_text out usage
