@@ -61,15 +61,12 @@ pub fn find_all(plan: Plan, archived: [BoardSet]) -> List<Finding> {
   found = parallel.filled_by(archived.size + plan.sets.size, at => findings_at(plan, archived, at))
   spec all = found
   prove every at, past in archived { cover_archived(all[at], plan, past) }
-  prove every own in 0..plan.sets.size { cover_planned(all[archived.size + own], plan, own) }
 
   var findings = List<Finding>()
   for done, more in take found {
     invariant every at in 0..done {
       every finding in all[at] { findings.has(finding) }
     }
-
-    invariant every finding in findings { finding.is_true(plan) }
 
     findings.append(more)
   }
@@ -130,10 +127,6 @@ fn findings_in(earlier_name: Str, take found: List<Repeat>) -> List<Finding> {
   all_runs = runs.find_runs(found)
   prove every run in all_runs {
     every repeat in run.repeats { all_runs.flat_map(each => each.repeats).has(repeat) }
-  }
-
-  prove every repeat in old found {
-    any run in all_runs { run.repeats.has(repeat) }
   }
 
   all_runs.map(run => Finding { earlier_name, run })

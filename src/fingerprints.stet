@@ -19,7 +19,6 @@ pub simd fn fingerprints_of(boards: [Board], equivalence: Equivalence) -> List<F
 
   var prints = List<Fingerprint>.filled(boards.size.round_up(8), 0)
   for first in 0..boards.size by 8 {
-    invariant prints.size == boards.size.round_up(8)
     invariant every at in 0..min(first, boards.size) {
       prints[at] == fingerprint_of(boards[at].deal.layout, equivalence)
     }

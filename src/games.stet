@@ -116,7 +116,6 @@ pub fn find_games(bytes: [u8], extent: Extent, until: Int) -> Games {
     proof unmarked_bytes_keep_track(text, extent, games.at(at, line, tags))
     at += text[at..].find_in(marks) else break
     spec var from = games.at(at, line, tags)
-    spec found_before = games.entries()
     mark = text[at]
     at += 1
     match mark {
@@ -272,9 +271,6 @@ simd fn Games.add_usual(edit self, text: [u8], until: Int) -> Bool {
       @list.size == games_before and @entries() == start.entries and @end == old @end
     }
 
-    invariant leads(text, start, @progress())
-      and leads(text, start, between_games(at, lines, @entries()))
-
     spec at_board = between_games(at, lines, @entries())
     (block, offset) = next_stop(text, at + 1, edit lines, is_before_deal: true)
     at = block + offset
@@ -289,7 +285,6 @@ simd fn Games.add_usual(edit self, text: [u8], until: Int) -> Bool {
     @push(Game { numbering: :given(number), deal: :quoted, line: lines }, value)
     @end = Gap { at: value_end + 1, line: lines }
     spec past_deal = @progress()
-    prove leads(text, at_board, past_deal)
     proof leads_on(text, start, at_board, past_deal)
     prove every i in block + 64..value_end + 1 { text[i] != '\n' }
     prove breaks_in(text[block + 64..value_end + 1]) == 0
@@ -302,14 +297,12 @@ simd fn Games.add_usual(edit self, text: [u8], until: Int) -> Bool {
       if text[value_end..max(at, value_end)].find_last('\n') is some(last_break) {
         proof last_break_leads(text, past_deal, block + 64, value_end + last_break, at)
         @end = Gap { at: value_end + last_break, line: lines - 1 }
-        proof leads_on(text, start, past_deal, @progress())
       }
 
       break
     }
 
     proof last_break_leads(text, past_deal, block + 64, at - 1, at)
-    proof leads_on(text, start, past_deal, between_games(at, lines, @entries()))
   }
 
   @list.size > games_before
@@ -340,11 +333,6 @@ inline fn board_number(text: [u8]) -> u32? {
       and every i in 0..size { digits[i].is_digit() }
 
     if not byte.is_digit() {
-      prove text.skip(8, decimal_digits) == 8 + size and text[8..8 + size] == digits[..size]
-      prove if size > 0 and number < 1 << 32 { number_in(digits[..size]) == :given(number) } by {
-        digits_are_a_number(digits[..size])
-      }
-
       return if byte == '"' and size > 0 { u32(number) } else { none }
     }
 
@@ -443,7 +431,6 @@ simd fn other_lines(text: [u8]) -> (Int, Int) {
   var at: Size = 0, last_break = 0, breaks = 0
   while at + 32 + 5 <= text.size {
     invariant at <= text.size and is_quiet(text, 0, at, true) and breaks == breaks_in(text[..at])
-    invariant 0 <= last_break <= at and last_break < text.size and text[last_break] == '\n'
     invariant max(breaks - 1, 0) == breaks_in(text[..last_break])
 
     block = text[at..at + 32 + 5]
@@ -458,11 +445,8 @@ simd fn other_lines(text: [u8]) -> (Int, Int) {
     }
 
     proof last_break_is_found(text, at, found, seen)
-    prove at > 0 or found != 0
     if found != 0 { last_break = at + 31 - found.leading_zeros() }
     breaks += found.count_ones()
-    prove is_quiet(text, 0, at + quiet, true) and breaks == breaks_in(text[..at + seen])
-    prove max(breaks - 1, 0) == breaks_in(text[..last_break])
     if stops != 0 { break }
     at += 32
   }

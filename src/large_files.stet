@@ -264,7 +264,6 @@ fn Reader.read(self, start: Mark, until: Size, longest: Size, visit: fn(Mark, Co
 
   var mark = start, buffer = List<u8>(), too_short = 0
   while mark.at < min(until, @size) and too_short < longest {
-    invariant until < @size or mark.at >= @size or too_short < @size
     invariant if pbn.parse_stretch called {
       last pbn.parse_stretch returned stretch and stretch.1 == mark
     } else {

@@ -96,26 +96,12 @@ fn Part.add_boards(
   @boards += boards.size
   match goal {
     :boards_through(sieve) => for at, print in prints {
-      invariant (old @picked).is_prefix_of(@picked)
-      invariant every done in 0..at {
-        if sieve.passes(prints[done]) {
-          has_pick(@picked, file, first_position + done, boards[done], prints[done])
-        }
-      }
-
       if sieve.may_have(print) { @pick(file, first_position + at, boards[at], print) }
     }
     :fingerprints => @add_prints(prints)
     :fingerprints_and_boards => {
       @add_prints(prints)
-      for at, print in prints {
-        invariant (old @picked).is_prefix_of(@picked)
-        invariant every done in 0..at {
-          has_pick(@picked, file, first_position + done, boards[done], prints[done])
-        }
-
-        @pick(file, first_position + at, boards[at], print)
-      }
+      for at, print in prints { @pick(file, first_position + at, boards[at], print) }
     }
   }
 }

@@ -60,7 +60,6 @@ pub fn parse_file(bytes: [u8]) -> Contents {
   tested claim same as plain_pbn.plain_parse_file
 
   (contents, end) = parse_stretch(bytes, Mark {}, bytes.size, ends_file: true)
-  prove contents.lie_between(Mark {}, end, bytes)
   proof nothing_follows_the_end(end)
   contents
 }
@@ -98,7 +97,6 @@ pub fn parse_stretch(bytes: [u8], start: Mark, until: Size, ends_file: Bool) -> 
     if begin(bytes, rest, ends_file) { contents.lie_between(start, end, rest) }
   } by {
     later = entries_from(rest[found.end.at..], end.line, end.at == 0)
-    prove entries_from(rest, start.line, start.at == 0) == entries + later
     pbn_rules.reads_in_turn(before, entries, later)
     pbn_rules.reading_adds_on(after_all(before, entries), later)
   }

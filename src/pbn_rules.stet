@@ -194,10 +194,7 @@ pub proof fn passes_unmarked_bytes(text: [u8], at: Int, end: Int, line: Int, ope
   decreases end - at
   claim scan(text[at..], line, open) == scan(text[end..], line, open)
 
-  if at < end {
-    takes_a_step(text, at, line, open)
-    passes_unmarked_bytes(text, at + 1, end, line, open)
-  }
+  if at < end { passes_unmarked_bytes(text, at + 1, end, line, open) }
 }
 
 pub proof fn reads_in_turn(start: Reading, first: [Entry], then: [Entry]) {

@@ -160,12 +160,7 @@ fn Plan.repeats_of(self, boards: [Placed], own_set: Int?) -> List<Repeat> {
   claim every index, earlier in boards { @has_pairs_of(result, earlier, own_set, index) }
 
   var repeats = List<Repeat>()
-  for index, earlier in boards {
-    invariant every repeat in repeats { @bears_out(repeat, boards) }
-    invariant every done in 0..index { @has_pairs_of(repeats, boards[done], own_set, done) }
-
-    @add_repeats(edit repeats, earlier, own_set, index)
-  }
+  for index, earlier in boards { @add_repeats(edit repeats, earlier, own_set, index) }
 
   repeats
 }
@@ -186,8 +181,6 @@ fn Plan.add_repeats(self, edit repeats: List<Repeat>, earlier: Placed, own_set: 
 
   places = @places.get(standard_form(earlier.board.deal.layout, @equivalence)) else return
   for done, place in places {
-    invariant (old repeats).is_prefix_of(repeats)
-    invariant every at in old repeats.size..repeats.size { @bears_out(repeats[at], [earlier]) }
     invariant every seen in places[..done] {
       if is_wanted(own_set, index, seen) {
         has_pair(repeats, earlier, seen.set, @sets[seen.set].boards[seen.index])

@@ -51,7 +51,8 @@ pub fn find_runs(take repeats: List<Repeat>) -> List<Run> {
   }
 
   repeats.sort_by(line_up)
-  proof permutation_all_pairs(repeats, old repeats, (a, b) => not is_same_pair(a, b))
+
+  // With no ties, a repeat that could continue a run comes right after that run's last.
   prove if has_no_pair_twice(old repeats) { is_lined_up(repeats) }
   split_into_runs(repeats)
 }

@@ -113,7 +113,6 @@ fn sets_of(listing: Listing, take picks: List<Picked>) -> List<BoardSet> {
 
   picks.sort_by(pick => pick.file)
   groups = picks.chunks_by(pick => pick.file)
-  prove groups.flatten() == picks
   prove every pick in picks {
     any group in groups { group.has(pick) }
   }

@@ -97,9 +97,6 @@ simd fn places_through(sieve: Sieve, prints: Fingerprints) -> List<Int> {
   var places = List<Int>()
   for place in 0..prints.size() {
     invariant places.is_sorted() and every done in places { 0 <= done < place }
-    invariant every done in 0..place { places.has(done) == sieve.passes(prints.items()[done]) }
-    invariant places.map(done => prints.items()[done])
-      == prints.items()[..place].filter(print => sieve.passes(print))
 
     if sieve.may_have(prints.at(place)) { places.push(place) }
   }

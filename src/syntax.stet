@@ -66,7 +66,6 @@ pub fn quoted_value(text: [u8], at: Int) -> [u8]? {
   require 0 <= at <= text.size
   claim result == value_in_quotes(text[at..])
 
-  prove text.skip(at, blanks) == at + text[at..].skip(0, blanks)
   rest = try text[text.skip(at, blanks)..].strip_prefix("\"")
   size = try rest.find_in(string_marks)
   if rest[size] == '"' { rest[..size] } else { none }

@@ -190,7 +190,6 @@ inline fn places_of(letters: [u8; 64]) -> [u8; 64] {
   }
 
   add_up(edit suits)
-  prove every k in 0..64 { (suits[k] & 15) == 0 }
   for k in 0..64 { bits[k] |= suits[k] }
   bits
 }

@@ -162,12 +162,6 @@ spec fn owners_in(text: [u8], suit: Int, ranks: Int) -> cards.SuitOwners {
 proof fn owner_has_card(text: [u8], layout: Layout, seat: Int, suit: Int, rank: Int) {
   require spells(text, layout), 0 <= seat < 4, 0 <= suit < 4, 0 <= rank < 13
   claim has_card(text, seat, suit, rank) == (owner_at(layout.suits[suit], rank) == seat)
-
-  if text.trim().cut(':') is ([letter], some(rest)) {
-    turns = (seat + 4 - seat_named(letter)) % 4
-    prove (seat_named(letter) + turns) % 4 == seat
-    prove spells_hand(rest.word_list()[turns], layout, seat)
-  }
 }
 
 proof fn owners_are_found(text: [u8], layout: Layout, suit: Int, ranks: Int) {

@@ -75,13 +75,8 @@ proof fn block_is_passed(
   claim ones_below(breaks >> skipped, size)
     == breaks_in(text[start + skipped..start + skipped + size])
 
-  prove every k in skipped..skipped + size { not has_bit(stops, k) }
   prove every at in start + skipped..start + skipped + size {
     is_quiet_at(text[start..start + block_reach], at - start, do_blanks_matter)
-  }
-
-  prove every k in 0..size {
-    has_bit(breaks >> skipped, k) == has_bit(breaks, skipped + k)
   }
 
   mask_counts_breaks(text, start + skipped, breaks >> skipped, size)
@@ -106,16 +101,10 @@ proof fn last_break_is_found(text: [u8], start: Int, found: u32, seen: Int) {
       and text[last] == '\n'
       and breaks_in(text[..last]) + 1 == breaks_in(text[..start + seen])
 
-  prove every k in 0..32 { has_bit(u64(found), k) == has_bit32(found, k) }
   mask_counts_breaks(text, start, u64(found), seen)
-  prove every k in seen..32 { not has_bit32(found, k) }
   no_more_ones(found, seen)
   if found != 0 {
     prove has_bit32(found, last - start)
-    prove every k in last - start + 1..32 { not has_bit32(found, k) }
-    prove every at in last + 1..start + seen {
-      not has_bit32(found, at - start) and text[at] != '\n'
-    }
 
     prove breaks_in(text[last + 1..start + seen]) == 0
   }

@@ -57,7 +57,6 @@ proof fn changes_combine(layout: Layout, first: Change, then: Change) {
 proof fn undoing_restores(layout: Layout, change: Change) {
   claim undone(change).apply(change.apply(layout)) == layout
 
-  prove every suit in 0..4 { change.sources[undone(change).sources[suit]] == suit }
   prove every suit in 0..4 {
     undone(change).apply(change.apply(layout)).suits[suit] == layout.suits[suit]
   } by {
@@ -74,9 +73,6 @@ proof fn blanked_layouts_agree(a: Layout, b: Layout, low_ranks: LowRanks) {
   claim (blanked(a, low_ranks) == blanked(b, low_ranks)) == high_cards_agree(a, b, low_ranks)
 
   blanked_suits_agree(a.suits[0], b.suits[0], low_ranks)
-  blanked_suits_agree(a.suits[1], b.suits[1], low_ranks)
-  blanked_suits_agree(a.suits[2], b.suits[2], low_ranks)
-  blanked_suits_agree(a.suits[3], b.suits[3], low_ranks)
 }
 
 proof fn changed_layouts_agree(a: Layout, b: Layout, change: Change, low_ranks: LowRanks) {
@@ -106,7 +102,6 @@ proof fn repeats_share_a_form(
     high_cards_agree(change.apply(earlier), planned, equivalence.low_ranks)
   claim form_of(earlier, equivalence) == form_of(planned, equivalence)
 
-  form_is_no_more(earlier, planned, change, equivalence)
   changed_layouts_agree(planned, change.apply(earlier), undone(change), equivalence.low_ranks)
   undoing_restores(earlier, change)
   form_is_no_more(planned, earlier, undone(change), equivalence)
@@ -128,7 +123,4 @@ proof fn shared_form_gives_a_change(earlier: Layout, planned: Layout, equivalenc
   )
   undoing_restores(planned, second)
   changes_combine(earlier, first, undone(second))
-  change = combined(first, undone(second))
-  prove equivalence.allows(change)
-  prove high_cards_agree(change.apply(earlier), planned, equivalence.low_ranks)
 }

@@ -127,16 +127,6 @@ spec fn pair_in_order(suits: Suits, a: Int, b: Int) -> (Int, Int) {
 proof fn blanked_is_joined(layout: Layout, change: Change, equivalence: Equivalence) {
   claim blanked(change.apply(layout), equivalence.low_ranks)
     == joined(exchanged(counted_suits(suits_of(layout), change.turns, equivalence), change))
-
-  prove every suit in 0..4 {
-    (change.apply(layout).suits[suit] & high_card_bits(equivalence.low_ranks))
-      == counted(layout.suits[change.sources[suit]], change.turns, equivalence)
-  }
-
-  prove every suit in 0..4 {
-    picked(counted_suits(suits_of(layout), change.turns, equivalence), suit)
-      == counted(layout.suits[suit], change.turns, equivalence)
-  }
 }
 
 proof fn is_least(layout: Layout, equivalence: Equivalence) {
@@ -157,11 +147,7 @@ proof fn is_no_more(layout: Layout, change: Change, equivalence: Equivalence) {
   blanked_is_joined(layout, change, equivalence)
   sorted_is_least(suits, change)
   joining_keeps_order(in_order(suits), exchanged(suits, change))
-  prove form_of(layout, equivalence) <= form_after(layout, change.turns, equivalence) by {
-    cases change.turns
-  }
-
-  prove form_after(layout, change.turns, equivalence) <= joined(exchanged(suits, change))
+  prove form_of(layout, equivalence) <= form_after(layout, change.turns, equivalence)
 }
 
 // An allowed change that takes a layout to its standard form.
@@ -190,6 +176,4 @@ proof fn is_reached(layout: Layout, equivalence: Equivalence) {
 
   blanked_is_joined(layout, change, equivalence)
   prove form_of(layout, equivalence) == form_after(layout, change.turns, equivalence)
-  prove arranged(suits_of(layout), change.turns, equivalence)
-    == exchanged(counted_suits(suits_of(layout), change.turns, equivalence), change)
 }

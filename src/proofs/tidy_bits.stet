@@ -91,9 +91,6 @@ proof fn places_make_bits(letters: [u8; 64], places: [u8; 64], seat: Int, hand: 
 
   if count > 0 {
     places_make_bits(letters, places, seat, hand, count - 1)
-    prove dots_in(hand[..count]) == dots_in(hand[..count - 1]) + Int(hand[count - 1] == '.')
     prove places[16 * seat + count - 1] / 16 == dots_in(hand[..count]) % 16
-    prove places[16 * seat + count - 1] % 64
-      == 16 * (dots_in(hand[..count]) % 4) + bit_named(hand[count - 1])
   }
 }

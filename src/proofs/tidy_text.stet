@@ -55,11 +55,7 @@ proof fn dots_divide(hand: [u8]) {
   claim hand.parts('.').size == dots_in(hand) + 1
 
   end = hand.find_or_end('.')
-  prove dots_in(hand[..end]) == 0
-  if end < hand.size {
-    dots_divide(hand[end + 1..])
-    prove dots_in(hand) == dots_in(hand[..end]) + 1 + dots_in(hand[end + 1..])
-  }
+  if end < hand.size { dots_divide(hand[end + 1..]) }
 }
 
 proof fn a_letter_joins_the_last_suit(hand: [u8], byte: u8) {
@@ -70,13 +66,7 @@ proof fn a_letter_joins_the_last_suit(hand: [u8], byte: u8) {
   claim (hand + [byte]).parts('.') == suits[..suits.size - 1] + [suits[suits.size - 1] + [byte]]
 
   end = hand.find_or_end('.')
-  if end < hand.size {
-    a_letter_joins_the_last_suit(hand[end + 1..], byte)
-    prove (hand + [byte]).find_or_end('.') == end
-    prove (hand + [byte])[end + 1..] == hand[end + 1..] + [byte]
-  } else {
-    parts_one(hand + [byte], '.')
-  }
+  if end < hand.size { a_letter_joins_the_last_suit(hand[end + 1..], byte) }
 }
 
 proof fn one_more_byte(hand: [u8], byte: u8) {
@@ -85,7 +75,6 @@ proof fn one_more_byte(hand: [u8], byte: u8) {
       == suit_of(hand, suit) + if byte != '.' and suit == dots_in(hand) { [byte] } else { [] }
   }
 
-  dots_divide(hand)
   if byte == '.' { parts_join(hand, '.', []) } else { a_letter_joins_the_last_suit(hand, byte) }
 }
 
@@ -120,12 +109,9 @@ proof fn a_full_hand_is_tidy(hand: [u8]) {
 
   if hand.last() is some(last) {
     before = hand[..hand.size - 1]
-    prove hand == before + [last]
     a_full_hand_is_tidy(before)
     setting_a_bit(bits_of(before), 16 * (dots_in(hand) % 4) + bit_named(last))
     if useful_count(bits_of(hand)) == hand.size { stays_tidy(before, last) }
-  } else {
-    prove every place in 0..64 { not is_set(0, place) }
   }
 }
 
@@ -153,7 +139,6 @@ proof fn full_bits_spell(hand: [u8], layout: Layout, seat: Int) {
   sixteen_are_useful(bits)
   a_full_hand_is_tidy(hand)
   dots_divide(hand)
-  prove dots_in(hand) == 3
   prove every suit in 0..4 { suit_of(hand, suit) == hand.parts('.')[suit] }
 }
 
@@ -195,9 +180,6 @@ proof fn first_word(text: [u8], start: Int) {
   require every at in start..start + 16 { not text[at].is_space() }
   require text.size == start + 16 or text[start + 16] == ' '
   claim text.word_list() == [text[start..start + 16]] + text[start + 16..].word_list()
-
-  prove text.word_start(0) == start
-  prove text.word_end(start + 1) == start + 16
 }
 
 proof fn outline_has_four_hands(text: [u8]) {
@@ -209,11 +191,9 @@ proof fn outline_has_four_hands(text: [u8]) {
   claim text.trim().cut(':').0 == text[..1] and text.trim().cut(':').1 == text[2..]
   claim text[2..].word_list() == [text[2..18], text[19..35], text[36..52], text[53..69]]
 
-  prove every byte in text[2..18] { not byte.is_space() }
   prove every byte in text[19..35] { not byte.is_space() }
   prove every byte in text[36..52] { not byte.is_space() }
   prove every byte in text[53..69] { not byte.is_space() }
-  prove not text[0].is_space() and not text[53..69][15].is_space()
   prove text.trim() == text
 
   first_word(text[2..], 0)
@@ -238,7 +218,6 @@ proof fn legal_bits_spell(text: [u8], hands: [u64; 4], layout: Layout) {
 
   first = seat_named(text[0])
   owners_have_their_cards(hands, layout)
-  prove every seat in 0..4 { (hands[seat] & whole_pack).count_ones() == 13 }
   prove every turns in 0..4 {
     spells_hand(text[2 + 17 * turns..18 + 17 * turns], layout, (first + turns) % 4)
       and every byte in text[2 + 17 * turns..18 + 17 * turns] { not byte.is_space() }
@@ -249,7 +228,4 @@ proof fn legal_bits_spell(text: [u8], hands: [u64; 4], layout: Layout) {
   }
 
   outline_has_four_hands(text)
-  prove every turns in 0..4 {
-    text[2..].word_list()[turns] == text[2 + 17 * turns..18 + 17 * turns]
-  }
 }

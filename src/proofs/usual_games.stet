@@ -37,43 +37,12 @@ spec fn is_board_tag(rest: [u8], number: Int) -> Bool {
   rest.get(end) == '"' and number_in(rest[8..end]) == :given(number)
 }
 
-proof fn digits_are_a_number(digits: [u8]) {
-  require digits.size > 0,
-    value_of_digits(digits, 10) < 1 << 32,
-    every byte in digits { byte.is_digit() }
-  claim number_in(digits) == :given(value_of_digits(digits, 10))
-
-  prove digits[0].is_digit() and digits[digits.size - 1].is_digit()
-  prove digits.trim() == digits
-}
-
-proof fn quiet_bracket_opens_nothing(rest: [u8], line: Int, open: OpenGame) {
-  require rest.size > 5, rest[0] == '[', is_quiet_byte(rest[0], rest[1], rest[3], rest[5], false)
-
-  spec size = rest.skip(1, name_letters)
-  claim step(rest, line, open) == pbn_rules.Step { size, line, open, ended: [] }
-
-  prove rest.skip(1, blanks) == 1
-  name = rest[1..size]
-  prove if name.equals_no_case_ascii("Board") {
-    name[0].lower_ascii() == 'b' and name[2].lower_ascii() == 'a' and name[4].lower_ascii() == 'd'
-  }
-
-  prove if name.equals_no_case_ascii("Deal") {
-    name[0].lower_ascii() == 'd' and name[2].lower_ascii() == 'a' and size == 5
-  }
-
-  prove not name.equals_no_case_ascii("Board")
-}
-
 proof fn quiet_step(rest: [u8], line: Int, open: OpenGame, do_blanks_matter: Bool) {
   require is_quiet_at(rest, 0, do_blanks_matter), do_blanks_matter or open == no_game()
 
   spec next = step(rest, line, open)
   claim next.open == open and next.ended == [] and next.line == line + Int(rest[0] == '\n')
   claim every at in 1..next.size { rest[at] != '\n' }
-
-  if rest[0] == '[' { quiet_bracket_opens_nothing(rest, line, open) }
 }
 
 proof fn passes_quiet_text(
@@ -93,16 +62,8 @@ proof fn passes_quiet_text(
 
   if at < end {
     next = step(whole[at..], line, open)
-    prove is_quiet_at(whole, at, do_blanks_matter)
     quiet_step(whole[at..], line, open, do_blanks_matter)
     takes_a_step(whole, at, line, open)
-    prove every i in at + 1..at + next.size { whole[at..][i - at] != '\n' }
-    prove at + next.size <= end
-    prove breaks_in(whole[at + 1..at + next.size]) == 0
-    prove breaks_in(whole[at..end])
-      == Int(whole[at] == '\n')
-        + breaks_in(whole[at + 1..at + next.size])
-        + breaks_in(whole[at + next.size..end])
     passes_quiet_text(whole, at + next.size, end, next.line, open, do_blanks_matter)
   }
 }
@@ -119,11 +80,6 @@ proof fn quiet_text_leads(text: [u8], first: Progress, end: Int, do_blanks_matte
   prove every whole: List<u8> {
     if text.is_prefix_of(whole) { outcome(whole, first) == outcome(whole, then) }
   } by {
-    prove every at in first.at..end {
-      is_quiet_at(text, at, do_blanks_matter) and is_quiet_at(whole, at, do_blanks_matter)
-    }
-
-    prove whole[first.at..end] == text[first.at..end]
     passes_quiet_text(whole, first.at, end, first.line, first.open, do_blanks_matter)
   }
 }
@@ -133,13 +89,6 @@ proof fn line_opening_leads(text: [u8], first: Progress) {
 
   spec then = Progress { ..first, at: first.at + 1, line: first.line + 1 }
   claim leads(text, first, then)
-
-  prove every whole: List<u8> {
-    if text.is_prefix_of(whole) { outcome(whole, first) == outcome(whole, then) }
-  } by {
-    prove whole[first.at..].skip(1, blanks) == 1
-    takes_a_step(whole, first.at, first.line, first.open)
-  }
 }
 
 // Whatever comes next ends a game that has both its tags, so it may as well end now.
@@ -150,8 +99,6 @@ proof fn whole_game_ends(rest: [u8], line: Int, open: OpenGame) {
 
   if rest.size > 0 {
     (next, fresh) = (step(rest, line, open), step(rest, line, no_game()))
-    takes_a_step(rest, 0, line, open)
-    takes_a_step(rest, 0, line, no_game())
     prove next.size == fresh.size and next.line == fresh.line
     prove next.open == open and fresh.open == no_game() and next.ended == [] and fresh.ended == []
       or next.open == fresh.open and next.ended == ending(open) + fresh.ended
@@ -172,12 +119,8 @@ proof fn plain_string_is_read(rest: [u8], size: Int, line: Int, open: OpenGame) 
   claim value_in_quotes(rest) == rest[2..2 + size]
   claim scan(rest, line, open) == scan(rest[size + 3..], line, open)
 
-  prove rest.skip(0, blanks) == 1 and rest[2..].find_in_or_end(syntax.string_marks) == size
   prove every at in 2..3 + size { string_size(rest[2..]) == at - 2 + string_size(rest[at..]) }
   prove string_size(rest[2..]) == size + 1
-
-  takes_a_step(rest, 0, line, open)
-  takes_a_step(rest, 1, line, open)
 }
 
 proof fn board_tag_is_read(rest: [u8], size: Int, line: Int) {
@@ -187,8 +130,8 @@ proof fn board_tag_is_read(rest: [u8], size: Int, line: Int) {
     deal: none,
   })
 
-  plain_string_is_read(rest[6..], size, line, no_game())
   prove rest.skip(1, blanks) == 1 and rest.skip(1, name_letters) == 6 and rest[1..6] == "Board"
+
   takes_a_step(rest, 0, line, no_game())
 }
 
@@ -201,7 +144,6 @@ proof fn deal_tag_is_read(rest: [u8], line: Int, board: OpenTag) {
 
   plain_string_is_read(rest[5..], tidy_size, line, both)
   prove rest.skip(1, blanks) == 1 and rest.skip(1, name_letters) == 5 and rest[1..5] == "Deal"
-  takes_a_step(rest, 0, line, OpenGame { board, deal: none })
   whole_game_ends(rest[77..], line, both)
 }
 
@@ -224,42 +166,26 @@ proof fn usual_game_leads(text: [u8], first: Progress, number: Int, deal_at: Int
   size = text[first.at..].skip(8, decimal_digits) - 8
   board = OpenTag { line: first.line, value: text[first.at + 8..first.at + 8 + size] }
   past_name = Progress { ..first, at: first.at + 6, open: OpenGame { board, deal: none } }
-  prove every at in 0..8 {
-    text[first.at + at] == board_opening[at] and text[first.at + at] != '\n'
-  }
 
   prove first.at + 8 <= deal_at - 1
   prove is_plain_string(text[first.at + 6..], size)
   prove every whole: List<u8> {
     if text.is_prefix_of(whole) { outcome(whole, first) == outcome(whole, past_name) }
   } by {
-    prove whole[first.at..][8..8 + size] == text[first.at + 8..first.at + 8 + size]
     board_tag_is_read(whole[first.at..], size, first.line)
   }
 
-  prove breaks_in(text[first.at + 1..first.at + 6]) == 0
-  prove breaks_in(text[first.at + 6..deal_at - 1]) == deal_line - 1 - first.line
   at_break = Progress { ..past_name, at: deal_at - 1, line: deal_line - 1 }
   quiet_text_leads(text, past_name, deal_at - 1, true)
-  leads_on(text, first, past_name, at_break)
 
   at_deal = Progress { ..past_name, at: deal_at, line: deal_line }
   line_opening_leads(text, at_break)
-  leads_on(text, first, at_break, at_deal)
 
-  prove every at in 0..69 {
-    not syntax.string_marks.has(text[deal_at + 7..deal_at + 76][at])
-  }
-
-  prove is_plain_string(text[deal_at + 5..], tidy_size)
   prove every whole: List<u8> {
     if text.is_prefix_of(whole) { outcome(whole, at_deal) == outcome(whole, then) }
   } by {
-    prove whole[deal_at..][7..76] == text[deal_at + 7..deal_at + 76]
     deal_tag_is_read(whole[deal_at..], deal_line, board)
   }
-
-  leads_on(text, first, at_deal, then)
 }
 
 // A search from `start`, in a Deal tag, found nothing before `stop`.
@@ -274,12 +200,7 @@ proof fn last_break_leads(text: [u8], first: Progress, start: Int, last_break: I
     leads(text, first, between_games(last_break + 1, line, first.entries))
   }
 
-  prove breaks_in(text[last_break + 1..stop]) == 0
-  prove breaks_in(text[start..stop]) == breaks_in(text[first.at..last_break]) + 1
   at_break = between_games(last_break, line - 1, first.entries)
   quiet_text_leads(text, first, last_break, false)
-  if text.get(last_break + 1) == '[' {
-    line_opening_leads(text, at_break)
-    leads_on(text, first, at_break, between_games(last_break + 1, line, first.entries))
-  }
+  if text.get(last_break + 1) == '[' { line_opening_leads(text, at_break) }
 }

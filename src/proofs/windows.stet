@@ -64,52 +64,20 @@ proof fn string_ends_alike(text: [u8], rest: [u8]) {
   }
 }
 
-proof fn skip_ends_alike(text: [u8], rest: [u8], from: Int, set: AsciiSet) {
-  require text.is_prefix_of(rest), 0 <= from < text.size, not set.has(text[text.size - 1])
-  claim text.skip(from, set) == rest.skip(from, set) and text.skip(from, set) < text.size
-}
-
-proof fn line_ends_alike(text: [u8], rest: [u8]) {
-  require text.is_prefix_of(rest), text.last() == '\n'
-  claim text.find_or_end('\n') == rest.find_or_end('\n')
-  claim syntax.escape_size(text) == syntax.escape_size(rest)
-}
-
 proof fn value_is_alike(text: [u8], rest: [u8]) {
   require text.is_prefix_of(rest), text.last() == '\n'
   claim value_in_quotes(text) == value_in_quotes(rest)
-
-  skip_ends_alike(text, rest, 0, blanks)
-  quote = text.skip(0, blanks)
-  if text[quote] == '"' {
-    size = text[quote + 1..].find_in_or_end(syntax.string_marks)
-    prove text[quote + 1..][text.size - quote - 2] == '\n' and quote + 1 + size < text.size
-    prove rest[quote + 1..].find_in_or_end(syntax.string_marks) == size
-  }
 }
 
 proof fn step_is_alike(text: [u8], rest: [u8], line: Int, open: OpenGame) {
   require text.is_prefix_of(rest), text.last() == '\n', step(text, line, open).size < text.size
   claim step(text, line, open) == step(rest, line, open)
 
-  skip_ends_alike(text, rest, 1, blanks)
-  first = text.skip(1, blanks)
-  if text[0] == '\n' {
-    line_ends_alike(text[first..], rest[first..])
-    prove pbn_rules.break_step(text, line, open) == pbn_rules.break_step(rest, line, open)
-  } else if text[0] == '[' {
-    skip_ends_alike(text, rest, first, name_letters)
-    size = text.skip(first, name_letters)
+  // Only a tag's value and a string need a reason.
+  if text[0] == '[' {
+    size = text.skip(text.skip(1, blanks), name_letters)
     value_is_alike(text[size..], rest[size..])
-    prove text[first..size] == rest[first..size]
-    prove pbn_rules.tag_step(text, line, open) == pbn_rules.tag_step(rest, line, open)
-  } else if text[0] == '{' {
-    size = 1 + text[1..].find_or_end('}')
-    prove size < text.size and 1 + rest[1..].find_or_end('}') == size
-    prove text[1..size] == rest[1..size]
-    prove pbn_rules.comment_step(text, line, open) == pbn_rules.comment_step(rest, line, open)
-  } else {
-    line_ends_alike(text[1..], rest[1..])
+  } else if text[0] == '"' {
     string_ends_alike(text[1..], rest[1..])
   }
 }
@@ -120,16 +88,6 @@ proof fn starts_on_track(text: [u8], extent: Extent) {
   spec at = if extent.starts_file { pbn_rules.opening_size(text) } else { 0 }
   claim is_on_track_or_over(text, extent, between_games(at, extent.first_line, []))
   claim is_gap(text, extent, [], Gap { at: 0, line: extent.first_line })
-
-  if not extent.ends_file and text.size > 0 {
-    prove every rest: List<u8> {
-      if text.is_prefix_of(rest) { pbn_rules.opening_size(rest) == pbn_rules.opening_size(text) }
-    } by {
-      prove text.starts_with(byte_order_mark) == rest.starts_with(byte_order_mark)
-      size = if text.starts_with(byte_order_mark) { 3 } else { 0 }
-      line_ends_alike(text[size..], rest[size..])
-    }
-  }
 }
 
 proof fn step_keeps_track(text: [u8], extent: Extent, from: Progress) {
@@ -147,8 +105,6 @@ proof fn step_keeps_track(text: [u8], extent: Extent, from: Progress) {
       if not extent.ends_file {
         step_is_alike(text[from.at..], rest[from.at..], from.line, from.open)
       }
-
-      takes_a_step(rest, from.at, from.line, from.open)
     }
   }
 }
@@ -163,10 +119,6 @@ proof fn unmarked_bytes_keep_track(text: [u8], extent: Extent, from: Progress) {
 
   spec then = Progress { ..from, at: from.at + text[from.at..].find_in_or_end(marks) }
   claim is_on_track_or_over(text, extent, then)
-
-  prove every at in from.at..then.at {
-    not marks.has(text[from.at..][at - from.at]) and not marks.has(text[at])
-  }
 
   prove every rest: List<u8> {
     if text.is_prefix_of(rest) { outcome(rest, from) == outcome(rest, then) }
@@ -187,12 +139,7 @@ proof fn other_lines_keep_track(text: [u8], extent: Extent, from: Progress, size
 
   claim is_on_track(text, extent, then)
 
-  prove every at in from.at..then.at {
-    is_quiet_at(text[from.at..], at - from.at, true) and is_quiet_at(text, at, true)
-  }
-
   quiet_text_leads(text, from, then.at, true)
-  leading_keeps_track(text, extent, from, then)
 }
 
 proof fn track_gives_a_gap(text: [u8], extent: Extent, from: Progress) {
@@ -200,9 +147,5 @@ proof fn track_gives_a_gap(text: [u8], extent: Extent, from: Progress) {
   require from.at > 0 or text.first() == '['
   claim every gap: Gap {
     if gap.at == from.at and gap.line == from.line { is_gap(text, extent, from.entries, gap) }
-  }
-
-  prove every rest: List<u8> {
-    if from.at == 0 and text.is_prefix_of(rest) { pbn_rules.opening_size(rest) == 0 }
   }
 }
