@@ -64,6 +64,13 @@ fn check(options: Options) -> u8 {
     last findings.find_all returned found and result == if found.is_empty() { 0 } else { 1 }
   }
 
+  // All the boards that the screening kept are compared, by the same equivalence.
+  claim before findings.find_all(plan, past) {
+    plan.equivalence == options.equivalence() and any screening.screen(_, _, used) returned both {
+      used == plan.equivalence and plan.sets == both.0.sets and past == both.1.sets
+    }
+  }
+
   claim before Report.write(outcome, _) {
     (outcome.problems <= 0) == has_met_no_problem()
       and last findings.find_all returned found

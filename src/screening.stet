@@ -26,6 +26,15 @@ pub fn screen(
   archive: Listing,
   equivalence: Equivalence,
 ) -> (Screened, Screened) {
+  claim last screen_by returned both and result == both
+
+  // With a pipe, there's one try, which keeps every board and so needn't read any again.
+  claim before screen_by(goal, _, _, _) {
+    if planned.has_pipe or archive.has_pipe {
+      goal is :fingerprints_and_boards and not screen_by called
+    }
+  }
+
   if not planned.has_pipe and not archive.has_pipe {
     {
       return screen_by(:fingerprints, planned, archive, equivalence)
