@@ -31,7 +31,7 @@
 - Games in a row with the same board number and the same deal are one board, played at several tables.
 - These make the check incomplete: a misdeal, a deal with an unknown hand, a board with no deal, a
   comment that's never closed, a file with no deals, a named folder with no `*.pbn` files, and a link
-  inside a folder. A link that's named on the command line is followed.
+  or a `*.pbn` pipe inside a folder. A link or a pipe that's named on the command line is read.
 - Other files in a folder are counted in the summary, and not read. A file that's named on the
   command line is read whatever it's called.
 - A file that's both planned and in the archive, or is planned twice, repeats itself. It isn't left

@@ -70,20 +70,50 @@ A pipe is read whole, and makes the program keep every planned board. Every matc
 until it's printed, so an evening against forty years with `-l K` takes over 1 GB.
 
 ## What's proved
-- Four hands are accepted just when they have every card once and thirteen each, and the packed deal
-  records each card's owner. That holds for one deal and for eight at once. Reading the hands from
-  text is only tested.
-- When two deals are compared under a list of changes, they're linked just when one of the changes
-  matches all the cards that count, and the link has such a change. It's called exact only if all 52
-  cards match, and near only if no change in the list matches all 52. Making that list, choosing the
-  pairs to compare, and printing the link are only tested.
-- No run mixes exact and near repeats, and the runs hold as many repeats as were found.
+The proofs say that an answer is right if the program gives one, and not that it never crashes.
+`stet prove --list-claims` lists the claims, and the longer arguments are in src/proofs.
+
+- **Deals.** A deal's text is accepted just when it has every card once and thirteen in each hand, and
+  the packed deal gives each card to the hand that it's written in. The vector reader accepts only
+  such texts, as the same deals.
+- **Files.** The fast PBN reader finds the same boards as the plain one (src/plain_pbn.stet), and
+  problems on the same lines. Both follow the rules in src/pbn_rules.stet, by which each game is a
+  board, a problem, or the board before at another table. Reading in stretches finds the same,
+  wherever they're cut. A large file's windows hold its real bytes, if it doesn't change meanwhile,
+  and its pieces meet with no gap or overlap.
+- **Standard forms.** The list of changes has just those that are allowed. Two deals have the same
+  standard form just when one of those changes matches all the cards that count, and then they have
+  the same fingerprint too. The vector code gives the plain version's forms and fingerprints.
+- **Screening.** The sieve passes every planned fingerprint, and an archived board that passes it is
+  picked out. The planned boards that are marked as suspects are just those whose fingerprint is
+  planned twice, or is a picked board's. The boards that the screening returns all reach the search.
+- **The search.** Among those boards, every repeat of an archived board or of an earlier planned one
+  is found. Each that's found has an allowed change that matches all the cards that count. It's
+  classed as exact only if all 52 cards match, and as near only if no allowed change matches all 52.
+- **Runs.** They hold just the repeats that were found. In both files, a run's boards are next to each
+  other and numbered one after another, and no run mixes exact and near repeats. No two runs could be
+  joined, provided that no pair of boards was found twice.
+- **The all-clear.** The check ends with 0, and chooses "No repeats." as its last line, just when no
+  repeat was found and no problem was recorded. A recorded problem makes it end with 2. One is
+  recorded if a file that's read whole can't be read, has no boards, or has a game that can't be read.
 
 ## What's only tested
-- That no repeat is missed. The standard form, the search and the whole command are compared with a
-  plain version that tries every change on every pair, card by card (src/model.tests). So are the
-  fingerprints, and the screening is tested to keep every board whose fingerprint is shared.
-- That runs are in order and as long as they can be, and that following the printed changes turns
-  the earlier deal into the planned one.
-- Reading PBN, whole or in pieces, which is compared with a plain reader (src/plain_pbn.stet), and
-  that a file or a deal that can't be read rules out the all-clear.
+The proofs above are of separate steps. So "no repeat is missed" is tested from end to end, by
+comparing the whole command with a plain version that tries every change on every pair, card by card
+(src/model.tests). These jobs have only tests:
+
+- Understanding the options, and listing the files and folders, with the problems met there.
+- Carrying boards and problems from one step to the next: reading every listed file, moving a large
+  file's pieces to their lines and positions, reading it whole if that fails, and fetching the suspects.
+  One test fails each of the disk's calls in turn, and expects the whole report or one that says it's
+  incomplete.
+- That each pair is reported once, that no board repeats itself, and that the change shown is the
+  simplest.
+- The report's words: its labels and totals, and that following the printed changes turns the earlier
+  deal into the planned one.
+- That src/pbn_rules.stet is what PBN means, that both readers word a problem alike, and that usual
+  files take the fast paths.
+
+## What's checked as it runs
+- Planned boards that are read again must still have the fingerprints that they had.
+- A large file's size, identity and time of change must be the same after it's read as before.
