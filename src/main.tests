@@ -189,6 +189,7 @@ test "each kind of problem rules out the all-clear, in the plan or in the archiv
 }
 
 test "whichever calls the disk fails, the report is whole or says that it isn't" with scenarios {
+  set_time_limit(120s)
   with_tool(() => {
     write_file("new/small.pbn", pbn_text([shuffled_deal(1), shuffled_deal(7)]))
     write_file("new/more/large.pbn", samples.large_export([8, 9]))
