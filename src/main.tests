@@ -131,6 +131,17 @@ test "the command reports just the pairs that the plain version finds" (
   })
 }
 
+test "a remark hides no deals in a file whose lines end with a bare CR" with scenarios {
+  with_tool(() => {
+    remark = each("; a flat board", "% second session", `[Site "C:\"]`)
+    text = "{pbn_text([shuffled_deal(1)])}{remark}\n{pbn_text([shuffled_deal(5)])}"
+    write_file("mac.pbn", text.replace("\n", "\r"))
+    run = run_command("fresh.pbn -a mac.pbn")
+    expect run.exit_code == 1
+    expect run.stdout.contains("fresh.pbn board 2 repeats mac.pbn board 1\n")
+  })
+}
+
 test "what can't be read makes the check incomplete, and the rest is still checked" with scenarios {
   with_tool(() => {
     write_file("empty", "")
