@@ -59,6 +59,14 @@ test "nothing in a string or a line's comment hides a later deal" {
   expect outline("{before}\n{deal_tag(1)}") == "1@2"
 }
 
+test "just the deals that were written are read, whatever the remarks and line ends" (seed: u64) {
+  var rng = random.new(seed)
+  written = samples.remarked_games(edit rng)
+  contents = parse_file(written.text(edit rng))
+  expect contents.boards.map(board => board.deal.layout) == written.deals
+  expect contents.problems == []
+}
+
 test "a file needn't be UTF-8" {
   expect outline(concat(["[Site \"Malm", [0xf6], "\"]\n", deal_tag(1)])) == "1@2"
 }

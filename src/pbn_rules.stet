@@ -181,6 +181,16 @@ pub spec fn reading_of(file: [u8]) -> Reading {
   after_all(fresh(0, none), entries_from(file, 1, true))
 }
 
+// Whatever a line has, and however it ends, only a brace can hide a tag that begins a later line.
+pub proof fn only_braces_hide_a_line(rest: [u8], line: Int, open: OpenGame) {
+  require rest.size > 0
+  claim every at in 1..step(rest, line, open).size {
+    if rest[at - 1] is '\r' | '\n' and rest[at] == '[' { rest[0] == '{' }
+  }
+
+  claim every at in 1..opening_size(rest) { rest[at] is not '\r' | '\n' }
+}
+
 pub proof fn takes_a_step(text: [u8], at: Int, line: Int, open: OpenGame) {
   require 0 <= at < text.size
 

@@ -93,6 +93,56 @@ pub fn large_export(seeds: [u64]) -> List<u8> {
   games.join("").into_bytes()
 }
 
+// A file's lines, and the deals that its writer put in it.
+pub data Written { lines: List<Text> = [], deals: List<Layout> = [] }
+
+// Up to six games, among remarks that look like tags, comments and strings. One file in three has
+// no Board tags.
+pub fn remarked_games(edit rng: random.Rng) -> Written {
+  var written = Written {}
+  has_board_tags = rng.below(3) > 0
+  for number in 1..=1 + rng.below(6) {
+    dealt = model.shuffled_deal(u64(rng.below(1000)))
+    written.lines.extend(remarks(edit rng))
+    if has_board_tags { written.lines.push("[Board \"{number}\"]") }
+    written.lines.extend(remarks(edit rng))
+    written.lines.push("[Deal \"{dealt.written(number % 4)}\"]")
+    written.lines.extend(remarks(edit rng))
+    if rng.below(2) == 0 { written.lines.push("") }
+    written.deals.push(packed(dealt))
+  }
+
+  written
+}
+
+fn remarks(edit rng: random.Rng) -> List<Text> {
+  quoted = "[Deal \"{model.shuffled_deal(1000).written()}\"]"
+  choices: List<List<Text>> = [
+    ["% PBN 2.1"],
+    [`% a { and a "`],
+    [" % {quoted}"],
+    [`; a { and a "`],
+    ["[Result \"9\"] ; {quoted}"],
+    [`[Event "the \"{\" cup; day 1"]`],
+    [`[Site "C:\"]`],
+    [`[Event "unclosed]`],
+    [`"Smith {" 55%`],
+    [`{ 3NT; "cold }`],
+    [`{ A good deal [see board 2]`, "", `% for { South }`],
+    ["\{ Like", quoted, "}"],
+  ]
+  var lines = List<Text>()
+  for _ in 0..rng.below(3) { lines.extend(choices[rng.below(choices.size)]) }
+  lines
+}
+
+// Ends the lines with LF, CR LF or CR, or with a mixture of those.
+pub fn Written.text(self, edit rng: random.Rng) -> Text {
+  ends: List<Text> = ["\n", "\r\n", "\r"]
+  style = rng.below(4)
+  @lines.map(line => line + ends[if style < 3 { style } else { rng.below(3) }]).join("")
+}
+
 const damage: List<Text> = [
   "\n",
   "\n\n",
