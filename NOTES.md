@@ -27,6 +27,8 @@
   suits, and then turns the fewest seats clockwise. Low cards are named as they are after the seats
   and suits have changed.
 - Dealer, vulnerability, date and every other tag but Board and Deal play no part.
+- Lines may end with LF, CR LF or CR. Only an LF counts toward the line numbers that are shown, or
+  makes the blank line that ends a game.
 - A board with no whole number in its Board tag takes the number after the one before it.
 - Games in a row with the same board number and the same deal are one board, played at several tables.
 - These make the check incomplete: a misdeal, a deal with an unknown hand, a board with no deal, a

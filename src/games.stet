@@ -2,7 +2,8 @@
 // record, which ends at a blank line.
 import masks
 import ./syntax {
-  blanks, marks, name_letters, past_escape, past_string, quoted_value, string_size, value_in_quotes,
+  blanks, line_ends, marks, name_letters, past_escape, past_string, quoted_value, string_size,
+  value_in_quotes,
 }
 import ./pbn_rules {
   Entry, Number, OpenGame, OpenTag, begin, breaks_in, ending, entries_from, no_game, number_in,
@@ -129,7 +130,8 @@ pub fn find_games(bytes: [u8], extent: Extent, until: Int) -> Games {
         if text.get(at) == '\n' { games.add(replace(edit tags, Tags {})) }
         at = past_escape(text, at)
       }
-      ';' => at += text[at..].find_or_end('\n')
+      '\r' => at = past_escape(text, at)
+      ';' => at += text[at..].find_in_or_end(line_ends)
       '"' => at = past_string(text, at)
       '{' => {
         size = text[at..].find('}') else {
@@ -351,7 +353,9 @@ inline fn has_string_mark(value: [u8]) -> Bool {
     != 0
 }
 
-inline fn is_string_mark(byte: u8) -> Bool { (byte == '"') | (byte == '\\') | (byte == '\n') }
+inline fn is_string_mark(byte: u8) -> Bool {
+  (byte == '"') | (byte == '\\') | (byte == '\r') | (byte == '\n')
+}
 
 // A block's bytes are each judged with the five that follow.
 const block_reach = 64 + 5

@@ -43,6 +43,7 @@ test "a board with no usable number follows the one before" {
 test "deals in comments aren't read" {
   tag = deal_tag(1)
   expect outline("% {tag}\n; {tag}\n\{ {tag}\n\n{tag} }\n%{tag}\n{tag}") == "1@7"
+  expect outline(" % {tag}\n\t% {tag}\n{tag}") == "1@3"
 }
 
 test "nothing in a string or a line's comment hides a later deal" {

@@ -2,7 +2,7 @@
 // fast one are both proved to follow them.
 import ./cards { Layout }
 import ./notation
-import ./syntax { blanks, escape_size, name_letters, string_size, value_in_quotes }
+import ./syntax { blanks, escape_size, line_ends, name_letters, string_size, value_in_quotes }
 
 // A tag's value is none if it isn't in quotes.
 pub spec data OpenTag { line: Int, value: List<u8>? }
@@ -39,7 +39,7 @@ pub spec fn ending(open: OpenGame) -> [Entry] {
 
 pub spec fn breaks_in(text: [u8]) -> Int { text.count(byte => byte == '\n') }
 
-// A blank line ends a game.
+// Only an LF counts toward a line's number, or makes a blank line, which ends a game.
 pub spec fn break_step(rest: [u8], line: Int, open: OpenGame) -> Step {
   require rest.size > 0
 
@@ -94,9 +94,10 @@ pub spec fn step(rest: [u8], line: Int, open: OpenGame) -> Step {
 
   match rest[0] {
     '\n' => break_step(rest, line, open)
+    '\r' => Step { size: 1 + escape_size(rest[1..]), line, open, ended: [] }
     '{' => comment_step(rest, line, open)
     '[' => tag_step(rest, line, open)
-    ';' => Step { size: 1 + rest[1..].find_or_end('\n'), line, open, ended: [] }
+    ';' => Step { size: 1 + rest[1..].find_in_or_end(line_ends), line, open, ended: [] }
     '"' => Step { size: 1 + string_size(rest[1..]), line, open, ended: [] }
     else => Step { size: 1, line, open, ended: [] }
   }

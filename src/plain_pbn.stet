@@ -6,7 +6,7 @@ import ./pbn { Board, Contents, Problem }
 import ./pbn_rules {
   Entry, OpenGame, OpenTag, Reading, after, after_all, ending, fresh, reading_of, scan, step,
 }
-import ./syntax { blanks, marks, name_letters, past_escape, past_string, quoted_value }
+import ./syntax { blanks, line_ends, marks, name_letters, past_escape, past_string, quoted_value }
 
 // A tag's value is none if it isn't in quotes.
 data Tag { line: Int, value: [u8]? }
@@ -68,7 +68,8 @@ pub fn plain_parse_file(bytes: [u8]) -> Contents {
         if text.get(at) == '\n' { collector.add(replace(edit game, Game {})) }
         at = past_escape(text, at)
       }
-      ';' => at += text[at..].find_or_end('\n')
+      '\r' => at = past_escape(text, at)
+      ';' => at += text[at..].find_in_or_end(line_ends)
       '"' => at = past_string(text, at)
       '{' => {
         size = text[at..].find('}') else {

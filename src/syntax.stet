@@ -1,22 +1,25 @@
 // PBN's strings and comments.
 
-pub const marks = ascii_set("[\{;\"\n")
-pub const string_marks = ascii_set("\"\\\n")
+// Old Macs end their lines with a CR alone.
+pub const line_ends = ascii_set("\r\n")
+pub const marks = ascii_set("[\{;\"\r\n")
+pub const string_marks = ascii_set("\"\\\r\n")
 pub const blanks = ascii_set(" \t\r")
+const indents = ascii_set(" \t")
 pub const name_letters = ascii_set_where(c => c is 'a'..='z' | 'A'..='Z' | '0'..='9' | '_')
 
 pub spec fn escape_size(rest: [u8]) -> Int {
   claim 0 <= result <= rest.size
 
-  if rest.first() == '%' { rest.find_or_end('\n') } else { 0 }
+  if rest.get(rest.skip(0, indents)) == '%' { rest.find_in_or_end(line_ends) } else { 0 }
 }
 
 // `rest` begins just after the opening quote.
 pub spec fn string_size(rest: [u8]) -> Int {
   decreases rest.size
-  claim 0 <= result <= rest.size and every at in 0..result { rest[at] != '\n' }
+  claim 0 <= result <= rest.size and every at in 0..result { not line_ends.has(rest[at]) }
 
-  if rest.size == 0 or rest[0] == '\n' { return 0 }
+  if rest.size == 0 or line_ends.has(rest[0]) { return 0 }
   if rest[0] == '"' { return 1 }
   size = if rest[0] == '\\' and rest.get(1) is some('"' | '\\') { 2 } else { 1 }
   size + string_size(rest[size..])
@@ -31,12 +34,13 @@ pub spec fn value_in_quotes(rest: [u8]) -> List<u8>? {
   if rest.get(end) == '"' { rest[quote + 1..end] } else { none }
 }
 
-// A line that begins with % is a comment.
+// A line that begins with %, after any indent, is a comment.
 pub fn past_escape(text: [u8], at: Int) -> Int {
   require 0 <= at <= text.size
   claim result == at + escape_size(text[at..])
 
-  if text.get(at) == '%' { at + text[at..].find_or_end('\n') } else { at }
+  rest = text[at..]
+  if rest.get(rest.skip(0, indents)) == '%' { at + rest.find_in_or_end(line_ends) } else { at }
 }
 
 // A string that isn't closed ends with its line, so that a stray quote can't hide later deals.
@@ -55,7 +59,7 @@ pub fn past_string(text: [u8], start: Int) -> Int {
 
     at += text[at..].find_in(string_marks) else return text.size
     match text[at] {
-      '\n' => return at
+      '\r' | '\n' => return at
       '"' => return at + 1
       else => at += if text.get(at + 1) is some('"' | '\\') { 2 } else { 1 }
     }

@@ -58,7 +58,7 @@ proof fn string_ends_alike(text: [u8], rest: [u8]) {
   decreases text.size
   claim string_size(text) == string_size(rest)
 
-  if text[0] != '\n' and text[0] != '"' {
+  if not line_ends.has(text[0]) and text[0] != '"' {
     size = if text[0] == '\\' and text.get(1) is some('"' | '\\') { 2 } else { 1 }
     string_ends_alike(text[size..], rest[size..])
   }
