@@ -142,6 +142,23 @@ test "a remark hides no deals in a file whose lines end with a bare CR" with sce
   })
 }
 
+test "a comment that lacks its closing brace can't hide deals up to the next one's" with scenarios {
+  with_tool(() => {
+    write_file(
+      "notes.pbn",
+      [
+        pbn_text([shuffled_deal(1)]),
+        "\{ 3NT makes )\n\n",
+        pbn_text([shuffled_deal(5)]),
+        "\{ a flat board }\n",
+      ].join(""),
+    )
+    run = run_command("fresh.pbn -a notes.pbn")
+    expect run.exit_code == 2
+    expect run.stderr.starts_with("repeats: notes.pbn:4: this comment is never closed")
+  })
+}
+
 test "what can't be read makes the check incomplete, and the rest is still checked" with scenarios {
   with_tool(() => {
     write_file("empty", "")
