@@ -1,4 +1,5 @@
 import random
+import ./cards { Layout }
 import ./model
 import ./samples
 
@@ -96,6 +97,31 @@ test "one damaged byte never loses a board in silence" (position: u16, new_byte:
   text[Int(position) % text.size] = new_byte
   contents = parse_file(text)
   expect contents.boards.size == 2 or not contents.problems.is_empty()
+}
+
+fn has_all_or_a_problem(text: [u8], deals: [Layout]) -> Bool {
+  contents = parse_file(text)
+  not contents.problems.is_empty()
+    or deals.all(layout => contents.boards.any(board => board.deal.layout == layout))
+}
+
+test "a damaged remark never hides a deal in silence" (seed: u64) {
+  var rng = random.new(seed)
+  written = samples.remarked_games(edit rng)
+  for at, line in written.lines {
+    if line.starts_with("[Deal ") { continue }
+    var damaged = copy written
+    damaged.lines[at].truncate(rng.below(line.size + 1))
+    expect has_all_or_a_problem(damaged.text(edit rng), written.deals)
+  }
+}
+
+test "a file that's cut short never hides the deals of one that's added to it" (seed: u64) {
+  var rng = random.new(seed)
+  (first, added) =
+    (samples.remarked_games(edit rng).text(edit rng), samples.remarked_games(edit rng))
+  text = "{first.first_bytes(rng.below(first.size))}\n{added.text(edit rng)}"
+  expect has_all_or_a_problem(text, added.deals)
 }
 
 test "a file can be cut off anywhere" {
