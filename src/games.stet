@@ -2,8 +2,8 @@
 // record, which ends at a blank line.
 import masks
 import ./syntax {
-  blanks, line_ends, marks, name_letters, past_escape, past_string, quoted_value, string_size,
-  value_in_quotes,
+  blanks, comment_size, line_ends, marks, name_letters, past_escape, past_string, quoted_value,
+  string_size, value_in_quotes,
 }
 import ./pbn_rules {
   Entry, Number, OpenGame, OpenTag, begin, breaks_in, ending, entries_from, no_game, number_in,
@@ -134,7 +134,7 @@ pub fn find_games(bytes: [u8], extent: Extent, until: Int) -> Games {
       ';' => at += text[at..].find_in_or_end(line_ends)
       '"' => at = past_string(text, at)
       '{' => {
-        size = text[at..].find('}') else {
+        size = comment_size(text[at..]) else {
           proof step_keeps_track(text, extent, from)
           prove stepped(text, from) == between_games(
             text.size,

@@ -47,6 +47,14 @@ test "deals in comments aren't read" {
   expect outline(" % {tag}\n\t% {tag}\n{tag}") == "1@3"
 }
 
+test "a comment may have a deal or a second opening brace, but with both it isn't closed" {
+  (tag, unclosed) =
+    (deal_tag(1), "1: this comment is never closed, so the rest of the file is unread")
+  expect outline("\{ a deal \{ [Dealer \"N\"] [Board \"3\"] }{tag}") == "1@1"
+  expect outline("\{ {tag} \{ }{tag}") == unclosed
+  expect outline("\{ \{ [ deal\"#\"] }{tag}") == unclosed
+}
+
 test "nothing in a string or a line's comment hides a later deal" {
   before = each(
     `[Event "a { b ; c"]`,

@@ -2,7 +2,9 @@
 // fast one are both proved to follow them.
 import ./cards { Layout }
 import ./notation
-import ./syntax { blanks, escape_size, line_ends, name_letters, string_size, value_in_quotes }
+import ./syntax {
+  blanks, escape_size, has_overrun, line_ends, name_letters, string_size, value_in_quotes,
+}
 
 // A tag's value is none if it isn't in quotes.
 pub spec data OpenTag { line: Int, value: List<u8>? }
@@ -56,11 +58,11 @@ pub spec fn comment_step(rest: [u8], line: Int, open: OpenGame) -> Step {
   require rest.size > 0
 
   size = 1 + rest[1..].find_or_end('}')
-  if size < rest.size {
+  if size < rest.size and not has_overrun(rest[1..size]) {
     return Step { size, line: line + breaks_in(rest[1..size]), open, ended: [] }
   }
 
-  Step { size, line, open: no_game(), ended: ending(open) + [:unclosed_comment(line)] }
+  Step { size: rest.size, line, open: no_game(), ended: ending(open) + [:unclosed_comment(line)] }
 }
 
 // So does a second tag of one kind.

@@ -6,7 +6,9 @@ import ./pbn { Board, Contents, Problem }
 import ./pbn_rules {
   Entry, OpenGame, OpenTag, Reading, after, after_all, ending, fresh, reading_of, scan, step,
 }
-import ./syntax { blanks, line_ends, marks, name_letters, past_escape, past_string, quoted_value }
+import ./syntax {
+  blanks, comment_size, line_ends, marks, name_letters, past_escape, past_string, quoted_value,
+}
 
 // A tag's value is none if it isn't in quotes.
 data Tag { line: Int, value: [u8]? }
@@ -72,7 +74,7 @@ pub fn plain_parse_file(bytes: [u8]) -> Contents {
       ';' => at += text[at..].find_in_or_end(line_ends)
       '"' => at = past_string(text, at)
       '{' => {
-        size = text[at..].find('}') else {
+        size = comment_size(text[at..]) else {
           collector.add(game)
           collector.refuse(line, "this comment is never closed, so the rest of the file is unread")
           proof pbn_rules.reads_in_turn(before, ending(game.open()), [:unclosed_comment(line)])

@@ -66,6 +66,23 @@ pub fn past_string(text: [u8], start: Int) -> Int {
   }
 }
 
+// Takes what follows an opening brace, and returns the size of the text up to its closing one.
+pub fn comment_size(rest: [u8]) -> Int? {
+  size = try rest.find('}')
+  if has_overrun(rest[..size]) { none } else { size }
+}
+
+// Braces don't nest, and a comment may quote a deal. But one with both a deal and another opening
+// brace has most likely lost its own closing brace, and run on to a later comment's.
+pub fn has_overrun(comment: [u8]) -> Bool {
+  comment.has('{') and comment.find_all_bytes("[").any(at => is_deal_tag(comment[at + 1..]))
+}
+
+// `rest` begins just after the bracket.
+fn is_deal_tag(rest: [u8]) -> Bool {
+  rest[rest.skip(0, blanks)..].span(name_letters).equals_no_case_ascii("Deal")
+}
+
 pub fn quoted_value(text: [u8], at: Int) -> [u8]? {
   require 0 <= at <= text.size
   claim result == value_in_quotes(text[at..])
