@@ -159,6 +159,19 @@ test "a comment that lacks its closing brace can't hide deals up to the next one
   })
 }
 
+test "a session that was added to a file in UTF-16 makes the check incomplete" with scenarios {
+  with_tool(() => {
+    added = pbn_text([shuffled_deal(5)]).bytes.flat_map(byte => [byte, 0])
+    write_file("all.pbn", concat([pbn_text([shuffled_deal(1)]), added]))
+    expect run_command("fresh.pbn -a all.pbn") == CommandResult {
+      exit_code: 2,
+      stdout: "Checked 2 planned boards and 1 archived board.\n"
+        + "THE CHECK IS INCOMPLETE: 1 problem in reading the deals.\n",
+      stderr: "repeats: all.pbn:4: this looks like UTF-16, so the rest of the file is unread\n",
+    }
+  })
+}
+
 test "what can't be read makes the check incomplete, and the rest is still checked" with scenarios {
   with_tool(() => {
     write_file("empty", "")
