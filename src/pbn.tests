@@ -132,6 +132,17 @@ test "a file that's cut short never hides the deals of one that's added to it" (
   expect has_all_or_a_problem(text, added.deals)
 }
 
+test "joining files never loses a deal in silence, whatever their encodings" (seed: u64) {
+  var rng = random.new(seed), text = deal_tag(1).into_bytes() + ['\n'], deals = List<Layout>()
+  for _ in 0..=rng.below(3) {
+    written = samples.remarked_games(edit rng)
+    text.append(samples.encoded(written.text(edit rng), edit rng))
+    deals.extend(written.deals)
+  }
+
+  expect has_all_or_a_problem(text, deals)
+}
+
 test "a file can be cut off anywhere" {
   text = "% a\n[Board \"1\"] \{ b }\n[Site \"\\\"\"] ; c\n{deal_tag(1)}"
   size = each(0..text.size)

@@ -143,6 +143,22 @@ pub fn Written.text(self, edit rng: random.Rng) -> Text {
   @lines.map(line => line + ends[if style < 3 { style } else { rng.below(3) }]).join("")
 }
 
+// Writes ASCII text in UTF-8, UTF-16 or UTF-32, in either byte order, and maybe after a mark.
+pub fn encoded(text: Str, edit rng: random.Rng) -> List<u8> {
+  (width, is_big_endian, has_mark) =
+    ([1, 1, 2, 4][rng.below(4)], rng.below(2) == 0, rng.below(2) == 0)
+  if width == 1 {
+    return concat([if has_mark { "\u{feff}" } else { "" }, text])
+  }
+
+  var units = text.bytes.map(byte => u32(byte))
+  if has_mark { units.insert(0, 0xfeff) }
+  units.flat_map(unit => {
+    bytes = unit.le_bytes()
+    if is_big_endian { bytes[..width].reversed() } else { copy bytes[..width] }
+  })
+}
+
 const damage: List<Text> = [
   "\n",
   "\n\n",
