@@ -32,10 +32,11 @@
 - A board with no whole number in its Board tag takes the number after the one before it.
 - Games in a row with the same board number and the same deal are one board, played at several tables.
 - These make the check incomplete: a misdeal, a deal with an unknown hand, a board with no deal, a
-  comment that's never closed, a file with no deals, a named folder with no `*.pbn` files, and a link
-  or a `*.pbn` pipe inside a folder. A link or a pipe that's named on the command line is read.
+  comment that's never closed, a tag in UTF-16, a file with no deals, a named folder with no `*.pbn`
+  files, and a link or a `*.pbn` pipe inside a folder. A link or a pipe that's named on the command
+  line is read.
 - A comment in braces that holds both a Deal tag and another `{` counts as never closed. The rest of
-  a file is unread after a comment that's never closed.
+  a file is unread after such a comment, or a tag in UTF-16.
 - Other files in a folder are counted in the summary, and not read. A file that's named on the
   command line is read whatever it's called.
 - A file that's both planned and in the archive, or is planned twice, repeats itself. It isn't left

@@ -2,8 +2,8 @@
 // record, which ends at a blank line.
 import masks
 import ./syntax {
-  blanks, comment_size, line_ends, marks, name_letters, past_escape, past_string, quoted_value,
-  string_size, value_in_quotes,
+  Snag, blanks, comment_size, is_wide_tag, line_ends, marks, name_letters, past_escape, past_string,
+  quoted_value, string_size, value_in_quotes,
 }
 import ./pbn_rules {
   Entry, Number, OpenGame, OpenTag, begin, breaks_in, ending, entries_from, no_game, number_in,
@@ -24,13 +24,11 @@ pub data Game { numbering: Numbering, deal: DealTag, line: Int }
 // A place that's outside any game, string or comment, so that a search can start there.
 pub data Gap { at: Size, line: Int }
 
+// Where the search had to give up on the rest of the file.
+pub data Halt { line: Int, snag: Snag }
+
 // `values` has each game's deal as it's written, or nothing if it has none in quotes.
-pub data Games {
-  list: List<Game> = [],
-  values: List<[u8]> = [],
-  end: Gap,
-  unclosed_comment: Int? = none,
-}
+pub data Games { list: List<Game> = [], values: List<[u8]> = [], end: Gap, halt: Halt? = none }
 
 // The games in the terms of pbn_rules.stet.
 pub spec fn Games.entries(self) -> [Entry] {
@@ -49,7 +47,7 @@ pub spec fn Games.is_well_formed(self) -> Bool {
 }
 
 pub spec fn Games.last_entry(self) -> [Entry] {
-  if @unclosed_comment is some(line) { [:unclosed_comment(line)] } else { [] }
+  if @halt is some(halt) { [:unread_rest(halt.line)] } else { [] }
 }
 
 pub spec fn Game.entry(self, value: [u8]) -> Entry {
@@ -109,7 +107,7 @@ pub fn find_games(bytes: [u8], extent: Extent, until: Int) -> Games {
   var at = if extent.starts_file { past_opening(text) } else { 0 }
   proof starts_on_track(text, extent)
   loop {
-    invariant 0 <= at <= text.size and games.end.at <= text.size and games.unclosed_comment is none
+    invariant 0 <= at <= text.size and games.end.at <= text.size and games.halt is none
     invariant 0 <= finished <= games.list.size and games.is_well_formed()
     invariant is_gap(text, extent, games.entries()[..finished], games.end)
     invariant is_on_track_or_over(text, extent, games.at(at, line, tags))
@@ -139,14 +137,24 @@ pub fn find_games(bytes: [u8], extent: Extent, until: Int) -> Games {
           prove stepped(text, from) == between_games(
             text.size,
             line,
-            games.entries() + ending(tags.open()) + [:unclosed_comment(line)],
+            games.entries() + ending(tags.open()) + [:unread_rest(line)],
           )
-          games.unclosed_comment = line
+          games.halt = Halt { line, snag: :open_comment }
           break
         }
 
         line += text[at..at + size].count(byte => byte == '\n')
         at += size
+      }
+      '[' if is_wide_tag(text[at..]) => {
+        proof step_keeps_track(text, extent, from)
+        prove stepped(text, from) == between_games(
+          text.size,
+          line,
+          games.entries() + ending(tags.open()) + [:unread_rest(line)],
+        )
+        games.halt = Halt { line, snag: :wide_text }
+        break
       }
       else => {
         tag_start = at - 1
@@ -204,7 +212,7 @@ pub fn find_games(bytes: [u8], extent: Extent, until: Int) -> Games {
     games.list.truncate(finished)
     games.values.truncate(finished)
     prove games.entries() == kept
-    games.unclosed_comment = none
+    games.halt = none
   }
 
   games
@@ -220,7 +228,7 @@ fn Games.add(edit self, tags: Tags) {
   from tags
   proved require @is_well_formed()
   claim @is_well_formed() and @entries() == (old self).entries() + ending(tags.open())
-  claim @end == old @end and @unclosed_comment == old @unclosed_comment
+  claim @end == old @end and @halt == old @halt
 
   tag = tags.deal else tags.board else return
   deal: DealTag = if tags.deal is none {
@@ -254,7 +262,7 @@ simd fn Games.add_usual(edit self, text: [u8], until: Int) -> Bool {
   from text
   proved require @is_well_formed() and @end.at <= text.size
   claim @is_well_formed() and old @end.at <= @end.at <= text.size
-  claim @unclosed_comment == old @unclosed_comment
+  claim @halt == old @halt
   claim leads(text, (old self).progress(), @progress())
   claim if result {
     @end.at > old @end.at

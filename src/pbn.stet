@@ -131,9 +131,7 @@ inline fn collect(found: Games, start: Mark) -> Collector {
     }
   }
 
-  if found.unclosed_comment is some(line) {
-    collector.refuse(line, "this comment is never closed, so the rest of the file is unread")
-  }
+  if found.halt is some(halt) { collector.refuse(halt.line, halt.snag.message) }
 
   collector
 }

@@ -15,7 +15,7 @@ pub spec data OpenGame { board: OpenTag?, deal: OpenTag? }
 pub spec type Number = given(Int) | same | next
 
 // A game's `deal` is none if it has none in quotes.
-pub spec type Entry = game(Number, line: Int, deal: List<u8>?) | unclosed_comment(line: Int)
+pub spec type Entry = game(Number, line: Int, deal: List<u8>?) | unread_rest(line: Int)
 
 // One string, comment, tag name, line break or other byte, and how things stand after it.
 pub spec data Step { size: Int, line: Int, open: OpenGame, ended: List<Entry> }
@@ -54,6 +54,10 @@ pub spec fn break_step(rest: [u8], line: Int, open: OpenGame) -> Step {
   Step { size, line: line + 1, open, ended: [] }
 }
 
+pub spec fn last_step(rest: [u8], line: Int, open: OpenGame) -> Step {
+  Step { size: rest.size, line, open: no_game(), ended: ending(open) + [:unread_rest(line)] }
+}
+
 pub spec fn comment_step(rest: [u8], line: Int, open: OpenGame) -> Step {
   require rest.size > 0
 
@@ -62,7 +66,7 @@ pub spec fn comment_step(rest: [u8], line: Int, open: OpenGame) -> Step {
     return Step { size, line: line + breaks_in(rest[1..size]), open, ended: [] }
   }
 
-  Step { size: rest.size, line, open: no_game(), ended: ending(open) + [:unclosed_comment(line)] }
+  last_step(rest, line, open)
 }
 
 // So does a second tag of one kind.
@@ -98,6 +102,7 @@ pub spec fn step(rest: [u8], line: Int, open: OpenGame) -> Step {
     '\n' => break_step(rest, line, open)
     '\r' => Step { size: 1 + escape_size(rest[1..]), line, open, ended: [] }
     '{' => comment_step(rest, line, open)
+    '[' if rest.get(1) == 0 => last_step(rest, line, open)
     '[' => tag_step(rest, line, open)
     ';' => Step { size: 1 + rest[1..].find_in_or_end(line_ends), line, open, ended: [] }
     '"' => Step { size: 1 + string_size(rest[1..]), line, open, ended: [] }
@@ -153,7 +158,7 @@ pub spec fn after(before: Reading, entry: Entry) -> Reading {
   opaque
 
   match entry {
-    :unclosed_comment(line) => Reading { ..before, problems: before.problems + [line] }
+    :unread_rest(line) => Reading { ..before, problems: before.problems + [line] }
     :game(numbering, line, value) => {
       number = match numbering {
         :given(given) => given
@@ -184,11 +189,16 @@ pub spec fn reading_of(file: [u8]) -> Reading {
   after_all(fresh(0, none), entries_from(file, 1, true))
 }
 
-// Whatever a line has, and however it ends, only a brace can hide a tag that begins a later line.
+// Whatever a line has, and however it ends, only a brace can hide a tag that begins a later line,
+// unless the rest of the file is reported as unread.
 pub proof fn only_braces_hide_a_line(rest: [u8], line: Int, open: OpenGame) {
   require rest.size > 0
-  claim every at in 1..step(rest, line, open).size {
-    if rest[at - 1] is '\r' | '\n' and rest[at] == '[' { rest[0] == '{' }
+
+  spec next = step(rest, line, open)
+  claim every at in 1..next.size {
+    if rest[at - 1] is '\r' | '\n' and rest[at] == '[' {
+      rest[0] == '{' or next.ended.last() == :unread_rest(line)
+    }
   }
 
   claim every at in 1..opening_size(rest) { rest[at] is not '\r' | '\n' }

@@ -7,7 +7,8 @@ import ./pbn_rules {
   Entry, OpenGame, OpenTag, Reading, after, after_all, ending, fresh, reading_of, scan, step,
 }
 import ./syntax {
-  blanks, comment_size, line_ends, marks, name_letters, past_escape, past_string, quoted_value,
+  Snag, blanks, comment_size, is_wide_tag, line_ends, marks, name_letters, past_escape, past_string,
+  quoted_value,
 }
 
 // A tag's value is none if it isn't in quotes.
@@ -75,15 +76,16 @@ pub fn plain_parse_file(bytes: [u8]) -> Contents {
       '"' => at = past_string(text, at)
       '{' => {
         size = comment_size(text[at..]) else {
-          collector.add(game)
-          collector.refuse(line, "this comment is never closed, so the rest of the file is unread")
-          proof pbn_rules.reads_in_turn(before, ending(game.open()), [:unclosed_comment(line)])
-          prove collector.reading() == after_all(before, next.ended)
+          collector.halt(game, line, :open_comment)
           return collector.contents
         }
 
         line += text[at..at + size].count(byte => byte == '\n')
         at += size
+      }
+      '[' if is_wide_tag(text[at..]) => {
+        collector.halt(game, line, :wide_text)
+        return collector.contents
       }
       else => {
         name_start = text.skip(at, blanks)
@@ -116,6 +118,14 @@ fn Collector.refuse(edit self, line: Int, take message: Text) {
     == Reading { ..(old self).reading(), problems: (old self).reading().problems + [line] }
 
   @contents.problems.push(Problem { line, message })
+}
+
+fn Collector.halt(edit self, game: Game, line: Int, snag: Snag) {
+  claim @reading() == after_all((old self).reading(), ending(game.open()) + [:unread_rest(line)])
+
+  proof pbn_rules.reads_in_turn(@reading(), ending(game.open()), [:unread_rest(line)])
+  @add(game)
+  @refuse(line, snag.message)
 }
 
 fn Collector.add(edit self, game: Game) {

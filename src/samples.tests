@@ -163,6 +163,8 @@ const damage: List<Text> = [
   "\n",
   "\n\n",
   "\n \r\n",
+  "\r",
+  "[\u{0}",
   " ",
   "\"",
   "\\",

@@ -1,4 +1,4 @@
-// PBN's strings and comments.
+// PBN's strings and comments, and the text that can't be read past.
 
 // Old Macs end their lines with a CR alone.
 pub const line_ends = ascii_set("\r\n")
@@ -7,6 +7,12 @@ pub const string_marks = ascii_set("\"\\\r\n")
 pub const blanks = ascii_set(" \t\r")
 const indents = ascii_set(" \t")
 pub const name_letters = ascii_set_where(c => c is 'a'..='z' | 'A'..='Z' | '0'..='9' | '_')
+
+// What can stop a file from being read any further.
+pub table Snag | message: Str {
+  open_comment | "this comment is never closed, so the rest of the file is unread"
+  wide_text    | "this looks like UTF-16, so the rest of the file is unread"
+}
 
 pub spec fn escape_size(rest: [u8]) -> Int {
   claim 0 <= result <= rest.size
@@ -75,12 +81,14 @@ pub fn comment_size(rest: [u8]) -> Int? {
 // Braces don't nest, and a comment may quote a deal. But one with both a deal and another opening
 // brace has most likely lost its own closing brace, and run on to a later comment's.
 pub fn has_overrun(comment: [u8]) -> Bool {
-  comment.has('{') and comment.find_all_bytes("[").any(at => is_deal_tag(comment[at + 1..]))
+  comment.has('{') and comment.find_all_bytes("[").any(at => may_be_deal_tag(comment[at + 1..]))
 }
 
-// `rest` begins just after the bracket.
-fn is_deal_tag(rest: [u8]) -> Bool {
-  rest[rest.skip(0, blanks)..].span(name_letters).equals_no_case_ascii("Deal")
+// In UTF-16 or UTF-32, a zero byte follows a tag's bracket. `rest` begins just after that bracket.
+pub fn is_wide_tag(rest: [u8]) -> Bool { rest.first() == 0 }
+
+fn may_be_deal_tag(rest: [u8]) -> Bool {
+  is_wide_tag(rest) or rest[rest.skip(0, blanks)..].span(name_letters).equals_no_case_ascii("Deal")
 }
 
 pub fn quoted_value(text: [u8], at: Int) -> [u8]? {
