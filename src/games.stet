@@ -275,6 +275,8 @@ simd fn Games.add_usual(edit self, text: [u8], until: Int) -> Bool {
   var at = @end.at, lines = @end.line
   while board_number(text[at..]) is some(number) {
     invariant @is_well_formed() and start.at <= @end.at <= at <= text.size
+
+    // The end moves just when a game is added.
     invariant if @list.size > games_before {
       @end.at > start.at
     } else {
@@ -297,7 +299,6 @@ simd fn Games.add_usual(edit self, text: [u8], until: Int) -> Bool {
     spec past_deal = @progress()
     proof leads_on(text, start, at_board, past_deal)
     prove every i in block + 64..value_end + 1 { text[i] != '\n' }
-    prove breaks_in(text[block + 64..value_end + 1]) == 0
 
     // The rest of that block is in the tag. Going on from its end, and not from the tag's, lets the
     // processor start this search before it has finished the last.

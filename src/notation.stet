@@ -159,10 +159,6 @@ fn deal_of(written: [[u8]], first: Seat) -> Deal {
     every turns in 0..4 {
       if spells_hands(written, Int(first), layout) { is_hand(written[turns]) }
     }
-  } by {
-    if spells_hands(written, Int(first), layout) {
-      spelled_hand_is_one(written[turns], layout, (Int(first) + turns) % 4)
-    }
   }
 
   var hands: Hands = [[0; 4]; 4]

@@ -123,7 +123,6 @@ fn Collector.refuse(edit self, line: Int, take message: Text) {
 fn Collector.halt(edit self, game: Game, line: Int, snag: Snag) {
   claim @reading() == after_all((old self).reading(), ending(game.open()) + [:unread_rest(line)])
 
-  proof pbn_rules.reads_in_turn(@reading(), ending(game.open()), [:unread_rest(line)])
   @add(game)
   @refuse(line, snag.message)
 }

@@ -67,11 +67,6 @@ proof fn adding_a_card(holding: Holding, rank: Rank) {
   }
 }
 
-proof fn spelled_hand_is_one(hand: [u8], layout: Layout, seat: Int) {
-  require spells_hand(hand, layout, seat)
-  claim is_hand(hand)
-}
-
 proof fn text_matches_hand(hand: [u8], hands: Hands, layout: Layout, seat: Int) {
   require 0 <= seat < 4, writes_hand(hand, hands, seat)
   claim spells_hand(hand, layout, seat) == is_dealt_to(hands, layout, seat)

@@ -175,5 +175,4 @@ proof fn is_reached(layout: Layout, equivalence: Equivalence) {
   claim form_of(layout, equivalence) == blanked(change.apply(layout), equivalence.low_ranks)
 
   blanked_is_joined(layout, change, equivalence)
-  prove form_of(layout, equivalence) == form_after(layout, change.turns, equivalence)
 }

@@ -168,7 +168,6 @@ proof fn usual_game_leads(text: [u8], first: Progress, number: Int, deal_at: Int
   past_name = Progress { ..first, at: first.at + 6, open: OpenGame { board, deal: none } }
 
   prove first.at + 8 <= deal_at - 1
-  prove is_plain_string(text[first.at + 6..], size)
   prove every whole: List<u8> {
     if text.is_prefix_of(whole) { outcome(whole, first) == outcome(whole, past_name) }
   } by {
