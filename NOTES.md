@@ -1,6 +1,16 @@
 # Notes
 
 ## Open questions
+- **Should a deal that isn't in a Deal tag make the check incomplete?** If its game has a Board tag,
+  it does. In a file with no Board tags, a line such as `[Dael "N:…"]` or a bare `N:…` is passed over
+  like any other text, and only the count of boards shows it. So is a game that's in a comment, and
+  nothing shows that a file was cut off between two games. Refusing every deal that's outside a Deal
+  tag would also refuse valid PBN, such as commentary that quotes one.
+- **Should a file that's in the archive twice be read once?** With `-a past -a past/2025`, its boards
+  are counted twice and its repeats are listed twice. None is missed or made up.
+- **Should the list of near repeats have a limit?** Every pair is held and printed. With `-l Q` or
+  `-l K`, nearly all are chance, and checking a large archive against itself needs more memory than
+  a machine has.
 - **Do low cards still count toward a hand's shape?** SPEC.md says only "ignoring low cards". Here
   they're ignored altogether, so two deals match if their high cards do, even where the suit lengths
   differ. That finds all that the stricter reading ("AKxx") would, and some more.

@@ -35,7 +35,7 @@ is a line for each deal, such as
 
 | Option | What it does |
 |-|-|
-| `-a`, `--archive PATH` | Names past deals, and can be repeated. They aren't compared with each other. To do that, name them as planned: `tmp/repeats demo/archive` |
+| `-a`, `--archive PATH` | Names one file or folder of past deals, and can be repeated. Any name after the first, as in `-a old/*.pbn`, counts as planned. Past deals aren't compared with each other. To do that, name them as planned: `tmp/repeats demo/archive` |
 | `--fixed-seats` | Doesn't look for rotated seats |
 | `--fixed-suits` | Doesn't look for exchanged suits |
 | `-l`, `--ignore-low RANK` | Also finds near repeats, ignoring who holds the cards from 2 up to RANK. Above 9, expect matches by pure chance in a large archive |
@@ -78,9 +78,11 @@ The proofs say that an answer is right if the program gives one, and not that it
   such texts, as the same deals.
 - **Files.** The fast PBN reader finds the same boards as the plain one (src/plain_pbn.stet), and
   problems on the same lines. Both follow the rules in src/pbn_rules.stet, by which each game is a
-  board, a problem, or the board before at another table. Reading in stretches finds the same,
-  wherever they're cut. A large file's windows hold its real bytes, if it doesn't change meanwhile,
-  and its pieces meet with no gap or overlap.
+  board, a problem, or the board before at another table. A game needs a Board or a Deal tag outside
+  any comment or string, and other text is passed over. A string, or a `;` or `%` comment, never
+  hides a tag that begins a later line. Reading in stretches finds the same, wherever they're cut. A
+  large file's windows hold its real bytes, if it doesn't change meanwhile, and its pieces meet with
+  no gap or overlap.
 - **Standard forms.** The list of changes has just those that are allowed. Two deals have the same
   standard form just when one of those changes matches all the cards that count, and then they have
   the same fingerprint too. The vector code gives the plain version's forms and fingerprints.
@@ -107,8 +109,10 @@ comparing the whole command with a plain version that tries every change on ever
   file's pieces to their lines and positions, reading it whole if that fails, and fetching the suspects.
   One test fails each of the disk's calls in turn, and expects the whole report or one that says it's
   incomplete.
-- That each pair is reported once, that no board repeats itself, and that the change shown is the
-  simplest.
+- That each pair is reported once if its files are named once, that no board repeats itself, and that
+  the change shown is the simplest.
+- Noticing a comment that has lost its closing brace, or a part of a file that's in UTF-16. The tests
+  write known deals, damage or join the files, and expect every deal or a problem.
 - The report's words: its labels and totals, and that following the printed changes turns the earlier
   deal into the planned one.
 - That src/pbn_rules.stet is what PBN means, that both readers word a problem alike, and that usual
