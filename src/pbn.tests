@@ -53,6 +53,7 @@ test "a comment may have a deal or a second opening brace, but with both it isn'
   expect outline("\{ a deal \{ [Dealer \"N\"] [Board \"3\"] }{tag}") == "1@1"
   expect outline("\{ {tag} \{ }{tag}") == unclosed
   expect outline("\{ \{ [ deal\"#\"] }{tag}") == unclosed
+  expect outline("\{ [\u{0}D\u{0} \{ }{tag}") == unclosed
 }
 
 test "nothing in a string or a line's comment hides a later deal" {
