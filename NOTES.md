@@ -1,24 +1,5 @@
 # Notes
 
-## Open questions
-- **Should a deal that isn't in a Deal tag make the check incomplete?** If its game has a Board tag,
-  it does. In a file with no Board tags, a line such as `[Dael "N:…"]` or a bare `N:…` is passed over
-  like any other text, and only the count of boards shows it. So is a game that's in a comment, and
-  nothing shows that a file was cut off between two games. Refusing every deal that's outside a Deal
-  tag would also refuse valid PBN, such as commentary that quotes one.
-- **Should a file that's in the archive twice be read once?** With `-a past -a past/2025`, its boards
-  are counted twice and its repeats are listed twice. None is missed or made up.
-- **Should the list of near repeats have a limit?** Every pair is held and printed. With `-l Q` or
-  `-l K`, nearly all are chance, and checking a large archive against itself needs more memory than
-  a machine has.
-- **Do low cards still count toward a hand's shape?** SPEC.md says only "ignoring low cards". Here
-  they're ignored altogether, so two deals match if their high cards do, even where the suit lengths
-  differ. That finds all that the stricter reading ("AKxx") would, and some more.
-- **Is a mirror image a repeat?** SPEC.md speaks of rotated seats, so a deal in which East and West
-  have swapped hands, while North and South haven't, isn't one.
-- **Which files does the club have?** SPEC.md names no format. The program reads PBN, which dealing
-  programs export.
-
 ## Rules that must always hold
 1. A deal is accepted only if it has every card once, and thirteen in each hand.
 2. No repeat is missed: whatever a plain search through all the allowed changes finds is reported.
@@ -26,16 +7,20 @@
 4. A match that ignores low cards is never called exact, and an exact one is never called anything else.
 5. A run has only boards that repeat, in order, and is never cut short without a reason.
 6. I'm never given the all-clear if a file or a deal couldn't be read.
+7. A near repeat is reported just when one allowed change matches the cards that count and all sixteen
+   suit lengths, and the change that I'm shown does that.
 
 ## Other rules
+- A mirror image isn't a repeat, as when East and West have swapped hands and North and South haven't.
 - A run is two or more boards that are next to each other, and numbered one after another, in both
   files. Its boards may be renumbered, and each may have its own change. They're all exact or all
   near, so a near repeat in a reused set splits the run.
-- Every matching pair is reported. Of two planned boards, the one that's named or listed later is
-  the repeat. The totals count each planned board once, as exact if any of its matches is.
-- If several changes connect a pair, the one shown moves the fewest low cards, then the fewest
-  suits, and then turns the fewest seats clockwise. Low cards are named as they are after the seats
-  and suits have changed.
+- Every matching pair is reported, however many there are. Of two planned boards, the one that's
+  named or listed later is the repeat. The totals count each planned board once, as exact if any of
+  its matches is.
+- If several changes match a pair's high cards and suit lengths, the one shown moves the fewest low
+  cards, then the fewest suits, and then turns the fewest seats clockwise. Low cards are named as they
+  are after the seats and suits have changed.
 - Dealer, vulnerability, date and every other tag but Board and Deal play no part.
 - Lines may end with LF, CR LF or CR. Only an LF counts toward the line numbers that are shown, or
   makes the blank line that ends a game.

@@ -32,6 +32,9 @@ Planned boards that repeat only if cards from 2 to 9 are ignored: 1
 Name PBN files, or folders, which are searched at any depth for `*.pbn`. The least that a file needs
 is a line for each deal, such as
 `[Deal "N:AKQ.JT9.876.5432 JT9.876.5432.AKQ 876.5432.AKQ.JT9 5432.AKQ.JT9.876"]`.
+Text outside a Deal tag isn't a deal. So a mistyped tag such as `[Dael "N:…"]` in a game with no Board
+tag, or a game in a closed comment, is passed over without a word. The way to notice that is the count
+of boards at the end of the report, so compare it with the number that you expect.
 
 | Option | What it does |
 |-|-|
