@@ -41,7 +41,7 @@ of boards at the end of the report, so compare it with the number that you expec
 | `-a`, `--archive PATH` | Names one file or folder of past deals, and can be repeated. Any name after the first, as in `-a old/*.pbn`, counts as planned. Past deals aren't compared with each other. To do that, name them as planned: `tmp/repeats demo/archive` |
 | `--fixed-seats` | Doesn't look for rotated seats |
 | `--fixed-suits` | Doesn't look for exchanged suits |
-| `-l`, `--ignore-low RANK` | Also finds near repeats, ignoring who holds the cards from 2 up to RANK. Above 9, expect matches by pure chance in a large archive |
+| `-l`, `--ignore-low RANK` | Also finds near repeats, in which the cards from 2 up to RANK may differ, but every hand has as many cards in every suit, as in "AKxx". So `-l 2` finds none. With `Q` or `K`, expect some matches by pure chance in a large archive |
 
 It exits with 0 if there are no repeats, and 1 if there are some. If a file or a deal can't be read,
 it says which on standard error, checks the rest, and exits with 2, as it does for a wrong option.

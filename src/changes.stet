@@ -25,13 +25,21 @@ pub spec fn Equivalence.allows(self, change: Change) -> Bool {
     and (@exchanges_suits or every suit in 0..4 { change.sources[suit] == suit })
 }
 
-pub spec fn suit_agrees(first: u32, second: u32, low_ranks: Int) -> Bool {
-  every rank in 0..13 {
-    rank < low_ranks or owner_at(first, rank) == owner_at(second, rank)
-  }
+// How many cards of a suit this seat holds.
+pub spec fn suit_length(owners: u32, seat: Int) -> Int {
+  var length = 0
+  for rank in 0..13 { length += Int(owner_at(owners, rank) == seat) }
+  length
 }
 
-pub spec fn high_cards_agree(first: Layout, second: Layout, low_ranks: Int) -> Bool {
+// Each hand has the same high cards in this suit, and the same number of cards.
+pub spec fn suit_agrees(first: u32, second: u32, low_ranks: Int) -> Bool {
+  (every rank in 0..13 {
+    rank < low_ranks or owner_at(first, rank) == owner_at(second, rank)
+  }) and every seat in 0..4 { suit_length(first, seat) == suit_length(second, seat) }
+}
+
+pub spec fn hands_agree(first: Layout, second: Layout, low_ranks: Int) -> Bool {
   every suit in 0..4 {
     suit_agrees(first.suits[suit], second.suits[suit], low_ranks)
   }
@@ -42,7 +50,7 @@ pub spec fn Equivalence.is_repeat(self, earlier: Layout, planned: Layout) -> Boo
   opaque
 
   any change: Change {
-    @allows(change) and high_cards_agree(change.apply(earlier), planned, @low_ranks)
+    @allows(change) and hands_agree(change.apply(earlier), planned, @low_ranks)
   }
 }
 
@@ -71,12 +79,34 @@ spec fn digits_of(change: Change) -> Int {
 }
 
 // The bits of a suit's owners that belong to the cards that count.
-pub fn high_card_bits(low_ranks: LowRanks) -> SuitOwners {
+fn high_card_bits(low_ranks: LowRanks) -> SuitOwners {
   claim every rank in 0..13 {
     owner_at(result, rank) == if rank < low_ranks { 0 } else { 3 }
   }
 
   0x3ff_ffff & (u32.max_value() <<% (2 * low_ranks))
+}
+
+// Deals a suit's low cards again, with as many to each hand as before: the lowest to West, and then
+// to South, East and North. That leaves only what "AKxx" says of each hand.
+pub inline fn with_spots_in_order(owners: SuitOwners, low_ranks: LowRanks) -> SuitOwners {
+  high = owners & high_card_bits(low_ranks)
+  low = owners ^ high
+  (east_west, south_west) = (low & pair_low_bits, (low >> 1) & pair_low_bits)
+
+  // A seat's number is how many of these three sets it's in.
+  high
+    | (
+      moved_down(east_west | south_west)
+        +% moved_down(south_west)
+        +% moved_down(east_west & south_west)
+    )
+}
+
+// Given the low bit of each of some cards' pairs, returns those of as many cards from the two
+// upward.
+inline fn moved_down(cards: u32) -> u32 {
+  pair_low_bits >> (26 - 2 * (cards & pair_low_bits).count_ones())
 }
 
 pub spec fn owner_at(owners: u32, rank: Int) -> u32 { (owners >> (2 * rank)) & 3 }

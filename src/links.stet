@@ -1,14 +1,14 @@
 // Finds the change that connects two deals, and decides whether the match is exact.
 import ./cards { Card, Layout, Suit, SuitOwners, pair_low_bits }
-import ./changes { Change, Equivalence, LowRanks, high_card_bits, high_cards_agree, suit_agrees }
+import ./changes { Change, Equivalence, LowRanks, hands_agree, suit_agrees, with_spots_in_order }
 
-// In a near match, some of the ignored low cards are in other hands.
+// In a near match, some of the ignored low cards are in other hands, but each hand keeps its shape.
 pub type Closeness = exact | near
 
 pub data Link { change: Change, closeness: Closeness }
 
-// The change is allowed and matches the cards that count. The link is exact if it matches all 52,
-// and near only if no allowed change does.
+// The change is allowed, and matches the cards that count and the suit lengths. The link is exact
+// if it matches all 52 cards, and near only if no allowed change does.
 pub spec fn Link.is_true_of(
   self,
   earlier: Layout,
@@ -16,7 +16,7 @@ pub spec fn Link.is_true_of(
   equivalence: Equivalence,
 ) -> Bool {
   equivalence.allows(@change)
-    and high_cards_agree(@change.apply(earlier), planned, equivalence.low_ranks)
+    and hands_agree(@change.apply(earlier), planned, equivalence.low_ranks)
     and match @closeness {
       :exact => @change.apply(earlier) == planned
       :near => every change: Change {
@@ -29,9 +29,9 @@ pub spec fn Link.is_true_of(
 // place, and of those the first.
 pub fn connect(earlier: Layout, planned: Layout, allowed: [Change], low_ranks: LowRanks) -> Link? {
   claim (result is not none)
-    == allowed.any(change => high_cards_agree(change.apply(earlier), planned, low_ranks))
+    == allowed.any(change => hands_agree(change.apply(earlier), planned, low_ranks))
   claim if result is some(link) {
-    allowed.has(link.change) and high_cards_agree(link.change.apply(earlier), planned, low_ranks)
+    allowed.has(link.change) and hands_agree(link.change.apply(earlier), planned, low_ranks)
   }
 
   claim if result is some(link) {
@@ -45,25 +45,25 @@ pub fn connect(earlier: Layout, planned: Layout, allowed: [Change], low_ranks: L
     return Link { change, closeness: :exact }
   }
 
-  near = allowed.filter(change => has_same_high_cards(change.apply(earlier), planned, low_ranks))
+  near = allowed.filter(change => has_same_hands(change.apply(earlier), planned, low_ranks))
   closest = try near.min_by(change => moved_cards(change.apply(earlier), planned).size)
   Link { change: closest, closeness: :near }
 }
 
-fn has_same_high_cards(first: Layout, second: Layout, low_ranks: LowRanks) -> Bool {
-  claim result == high_cards_agree(first, second, low_ranks)
+fn has_same_hands(first: Layout, second: Layout, low_ranks: LowRanks) -> Bool {
+  claim result == hands_agree(first, second, low_ranks)
 
   for suit in 0..4 {
-    if not has_same_high_ranks(first.suits[suit], second.suits[suit], low_ranks) { return false }
+    if not has_same_holdings(first.suits[suit], second.suits[suit], low_ranks) { return false }
   }
 
   true
 }
 
-fn has_same_high_ranks(first: SuitOwners, second: SuitOwners, low_ranks: LowRanks) -> Bool {
+fn has_same_holdings(first: SuitOwners, second: SuitOwners, low_ranks: LowRanks) -> Bool {
   claim result == suit_agrees(first, second, low_ranks)
 
-  ((first ^ second) & high_card_bits(low_ranks)) == 0
+  with_spots_in_order(first, low_ranks) == with_spots_in_order(second, low_ranks)
 }
 
 // Lists the cards whose owners differ, by suit and from the top down.

@@ -62,8 +62,16 @@ pub fn PlainDeal.changed(self, change: PlainChange) -> PlainDeal {
   PlainDeal { owners }
 }
 
+// How many cards each hand has in each suit.
+fn PlainDeal.suit_lengths(self) -> [[Int; 4]; 4] {
+  var lengths = [[0; 4]; 4]
+  for card, seat in @owners { lengths[seat][card / 13] += 1 }
+  lengths
+}
+
 // Tries every allowed change. Returns the fewest cards that are left out of place by one that
-// matches all the high cards, which is 0 for an exact repeat, or none if there's no such change.
+// matches all the high cards and all sixteen suit lengths, which is 0 for an exact repeat, or none
+// if there's no such change.
 pub fn fewest_moved(earlier: PlainDeal, planned: PlainDeal, rules: PlainRules) -> Int? {
   plain_changes(rules.rotates_seats, rules.exchanges_suits)
     .filter_map(change => {
@@ -78,6 +86,7 @@ pub fn fewest_moved(earlier: PlainDeal, planned: PlainDeal, rules: PlainRules) -
         moved += 1
       }
 
+      if earlier.changed(change).suit_lengths() != planned.suit_lengths() { return none }
       some(moved)
     })
     .min()

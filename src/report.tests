@@ -27,10 +27,10 @@ fn report_text(
 }
 
 test "exact and near repeats have their own sections, runs and counts" {
-  // North has the spades, East the hearts, South the diamonds and West the clubs.
-  freak = PlainDeal { owners: List.filled_by(52, card => card / 13) }
+  // The pack is dealt in order, from the two of spades to North.
+  freak = PlainDeal { owners: List.filled_by(52, card => card % 4) }
   var near_freak = freak
-  near_freak.owners.swap(0, 14)
+  near_freak.owners.swap(0, 1)
   (first, second) = (model.shuffled_deal(1), model.shuffled_deal(2))
   disguised = second.changed(PlainChange { turns: 1, new_suits: [1, 2, 0, 3] })
 
@@ -47,7 +47,7 @@ test "exact and near repeats have their own sections, runs and counts" {
 
     new board 3 repeats old board 3
       near: board 3 (line 3) is board 3 (line 3) with these changes
-        low cards: S2 North to East, H3 East to North
+        low cards: S3 East to North, S2 North to East
 
     Checked 3 planned boards and 3 archived boards.
     Planned boards that repeat exactly: 2
@@ -57,12 +57,15 @@ test "exact and near repeats have their own sections, runs and counts" {
 }
 
 test "a board with both kinds of match counts once, as exact" {
-  freak = PlainDeal { owners: List.filled_by(52, card => card / 13) }
+  freak = PlainDeal { owners: List.filled_by(52, card => card % 4) }
   var near_freak = freak
-  near_freak.owners.swap(0, 13)
+  near_freak.owners.swap(0, 1)
   (low_ranks, ignored) = each((1, "twos"), (2, "cards from 2 to 3"))
   text = report_text([freak], [near_freak, freak], low_ranks)
+
+  // A two can't change hands alone and leave the shapes as they were.
   expect text.contains("NEAR REPEATS: these match only if {ignored} are ignored\n")
+    == (low_ranks > 1)
   expect text.ends_with("exactly: 1\nPlanned boards that repeat only if {ignored} are ignored: 0\n")
 }
 

@@ -38,13 +38,20 @@ pub fn base_deal(seed: u64) -> PlainDeal {
   PlainDeal { owners: List.filled_by(52, card => (shuffled.owners[card % 13] + card / 13) % 4) }
 }
 
-// Each of these happens half the time: seats rotate, suits are exchanged, and two cards swap hands.
+// Each of these happens half the time: seats rotate, suits are exchanged, and some cards change
+// hands. Those are either any two, which seldom keeps the shape, or a suit's lowest few, which
+// does.
 pub fn disguised(original: PlainDeal, edit rng: random.Rng) -> PlainDeal {
   changes = model.plain_changes(rng.below(2) == 0, rng.below(2) == 0)
   var changed = original.changed(changes[rng.below(changes.size)])
   if rng.below(2) == 0 {
     ranks = 1 + rng.below(13)
-    changed.owners.swap(13 * rng.below(4) + rng.below(ranks), 13 * rng.below(4) + rng.below(ranks))
+    (first, second) = (13 * rng.below(4), 13 * rng.below(4))
+    if rng.below(2) == 0 {
+      changed.owners.swap(first + rng.below(ranks), second + rng.below(ranks))
+    } else {
+      for two in [first, second] { rng.shuffle(edit changed.owners[two..two + ranks]) }
+    }
   }
 
   changed

@@ -1,11 +1,12 @@
 // Reduces a deal to a standard form, which it shares with just the deals that repeat it.
 //
-// The form is the least of the up to 96 layouts that the allowed changes make, with the low cards
-// blanked. Sorting a layout's suits gives the least of its 24 exchanges, so only the four rotations
-// are compared. Eight deals are worked on side by side, in vector registers.
+// The form is the least of the up to 96 layouts that the allowed changes make, with each suit's low
+// cards put in order of seat. Sorting a layout's suits gives the least of its 24 exchanges, so only
+// the four rotations are compared. Eight deals are worked on side by side, in vector registers.
+import arrays
 import ./cards { Layout, SuitOwners, Turns }
 import ./changes {
-  Change, Equivalence, LowRanks, high_card_bits, high_cards_agree, suit_agrees, turned,
+  Change, Equivalence, LowRanks, hands_agree, suit_agrees, turned, with_spots_in_order,
 }
 
 part proofs/standard_form, proofs/shared_forms
@@ -49,7 +50,7 @@ pub proof fn same_form_means_repeat(earlier: Layout, planned: Layout, equivalenc
 
   prove every change: Change {
     if equivalence.allows(change)
-        and high_cards_agree(change.apply(earlier), planned, equivalence.low_ranks) {
+        and hands_agree(change.apply(earlier), planned, equivalence.low_ranks) {
       form_of(earlier, equivalence) == form_of(planned, equivalence)
     }
   } by {
@@ -103,15 +104,20 @@ inline fn forms_after(deals: [FourDeals; 2], turns: Turns, equivalence: Equivale
   forms_in(rows)
 }
 
-// Turns the seats, blanks the low cards, and sorts the suits if they may be exchanged.
+// Turns the seats, puts the low cards in order, and sorts the suits if they may be exchanged.
 inline fn arrange(edit lanes: FourDeals, turns: Turns, equivalence: Equivalence) {
   claim every deal in 0..4 {
     suits_at(lanes, deal) == arranged(suits_at(old lanes, deal), turns, equivalence)
   }
 
-  kept = high_card_bits(equivalence.low_ranks)
   if turns != 0 { turn_seats(edit lanes, turns) }
-  for k in 0..16 { lanes[k] &= kept }
+  for k in 0..16 { lanes[k] &= 0x3ff_ffff }
+  if equivalence.low_ranks > 0 {
+    for k in 0..16 {
+      lanes[k] = with_spots_in_order(lanes[k], equivalence.low_ranks)
+    }
+  }
+
   prove every k in 0..16 { lanes[k] == counted((old lanes)[k], turns, equivalence) }
   if equivalence.exchanges_suits { sort_suits(edit lanes) }
 }
@@ -200,11 +206,11 @@ fn plain_standard_form(layout: Layout, equivalence: Equivalence) -> StandardForm
 
   proof is_least(layout, equivalence)
   proof is_reached(layout, equivalence)
-  forms = equivalence.changes().map(change => blanked(change.apply(layout), equivalence.low_ranks))
+  forms = equivalence.changes().map(change => tidied(change.apply(layout), equivalence.low_ranks))
   forms.min() else panic("leaving a deal unchanged is always allowed")
 }
 
-fn blanked(layout: Layout, low_ranks: LowRanks) -> StandardForm {
-  ([a, b, c, d], kept) = (layout.suits, high_card_bits(low_ranks))
-  ((u64(a & kept) << 32) | (b & kept), (u64(c & kept) << 32) | (d & kept))
+fn tidied(layout: Layout, low_ranks: LowRanks) -> StandardForm {
+  [a, b, c, d] = arrays.map(layout.suits, owners => with_spots_in_order(owners, low_ranks))
+  ((u64(a) << 32) | b, (u64(c) << 32) | d)
 }

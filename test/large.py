@@ -54,7 +54,7 @@ planned = [shuffled() for _ in range(BOARDS)]
 planned[0] = kept[0][0]
 planned[4:16] = map(disguised, kept[7000][20:32])
 near = kept[SESSIONS - 1][35]
-low_card = next(card for card in range(52) if card % 13 >= 5 and near[card] != near[12])
+low_card = next(card for card in range(5, 12) if near[card] != near[12])
 near[12], near[low_card] = near[low_card], near[12]
 planned[35] = disguised(near)
 save("tonight.pbn", planned)

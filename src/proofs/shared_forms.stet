@@ -64,30 +64,30 @@ proof fn undoing_restores(layout: Layout, change: Change) {
   }
 }
 
-proof fn blanked_suits_agree(a: SuitOwners, b: SuitOwners, low_ranks: LowRanks) {
-  claim ((a & high_card_bits(low_ranks)) == (b & high_card_bits(low_ranks)))
+proof fn tidied_suits_agree(a: SuitOwners, b: SuitOwners, low_ranks: LowRanks) {
+  claim (with_spots_in_order(a, low_ranks) == with_spots_in_order(b, low_ranks))
     == suit_agrees(a, b, low_ranks)
 }
 
-proof fn blanked_layouts_agree(a: Layout, b: Layout, low_ranks: LowRanks) {
-  claim (blanked(a, low_ranks) == blanked(b, low_ranks)) == high_cards_agree(a, b, low_ranks)
+proof fn tidied_layouts_agree(a: Layout, b: Layout, low_ranks: LowRanks) {
+  claim (tidied(a, low_ranks) == tidied(b, low_ranks)) == hands_agree(a, b, low_ranks)
 
-  blanked_suits_agree(a.suits[0], b.suits[0], low_ranks)
+  tidied_suits_agree(a.suits[0], b.suits[0], low_ranks)
 }
 
 proof fn changed_layouts_agree(a: Layout, b: Layout, change: Change, low_ranks: LowRanks) {
-  require high_cards_agree(a, b, low_ranks)
-  claim high_cards_agree(change.apply(a), change.apply(b), low_ranks)
+  require hands_agree(a, b, low_ranks)
+  claim hands_agree(change.apply(a), change.apply(b), low_ranks)
 }
 
 proof fn form_is_no_more(a: Layout, b: Layout, change: Change, equivalence: Equivalence) {
-  require equivalence.allows(change), high_cards_agree(change.apply(a), b, equivalence.low_ranks)
+  require equivalence.allows(change), hands_agree(change.apply(a), b, equivalence.low_ranks)
   claim form_of(a, equivalence) <= form_of(b, equivalence)
 
   then = standard_change(b, equivalence)
   is_reached(b, equivalence)
   changed_layouts_agree(change.apply(a), b, then, equivalence.low_ranks)
-  blanked_layouts_agree(then.apply(change.apply(a)), then.apply(b), equivalence.low_ranks)
+  tidied_layouts_agree(then.apply(change.apply(a)), then.apply(b), equivalence.low_ranks)
   changes_combine(a, change, then)
   is_no_more(a, combined(change, then), equivalence)
 }
@@ -99,7 +99,7 @@ proof fn repeats_share_a_form(
   equivalence: Equivalence,
 ) {
   require equivalence.allows(change),
-    high_cards_agree(change.apply(earlier), planned, equivalence.low_ranks)
+    hands_agree(change.apply(earlier), planned, equivalence.low_ranks)
   claim form_of(earlier, equivalence) == form_of(planned, equivalence)
 
   changed_layouts_agree(planned, change.apply(earlier), undone(change), equivalence.low_ranks)
@@ -114,7 +114,7 @@ proof fn shared_form_gives_a_change(earlier: Layout, planned: Layout, equivalenc
   (first, second) = (standard_change(earlier, equivalence), standard_change(planned, equivalence))
   is_reached(earlier, equivalence)
   is_reached(planned, equivalence)
-  blanked_layouts_agree(first.apply(earlier), second.apply(planned), equivalence.low_ranks)
+  tidied_layouts_agree(first.apply(earlier), second.apply(planned), equivalence.low_ranks)
   changed_layouts_agree(
     first.apply(earlier),
     second.apply(planned),

@@ -40,11 +40,11 @@ spec fn in_order(suits: Suits) -> Suits {
   (min(a, c), min(max(a, c), min(b, d)), max(max(a, c), min(b, d)), max(b, d))
 }
 
-// A suit's owners after the seats have turned, with the low cards blanked.
+// A suit's owners after the seats have turned, with the low cards in order.
 spec fn counted(owners: u32, turns: Turns, equivalence: Equivalence) -> u32 {
   opaque
 
-  turned(owners & 0x3ff_ffff, turns) & high_card_bits(equivalence.low_ranks)
+  with_spots_in_order(turned(owners & 0x3ff_ffff, turns), equivalence.low_ranks)
 }
 
 spec fn counted_suits(suits: Suits, turns: Turns, equivalence: Equivalence) -> Suits {
@@ -124,15 +124,15 @@ spec fn pair_in_order(suits: Suits, a: Int, b: Int) -> (Int, Int) {
   if picked(suits, a) <= picked(suits, b) { (a, b) } else { (b, a) }
 }
 
-proof fn blanked_is_joined(layout: Layout, change: Change, equivalence: Equivalence) {
-  claim blanked(change.apply(layout), equivalence.low_ranks)
+proof fn tidied_is_joined(layout: Layout, change: Change, equivalence: Equivalence) {
+  claim tidied(change.apply(layout), equivalence.low_ranks)
     == joined(exchanged(counted_suits(suits_of(layout), change.turns, equivalence), change))
 }
 
 proof fn is_least(layout: Layout, equivalence: Equivalence) {
   claim every change: Change {
     if equivalence.allows(change) {
-      form_of(layout, equivalence) <= blanked(change.apply(layout), equivalence.low_ranks)
+      form_of(layout, equivalence) <= tidied(change.apply(layout), equivalence.low_ranks)
     }
   } by {
     is_no_more(layout, change, equivalence)
@@ -141,10 +141,10 @@ proof fn is_least(layout: Layout, equivalence: Equivalence) {
 
 proof fn is_no_more(layout: Layout, change: Change, equivalence: Equivalence) {
   require equivalence.allows(change)
-  claim form_of(layout, equivalence) <= blanked(change.apply(layout), equivalence.low_ranks)
+  claim form_of(layout, equivalence) <= tidied(change.apply(layout), equivalence.low_ranks)
 
   suits = counted_suits(suits_of(layout), change.turns, equivalence)
-  blanked_is_joined(layout, change, equivalence)
+  tidied_is_joined(layout, change, equivalence)
   sorted_is_least(suits, change)
   joining_keeps_order(in_order(suits), exchanged(suits, change))
   prove form_of(layout, equivalence) <= form_after(layout, change.turns, equivalence)
@@ -172,7 +172,7 @@ spec fn standard_change(layout: Layout, equivalence: Equivalence) -> Change {
 proof fn is_reached(layout: Layout, equivalence: Equivalence) {
   spec change = standard_change(layout, equivalence)
   claim equivalence.allows(change)
-  claim form_of(layout, equivalence) == blanked(change.apply(layout), equivalence.low_ranks)
+  claim form_of(layout, equivalence) == tidied(change.apply(layout), equivalence.low_ranks)
 
-  blanked_is_joined(layout, change, equivalence)
+  tidied_is_joined(layout, change, equivalence)
 }
