@@ -87,14 +87,16 @@ The proofs say that an answer is right if the program gives one, and not that it
   large file's windows hold its real bytes, if it doesn't change meanwhile, and its pieces meet with
   no gap or overlap.
 - **Standard forms.** The list of changes has just those that are allowed. Two deals have the same
-  standard form just when one of those changes matches all the cards that count, and then they have
-  the same fingerprint too. The vector code gives the plain version's forms and fingerprints.
+  standard form just when one of those changes matches all the cards that count and all sixteen suit
+  lengths, and then they have the same fingerprint too. The vector code gives the plain version's
+  forms and fingerprints.
 - **Screening.** The sieve passes every planned fingerprint, and an archived board that passes it is
   picked out. The planned boards that are marked as suspects are just those whose fingerprint is
   planned twice, or is a picked board's. The boards that the screening returns all reach the search.
 - **The search.** Among those boards, every repeat of an archived board or of an earlier planned one
-  is found. Each that's found has an allowed change that matches all the cards that count. It's
-  classed as exact only if all 52 cards match, and as near only if no allowed change matches all 52.
+  is found. Each that's found has an allowed change that matches all the cards that count and all
+  sixteen suit lengths. It's classed as exact only if all 52 cards match, and as near only if no
+  allowed change matches all 52.
 - **Runs.** They hold just the repeats that were found. In both files, a run's boards are next to each
   other and numbered one after another, and no run mixes exact and near repeats. No two runs could be
   joined, provided that no pair of boards was found twice.

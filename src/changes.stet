@@ -1,6 +1,8 @@
 // The changes that can disguise a deal, and which of them the director wants to see through.
 import ./cards { Layout, SuitOwners, Turns, pair_low_bits }
 
+part proofs/suit_lengths
+
 type SuitIndex = Int where 0 <= it < 4
 
 // Every hand moves `turns` seats clockwise, and suit i takes the cards of suit `sources[i]`.
@@ -27,6 +29,8 @@ pub spec fn Equivalence.allows(self, change: Change) -> Bool {
 
 // How many cards of a suit this seat holds.
 pub spec fn suit_length(owners: u32, seat: Int) -> Int {
+  opaque
+
   var length = 0
   for rank in 0..13 { length += Int(owner_at(owners, rank) == seat) }
   length
@@ -90,6 +94,8 @@ fn high_card_bits(low_ranks: LowRanks) -> SuitOwners {
 // Deals a suit's low cards again, with as many to each hand as before: the lowest to West, and then
 // to South, East and North. That leaves only what "AKxx" says of each hand.
 pub inline fn with_spots_in_order(owners: SuitOwners, low_ranks: LowRanks) -> SuitOwners {
+  claim if low_ranks == 0 { result == owners }
+
   high = owners & high_card_bits(low_ranks)
   low = owners ^ high
   (east_west, south_west) = (low & pair_low_bits, (low >> 1) & pair_low_bits)
@@ -101,6 +107,17 @@ pub inline fn with_spots_in_order(owners: SuitOwners, low_ranks: LowRanks) -> Su
         +% moved_down(south_west)
         +% moved_down(east_west & south_west)
     )
+}
+
+// Putting the spots in order forgets just what a near repeat may change.
+pub proof fn same_spots_mean_agreement(a: SuitOwners, b: SuitOwners, low_ranks: LowRanks) {
+  claim (with_spots_in_order(a, low_ranks) == with_spots_in_order(b, low_ranks))
+    == suit_agrees(a, b, low_ranks)
+
+  spots_tell_counts(a, b, low_ranks)
+  high_bits_tell_owners(a, b, low_ranks)
+  length_is_high_and_low(a, low_ranks)
+  length_is_high_and_low(b, low_ranks)
 }
 
 // Given the low bit of each of some cards' pairs, returns those of as many cards from the two

@@ -63,6 +63,7 @@ fn has_same_hands(first: Layout, second: Layout, low_ranks: LowRanks) -> Bool {
 fn has_same_holdings(first: SuitOwners, second: SuitOwners, low_ranks: LowRanks) -> Bool {
   claim result == suit_agrees(first, second, low_ranks)
 
+  proof changes.same_spots_mean_agreement(first, second, low_ranks)
   with_spots_in_order(first, low_ranks) == with_spots_in_order(second, low_ranks)
 }
 

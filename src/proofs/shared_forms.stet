@@ -64,20 +64,29 @@ proof fn undoing_restores(layout: Layout, change: Change) {
   }
 }
 
-proof fn tidied_suits_agree(a: SuitOwners, b: SuitOwners, low_ranks: LowRanks) {
-  claim (with_spots_in_order(a, low_ranks) == with_spots_in_order(b, low_ranks))
-    == suit_agrees(a, b, low_ranks)
-}
-
 proof fn tidied_layouts_agree(a: Layout, b: Layout, low_ranks: LowRanks) {
   claim (tidied(a, low_ranks) == tidied(b, low_ranks)) == hands_agree(a, b, low_ranks)
 
-  tidied_suits_agree(a.suits[0], b.suits[0], low_ranks)
+  changes.same_spots_mean_agreement(a.suits[0], b.suits[0], low_ranks)
+  changes.same_spots_mean_agreement(a.suits[1], b.suits[1], low_ranks)
+  changes.same_spots_mean_agreement(a.suits[2], b.suits[2], low_ranks)
+  changes.same_spots_mean_agreement(a.suits[3], b.suits[3], low_ranks)
 }
 
 proof fn changed_layouts_agree(a: Layout, b: Layout, change: Change, low_ranks: LowRanks) {
   require hands_agree(a, b, low_ranks)
   claim hands_agree(change.apply(a), change.apply(b), low_ranks)
+
+  prove every suit in 0..4 {
+    suit_agrees(change.apply(a).suits[suit], change.apply(b).suits[suit], low_ranks)
+  } by {
+    changes.turned_suits_agree(
+      a.suits[change.sources[suit]],
+      b.suits[change.sources[suit]],
+      change.turns,
+      low_ranks,
+    )
+  }
 }
 
 proof fn form_is_no_more(a: Layout, b: Layout, change: Change, equivalence: Equivalence) {
