@@ -3,16 +3,26 @@ import ./changes { Equivalence }
 import ./model
 import ./samples
 
-test "the link is as close as the plain version's" (seed: u64, equivalence: Equivalence) {
+test "the link is as close and as simple as the plain version's" (
+  seed: u64,
+  equivalence: Equivalence,
+) {
   var rng = random.new(seed)
   earlier = samples.base_deal(seed)
   planned = samples.disguised(earlier, edit rng)
   (first, second) = (samples.packed(earlier), samples.packed(planned))
   link = connect(first, second, equivalence.changes(), equivalence.low_ranks)
-  expected = model.fewest_moved(earlier, planned, samples.plain_rules(equivalence))
+  expected = model.simplest_match(earlier, planned, samples.plain_rules(equivalence))
 
-  expect link.map(found => moved_cards(found.change.apply(first), second).size) == expected
-  expect link?.closeness == expected.map(moved => if moved == 0 { Closeness.exact } else { :near })
+  expect link.map(
+    found => (
+      moved_cards(found.change.apply(first), second).size,
+      found.change.suits_moved(),
+      found.change.turns,
+    )
+  ) == expected
+  expect link?.closeness
+    == expected.map(((moved, _, _)) => if moved == 0 { Closeness.exact } else { :near })
 }
 
 test "an exact match isn't hidden by a simpler change that only fits the high cards" {

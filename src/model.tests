@@ -69,10 +69,14 @@ fn PlainDeal.suit_lengths(self) -> [[Int; 4]; 4] {
   lengths
 }
 
-// Tries every allowed change. Returns the fewest cards that are left out of place by one that
-// matches all the high cards and all sixteen suit lengths, which is 0 for an exact repeat, or none
-// if there's no such change.
-pub fn fewest_moved(earlier: PlainDeal, planned: PlainDeal, rules: PlainRules) -> Int? {
+// Tries every allowed change, and keeps those that match all the high cards and all sixteen suit
+// lengths. Returns the cards that the simplest leaves out of place, the suits that it moves and its
+// turns, or none if there's no such change.
+pub fn simplest_match(
+  earlier: PlainDeal,
+  planned: PlainDeal,
+  rules: PlainRules,
+) -> (Int, Int, Int)? {
   plain_changes(rules.rotates_seats, rules.exchanges_suits)
     .filter_map(change => {
       var moved = 0
@@ -87,7 +91,12 @@ pub fn fewest_moved(earlier: PlainDeal, planned: PlainDeal, rules: PlainRules) -
       }
 
       if earlier.changed(change).suit_lengths() != planned.suit_lengths() { return none }
-      some(moved)
+      some((moved, [0, 1, 2, 3].count(suit => change.new_suits[suit] != suit), change.turns))
     })
     .min()
+}
+
+// This is 0 for an exact repeat, and none if there's no repeat.
+pub fn fewest_moved(earlier: PlainDeal, planned: PlainDeal, rules: PlainRules) -> Int? {
+  simplest_match(earlier, planned, rules)?.0
 }

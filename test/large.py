@@ -1,5 +1,7 @@
 #!/usr/bin/env python3
 """Hides disguised boards in forty years of daily sessions, and checks that just those are found."""
+import collections
+import functools
 import os
 import random
 import subprocess
@@ -17,6 +19,18 @@ def shuffled():
 def disguised(deal):
     turns, suits = rng.randrange(4), rng.sample(range(4), 4)
     return [(seat + turns) % 4 for suit in suits for seat in deal[13 * suit:13 * suit + 13]]
+
+
+@functools.cache
+def from_each_seat(ace, *lengths):
+    return [bytes([(ace - seat) % 4, *lengths[seat:], *lengths[:seat]]) for seat in range(4)]
+
+
+def aces_and_shape(deal):
+    """Returns what two deals share just if they match with all but the aces ignored."""
+    suits = [deal[first:first + 13] for first in range(0, 52, 13)]
+    views = zip(*(from_each_seat(suit[0], *map(suit.count, range(4))) for suit in suits))
+    return b"".join(min(map(sorted, views)))
 
 
 def game(number, deal):
@@ -43,10 +57,11 @@ def check(arguments, expected_code):
 
 
 os.mkdir("archive")
-kept = {}
+kept, shapes = {}, collections.Counter()
 for session in range(SESSIONS):
     deals = [shuffled() for _ in range(BOARDS)]
     save(f"archive/{session:05}.pbn", deals)
+    shapes.update(map(aces_and_shape, deals))
     if session in (0, 7000, SESSIONS - 1):
         kept[session] = deals
 
@@ -73,6 +88,13 @@ assert lines == [
 
 lines = check(["archive"], 0)
 assert lines == ["Checked 525,600 planned boards and 0 archived boards.", "No repeats."], lines
+
+# With only the aces counting, the shapes still keep the chance matches few enough to list.
+start = time.monotonic()
+with subprocess.Popen([os.environ["PROGRAM"], "archive", "-l", "K"], stdout=subprocess.PIPE) as run:
+    pairs = sum(line.startswith(b"  near: ") for line in run.stdout)
+print(f"archive -l K: {time.monotonic() - start:.2f} s")
+assert (run.returncode, pairs) == (1, sum(n * (n - 1) // 2 for n in shapes.values())), pairs
 
 # The same sessions as one exported file, which is read in pieces, here from inside a folder.
 os.mkdir("export")
