@@ -13,7 +13,7 @@ fn pbn_text(deals: [PlainDeal]) -> Text {
   text
 }
 
-fn numbered_from(first: Int, deals: [Str]) -> Text {
+fn numbered_from(first: Int, deals: [Text]) -> Text {
   var text = ""
   for at, deal in deals { text.add("[Board \"{first + at}\"]\n[Deal \"{deal}\"]\n\n") }
   text
@@ -359,6 +359,84 @@ test "folders are searched for .pbn files at any depth" with scenarios {
     empty = run_command("fresh.pbn -a past/notes")
     expect (empty.exit_code, empty.stderr)
       == (2, "repeats: past/notes: no .pbn files in this folder\n")
+  })
+}
+
+const tonight: List<Text> = [
+  "N:T9.J7.KJ9874.AQ8 A8653.K6.A65.753 K742.AQ932.3.J94 QJ.T854.QT2.KT62",
+  "N:AT.K82.T65.KQ983 KQ2.Q.KQJ98.J652 J876543.AT3.A.T7 9.J97654.7432.A4",
+  "N:A43.7.QJT2.AQJT5 T6.AQ53.87653.84 8752.KJT984.K.72 KQJ9.62.A94.K963",
+]
+
+test "a folder that's in the archive twice is read once" with scenarios {
+  with_tool(() => {
+    write_file("tonight.pbn", numbered_from(1, tonight))
+    write_file("past/2024/may.pbn", numbered_from(1, [
+      "N:74.AKQ86.Q763.J2 KJT8.5.J842.K764 AQ532.94.AK.QT53 96.JT732.T95.A98",
+      "N:A982.K53.JT8.AK6 KJ76.2.K9752.732 Q53.AJT74.AQ.T94 T4.Q986.643.QJ85",
+    ]))
+    write_file("past/2025/june.pbn", numbered_from(7, tonight[..2]))
+    stdout = """
+      EXACT REPEATS: all 52 cards match
+
+      tonight.pbn boards 1-2 repeat past/2025/june.pbn boards 7-8, a run of 2
+        exact: board 1 (line 2) is board 7 (line 2) unchanged
+        exact: board 2 (line 5) is board 8 (line 5) unchanged
+
+      Checked 3 planned boards and 4 archived boards.
+      Planned boards that repeat exactly: 2
+
+      """
+    expect run_command("tonight.pbn -a past -a ./past/2025")
+      == CommandResult { exit_code: 1, stdout }
+  })
+}
+
+test "a file keeps its first name and has its problems once, but a copy is another" with scenarios {
+  with_tool(() => {
+    misdeal = "N:74.KKQ86.Q763.J2 KJT8.5.J842.K764 AQ532.94.AK.QT53 96.JT732.T95.A98"
+    write_file("tonight.pbn", numbered_from(1, tonight))
+    write_file("past/june.pbn", numbered_from(7, tonight[..2]) + numbered_from(9, [misdeal]))
+    write_file("past/copy.pbn", numbered_from(7, tonight[..2]))
+    stdout = """
+      EXACT REPEATS: all 52 cards match
+
+      tonight.pbn boards 1-2 repeat ./past/june.pbn boards 7-8, a run of 2
+        exact: board 1 (line 2) is board 7 (line 2) unchanged
+        exact: board 2 (line 5) is board 8 (line 5) unchanged
+
+      tonight.pbn boards 1-2 repeat past/copy.pbn boards 7-8, a run of 2
+        exact: board 1 (line 2) is board 7 (line 2) unchanged
+        exact: board 2 (line 5) is board 8 (line 5) unchanged
+
+      Checked 3 planned boards and 4 archived boards.
+      Planned boards that repeat exactly: 2
+      THE CHECK IS INCOMPLETE: 1 problem in reading the deals.
+
+      """
+    stderr = "repeats: ./past/june.pbn:8: board 9: HK is dealt twice\n"
+    expect run_command("tonight.pbn -a ./past/june.pbn -a past")
+      == CommandResult { exit_code: 2, stdout, stderr }
+  })
+}
+
+test "a file that's planned and archived, or planned twice, repeats itself once" with scenarios {
+  with_tool(() => {
+    write_file("past/june.pbn", numbered_from(7, tonight[..2]))
+    stdout = """
+      EXACT REPEATS: all 52 cards match
+
+      past/june.pbn boards 7-8 repeat past/june.pbn boards 7-8, a run of 2
+        exact: board 7 (line 2) is board 7 (line 2) unchanged
+        exact: board 8 (line 5) is board 8 (line 5) unchanged
+
+      Checked 2 planned boards and 2 archived boards.
+      Planned boards that repeat exactly: 2
+
+      """
+    expect run_command("past/june.pbn -a past -a past") == CommandResult { exit_code: 1, stdout }
+    expect run_command("past/june.pbn past").stdout
+      == stdout.replace("2 planned boards and 2", "4 planned boards and 0")
   })
 }
 
