@@ -1,4 +1,5 @@
 // These tests run the real main on a simulated machine.
+import file_details
 import random
 import server/scenarios { CommandResult, run_command, start_command, write_file }
 import ./model { PlainChange, PlainDeal, PlainRules, shuffled_deal }
@@ -437,6 +438,134 @@ test "a file that's planned and archived, or planned twice, repeats itself once"
     expect run_command("past/june.pbn -a past -a past") == CommandResult { exit_code: 1, stdout }
     expect run_command("past/june.pbn past").stdout
       == stdout.replace("2 planned boards and 2", "4 planned boards and 0")
+  })
+}
+
+// These are in the order that they're listed in. Some have another's name, or begin as it does.
+const archive_files: List<Text> = [
+  "club/a.pbn",
+  "club/b/a.pbn",
+  "club/b/c/a.pbn",
+  "club/b/c/old.txt",
+  "club/b/c/z.pbn",
+  "club/b/old.txt",
+  "club/b.pbn",
+  "club/b2/a.pbn",
+  "club2/b/a.pbn",
+]
+
+const archive_folders: List<Text> = ["club", "club/b", "club/b/c", "club/b2", "club2", "club2/b"]
+
+fn make_link(target: Str, at: Str) {
+  scenarios.main_host().edit_disk((edit disk) => {
+    with Fs, Disk, FileInfo, FileControl = edit disk {
+      file_details.make_symlink(system.any_path(target), system.any_path(at))
+    } catch e {
+      panic("{e}")
+    }
+  })
+}
+
+fn set_mode(path: Str, mode: Int) {
+  scenarios.main_host().edit_disk((edit disk) => {
+    with Fs, Disk, FileInfo, FileControl = edit disk {
+      file_details.chmod(system.any_path(path), mode)
+    } catch e {
+      panic("{e}")
+    }
+  })
+}
+
+// Returns one of the ways to name this file or folder, and may make a link that's called `link`.
+fn respelled(path: Str, link: Str, edit rng: random.Rng) -> Text {
+  match rng.below(7) {
+    0 => "./{path}"
+    1 => "/here/{path}"
+    2 => "club/b/../../{path.replace("/", "//")}"
+    3 => {
+      make_link(path, link)
+      link
+    }
+    4 => {
+      make_link("club/b/c", link)
+      "{link}/../../../{path}"
+    }
+    else => path
+  }
+}
+
+test "each archived file counts once, under the name and in the place where it's first reached" (
+  seed: u64,
+) with scenarios {
+  with_tool(() => {
+    // Every file has the same text, which leaves a line in the report and one among the problems.
+    for file in archive_files {
+      write_file(file, pbn_text([shuffled_deal(4)]) + "[Board \"2\"]")
+    }
+
+    var rng = random.new(seed), arguments = "fresh.pbn"
+    var first_names = Map<Text, Text>(), named = Set<Text>()
+    for at in 0..=rng.below(5) {
+      paths = if rng.below(2) == 0 { archive_files } else { archive_folders }
+      path = paths[rng.below(paths.size)]
+      name = respelled(path, "link{at}", edit rng)
+      arguments.add(" -a {name}")
+      named.add(path)
+      for file in archive_files {
+        if "{file}/".starts_with("{path}/") and not first_names.has(file) {
+          first_names[file] = name + file.trim_prefix(path)
+        }
+      }
+    }
+
+    names = first_names.filter_map((file, name) => if file.ends_with(".pbn") or named.has(file) {
+      name
+    } else {
+      none
+    })
+
+    passed_over = first_names.size - names.size
+    run = run_command(arguments)
+    expect run.stdout.lines()
+        .filter_map(line => line.strip_prefix("fresh.pbn board 1 repeats "))
+        .map(rest => "{rest}")
+      == names.map(name => "{name} board 1")
+    expect run.stderr == names.map(name => "repeats: {name}:4: board 2 has no Deal tag\n").join("")
+    expect run.stdout.contains(" and {names.size} archived board")
+    expect run.stdout.contains("Passed over") == (passed_over > 0)
+    expect passed_over == 0 or run.stdout.contains("Passed over {passed_over} file")
+  })
+}
+
+test "naming part of the archive again changes nothing, whatever is wrong with it" with scenarios {
+  with_tool(() => {
+    write_file("past/june.pbn", pbn_text([shuffled_deal(5)]))
+    write_file("past/empty.pbn", "")
+    write_file("past/large.pbn", samples.large_export([4, 6]))
+    write_file("past/locked.pbn", pbn_text([shuffled_deal(4)]))
+    write_file("past/locked/may.pbn", pbn_text([shuffled_deal(4)]))
+    write_file("past/notes/tea.txt", "milk")
+    write_file("notes/tea.txt", "milk")
+    make_link("june.pbn", "past/latest.pbn")
+    set_mode("past/locked.pbn", 0)
+    set_mode("past/locked", 0)
+
+    arguments = "fresh.pbn -a past -a notes -a gone"
+    once = run_command(arguments)
+    expect once.stderr.lines().size == 6
+    again = each(
+      "past",
+      "past/june.pbn",
+      "past/empty.pbn",
+      "past/large.pbn",
+      "past/locked.pbn",
+      "past/locked",
+      "past/notes",
+      "past/latest.pbn",
+      "notes",
+      "gone",
+    )
+    expect run_command("{arguments} -a {each("", "./")}{again}") == once
   })
 }
 
