@@ -9,6 +9,8 @@
 6. I'm never given the all-clear if a file or a deal couldn't be read.
 7. A near repeat is reported just when one allowed change matches the cards that count and all sixteen
    suit lengths, and the change that I'm shown does that.
+8. Naming part of the archive again changes nothing in the answer, and no archived file goes unread
+   because it was taken for another.
 
 ## Other rules
 - A mirror image isn't a repeat, as when East and West have swapped hands and North and South haven't.
@@ -34,6 +36,13 @@
   a file is unread after such a comment, or a tag in UTF-16.
 - Other files in a folder are counted in the summary, and not read. A file that's named on the
   command line is read whatever it's called.
+- An archived file has the name and the place in the order where it's first reached, even if it's only
+  read because a later option names it outright. It then isn't counted as passed over.
+- A named folder needs no `*.pbn` files if it, or every file in it, was reached before in the archive.
+- Archived files are told apart by their real paths, so two hard links are two files. One that's
+  reached through two mounts, or whose real path can't be found, may be read twice. A name that can't
+  be looked up is one problem for each spelling, apart from `./` and extra slashes. A link inside a
+  folder is a problem even if it's also named.
 - A file that's both planned and in the archive, or is planned twice, repeats itself. It isn't left
   out, since that would clear a set that was picked from the archive by mistake.
 - Part of a planned file may be read twice. If its deals have changed in between, the check starts

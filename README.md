@@ -43,6 +43,9 @@ of boards at the end of the report, so compare it with the number that you expec
 | `--fixed-suits` | Doesn't look for exchanged suits |
 | `-l`, `--ignore-low RANK` | Also finds near repeats, in which the cards from 2 up to RANK may differ, but every hand has as many cards in every suit, as in "AKxx". So `-l 2` finds none. With `Q` or `K`, expect some matches by pure chance in a large archive |
 
+An archived file is read once, however often it's reached and however its path is spelled, so
+`-a past -a past/2025` is the same as `-a past`. A copy is another file.
+
 It exits with 0 if there are no repeats, and 1 if there are some. If a file or a deal can't be read,
 it says which on standard error, checks the rest, and exits with 2, as it does for a wrong option.
 
@@ -110,12 +113,14 @@ comparing the whole command with a plain version that tries every change on ever
 (src/model.tests). These jobs have only tests:
 
 - Understanding the options, and listing the files and folders, with the problems met there.
+- That each archived file is read once, and none is taken for another. One test draws overlapping names
+  in several spellings, and works out from the true paths what has to be read.
 - Carrying boards and problems from one step to the next: reading every listed file, moving a large
   file's pieces to their lines and positions, reading it whole if that fails, and fetching the suspects.
   One test fails each of the disk's calls in turn, and expects the whole report or one that says it's
   incomplete.
-- That each pair is reported once if its files are named once, that no board repeats itself, and that
-  the change shown is the simplest.
+- That each pair is reported once, that no board repeats itself, and that the change shown is the
+  simplest. (A planned file that's named again does repeat itself.)
 - Noticing a comment that has lost its closing brace, or a part of a file that's in UTF-16. The tests
   write known deals, damage or join the files, and expect every deal or a problem.
 - The report's words: its labels and totals, and that following the printed changes turns the earlier

@@ -52,7 +52,7 @@ fn Options.equivalence(self) -> Equivalence {
 
 // Listing the files and screening them have turned up nothing that couldn't be read.
 spec fn has_met_no_problem() -> Bool {
-  (every sources.list(_) returned listing { listing.problems.is_empty() })
+  (every sources.list(_, _) returned listing { listing.problems.is_empty() })
     and every screening.screen(_, _, _) returned both {
       both.0.problems.is_empty() and both.1.problems.is_empty()
     }
@@ -77,7 +77,8 @@ fn check(options: Options) -> u8 {
       and outcome.findings == found
   }
 
-  (planned_files, archive_files) = (sources.list(options.planned), sources.list(options.archive))
+  planned_files = sources.list(options.planned, :read_each_time)
+  archive_files = sources.list(options.archive, :read_once)
   equivalence = options.equivalence()
   (planned, archived) = screening.screen(planned_files, archive_files, equivalence)
   problems = planned_files.problems + archive_files.problems + planned.problems + archived.problems

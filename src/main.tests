@@ -544,15 +544,17 @@ test "naming part of the archive again changes nothing, whatever is wrong with i
     write_file("past/large.pbn", samples.large_export([4, 6]))
     write_file("past/locked.pbn", pbn_text([shuffled_deal(4)]))
     write_file("past/locked/may.pbn", pbn_text([shuffled_deal(4)]))
+    write_file("past/shut/may.pbn", pbn_text([shuffled_deal(4)]))
     write_file("past/notes/tea.txt", "milk")
     write_file("notes/tea.txt", "milk")
     make_link("june.pbn", "past/latest.pbn")
     set_mode("past/locked.pbn", 0)
     set_mode("past/locked", 0)
+    set_mode("past/shut", 0o400)
 
     arguments = "fresh.pbn -a past -a notes -a gone"
     once = run_command(arguments)
-    expect once.stderr.lines().size == 6
+    expect once.stderr.lines().size == 7
     again = each(
       "past",
       "past/june.pbn",
@@ -560,12 +562,37 @@ test "naming part of the archive again changes nothing, whatever is wrong with i
       "past/large.pbn",
       "past/locked.pbn",
       "past/locked",
+      "past/shut/may.pbn",
       "past/notes",
       "past/latest.pbn",
       "notes",
       "gone",
     )
     expect run_command("{arguments} -a {each("", "./")}{again}") == once
+  })
+}
+
+test "a folder with no .pbn files is a problem, unless all its files were reached before"
+    with scenarios {
+  with_tool(() => {
+    write_file("notes/old.txt", pbn_text([shuffled_deal(6)]))
+    write_file("notes/more/old.txt", pbn_text([shuffled_deal(7)]))
+    problem = "repeats: notes: no .pbn files in this folder\n"
+    expect run_command("fresh.pbn -a notes/old.txt -a notes/more/old.txt -a notes")
+      == CommandResult { stdout: "Checked 2 planned boards and 2 archived boards.\nNo repeats.\n" }
+    expect run_command("fresh.pbn -a notes/old.txt -a notes").stderr == problem
+    expect run_command("fresh.pbn -a notes -a notes/old.txt -a notes/more").stderr == problem
+  })
+}
+
+test "a file is read by its own name if its folder can't be listed" with scenarios {
+  with_tool(() => {
+    write_file("past/locked/june.pbn", pbn_text([shuffled_deal(5)]))
+    write_file("past/may.pbn", pbn_text([shuffled_deal(6)]))
+    set_mode("past/locked", 0o100)
+    run = run_command("fresh.pbn -a past -a past/locked/june.pbn")
+    expect run.stderr == "repeats: past/locked: access is denied\n"
+    expect run.stdout.contains("fresh.pbn board 2 repeats past/locked/june.pbn board 1\n")
   })
 }
 

@@ -4,6 +4,7 @@ import cores
 import file_details
 import io
 import system
+import ./places { Place, Places }
 
 pub data Source { name: Text, path: Path }
 
@@ -28,15 +29,26 @@ pub FileId is Ordered
 // `kind` is :unknown if it has to be looked up.
 data Entry { name: Text, kind: system.FileKind }
 
+// What to do with a file that several names lead to.
+pub type Overlap = read_each_time | read_once
+
+data Folder { source: Source, real_path: Text?, is_named: Bool }
+
 // A listing is made by replacing each folder with the items in it, until there are none left.
 type Item =
-  | folder(Source, is_named: Bool)
+  | folder(Folder)
   | files(Batch)
   | pipe(Source)
   | problem(Text)
   | other_files(Int)
-  | start_of_named
   | end_of_named(Text)
+
+// Both numbers are positions among the names. The item was reached `from` one of them, and `place`
+// is the first name for the item itself, or else for the nearest folder above it that has one.
+data Reached { from: Int, place: Int, item: Item }
+
+// What one name has reached. A file is old if an earlier name reached it too.
+data Tally { has_pbn_file: Bool = false, has_new_file: Bool = false, has_old_file: Bool = false }
 
 pub fn Source.below(self, name: Str) -> Source {
   Source { name: "{@name.trim_suffix("/")}/{name}", path: "{@path}/{name}" }
@@ -50,14 +62,28 @@ pub fn Listing.source(self, file: FileId) -> Source {
   }
 }
 
-pub fn list(named: [cli.File]) -> Listing {
-  var items = named.map(file => named_item(Source { name: file.text(), path: file.path() }))
-  while items.any(item => item is :folder(_, _)) { items = open_folders(items) }
+pub fn list(named: [cli.File], overlap: Overlap) -> Listing {
+  places = if overlap is :read_once { Places.look_up(named) } else { Places.apart(named) }
+  var reached = List.filled_by(named.size, from => {
+    place = places.of_name[from]
+    source = Source { name: named[from].text(), path: place.path }
+    Reached { from, place: place.first, item: named_item(source, place.real_path) }
+  })
 
-  var listing = Listing {}, batches_before = 0
-  for item in take items {
+  while reached.any(next => next.item is :folder(_)) { reached = open_folders(reached, places) }
+  gather(reached, named.size)
+}
+
+// What's in a place is kept only from the first name that reaches that place.
+fn gather(take reached: List<Reached>, names: Size) -> Listing {
+  var listing = Listing {}, first_from = Map<Int, Int>(), tallies = List.filled(names, Tally {})
+  for next in take reached {
+    Reached { from, place, item } = take next
+    is_new = first_from.get_or_insert(place, from) == from
+    tallies[from].add(item, is_new)
+    if not is_new { continue }
     match take item {
-      :folder(_, _) => panic("every folder has been opened")
+      :folder(_) => panic("every folder has been opened")
       :files(batch) => listing.batches.push(batch)
       :pipe(source) => {
         listing.batches.push(:lone(source))
@@ -65,8 +91,7 @@ pub fn list(named: [cli.File]) -> Listing {
       }
       :problem(message) => listing.problems.push(message)
       :other_files(count) => listing.passed_over += count
-      :start_of_named => batches_before = listing.batches.size
-      :end_of_named(name) => if listing.batches.size == batches_before {
+      :end_of_named(name) => if tallies[from].lacks_pbn_files() {
         listing.problems.push("{name}: no .pbn files in this folder")
       }
     }
@@ -75,10 +100,30 @@ pub fn list(named: [cli.File]) -> Listing {
   listing
 }
 
-fn named_item(take source: Source) -> Item {
+fn Tally.add(edit self, item: Item, is_new: Bool) {
+  match item {
+    :folder(_) | :other_files(0) | :end_of_named(_) => return
+    :files(:in_folder(_, _)) => @has_pbn_file = true
+    :files(:lone(source)) | :pipe(source) => if is_pbn_name(source.name) { @has_pbn_file = true }
+    :problem(_) | :other_files(_) => {}
+  }
+
+  if is_new { @has_new_file = true } else { @has_old_file = true }
+}
+
+// A folder whose files were all reached before needs none.
+fn Tally.lacks_pbn_files(self) -> Bool {
+  not @has_pbn_file and (@has_new_file or not @has_old_file)
+}
+
+fn named_item(take source: Source, take real_path: Text?) -> Item {
   details = io.stat(source.path) catch e { return :problem(e.unquoted()) }
   kind = details?.kind else :file
-  if kind is :folder { :folder(source, is_named: true) } else { lone_item(source, kind) }
+  if kind is :folder {
+    :folder(Folder { source, real_path, is_named: true })
+  } else {
+    lone_item(source, kind)
+  }
 }
 
 fn lone_item(take source: Source, kind: system.FileKind) -> Item {
@@ -86,21 +131,22 @@ fn lone_item(take source: Source, kind: system.FileKind) -> Item {
 }
 
 // Opens all the folders of one depth, on several cores.
-fn open_folders(take items: List<Item>) -> List<Item> {
-  folders = items.filter_map(item => if item is :folder(folder, is_named) {
-    (folder, is_named)
+fn open_folders(take reached: List<Reached>, places: Places) -> List<Reached> {
+  folders = reached.filter_map(next => if next.item is :folder(folder) {
+    (folder, next.from, next.place)
   } else {
     none
   })
 
-  var contents = cores.map(folders, ((folder, is_named)) => items_in(folder, is_named))
-  var opened = List<Item>(), next = 0
-  for item in take items {
-    if item is :folder(_, _) {
-      opened.append(contents[next].take())
-      next += 1
+  var contents =
+    cores.map(folders, ((folder, from, place)) => items_in(folder, from, place, places))
+  var opened = List<Reached>(), done = 0
+  for next in take reached {
+    if next.item is :folder(_) {
+      opened.append(contents[done].take())
+      done += 1
     } else {
-      opened.push(item)
+      opened.push(next)
     }
   }
 
@@ -108,49 +154,75 @@ fn open_folders(take items: List<Item>) -> List<Item> {
 }
 
 // This isn't io.walk, where one entry that can't be looked up hides all the others in its folder.
-fn items_in(folder: Source, is_named: Bool) -> List<Item> {
-  entries = entries_of(folder) catch e { return [:problem(e.unquoted())] }
+fn items_in(folder: Folder, from: Int, place: Int, places: Places) -> List<Reached> {
+  entries = entries_of(folder.source) catch e {
+    return [Reached { from, place, item: :problem(e.unquoted()) }]
+  }
 
   // Each batch opens the folder again, but a folder that's alone should still reach several cores.
   batch_size = entries.size.ceil_div(4).clamp(16, 128)
-  var items = List<Item>(), other_files = 0
-  if is_named { items.push(:start_of_named) }
-  for run in entries.chunks_by(is_pbn_file) {
-    if is_pbn_file(run[0]) {
+  named = places.named_in(folder.real_path)
+  var reached = List<Reached>(), other_files = 0
+  for run in entries.chunks_by(entry => fits_a_batch(entry, named)) {
+    if fits_a_batch(run[0], named) {
       for batch in run.chunks(batch_size) {
-        items.push(:files(:in_folder(folder, batch.map(entry => entry.name[..]).join("/"))))
+        names = batch.map(entry => entry.name[..]).join("/")
+        reached.push(Reached { from, place, item: :files(:in_folder(folder.source, names)) })
       }
 
       continue
     }
 
     for entry in run {
-      item = odd_item(folder.below(entry.name), entry.kind) catch e {
-        some(Item.problem(e.unquoted()))
+      own = named.get(entry.name)
+      found = odd_item(folder, entry, own) catch e {
+        spelled = places.first_spelled(folder.source.below(entry.name).name)
+        reached.push(Reached {
+          from,
+          place: own?.first else spelled else place,
+          item: :problem(e.unquoted()),
+        })
+
+        continue
       }
 
-      if item is some(found) { items.push(found) } else { other_files += 1 }
+      if found is some(item) {
+        reached.push(Reached { from, place: own?.first else place, item })
+      } else {
+        other_files += 1
+      }
     }
   }
 
-  items.push(:other_files(other_files))
-  if is_named { items.push(:end_of_named(folder.name)) }
-  items
+  reached.push(Reached { from, place, item: :other_files(other_files) })
+  if folder.is_named {
+    reached.push(Reached { from, place, item: :end_of_named(folder.source.name) })
+  }
+
+  reached
 }
 
-fn is_pbn_file(entry: Entry) -> Bool {
-  entry.kind is :file and entry.name.bytes.ends_with_no_case_ascii(".pbn")
+// A file that's also named outright is a place of its own, so it can't share a batch.
+fn fits_a_batch(entry: Entry, named: Map<Text, Place>) -> Bool {
+  entry.kind is :file and is_pbn_name(entry.name) and not named.has(entry.name)
 }
 
-// Returns none for a file that isn't named as a PBN file.
-fn odd_item(take entry: Source, listed_kind: system.FileKind) -> Item? {
-  kind = if listed_kind is :unknown { look_up(entry) } else { listed_kind }
+fn is_pbn_name(name: Str) -> Bool { name.bytes.ends_with_no_case_ascii(".pbn") }
+
+// Returns none for a file that isn't named as a PBN file, unless it's also `named` outright.
+fn odd_item(folder: Folder, entry: Entry, named: read Place?) -> Item? {
+  source = folder.source.below(entry.name)
+  kind = if entry.kind is :unknown { look_up(source) } else { entry.kind }
   if kind is :folder {
-    :folder(entry, is_named: false)
+    real_path = folder.real_path.map(above => "{above}/{entry.name}")
+    :folder(Folder { source, real_path, is_named: false })
   } else if kind is :link {
-    :problem("{entry.name}: this link wasn't followed, and may lead to more deals")
-  } else if entry.name.bytes.ends_with_no_case_ascii(".pbn") {
-    lone_item(entry, kind)
+    :problem("{source.name}: this link wasn't followed, and may lead to more deals")
+  } else if named is some(place) and kind is not :file {
+    // A pipe can only be opened by a path from the command line.
+    :pipe(Source { name: source.name, path: place.path })
+  } else if named is not none or is_pbn_name(entry.name) {
+    lone_item(source, kind)
   } else {
     none
   }

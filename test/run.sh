@@ -55,6 +55,24 @@ wait
 expect_exit 2 timeout 20 "$PROGRAM" new.pbn --archive piped
 expect_text err "piped/a.pbn: it's a pipe"
 
+# A pipe is read once, whether it's named twice or also found in a folder.
+cat old.pbn | expect_exit 1 "$PROGRAM" new.pbn -a /dev/stdin -a /dev/stdin
+expect_text out '1 archived board.'
+timeout 20 sh -c 'cat old.pbn > piped/a.pbn' &
+expect_exit 1 timeout 20 "$PROGRAM" new.pbn -a piped -a ./piped/a.pbn -a piped/a.pbn
+expect_text out 'new.pbn board 1 repeats piped/a.pbn board 1'
+expect_text out '1 archived board.'
+wait
+
+# Two pipes aren't taken for one, though neither has a real path.
+cat past/a.pbn | { cat old.pbn | expect_exit 1 "$PROGRAM" new.pbn -a /dev/fd/3 -a /dev/stdin; } 3<&0
+expect_text out '2 archived boards.'
+
+# A folder is the same through a link, or in full.
+expect_exit 1 "$PROGRAM" new.pbn -a past/more -a "$PWD/elsewhere" -a past/more/../elsewhere/b.pbn
+expect_text out 'repeats past/more/b.pbn board 1'
+expect_text out '1 archived board.'
+
 expect_exit 0 "$PROGRAM" --help
 expect_text out usage
 
@@ -64,3 +82,6 @@ cp new.pbn "names/$(printf '\200').pbn"
 cp new.pbn names/é.pbn
 expect_exit 1 "$PROGRAM" names
 expect_text out 'repeats names/é.pbn board 1'
+cp new.pbn "names/$(printf '\201').pbn"
+expect_exit 1 "$PROGRAM" new.pbn -a "names/$(printf '\200').pbn" -a names
+expect_text out '3 archived boards.'
