@@ -632,6 +632,32 @@ test "a folder that can't be read makes the check incomplete" with scenarios {
   })
 }
 
+fn write_matching_old_files() {
+  write_file("tonight.pbn", numbered_from(1, [tonight[2]]))
+  write_file("next.pbn", numbered_from(1, [tonight[1]]))
+  for name in ["old/a.pbn", "old/b.pbn"] { write_file(name, numbered_from(1, [tonight[0]])) }
+}
+
+const not_together = CommandResult {
+  exit_code: 2,
+  stderr: "repeats: the planned names must stand together, and -a takes one file or folder (see --help)\n",
+}
+
+test "past deals after one -a aren't taken for planned ones" with scenarios {
+  with_tool(() => {
+    write_matching_old_files()
+    expect run_command("tonight.pbn -a old/a.pbn old/b.pbn") == not_together
+  })
+}
+
+test "other options may part the planned names, and archives may be on both sides" with scenarios {
+  with_tool(() => {
+    write_matching_old_files()
+    expect run_command("-a old/a.pbn tonight.pbn --fixed-suits next.pbn -a old/b.pbn")
+      == CommandResult { stdout: "Checked 2 planned boards and 2 archived boards.\nNo repeats.\n" }
+  })
+}
+
 test "a wrong command line is refused" with scenarios {
   with_tool(() => {
     for arguments in ["", "-a old.pbn", "fresh.pbn -l A", "fresh.pbn -l 1", "fresh.pbn -l 22"] {
