@@ -658,6 +658,45 @@ test "other options may part the planned names, and archives may be on both side
   })
 }
 
+test "a command is refused just if an archive option comes between planned names" (seed: u64)
+    with scenarios {
+  with_tool(() => {
+    var rng = random.new(seed), words = List<Text>()
+
+    // This has a P for each planned name, and an A for each archive option.
+    var order = ""
+    for at in 0..=rng.below(6) {
+      name = "{at}.pbn"
+      write_file(name, pbn_text([shuffled_deal(u64(at))]))
+      if rng.below(3) == 0 {
+        words.push(["--fixed-seats", "-l 9", "--ignore-low=5"][rng.below(3)])
+      }
+
+      if rng.below(2) == 0 {
+        words.push(name)
+        order.add("P")
+      } else {
+        words.push("{["-a ", "-a", "--archive ", "--archive="][rng.below(4)]}{name}")
+        order.add("A")
+      }
+    }
+
+    if order.ends_with("P") and rng.below(2) == 0 { words.insert(words.size - 1, "--") }
+    run = run_command(words.join(" "))
+    (planned, archived) = (order.count("P"), order.count("A"))
+    if planned == 0 {
+      expect run.exit_code == 2 and run.stdout == "" and run.stderr.contains("PLANNED")
+    } else if not order.contains("P".repeat(planned)) {
+      expect run == not_together
+    } else {
+      expect run == CommandResult {
+        stdout: "Checked {planned.with_noun("planned board", "planned boards")}"
+          + " and {archived.with_noun("archived board", "archived boards")}.\nNo repeats.\n",
+      }
+    }
+  })
+}
+
 test "a wrong command line is refused" with scenarios {
   with_tool(() => {
     for arguments in ["", "-a old.pbn", "fresh.pbn -l A", "fresh.pbn -l 1", "fresh.pbn -l 22"] {
