@@ -36,6 +36,8 @@
   a file is unread after such a comment, or a tag in UTF-16.
 - Other files in a folder are counted in the summary, and not read. A file that's named on the
   command line is read whatever it's called.
+- If an archive option comes between two planned names, nothing is read, and the exit code is 2. Other
+  options may come between them, and archive options may come on both sides.
 - An archived file has the name and the place in the order where it's first reached, even if it's only
   read because a later option names it outright. It then isn't counted as passed over.
 - A named folder needs no `*.pbn` files if it, or every file in it, was reached before in the archive.

@@ -38,10 +38,14 @@ of boards at the end of the report, so compare it with the number that you expec
 
 | Option | What it does |
 |-|-|
-| `-a`, `--archive PATH` | Names one file or folder of past deals, and can be repeated. Any name after the first, as in `-a old/*.pbn`, counts as planned. Past deals aren't compared with each other. To do that, name them as planned: `tmp/repeats demo/archive` |
+| `-a`, `--archive PATH` | Names one file or folder of past deals, and can be repeated. Past deals aren't compared with each other. To do that, name them as planned: `tmp/repeats demo/archive` |
 | `--fixed-seats` | Doesn't look for rotated seats |
 | `--fixed-suits` | Doesn't look for exchanged suits |
 | `-l`, `--ignore-low RANK` | Also finds near repeats, in which the cards from 2 up to RANK may differ, but every hand has as many cards in every suit, as in "AKxx". So `-l 2` finds none. With `Q` or `K`, expect some matches by pure chance in a large archive |
+
+The planned names must stand together. So `tonight.pbn -a old/*.pbn` is refused, where `-a old` was
+meant. But `-a old/*.pbn tonight.pbn` can't be told from a real request, and checks all the old files
+but the first as planned.
 
 An archived file is read once, however often it's reached and however its path is spelled, so
 `-a past -a past/2025` is the same as `-a past`. A copy is another file.

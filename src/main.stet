@@ -12,19 +12,28 @@ import ./sources
 // Checks planned bridge deals against an archive and against each other. Exits with 0 if there are
 // no repeats, 1 if there are some, and 2 if the check is incomplete.
 data Options {
-  planned: Planned,         // a PBN file or a folder of upcoming deals
-  archive: List<cli.File>,  // a PBN file or a folder of past deals
-  fixed_seats: Bool,        // don't look for rotated seats
-  fixed_suits: Bool,        // don't look for exchanged suits
+  names: List<Name>,
+  fixed_seats: Bool,  // don't look for rotated seats
+  fixed_suits: Bool,  // don't look for exchanged suits
   // also find near repeats, ignoring cards up to RANK (2-9, T, J, Q or K)
   ignore_low: HighestIgnored?,
 }
+  where planned_groups(names) >= 1, "too few arguments for PLANNED...: expected at least 1",
+    planned_groups(names) <= 1,
+    "the planned names must stand together, and -a takes one file or folder"
 
-Options is cli.Cli {
-  planned as "PLANNED", archive as "-a --archive PATH", ignore_low as "-l --ignore-low RANK"
+Options is cli.Cli { ignore_low as "-l --ignore-low RANK" }
+
+type Name =
+  | planned(cli.File)  // a PBN file or a folder of upcoming deals (one or more, together)
+  | archive(cli.File)  // a PBN file or a folder of past deals
+
+Name is cli.Cli { planned as "PLANNED", archive as "-a --archive PATH" }
+
+// In `tonight.pbn -a old/*.pbn`, the shell's second group of names was meant for the archive.
+fn planned_groups(names: [Name]) -> Int {
+  names.chunks_by(name => name is :planned(_)).count(group => group[0] is :planned(_))
 }
-
-type Planned = List<cli.File> where it.size > 0
 
 data HighestIgnored { rank: Rank } where rank < 12
 
@@ -40,6 +49,14 @@ HighestIgnored is FromText {
     rank = try rank_letters.bytes[..12].find(letter.upper_ascii())
     HighestIgnored { rank }
   }
+}
+
+fn Options.planned(self) -> List<cli.File> {
+  @names.filter_map(name => if name is :planned(file) { file } else { none })
+}
+
+fn Options.archive(self) -> List<cli.File> {
+  @names.filter_map(name => if name is :archive(file) { file } else { none })
 }
 
 fn Options.equivalence(self) -> Equivalence {
@@ -77,8 +94,8 @@ fn check(options: Options) -> u8 {
       and outcome.findings == found
   }
 
-  planned_files = sources.list(options.planned, :read_each_time)
-  archive_files = sources.list(options.archive, :read_once)
+  planned_files = sources.list(options.planned(), :read_each_time)
+  archive_files = sources.list(options.archive(), :read_once)
   equivalence = options.equivalence()
   (planned, archived) = screening.screen(planned_files, archive_files, equivalence)
   problems = planned_files.problems + archive_files.problems + planned.problems + archived.problems
