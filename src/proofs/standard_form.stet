@@ -145,6 +145,8 @@ proof fn is_no_more(layout: Layout, change: Change, equivalence: Equivalence) {
 
   suits = counted_suits(suits_of(layout), change.turns, equivalence)
   tidied_is_joined(layout, change, equivalence)
+
+  // This is why only the four rotations have to be compared.
   sorted_is_least(suits, change)
   joining_keeps_order(in_order(suits), exchanged(suits, change))
   prove form_of(layout, equivalence) <= form_after(layout, change.turns, equivalence)

@@ -110,10 +110,6 @@ proof fn spots_tell_counts(a: SuitOwners, b: SuitOwners, low_ranks: LowRanks) {
 
 proof fn lengths_turn_with_seats(owners: SuitOwners, turns: Turns, seat: Turns) {
   claim suit_length(turned(owners, turns), seat) == suit_length(owners, (seat + 4 - turns) % 4)
-
-  length_is_count(turned(owners, turns), seat)
-  length_is_count(owners, (seat + 4 - turns) % 4)
-  prove cards_of(turned(owners, turns), seat) == cards_of(owners, (seat + 4 - turns) % 4) by bits
 }
 
 pub proof fn turned_suits_agree(a: SuitOwners, b: SuitOwners, turns: Turns, low_ranks: LowRanks) {
@@ -124,6 +120,6 @@ pub proof fn turned_suits_agree(a: SuitOwners, b: SuitOwners, turns: Turns, low_
     suit_length(turned(a, turns), seat) == suit_length(turned(b, turns), seat)
   } by {
     lengths_turn_with_seats(a, turns, seat)
-    lengths_turn_with_seats(b, turns, seat)
+    lengths_turn_with_seats(b, turns, seat)  // Both come from the same seat's lengths.
   }
 }
