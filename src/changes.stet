@@ -101,12 +101,9 @@ pub inline fn with_spots_in_order(owners: SuitOwners, low_ranks: LowRanks) -> Su
   (east_west, south_west) = (low & pair_low_bits, (low >> 1) & pair_low_bits)
 
   // A seat's number is how many of these three sets it's in.
-  high
-    | (
-      moved_down(east_west | south_west)
-        +% moved_down(south_west)
-        +% moved_down(east_west & south_west)
-    )
+  spots =
+    moved_down(east_west | south_west) + moved_down(south_west) + moved_down(east_west & south_west)
+  high | spots
 }
 
 // Putting the spots in order forgets just what a near repeat may change.

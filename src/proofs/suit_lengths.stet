@@ -47,12 +47,12 @@ proof fn high_bits_tell_owners(a: SuitOwners, b: SuitOwners, low_ranks: LowRanks
 }
 
 // The owners of a suit's lowest cards, if these seats have this many and the rest are North's.
-spec fn spots(east: Int, south: Int, west: Int) -> u32 {
+spec fn spots_for(east: Int, south: Int, west: Int) -> u32 {
   require east >= 0, south >= 0, west >= 0, east + south + west < 13
 
   (pair_low_bits >> (26 - 2 * (east + south + west)))
-    +% (pair_low_bits >> (26 - 2 * (south + west)))
-    +% (pair_low_bits >> (26 - 2 * west))
+    + (pair_low_bits >> (26 - 2 * (south + west)))
+    + (pair_low_bits >> (26 - 2 * west))
 }
 
 proof fn spots_come_from_counts(owners: SuitOwners, low_ranks: LowRanks) {
@@ -65,7 +65,7 @@ proof fn spots_come_from_counts(owners: SuitOwners, low_ranks: LowRanks) {
     and west >= 0
     and low_count(owners, 0, low_ranks) + east + south + west == low_ranks by bits
   claim with_spots_in_order(owners, low_ranks)
-    == (owners & high_card_bits(low_ranks)) | spots(east, south, west) by bits
+    == (owners & high_card_bits(low_ranks)) | spots_for(east, south, west) by bits
 }
 
 proof fn counts_come_from_spots(
@@ -77,7 +77,7 @@ proof fn counts_come_from_spots(
 ) {
   require east + south + west <= low_ranks
 
-  spec ordered = (owners & high_card_bits(low_ranks)) | spots(east, south, west)
+  spec ordered = (owners & high_card_bits(low_ranks)) | spots_for(east, south, west)
   claim (ordered & high_card_bits(low_ranks)) == (owners & high_card_bits(low_ranks))
     and low_count(ordered, 1, low_ranks) == east
     and low_count(ordered, 2, low_ranks) == south
