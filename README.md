@@ -56,7 +56,7 @@ it says which on standard error, checks the rest, and exits with 2, as it does f
 ## Speed
 These times are for 400 years of daily sessions (5,256,000 deals, 2.3 GB) on four cores with AVX-512,
 with the files in the system's cache. Forty years take about a tenth as long, and under 8 MB.
-`--ignore-low 9` adds up to a tenth, and a processor with only AVX2 about a fifth.
+`--ignore-low 9` adds about a tenth at most, and a processor with only AVX2 about a third.
 
 | Checking | As 146,000 files | As one file |
 |-|-|-|
@@ -71,13 +71,16 @@ Over half of that time is the system's, in opening and copying the files.
 2. Vector code finds the games (src/games.stet), and checks eight deals at once, packing each card's
    owner into two bits (src/tidy_deals.stet). Unusual text takes a slower, general path.
 3. Vector shuffles rotate each deal's seats and sort its suits to reach a standard form
-   (src/standard_form.stet), which is boiled down to a fingerprint of five bytes.
+   (src/standard_form.stet), which is boiled down to a fingerprint of five bytes. Ignored low cards are
+   put in order of seat, so that the form keeps just how many each hand has.
 4. Only the planned boards' fingerprints are kept, and the archive is sifted by them. The few planned
    boards whose fingerprints are shared are read again (src/screening.stet).
 5. The boards that are left are matched by their whole standard forms (src/repeats.stet).
 
 A pipe is read whole, and makes the program keep every planned board. Every matching pair is held
-until it's printed, so an evening against forty years with `-l K` takes over 1 GB.
+until it's printed. Forty years against themselves take well under a second up to `-l Q`. With `-l K`,
+they have about 200,000 chance matches, which take under 2 s and 150 MB, and print 200 MB. That grows
+with the square of the archive.
 
 ## What's proved
 The proofs say that an answer is right if the program gives one, and not that it never crashes.
