@@ -3,7 +3,6 @@
 // The form is the least of the up to 96 layouts that the allowed changes make, with each suit's low
 // cards put in order of seat. Sorting a layout's suits gives the least of its 24 exchanges, so only
 // the four rotations are compared. Eight deals are worked on side by side, in vector registers.
-import arrays
 import ./cards { Layout, SuitOwners, Turns }
 import ./changes {
   Change, Equivalence, LowRanks, hands_agree, suit_agrees, turned, with_spots_in_order,
@@ -211,6 +210,11 @@ fn plain_standard_form(layout: Layout, equivalence: Equivalence) -> StandardForm
 }
 
 fn tidied(layout: Layout, low_ranks: LowRanks) -> StandardForm {
-  [a, b, c, d] = arrays.map(layout.suits, owners => with_spots_in_order(owners, low_ranks))
+  var suits = layout.suits
+  for suit in 0..4 {
+    suits[suit] = with_spots_in_order(layout.suits[suit], low_ranks)
+  }
+
+  [a, b, c, d] = suits
   ((u64(a) << 32) | b, (u64(c) << 32) | d)
 }
