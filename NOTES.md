@@ -6,11 +6,13 @@
 3. No repeat is made up: the change that I'm shown really turns the earlier deal into the planned one.
 4. A match that ignores low cards is never called exact, and an exact one is never called anything else.
 5. A run has only boards that repeat, in order, and is never cut short without a reason.
-6. I'm never given the all-clear if a file or a deal couldn't be read.
+6. I'm never given the all-clear if a file, or a deal in any of the four formats, couldn't be read.
 7. A near repeat is reported just when one allowed change matches the cards that count and all sixteen
    suit lengths, and the change that I'm shown does that.
 8. Naming part of the archive again changes nothing in the answer, and no archived file goes unread
    because it was taken for another.
+9. The same boards give the same repeats and runs, whichever formats they're in.
+10. Leaving out a twin never hides a deal or a problem.
 
 ## Other rules
 - A mirror image isn't a repeat, as when East and West have swapped hands and North and South haven't.
@@ -29,23 +31,50 @@
 - A board with no whole number in its Board tag takes the number after the one before it.
 - Games in a row with the same board number and the same deal are one board, played at several tables.
 - These make the check incomplete: a misdeal, a deal with an unknown hand, a board with no deal, a
-  comment that's never closed, a tag in UTF-16, a file with no deals, a named folder with no `*.pbn`
-  files, and a link or a `*.pbn` pipe inside a folder. A link or a pipe that's named on the command
-  line is read.
+  comment that's never closed, a tag in UTF-16, a bad key or an unfinished pair in LIN, a bad or short
+  record, a file with no deals, a named folder with no deal files, and, inside a folder, a link or a
+  pipe with a deal file's name. A link or a pipe that's named on the command line is read.
 - A comment in braces that holds both a Deal tag and another `{` counts as never closed. The rest of
   a file is unread after such a comment, or a tag in UTF-16.
-- Other files in a folder are counted in the summary, and not read. A file that's named on the
-  command line is read whatever it's called.
+- A deal file is named `*.pbn`, `*.lin`, `*.dup` or `*.bri`, in either case. Other files in a folder are
+  counted in the summary, and not read. One that's named on the command line is read as PBN. The format
+  goes by the name that a file is first reached under, even if that's a link's.
 - If an archive option comes between two planned names, nothing is read, and the exit code is 2. Other
   options may come between them, and archive options may come on both sides.
 - An archived file has the name and the place in the order where it's first reached, even if it's only
   read because a later option names it outright. It then isn't counted as passed over.
-- A named folder needs no `*.pbn` files if it, or every file in it, was reached before in the archive.
+- A named folder needs no deal files if it, or every file in it, was reached before in the archive.
 - Archived files are told apart by their real paths, so two hard links are two files. One that's
   reached through two mounts, or whose real path can't be found, may be read twice. A name that can't
   be looked up is one problem for each spelling, apart from `./` and extra slashes. A link inside a
   folder is a problem even if it's also named.
 - A file that's both planned and in the archive, or is planned twice, repeats itself. It isn't left
-  out, since that would clear a set that was picked from the archive by mistake.
+  out for that, since that would clear a set that was picked from the archive by mistake.
 - Part of a planned file may be read twice. If its deals have changed in between, the check starts
   again and reads each file once.
+
+### LIN
+- A deal is on the line of its `md` key. It takes the first number in its own `qx`, else in the first
+  `ah` that has one before the next `qx` or `md`, else the number after the one before. A misdeal or a
+  board with no deal counts as the one before. As in PBN, a number of 2^32 or more counts as none.
+- Deals in a row with the same number and cards are one board, unless a problem comes between them.
+- East holds the remaining cards if East's hand is missing or has no cards, as in `SHDC`. A suit's
+  letter may come twice in a hand. A deal with no dealer's digit, a fifth hand (even an empty one),
+  white space or `10` for a ten is a problem.
+- A bad key or an unfinished pair is one problem, and the rest of the file is unread. A `qx` that's
+  still waiting for its deal there isn't a second problem.
+
+### DUP and BRI
+- Boards are numbered by their records, from 1. A bad record is one problem, as in
+  `may.bri: record 3: HK is dealt twice`. So is a short last one, even if it has all its cards or is
+  only a line break.
+
+### Twins
+- Twins are both planned or both archived, in one folder, in different formats, with the same name
+  before the ending, no problems, and exactly the same deals in the same order. A file is left out just
+  if it has a twin that comes earlier in PBN, LIN, DUP and BRI.
+- The folder and the name are those of the file's real path, so a link stands for what it leads to. If
+  a real path can't be found, the spelling is used, and twins may then each be checked in full.
+- The ending is what follows a name's last dot, so `may.txt` or `may`, named outright, can be a twin of
+  `may.lin`. Case counts in the rest of the name, so `May.pbn` can't.
+- A twin that's planned twice is left out twice, and counted twice.
