@@ -7,7 +7,7 @@ import ./pbn_rules { Reading, Seen, after, after_all, begin, entries_from, fresh
 import ./plain_pbn
 import ./tidy_deals
 
-// `line` is where the Deal tag is.
+// `line` is where the deal is. Here and in a Problem, it counts records if the file has those.
 pub data Board { number: Int, line: Int, deal: Deal }
 
 // Something that couldn't be read, and so wasn't checked.

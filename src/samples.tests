@@ -100,6 +100,20 @@ pub fn large_export(seeds: [u64]) -> List<u8> {
   games.join("").into_bytes()
 }
 
+// A dealing machine's record, with each hand in any order, and then any bytes.
+pub fn machine_record(deal: PlainDeal, size: Int, edit rng: random.Rng) -> List<u8> {
+  var record = List<u8>()
+  for seat in 0..3 {
+    var hand = List.filled_by(52, card => card).filter(card => deal.owners[card] == seat)
+    rng.shuffle(edit hand)
+    for card in hand {
+      record.extend((13 * (card / 13) + 13 - card % 13).zero_pad(2))
+    }
+  }
+
+  record + List.filled_by(size - record.size, _ => u8(rng.below(256)))
+}
+
 // A file's lines, and the deals that its writer put in it.
 pub data Written { lines: List<Text> = [], deals: List<Layout> = [] }
 
