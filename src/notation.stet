@@ -231,7 +231,7 @@ fn parse_holding(letters: [u8], seat: Seat, suit: Suit) -> Holding {
   holding
 }
 
-fn rank_of(letter: u8) -> Rank? {
+pub fn rank_of(letter: u8) -> Rank? {
   claim (result else 13) == rank_named(letter)
 
   rank_letters.bytes.find(letter.upper_ascii())

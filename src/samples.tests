@@ -114,6 +114,26 @@ pub fn machine_record(deal: PlainDeal, size: Int, edit rng: random.Rng) -> List<
   record + List.filled_by(size - record.size, _ => u8(rng.below(256)))
 }
 
+// The value of a LIN deal, with its suits and ranks in any order and either case.
+pub fn lin_deal(deal: PlainDeal, edit rng: random.Rng) -> Text {
+  var hands = List<Text>()
+  for seat in [2, 3, 0, 1] {
+    var hand = "", suits = [0, 1, 2, 3]
+    rng.shuffle(edit suits)
+    for suit in suits {
+      var ranks =
+        List.filled_by(13, rank => rank).filter(rank => deal.owners[13 * suit + rank] == seat)
+      rng.shuffle(edit ranks)
+      if not ranks.is_empty() or rng.below(2) == 0 { hand.push_char(Char("SHDC"[suit])) }
+      for rank in ranks { hand.push_char(Char("23456789TJQKA"[rank])) }
+    }
+
+    hands.push(if rng.below(4) == 0 { hand.lower_ascii() } else { hand })
+  }
+
+  "{rng.below(10)}{hands[..3].join(",")}" + ["", ",", ",{hands[3]}"][rng.below(3)]
+}
+
 // A file's lines, and the deals that its writer put in it.
 pub data Written { lines: List<Text> = [], deals: List<Layout> = [] }
 
