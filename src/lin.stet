@@ -1,0 +1,108 @@
+// Reads the boards in a LIN file, which is made of `key|value|` pairs. Only three keys matter here.
+// The other values are passed over as bytes, so a file can be in UTF-8 or in Latin-1.
+import ./deal { Deal }
+import ./lin_notation
+import ./pbn { Board, Contents, Problem }
+
+const spaces = ascii_set_where(c => c.is_space())
+const digits = ascii_set_where(c => c.is_digit())
+
+// These are the keys qx, md and ah.
+type Key = board | deal | heading
+
+// `line` is where the key is.
+data Pair { key: Key, line: Int, value: [u8] }
+
+// What can stop a file from being read any further.
+table Snag        | message: Str {
+  bad_key         | "this key isn't two letters, so the rest of the file is unread"
+  unfinished_pair | "this pair is never finished, so the rest of the file is unread"
+}
+
+// A board as its pairs give it. If it has no deal, `line` is where its qx is.
+data Game { line: Int, number: u32?, deal: [u8]? }
+
+type Collector { contents: Contents = Contents {}, last_number: Int = 0, last_deal: Deal? = none }
+
+pub fn parse_file(bytes: [u8]) -> Contents {
+  (pairs, halt) = pairs_in(bytes.strip_prefix("\u{feff}") else bytes)
+  var games = games_in(pairs), collector = Collector {}
+
+  // The last board's deal may be in the part that's unread.
+  if halt is not none and games.last() is some(game) and game.deal is none { _ = games.pop() }
+  for game in games { collector.add(game) }
+  if halt is some((line, snag)) { collector.refuse(line, snag.message) }
+  collector.contents
+}
+
+// Returns the pairs that matter, and the line of any snag that ended them.
+fn pairs_in(text: [u8]) -> (List<Pair>, (Int, Snag)?) {
+  var pairs = List<Pair>(), at = 0, line = 1, counted = 0
+  loop {
+    at = text.skip(at, spaces)
+    if at == text.size { return (pairs, none) }
+    line += text[counted..at].count(byte => byte == '\n')
+    counted = at
+
+    (name, after_key) = text[at..].cut('|')
+    [first, second] = name.trim() else return (pairs, (line, :bad_key))
+    if not (first.is_letter() and second.is_letter()) { return (pairs, (line, :bad_key)) }
+    rest = after_key else return (pairs, (line, :unfinished_pair))
+    size = rest.find('|') else return (pairs, (line, :unfinished_pair))
+    if key_of(first.lower_ascii(), second.lower_ascii()) is some(key) {
+      pairs.push(Pair { key, line, value: rest[..size] })
+    }
+
+    at += name.size + size + 2
+  }
+}
+
+table key_of(first: u8, second: u8) -> Key? {
+  'q' | 'x' => :board
+  'm' | 'd' => :deal
+  'a' | 'h' => :heading
+  _   | _   => none
+}
+
+fn games_in(pairs: [Pair]) -> List<Game> {
+  var games = List<Game>()
+  for pair in pairs {
+    match pair.key {
+      :board => games.push(Game { line: pair.line, number: first_number(pair.value), deal: none })
+      :deal => if edit games.last() is some(game) and game.deal is none {
+        game.line = pair.line
+        game.deal = pair.value
+      } else {
+        games.push(Game { line: pair.line, number: none, deal: pair.value })
+      }
+      :heading => if edit games.last() is some(game) and game.deal is not none {
+        game.number = game.number else first_number(pair.value)
+      }
+    }
+  }
+
+  games
+}
+
+// As in PBN, a number that's too large for a u32 counts as none.
+fn first_number(value: [u8]) -> u32? {
+  start = try value.find_in(digits)
+  u32.of(try value[start..value.skip(start, digits)].parse_digits(10))
+}
+
+fn Collector.add(edit self, game: Game) {
+  number = if game.number is some(given) { Int(given) } else { @last_number + 1 }
+  is_same_board = number == replace(edit @last_number, number)
+  earlier_deal = @last_deal.take()
+  text = game.deal else return @refuse(game.line, "board {number} has no deal")
+  deal = lin_notation.parse_deal(text) catch e { return @refuse(game.line, "board {number}: {e}") }
+  @last_deal = deal
+
+  // A match has the deal again for each room that played the board.
+  if is_same_board and earlier_deal == deal { return }
+  @contents.boards.push(Board { number, line: game.line, deal })
+}
+
+fn Collector.refuse(edit self, line: Int, take message: Text) {
+  @contents.problems.push(Problem { line, message })
+}
