@@ -9,8 +9,9 @@ import ./report { Report }
 import ./screening
 import ./sources
 
-// Checks planned bridge deals against an archive and against each other. Exits with 0 if there are
-// no repeats, 1 if there are some, and 2 if the check is incomplete.
+// Checks planned bridge deals against an archive and against each other. Reads PBN, LIN, DUP and
+// BRI files. Exits with 0 if there are no repeats, 1 if there are some, and 2 if the check is
+// incomplete.
 data Options {
   names: List<Name>,
   fixed_seats: Bool,  // don't look for rotated seats
@@ -25,8 +26,8 @@ data Options {
 Options is cli.Cli { ignore_low as "-l --ignore-low RANK" }
 
 type Name =
-  | planned(cli.File)  // a PBN file or a folder of upcoming deals (one or more, together)
-  | archive(cli.File)  // a PBN file or a folder of past deals
+  | planned(cli.File)  // a file or a folder of upcoming deals (one or more, together)
+  | archive(cli.File)  // a file or a folder of past deals
 
 Name is cli.Cli { planned as "PLANNED", archive as "-a --archive PATH" }
 

@@ -27,16 +27,20 @@ pub data Part {
   flaws: List<(FileId, Flaw)> = [],
 }
 
-pub fn Part.add_file(edit self, file: FileId, bytes: [u8], goal: Goal, equivalence: Equivalence) {
+pub fn Part.add_file(
+  edit self,
+  file: FileId,
+  contents: Contents,
+  goal: Goal,
+  equivalence: Equivalence,
+) {
   // A file with a problem, or with no boards, leaves a flaw.
-  claim if pbn.parse_file(bytes) returns contents
-      and (contents.problems.size > 0 or contents.boards.is_empty()) {
+  claim if contents.problems.size > 0 or contents.boards.is_empty() {
     @flaws.size > old @flaws.size
   }
 
   claim (old @flaws).is_prefix_of(@flaws)
 
-  contents = pbn.parse_file(bytes)
   if contents.boards.is_empty() and contents.problems.is_empty() { @flaws.push((file, :no_deals)) }
   for problem in contents.problems { @flaws.push((file, :at_line(problem))) }
   @add_boards(file, 0, contents.boards, goal, equivalence)

@@ -2,16 +2,17 @@
 import cores
 import io
 import ./changes { Equivalence }
+import ./formats { Format }
 import ./large_files { LargeFile }
 import ./parts { Goal, Part, Picked }
 import ./pbn { Board }
 import ./repeats { Placed }
-import ./sources { Batch, FileId, Listing }
+import ./sources { Batch, FileId, Listing, Source }
 
 // A file no longer has the boards that it had when it was first read.
 pub data Changed {}
 
-// A file of more bytes than this isn't held whole.
+// A PBN file of more bytes than this isn't held whole.
 const largest_small_file = 256 << 10
 
 // A file's parts are in order, but the large files' come after the others.
@@ -34,7 +35,7 @@ pub fn read_all(listing: Listing, goal: Goal, equivalence: Equivalence) -> List<
       // A whole read says what's wrong, and copes with a file that's being written.
       none => {
         var part = Part { first_file: large[at].id }
-        read_whole(edit part, large[at].id, large[at].path, goal, equivalence)
+        read_whole(edit part, large[at].id, large[at].path, :pbn, goal, equivalence)
         all.push(part)
       }
     }
@@ -52,8 +53,7 @@ fn read_batch(
 ) -> (Part, List<LargeFile>) {
   var part = Part { first_file: FileId { batch: number, index: 0 } }, large = List<LargeFile>()
   match batch {
-    :lone(source) =>
-      read_file(edit part, edit large, part.first_file, source.path, goal, equivalence)
+    :lone(source) => read_file(edit part, edit large, part.first_file, source, goal, equivalence)
     :in_folder(folder, names) => {
       // A name is quicker to find in an open folder, but its whole path gives the right message.
       opened = some(io.Folder.open_to_read(folder.path)) catch _ { none }
@@ -61,9 +61,9 @@ fn read_batch(
         file = FileId { batch: number, index }
         if opened is some(open)
             and (some(open.read(name, largest_small_file)) catch _ { none }) is some(bytes) {
-          part.add_file(file, bytes, goal, equivalence)
+          part.add_file(file, formats.of(name).parse_file(bytes), goal, equivalence)
         } else {
-          read_file(edit part, edit large, file, folder.below(name).path, goal, equivalence)
+          read_file(edit part, edit large, file, folder.below(name), goal, equivalence)
         }
       }
     }
@@ -77,29 +77,43 @@ fn read_file(
   edit part: Part,
   edit large: List<LargeFile>,
   id: FileId,
-  path: Path,
+  source: Source,
   goal: Goal,
   equivalence: Equivalence,
 ) {
-  if (io.stat(path) catch _ { none }) is some(details)
+  (path, format) = (source.path, formats.of(source.name))
+  if format is :pbn
+      and (io.stat(path) catch _ { none }) is some(details)
       and details.kind is :file
       and details.size > largest_small_file {
     large.push(LargeFile { id, path, details })
     part.skip_file()
   } else {
-    read_whole(edit part, id, path, goal, equivalence)
+    read_whole(edit part, id, path, format, goal, equivalence)
   }
 }
 
-fn read_whole(edit part: Part, file: FileId, path: Path, goal: Goal, equivalence: Equivalence) {
+fn read_whole(
+  edit part: Part,
+  file: FileId,
+  path: Path,
+  format: Format,
+  goal: Goal,
+  equivalence: Equivalence,
+) {
   claim if io.read failed _ { part.flaws.size > old part.flaws.size } else { Part.add_file called }
+  claim before Part.add_file(_, _, contents, _, _) {
+    last io.read returned bytes
+      and last Format.parse_file(format, bytes) returned parsed
+      and contents == parsed
+  }
 
   bytes = io.read(path) catch e {
     part.flaws.push((file, :unreadable(e.unquoted())))
     return part.skip_file()
   }
 
-  part.add_file(file, bytes, goal, equivalence)
+  part.add_file(file, format.parse_file(bytes), goal, equivalence)
 }
 
 // Returns some of the boards whose fingerprints a part has, given their places among those in
@@ -112,7 +126,8 @@ pub fn recall(listing: Listing, part: Part, wanted: [Int], equivalence: Equivale
     if part.marks.is_empty() {
       return recall_by(part, wanted, equivalence, stretch => {
         file = FileId { ..part.first_file, index: part.first_file.index + stretch }
-        (file, 0, pbn.parse_file(io.read(listing.source(file).path)).boards)
+        source = listing.source(file)
+        (file, 0, formats.of(source.name).parse_file(io.read(source.path)).boards)
       })
     }
 

@@ -2,6 +2,7 @@
 import ./cards { Seat, Suit, rank_letters }
 import ./changes { LowRanks }
 import ./findings { Finding }
+import ./formats { Unit }
 import ./links { Closeness }
 import ./repeats { BoardSet, Repeat }
 
@@ -63,7 +64,9 @@ fn Report.describe(self, finding: Finding) -> Text {
     "{planned} repeat {earlier}, a run of {size}\n"
   }
 
-  for repeat in finding.run.repeats { text.add(describe_pair(repeat)) }
+  planned_unit = formats.of(@planned[first.planned_set].name).unit
+  earlier_unit = formats.of(finding.earlier_name).unit
+  for repeat in finding.run.repeats { text.add(describe_pair(repeat, planned_unit, earlier_unit)) }
   text
 }
 
@@ -72,12 +75,13 @@ fn boards(first: Int, last: Int) -> Text {
 }
 
 // Each pair has its own label, so that a line that's quoted by itself can't mislead.
-fn describe_pair(repeat: Repeat) -> Text {
+fn describe_pair(repeat: Repeat, planned_unit: Unit, earlier_unit: Unit) -> Text {
   (planned, earlier) = (repeat.planned.board, repeat.earlier.board)
   steps = connecting_steps(repeat)
   ending = if steps.is_empty() { "unchanged" } else { "with these changes" }
-  var text = "  {repeat.link.closeness.name}: board {planned.number} (line {planned.line})"
-    + " is board {earlier.number} (line {earlier.line}) {ending}\n"
+  var text =
+    "  {repeat.link.closeness.name}: board {planned.number} ({planned_unit.name} {planned.line})"
+      + " is board {earlier.number} ({earlier_unit.name} {earlier.line}) {ending}\n"
   for step in steps { text.add("    {step}\n") }
   text
 }
@@ -115,7 +119,9 @@ fn Report.summary(self) -> Text {
   var text = "Checked {counted(@planned_boards, "planned board")} and {counted(@archived_boards, "archived board")}.\n"
 
   if @passed_over > 0 {
-    text.add("Passed over {counted(@passed_over, "file")} not named *.pbn.\n")
+    text.add(
+      "Passed over {counted(@passed_over, "file")} not named *.pbn, *.lin, *.dup or *.bri.\n"
+    )
   }
 
   exact = @repeated_boards(:exact)

@@ -6,7 +6,8 @@ import cores
 import printf
 import ./changes { Equivalence }
 import ./fingerprints { Fingerprints, copies_in }
-import ./parts { Goal, Part, Picked }
+import ./formats
+import ./parts { Flaw, Goal, Part, Picked }
 import ./reading
 import ./repeats { BoardSet }
 import ./sieve { Sieve }
@@ -144,11 +145,19 @@ fn problems_in(listing: Listing, parts: [Part]) -> List<Text> {
   parts
     .flat_map(part => part.flaws)
     .sorted_by(((file, _)) => file)
-    .map(((file, flaw)) => match flaw {
-      :unreadable(message) => message
-      :no_deals => "{shown_name(listing, file)}: no PBN deals in this file"
-      :at_line(problem) => "{shown_name(listing, file)}:{problem.line}: {problem.message}"
-    })
+    .map(((file, flaw)) => describe(flaw, shown_name(listing, file)))
+}
+
+fn describe(flaw: Flaw, name: Str) -> Text {
+  format = formats.of(name)
+  match flaw {
+    :unreadable(message) => message
+    :no_deals => "{name}: no {format.name.upper_ascii()} deals in this file"
+    :at_line(problem) => match format.unit {
+      :line => "{name}:{problem.line}: {problem.message}"
+      :record => "{name}: record {problem.line}: {problem.message}"
+    }
+  }
 }
 
 fn shown_name(listing: Listing, file: FileId) -> Text {

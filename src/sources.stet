@@ -4,6 +4,7 @@ import cores
 import file_details
 import io
 import system
+import ./formats { is_deal_file }
 import ./places { Place, Places }
 
 pub data Source { name: Text, path: Path }
@@ -12,7 +13,7 @@ pub data Source { name: Text, path: Path }
 // between them, which takes a fraction of the memory that a Source for each would.
 pub type Batch = lone(Source) | in_folder(Source, Text)
 
-// `passed_over` counts the files in folders that aren't named as PBN files. A device counts as a
+// `passed_over` counts the files in folders that aren't named as deal files. A device counts as a
 // pipe, since neither can be read twice.
 pub data Listing {
   batches: List<Batch> = [],
@@ -48,7 +49,7 @@ type Item =
 data Reached { from: Int, place: Int, item: Item }
 
 // What one name has reached. A file is old if an earlier name reached it too.
-data Tally { has_pbn_file: Bool = false, has_new_file: Bool = false, has_old_file: Bool = false }
+data Tally { has_deal_file: Bool = false, has_new_file: Bool = false, has_old_file: Bool = false }
 
 pub fn Source.below(self, name: Str) -> Source {
   Source { name: "{@name.trim_suffix("/")}/{name}", path: "{@path}/{name}" }
@@ -91,8 +92,8 @@ fn gather(take reached: List<Reached>, names: Size) -> Listing {
       }
       :problem(message) => listing.problems.push(message)
       :other_files(count) => listing.passed_over += count
-      :end_of_named(name) => if tallies[from].lacks_pbn_files() {
-        listing.problems.push("{name}: no .pbn files in this folder")
+      :end_of_named(name) => if tallies[from].lacks_deal_files() {
+        listing.problems.push("{name}: no .pbn, .lin, .dup or .bri files in this folder")
       }
     }
   }
@@ -103,8 +104,8 @@ fn gather(take reached: List<Reached>, names: Size) -> Listing {
 fn Tally.add(edit self, item: Item, is_new: Bool) {
   match item {
     :folder(_) | :other_files(0) | :end_of_named(_) => return
-    :files(:in_folder(_, _)) => @has_pbn_file = true
-    :files(:lone(source)) | :pipe(source) => if is_pbn_name(source.name) { @has_pbn_file = true }
+    :files(:in_folder(_, _)) => @has_deal_file = true
+    :files(:lone(source)) | :pipe(source) => if is_deal_file(source.name) { @has_deal_file = true }
     :problem(_) | :other_files(_) => {}
   }
 
@@ -112,8 +113,8 @@ fn Tally.add(edit self, item: Item, is_new: Bool) {
 }
 
 // A folder whose files were all reached before needs none.
-fn Tally.lacks_pbn_files(self) -> Bool {
-  not @has_pbn_file and (@has_new_file or not @has_old_file)
+fn Tally.lacks_deal_files(self) -> Bool {
+  not @has_deal_file and (@has_new_file or not @has_old_file)
 }
 
 fn named_item(take source: Source, take real_path: Text?) -> Item {
@@ -204,12 +205,10 @@ fn items_in(folder: Folder, from: Int, place: Int, places: Places) -> List<Reach
 
 // A file that's also named outright is a place of its own, so it can't share a batch.
 fn fits_a_batch(entry: Entry, named: Map<Text, Place>) -> Bool {
-  entry.kind is :file and is_pbn_name(entry.name) and not named.has(entry.name)
+  entry.kind is :file and is_deal_file(entry.name) and not named.has(entry.name)
 }
 
-fn is_pbn_name(name: Str) -> Bool { name.bytes.ends_with_no_case_ascii(".pbn") }
-
-// Returns none for a file that isn't named as a PBN file, unless it's also `named` outright.
+// Returns none for a file that isn't named as a deal file, unless it's also `named` outright.
 fn odd_item(folder: Folder, entry: Entry, named: read Place?) -> Item? {
   source = folder.source.below(entry.name)
   kind = if entry.kind is :unknown { look_up(source) } else { entry.kind }
@@ -221,7 +220,7 @@ fn odd_item(folder: Folder, entry: Entry, named: read Place?) -> Item? {
   } else if named is some(place) and kind is not :file {
     // A pipe can only be opened by a path from the command line.
     :pipe(Source { name: source.name, path: place.path })
-  } else if named is not none or is_pbn_name(entry.name) {
+  } else if named is not none or is_deal_file(entry.name) {
     lone_item(source, kind)
   } else {
     none
