@@ -898,3 +898,86 @@ test "a LIN file is checked up to a bad key" with scenarios {
     expect run_command("tonight.pbn -a past.lin") == CommandResult { exit_code: 2, stdout, stderr }
   })
 }
+
+const endings: List<Text> = ["pbn", "lin", "dup", "bri"]
+
+// Numbers the boards from 1.
+fn saved_as(ending: Str, deals: [PlainDeal], edit rng: random.Rng) -> List<u8> {
+  match ending.lower_ascii() {
+    "lin" => deals.map(deal => "md|{samples.lin_deal(deal, edit rng)}|pg||\n").join("").into_bytes()
+    "dup" => deals.flat_map(deal => samples.machine_record(deal, 156, edit rng))
+    "bri" => deals.flat_map(deal => samples.machine_record(deal, 128, edit rng))
+    else => pbn_text(deals).into_bytes()
+  }
+}
+
+// Leaves out the files' endings, and the lines and records, which are all that's in brackets.
+fn without_formats(report: Str) -> Text {
+  var text = report.split('(').map(piece => piece.cut(')').1 else piece).join("")
+  for ending in endings { text = text.replace(".{ending}", "") }
+  text
+}
+
+test "the same boards give the same repeats and runs in any formats" (seed: u64) with scenarios {
+  var rng = random.new(seed)
+  options = ["", " -l 9", " -l K --fixed-seats", " --fixed-suits"][rng.below(4)]
+  with_tool(() => {
+    for name in ["new/a", "new/b", "past/a", "past/b"] {
+      deals = samples.related_deals(seed, edit rng) + [samples.base_deal(seed)]
+      ending = endings[rng.below(4)]
+      write_file("{name}.pbn", pbn_text(deals))
+      write_file("mixed/{name}.{ending}", saved_as(ending, deals, edit rng))
+    }
+
+    plain = run_command("new -a past{options}")
+    mixed = run_command("mixed/new -a mixed/past{options}")
+    expect (mixed.exit_code, mixed.stderr) == (1, "")
+    expect without_formats(mixed.stdout).replace("mixed/", "") == without_formats(plain.stdout)
+  })
+}
+
+test "a folder needs just one file of any format, however large" with scenarios {
+  set_time_limit(120s)
+  with_tool(() => {
+    var rng = random.new(1)
+    ending = each("LIN", "dup", "Bri")
+    write_file("set/big.{ending}", saved_as(ending, [shuffled_deal(6), shuffled_deal(5)], edit rng))
+    expect run_command("fresh.pbn -a set").stdout.contains("repeats set/big.{ending} board 2\n")
+
+    // A PBN file of this size would be read a window at a time.
+    write_file(
+      "set/big.{ending}",
+      if ending == "LIN" {
+        concat(["nt|{"-".repeat(300_000)}|", saved_as(ending, [shuffled_deal(5)], edit rng)])
+      } else {
+        saved_as(ending, [shuffled_deal(5)], edit rng)
+          + saved_as(ending, [shuffled_deal(6)], edit rng).repeat(2100)
+      },
+    )
+
+    expect run_command("fresh.pbn -a set").stdout.contains("repeats set/big.{ending} board 1\n")
+  })
+}
+
+test "a file of any format that can't all be read rules out the all-clear" with scenarios {
+  with_tool(() => {
+    var rng = random.new(1)
+    ending = each("lin", "dup", "bri")
+    (name, good) =
+      ("set/may.{ending}", saved_as(ending, [shuffled_deal(6), shuffled_deal(7)], edit rng))
+    write_file(
+      name,
+      each([], copy good[..good.size - 2], good + [0], pbn_text([shuffled_deal(6)]).into_bytes()),
+    )
+    for arguments in ["{name} -a old.pbn", "set", "fresh.pbn -a {name}", "fresh.pbn -a set"] {
+      run = run_command(arguments)
+      expect run.exit_code == 2
+      expect run.stdout.ends_with("THE CHECK IS INCOMPLETE: 1 problem in reading the deals.\n")
+      expect run.stderr.starts_with("repeats: {name}") and run.stderr.lines().size == 1
+    }
+
+    write_file(name, "")
+    expect run_command(name).stderr
+      == "repeats: {name}: no {ending.upper_ascii()} deals in this file\n"
+  })
+}
