@@ -112,6 +112,7 @@ fn check(options: Options) -> u8 {
     planned_boards: planned.boards,
     archived_boards: archived.boards,
     passed_over: planned_files.passed_over + archive_files.passed_over,
+    left_out: planned.left_out + archived.left_out,
     problems: problems.size,
   }
 

@@ -981,3 +981,126 @@ test "a file of any format that can't all be read rules out the all-clear" with 
       == "repeats: {name}: no {ending.upper_ascii()} deals in this file\n"
   })
 }
+
+test "a set that's saved in several formats counts once" with scenarios {
+  with_tool(() => {
+    write_file("tonight.bri", records_of(128, [
+      "020509141619222329303844490106101218213233363945464707111524252628343541424852",
+      "030607131516172124304144510409192031323336383943454901021018222325293437475052",
+    ]))
+    write_file("tonight.dup", records_of(156, [
+      "020509141619222329303844490106101218213233363945464707111524252628343541424852",
+      "030607131516172124304144510409192031323336383943454901021018222325293437475052",
+    ]))
+    write_file("tonight.pbn", numbered_from(13, [
+      "N:KT6.AQ965.QJ3.T5 A953.T7.9852.987 84.K432.K76.KQ62 QJ72.J8.AT4.AJ43",
+      "N:Q982.KQJ74.J.KT3 J6.98.T98532.J95 AK5.T653.Q74.742 T743.A2.AK6.AQ86",
+    ]))
+    write_file("past/may.bri", records_of(128, [
+      "101620242930333439424347510206141517182627284445505201030407111319232540464849",
+      "030506071520273336373943460409101125283031323441454912141819212426354244474852",
+    ]))
+    write_file("past/may.lin", concat([
+      "qx|o1|md|3SAQJ842H953DCA865,ST763H76DT96543CK,S5HQ84DQJ872CQJ73,|rh||ah|Board 1|sv|o|pg||\n",
+      "qx|o2|md|4S3HAT9742D6CQT762,SAK72HQJ65DQ3CA43,SQT98HK8DA8542CJ8,|rh||ah|Board 2|sv|o|pg||\n",
+    ]))
+    write_file("past/may.txt", "Pairs.\n")
+    stdout = """
+      Checked 2 planned boards and 2 archived boards.
+      Passed over 1 file not named *.pbn, *.lin, *.dup or *.bri.
+      Left out 3 files with the same name and deals as another.
+      No repeats.
+
+      """
+    expect run_command("tonight.bri ./tonight.dup tonight.pbn -a past")
+      == CommandResult { exit_code: 0, stdout }
+  })
+}
+
+test "a set that's turned, cut short or in another folder isn't a twin" with scenarios {
+  with_tool(() => {
+    write_file("tonight.pbn", numbered_from(1, [
+      "N:T9873.T2.J432.93 KJ642.J975.9.K65 5.Q86.AQT8765.Q7 AQ.AK43.K.AJT842",
+    ]))
+    write_file("past/may.pbn", numbered_from(1, [
+      "N:T9873.T2.J432.93 KJ642.J975.9.K65 5.Q86.AQT8765.Q7 AQ.AK43.K.AJT842",
+      "N:J.J85.KJ75.AJ642 K976.AT73.Q3.T95 AQ432.K942.96.73 T85.Q6.AT842.KQ8",
+    ]))
+    write_file("past/may.lin", concat([
+      "qx|o1|md|3S5HQ86DAQT8765CQ7,SAQHAK43DKCAJT842,ST9873HT2DJ432C93,|rh||ah|Board 1|sv|o|pg||\n",
+      "qx|o2|md|4SK976HAT73DQ3CT95,SAQ432HK942D96C73,ST85HQ6DAT842CKQ8,|rh||ah|Board 2|sv|o|pg||\n",
+    ]))
+    write_file("past/may.dup", records_of(156, [
+      "050607081218263037383945510204091113171921233241484910162022272931333435364247",
+      "050710162227313337394142460417202328303436404348505202060809141821252938444549",
+    ]))
+    write_file("past/may.bri", records_of(128, [
+      "050607081218263037383945510204091113171921233241484910162022272931333435364247",
+    ]))
+    write_file("past/spare/may.dup", records_of(156, [
+      "050607081218263037383945510204091113171921233241484910162022272931333435364247",
+      "041720232830343640434850520206080914182125293844454901031112131519242632354751",
+    ]))
+    stdout = """
+      EXACT REPEATS: all 52 cards match
+
+      tonight.pbn board 1 repeats past/may.bri board 1
+        exact: board 1 (line 2) is board 1 (record 1) unchanged
+
+      tonight.pbn board 1 repeats past/may.lin board 1
+        exact: board 1 (line 2) is board 1 (line 1) unchanged
+
+      tonight.pbn board 1 repeats past/may.pbn board 1
+        exact: board 1 (line 2) is board 1 (line 2) unchanged
+
+      tonight.pbn board 1 repeats past/spare/may.dup board 1
+        exact: board 1 (line 2) is board 1 (record 1) unchanged
+
+      Checked 1 planned board and 7 archived boards.
+      Left out 1 file with the same name and deals as another.
+      Planned boards that repeat exactly: 1
+
+      """
+    expect run_command("tonight.pbn -a past") == CommandResult { exit_code: 1, stdout }
+  })
+}
+
+test "a file with a problem isn't a twin, and nor are a planned and an archived one"
+    with scenarios {
+  with_tool(() => {
+    write_file("may.dup", records_of(156, [
+      "020812212631323840434451520104061719222428363739454703101113151620253034424849",
+      "021516172021273134384648510103061118192335404143444907080910142628303336424547",
+    ]))
+    write_file("may.pbn", numbered_from(1, [
+      "N:K73.72.T93.AJT32 AJ9.J964.K542.97 Q542.KQ83.J7.Q65 T86.AT5.AQ86.K84",
+      "N:K.KQJ87.AT73.863 AQ94.T95.6.AKJT5 8765.A2.KJ85.Q97 JT32.643.Q942.42",
+    ]))
+    write_file(
+      "may.bri",
+      records_of(128, [
+        "020812212631323840434451520104061719222428363739454703101113151620253034424849",
+        "021516172021273134384648510103061118192335404143444907080910142628303336424547",
+      ]) + "0102",
+    )
+    stdout = """
+      EXACT REPEATS: all 52 cards match
+
+      may.dup boards 1-2 repeat may.pbn boards 1-2, a run of 2
+        exact: board 1 (record 1) is board 1 (line 2) unchanged
+        exact: board 2 (record 2) is board 2 (line 5) unchanged
+
+      may.dup boards 1-2 repeat may.bri boards 1-2, a run of 2
+        exact: board 1 (record 1) is board 1 (record 1) unchanged
+        exact: board 2 (record 2) is board 2 (record 2) unchanged
+
+      Checked 2 planned boards and 4 archived boards.
+      Planned boards that repeat exactly: 2
+      THE CHECK IS INCOMPLETE: 1 problem in reading the deals.
+
+      """
+    stderr = "repeats: may.bri: record 3: this record has 4 bytes, not 128\n"
+    expect run_command("may.dup -a may.pbn -a may.bri")
+      == CommandResult { exit_code: 2, stdout, stderr }
+  })
+}

@@ -15,7 +15,7 @@ pub type Flaw = unreadable(Text) | no_deals | at_line(pbn.Problem)
 
 // A part is read in stretches, which are either the files from `first_file` on, or else the pieces
 // of that file between `marks`. If it keeps fingerprints, `ends` counts those up to each stretch's
-// end.
+// end. `left_out` counts the twins that were read with it, and aren't in any part.
 pub data Part {
   first_file: FileId,
   first_position: Int = 0,
@@ -25,6 +25,7 @@ pub data Part {
   ends: List<u32> = [],
   picked: List<Picked> = [],
   flaws: List<(FileId, Flaw)> = [],
+  left_out: Int = 0,
 }
 
 pub fn Part.add_file(

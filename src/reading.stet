@@ -4,10 +4,12 @@ import io
 import ./changes { Equivalence }
 import ./formats { Format }
 import ./large_files { LargeFile }
+import ./namesakes
 import ./parts { Goal, Part, Picked }
 import ./pbn { Board }
 import ./repeats { Placed }
 import ./sources { Batch, FileId, Listing, Source }
+import ./twins { Namesake }
 
 // A file no longer has the boards that it had when it was first read.
 pub data Changed {}
@@ -15,11 +17,15 @@ pub data Changed {}
 // A PBN file of more bytes than this isn't held whole.
 const largest_small_file = 256 << 10
 
-// A file's parts are in order, but the large files' come after the others.
+// A file's parts are in order, but those of large files and of namesakes come after the others.
 pub fn read_all(listing: Listing, goal: Goal, equivalence: Equivalence) -> List<Part> {
+  groups = namesakes.find(listing)
+  in_groups = Set.of(groups.flatten())
   numbers = List.filled_by(listing.batches.size, number => number)
-  batches =
-    cores.map(numbers, number => read_batch(listing.batches[number], number, goal, equivalence))
+  batches = cores.map(
+    numbers,
+    number => read_batch(listing.batches[number], number, in_groups, goal, equivalence),
+  )
   var all = List<Part>(), large = List<LargeFile>()
   all.reserve(batches.size)
   for (part, left) in take batches {
@@ -41,25 +47,63 @@ pub fn read_all(listing: Listing, goal: Goal, equivalence: Equivalence) -> List<
     }
   }
 
+  grouped = cores.map(groups, group => read_namesakes(listing, group, goal, equivalence))
+  for group_parts in take grouped { all.append(group_parts) }
   all
 }
 
-// Also returns the large files, which it leaves unread.
+// Each file is read whole and just once, so the boards that are kept are those that were compared.
+fn read_namesakes(
+  listing: Listing,
+  group: [FileId],
+  goal: Goal,
+  equivalence: Equivalence,
+) -> List<Part> {
+  require not group.is_empty()
+
+  var all = List<Part>(), files = List<Namesake>()
+  for id in group {
+    source = listing.source(id)
+    bytes = io.read(source.path) catch e {
+      all.push(Part { first_file: id, flaws: [(id, :unreadable(e.unquoted()))] })
+      continue
+    }
+
+    format = formats.of(source.name)
+    files.push(Namesake { id, format, contents: format.parse_file(bytes) })
+  }
+
+  for file in twins.without_twins(files) {
+    var part = Part { first_file: file.id }
+    part.add_file(file.id, file.contents, goal, equivalence)
+    part.finish()
+    all.push(part)
+  }
+
+  all[0].left_out = group.size - all.size
+  all
+}
+
+// Leaves unread the files that are `in_groups`, and the large ones, which it also returns.
 fn read_batch(
   batch: Batch,
   number: Int,
+  in_groups: Set<FileId>,
   goal: Goal,
   equivalence: Equivalence,
 ) -> (Part, List<LargeFile>) {
   var part = Part { first_file: FileId { batch: number, index: 0 } }, large = List<LargeFile>()
   match batch {
+    :lone(_) if in_groups.has(part.first_file) => part.skip_file()
     :lone(source) => read_file(edit part, edit large, part.first_file, source, goal, equivalence)
     :in_folder(folder, names) => {
       // A name is quicker to find in an open folder, but its whole path gives the right message.
       opened = some(io.Folder.open_to_read(folder.path)) catch _ { none }
       for index, name in names.split('/').list() {
         file = FileId { batch: number, index }
-        if opened is some(open)
+        if in_groups.has(file) {
+          part.skip_file()
+        } else if opened is some(open)
             and (some(open.read(name, largest_small_file)) catch _ { none }) is some(bytes) {
           part.add_file(file, formats.of(name).parse_file(bytes), goal, equivalence)
         } else {

@@ -13,6 +13,7 @@ pub data Report {
   planned_boards: Int,
   archived_boards: Int,
   passed_over: Int = 0,
+  left_out: Int = 0,
   problems: Int,
 }
 
@@ -122,6 +123,10 @@ fn Report.summary(self) -> Text {
     text.add(
       "Passed over {counted(@passed_over, "file")} not named *.pbn, *.lin, *.dup or *.bri.\n"
     )
+  }
+
+  if @left_out > 0 {
+    text.add("Left out {counted(@left_out, "file")} with the same name and deals as another.\n")
   }
 
   exact = @repeated_boards(:exact)

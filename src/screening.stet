@@ -14,8 +14,9 @@ import ./sieve { Sieve }
 import ./sources { FileId, Listing }
 import ./suspects
 
-// `sets` has the boards that need a closer look, by file, and `boards` counts all that were read.
-pub data Screened { sets: List<BoardSet>, boards: Int, problems: List<Text> }
+// `sets` has the boards that need a closer look, by file, and `boards` counts all that were
+// checked. `left_out` counts the files that weren't, since they're twins.
+pub data Screened { sets: List<BoardSet>, boards: Int, left_out: Int, problems: List<Text> }
 
 // More bits would make fewer false suspects, but a large plan's sieve would outgrow the caches.
 const sieve_bits_each = 8
@@ -112,6 +113,7 @@ fn gather(listing: Listing, parts: [Part], take picks: List<Picked>) -> Screened
   Screened {
     sets: sets_of(listing, picks),
     boards: parts.sum(part => part.boards),
+    left_out: parts.sum(part => part.left_out),
     problems: problems_in(listing, parts),
   }
 }
