@@ -1104,3 +1104,144 @@ test "a file with a problem isn't a twin, and nor are a planned and an archived 
       == CommandResult { exit_code: 2, stdout, stderr }
   })
 }
+
+// Each kind has deal 4 just once, and no two kinds have exactly the same deals in the same order.
+fn set_of_kind(kind: Int) -> List<PlainDeal> {
+  (first, second) = (shuffled_deal(4), shuffled_deal(6))
+  var near = second
+  near.owners.swap(
+    0,
+    second.owners.find_where(seat => seat != second.owners[0]) else panic("a misdeal"),
+  )
+  match kind {
+    0 => [first, second]
+    1 => [second, first]
+    2 => [first]
+    3 => [first, near]
+    4 => [first, second.changed(PlainChange { turns: 1, new_suits: [0, 1, 2, 3] })]
+    else => [first, second.changed(PlainChange { turns: 0, new_suits: [1, 0, 2, 3] })]
+  }
+}
+
+data Saved { stem: Text, ending: Text, kind: Int, has_problem: Bool }
+
+fn Saved.path(self) -> Text { "{@stem}.{@ending}" }
+
+fn Saved.is_left_out(self, among: [Saved]) -> Bool {
+  not @has_problem and among.any(other => {
+    (other.stem, other.kind, other.has_problem) == (@stem, @kind, false)
+      and (endings.find(other.ending.lower_ascii()) else 0)
+        < (endings.find(@ending.lower_ascii()) else 0)
+  })
+}
+
+test "just the later twins are left out, and the rest keep their places" (seed: u64)
+    with scenarios {
+  with_tool(() => {
+    var rng = random.new(seed), files = List<Saved>()
+    for stem in ["club/b/c/may", "club/b/may.2", "club/b/may", "club2/May", "club2/may"] {
+      for ending in ["DUP", "bri", "dup", "lin", "pbn"] {
+        if stem != "club/b/c/may" and rng.below(2) == 0 { continue }
+        kind = if rng.below(3) == 0 { rng.below(6) } else { 0 }
+        file = Saved { stem, ending, kind, has_problem: rng.below(6) == 0 }
+        damage = if file.has_problem { "\{" } else { "" }
+        write_file(file.path(), concat([saved_as(ending, set_of_kind(kind), edit rng), damage]))
+        files.push(file)
+      }
+    }
+
+    // The files are reached through their folders, or else one by one, in any order and spelling.
+    write_file("club2/notes.txt", "")
+    var names = files.map(file => file.path()), named: List<Text> = ["club", "club2"]
+    if rng.below(2) == 0 or not names.any(name => name.starts_with("club2")) {
+      rng.shuffle(edit files)
+      names = List.filled_by(
+        files.size,
+        at => respelled(files[at].path(), "{at}.{files[at].ending}", edit rng),
+      )
+      named = names
+    }
+
+    is_planned = rng.below(2) == 0
+    write_file("probe.pbn", pbn_text([shuffled_deal(4)]))
+    run = run_command(
+      if is_planned {
+        "{named.join(" ")} -a probe.pbn -l K"
+      } else {
+        "probe.pbn -a {named.join(" -a ")} -l K"
+      }
+    )
+
+    kept = List.filled_by(files.size, at => at).filter(at => not files[at].is_left_out(files))
+    expect run.stdout.lines()
+        .filter(line => line.contains("probe.pbn"))
+        .map(line => "{line.words().list()[if is_planned { 0 } else { 4 }]}")
+      == kept.map(at => names[at])
+
+    boards = kept.sum(at => set_of_kind(files[at].kind).size)
+    expect run.stdout.contains(" {boards} {if is_planned { "planned" } else { "archived" }} board")
+    left_out = files.size - kept.size
+    expect run.stdout.contains("Left out") == (left_out > 0)
+    expect left_out == 0 or run.stdout.contains("Left out {left_out} file")
+    expect run.stderr.lines().size == files.count(file => file.has_problem)
+  })
+}
+
+test "a twin is known by where it really is, and may be named outright with any ending"
+    with scenarios {
+  with_tool(() => {
+    var rng = random.new(1)
+    deals = [shuffled_deal(6), shuffled_deal(7)]
+    for ending in ["lin", "bri"] {
+      write_file("past/may.{ending}", saved_as(ending, deals, edit rng))
+    }
+
+    name = each("past/may.txt", "past/may")
+    write_file(name, pbn_text(deals))
+    make_link("past/may.bri", "latest.bri")
+    make_link("past", "shelf")
+    stdout = "Checked 2 planned boards and 2 archived boards.\n"
+      + "Left out 2 files with the same name and deals as another.\nNo repeats.\n"
+    expect run_command("fresh.pbn -a latest.bri -a shelf -a {name} -a past/may.lin")
+      == CommandResult { stdout }
+  })
+}
+
+test "files with no deals, or that can't be read, are never left out as twins" with scenarios {
+  with_tool(() => {
+    var rng = random.new(1)
+    for ending in endings {
+      write_file("past/empty.{ending}", "")
+      write_file("past/may.{ending}", saved_as(ending, [shuffled_deal(5)], edit rng))
+    }
+
+    set_mode("past/may.pbn", 0)
+    set_mode("past/may.bri", 0)
+    run = run_command("fresh.pbn -a past")
+    expect run.stderr.lines().size == 6
+    expect run.stdout.contains("fresh.pbn board 2 repeats past/may.lin board 1\n")
+    expect run.stdout.contains("1 archived board.\nLeft out 1 file ")
+  })
+}
+
+test "whichever calls the disk fails, a twin hides no deal" with scenarios {
+  set_time_limit(120s)
+  with_tool(() => {
+    var rng = random.new(1)
+    for ending in ["pbn", "dup"] {
+      write_file("new/june.{ending}", saved_as(ending, [shuffled_deal(7)], edit rng))
+      write_file("past/may.{ending}", saved_as(ending, [shuffled_deal(7)], edit rng))
+    }
+
+    whole = run_command("new -a past")
+    expect whole.stdout.contains("Left out 2 files")
+    more_than_all = 60
+    passing = each(0..=more_than_all)
+    scenarios.main_host().edit_disk((edit disk) => { disk.failing_calls = [passing] })
+    run = run_command("new -a past")
+    if run != whole {
+      expect run.exit_code == 2 and run.stderr != "" and passing < more_than_all
+      expect run.stdout.contains("THE CHECK IS INCOMPLETE")
+    }
+  })
+}

@@ -68,6 +68,28 @@ wait
 cat past/a.pbn | { cat old.pbn | expect_exit 1 "$PROGRAM" new.pbn -a /dev/fd/3 -a /dev/stdin; } 3<&0
 expect_text out '2 archived boards.'
 
+# A pipe can be a twin, though it can only be read once.
+mkdir twins
+mkfifo twins/a.pbn
+echo 'md|3S876H5432DAKQCJT9,S5432HAKQDJT9C876,SAKQHJT9D876C5432,|' > twins/a.lin
+timeout 20 sh -c 'cat old.pbn > twins/a.pbn' &
+expect_exit 1 timeout 20 "$PROGRAM" twins/a.lin twins/a.pbn -a old.pbn
+expect_text out 'twins/a.pbn board 1 repeats old.pbn board 1'
+expect_text out 'Left out 1 file'
+wait
+
+# Twins are found through a link to their folder, but not by a stray byte that's only shown alike.
+rm twins/a.pbn
+cp old.pbn twins/a.pbn
+ln -s twins shelf
+expect_exit 0 "$PROGRAM" shelf/a.lin "$PWD/twins/a.pbn"
+cp old.pbn "twins/$(printf '\200').pbn"
+cp twins/a.lin "twins/$(printf '\200').lin"
+cp twins/a.lin "twins/$(printf '\201').lin"
+expect_exit 1 "$PROGRAM" new.pbn -a "twins/$(printf '\200').lin" -a shelf
+expect_text out '3 archived boards.'
+expect_text out 'Left out 2 files'
+
 # A folder is the same through a link, or in full.
 expect_exit 1 "$PROGRAM" new.pbn -a past/more -a "$PWD/elsewhere" -a past/more/../elsewhere/b.pbn
 expect_text out 'repeats past/more/b.pbn board 1'
