@@ -8,6 +8,7 @@ import subprocess
 import time
 
 SESSIONS, BOARDS = 40 * 365, 36
+IS_SEAT = [bytes(owner == seat for owner in range(256)) for seat in range(4)]
 rng = random.Random(1)
 
 
@@ -48,6 +49,29 @@ def save(path, deals):
         file.writelines(game(at + 1, deal) for at, deal in enumerate(deals))
 
 
+@functools.cache
+def holding(suit, ranks):
+    """Returns a hand's suit as LIN and as a record write it. `ranks` has a 1 for each that's held."""
+    held = [rank for rank in range(13) if ranks[rank]]
+    return ("SHDC"[suit] + "".join("AKQJT98765432"[rank] for rank in held),
+            "".join(f"{13 * suit + rank + 1:02}" for rank in held))
+
+
+def in_other_formats(deals):
+    """Takes each deal as bytes, and returns the texts by their endings."""
+    lin, cards = [], []
+    for at, deal in enumerate(deals):
+        north, east, south, west = (
+            [holding(suit, held[13 * suit:13 * suit + 13]) for suit in range(4)]
+            for held in map(deal.translate, IS_SEAT))
+        hands = ",".join("".join([suit[0] for suit in hand]) for hand in (south, west, north))
+        lin.append(f"qx|o{at + 1}|pn|a,b,c,d|st||md|3{hands},|sv|o|mb|1N|mb|p|mb|p|mb|p|pg||\n")
+        cards.append("".join([suit[1] for suit in north + east + south]))
+    return {"lin": "".join(lin),
+            "dup": "".join(record.ljust(156) for record in cards),
+            "bri": "".join(record.ljust(128) for record in cards)}
+
+
 def check(arguments, expected_code):
     start = time.monotonic()
     run = subprocess.run([os.environ["PROGRAM"], *arguments], capture_output=True, text=True)
@@ -57,10 +81,11 @@ def check(arguments, expected_code):
 
 
 os.mkdir("archive")
-kept, shapes = {}, collections.Counter()
+kept, shapes, sessions = {}, collections.Counter(), []
 for session in range(SESSIONS):
     deals = [shuffled() for _ in range(BOARDS)]
     save(f"archive/{session:05}.pbn", deals)
+    sessions.append(list(map(bytes, deals)))
     shapes.update(map(aces_and_shape, deals))
     if session in (0, 7000, SESSIONS - 1):
         kept[session] = deals
@@ -74,8 +99,9 @@ near[12], near[low_card] = near[low_card], near[12]
 planned[35] = disguised(near)
 save("tonight.pbn", planned)
 
-lines = check(["tonight.pbn", "--archive", "archive", "--ignore-low", "9"], 1)
-assert lines == [
+tonight = ["tonight.pbn", "--ignore-low", "9", "--archive"]
+report = check([*tonight, "archive"], 1)
+assert report == [
     "EXACT REPEATS: all 52 cards match",
     "tonight.pbn board 1 repeats archive/00000.pbn board 1",
     "tonight.pbn boards 5-16 repeat archive/07000.pbn boards 21-32, a run of 12",
@@ -84,7 +110,7 @@ assert lines == [
     "Checked 36 planned boards and 525,600 archived boards.",
     "Planned boards that repeat exactly: 13",
     "Planned boards that repeat only if cards from 2 to 9 are ignored: 1",
-], lines
+], report
 
 lines = check(["archive"], 0)
 assert lines == ["Checked 525,600 planned boards and 0 archived boards.", "No repeats."], lines
@@ -137,3 +163,26 @@ for arguments in (["longer.pbn", "--archive", "long.pbn"], ["long.pbn", "longer.
     assert lines[1:-2] == [
         "longer.pbn boards 501-25500 repeat long.pbn boards 1-25000, a run of 25000"
     ], lines[:10]
+
+# The sessions are saved again in the other formats, beside their PBN files and as one file each.
+os.mkdir("joined")
+for session, deals in enumerate(sessions):
+    for ending, text in in_other_formats(deals).items():
+        for path in (f"archive/{session:05}.{ending}", f"joined/all.{ending}"):
+            with open(path, "a") as file:
+                file.write(text)
+
+left_out = "Left out 43,800 files with the same name and deals as another."
+lines = check([*tonight, "archive"], 1)
+assert lines == report[:-2] + [left_out] + report[-2:], lines
+lines = check(["archive"], 0)
+assert lines == ["Checked 525,600 planned boards and 0 archived boards.", left_out, "No repeats."]
+
+# Here the export loses its last board, which has no deal.
+os.truncate("export/all.pbn", os.path.getsize("export/all.pbn") - len('[Board "99"]\r\n'))
+os.rename("export/all.pbn", "joined/all.pbn")
+lines = check([*tonight, "joined"], 1)
+assert lines[2] == "tonight.pbn boards 5-16 repeat joined/all.pbn boards 21-32, a run of 12", lines
+assert lines[-4:] == [report[-3], left_out.replace("43,800", "3"), *report[-2:]], lines
+lines = check(["joined/all.bri", "joined/all.dup", "tonight.pbn"], 1)
+assert lines[2] == "tonight.pbn boards 5-16 repeat joined/all.dup boards 252021-252032, a run of 12"
