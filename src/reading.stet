@@ -61,8 +61,35 @@ fn read_namesakes(
 ) -> List<Part> {
   require not group.is_empty()
 
+  // A file that can't be read, or that has a problem, leaves a flaw.
+  claim if every part in result { part.flaws.is_empty() } {
+    not io.read failed _
+      and Format.parse_file.calls.size == group.size
+      and every Format.parse_file(_, _) returned contents { not twins.has_problem(contents) }
+  }
+
+  // All that was read is compared, and all that's kept is checked.
+  claim before twins.without_twins(compared) {
+    every Format.parse_file(_, _) returned contents {
+      any file in compared { file.contents == contents }
+    }
+  }
+
+  claim last twins.without_twins returned kept and every file in kept {
+    Part.add_file(_, file.id, file.contents, goal, equivalence) called
+  }
+
   var all = List<Part>(), files = List<Namesake>()
-  for id in group {
+  for done, id in group {
+    invariant io.read failed _ or Format.parse_file.calls.size == done
+    invariant if io.read failed _ {
+      any part in all { not part.flaws.is_empty() }
+    }
+
+    invariant every Format.parse_file(_, _) returned contents {
+      any file in files { file.contents == contents }
+    }
+
     source = listing.source(id)
     bytes = io.read(source.path) catch e {
       all.push(Part { first_file: id, flaws: [(id, :unreadable(e.unquoted()))] })
@@ -73,7 +100,17 @@ fn read_namesakes(
     files.push(Namesake { id, format, contents: format.parse_file(bytes) })
   }
 
-  for file in twins.without_twins(files) {
+  kept_files = twins.without_twins(files)
+  for done, file in kept_files {
+    invariant if every part in all { part.flaws.is_empty() } {
+      not io.read failed _
+        and every added in kept_files[..done] { not twins.has_problem(added.contents) }
+    }
+
+    invariant every added in kept_files[..done] {
+      Part.add_file(_, added.id, added.contents, goal, equivalence) called
+    }
+
     var part = Part { first_file: file.id }
     part.add_file(file.id, file.contents, goal, equivalence)
     part.finish()
