@@ -58,7 +58,7 @@ spec fn is_recorded(hands: Hands, layout: Layout) -> Bool {
   }
 }
 
-proof fn adding_a_card(holding: Holding, rank: Rank) {
+pub proof fn adding_a_card(holding: Holding, rank: Rank) {
   spec more = holding | (u32(1) << (2 * rank))
   claim ((holding & (u32(1) << (2 * rank))) != 0) == (copies(holding, rank) == 1)
   claim copies(holding, rank) == 1 or more.count_ones() == holding.count_ones() + 1
