@@ -23,14 +23,33 @@ table Snag        | message: Str {
 data Game { line: Int, number: u32?, deal: [u8]? }
 
 type Collector { contents: Contents = Contents {}, last_number: Int = 0, last_deal: Deal? = none }
+  claim if @last_deal is some(deal) { @contents.boards.last()?.deal == deal }
+
+spec fn has_board_for(contents: Contents, text: [u8]) -> Bool {
+  any board in contents.boards { lin_notation.spells(text, board.deal.layout) }
+}
 
 pub fn parse_file(bytes: [u8]) -> Contents {
+  // Unless there's a problem, the pairs go on to the file's end, and every deal in them is a board.
+  claim last pairs_in returned found
+    and (result.problems.size > 0
+      or found.1 is none and every pair in found.0 {
+        if pair.key is :deal { has_board_for(result, pair.value) }
+      })
+
   (pairs, halt) = pairs_in(bytes.strip_prefix("\u{feff}") else bytes)
   var games = games_in(pairs), collector = Collector {}
 
   // The last board's deal may be in the part that's unread.
   if halt is not none and games.last() is some(game) and game.deal is none { _ = games.pop() }
-  for game in games { collector.add(game) }
+  for done, game in games {
+    invariant collector.contents.problems.size > 0 or every added in games[..done] {
+      added.deal is some(text) and has_board_for(collector.contents, text)
+    }
+
+    collector.add(game)
+  }
+
   if halt is some((line, snag)) { collector.refuse(line, snag.message) }
   collector.contents
 }
@@ -64,9 +83,21 @@ table key_of(first: u8, second: u8) -> Key? {
   _   | _   => none
 }
 
+spec fn has_game_for(games: [Game], text: [u8]) -> Bool {
+  any game in games { game.deal == text }
+}
+
 fn games_in(pairs: [Pair]) -> List<Game> {
+  claim every pair in pairs {
+    if pair.key is :deal { has_game_for(result, pair.value) }
+  }
+
   var games = List<Game>()
-  for pair in pairs {
+  for done, pair in pairs {
+    invariant every seen in pairs[..done] {
+      if seen.key is :deal { has_game_for(games, seen.value) }
+    }
+
     match pair.key {
       :board => games.push(Game { line: pair.line, number: first_number(pair.value), deal: none })
       :deal => if edit games.last() is some(game) and game.deal is none {
@@ -91,6 +122,12 @@ fn first_number(value: [u8]) -> u32? {
 }
 
 fn Collector.add(edit self, game: Game) {
+  claim (old @contents.boards).is_prefix_of(@contents.boards)
+  claim @contents.problems.size > old @contents.problems.size
+    or @contents.problems == old @contents.problems
+      and game.deal is some(text)
+      and has_board_for(@contents, text)
+
   number = if game.number is some(given) { Int(given) } else { @last_number + 1 }
   is_same_board = number == replace(edit @last_number, number)
   earlier_deal = @last_deal.take()
