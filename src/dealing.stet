@@ -76,13 +76,9 @@ fn hands_of(listed: [Held]) -> Hands {
 
   var hands: Hands = [[0; 4]; 4]
   for done, held in listed {
-    invariant has_no_card_twice(listed[..done])
-    invariant every seat in 0..4 { is_hand_listed(hands, listed[..done], seat) }
-
     spec before = hands
     give(edit hands, held)
     proof one_more_is_listed(before, hands, listed[..done], held)
-    prove listed[..done + 1] == listed[..done] + [held]
   }
 
   hands

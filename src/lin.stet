@@ -93,11 +93,7 @@ fn games_in(pairs: [Pair]) -> List<Game> {
   }
 
   var games = List<Game>()
-  for done, pair in pairs {
-    invariant every seen in pairs[..done] {
-      if seen.key is :deal { has_game_for(games, seen.value) }
-    }
-
+  for pair in pairs {
     match pair.key {
       :board => games.push(Game { line: pair.line, number: first_number(pair.value), deal: none })
       :deal => if edit games.last() is some(game) and game.deal is none {

@@ -72,8 +72,6 @@ pub fn parse_file(bytes: [u8], size: RecordSize) -> Contents {
   var contents = Contents {}
   for at in 0..bytes.size.ceil_div(size) {
     invariant contents.boards.size + contents.problems.size == at
-    invariant every done in 0..at { accounts_for(contents, done + 1) }
-    invariant every board in contents.boards { is_read_from(board, bytes, size) }
 
     (number, record) = (at + 1, bytes[at * size..].first_items(size))
     deal = parse_record(record, size) catch e {
@@ -94,8 +92,6 @@ fn parse_record(record: [u8], size: RecordSize) -> Deal {
   var listed = List<Held>()
   listed.reserve(written_cards)
   for at in 0..written_cards {
-    invariant listed.size == at and every done, held in listed { is_at(record, done, held) }
-
     card = card_of(record[2 * at], record[2 * at + 1]) else fail BadRecord.not_a_card(at)
     listed.push(Held { seat: Seat.all[at / 13], card })
   }

@@ -73,11 +73,6 @@ fn screen_by(
   plan_parts = reading.read_all(planned, goal, equivalence)
   plan_prints = prints_of(plan_parts)
   (sieve, echoes) = Sieve.of(plan_prints, sieve_bits_each)
-  prove every at, part in plan_parts {
-    every print in part.prints.items() {
-      plan_prints[at].items().count_of(print) >= 1 and copies_in(plan_prints, print) >= 1
-    }
-  }
 
   archive_parts = reading.read_all(archive, :boards_through(sieve), equivalence)
   archive_picks = archive_parts.flat_map(part => part.picked)

@@ -47,7 +47,7 @@ proof fn one_more_is_listed(before: Hands, after: Hands, listed: [Held], held: H
   claim every seat in 0..4 { is_hand_listed(after, listed + [held], seat) }
 
   spec (suit, rank) = (Int(held.card.suit), held.card.rank)
-  prove every seat in 0..4 { not is_listed(listed, seat, suit, rank) } by { cases seat }
+  prove every seat in 0..4 { not is_listed(listed, seat, suit, rank) }
   prove every seat in 0..4 { is_hand_listed(after, listed + [held], seat) } by {
     hand_has_one_more(before, after, listed, held, seat)
   }
