@@ -29,12 +29,21 @@ Planned boards that repeat exactly: 3
 Planned boards that repeat only if cards from 2 to 9 are ignored: 1
 ```
 
-Name PBN files, or folders, which are searched at any depth for `*.pbn`. The least that a file needs
-is a line for each deal, such as
+Name files, or folders, which are searched at any depth for these endings, in either case. A named
+file with any other ending is read as PBN.
+
+| Ending | Format | A board is shown with its |
+|-|-|-|
+| `.pbn` | Portable Bridge Notation | line |
+| `.lin` | An online evening. Only the keys `md`, `qx` and `ah` matter | line |
+| `.dup`, `.bri` | A dealing machine's set, with 156 or 128 bytes for each board | record |
+
+The least that a PBN file needs is a line for each deal, such as
 `[Deal "N:AKQ.JT9.876.5432 JT9.876.5432.AKQ 876.5432.AKQ.JT9 5432.AKQ.JT9.876"]`.
 Text outside a Deal tag isn't a deal. So a mistyped tag such as `[Dael "N:…"]` in a game with no Board
-tag, or a game in a closed comment, is passed over without a word. The way to notice that is the count
-of boards at the end of the report, so compare it with the number that you expect.
+tag, or a game in a closed comment, is passed over without a word. So is a LIN deal with no `qx`
+whose key is mistyped as two other letters. The way to notice that is the count of boards at the end
+of the report, so compare it with the number that you expect.
 
 | Option | What it does |
 |-|-|
@@ -50,13 +59,19 @@ but the first as planned.
 An archived file is read once, however often it's reached and however its path is spelled, so
 `-a past -a past/2025` is the same as `-a past`. A copy is another file.
 
+A set that's saved in several formats side by side, such as `may.pbn` and `may.dup`, counts once. Such
+*twins* are both planned or both archived, have the same folder and name, are read without a problem,
+and hold exactly the same deals in the same order. Only the first of PBN, LIN, DUP and BRI is checked,
+and the summary says how many files were left out. Files that differ at all in their deals are each
+checked in full.
+
 It exits with 0 if there are no repeats, and 1 if there are some. If a file or a deal can't be read,
 it says which on standard error, checks the rest, and exits with 2, as it does for a wrong option.
 
 ## Speed
-These times are for 400 years of daily sessions (5,256,000 deals, 2.3 GB) on four cores with AVX-512,
-with the files in the system's cache. Forty years take about a tenth as long, and under 8 MB.
-`--ignore-low 9` adds about a tenth at most, and a processor with only AVX2 about a third.
+These times are for 400 years of daily sessions (5,256,000 deals, 2.3 GB of PBN) on four cores with
+AVX-512, with the files in the system's cache. Forty years take about a tenth as long, and under
+8 MB. `--ignore-low 9` adds about a tenth at most, and a processor with only AVX2 about a third.
 
 | Checking | As 146,000 files | As one file |
 |-|-|-|
@@ -67,7 +82,7 @@ with the files in the system's cache. Forty years take about a tenth as long, an
 Over half of that time is the system's, in opening and copying the files.
 
 1. Folders are listed and read on all cores (src/sources.stet, src/reading.stet). So is a large
-   file, a window at a time (src/large_files.stet).
+   PBN file, a window at a time (src/large_files.stet).
 2. Vector code finds the games (src/games.stet), and checks eight deals at once, packing each card's
    owner into two bits (src/tidy_deals.stet). Unusual text takes a slower, general path.
 3. Vector shuffles rotate each deal's seats and sort its suits to reach a standard form
@@ -76,6 +91,10 @@ Over half of that time is the system's, in opening and copying the files.
 4. Only the planned boards' fingerprints are kept, and the archive is sifted by them. The few planned
    boards whose fingerprints are shared are read again (src/screening.stet).
 5. The boards that are left are matched by their whole standard forms (src/repeats.stet).
+
+A LIN, DUP or BRI file is read whole, on one core, and so is a PBN file that has one of those beside it
+under the same name (src/namesakes.stet). Forty years saved in all four formats take 0.4 s and 20 MB as
+58,400 files, or 1.3 s and 240 MB as one file in each.
 
 A pipe is read whole, and makes the program keep every planned board. Every matching pair is held
 until it's printed. Forty years against themselves take well under a second up to `-l Q`. With `-l K`,
@@ -86,16 +105,26 @@ with the square of the archive.
 The proofs say that an answer is right if the program gives one, and not that it never crashes.
 `stet prove --list-claims` lists the claims, and the longer arguments are in src/proofs.
 
-- **Deals.** A deal's text is accepted just when it has every card once and thirteen in each hand, and
+- **Deals.** A PBN deal's text is accepted just when it has every card once and thirteen in each hand, and
   the packed deal gives each card to the hand that it's written in. The vector reader accepts only
-  such texts, as the same deals.
-- **Files.** The fast PBN reader finds the same boards as the plain one (src/plain_pbn.stet), and
+  such texts, as the same deals. A LIN deal or a record is accepted only if no card is written twice and
+  each written hand has thirteen, and the packed deal gives each hand just the cards that are written
+  for it. Only East's hand in LIN, and West's in a record, can be left to hold the rest. That a good one
+  is never refused is only tested.
+- **PBN files.** The fast PBN reader finds the same boards as the plain one (src/plain_pbn.stet), and
   problems on the same lines. Both follow the rules in src/pbn_rules.stet, by which each game is a
   board, a problem, or the board before at another table. A game needs a Board or a Deal tag outside
   any comment or string, and other text is passed over. A string, or a `;` or `%` comment, never
   hides a tag that begins a later line. Reading in stretches finds the same, wherever they're cut. A
   large file's windows hold its real bytes, if it doesn't change meanwhile, and its pieces meet with
   no gap or overlap.
+- **Other files.** Each record of a DUP or BRI file, even a short last one, is a board or a problem
+  under its own number, and a board comes only from a whole record. Unless a LIN file has a problem,
+  each `md` among its pairs is the deal of one of its boards. Finding the pairs is only tested.
+- **Twins.** Among the files that are compared, one is left out just when another in an earlier format
+  has exactly the same deals in the same order, and neither has a problem. So each file's deals are
+  those of one that's checked, and a problem is recorded if any of them has one or can't be read.
+  Choosing the files to compare, by folder and name, is only tested.
 - **Standard forms.** The list of changes has just those that are allowed. Two deals have the same
   standard form just when one of those changes matches all the cards that count and all sixteen suit
   lengths, and then they have the same fingerprint too. The vector code gives the plain version's
@@ -112,7 +141,7 @@ The proofs say that an answer is right if the program gives one, and not that it
   joined, provided that no pair of boards was found twice.
 - **The all-clear.** The check ends with 0, and chooses "No repeats." as its last line, just when no
   repeat was found and no problem was recorded. A recorded problem makes it end with 2. One is
-  recorded if a file that's read whole can't be read, has no boards, or has a game that can't be read.
+  recorded if a file that's read whole can't be read, has no boards, or its reader finds a problem.
 
 ## What's only tested
 The proofs above are of separate steps. So "no repeat is missed" is tested from end to end, by
@@ -126,15 +155,21 @@ comparing the whole command with a plain version that tries every change on ever
   file's pieces to their lines and positions, reading it whole if that fails, and fetching the suspects.
   One test fails each of the disk's calls in turn, and expects the whole report or one that says it's
   incomplete.
+- That the same boards give the same repeats and runs in any formats, and which reader and record size
+  a file's ending picks.
+- A LIN file's pairs, lines and board numbers, which are compared with a plain version, and that a bad
+  key, an unfinished pair or a board with no deal is a problem.
+- Which files are compared as twins, and that those that are kept have their own places. One test draws
+  files, spells their names in several ways, and works out from the rules which have to be left out.
 - That each pair is reported once, that no board repeats itself, and that the change shown is the
   simplest. (A planned file that's named again does repeat itself.)
 - Noticing a comment that has lost its closing brace, or a part of a file that's in UTF-16. The tests
   write known deals, damage or join the files, and expect every deal or a problem.
 - The report's words: its labels and totals, and that following the printed changes turns the earlier
   deal into the planned one.
-- That src/pbn_rules.stet is what PBN means, that both readers word a problem alike, and that usual
+- That src/pbn_rules.stet is what PBN means, that both PBN readers word a problem alike, and that usual
   files take the fast paths.
 
 ## What's checked as it runs
 - Planned boards that are read again must still have the fingerprints that they had.
-- A large file's size, identity and time of change must be the same after it's read as before.
+- A large PBN file's size, identity and time of change must be the same after it's read as before.

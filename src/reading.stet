@@ -52,7 +52,8 @@ pub fn read_all(listing: Listing, goal: Goal, equivalence: Equivalence) -> List<
   all
 }
 
-// Each file is read whole and just once, so the boards that are kept are those that were compared.
+// The boards that are kept come from the reading that's compared, since a file could change before
+// a second one, and a pipe would be empty.
 fn read_namesakes(
   listing: Listing,
   group: [FileId],
