@@ -1,5 +1,10 @@
 # Notes
 
+## Open questions
+- Should `--boards` go by a left-out twin's numbers too? Twins may number the same deals differently, as
+  when `event.pbn` has boards 25-48 and `event.dup` has records 1-24. For now only the checked file's
+  numbers count, since those are the ones that the report shows.
+
 ## Rules that must always hold
 1. A deal is accepted only if it has every card once, and thirteen in each hand.
 2. No repeat is missed: whatever a plain search through all the allowed changes finds is reported.
@@ -13,6 +18,7 @@
    because it was taken for another.
 9. The same boards give the same repeats and runs, whichever formats they're in.
 10. Leaving out a twin never hides a deal or a problem.
+11. A board that `--boards` skips is never listed as a repeat, or as what another board repeats.
 
 ## Other rules
 - A mirror image isn't a repeat, as when East and West have swapped hands and North and South haven't.
@@ -52,6 +58,17 @@
   out for that, since that would clear a set that was picked from the archive by mistake.
 - Part of a planned file may be read twice. If its deals have changed in between, the check starts
   again and reads each file once.
+
+### Choosing boards
+- What can't be read is a problem even if its number is outside the range (rule 6). It counts as
+  neither chosen nor skipped.
+- Twins are found by all their deals, before any board is skipped. A twin that's left out adds nothing
+  to the count of skipped boards.
+- That no board is chosen is one problem for the whole plan. One file may have none if another has some.
+- FROM and TO are digits alone, and may be 0, have leading zeros or be of any size. If `--boards` is
+  given twice, the last one counts, as with `-l`.
+- If a planned file is only renumbered between its two readings, the repeats go by its new numbers, and
+  the counts of chosen and skipped boards by its old ones.
 
 ### LIN
 - A deal is on the line of its `md` key. It takes the first number in its own `qx`, else in the first
