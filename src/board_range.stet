@@ -21,6 +21,8 @@ pub BoardRange is FromText {
   }
 }
 
+pub fn BoardRange.has(self, number: Int) -> Bool { @from <= number <= @to }
+
 // Orders whole numbers, however large.
 fn magnitude(digits: Str) -> (Int, Str) {
   significant = digits.trim_start_chars("0")

@@ -32,7 +32,7 @@ test "a file's parts have what the plain reader finds, however it's divided" (se
   var rng = random.new(seed)
   text = any_text(edit rng)
   expected = plain_pbn.plain_parse_file(text)
-  found = parts_of(text, :fingerprints_and_boards, any_sizes(edit rng))
+  found = parts_of(text, :fingerprints_and_boards(none), any_sizes(edit rng))
   expect found.flat_map(part => part.picked).map(pick => (pick.placed.position, pick.placed.board))
     == List.filled_by(expected.boards.size, at => (at, expected.boards[at]))
 
@@ -48,7 +48,7 @@ test "each stretch can be read again from its marks" (seed: u64) {
   var rng = random.new(seed), boards = List<Board>()
   text = any_text(edit rng)
   sizes = any_sizes(edit rng)
-  for part in parts_of(text, :fingerprints, sizes) {
+  for part in parts_of(text, :fingerprints(none), sizes) {
     expect part.first_position == boards.size
     for stretch in 0..part.ends.size {
       again =
@@ -74,14 +74,14 @@ test "every job guesses right in a usual file, even of several tables' results" 
   (large, sizes) = (saved(usual_export()), Sizes { window: 1500, margin: 1000, job: 2000 })
   attempts = List.filled_by(
     large.details.size.ceil_div(sizes.job),
-    job => attempt(large, job * sizes.job, :fingerprints, exact_only, sizes),
+    job => attempt(large, job * sizes.job, :fingerprints(none), exact_only, sizes),
   )
-  pieces = join(large, attempts, :fingerprints, exact_only, sizes)
+  pieces = join(large, attempts, :fingerprints(none), exact_only, sizes)
   expect pieces.size == attempts.size and pieces.all(piece => piece is :attempt(_, _))
 }
 
 test "a file that changes or goes missing has no parts" {
   large = saved(usual_export())
   if each(true, false) { io.save("large", usual_export() + "\n") } else { io.remove("large") }
-  expect read_all([large], :fingerprints, exact_only)[0] is none
+  expect read_all([large], :fingerprints(none), exact_only)[0] is none
 }

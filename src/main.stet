@@ -1,6 +1,7 @@
 import cli
 import io
 import system
+import ./board_range { BoardRange }
 import ./cards { Rank, rank_letters }
 import ./changes { Equivalence }
 import ./findings
@@ -14,8 +15,9 @@ import ./sources
 // incomplete.
 data Options {
   names: List<Name>,
-  fixed_seats: Bool,  // don't look for rotated seats
-  fixed_suits: Bool,  // don't look for exchanged suits
+  boards: BoardRange?,  // check only the planned boards with these numbers, as in 25-48, or just 7
+  fixed_seats: Bool,    // don't look for rotated seats
+  fixed_suits: Bool,    // don't look for exchanged suits
   // also find near repeats, ignoring cards up to RANK (2-9, T, J, Q or K)
   ignore_low: HighestIgnored?,
 }
@@ -23,7 +25,9 @@ data Options {
     planned_groups(names) <= 1,
     "the planned names must stand together, and -a takes one file or folder"
 
-Options is cli.Cli { ignore_low as "-l --ignore-low RANK" }
+Options is cli.Cli {
+  boards as "--boards FROM-TO", ignore_low as "-l --ignore-low RANK"
+}
 
 type Name =
   | planned(cli.File)  // a file or a folder of upcoming deals (one or more, together)
@@ -71,7 +75,7 @@ fn Options.equivalence(self) -> Equivalence {
 // Listing the files and screening them have turned up nothing that couldn't be read.
 spec fn has_met_no_problem() -> Bool {
   (every sources.list(_, _) returned listing { listing.problems.is_empty() })
-    and every screening.screen(_, _, _) returned both {
+    and every screening.screen(_, _, _, _) returned both {
       both.0.problems.is_empty() and both.1.problems.is_empty()
     }
 }
@@ -84,9 +88,10 @@ fn check(options: Options) -> u8 {
 
   // All the boards that the screening kept are compared, by the same equivalence.
   claim before findings.find_all(plan, past) {
-    plan.equivalence == options.equivalence() and any screening.screen(_, _, used) returned both {
-      used == plan.equivalence and plan.sets == both.0.sets and past == both.1.sets
-    }
+    plan.equivalence == options.equivalence()
+      and any screening.screen(_, _, used, _) returned both {
+        used == plan.equivalence and plan.sets == both.0.sets and past == both.1.sets
+      }
   }
 
   claim before Report.write(outcome, _) {
@@ -98,7 +103,7 @@ fn check(options: Options) -> u8 {
   planned_files = sources.list(options.planned(), :read_each_time)
   archive_files = sources.list(options.archive(), :read_once)
   equivalence = options.equivalence()
-  (planned, archived) = screening.screen(planned_files, archive_files, equivalence)
+  (planned, archived) = screening.screen(planned_files, archive_files, equivalence, options.boards)
   problems = planned_files.problems + archive_files.problems + planned.problems + archived.problems
 
   plan = Plan(planned.sets, equivalence)
@@ -111,6 +116,7 @@ fn check(options: Options) -> u8 {
     findings: found,
     planned_boards: planned.boards,
     archived_boards: archived.boards,
+    skipped: planned.skipped,
     passed_over: planned_files.passed_over + archive_files.passed_over,
     left_out: planned.left_out + archived.left_out,
     problems: problems.size,

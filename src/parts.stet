@@ -1,4 +1,5 @@
 // What's kept from one core's turn at reading, which is far less than the boards that it read.
+import ./board_range { BoardRange }
 import ./changes { Equivalence }
 import ./fingerprints { Fingerprint, Fingerprints, fingerprint_of, fingerprints_of }
 import ./pbn { Board, Contents, Mark }
@@ -6,8 +7,18 @@ import ./repeats { Placed }
 import ./sieve { Sieve }
 import ./sources { FileId }
 
-// What to keep of the boards.
-pub type Goal = fingerprints | fingerprints_and_boards | boards_through(read Sieve)
+// What to keep of the boards. The plan's goals may have a range, and the archive's can't.
+pub type Goal =
+  | fingerprints(BoardRange?)
+  | fingerprints_and_boards(BoardRange?)
+  | boards_through(read Sieve)
+
+pub fn Goal.range(self) -> BoardRange? {
+  match self {
+    :fingerprints(range) | :fingerprints_and_boards(range) => range
+    :boards_through(_) => none
+  }
+}
 
 pub data Picked { file: FileId, placed: Placed, print: Fingerprint }
 
@@ -15,12 +26,15 @@ pub type Flaw = unreadable(Text) | no_deals | at_line(pbn.Problem)
 
 // A part is read in stretches, which are either the files from `first_file` on, or else the pieces
 // of that file between `marks`. If it keeps fingerprints, `ends` counts those up to each stretch's
-// end. `left_out` counts the twins that were read with it, and aren't in any part.
+// end. `left_out` counts the twins that were read with it, and aren't in any part. `skipped`
+// counts those of its boards that are outside the goal's range. They're kept like the others, so
+// that every board has its place.
 pub data Part {
   first_file: FileId,
   first_position: Int = 0,
   marks: List<Mark> = [],
   boards: Int = 0,
+  skipped: Int = 0,
   prints: Fingerprints = Fingerprints(),
   ends: List<u32> = [],
   picked: List<Picked> = [],
@@ -56,7 +70,7 @@ pub fn Part.add_stretch(
 ) {
   claim @flaws.size == old @flaws.size + contents.problems.size
 
-  if goal is :fingerprints { @marks.push(start) }
+  if goal is :fingerprints(_) { @marks.push(start) }
   for problem in contents.problems { @flaws.push((@first_file, :at_line(problem))) }
   @add_boards(@first_file, @boards, contents.boards, goal, equivalence)
 }
@@ -99,12 +113,16 @@ fn Part.add_boards(
 
   prints = fingerprints_of(boards, equivalence)
   @boards += boards.size
+  if goal.range() is some(range) {
+    @skipped += boards.count(board => not range.has(board.number))
+  }
+
   match goal {
     :boards_through(sieve) => for at, print in prints {
       if sieve.may_have(print) { @pick(file, first_position + at, boards[at], print) }
     }
-    :fingerprints => @add_prints(prints)
-    :fingerprints_and_boards => {
+    :fingerprints(_) => @add_prints(prints)
+    :fingerprints_and_boards(_) => {
       @add_prints(prints)
       for at, print in prints { @pick(file, first_position + at, boards[at], print) }
     }
@@ -113,8 +131,8 @@ fn Part.add_boards(
 
 spec fn Goal.wants(self, print: Fingerprint) -> Bool {
   match self {
-    :fingerprints => false
-    :fingerprints_and_boards => true
+    :fingerprints(_) => false
+    :fingerprints_and_boards(_) => true
     :boards_through(sieve) => sieve.passes(print)
   }
 }

@@ -12,6 +12,7 @@ pub data Report {
   findings: List<Finding>,
   planned_boards: Int,
   archived_boards: Int,
+  skipped: Int = 0,
   passed_over: Int = 0,
   left_out: Int = 0,
   problems: Int,
@@ -118,6 +119,10 @@ fn connecting_steps(repeat: Repeat) -> List<Text> {
 
 fn Report.summary(self) -> Text {
   var text = "Checked {counted(@planned_boards, "planned board")} and {counted(@archived_boards, "archived board")}.\n"
+
+  if @skipped > 0 {
+    text.add("Skipped {counted(@skipped, "planned board")} not chosen by --boards.\n")
+  }
 
   if @passed_over > 0 {
     text.add(

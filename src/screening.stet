@@ -1,9 +1,11 @@
 // Narrows the planned and archived boards down to those that may be repeats, or be repeated.
 //
 // Only the planned boards' fingerprints are kept at first. The archive is sifted by those, and then
-// the few planned boards whose fingerprints turn out to be shared are read again.
+// the few planned boards whose fingerprints turn out to be shared are read again. Any of those
+// that are outside the chosen range are then dropped.
 import cores
 import printf
+import ./board_range { BoardRange }
 import ./changes { Equivalence }
 import ./fingerprints { Fingerprints, copies_in }
 import ./formats
@@ -15,8 +17,14 @@ import ./sources { FileId, Listing }
 import ./suspects
 
 // `sets` has the boards that need a closer look, by file, and `boards` counts all that were
-// checked. `left_out` counts the files that weren't, since they're twins.
-pub data Screened { sets: List<BoardSet>, boards: Int, left_out: Int, problems: List<Text> }
+// checked. `skipped` counts those that weren't chosen, and `left_out` the files that are twins.
+pub data Screened {
+  sets: List<BoardSet>,
+  boards: Int,
+  skipped: Int,
+  left_out: Int,
+  problems: List<Text>,
+}
 
 // More bits would make fewer false suspects, but a large plan's sieve would outgrow the caches.
 const sieve_bits_each = 8
@@ -27,23 +35,24 @@ pub fn screen(
   planned: Listing,
   archive: Listing,
   equivalence: Equivalence,
+  range: BoardRange?,
 ) -> (Screened, Screened) {
   claim last screen_by returned both and result == both
 
   // With a pipe, there's one try, which keeps every board and so needn't read any again.
   claim before screen_by(goal, _, _, _) {
     if planned.has_pipe or archive.has_pipe {
-      goal is :fingerprints_and_boards and not screen_by called
+      goal is :fingerprints_and_boards(_) and not screen_by called
     }
   }
 
   if not planned.has_pipe and not archive.has_pipe {
     {
-      return screen_by(:fingerprints, planned, archive, equivalence)
+      return screen_by(:fingerprints(range), planned, archive, equivalence)
     } catch _ {}
   }
 
-  screen_by(:fingerprints_and_boards, planned, archive, equivalence) catch _ {
+  screen_by(:fingerprints_and_boards(range), planned, archive, equivalence) catch _ {
     panic("boards that are kept aren't read again")
   }
 }
@@ -90,9 +99,17 @@ fn screen_by(
   }
 
   with_suspects = List.filled_by(wanted.size, at => at).filter(at => not wanted[at].is_empty())
-  plan_picks =
-    cores.map(with_suspects, at => reading.recall(planned, plan_parts[at], wanted[at], equivalence))
+  plan_picks = cores.map(
+    with_suspects,
+    at => chosen(reading.recall(planned, plan_parts[at], wanted[at], equivalence), goal.range()),
+  )
   (gather(planned, plan_parts, plan_picks.flatten()), gather(archive, archive_parts, archive_picks))
+}
+
+// The boards keep their positions, so a skipped one still parts its neighbors.
+fn chosen(take picks: List<Picked>, range: BoardRange?) -> List<Picked> {
+  if range is some(numbers) { picks.retain(pick => numbers.has(pick.placed.board.number)) }
+  picks
 }
 
 fn prints_of(parts: [Part]) -> List<read Fingerprints> {
@@ -107,7 +124,8 @@ fn prints_of(parts: [Part]) -> List<read Fingerprints> {
 fn gather(listing: Listing, parts: [Part], take picks: List<Picked>) -> Screened {
   Screened {
     sets: sets_of(listing, picks),
-    boards: parts.sum(part => part.boards),
+    boards: parts.sum(part => part.boards - part.skipped),
+    skipped: parts.sum(part => part.skipped),
     left_out: parts.sum(part => part.left_out),
     problems: problems_in(listing, parts),
   }

@@ -27,11 +27,12 @@ fn outline(screened: Screened) -> Text {
 
 type Pipe = nowhere | planned | archived
 
-fn screened_folders(pipe: Pipe = :nowhere) -> (Text, Text) {
+fn screened_folders(pipe: Pipe = :nowhere, range: BoardRange? = none) -> (Text, Text) {
   (plan, archive) = screen(
     Listing { ..folder("new", "a/gone/b/c"), has_pipe: pipe is :planned },
     Listing { ..folder("old", "a/b"), has_pipe: pipe is :archived },
     exact_only,
+    range,
   )
   (outline(plan), outline(archive))
 }
@@ -49,6 +50,12 @@ const expected = ("8 new/a [1, 2] new/c [0, 2]", "5 old/b [1, 2]")
 test "only the boards that share a fingerprint are kept" {
   fill_disk()
   expect screened_folders(each(Pipe.all)) == expected
+}
+
+test "only the chosen planned boards are kept and counted, and they have their positions" {
+  fill_disk()
+  expect screened_folders(each(Pipe.all), BoardRange { from: 3, to: 9 })
+    == ("2 new/a [2] new/c [2]", expected.1)
 }
 
 test "a planned file that changes between its readings is checked as it is now" {

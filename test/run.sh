@@ -97,6 +97,7 @@ expect_text out '1 archived board.'
 
 expect_exit 0 "$PROGRAM" --help
 expect_text out usage
+expect_text out '--boards FROM-TO'
 
 # A name that isn't UTF-8 is read too, and its stray byte sorts after other letters.
 mkdir names
