@@ -1421,3 +1421,36 @@ test "a range that runs backward is refused" with scenarios {
     expect run_command("tonight.pbn --boards 4-3") == CommandResult { exit_code: 2, stderr }
   })
 }
+
+test "it's a problem if boards are skipped and none is chosen" with scenarios {
+  with_tool(() => {
+    write_file("tonight.pbn", numbered_from(1, [
+      "N:975.AJ95.QJ9.AQ9 J8643.63.52.J652 AK2.KQT4.AKT6.KT QT.872.8743.8743",
+      "N:T542.AQ2.75.AQ86 Q986.KT7.642.K72 3.J863.QJT3.JT54 AKJ7.954.AK98.93",
+    ]))
+    write_file("past.pbn", numbered_from(25, [
+      "N:975.AJ95.QJ9.AQ9 J8643.63.52.J652 AK2.KQT4.AKT6.KT QT.872.8743.8743",
+    ]))
+    stdout = """
+      Checked 0 planned boards and 1 archived board.
+      Skipped 2 planned boards not chosen by --boards.
+      THE CHECK IS INCOMPLETE: 1 problem in reading the deals.
+
+      """
+    stderr = "repeats: no planned board is chosen by --boards\n"
+    expect run_command("tonight.pbn -a past.pbn --boards 25-48")
+      == CommandResult { exit_code: 2, stdout, stderr }
+  })
+}
+
+test "no board being chosen is one problem for the whole plan, and only if some were skipped"
+    with scenarios {
+  with_tool(() => {
+    expect run_command("old.pbn fresh.pbn --boards 4").stderr
+      == "repeats: no planned board is chosen by --boards\n"
+    expect run_command("old.pbn fresh.pbn --boards 3").exit_code == 0
+
+    write_file("empty.pbn", "")
+    expect run_command("empty.pbn --boards 3") == run_command("empty.pbn")
+  })
+}

@@ -122,12 +122,16 @@ fn prints_of(parts: [Part]) -> List<read Fingerprints> {
 }
 
 fn gather(listing: Listing, parts: [Part], take picks: List<Picked>) -> Screened {
+  boards = parts.sum(part => part.boards - part.skipped)
+  skipped = parts.sum(part => part.skipped)
+  var problems = problems_in(listing, parts)
+  if skipped > 0 and boards == 0 { problems.push("no planned board is chosen by --boards") }
   Screened {
     sets: sets_of(listing, picks),
-    boards: parts.sum(part => part.boards - part.skipped),
-    skipped: parts.sum(part => part.skipped),
+    boards,
+    skipped,
     left_out: parts.sum(part => part.left_out),
-    problems: problems_in(listing, parts),
+    problems,
   }
 }
 
