@@ -1454,3 +1454,145 @@ test "no board being chosen is one problem for the whole plan, and only if some 
     expect run_command("empty.pbn --boards 3") == run_command("empty.pbn")
   })
 }
+
+data Written { file: Text, position: Int, number: Int, deal: PlainDeal }
+
+// The numbers mostly follow on, but may jump either way, and so come twice.
+fn write_related(file: Str, seed: u64, edit rng: random.Rng) -> List<Written> {
+  var boards = List<Written>(), number = rng.below(3)
+  for position, deal in samples.related_deals(seed, edit rng) + [samples.base_deal(seed)] {
+    boards.push(Written { file, position, number, deal })
+    number = (number + 1 + if rng.below(4) == 0 { rng.below(9) } else { 0 }) % 10
+  }
+
+  write_file(
+    file,
+    boards.map(board => numbered_from(board.number, [board.deal.written()])).join(""),
+  )
+  boards
+}
+
+fn Written.shown(self) -> Text { "board {@number} (line {3 * @position + 2})" }
+
+fn Written.follows(self, before: Written) -> Bool {
+  (@file, @position, @number) == (before.file, before.position + 1, before.number + 1)
+}
+
+data Pair { planned: Written, earlier: Written, label: Text }
+
+fn Pair.follows(self, before: Pair) -> Bool {
+  @label == before.label and @planned.follows(before.planned) and @earlier.follows(before.earlier)
+}
+
+test "the chosen boards have just the pairs, runs and counts that the plain version finds" (
+  seed: u64,
+) with scenarios {
+  with_tool(() => {
+    var rng = random.new(seed), pairs = List<Pair>()
+    planned = write_related("a", seed, edit rng) + write_related("b", seed, edit rng)
+    archived = write_related("past", seed, edit rng)
+    from = rng.below(8)
+    to = from + rng.below(10)
+    (options, rules) = [
+      ("", PlainRules { rotates_seats: true, exchanges_suits: true, low_ranks: 0 }),
+      (
+        "--fixed-seats -l 9",
+        PlainRules { rotates_seats: false, exchanges_suits: true, low_ranks: 8 },
+      ),
+      (
+        "--fixed-suits -l K",
+        PlainRules { rotates_seats: true, exchanges_suits: false, low_ranks: 12 },
+      ),
+    ][rng.below(3)]
+
+    chosen = planned.filter(board => board.number >= from and board.number <= to)
+    for at, board in chosen {
+      for earlier in archived + chosen[..at] {
+        moved = model.fewest_moved(earlier.deal, board.deal, rules) else continue
+        pairs.push(Pair {
+          planned: board,
+          earlier,
+          label: if moved == 0 { "exact" } else { "near" },
+        })
+      }
+    }
+
+    run = run_command("a --boards {from}-{to} b -a past {options}".trim())
+    lines = run.stdout.lines()
+    expect lines
+        .filter(line => line.contains("(line "))
+        .map(line => "{line.cut_last(')').0})")
+        .sorted()
+      == pairs
+        .map(pair => "  {pair.label}: {pair.planned.shown()} is {pair.earlier.shown()}")
+        .sorted()
+    expect lines.count(line => line.starts_with("a board") or line.starts_with("b board"))
+      == pairs.count(pair => not pairs.any(before => pair.follows(before)))
+
+    skipped = planned.size - chosen.size
+    expect run.stdout.contains("Checked {chosen.size} planned board")
+    expect run.stdout.contains(" and {archived.size} archived board")
+    expect run.stdout.contains(".\nSkipped {skipped} planned board") == (skipped > 0)
+    exact =
+      chosen.count(board => pairs.any(pair => pair.planned == board and pair.label == "exact"))
+    expect run.stdout.contains("repeat exactly: {exact}\n") == (not pairs.is_empty())
+    expect run.exit_code == if chosen.is_empty() { 2 } else if pairs.is_empty() { 0 } else { 1 }
+  })
+}
+
+test "a board that can't be read rules out the all-clear, even outside the range" with scenarios {
+  with_tool(() => {
+    write_file("event.pbn", numbered_from(1, [
+      tonight[0].replace_first("A", "K"),
+      tonight[1],
+      tonight[2],
+    ]))
+    run = run_command("event.pbn --boards 3")
+    expect run.exit_code == 2 and run.stderr.starts_with("repeats: event.pbn:2: board 1: ")
+    expect run.stdout == """
+      Checked 1 planned board and 0 archived boards.
+      Skipped 1 planned board not chosen by --boards.
+      THE CHECK IS INCOMPLETE: 1 problem in reading the deals.
+
+      """
+  })
+}
+
+test "twins are found by all their deals, and go by the checked file's numbers" with scenarios {
+  with_tool(() => {
+    var rng = random.new(1)
+    deals = [shuffled_deal(6), shuffled_deal(7), shuffled_deal(8)]
+    write_file("new/may.pbn", numbered_from(25, deals.map(deal => deal.written())))
+    write_file("new/may.dup", saved_as("dup", deals, edit rng))
+    stdout = """
+      Checked 2 planned boards and 0 archived boards.
+      Skipped 1 planned board not chosen by --boards.
+      Left out 1 file with the same name and deals as another.
+      No repeats.
+
+      """
+    expect run_command("new --boards {each("26-48", "1-26")}") == CommandResult { stdout }
+    expect run_command("new --boards 1-3").exit_code == 2
+
+    // These two differ only in a board that's skipped.
+    write_file("new/may.pbn", pbn_text([shuffled_deal(9), deals[1], deals[2]]))
+    expect run_command("new --boards 2-3").stdout
+      .contains("new/may.pbn boards 2-3 repeat new/may.dup boards 2-3, a run of 2\n")
+  })
+}
+
+test "a large file's boards are chosen by the numbers that they're shown with" with scenarios {
+  with_tool(() => {
+    export = samples.large_export([1, 2, 3, 2])
+    write_file("large.pbn", each(export, export.replace("[Board ", "[Round ")))
+    run = run_command("large.pbn -a old.pbn --boards 3-4")
+    expect run.stdout.lines().filter(line => not line.is_empty() and not line.starts_with(" ")) == [
+      "EXACT REPEATS: all 52 cards match",
+      "large.pbn board 3 repeats old.pbn board 3",
+      "large.pbn board 4 repeats old.pbn board 2",
+      "Checked 2 planned boards and 3 archived boards.",
+      "Skipped 2 planned boards not chosen by --boards.",
+      "Planned boards that repeat exactly: 2",
+    ]
+  })
+}

@@ -64,6 +64,12 @@ test "a planned file that changes between its readings is checked as it is now" 
   expect screened_folders() == expected
 }
 
+test "a planned file that's renumbered between its readings is chosen from as it is now" {
+  fill_disk()
+  Fs.read.answer_next(:ok(export_of([1, 2, 3]).replace("[Board \"", "[Board \"1")))
+  expect screened_folders(range: BoardRange { from: 3, to: 9 }).0 == "1 new/a [2] new/c [2]"
+}
+
 test "nothing is read twice if there's a pipe" {
   fill_disk()
   Fs.read.answer_next(:ok(export_of([2])))
