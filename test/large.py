@@ -115,6 +115,17 @@ assert report == [
 lines = check(["archive"], 0)
 assert lines == ["Checked 525,600 planned boards and 0 archived boards.", "No repeats."], lines
 
+# Every board is both planned and archived here, and each that's chosen repeats itself.
+lines = check(["archive", "--boards", "35-99", "--archive", "archive"], 1)
+assert lines[1:] == [
+    f"archive/{session:05}.pbn boards 35-36 repeat archive/{session:05}.pbn boards 35-36, a run of 2"
+    for session in range(SESSIONS)
+] + [
+    "Checked 29,200 planned boards and 525,600 archived boards.",
+    "Skipped 496,400 planned boards not chosen by --boards.",
+    "Planned boards that repeat exactly: 29,200",
+], lines[-10:]
+
 # With only the aces counting, the shapes still keep the chance matches few enough to list.
 start = time.monotonic()
 with subprocess.Popen([os.environ["PROGRAM"], "archive", "-l", "K"], stdout=subprocess.PIPE) as run:
@@ -163,6 +174,13 @@ for arguments in (["longer.pbn", "--archive", "long.pbn"], ["long.pbn", "longer.
     assert lines[1:-2] == [
         "longer.pbn boards 501-25500 repeat long.pbn boards 1-25000, a run of 25000"
     ], lines[:10]
+
+lines = check(["longer.pbn", "--archive", "long.pbn", "--boards", "7001-24000"], 1)
+assert lines[1:-1] == [
+    "longer.pbn boards 7001-24000 repeat long.pbn boards 6501-23500, a run of 17000",
+    "Checked 17,000 planned boards and 25,000 archived boards.",
+    "Skipped 8,500 planned boards not chosen by --boards.",
+], lines[:10]
 
 # The sessions are saved again in the other formats, beside their PBN files and as one file each.
 os.mkdir("joined")

@@ -40,6 +40,8 @@ expect_exit 1 "$PROGRAM" new.pbn --archive past/more
 
 cat old.pbn | expect_exit 1 "$PROGRAM" new.pbn --archive /dev/stdin
 cat new.pbn | expect_exit 1 "$PROGRAM" /dev/stdin --archive old.pbn
+cat new.pbn past/a.pbn | expect_exit 0 "$PROGRAM" /dev/stdin --archive old.pbn --boards 2
+expect_text out 'Skipped 1 planned board not chosen by --boards.'
 
 # A pipe can't be read again, so the check mustn't start again when a planned file changes. This
 # writer only gets past opening the pipe once the plan has been read.
