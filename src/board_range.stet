@@ -23,6 +23,11 @@ pub BoardRange is FromText {
 
 pub fn BoardRange.has(self, number: Int) -> Bool { @from <= number <= @to }
 
+// With no range, every board is chosen.
+pub spec fn is_chosen(number: Int, range: BoardRange?) -> Bool {
+  if range is some(ends) { not (number < ends.from or number > ends.to) } else { true }
+}
+
 // Orders whole numbers, however large.
 fn magnitude(digits: Str) -> (Int, Str) {
   significant = digits.trim_start_chars("0")

@@ -53,8 +53,21 @@ spec fn Finding.is_true(self, plan: Plan) -> Bool {
   }
 }
 
+pub spec fn has_board(sets: [BoardSet], placed: Placed) -> Bool {
+  any set in sets { set.boards.has(placed) }
+}
+
+// It lists no board but those that were given.
+spec fn Finding.is_among(self, plan: Plan, archived: [BoardSet]) -> Bool {
+  every repeat in @run.repeats {
+    has_board(plan.sets, repeat.planned)
+      and (has_board(plan.sets, repeat.earlier) or has_board(archived, repeat.earlier))
+  }
+}
+
 pub fn find_all(plan: Plan, archived: [BoardSet]) -> List<Finding> {
   claim every finding in result { finding.is_true(plan) }
+  claim every finding in result { finding.is_among(plan, archived) }
   claim every past in archived { cover_archived(result, plan, past) }
   claim every own in 0..plan.sets.size { cover_planned(result, plan, own) }
 
@@ -101,6 +114,7 @@ proof fn more_cover_more(few: [Finding], more: [Finding]) {
 fn findings_at(plan: Plan, archived: [BoardSet], at: Int) -> List<Finding> {
   require 0 <= at < archived.size + plan.sets.size
   claim every finding in result { finding.is_true(plan) }
+  claim every finding in result { finding.is_among(plan, archived) }
   claim if at < archived.size {
     cover_archived(result, plan, archived[at])
   } else {

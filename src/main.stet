@@ -1,7 +1,7 @@
 import cli
 import io
 import system
-import ./board_range { BoardRange }
+import ./board_range { BoardRange, is_chosen }
 import ./cards { Rank, rank_letters }
 import ./changes { Equivalence }
 import ./findings
@@ -98,6 +98,17 @@ fn check(options: Options) -> u8 {
     (outcome.problems <= 0) == has_met_no_problem()
       and last findings.find_all returned found
       and outcome.findings == found
+  }
+
+  // A skipped board is never listed as a repeat, or as what another board repeats.
+  claim before Report.write(outcome, _) {
+    last screening.screen returned both and every finding in outcome.findings {
+      every repeat in finding.run.repeats {
+        is_chosen(repeat.planned.board.number, options.boards)
+          and (is_chosen(repeat.earlier.board.number, options.boards)
+            or findings.has_board(both.1.sets, repeat.earlier))
+      }
+    }
   }
 
   planned_files = sources.list(options.planned(), :read_each_time)

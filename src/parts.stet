@@ -1,5 +1,5 @@
 // What's kept from one core's turn at reading, which is far less than the boards that it read.
-import ./board_range { BoardRange }
+import ./board_range { BoardRange, is_chosen }
 import ./changes { Equivalence }
 import ./fingerprints { Fingerprint, Fingerprints, fingerprint_of, fingerprints_of }
 import ./pbn { Board, Contents, Mark }
@@ -110,6 +110,7 @@ fn Part.add_boards(
   }
 
   claim @boards == old @boards + boards.size and @flaws == old @flaws
+  claim @skipped == old @skipped + boards.count(board => not is_chosen(board.number, goal.range()))
 
   prints = fingerprints_of(boards, equivalence)
   @boards += boards.size

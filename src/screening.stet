@@ -5,7 +5,7 @@
 // that are outside the chosen range are then dropped.
 import cores
 import printf
-import ./board_range { BoardRange }
+import ./board_range { BoardRange, is_chosen }
 import ./changes { Equivalence }
 import ./fingerprints { Fingerprints, copies_in }
 import ./formats
@@ -26,6 +26,12 @@ pub data Screened {
   problems: List<Text>,
 }
 
+pub spec fn are_all_chosen(sets: [BoardSet], range: BoardRange?) -> Bool {
+  every set in sets {
+    every placed in set.boards { is_chosen(placed.board.number, range) }
+  }
+}
+
 // More bits would make fewer false suspects, but a large plan's sieve would outgrow the caches.
 const sieve_bits_each = 8
 
@@ -38,6 +44,10 @@ pub fn screen(
   range: BoardRange?,
 ) -> (Screened, Screened) {
   claim last screen_by returned both and result == both
+  claim are_all_chosen(result.0.sets, range)
+
+  // Skipping every board is a problem.
+  claim if result.0.skipped > 0 and result.0.boards == 0 { not result.0.problems.is_empty() }
 
   // With a pipe, there's one try, which keeps every board and so needn't read any again.
   claim before screen_by(goal, _, _, _) {
@@ -79,6 +89,11 @@ fn screen_by(
     }
   }
 
+  claim if succeeds { are_all_chosen(result.0.sets, goal.range()) }
+  claim if succeeds and result.0.skipped > 0 and result.0.boards == 0 {
+    not result.0.problems.is_empty()
+  }
+
   plan_parts = reading.read_all(planned, goal, equivalence)
   plan_prints = prints_of(plan_parts)
   (sieve, echoes) = Sieve.of(plan_prints, sieve_bits_each)
@@ -99,15 +114,16 @@ fn screen_by(
   }
 
   with_suspects = List.filled_by(wanted.size, at => at).filter(at => not wanted[at].is_empty())
-  plan_picks = cores.map(
-    with_suspects,
-    at => chosen(reading.recall(planned, plan_parts[at], wanted[at], equivalence), goal.range()),
-  )
-  (gather(planned, plan_parts, plan_picks.flatten()), gather(archive, archive_parts, archive_picks))
+  recalled =
+    cores.map(with_suspects, at => reading.recall(planned, plan_parts[at], wanted[at], equivalence))
+  plan_picks = chosen(recalled.flatten(), goal.range())
+  (gather(planned, plan_parts, plan_picks), gather(archive, archive_parts, archive_picks))
 }
 
 // The boards keep their positions, so a skipped one still parts its neighbors.
 fn chosen(take picks: List<Picked>, range: BoardRange?) -> List<Picked> {
+  claim result == (old picks).filter(pick => is_chosen(pick.placed.board.number, range))
+
   if range is some(numbers) { picks.retain(pick => numbers.has(pick.placed.board.number)) }
   picks
 }
@@ -138,6 +154,12 @@ fn gather(listing: Listing, parts: [Part], take picks: List<Picked>) -> Screened
 fn sets_of(listing: Listing, take picks: List<Picked>) -> List<BoardSet> {
   claim every pick in old picks {
     any set in result { set.boards.has(pick.placed) }
+  }
+
+  claim every set in result {
+    every placed in set.boards {
+      any pick in old picks { pick.placed == placed }
+    }
   }
 
   picks.sort_by(pick => pick.file)
