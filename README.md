@@ -48,6 +48,7 @@ of the report, so compare it with the number that you expect.
 | Option | What it does |
 |-|-|
 | `-a`, `--archive PATH` | Names one file or folder of past deals, and can be repeated. Past deals aren't compared with each other. To do that, name them as planned: `tmp/repeats demo/archive` |
+| `--boards FROM-TO` | Checks only the planned boards with these numbers, both ends included, in every planned file. A single number, as in `--boards 7`, chooses just that one |
 | `--fixed-seats` | Doesn't look for rotated seats |
 | `--fixed-suits` | Doesn't look for exchanged suits |
 | `-l`, `--ignore-low RANK` | Also finds near repeats, in which the cards from 2 up to RANK may differ, but every hand has as many cards in every suit, as in "AKxx". So `-l 2` finds none. With `Q` or `K`, expect some matches by pure chance in a large archive |
@@ -55,6 +56,13 @@ of the report, so compare it with the number that you expect.
 The planned names must stand together. So `tonight.pbn -a old/*.pbn` is refused, where `-a old` was
 meant. But `-a old/*.pbn tonight.pbn` can't be told from a real request, and checks all the old files
 but the first as planned.
+
+With `--boards 25-48`, the other planned boards are skipped. They're never listed as repeats, or as what
+another board repeats, and the summary counts them on a line of their own. A board's number is the one
+that the report would show, and the range may reach beyond a file's boards. A skipped board that stands
+between two chosen ones still parts a run. The archive is searched in full, whatever its numbers. The
+check is incomplete if boards were skipped and none was chosen, or if any deal can't be read, even one
+outside the range.
 
 An archived file is read once, however often it's reached and however its path is spelled, so
 `-a past -a past/2025` is the same as `-a past`. A copy is another file.
@@ -89,7 +97,8 @@ Over half of that time is the system's, in opening and copying the files.
    (src/standard_form.stet), which is boiled down to a fingerprint of five bytes. Ignored low cards are
    put in order of seat, so that the form keeps just how many each hand has.
 4. Only the planned boards' fingerprints are kept, and the archive is sifted by them. The few planned
-   boards whose fingerprints are shared are read again (src/screening.stet).
+   boards whose fingerprints are shared are read again (src/screening.stet). Those that `--boards`
+   skips are only dropped then, so the option saves no reading.
 5. The boards that are left are matched by their whole standard forms (src/repeats.stet).
 
 A LIN, DUP or BRI file is read whole, on one core, and so is a PBN file that has one of those beside it
@@ -132,6 +141,10 @@ The proofs say that an answer is right if the program gives one, and not that it
 - **Screening.** The sieve passes every planned fingerprint, and an archived board that passes it is
   picked out. The planned boards that are marked as suspects are just those whose fingerprint is
   planned twice, or is a picked board's. The boards that the screening returns all reach the search.
+- **Chosen boards.** Both boards of every pair that's handed to the report are in the range of
+  `--boards`, unless the earlier one is archived. The step that drops suspects drops just those outside
+  the range, and each batch of planned boards adds just those outside it to the count of skipped ones.
+  A problem is recorded if some are counted as skipped and none as checked.
 - **The search.** Among those boards, every repeat of an archived board or of an earlier planned one
   is found. Each that's found has an allowed change that matches all the cards that count and all
   sixteen suit lengths. It's classed as exact only if all 52 cards match, and as near only if no
@@ -161,6 +174,9 @@ comparing the whole command with a plain version that tries every change on ever
   key, an unfinished pair or a board with no deal is a problem.
 - Which files are compared as twins, and that those that are kept have their own places. One test draws
   files, spells their names in several ways, and works out from the rules which have to be left out.
+- That with `--boards` the whole command still finds every chosen board's repeats and runs, searches
+  all of the archive, and prints the right counts. One test draws board numbers and a range, and
+  compares those with the plain version's.
 - That each pair is reported once, that no board repeats itself, and that the change shown is the
   simplest. (A planned file that's named again does repeat itself.)
 - Noticing a comment that has lost its closing brace, or a part of a file that's in UTF-16. The tests
