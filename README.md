@@ -141,10 +141,10 @@ The proofs say that an answer is right if the program gives one, and not that it
 - **Screening.** The sieve passes every planned fingerprint, and an archived board that passes it is
   picked out. The planned boards that are marked as suspects are just those whose fingerprint is
   planned twice, or is a picked board's. The boards that the screening returns all reach the search.
-- **Chosen boards.** Both boards of every pair that's handed to the report are in the range of
-  `--boards`, unless the earlier one is archived. The step that drops suspects drops just those outside
-  the range, and each batch of planned boards adds just those outside it to the count of skipped ones.
-  A problem is recorded if some are counted as skipped and none as checked.
+- **Chosen boards.** In every pair that's handed to the report, the repeat is in the range of `--boards`,
+  and the board that it repeats is in the range or archived. The step that drops suspects drops just
+  those outside the range, and each batch of planned boards adds just those outside it to the count of
+  skipped ones. A problem is recorded if some are counted as skipped and none as checked.
 - **The search.** Among those boards, every repeat of an archived board or of an earlier planned one
   is found. Each that's found has an allowed change that matches all the cards that count and all
   sixteen suit lengths. It's classed as exact only if all 52 cards match, and as near only if no
