@@ -111,63 +111,60 @@ they have about 200,000 chance matches, which take under 2 s and 150 MB, and pri
 with the square of the archive.
 
 ## What's proved
-The proofs say that an answer is right if the program gives one, and not that it never crashes.
+Each proof is about one step of the check, and says that its answer is right if it gives one, not that it
+never crashes. That every board and problem is carried from one step to the next, with its own file's name
+and its place there, is only tested. So "no repeat is missed" isn't proved of the command as a whole.
 `stet prove --list-claims` lists the claims, and the longer arguments are in src/proofs.
 
-- **Deals.** A PBN deal's text is accepted just when it has every card once and thirteen in each hand, and
-  the packed deal gives each card to the hand that it's written in. The vector reader accepts only
-  such texts, as the same deals. A LIN deal or a record is accepted only if no card is written twice and
-  each written hand has thirteen, and the packed deal gives each hand just the cards that are written
-  for it. Only East's hand in LIN, and West's in a record, can be left to hold the rest. That a good one
-  is never refused is only tested.
-- **PBN files.** The fast PBN reader finds the same boards as the plain one (src/plain_pbn.stet), and
-  problems on the same lines. Both follow the rules in src/pbn_rules.stet, by which each game is a
-  board, a problem, or the board before at another table. A game needs a Board or a Deal tag outside
-  any comment or string, and other text is passed over. A string, or a `;` or `%` comment, never
-  hides a tag that begins a later line. Reading in stretches finds the same, wherever they're cut. A
-  large file's windows hold its real bytes, if it doesn't change meanwhile, and its pieces meet with
-  no gap or overlap.
+- **Deals.** A deal is accepted only if it has every card once and thirteen in each hand, and each card is
+  read into the hand that it's written in. Only East's hand in LIN, and West's in DUP or BRI, can be left
+  to hold the rest. A good PBN deal is never refused. For the other formats, that's only tested.
+- **PBN files.** Each game is a board, a problem, or the board before at another table. A game needs a
+  Board or a Deal tag outside any comment or string, and other text is passed over. A string, or a `;`
+  or `%` comment, never hides a tag that begins a later line. The fast reader and the plain one both
+  follow these rules (src/pbn_rules.stet), and find the same boards, and problems on the same lines.
+- **Large PBN files.** Reading a file in pieces finds the same as reading it whole, wherever it's cut. If
+  the file doesn't change meanwhile, the pieces hold its real bytes, with no gap or overlap.
 - **Other files.** Each record of a DUP or BRI file, even a short last one, is a board or a problem
   under its own number, and a board comes only from a whole record. Unless a LIN file has a problem,
-  each `md` among its pairs is the deal of one of its boards. Finding the pairs is only tested.
+  each `md` among its `key|value|` pairs is the deal of one of its boards. Finding the pairs is only tested.
 - **Twins.** Among the files that are compared, one is left out just when another in an earlier format
-  has exactly the same deals in the same order, and neither has a problem. So each file's deals are
-  those of one that's checked, and a problem is recorded if any of them has one or can't be read.
-  Choosing the files to compare, by folder and name, is only tested.
-- **Standard forms.** The list of changes has just those that are allowed. Two deals have the same
-  standard form just when one of those changes matches all the cards that count and all sixteen suit
-  lengths, and then they have the same fingerprint too. The vector code gives the plain version's
-  forms and fingerprints.
-- **Screening.** The sieve passes every planned fingerprint, and an archived board that passes it is
-  picked out. The planned boards that are marked as suspects are just those whose fingerprint is
-  planned twice, or is a picked board's. The boards that the screening returns all reach the search.
-- **Chosen boards.** In every pair that's handed to the report, the repeat is in the range of `--boards`,
-  and the board that it repeats is in the range or archived. The step that drops suspects drops just
-  those outside the range, and each batch of planned boards adds just those outside it to the count of
-  skipped ones. A problem is recorded if some are counted as skipped and none as checked.
-- **The search.** Among those boards, every repeat of an archived board or of an earlier planned one
-  is found. Each that's found has an allowed change that matches all the cards that count and all
-  sixteen suit lengths. It's classed as exact only if all 52 cards match, and as near only if no
-  allowed change matches all 52.
+  has exactly the same deals in the same order, and neither has a problem. So every deal is still in a
+  file that's kept, though `--boards` may skip it under its number there. A problem is recorded if any of
+  the files has one or can't be read. Choosing the files to compare, by folder and name, is only tested.
+- **Standard forms.** Two deals have the same standard form just when an allowed change of seats and
+  suits matches all the cards that count and all sixteen suit lengths. They then have the same
+  fingerprint too. The vector code gives the same forms and fingerprints as the plain version.
+- **Screening.** Fingerprints narrow down the boards to search. An archived board is kept if a planned
+  board has its fingerprint. A planned board is marked to be read again just if another planned board, or
+  a kept archived one, has its fingerprint. Reading it again is only tested.
+- **The search.** It's given all the boards that the screening returns. Among those, it finds every repeat
+  of an archived board or of an earlier planned one. Each that it finds has an allowed change that matches
+  all the cards that count and all sixteen suit lengths. It's classed as exact only if all 52 cards match,
+  and as near only if no allowed change matches all 52.
 - **Runs.** They hold just the repeats that were found. In both files, a run's boards are next to each
   other and numbered one after another, and no run mixes exact and near repeats. No two runs could be
   joined, provided that no pair of boards was found twice.
+- **Chosen boards.** In every pair that's handed to the report, the repeat is in the range of `--boards`,
+  and the board that it repeats is in the range or archived. The steps that skip boards and count them
+  take just those outside the range. A problem is recorded if some are counted as skipped and none as
+  checked. That no chosen board is lost elsewhere, and that the printed counts are right, is only tested.
 - **The all-clear.** The check ends with 0, and chooses "No repeats." as its last line, just when no
-  repeat was found and no problem was recorded. A recorded problem makes it end with 2. One is
-  recorded if a file that's read whole can't be read, has no boards, or its reader finds a problem.
+  repeat was found and no problem was recorded. A recorded problem makes it end with 2. The step that
+  takes in a whole file's boards records one if there are none, or if the file's reader found a problem.
+  That every file that can't be opened or read becomes a problem is only tested.
 
 ## What's only tested
-The proofs above are of separate steps. So "no repeat is missed" is tested from end to end, by
-comparing the whole command with a plain version that tries every change on every pair, card by card
+The whole command is compared with a plain version that tries every change on every pair, card by card
 (src/model.tests). These jobs have only tests:
 
 - Understanding the options, and listing the files and folders, with the problems met there.
 - That each archived file is read once, and none is taken for another. One test draws overlapping names
   in several spellings, and works out from the true paths what has to be read.
 - Carrying boards and problems from one step to the next: reading every listed file, moving a large
-  file's pieces to their lines and positions, reading it whole if that fails, and fetching the suspects.
-  One test fails each of the disk's calls in turn, and expects the whole report or one that says it's
-  incomplete.
+  file's pieces to their lines and positions, reading it whole if that fails, and reading the marked
+  boards again. One test fails each of the disk's calls in turn, and expects the whole report or one that
+  says it's incomplete.
 - That the same boards give the same repeats and runs in any formats, and which reader and record size
   a file's ending picks.
 - A LIN file's pairs, lines and board numbers, which are compared with a plain version, and that a bad
@@ -189,3 +186,6 @@ comparing the whole command with a plain version that tries every change on ever
 ## What's checked as it runs
 - Planned boards that are read again must still have the fingerprints that they had.
 - A large PBN file's size, identity and time of change must be the same after it's read as before.
+
+These checks miss a planned file that's only renumbered meanwhile, and a large file that's swapped out
+and back. Either can give a wrong "No repeats.", so leave the files alone until the check ends.
