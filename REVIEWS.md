@@ -43,3 +43,50 @@ I didn't try files that the user may not read, or a processor other than this ma
    a comment with no closing brace, if a later tag has a `}`, as in `[Event "Pairs :-}"]`; a LIN file joined
    to the end of a PBN file; `[Dael "…"]` with no Board tag; and `mf|…|` for `md|…|` with no `qx`. An earlier
    ticket accepts that text outside a Deal tag, or in a closed comment, isn't a deal.
+
+## 2027-01-09, at b691580 (a second look, where the first didn't go)
+**I found no bug.** Four more gaps can end in a wrong "No repeats.", so they're listed for the owner too.
+The five above still stand, since no code has changed.
+
+### What I tried, on the built program
+- 4,800 drawn checks against a model of my own, comparing every pair's files, numbers, lines and label, on
+  1 to 16 cores. The PBN was as results and commentaries have it: several tables, `#` values, auctions, score
+  tables, long comments that quote deals, and tags in Shift-JIS or GBK. None differed.
+- Other x86 processors: 200 of those checks again with only AVX2 (under valgrind), and 600 on the code for
+  processors without it (chosen in gdb). The reports were the same.
+- About 5,400 runs with system calls made to fail by strace, as for a file or folder that may not be read,
+  a bad disk or a stale mount. A file that couldn't be read was never lost in silence. A real path that
+  couldn't be found had files counted twice, as NOTES.md says, and a folder that was said to be deleted as it
+  was listed counted as empty. If no thread can be started, it stops with 102, and prints no report.
+- Pipes that stall for 150 s, a 70 s pause, stop signals, closed or full streams, 200,000 problems with a slow
+  reader, standard input from a file or a here-document, and 47 odd names for files, folders and twins.
+- A 4.6 GB file as planned, archived, piped and beside a LIN file; 300,000 files in one folder; and forty years
+  on one line, with bare CRs, with no Board tags or with thirteen tables a board. No run took over 6 s. Folders
+  nested 2,500 deep are a problem, and not a crash.
+
+I didn't try ARM, another system, or a disk that ignores case.
+
+### More gaps for the owner, likeliest to hurt first
+6. **A PBN file that's cut short or partly zeroed can get the all-clear.** `old.pbn` has 36 boards with the
+   fifteen usual tags (10,575 bytes), and its last deal is planned again. I cut it at 1,482 places, most in
+   the middle of a tag, and 632 gave "No repeats." and 0. With zero bytes from 4,096 on, as a crash can leave,
+   it gave "14 archived boards" and "No repeats." With just bytes 4,096 to 8,191 zeroed, ten repeats were
+   lost in the same way. A zeroed end was always a problem in LIN and DUP, and so was a cut inside a pair or
+   a record. I don't call it a bug, since those deals are no longer in the file, and other text is passed over
+   by design. But only the count shows it, which nobody knows for a whole archive. Should a file that ends
+   inside a tag, or has a run of zero bytes, be a problem under rule 6?
+7. **A LIN file whose headings come before their deals is numbered one too high.** With
+   `ah|Board 25|md|…|` up to `ah|Board 48|md|…|` and no `qx`, the boards are 26-49, as the ticket's rule has it.
+   Board 48 was archived. `--boards 25-48` checked 23 boards, skipped that one, and said "No repeats."
+   This is another way into gap 2.
+8. **A stray quote hides a whole game that's on the same line.** After a good first game,
+   `[Site "C:\Bridge\"] [Board "2"] [Deal "…"]` is passed over without a word, and its repeat gets the
+   all-clear. So is that game after `[Event "12" Cup"]`. Its Board and Deal tags are sound, but count as inside
+   a string. With a line for each tag, it's read.
+9. **A file that's moved between two of the archive's folders during a check can be missed.** With 14,600
+   other files, I moved `past/inbox/x.pbn`, which had the repeat, to another folder of `past`, once, in the first
+   12 ms. Of 300 runs, 27 found the repeat, 257 said that the check was incomplete, and 16 said "No repeats."
+
+Two smaller things end with a problem, and so mislead nobody. The `._may.dup` that a Mac leaves beside
+`may.dup` is read as deals, and gave 27 problems. And if `latest` is a link to `past/may.dup`, then
+`-a latest -a past` reads that file only as PBN, and finds no deals, though `-a past -a latest` finds its repeat.
