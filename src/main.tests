@@ -1596,3 +1596,84 @@ test "a large file's boards are chosen by the numbers that they're shown with" w
     ]
   })
 }
+
+test "a later twin checks the deals that only it chooses" with scenarios {
+  with_tool(() => {
+    write_file("next/t.pbn", numbered_from(3, [
+      "N:975.AJ95.QJ9.AQ9 J8643.63.52.J652 AK2.KQT4.AKT6.KT QT.872.8743.8743",
+      "N:T542.AQ2.75.AQ86 Q986.KT7.642.K72 3.J863.QJT3.JT54 AKJ7.954.AK98.93",
+      "N:JT9.KQT.Q73.AT76 AQ74.AJ62.J52.85 863.54.K4.KQJ432 K52.9873.AT986.9",
+      "N:T843.52.T97643.A AQ7.A873.AJ5.843 KJ96.K64.Q.KJ975 52.QJT9.K82.QT62",
+      "N:KJ53.A8.KQ62.KJT AT942.76.T9743.9 87.KJT52.A85.Q42 Q6.Q943.J.A87653",
+      "N:AJ87632.KT.AKT6. Q9.8762.Q753.Q42 KT4.AQ94.4.AK983 5.J53.J982.JT765",
+    ]))
+    write_file("next/t.dup", records_of(156, [
+      "060810141719232930324042450407091112222536394348495201021315161824272831354144",
+      "051011131416263436404246480306070915182135373941475212172022252930313843444950",
+      "040506151618293438404447480103081114172226303639464907091223242837414243505152",
+      "050711122326313234353738400103081420212527303646505102040609152224294143454749",
+      "020410121420282935394143440105061113212231323437384507081517182326273336425052",
+      "010407080912131518272831350306202122262934363842505202051114161924374041454651",
+    ]))
+    write_file("past.pbn", numbered_from(11, [
+      "N:JT9.KQT.Q73.AT76 AQ74.AJ62.J52.85 863.54.K4.KQJ432 K52.9873.AT986.9",
+      "N:T843.52.T97643.A AQ7.A873.AJ5.843 KJ96.K64.Q.KJ975 52.QJT9.K82.QT62",
+    ]))
+    stdout = """
+      EXACT REPEATS: all 52 cards match
+
+      next/t.dup boards 3-4 repeat past.pbn boards 11-12, a run of 2
+        exact: board 3 (record 3) is board 11 (line 2) unchanged
+        exact: board 4 (record 4) is board 12 (line 5) unchanged
+
+      Checked 4 planned boards and 2 archived boards.
+      Skipped 2 planned boards not chosen by --boards.
+      Planned boards that repeat exactly: 2
+
+      """
+    expect run_command("next -a past.pbn --boards 1-4") == CommandResult { exit_code: 1, stdout }
+  })
+}
+
+test "a deal is checked in the first twin that chooses it, and a twin with none is left out"
+    with scenarios {
+  with_tool(() => {
+    write_file("next/t.pbn", numbered_from(3, [
+      "N:KT85.Q985.A.J652 J42.762.KJT72.AK AQ93.KJ43.43.QT7 76.AT.Q9865.9843",
+      "N:QT2.652.Q87.KQ96 98.AJ983.A943.J8 AJ74.Q4.K.AT7532 K653.KT7.JT652.4",
+      "N:KQ8.A62.A7.KQ962 A7542.T87.J8.JT4 JT.QJ95.Q954.875 963.K43.KT632.A3",
+      "N:9842.QJ842.AKJ5. QJT3.AK5.Q963.Q9 K76.T963.74.J842 A5.7.T82.AKT7653",
+    ]))
+    write_file("next/t.dup", records_of(156, [
+      "020507101619202327434849520411132122262830313439404101030612151724253738424447",
+      "030513222326293334414245480607141719202527323738434601040811162428404447495152",
+      "020307142226273441424548520108101113182021303343445004051617192329323637464749",
+      "060711131617202426272830360304051214152329323538424502080918192225343743465052",
+    ]))
+    write_file("next/t.bri", records_of(128, [
+      "020507101619202327434849520411132122262830313439404101030612151724253738424447",
+      "030513222326293334414245480607141719202527323738434601040811162428404447495152",
+      "020307142226273441424548520108101113182021303343445004051617192329323637464749",
+      "060711131617202426272830360304051214152329323538424502080918192225343743465052",
+    ]))
+    write_file("past.pbn", numbered_from(11, [
+      "N:QT2.652.Q87.KQ96 98.AJ983.A943.J8 AJ74.Q4.K.AT7532 K653.KT7.JT652.4",
+      "N:KQ8.A62.A7.KQ962 A7542.T87.J8.JT4 JT.QJ95.Q954.875 963.K43.KT632.A3",
+    ]))
+    stdout = """
+      EXACT REPEATS: all 52 cards match
+
+      next/t.dup board 3 repeats past.pbn board 12
+        exact: board 3 (record 3) is board 12 (line 5) unchanged
+
+      next/t.pbn board 4 repeats past.pbn board 11
+        exact: board 4 (line 5) is board 11 (line 2) unchanged
+
+      Checked 4 planned boards and 2 archived boards.
+      Left out 1 file with the same name and deals as another.
+      Planned boards that repeat exactly: 2
+
+      """
+    expect run_command("next -a past.pbn --boards 1-4") == CommandResult { exit_code: 1, stdout }
+  })
+}
