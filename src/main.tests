@@ -1677,3 +1677,83 @@ test "a deal is checked in the first twin that chooses it, and a twin with none 
     expect run_command("next -a past.pbn --boards 1-4") == CommandResult { exit_code: 1, stdout }
   })
 }
+
+data Twin { name: Text, numbers: List<Int> }
+
+// A PBN or LIN file's numbers mostly follow on, but may jump either way.
+fn write_twin(ending: Str, deals: [PlainDeal], edit rng: random.Rng) -> Twin {
+  name = "new/may.{ending}"
+  if ending == "dup" or ending == "bri" {
+    write_file(name, saved_as(ending, deals, edit rng))
+    return Twin { name, numbers: List.filled_by(deals.size, at => at + 1) }
+  }
+
+  var numbers = List<Int>(), text = "", number = rng.below(10)
+  for deal in deals {
+    numbers.push(number)
+    text.add(
+      if ending == "lin" {
+        "qx|o{number}|md|{samples.lin_deal(deal, edit rng)}|\n"
+      } else {
+        numbered_from(number, [deal.written()])
+      }
+    )
+
+    number = (number + 1 + if rng.below(4) == 0 { rng.below(9) } else { 0 }) % 10
+  }
+
+  write_file(name, text)
+  Twin { name, numbers }
+}
+
+fn Twin.pair_line(self, at: Int) -> Text {
+  place = match @name.cut_last('.').1 {
+    some("pbn") => "line {3 * at + 2}"
+    some("lin") => "line {at + 1}"
+    else => "record {at + 1}"
+  }
+
+  "  exact: board {@numbers[at]} ({place}) is board {at + 1} (line {3 * at + 2}) unchanged"
+}
+
+test "each deal that any twin chooses is checked once, in the first that does" (seed: u64)
+    with scenarios {
+  with_tool(() => {
+    // Every deal is archived, so the report shows where each was checked.
+    var rng = random.new(seed)
+    deals = List.filled_by(1 + rng.below(6), at => shuffled_deal(u64(at)))
+    write_file("past.pbn", pbn_text(deals))
+    absent = [rng.below(6), rng.below(6)].map(at => endings.get(at) else "")
+    twins = endings
+      .filter(ending => not absent.has(ending))
+      .map(ending => write_twin(ending, deals, edit rng))
+    from = rng.below(8)
+    to = from + rng.below(6)
+    var checked = List<(Twin, Int)>()
+    for at in 0..deals.size {
+      if twins.first_where(twin => from <= twin.numbers[at] <= to) is some(twin) {
+        checked.push((twin, at))
+      }
+    }
+
+    var names = twins.map(twin => twin.name)
+    rng.shuffle(edit names)
+    planned = if rng.below(2) == 0 { "new" } else { names.join(" ") }
+    run = run_command("{planned} -a past.pbn --boards {from}-{to}")
+    lines = run.stdout.lines().map(line => "{line}")
+    expect lines.filter(line => line.starts_with("  ")).sorted()
+      == checked.map(((twin, at)) => twin.pair_line(at)).sorted()
+    for twin in twins {
+      expect run.stdout.contains(twin.name) == checked.any(((used, _)) => used == twin)
+    }
+
+    skipped = deals.size - checked.size
+    left_out = twins[1..].count(twin => not checked.any(((used, _)) => used == twin))
+    expect run.stdout.contains("Checked {checked.size} planned board")
+    expect run.stdout.contains("Skipped {skipped} planned board") == (skipped > 0)
+    expect run.stdout.contains("Skipped") == (skipped > 0)
+    expect run.stdout.contains("Left out {left_out} file") == (left_out > 0)
+    expect run.stdout.contains("Left out") == (left_out > 0)
+    expect run.exit_code == if checked.is_empty() { 2 } else { 1 }
+  })
+}
