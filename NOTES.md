@@ -1,10 +1,5 @@
 # Notes
 
-## Open questions
-- Should `--boards` go by a left-out twin's numbers too? Twins may number the same deals differently, as
-  when `event.pbn` has boards 25-48 and `event.dup` has records 1-24. For now only the checked file's
-  numbers count, since those are the ones that the report shows.
-
 ## Rules that must always hold
 1. A deal is accepted only if it has every card once, and thirteen in each hand.
 2. No repeat is missed: whatever a plain search through all the allowed changes finds is reported.
@@ -19,6 +14,7 @@
 9. The same boards give the same repeats and runs, whichever formats they're in.
 10. Leaving out a twin never hides a deal or a problem.
 11. A board that `--boards` skips is never listed as a repeat, or as what another board repeats.
+12. A deal that `--boards` chooses in any planned file is checked, whatever twins it has.
 
 ## Other rules
 - A mirror image isn't a repeat, as when East and West have swapped hands and North and South haven't.
@@ -62,8 +58,8 @@
 ### Choosing boards
 - What can't be read is a problem even if its number is outside the range (rule 6). It counts as
   neither chosen nor skipped.
-- Twins are found by all their deals, before any board is skipped. A twin that's left out adds nothing
-  to the count of skipped boards.
+- Twins are found by all their deals, before any board is skipped. A run ends where the next deal is
+  checked in another twin.
 - That no board is chosen is one problem for the whole plan. One file may have none if another has some.
 - FROM and TO are digits alone, and may be 0, have leading zeros or be of any size. If `--boards` is
   given twice, the last one counts, as with `-l`.
@@ -89,9 +85,10 @@
 ### Twins
 - Twins are both planned or both archived, in one folder, in different formats, with the same name
   before the ending, no problems, and exactly the same deals in the same order. A file is left out just
-  if it has a twin that comes earlier in PBN, LIN, DUP and BRI.
+  if it has a twin that comes earlier in PBN, LIN, DUP and BRI, and has no deal to check.
 - The folder and the name are those of the file's real path, so a link stands for what it leads to. If
   a real path can't be found, the spelling is used, and twins may then each be checked in full.
 - The ending is what follows a name's last dot, so `may.txt` or `may`, named outright, can be a twin of
   `may.lin`. Case counts in the rest of the name, so `May.pbn` can't.
-- A twin that's planned twice is left out twice, and counted twice.
+- A twin that's planned twice is left out twice, and counted twice. If it has deals to check, those
+  repeat themselves.

@@ -73,6 +73,10 @@ and hold exactly the same deals in the same order. Only the first of PBN, LIN, D
 and the summary says how many files were left out. Files that differ at all in their deals are each
 checked in full.
 
+Twins may number their deals differently. A deal that `--boards` chooses in any of them is checked and
+counted once, in the first that chooses it, with that file's name and number. A deal that none chooses
+counts once as skipped. A later twin is left out just when it has no deal to check.
+
 It exits with 0 if there are no repeats, and 1 if there are some. If a file or a deal can't be read,
 it says which on standard error, checks the rest, and exits with 2, as it does for a wrong option.
 

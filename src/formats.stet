@@ -3,7 +3,7 @@ import ./lin
 import ./pbn { Contents }
 import ./records
 
-// Of twins, the first in this order is checked. `unit` is what a place in a file is counted in.
+// Twins take their turns in this order. `unit` is what a place in a file is counted in.
 pub table Format | ending: Str | unit: Unit {
   pbn            | ".pbn"      | :line
   lin            | ".lin"      | :line

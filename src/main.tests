@@ -1558,7 +1558,7 @@ test "a board that can't be read rules out the all-clear, even outside the range
   })
 }
 
-test "twins are found by all their deals, and go by the checked file's numbers" with scenarios {
+test "twins are found by all their deals, and go by the numbers in each" with scenarios {
   with_tool(() => {
     var rng = random.new(1)
     deals = [shuffled_deal(6), shuffled_deal(7), shuffled_deal(8)]
@@ -1571,8 +1571,10 @@ test "twins are found by all their deals, and go by the checked file's numbers" 
       No repeats.
 
       """
-    expect run_command("new --boards {each("26-48", "1-26")}") == CommandResult { stdout }
-    expect run_command("new --boards 1-3").exit_code == 2
+    expect run_command("new --boards 26-48") == CommandResult { stdout }
+    expect run_command("new --boards {each("1-26", "1-3")}")
+      == CommandResult { stdout: "Checked 3 planned boards and 0 archived boards.\nNo repeats.\n" }
+    expect run_command("new --boards 4-24").exit_code == 2
 
     // These two differ only in a board that's skipped.
     write_file("new/may.pbn", pbn_text([shuffled_deal(9), deals[1], deals[2]]))
@@ -1755,5 +1757,16 @@ test "each deal that any twin chooses is checked once, in the first that does" (
     expect run.stdout.contains("Left out {left_out} file") == (left_out > 0)
     expect run.stdout.contains("Left out") == (left_out > 0)
     expect run.exit_code == if checked.is_empty() { 2 } else { 1 }
+  })
+}
+
+test "a deal that's twice in a set is a repeat, though two twins check it" with scenarios {
+  with_tool(() => {
+    var rng = random.new(1)
+    deals = [shuffled_deal(6), shuffled_deal(7), shuffled_deal(6)]
+    write_file("new/may.pbn", numbered_from(3, deals.map(deal => deal.written())))
+    write_file("new/may.dup", saved_as("dup", deals, edit rng))
+    expect run_command("new --boards 3").stdout.lines().filter(line => line.starts_with("new/"))
+      == ["new/may.pbn board 3 repeats new/may.dup board 3"]
   })
 }

@@ -6,6 +6,7 @@ import ./pbn { Board, Contents, Mark }
 import ./repeats { Placed }
 import ./sieve { Sieve }
 import ./sources { FileId }
+import ./twins { Role }
 
 // What to keep of the boards. The plan's goals may have a range, and the archive's can't.
 pub type Goal =
@@ -27,14 +28,15 @@ pub type Flaw = unreadable(Text) | no_deals | at_line(pbn.Problem)
 // A part is read in stretches, which are either the files from `first_file` on, or else the pieces
 // of that file between `marks`. If it keeps fingerprints, `ends` counts those up to each stretch's
 // end. `left_out` counts the twins that were read with it, and aren't in any part. `skipped`
-// counts those of its boards that are outside the goal's range. They're kept like the others, so
-// that every board has its place.
+// counts those of its boards that aren't chosen, and `ceded` has the positions of those that a twin
+// answers for. Both kinds are kept like the others, so that every board has its place.
 pub data Part {
   first_file: FileId,
   first_position: Int = 0,
   marks: List<Mark> = [],
   boards: Int = 0,
   skipped: Int = 0,
+  ceded: Set<Int> = Set(),
   prints: Fingerprints = Fingerprints(),
   ends: List<u32> = [],
   picked: List<Picked> = [],
@@ -73,6 +75,14 @@ pub fn Part.add_stretch(
   if goal is :fingerprints(_) { @marks.push(start) }
   for problem in contents.problems { @flaws.push((@first_file, :at_line(problem))) }
   @add_boards(@first_file, @boards, contents.boards, goal, equivalence)
+}
+
+// Takes the roles of the boards in a part that has just one file.
+pub fn Part.assign(edit self, roles: [Role]) {
+  @skipped = roles.count(role => role is :skipped)
+  for at, role in roles {
+    if role is :ceded { @ceded.add(at) }
+  }
 }
 
 // Keeps the place of a file whose boards aren't in this part.

@@ -70,14 +70,15 @@ fn read_namesakes(
   }
 
   // All that was read is compared, and all that's kept is checked.
-  claim before twins.without_twins(compared) {
-    every Format.parse_file(_, _) returned contents {
-      any file in compared { file.contents == contents }
-    }
+  claim before twins.share_out(compared, range) {
+    range == goal.range()
+      and every Format.parse_file(_, _) returned contents {
+        any file in compared { file.contents == contents }
+      }
   }
 
-  claim last twins.without_twins returned kept and every file in kept {
-    Part.add_file(_, file.id, file.contents, goal, equivalence) called
+  claim last twins.share_out returned kept and every share in kept {
+    Part.add_file(_, share.file.id, share.file.contents, goal, equivalence) called
   }
 
   var all = List<Part>(), files = List<Namesake>()
@@ -101,19 +102,20 @@ fn read_namesakes(
     files.push(Namesake { id, format, contents: format.parse_file(bytes) })
   }
 
-  kept_files = twins.without_twins(files)
-  for done, file in kept_files {
+  shares = twins.share_out(files, goal.range())
+  for done, share in shares {
     invariant if every part in all { part.flaws.is_empty() } {
       not io.read failed _
-        and every added in kept_files[..done] { not twins.has_problem(added.contents) }
+        and every added in shares[..done] { not twins.has_problem(added.file.contents) }
     }
 
-    invariant every added in kept_files[..done] {
-      Part.add_file(_, added.id, added.contents, goal, equivalence) called
+    invariant every added in shares[..done] {
+      Part.add_file(_, added.file.id, added.file.contents, goal, equivalence) called
     }
 
-    var part = Part { first_file: file.id }
-    part.add_file(file.id, file.contents, goal, equivalence)
+    var part = Part { first_file: share.file.id }
+    part.add_file(share.file.id, share.file.contents, goal, equivalence)
+    part.assign(share.roles)
     part.finish()
     all.push(part)
   }

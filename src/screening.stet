@@ -1,8 +1,8 @@
 // Narrows the planned and archived boards down to those that may be repeats, or be repeated.
 //
 // Only the planned boards' fingerprints are kept at first. The archive is sifted by those, and then
-// the few planned boards whose fingerprints turn out to be shared are read again. Any of those
-// that are outside the chosen range are then dropped.
+// the few planned boards whose fingerprints turn out to be shared are read again, unless they're
+// ceded to a twin. Any of those that are outside the chosen range are then dropped.
 import cores
 import printf
 import ./board_range { BoardRange, is_chosen }
@@ -114,8 +114,16 @@ fn screen_by(
   }
 
   with_suspects = List.filled_by(wanted.size, at => at).filter(at => not wanted[at].is_empty())
-  recalled =
-    cores.map(with_suspects, at => reading.recall(planned, plan_parts[at], wanted[at], equivalence))
+  recalled = cores.map(with_suspects, at => {
+    part = plan_parts[at]
+    reading.recall(
+      planned,
+      part,
+      wanted[at].filter(board => not part.ceded.has(board)),
+      equivalence,
+    )
+  })
+
   plan_picks = chosen(recalled.flatten(), goal.range())
   (gather(planned, plan_parts, plan_picks), gather(archive, archive_parts, archive_picks))
 }
@@ -138,7 +146,7 @@ fn prints_of(parts: [Part]) -> List<read Fingerprints> {
 }
 
 fn gather(listing: Listing, parts: [Part], take picks: List<Picked>) -> Screened {
-  boards = parts.sum(part => part.boards - part.skipped)
+  boards = parts.sum(part => part.boards - part.skipped - part.ceded.size)
   skipped = parts.sum(part => part.skipped)
   var problems = problems_in(listing, parts)
   if skipped > 0 and boards == 0 { problems.push("no planned board is chosen by --boards") }

@@ -1,9 +1,17 @@
-// Decides which files of one name and folder are only another's deals, saved in a later format.
+// Decides which files of one name and folder are only another's deals, saved in a later format, and
+// in which of those each deal is checked.
+import ./board_range { BoardRange, is_chosen }
 import ./formats { Format }
 import ./pbn { Contents }
 import ./sources { FileId }
 
 pub data Namesake { id: FileId, format: Format, contents: Contents }
+
+// A board is ceded if its deal is checked, or counted as skipped, in a twin.
+pub type Role = checked | skipped | ceded
+
+// A file that isn't left out, and the role of each of its boards.
+pub data Share { file: Namesake, roles: List<Role> }
 
 pub spec fn has_problem(contents: Contents) -> Bool {
   contents.problems.size > 0 or contents.boards.size == 0
@@ -21,19 +29,101 @@ spec fn is_earlier_twin(first: Namesake, later: Namesake) -> Bool {
     and have_same_deals(first.contents, later.contents)
 }
 
-pub fn without_twins(files: [Namesake]) -> List<Namesake> {
-  claim result == files.filter(file => not files.any(other => is_earlier_twin(other, file)))
+spec fn chooses(file: Namesake, at: Int, range: BoardRange?) -> Bool {
+  file.contents.boards.get(at) is some(board) and is_chosen(board.number, range)
+}
+
+spec fn has_earlier_twin(file: Namesake, files: [Namesake]) -> Bool {
+  any other in files { is_earlier_twin(other, file) }
+}
+
+spec fn is_first_to_choose(file: Namesake, at: Int, files: [Namesake], range: BoardRange?) -> Bool {
+  chooses(file, at, range) and every other in files {
+    not (is_earlier_twin(other, file) and chooses(other, at, range))
+  }
+}
+
+// A deal is checked in the first twin that chooses it. If none does, it's skipped in the first.
+spec fn Share.is_right(self, files: [Namesake], range: BoardRange?) -> Bool {
+  @roles.size == @file.contents.boards.size and every at, role in @roles {
+    (role is :checked) == is_first_to_choose(@file, at, files, range)
+      and (role is :skipped)
+        == (not chooses(@file, at, range)
+          and not has_earlier_twin(@file, files)
+          and every other in files {
+            not (is_earlier_twin(@file, other) and chooses(other, at, range))
+          })
+  }
+}
+
+// A later twin is left out just when it has no deal to check.
+spec fn is_needed(file: Namesake, files: [Namesake], range: BoardRange?) -> Bool {
+  not has_earlier_twin(file, files)
+    or any at in 0..file.contents.boards.size { is_first_to_choose(file, at, files, range) }
+}
+
+pub fn share_out(files: [Namesake], range: BoardRange?) -> List<Share> {
+  claim every share in result { files.has(share.file) and share.is_right(files, range) }
+  claim result.map(share => share.file) == files.filter(file => is_needed(file, files, range))
 
   // Leaving out a twin hides no problem and no deal.
   claim every file in files {
-    if has_problem(file.contents) { result.has(file) }
+    if has_problem(file.contents) {
+      any share in result { share.file == file }
+    }
   }
 
   claim every file in files {
-    any kept in result { have_same_deals(kept.contents, file.contents) }
+    any share in result { have_same_deals(share.file.contents, file.contents) }
   }
 
-  files.filter(file => not files.any(other => other.stands_for(file)))
+  // A deal that's chosen in any file is checked, whatever twins that has.
+  claim every file in files {
+    every at, board in file.contents.boards {
+      if is_chosen(board.number, range) {
+        any share in result {
+          have_same_deals(share.file.contents, file.contents) and share.roles.get(at) == :checked
+        }
+      }
+    }
+  }
+
+  files.filter_map(file => share_of(file, files, range))
+}
+
+fn share_of(file: Namesake, files: [Namesake], range: BoardRange?) -> Share? {
+  earlier = numbers_where(files, other => other.stands_for(file))
+  later = numbers_where(files, other => file.stands_for(other))
+  roles = List.filled_by(
+    file.contents.boards.size,
+    at => role_of(
+      is_first: earlier.is_empty(),
+      is_chosen_earlier: earlier.any(twin => files[twin].has_chosen(at, range)),
+      is_chosen_here: file.has_chosen(at, range),
+      is_chosen_later: later.any(twin => files[twin].has_chosen(at, range)),
+    ),
+  )
+
+  if earlier.is_empty() or roles.has(:checked) { Share { file, roles } } else { none }
+}
+
+table role_of(
+  is_first: Bool,
+  is_chosen_earlier: Bool,
+  is_chosen_here: Bool,
+  is_chosen_later: Bool,
+) -> Role {
+  _    | false | true  | _     => :checked
+  true | _     | false | false => :skipped
+  _    | _     | _     | _     => :ceded
+}
+
+fn numbers_where(files: [Namesake], is_wanted: fn(Namesake) -> Bool) -> List<Int> {
+  List.filled_by(files.size, number => number).filter(number => is_wanted(files[number]))
+}
+
+fn Namesake.has_chosen(self, at: Int, range: BoardRange?) -> Bool {
+  if range is some(numbers) { numbers.has(@contents.boards[at].number) } else { true }
 }
 
 fn Namesake.stands_for(self, other: Namesake) -> Bool {
