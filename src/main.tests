@@ -1770,3 +1770,59 @@ test "a deal that's twice in a set is a repeat, though two twins check it" with 
       == ["new/may.pbn board 3 repeats new/may.dup board 3"]
   })
 }
+
+test "a file that ends inside a tag makes the check incomplete" with scenarios {
+  with_tool(() => {
+    write_file("tonight.pbn", numbered_from(1, [
+      "N:Q42.KJT2.62.A874 976.753.A95.KQ93 JT853.AQ8.J8.JT5 AK.964.KQT743.62",
+    ]))
+    write_file("past.pbn", concat([
+      "[Event \"Monday pairs\"]\n",
+      "[Board \"1\"]\n",
+      "[Deal \"N:6.AT864.T9.T9832 AKQ92.J5.AK72.Q5 JT853.K.QJ63.AK4 74.Q9732.854.J76\"]\n\n",
+      "[Event \"Monday pairs\"]\n",
+      "[Board \"2\"]\n",
+      "[Deal \"N:AK852.5.J9874.Q4 QT6.AQJT62.A.K83 J73.K84.KQ32.AJ7 94.973.T65.T9652\"]\n\n",
+      "[Event \"Monday pa",
+    ]))
+    stdout = """
+      Checked 1 planned board and 2 archived boards.
+      THE CHECK IS INCOMPLETE: 1 problem in reading the deals.
+
+      """
+    stderr = "repeats: past.pbn:9: the file ends inside this tag\n"
+    expect run_command("tonight.pbn -a past.pbn") == CommandResult { exit_code: 2, stdout, stderr }
+  })
+}
+
+test "zero bytes make the check incomplete, and the deals after them are checked" with scenarios {
+  with_tool(() => {
+    write_file("tonight.pbn", numbered_from(1, [
+      "N:AKJT53.6.JT54.53 94.AKQ532.AQ93.Q 86.JT.86.AT87642 Q72.9874.K72.KJ9",
+      "N:T82.J85432.K.T53 A3..JT9872.AJ974 765.AT76.Q65.KQ2 KQJ94.KQ9.A43.86",
+    ]))
+    write_file("past.pbn", concat([
+      "[Event \"Monday pairs\"]\n",
+      "[Board \"1\"]\n",
+      "[Deal \"N:9843.JT43.K852.T KJT5.872.Q.98532 62.AKQ65.6.AQJ76 AQ7.9.AJT9743.K4\"]\n\n",
+      "[Event \"Mon",
+      List.filled(64, u8(0)),
+      "airs\"]\n",
+      "[Board \"3\"]\n",
+      "[Deal \"N:T82.J85432.K.T53 A3..JT9872.AJ974 765.AT76.Q65.KQ2 KQJ94.KQ9.A43.86\"]\n\n",
+    ]))
+    stdout = """
+      EXACT REPEATS: all 52 cards match
+
+      tonight.pbn board 2 repeats past.pbn board 3
+        exact: board 2 (line 5) is board 3 (line 7) unchanged
+
+      Checked 2 planned boards and 2 archived boards.
+      Planned boards that repeat exactly: 1
+      THE CHECK IS INCOMPLETE: 1 problem in reading the deals.
+
+      """
+    stderr = "repeats: past.pbn:5: this line has a zero byte, so the file may be damaged\n"
+    expect run_command("tonight.pbn -a past.pbn") == CommandResult { exit_code: 2, stdout, stderr }
+  })
+}
