@@ -220,3 +220,62 @@ test "a file that's read in stretches reads as it does whole" (seed: u64) {
 
   expect read_so_far == plain_pbn.plain_parse_file(text)
 }
+
+// Three exported games, with the deals of shuffles 1 to 3.
+fn three_games(line_end: Str) -> List<u8> {
+  games =
+    [1, 2, 3].map(number => samples.exported_game(number, model.shuffled_deal(u64(number)), false))
+  games.join("").replace("\n", line_end).into_bytes()
+}
+
+fn problems_on_last_line_of(start: [u8], line_end: Str, contents: Contents) -> Int {
+  contents.problems.count(problem => problem.line == 1 + start.find_all_bytes(line_end).size)
+}
+
+// Whether each deal that's still written out like this is among the boards.
+fn has_each_written_as(form: fn(Text) -> Text, text: [u8], contents: Contents) -> Bool {
+  [u64(1), 2, 3].all(seed => {
+    dealt = model.shuffled_deal(seed)
+    not text.contains(form(dealt.written(Int(seed))))
+      or contents.boards.any(board => board.deal.layout == samples.packed(dealt))
+  })
+}
+
+test "a cut inside any tag is one problem on its line, and loses no deal before it" {
+  line_end = each("\n", "\r\n")
+  whole = three_games(line_end)
+  for size in 1..whole.size {
+    text = whole[..size]
+    contents = parse_file(text)
+    expect has_each_written_as(deal => "[Deal \"{deal}\"", text, contents)
+    if text.count(byte => byte == '[') > text.count(byte => byte == ']') {
+      expect problems_on_last_line_of(text, line_end, contents) == 1
+    } else {
+      expect contents.problems.all(problem => problem.message.ends_with("has no Deal tag"))
+    }
+  }
+}
+
+test "zero bytes anywhere are a problem on their line, and lose no deal outside them" {
+  (line_end, zeros) = (each("\n", "\r\n"), each(1, 3, 64, 1000))
+  whole = three_games(line_end)
+  for start in 0..whole.size {
+    var text = copy whole
+    text[start..].first_items(zeros).fill(0)
+    contents = parse_file(text)
+    expect has_each_written_as(deal => "{line_end}[Deal \"{deal}\"]", text, contents)
+    expect problems_on_last_line_of(text[..start], line_end, contents) >= 1
+  }
+}
+
+test "a file in UTF-16 or UTF-32 is one problem, at its first tag" (seed: u64) {
+  var rng = random.new(seed)
+  line_end = if rng.below(2) == 0 { "\n" } else { "\r\n" }
+  text = samples.encoded("% PBN 2.1\n\n{deal_tag(1)}\n".replace("\n", line_end), edit rng)
+  expect outline(text)
+    == if text.has(0) {
+      "3: this looks like UTF-16, so the rest of the file is unread"
+    } else {
+      "1@3"
+    }
+}
