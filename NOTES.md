@@ -15,6 +15,7 @@
 10. Leaving out a twin never hides a deal or a problem.
 11. A board that `--boards` skips is never listed as a repeat, or as what another board repeats.
 12. A deal that `--boards` chooses in any planned file is checked, whatever twins it has.
+13. I'm never given the all-clear for a PBN file that holds a zero byte or ends inside a tag.
 
 ## Other rules
 - A mirror image isn't a repeat, as when East and West have swapped hands and North and South haven't.
@@ -38,6 +39,11 @@
   pipe with a deal file's name. A link or a pipe that's named on the command line is read.
 - A comment in braces that holds both a Deal tag and another `{` counts as never closed. The rest of
   a file is unread after such a comment, or a tag in UTF-16.
+- A PBN file's zero bytes are one problem, on the line of the first, which is listed after the file's
+  others. They aren't another problem if that line has one already, or if the file is reported as UTF-16.
+  A tag is in UTF-16 (or UTF-32) if the character after its `[` is, so other zero bytes there are read past.
+- A Deal tag that's cut short is one problem, and its deal is still checked if it has its closing quote.
+  A game that's cut in another tag, between its Board and its Deal, also has no deal, which is a second.
 - A deal file is named `*.pbn`, `*.lin`, `*.dup` or `*.bri`, in either case. Other files in a folder are
   counted in the summary, and not read. One that's named on the command line is read as PBN. The format
   goes by the name that a file is first reached under, even if that's a link's.

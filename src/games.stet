@@ -2,12 +2,12 @@
 // record, which ends at a blank line.
 import masks
 import ./syntax {
-  Snag, blanks, comment_size, is_wide_tag, line_ends, marks, name_letters, past_escape, past_string,
-  quoted_value, string_size, value_in_quotes,
+  Snag, blanks, closed_size, comment_size, is_wide_tag, line_ends, marks, name_letters,
+  past_deal_name, past_escape, past_string, quoted_value, string_size, value_in_quotes,
 }
 import ./pbn_rules {
-  Entry, Number, OpenGame, OpenTag, begin, breaks_in, ending, entries_from, no_game, number_in,
-  scan, step, takes_a_step,
+  Entry, Number, OpenGame, OpenTag, begin, breaks_in, cut_ending, ending, ending_with, entries_from,
+  no_game, number_in, scan, step, takes_a_step,
 }
 import ./tidy_deals { tidy_size }
 
@@ -105,6 +105,7 @@ pub fn find_games(bytes: [u8], extent: Extent, until: Int) -> Games {
   var tags = Tags {}
   var line = extent.first_line
   var at = if extent.starts_file { past_opening(text) } else { 0 }
+  closed = closed_size(text)
   proof starts_on_track(text, extent)
   loop {
     invariant 0 <= at <= text.size and games.end.at <= text.size and games.halt is none
@@ -154,6 +155,11 @@ pub fn find_games(bytes: [u8], extent: Extent, until: Int) -> Games {
           games.entries() + ending(tags.open()) + [:unread_rest(line)],
         )
         games.halt = Halt { line, snag: :wide_text }
+        break
+      }
+      '[' if at > closed => {
+        proof step_keeps_track(text, extent, from)
+        games.add_cut(replace(edit tags, Tags {}), text[at..], line)
         break
       }
       else => {
@@ -243,6 +249,39 @@ fn Games.add(edit self, tags: Tags) {
   @push(Game { numbering, deal, line: tag.line }, tags.deal?.value else "")
 }
 
+// Adds the games that there are if this Deal tag comes next, and ends its game.
+fn Games.add_with(edit self, tags: Tags, deal: Tag) {
+  from tags, deal
+  proved require @is_well_formed()
+  claim @is_well_formed()
+    and @entries() == (old self).entries() + ending_with(tags.open(), deal.open())
+  claim @end == old @end and @halt == old @halt
+
+  if tags.deal is none { return @add(Tags { ..tags, deal }) }
+  @add(tags)
+  @add(Tags { deal })
+}
+
+// Takes what follows the bracket of the tag that the file ends in.
+fn Games.add_cut(edit self, tags: Tags, rest: [u8], line: Int) {
+  from tags, rest
+  proved require @is_well_formed() and @halt is none
+  claim @is_well_formed() and @end == old @end
+  claim @entries() + @last_entry() == (old self).entries() + cut_ending(rest, line, tags.open())
+
+  if past_deal_name(rest) is some(name_end) {
+    deal = Tag { line, value: quoted_value(rest, name_end) }
+    @add_with(tags, deal)
+
+    // A deal that isn't in quotes is a problem already.
+    if deal.value is none { return }
+  } else {
+    @add(tags)
+  }
+
+  @halt = Halt { line, snag: :cut_tag }
+}
+
 fn numbering_of(value: [u8]) -> Numbering {
   claim result.as_rule() == number_in(value)
 
@@ -289,7 +328,7 @@ simd fn Games.add_usual(edit self, text: [u8], until: Int) -> Bool {
     if not opens_line(text, at, deal_opening) { break }
     value_start = at + deal_opening.size
     value_end = value_start + tidy_size
-    if value_end >= text.size or text[value_end] != '"' { break }
+    if value_end + 1 >= text.size or text[value_end] != '"' or text[value_end + 1] != ']' { break }
     value = text[value_start..value_end]
     if has_string_mark(value) { break }
 

@@ -11,6 +11,7 @@ import ./parts { Goal, Part }
 import ./pbn { Board, Contents, Mark }
 import ./pbn_rules { begin }
 import ./sources { FileId }
+import ./zero_bytes
 
 // `details` are from before the file was read.
 pub data LargeFile { id: FileId, path: Path, details: io.Stat }
@@ -113,7 +114,7 @@ fn attempt(
     Mark { at: max(from - sizes.margin, 0) },
     from,
     sizes.window,
-    (_, contents) => {
+    (_, _, contents) => {
       has_seen_board = has_seen_board or not contents.boards.is_empty()
     },
   )
@@ -195,6 +196,10 @@ fn put_together(take pieces: List<Piece>, edit attempts: [Attempt?]) -> List<Par
     whole.push(part)
   }
 
+  if zero_problem(whole) is some(problem) and edit whole.last() is some(part) {
+    part.flaws.push((part.first_file, :at_line(problem)))
+  }
+
   if position == 0
       and whole.all(part => part.flaws.is_empty())
       and edit whole.first() is some(part) {
@@ -202,6 +207,14 @@ fn put_together(take pieces: List<Piece>, edit attempts: [Attempt?]) -> List<Par
   }
 
   whole
+}
+
+fn zero_problem(whole: [Part]) -> pbn.Problem? {
+  line = try whole.filter_map(part => part.zero_line).first()
+  others = whole
+    .flat_map(part => part.flaws)
+    .filter_map(((_, flaw)) => if flaw is :at_line(problem) { problem } else { none })
+  zero_bytes.problem_at(line, others)
 }
 
 pub fn Reader.open(path: Path, sizes: Sizes = Sizes {}) -> Reader {
@@ -212,7 +225,7 @@ pub fn Reader.open(path: Path, sizes: Sizes = Sizes {}) -> Reader {
 // Returns the boards of the games between two marks.
 pub fn Reader.boards_between(self, start: Mark, end: Mark) -> List<Board> {
   var boards = List<Board>()
-  _ = @read(start, end.at, @size, (_, contents) => boards.extend(contents.boards))
+  _ = @read(start, end.at, @size, (_, _, contents) => boards.extend(contents.boards))
   boards
 }
 
@@ -228,19 +241,24 @@ fn Reader.read_part(
   claim if succeeds and min(until, longest) >= @size { result.1.at >= @size }
 
   var part = Part { first_file: id }
-  end = @read(
-    start,
-    until,
-    longest,
-    (mark, contents) => part.add_stretch(mark, contents, goal, equivalence),
-  )
+  end = @read(start, until, longest, (mark, text, contents) => {
+    part.zero_line = part.zero_line else zero_bytes.find(text, mark.line)
+    part.add_stretch(mark, contents, goal, equivalence)
+  })
+
   part.finish_at(end)
   (part, end)
 }
 
 // Visits the stretches that have the games from `start` up to the offset `until`, and returns the
 // mark after them. Stops short if a window of `longest` bytes doesn't hold the next game.
-fn Reader.read(self, start: Mark, until: Size, longest: Size, visit: fn(Mark, Contents)) -> Mark {
+fn Reader.read(
+  self,
+  start: Mark,
+  until: Size,
+  longest: Size,
+  visit: fn(Mark, [u8], Contents),
+) -> Mark {
   claim if succeeds and min(until, longest) >= @size { result.at >= @size }
 
   // Each window is what the file holds where the last stretch ended.
@@ -280,7 +298,7 @@ fn Reader.read(self, start: Mark, until: Size, longest: Size, visit: fn(Mark, Co
     (contents, next) =
       pbn.parse_stretch(buffer[..size], mark, until, ends_file: mark.at + size == @size)
     too_short = if next.at == mark.at { size } else { 0 }
-    if too_short == 0 { visit(mark, contents) }
+    if too_short == 0 { visit(mark, buffer[..next.at - mark.at], contents) }
     mark = next
   }
 

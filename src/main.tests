@@ -295,6 +295,8 @@ test "each kind of problem rules out the all-clear, in the plan or in the archiv
     write_file("no_deal.pbn", good + "[Board \"2\"]")
     write_file("comment.pbn", good + "\{")
     write_file("large_no_deal.pbn", samples.large_export([6, 7]) + "[Board \"3\"]".bytes)
+    write_file("large_cut.pbn", samples.large_export([6, 7]) + "[Event \"Mon".bytes)
+    write_file("large_zeroed.pbn", samples.large_export([6, 7]).replace("-\n", [0, '\n']))
     write_file("large_empty.pbn", "; nothing\n".repeat(30_000))
     scenarios.main_host().edit_disk((edit disk) => { disk.denied = ["mixed/locked", "locked.pbn"] })
 
@@ -309,6 +311,8 @@ test "each kind of problem rules out the all-clear, in the plan or in the archiv
       "no_deal.pbn",
       "comment.pbn",
       "large_no_deal.pbn",
+      "large_cut.pbn",
+      "large_zeroed.pbn",
       "large_empty.pbn",
     )
     for arguments in ["fresh.pbn {name} -a old.pbn", "fresh.pbn -a {name} -a old.pbn"] {

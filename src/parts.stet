@@ -29,7 +29,8 @@ pub type Flaw = unreadable(Text) | no_deals | at_line(pbn.Problem)
 // of that file between `marks`. If it keeps fingerprints, `ends` counts those up to each stretch's
 // end. `left_out` counts the twins that were read with it, and aren't in any part. `skipped`
 // counts those of its boards that aren't chosen, and `ceded` has the positions of those that a twin
-// answers for. Both kinds are kept like the others, so that every board has its place.
+// answers for. Both kinds are kept like the others, so that every board has its place. `zero_line`
+// is where the pieces of a file have their first zero byte.
 pub data Part {
   first_file: FileId,
   first_position: Int = 0,
@@ -41,6 +42,7 @@ pub data Part {
   ends: List<u32> = [],
   picked: List<Picked> = [],
   flaws: List<(FileId, Flaw)> = [],
+  zero_line: Int? = none,
   left_out: Int = 0,
 }
 
@@ -187,6 +189,7 @@ pub fn Part.finish_at(edit self, end: Mark) {
 // Moves a piece of a file down by the lines and the boards that have turned out to come before it.
 pub fn Part.shift(edit self, lines: Int, boards: Int) {
   @first_position += boards
+  @zero_line = @zero_line.map(line => line + lines)
   for edit mark in @marks { mark.line += lines }
   for edit pick in @picked {
     pick.placed.position += boards

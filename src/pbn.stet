@@ -6,6 +6,7 @@ import ./notation
 import ./pbn_rules { Reading, Seen, after, after_all, begin, entries_from, fresh, reading_of }
 import ./plain_pbn
 import ./tidy_deals
+import ./zero_bytes
 
 // `line` is where the deal is. Here and in a Problem, it counts records if the file has those.
 pub data Board { number: Int, line: Int, deal: Deal }
@@ -54,10 +55,30 @@ spec fn Collector.reading(self) -> Reading {
 }
 
 pub fn parse_file(bytes: [u8]) -> Contents {
+  // A zero byte is always a problem, and changes nothing else.
+  claim if bytes.has(0) { not result.problems.is_empty() }
+  claim last parse_games(bytes) returned found
+    and result.boards == found.boards
+    and if bytes.has(0) {
+      found.problems.is_prefix_of(result.problems)
+    } else {
+      result.problems == found.problems
+    }
+
+  var contents = parse_games(bytes)
+  if zero_bytes.find(bytes, 1) is some(line)
+      and zero_bytes.problem_at(line, contents.problems) is some(problem) {
+    contents.problems.push(problem)
+  }
+
+  contents
+}
+
+fn parse_games(bytes: [u8]) -> Contents {
   claim result.are(reading_of(bytes))
 
   // Beside that, this says that the problems are worded alike, and that this reader doesn't panic.
-  tested claim same as plain_pbn.plain_parse_file
+  tested claim same as plain_pbn.plain_parse_games
 
   (contents, end) = parse_stretch(bytes, Mark {}, bytes.size, ends_file: true)
   proof nothing_follows_the_end(end)
@@ -66,7 +87,7 @@ pub fn parse_file(bytes: [u8]) -> Contents {
 
 // The two readers find the same boards, and problems on the same lines.
 pub proof fn readers_agree(bytes: [u8]) {
-  claim if parse_file(bytes) returns fast and plain_pbn.plain_parse_file(bytes) returns plain {
+  claim if parse_games(bytes) returns fast and plain_pbn.plain_parse_games(bytes) returns plain {
     fast.boards == plain.boards
       and fast.problems.map(problem => problem.line) == plain.problems.map(problem => problem.line)
   }

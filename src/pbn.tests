@@ -218,7 +218,7 @@ test "a file that's read in stretches reads as it does whole" (seed: u64) {
     mark = next
   }
 
-  expect read_so_far == plain_pbn.plain_parse_file(text)
+  expect read_so_far == plain_pbn.plain_parse_games(text)
 }
 
 // Three exported games, with the deals of shuffles 1 to 3.
@@ -278,4 +278,17 @@ test "a file in UTF-16 or UTF-32 is one problem, at its first tag" (seed: u64) {
     } else {
       "1@3"
     }
+}
+
+test "a bracket in a comment or a string, or with a bracket or a line end after it, isn't cut" {
+  last =
+    each("; see [1", "% see [1", "\{ see [1 }", `"see [1`, `[Site "C:\"]`, "[Site\n", "[Site\r")
+  expect outline("{deal_tag(1)}\n{last}") == "1@1"
+}
+
+test "a file's zero bytes are one problem, unless the first is on a line that has another" {
+  zeros = "this line has a zero byte, so the file may be damaged"
+  expect outline("{deal_tag(1)}\n\{\n\u{0}}\n; \u{0}\n{deal_tag(2)}") == "1@1, 2@5, 3: {zeros}"
+  expect outline("\u{0}\n[Event") == "2: the file ends inside this tag, 1: {zeros}"
+  expect outline("[Event \"Mon\u{0}\u{0}") == "1: the file ends inside this tag"
 }

@@ -3,7 +3,8 @@
 import ./cards { Layout }
 import ./notation
 import ./syntax {
-  blanks, escape_size, has_overrun, line_ends, name_letters, string_size, value_in_quotes,
+  blanks, escape_size, has_overrun, is_wide_tag, line_ends, name_letters, past_deal_name,
+  string_size, tag_ends, value_in_quotes,
 }
 
 // A tag's value is none if it isn't in quotes.
@@ -37,6 +38,12 @@ pub spec fn ending(open: OpenGame) -> [Entry] {
   tag = (if open.deal is none { open.board } else { open.deal }) else return []
   number: Number = if open.board?.value is some(value) { number_in(value) } else { :next }
   [:game(number, tag.line, open.deal?.value)]
+}
+
+// The entries if this Deal tag comes next, and ends its game.
+pub spec fn ending_with(open: OpenGame, deal: OpenTag) -> [Entry] {
+  if open.deal is none { return ending(OpenGame { ..open, deal }) }
+  ending(open) + ending(OpenGame { board: none, deal })
 }
 
 pub spec fn breaks_in(text: [u8]) -> Int { text.count(byte => byte == '\n') }
@@ -92,6 +99,19 @@ pub spec fn tag_step(rest: [u8], line: Int, open: OpenGame) -> Step {
   }
 }
 
+// Whether the file ends inside the tag that `rest` begins with.
+pub spec fn is_cut(rest: [u8]) -> Bool {
+  every byte in rest { not tag_ends.has(byte) }
+}
+
+// A cut tag is one problem. It may still have a whole deal. `rest` begins just after its bracket.
+pub spec fn cut_ending(rest: [u8], line: Int, open: OpenGame) -> [Entry] {
+  name_end = past_deal_name(rest) else return ending(open) + [:unread_rest(line)]
+  value = value_in_quotes(rest[name_end..])
+  problem: [Entry] = if value is none { [] } else { [:unread_rest(line)] }
+  ending_with(open, OpenTag { line, value }) + problem
+}
+
 pub spec fn step(rest: [u8], line: Int, open: OpenGame) -> Step {
   opaque
 
@@ -102,7 +122,13 @@ pub spec fn step(rest: [u8], line: Int, open: OpenGame) -> Step {
     '\n' => break_step(rest, line, open)
     '\r' => Step { size: 1 + escape_size(rest[1..]), line, open, ended: [] }
     '{' => comment_step(rest, line, open)
-    '[' if rest.get(1) == 0 => last_step(rest, line, open)
+    '[' if is_wide_tag(rest[1..]) => last_step(rest, line, open)
+    '[' if is_cut(rest) => Step {
+      size: rest.size,
+      line,
+      open: no_game(),
+      ended: cut_ending(rest[1..], line, open),
+    }
     '[' => tag_step(rest, line, open)
     ';' => Step { size: 1 + rest[1..].find_in_or_end(line_ends), line, open, ended: [] }
     '"' => Step { size: 1 + string_size(rest[1..]), line, open, ended: [] }

@@ -4,12 +4,14 @@ import ./deal { Deal }
 import ./notation
 import ./pbn { Board, Contents, Problem }
 import ./pbn_rules {
-  Entry, OpenGame, OpenTag, Reading, after, after_all, ending, fresh, reading_of, scan, step,
+  Entry, OpenGame, OpenTag, Reading, after, after_all, cut_ending, ending, ending_with, fresh,
+  reading_of, scan, step,
 }
 import ./syntax {
-  Snag, blanks, comment_size, is_wide_tag, line_ends, marks, name_letters, past_escape, past_string,
-  quoted_value,
+  Snag, blanks, comment_size, is_wide_tag, line_ends, marks, name_letters, past_deal_name,
+  past_escape, past_string, quoted_value, tag_ends,
 }
+import ./zero_bytes
 
 // A tag's value is none if it isn't in quotes.
 data Tag { line: Int, value: [u8]? }
@@ -19,9 +21,11 @@ data Game { board: Tag? = none, deal: Tag? = none }
 
 type Collector { contents: Contents = Contents {}, last_number: Int = 0, last_deal: Deal? = none }
 
+spec fn Tag.open(self) -> OpenTag { OpenTag { line: @line, value: @value } }
+
 spec fn open_tag(tag: Tag?) -> OpenTag? {
   held = tag else return none
-  OpenTag { line: held.line, value: held.value }
+  held.open()
 }
 
 spec fn Game.open(self) -> OpenGame { OpenGame { board: open_tag(@board), deal: open_tag(@deal) } }
@@ -36,6 +40,16 @@ spec fn Collector.reading(self) -> Reading {
 }
 
 pub fn plain_parse_file(bytes: [u8]) -> Contents {
+  var contents = plain_parse_games(bytes)
+  if zero_bytes.find(bytes, 1) is some(line)
+      and zero_bytes.problem_at(line, contents.problems) is some(problem) {
+    contents.problems.push(problem)
+  }
+
+  contents
+}
+
+pub fn plain_parse_games(bytes: [u8]) -> Contents {
   claim result.are(reading_of(bytes))
 
   text = bytes.strip_prefix("\u{feff}") else bytes
@@ -87,6 +101,10 @@ pub fn plain_parse_file(bytes: [u8]) -> Contents {
         collector.halt(game, line, :wide_text)
         return collector.contents
       }
+      '[' if text[at..].find_in(tag_ends) is none => {
+        collector.add_cut(game, text[at..], line)
+        return collector.contents
+      }
       else => {
         name_start = text.skip(at, blanks)
         at = text.skip(name_start, name_letters)
@@ -125,6 +143,24 @@ fn Collector.halt(edit self, game: Game, line: Int, snag: Snag) {
 
   @add(game)
   @refuse(line, snag.message)
+}
+
+// Takes what follows the bracket of the tag that the file ends in.
+fn Collector.add_cut(edit self, game: Game, rest: [u8], line: Int) {
+  claim @reading() == after_all((old self).reading(), cut_ending(rest, line, game.open()))
+
+  name_end = past_deal_name(rest) else return @halt(game, line, :cut_tag)
+  deal = Tag { line, value: quoted_value(rest, name_end) }
+  @add_with(game, deal)
+  if deal.value is not none { @refuse(line, Snag.cut_tag.message) }
+}
+
+fn Collector.add_with(edit self, game: Game, deal: Tag) {
+  claim @reading() == after_all((old self).reading(), ending_with(game.open(), deal.open()))
+
+  if game.deal is none { return @add(Game { ..game, deal }) }
+  @add(game)
+  @add(Game { deal })
 }
 
 fn Collector.add(edit self, game: Game) {

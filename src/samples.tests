@@ -206,6 +206,8 @@ const damage: List<Text> = [
   "\n \r\n",
   "\r",
   "[\u{0}",
+  "[\u{0}E\u{0}",
+  "\u{0}".repeat(100),
   " ",
   "\"",
   "\\",

@@ -5,6 +5,7 @@ pub const line_ends = ascii_set("\r\n")
 pub const marks = ascii_set("[\{;\"\r\n")
 pub const string_marks = ascii_set("\"\\\r\n")
 pub const blanks = ascii_set(" \t\r")
+pub const tag_ends = ascii_set("]\r\n")
 const indents = ascii_set(" \t")
 pub const name_letters = ascii_set_where(c => c is 'a'..='z' | 'A'..='Z' | '0'..='9' | '_')
 
@@ -12,6 +13,7 @@ pub const name_letters = ascii_set_where(c => c is 'a'..='z' | 'A'..='Z' | '0'..
 pub table Snag | message: Str {
   open_comment | "this comment is never closed, so the rest of the file is unread"
   wide_text    | "this looks like UTF-16, so the rest of the file is unread"
+  cut_tag      | "the file ends inside this tag"
 }
 
 pub spec fn escape_size(rest: [u8]) -> Int {
@@ -84,11 +86,29 @@ pub fn has_overrun(comment: [u8]) -> Bool {
   comment.has('{') and comment.find_all_bytes("[").any(at => may_be_deal_tag(comment[at + 1..]))
 }
 
-// In UTF-16 or UTF-32, a zero byte follows a tag's bracket. `rest` begins just after that bracket.
-pub fn is_wide_tag(rest: [u8]) -> Bool { rest.first() == 0 }
+// In UTF-16 or UTF-32, the letter after a tag's bracket has zero bytes on both sides. Other zero
+// bytes there are damage, which can be read past. `rest` begins just after that bracket.
+pub fn is_wide_tag(rest: [u8]) -> Bool {
+  rest is [0, ' '..='~', 0, ..] | [0, 0, 0, ' '..='~', 0, ..]
+}
 
-fn may_be_deal_tag(rest: [u8]) -> Bool {
-  is_wide_tag(rest) or rest[rest.skip(0, blanks)..].span(name_letters).equals_no_case_ascii("Deal")
+fn may_be_deal_tag(rest: [u8]) -> Bool { is_wide_tag(rest) or past_deal_name(rest) is not none }
+
+// Takes what follows a bracket, and returns where its name ends if it opens a Deal tag.
+pub fn past_deal_name(rest: [u8]) -> Int? {
+  claim if result is some(end) { 4 <= end <= rest.size }
+
+  start = rest.skip(0, blanks)
+  end = rest.skip(start, name_letters)
+  if rest[start..end].equals_no_case_ascii("Deal") { end } else { none }
+}
+
+// Returns the size of the text up to its last `]` or line end. A tag that opens later is cut short.
+pub fn closed_size(text: [u8]) -> Int {
+  claim 0 <= result <= text.size and (result == 0 or tag_ends.has(text[result - 1]))
+  claim every at in result..text.size { not tag_ends.has(text[at]) }
+
+  text.find_last_where(byte => tag_ends.has(byte)).map(at => at + 1) else 0
 }
 
 pub fn quoted_value(text: [u8], at: Int) -> [u8]? {

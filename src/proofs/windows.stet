@@ -2,9 +2,11 @@
 // looks past its line's end, apart from a line break's, or a brace's.
 part of games
 
+spec fn Tag.open(self) -> OpenTag { OpenTag { line: @line, value: @value } }
+
 spec fn open_tag(tag: Tag?) -> OpenTag? {
   held = tag else return none
-  OpenTag { line: held.line, value: held.value }
+  held.open()
 }
 
 spec fn Tags.open(self) -> OpenGame { OpenGame { board: open_tag(@board), deal: open_tag(@deal) } }

@@ -1,0 +1,24 @@
+// A crash can leave zero bytes in place of a PBN file's games. They're looked for apart from the
+// games, since they count anywhere, even in a comment or a string.
+import ./pbn { Problem }
+import ./syntax { Snag }
+
+// Takes text that begins on `first_line`, and returns the line of its first zero byte.
+pub fn find(text: [u8], first_line: Int) -> Int? {
+  claim (result is not none) == text.has(0)
+
+  at = try text.find(0)
+  first_line + text[..at].count(byte => byte == '\n')
+}
+
+// Takes the line of a file's first zero byte, and the problems among its games. The zero bytes
+// aren't another problem if that line has one already, or if the file is reported as UTF-16.
+pub fn problem_at(line: Int, others: [Problem]) -> Problem? {
+  claim result is not none or not others.is_empty()
+
+  if others.any(other => other.line == line or other.message == Snag.wide_text.message) {
+    return none
+  }
+
+  Problem { line, message: "this line has a zero byte, so the file may be damaged" }
+}
