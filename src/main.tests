@@ -1830,3 +1830,38 @@ test "zero bytes make the check incomplete, and the deals after them are checked
     expect run_command("tonight.pbn -a past.pbn") == CommandResult { exit_code: 2, stdout, stderr }
   })
 }
+
+test "a board takes the first number in its Board tag" with scenarios {
+  with_tool(() => {
+    write_file("tonight.pbn", concat([
+      "[Board \"A13\"]\n",
+      "[Deal \"N:Q73.T9754.QJ.QJ2 T5.QJ.98764.AK95 AK9864.8.A52.873 J2.AK632.KT3.T64\"]\n\n",
+      "[Board \"A14\"]\n",
+      "[Deal \"N:AKQ743.Q54.A7.85 J8.T932.JT95.Q76 T92.86.Q862.J932 65.AKJ7.K43.AKT4\"]\n\n",
+      "[Board \"A15\"]\n",
+      "[Deal \"N:QJ52.KJ.754.AT87 AT4.A98752.Q2.96 8763.T63.T8.KJ42 K9.Q4.AKJ963.Q53\"]\n\n",
+      "[Board \"A16\"]\n",
+      "[Deal \"N:JT.AQ984.953.K63 764.KJ32.J42.A72 Q9852.T.KQT6.Q54 AK3.765.A87.JT98\"]\n\n",
+    ]))
+    write_file("past.pbn", concat([
+      "[Board \"Board 7 of 24\"]\n",
+      "[Deal \"N:Q73.T9754.QJ.QJ2 T5.QJ.98764.AK95 AK9864.8.A52.873 J2.AK632.KT3.T64\"]\n\n",
+      "[Board \"last\"]\n",
+      "[Deal \"N:AKQ743.Q54.A7.85 J8.T932.JT95.Q76 T92.86.Q862.J932 65.AKJ7.K43.AKT4\"]\n\n",
+    ]))
+    stdout = """
+      EXACT REPEATS: all 52 cards match
+
+      tonight.pbn boards 13-14 repeat past.pbn boards 7-8, a run of 2
+        exact: board 13 (line 2) is board 7 (line 2) unchanged
+        exact: board 14 (line 5) is board 8 (line 5) unchanged
+
+      Checked 2 planned boards and 2 archived boards.
+      Skipped 2 planned boards not chosen by --boards.
+      Planned boards that repeat exactly: 2
+
+      """
+    expect run_command("tonight.pbn -a past.pbn --boards 13-14")
+      == CommandResult { exit_code: 1, stdout }
+  })
+}
