@@ -1,5 +1,6 @@
 import random
 import ./cards { Layout }
+import ./lin
 import ./model
 import ./samples
 
@@ -291,4 +292,28 @@ test "a file's zero bytes are one problem, unless the first is on a line that ha
   expect outline("{deal_tag(1)}\n\{\n\u{0}}\n; \u{0}\n{deal_tag(2)}") == "1@1, 2@5, 3: {zeros}"
   expect outline("\u{0}\n[Event") == "2: the file ends inside this tag, 1: {zeros}"
   expect outline("[Event \"Mon\u{0}\u{0}") == "1: the file ends inside this tag"
+}
+
+test "a board's label gives the same number in PBN as in LIN, which is its first" (seed: u64) {
+  var rng = random.new(seed), pbn_text = "", lin_text = "", expected = List<Int>()
+  befores: List<Text> = ["", "", " ", "A", "Board ", "-", "#", "é", `\"A\" `]
+  afters: List<Text> = ["", "", " ", "a", " of 24", "/2", ".5", `\\`]
+  for at in 0..=rng.below(5) {
+    dealt = model.shuffled_deal(u64(at))
+    number = [rng.below(100), rng.below(100), (1 << 32) - 1, 1 << 32][rng.below(4)]
+    digits = number.zero_pad(rng.below(25))
+    (label, given) = if rng.below(5) == 0 {
+      ("last", none)
+    } else {
+      (befores[rng.below(befores.size)] + digits + afters[rng.below(afters.size)], u32.of(number))
+    }
+
+    expected.push(if given is some(first) { Int(first) } else { (expected.last() else 0) + 1 })
+    quote = if rng.below(5) == 0 { "" } else { "\"" }
+    pbn_text.add("[Board {quote}{label}{quote}] [Round \"7\"]\n{deal_tag(u64(at))}\n")
+    lin_text.add("qx|{label}|md|{samples.lin_deal(dealt, edit rng)}|")
+  }
+
+  expect lin.parse_file(lin_text).boards.map(board => board.number) == expected
+  expect parse_file(pbn_text).boards.map(board => board.number) == expected
 }
