@@ -31,7 +31,8 @@
 - Dealer, vulnerability, date and every other tag but Board and Deal play no part.
 - Lines may end with LF, CR LF or CR. Only an LF counts toward the line numbers that are shown, or
   makes the blank line that ends a game.
-- A board with no whole number in its Board tag takes the number after the one before it.
+- A board takes the first number in its Board tag, even one that isn't in quotes, and a sign is no part
+  of it. If there's none, or it's 2^32 or more, the board takes the number after the one before it.
 - Games in a row with the same board number and the same deal are one board, played at several tables.
 - These make the check incomplete: a misdeal, a deal with an unknown hand, a board with no deal, a
   comment that's never closed, a tag in UTF-16, a bad key or an unfinished pair in LIN, a bad or short

@@ -62,10 +62,10 @@ but the first as planned.
 
 With `--boards 25-48`, the other planned boards are skipped. They're never listed as repeats, or as what
 another board repeats, and the summary counts them on a line of their own. A board's number is the one
-that the report would show, and the range may reach beyond a file's boards. A skipped board that stands
-between two chosen ones still parts a run. The archive is searched in full, whatever its numbers. The
-check is incomplete if boards were skipped and none was chosen, or if any deal can't be read, even one
-outside the range.
+that the report would show, which in PBN is the first in its Board tag, so `A13` is board 13. The range
+may reach beyond a file's boards. A skipped board that stands between two chosen ones still parts a run.
+The archive is searched in full, whatever its numbers. The check is incomplete if boards were skipped and
+none was chosen, or if any deal can't be read, even one outside the range.
 
 An archived file is read once, however often it's reached and however its path is spelled, so
 `-a past -a past/2025` is the same as `-a past`. A copy is another file.

@@ -2,8 +2,9 @@
 // record, which ends at a blank line.
 import masks
 import ./syntax {
-  Snag, blanks, closed_size, comment_size, is_wide_tag, line_ends, marks, name_letters,
-  past_deal_name, past_escape, past_string, quoted_value, string_size, value_in_quotes,
+  Snag, blanks, board_label, closed_size, comment_size, first_number, is_wide_tag, line_ends, marks,
+  name_letters, past_deal_name, past_escape, past_string, quoted_value, string_size,
+  value_in_quotes,
 }
 import ./pbn_rules {
   Entry, Number, OpenGame, OpenTag, begin, breaks_in, cut_ending, ending, ending_with, entries_from,
@@ -72,7 +73,7 @@ pub spec fn Extent.divides(self, rest: [u8], entries: [Entry], gap: Gap) -> Bool
       == entries + entries_from(rest[gap.at..], gap.line, @starts_file and gap.at == 0)
 }
 
-// A tag's value is none if it isn't in quotes.
+// A Board tag's value is its label. A Deal tag's is none if it isn't in quotes.
 data Tag { line: Int, value: [u8]? }
 
 data Tags { board: Tag? = none, deal: Tag? = none }
@@ -196,8 +197,11 @@ pub fn find_games(bytes: [u8], extent: Extent, until: Int) -> Games {
           }
         }
 
-        tag = Tag { line, value: quoted_value(text, at) }
-        if is_board { tags.board = tag } else { tags.deal = tag }
+        if is_board {
+          tags.board = Tag { line, value: board_label(text, at) }
+        } else {
+          tags.deal = Tag { line, value: quoted_value(text, at) }
+        }
       }
     }
 
@@ -286,8 +290,7 @@ fn numbering_of(value: [u8]) -> Numbering {
   claim result.as_rule() == number_in(value)
 
   if value == "#" { return :same }
-  digits = value.trim().parse_digits(10) else return :next
-  :given(u32.of(digits) else return :next)
+  :given(first_number(value) else return :next)
 }
 
 const byte_order_mark: Str = "\u{feff}"

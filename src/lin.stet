@@ -3,9 +3,9 @@
 import ./deal { Deal }
 import ./lin_notation
 import ./pbn { Board, Contents, Problem }
+import ./syntax { first_number }
 
 const spaces = ascii_set_where(c => c.is_space())
-const digits = ascii_set_where(c => c.is_digit())
 
 // These are the keys qx, md and ah.
 type Key = board | deal | heading
@@ -109,12 +109,6 @@ fn games_in(pairs: [Pair]) -> List<Game> {
   }
 
   games
-}
-
-// As in PBN, a number that's too large for a u32 counts as none.
-fn first_number(value: [u8]) -> u32? {
-  start = try value.find_in(digits)
-  u32.of(try value[start..value.skip(start, digits)].parse_digits(10))
 }
 
 fn Collector.add(edit self, game: Game) {

@@ -39,7 +39,8 @@ test "tags may share a line, come in any order and lack blank lines between game
 test "a board with no usable number follows the one before" {
   expect outline("{deal_tag(1)}\n \r\n[Board \"9\"]{deal_tag(2)}\n{deal_tag(3)}")
     == "1@1, 9@3, 10@4"
-  expect outline("[Board \"{each("?", "", "-4", "9223372036854775807")}\"]{deal_tag(1)}") == "1@1"
+  expect outline("[Board \"{each("?", "", "4294967296/2", "9223372036854775807")}\"]{deal_tag(1)}")
+    == "1@1"
 }
 
 test "deals in comments aren't read" {

@@ -3,11 +3,11 @@
 import ./cards { Layout }
 import ./notation
 import ./syntax {
-  blanks, escape_size, has_overrun, is_wide_tag, line_ends, name_letters, past_deal_name,
-  string_size, tag_ends, value_in_quotes,
+  blanks, digits, escape_size, label_in, has_overrun, is_wide_tag, line_ends, name_letters,
+  past_deal_name, string_size, tag_ends, value_in_quotes,
 }
 
-// A tag's value is none if it isn't in quotes.
+// A Board tag's value is its label. A Deal tag's is none if it isn't in quotes.
 pub spec data OpenTag { line: Int, value: List<u8>? }
 
 // The tags of the game that hasn't ended yet.
@@ -27,8 +27,9 @@ pub spec fn number_in(value: [u8]) -> Number {
   opaque
 
   if value == "#" { return :same }
-  if value.trim().parse_digits(10) is some(digits) and digits < 1 << 32 {
-    :given(digits)
+  start = value.find_in_or_end(digits)
+  if value[start..value.skip(start, digits)].parse_digits(10) is some(number) and number < 1 << 32 {
+    :given(number)
   } else {
     :next
   }
@@ -82,12 +83,14 @@ pub spec fn tag_step(rest: [u8], line: Int, open: OpenGame) -> Step {
 
   name_start = rest.skip(1, blanks)
   size = rest.skip(name_start, name_letters)
-  (name, tag) = (rest[name_start..size], OpenTag { line, value: value_in_quotes(rest[size..]) })
+  name = rest[name_start..size]
   is_board = name.equals_no_case_ascii("Board")
   if not is_board and not name.equals_no_case_ascii("Deal") {
     return Step { size, line, open, ended: [] }
   }
 
+  value: List<u8>? = if is_board { label_in(rest[size..]) } else { value_in_quotes(rest[size..]) }
+  tag = OpenTag { line, value }
   is_second = (if is_board { open.board } else { open.deal }) is not none
   kept = if is_second { no_game() } else { open }
   ended: [Entry] = if is_second { ending(open) } else { [] }

@@ -8,12 +8,12 @@ import ./pbn_rules {
   reading_of, scan, step,
 }
 import ./syntax {
-  Snag, blanks, comment_size, is_wide_tag, line_ends, marks, name_letters, past_deal_name,
-  past_escape, past_string, quoted_value, tag_ends,
+  Snag, blanks, board_label, comment_size, first_number, is_wide_tag, line_ends, marks,
+  name_letters, past_deal_name, past_escape, past_string, quoted_value, tag_ends,
 }
 import ./zero_bytes
 
-// A tag's value is none if it isn't in quotes.
+// A Board tag's value is its label. A Deal tag's is none if it isn't in quotes.
 data Tag { line: Int, value: [u8]? }
 
 // PBN calls a board's record a game. It ends at a blank line.
@@ -115,7 +115,7 @@ pub fn plain_parse_games(bytes: [u8]) -> Contents {
         // A second tag of one kind also begins a game, for files that lack the blank lines.
         if name.equals_no_case_ascii("Board") {
           if game.board is not none { collector.add(replace(edit game, Game {})) }
-          game.board = Tag { line, value: quoted_value(text, at) }
+          game.board = Tag { line, value: board_label(text, at) }
         } else if name.equals_no_case_ascii("Deal") {
           if game.deal is not none { collector.add(replace(edit game, Game {})) }
           game.deal = Tag { line, value: quoted_value(text, at) }
@@ -190,9 +190,7 @@ fn Collector.add(edit self, game: Game) {
 fn Collector.number_of(self, game: Game) -> Int {
   if game.board?.value is some(value) {
     if value == "#" { return @last_number }
-    if value.trim().parse_digits(10) is some(digits) and u32.of(digits) is some(number) {
-      return number
-    }
+    if first_number(value) is some(number) { return number }
   }
 
   @last_number + 1

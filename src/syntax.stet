@@ -6,6 +6,8 @@ pub const marks = ascii_set("[\{;\"\r\n")
 pub const string_marks = ascii_set("\"\\\r\n")
 pub const blanks = ascii_set(" \t\r")
 pub const tag_ends = ascii_set("]\r\n")
+const label_ends = ascii_set("[]\{;\r\n")
+pub const digits = ascii_set("0123456789")
 const indents = ascii_set(" \t")
 pub const name_letters = ascii_set_where(c => c is 'a'..='z' | 'A'..='Z' | '0'..='9' | '_')
 
@@ -40,6 +42,13 @@ pub spec fn value_in_quotes(rest: [u8]) -> List<u8>? {
   if rest.get(quote) != '"' { return none }
   end = quote + 1 + rest[quote + 1..].find_in_or_end(string_marks)
   if rest.get(end) == '"' { rest[quote + 1..end] } else { none }
+}
+
+// A Board tag's label is its value, or else all that's left of the tag.
+pub spec fn label_in(rest: [u8]) -> List<u8> {
+  opaque
+
+  value_in_quotes(rest) else rest[..rest.find_in_or_end(label_ends)]
 }
 
 // A line that begins with %, after any indent, is a comment.
@@ -118,4 +127,17 @@ pub fn quoted_value(text: [u8], at: Int) -> [u8]? {
   rest = try text[text.skip(at, blanks)..].strip_prefix("\"")
   size = try rest.find_in(string_marks)
   if rest[size] == '"' { rest[..size] } else { none }
+}
+
+pub fn board_label(text: [u8], at: Int) -> [u8] {
+  require 0 <= at <= text.size
+  claim result == label_in(text[at..])
+
+  quoted_value(text, at) else text[at..].cut_in(label_ends).0
+}
+
+// Numbers a board by its label, here and in LIN. One that's too large for a u32 counts as none.
+pub fn first_number(label: [u8]) -> u32? {
+  start = try label.find_in(digits)
+  u32.of(try label[start..label.skip(start, digits)].parse_digits(10))
 }

@@ -29,11 +29,9 @@ proof fn leads_on(text: [u8], first: Progress, middle: Progress, last: Progress)
   claim leads(text, first, last)
 }
 
-const decimal_digits = ascii_set("0123456789")
-
 spec fn is_board_tag(rest: [u8], number: Int) -> Bool {
   if not rest.starts_with(board_opening) { return false }
-  end = rest.skip(8, decimal_digits)
+  end = rest.skip(8, syntax.digits)
   rest.get(end) == '"' and number_in(rest[8..end]) == :given(number)
 }
 
@@ -163,7 +161,7 @@ proof fn usual_game_leads(text: [u8], first: Progress, number: Int, deal_at: Int
   )
   claim leads(text, first, then)
 
-  size = text[first.at..].skip(8, decimal_digits) - 8
+  size = text[first.at..].skip(8, syntax.digits) - 8
   board = OpenTag { line: first.line, value: text[first.at + 8..first.at + 8 + size] }
   past_name = Progress { ..first, at: first.at + 6, open: OpenGame { board, deal: none } }
 
