@@ -1865,3 +1865,33 @@ test "a board takes the first number in its Board tag" with scenarios {
       == CommandResult { exit_code: 1, stdout }
   })
 }
+
+test "a CR alone ends a line, in PBN and in LIN" with scenarios {
+  with_tool(() => {
+    write_file("tonight.pbn", concat([
+      "[Deal \"N:854.K542.AQ75.KQ A73.AQ.J9.JT9754 KQJ2.87.KT84.A82 T96.JT963.632.63\"]\r\r",
+      "[Board \"25\"]\r",
+      "[Deal \"N:A2.632.T8642.JT2 J95.KQJ84.AK9.94 KT863.A9.QJ5.Q85 Q74.T75.73.AK763\"]\r\r",
+      "[Board \"26\"]\r",
+      "[Deal \"N:AK4.K8653.76.A73 QJT3.T.AJ8.KJ942 876.J942.KT54.Q6 952.AQ7.Q932.T85\"]\r\r",
+    ]))
+    write_file("past.lin", concat([
+      "qx|o1|md|3S872HKT5D93CKJT32,SQ9HAQ2D8754CQ965,SKT6HJ743DKT62C74,|rh||ah|Board 1|sv|o|pg||\r",
+      "qx|o2|md|4SQ432HAK643DQJ93C,S85HQJ95DT84CKJT5,SAKT96HT82D7CAQ93,|rh||ah|Board 2|sv|o|pg||\r",
+      "qx|o3|md|1SKT863HA9DQJ5CQ85,SQ74HT75D73CAK763,SA2H632DT8642CJT2,|rh||ah|Board 3|sv|o|pg||\r",
+    ]))
+    stdout = """
+      EXACT REPEATS: all 52 cards match
+
+      tonight.pbn board 25 repeats past.lin board 3
+        exact: board 25 (line 4) is board 3 (line 3) unchanged
+
+      Checked 1 planned board and 3 archived boards.
+      Skipped 2 planned boards not chosen by --boards.
+      Planned boards that repeat exactly: 1
+
+      """
+    expect run_command("tonight.pbn -a past.lin --boards 25")
+      == CommandResult { exit_code: 1, stdout }
+  })
+}
