@@ -122,3 +122,19 @@ test "a bar that's lost or added anywhere is a problem" {
   if text[at] == '|' { _ = text.remove(at) } else { text.insert(at, '|') }
   expect not parse_file(text).problems.is_empty()
 }
+
+test "a file has the same boards and problems, however its lines end" (seed: u64) {
+  var rng = random.new(seed), text = List<u8>()
+  for _ in 0..=rng.below(8) {
+    (_, key, value) = any_pair(edit rng)
+    text.extend("{key}|{value}|")
+  }
+
+  // A line may end anywhere, even in a key or a deal.
+  for _ in 0..rng.below(6) {
+    at = rng.below(text.size)
+    text.insert(if rng.below(3) == 0 { at } else { at + text[at..].find_or_end('|') }, '\n')
+  }
+
+  expect parse_file(samples.with_other_line_ends(text, edit rng)) == parse_file(text)
+}

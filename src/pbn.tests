@@ -318,3 +318,16 @@ test "a board's label gives the same number in PBN as in LIN, which is its first
   expect lin.parse_file(lin_text).boards.map(board => board.number) == expected
   expect parse_file(pbn_text).boards.map(board => board.number) == expected
 }
+
+test "a file has the same boards and problems, however its lines end" (seed: u64) {
+  var rng = random.new(seed)
+  written = if rng.below(2) == 0 {
+    samples.damaged_export(edit rng, 6).replace("\r", "")
+  } else {
+    samples.remarked_games(edit rng).lines.join("\n").into_bytes()
+  }
+
+  // Without some of its Board tags, a file needs its blank lines to part the games.
+  text = written.replace("[Board \"{rng.below(4)}\"]\n", "")
+  expect parse_file(samples.with_other_line_ends(text, edit rng)) == parse_file(text)
+}

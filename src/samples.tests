@@ -252,3 +252,21 @@ pub fn damaged_export(edit rng: random.Rng, most_games: Int) -> List<u8> {
   if rng.below(4) == 0 { text.truncate(rng.below(text.size)) }
   text
 }
+
+// Takes text whose lines end with LF, and ends them with CR LF, CR CR LF or CR, or with a mixture.
+pub fn with_other_line_ends(text: [u8], edit rng: random.Rng) -> List<u8> {
+  ends: List<Text> = ["\r", "\r\n", "\r\r\n", "\n"]
+  style = rng.below(5)
+  var changed = List<u8>()
+  for byte in text {
+    if byte != '\n' {
+      changed.push(byte)
+    } else if changed.last() == '\r' {
+      changed.push('\r')  // An LF here would be part of the line end before.
+    } else {
+      changed.extend(ends[if style < 3 { style } else { rng.below(4) }])
+    }
+  }
+
+  changed
+}
