@@ -16,6 +16,7 @@
 11. A board that `--boards` skips is never listed as a repeat, or as what another board repeats.
 12. A deal that `--boards` chooses in any planned file is checked, whatever twins it has.
 13. I'm never given the all-clear for a PBN file that holds a zero byte or ends inside a tag.
+14. A file gives the same answer whether its lines end in LF, CR LF or CR.
 
 ## Other rules
 - A mirror image isn't a repeat, as when East and West have swapped hands and North and South haven't.
@@ -29,8 +30,8 @@
   cards, then the fewest suits, and then turns the fewest seats clockwise. Low cards are named as they
   are after the seats and suits have changed.
 - Dealer, vulnerability, date and every other tag but Board and Deal play no part.
-- Lines may end with LF, CR LF or CR. Only an LF counts toward the line numbers that are shown, or
-  makes the blank line that ends a game.
+- In PBN and LIN, a CR alone ends a line just as an LF does, and a file may mix them. One or more CRs
+  just before an LF are part of that one line end. So is a CR before an LF in UTF-16 or UTF-32.
 - A board takes the first number in its Board tag, even one that isn't in quotes, and a sign is no part
   of it. If there's none, or it's 2^32 or more, the board takes the number after the one before it.
 - Games in a row with the same board number and the same deal are one board, played at several tables.

@@ -1,5 +1,5 @@
 // Finds the games in PBN text, and leaves their deals unparsed. A game is PBN's word for a board's
-// record, which ends at a blank line.
+// record, which ends at a blank line. The text's lone CRs must have been turned into LFs.
 import masks
 import ./syntax {
   Snag, blanks, board_label, closed_size, comment_size, first_number, is_wide_tag, line_ends, marks,
@@ -130,7 +130,6 @@ pub fn find_games(bytes: [u8], extent: Extent, until: Int) -> Games {
         if text.get(at) == '\n' { games.add(replace(edit tags, Tags {})) }
         at = past_escape(text, at)
       }
-      '\r' => at = past_escape(text, at)
       ';' => at += text[at..].find_in_or_end(line_ends)
       '"' => at = past_string(text, at)
       '{' => {

@@ -71,7 +71,8 @@ fn usual_export() -> Text {
 }
 
 test "every job guesses right in a usual file, even of several tables' results" {
-  (large, sizes) = (saved(usual_export()), Sizes { window: 1500, margin: 1000, job: 2000 })
+  text = usual_export().replace("\n", each("\n", "\r"))
+  (large, sizes) = (saved(text), Sizes { window: 1500, margin: 1000, job: 2000 })
   attempts = List.filled_by(
     large.details.size.ceil_div(sizes.job),
     job => attempt(large, job * sizes.job, :fingerprints(none), exact_only, sizes),

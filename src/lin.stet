@@ -2,6 +2,7 @@
 // The other values are passed over as bytes, so a file can be in UTF-8 or in Latin-1.
 import ./deal { Deal }
 import ./lin_notation
+import ./lone_crs
 import ./pbn { Board, Contents, Problem }
 import ./syntax { first_number }
 
@@ -37,7 +38,9 @@ pub fn parse_file(bytes: [u8]) -> Contents {
         if pair.key is :deal { has_board_for(result, pair.value) }
       })
 
-  (pairs, halt) = pairs_in(bytes.strip_prefix("\u{feff}") else bytes)
+  unmarked = bytes.strip_prefix("\u{feff}") else bytes
+  changed = lone_crs.replaced(unmarked)
+  (pairs, halt) = pairs_in(changed else unmarked)
   var games = games_in(pairs), collector = Collector {}
 
   // The last board's deal may be in the part that's unread.

@@ -22,7 +22,12 @@ pub BadNotation is Shown {
       :wrong_hand_count(count) => "the deal has {count.with_noun("hand", "hands")}, not 4"
       :not_four_suits(seat) => "{seat.title}'s hand isn't four suits with dots between them"
       :not_a_rank(seat, byte) => {
-        shown = if byte is '!'..='~' { "'{Char(byte)}'" } else { "the byte {byte}" }
+        shown = match byte {
+          '!'..='~' => "'{Char(byte)}'"
+          '\r' | '\n' => "a line break"
+          else => "the byte {byte}"
+        }
+
         "{seat.title}'s hand has {shown}, which isn't a rank"
       }
     }

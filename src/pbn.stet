@@ -2,6 +2,7 @@
 // The rest is passed over as bytes, so a file can be in UTF-8 or in Latin-1.
 import ./deal { Deal }
 import ./games { Game, Games }
+import ./lone_crs
 import ./notation
 import ./pbn_rules { Reading, Seen, after, after_all, begin, entries_from, fresh, reading_of }
 import ./plain_pbn
@@ -32,7 +33,10 @@ pub data Mark { at: Size = 0, line: Int = 1, last_number: Int = 0, last_deal: De
 pub spec fn Mark.reading(self, rest: [u8]) -> Reading {
   opaque
 
-  after_all(fresh(@last_number, @last_deal?.layout), entries_from(rest, @line, @at == 0))
+  after_all(
+    fresh(@last_number, @last_deal?.layout),
+    entries_from(lone_crs.as_lfs(rest), @line, @at == 0),
+  )
 }
 
 // Reading from `start` gives these contents, and then whatever reading from `end` gives.
@@ -108,8 +112,10 @@ pub fn parse_stretch(bytes: [u8], start: Mark, until: Size, ends_file: Bool) -> 
     if begin(bytes, rest, ends_file) { result.0.lie_between(start, result.1, rest) }
   }
 
+  settled = if ends_file { bytes } else { lone_crs.settled(bytes) }
+  changed = lone_crs.replaced(settled)
   extent = games.Extent { first_line: start.line, starts_file: start.at == 0, ends_file }
-  found = games.find_games(bytes, extent, until - start.at)
+  found = games.find_games(changed else settled, extent, until - start.at)
   Collector { contents, last_number, last_deal } = collect(found, start)
   end = Mark { at: start.at + found.end.at, line: found.end.line, last_number, last_deal }
   spec (before, entries) =
@@ -117,7 +123,7 @@ pub fn parse_stretch(bytes: [u8], start: Mark, until: Size, ends_file: Bool) -> 
   prove every rest: List<u8> {
     if begin(bytes, rest, ends_file) { contents.lie_between(start, end, rest) }
   } by {
-    later = entries_from(rest[found.end.at..], end.line, end.at == 0)
+    later = entries_from(lone_crs.as_lfs(rest[found.end.at..]), end.line, end.at == 0)
     pbn_rules.reads_in_turn(before, entries, later)
     pbn_rules.reading_adds_on(after_all(before, entries), later)
   }

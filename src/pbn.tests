@@ -230,8 +230,9 @@ fn three_games(line_end: Str) -> List<u8> {
   games.join("").replace("\n", line_end).into_bytes()
 }
 
+// A CR that has lost its LF still ends a line.
 fn problems_on_last_line_of(start: [u8], line_end: Str, contents: Contents) -> Int {
-  contents.problems.count(problem => problem.line == 1 + start.find_all_bytes(line_end).size)
+  contents.problems.count(problem => problem.line == 1 + start.count(byte => byte == line_end[0]))
 }
 
 // Whether each deal that's still written out like this is among the boards.
@@ -244,7 +245,7 @@ fn has_each_written_as(form: fn(Text) -> Text, text: [u8], contents: Contents) -
 }
 
 test "a cut inside any tag is one problem on its line, and loses no deal before it" {
-  line_end = each("\n", "\r\n")
+  line_end = each("\n", "\r\n", "\r")
   whole = three_games(line_end)
   for size in 1..whole.size {
     text = whole[..size]
@@ -259,7 +260,7 @@ test "a cut inside any tag is one problem on its line, and loses no deal before 
 }
 
 test "zero bytes anywhere are a problem on their line, and lose no deal outside them" {
-  (line_end, zeros) = (each("\n", "\r\n"), each(1, 3, 64, 1000))
+  (line_end, zeros) = (each("\n", "\r\n", "\r"), each(1, 3, 64, 1000))
   whole = three_games(line_end)
   for start in 0..whole.size {
     var text = copy whole
@@ -272,7 +273,7 @@ test "zero bytes anywhere are a problem on their line, and lose no deal outside 
 
 test "a file in UTF-16 or UTF-32 is one problem, at its first tag" (seed: u64) {
   var rng = random.new(seed)
-  line_end = if rng.below(2) == 0 { "\n" } else { "\r\n" }
+  line_end = each("\n", "\r\n", "\r")
   text = samples.encoded("% PBN 2.1\n\n{deal_tag(1)}\n".replace("\n", line_end), edit rng)
   expect outline(text)
     == if text.has(0) {

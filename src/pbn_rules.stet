@@ -1,6 +1,7 @@
 // What a PBN file says, as rules for claims to use. Nothing here is built. The plain reader and the
 // fast one are both proved to follow them.
 import ./cards { Layout }
+import ./lone_crs
 import ./notation
 import ./syntax {
   blanks, digits, escape_size, label_in, has_overrun, is_wide_tag, line_ends, name_letters,
@@ -49,7 +50,7 @@ pub spec fn ending_with(open: OpenGame, deal: OpenTag) -> [Entry] {
 
 pub spec fn breaks_in(text: [u8]) -> Int { text.count(byte => byte == '\n') }
 
-// Only an LF counts toward a line's number, or makes a blank line, which ends a game.
+// A blank line ends a game.
 pub spec fn break_step(rest: [u8], line: Int, open: OpenGame) -> Step {
   require rest.size > 0
 
@@ -123,7 +124,6 @@ pub spec fn step(rest: [u8], line: Int, open: OpenGame) -> Step {
 
   match rest[0] {
     '\n' => break_step(rest, line, open)
-    '\r' => Step { size: 1 + escape_size(rest[1..]), line, open, ended: [] }
     '{' => comment_step(rest, line, open)
     '[' if is_wide_tag(rest[1..]) => last_step(rest, line, open)
     '[' if is_cut(rest) => Step {
@@ -139,7 +139,7 @@ pub spec fn step(rest: [u8], line: Int, open: OpenGame) -> Step {
   }
 }
 
-// The entries in the rest of a file.
+// The entries in the rest of a file, whose lone CRs have been turned into LFs.
 pub spec fn scan(rest: [u8], line: Int, open: OpenGame) -> [Entry] {
   opaque
 
@@ -215,7 +215,7 @@ pub spec fn after_all(start: Reading, entries: [Entry]) -> Reading {
 }
 
 pub spec fn reading_of(file: [u8]) -> Reading {
-  after_all(fresh(0, none), entries_from(file, 1, true))
+  after_all(fresh(0, none), entries_from(lone_crs.as_lfs(file), 1, true))
 }
 
 // Whatever a line has, and however it ends, only a brace can hide a tag that begins a later line,

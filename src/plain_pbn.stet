@@ -1,6 +1,7 @@
 // The plain reader of a file, which says what pbn.stet's has to return. It goes from one mark to
 // the next, and parses each deal as it comes to it.
 import ./deal { Deal }
+import ./lone_crs
 import ./notation
 import ./pbn { Board, Contents, Problem }
 import ./pbn_rules {
@@ -52,9 +53,11 @@ pub fn plain_parse_file(bytes: [u8]) -> Contents {
 pub fn plain_parse_games(bytes: [u8]) -> Contents {
   claim result.are(reading_of(bytes))
 
-  text = bytes.strip_prefix("\u{feff}") else bytes
+  changed = lone_crs.replaced(bytes)
+  file: [u8] = changed else bytes
+  text = file.strip_prefix("\u{feff}") else file
   var collector = Collector {}, game = Game {}, line = 1, at = past_escape(text, 0)
-  prove text[at..] == bytes[pbn_rules.opening_size(bytes)..]
+  prove text[at..] == file[pbn_rules.opening_size(file)..]
   loop {
     invariant 0 <= at <= text.size
     invariant after_all(collector.reading(), scan(text[at..], line, game.open()))
@@ -85,7 +88,6 @@ pub fn plain_parse_games(bytes: [u8]) -> Contents {
         if text.get(at) == '\n' { collector.add(replace(edit game, Game {})) }
         at = past_escape(text, at)
       }
-      '\r' => at = past_escape(text, at)
       ';' => at += text[at..].find_in_or_end(line_ends)
       '"' => at = past_string(text, at)
       '{' => {

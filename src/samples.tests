@@ -239,7 +239,12 @@ pub fn damaged_export(edit rng: random.Rng, most_games: Int) -> List<u8> {
     number += Int(rng.below(4) > 0)
   }
 
-  var text = (if rng.below(2) == 0 { written.replace("\n", "\r\n") } else { written }).into_bytes()
+  var text = match rng.below(3) {
+    0 => written.into_bytes()
+    1 => written.replace("\n", "\r\n").into_bytes()
+    else => with_other_line_ends(written, edit rng)
+  }
+
   tags = text.find_all_bytes("[Board ") + text.find_all_bytes("[Deal ")
   for _ in 0..rng.below(4) {
     near_tag = tags[rng.below(tags.size)] + rng.below(if rng.below(2) == 0 { 12 } else { 80 })

@@ -1,8 +1,7 @@
 // PBN's strings and comments, and the text that can't be read past.
 
-// Old Macs end their lines with a CR alone.
 pub const line_ends = ascii_set("\r\n")
-pub const marks = ascii_set("[\{;\"\r\n")
+pub const marks = ascii_set("[\{;\"\n")
 pub const string_marks = ascii_set("\"\\\r\n")
 pub const blanks = ascii_set(" \t\r")
 pub const tag_ends = ascii_set("]\r\n")

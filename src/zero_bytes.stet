@@ -1,5 +1,6 @@
 // A crash can leave zero bytes in place of a PBN file's games. They're looked for apart from the
 // games, since they count anywhere, even in a comment or a string.
+import ./lone_crs
 import ./pbn { Problem }
 import ./syntax { Snag }
 
@@ -7,8 +8,9 @@ import ./syntax { Snag }
 pub fn find(text: [u8], first_line: Int) -> Int? {
   claim (result is not none) == text.has(0)
 
-  at = try text.find(0)
-  first_line + text[..at].count(byte => byte == '\n')
+  before = text[..try text.find(0)]
+  changed = lone_crs.replaced(before)
+  first_line + (changed else before).count(byte => byte == '\n')
 }
 
 // Takes the line of a file's first zero byte, and the problems among its games. The zero bytes

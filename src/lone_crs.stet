@@ -1,0 +1,54 @@
+// Old Macs end their lines with a CR alone. Those are turned into LFs before a PBN or LIN file is
+// read, so that only an LF ends a line from then on. Every byte keeps its place.
+
+const crs = ascii_set("\r")
+const before_lf = ascii_set("\r\u{0}")
+
+// In UTF-16 or UTF-32, zero bytes stand between a CR and its LF.
+fn begins_with_lf(rest: [u8]) -> Bool { rest is ['\n', ..] | [0, '\n', ..] | [0, 0, 0, '\n', ..] }
+
+// One or more CRs just before an LF are part of its line end.
+spec fn is_alone(text: [u8], at: Int) -> Bool {
+  0 <= at < text.size and text[at] == '\r' and not begins_with_lf(text[text.skip(at, crs)..])
+}
+
+pub spec fn as_lfs(text: [u8]) -> [u8] {
+  opaque
+
+  claim result.size == text.size
+  claim every at, byte in text {
+    result[at] == if is_alone(text, at) { '\n' } else { byte }
+  }
+
+  range_list(0, text.size).map(at => if is_alone(text, at) { '\n' } else { text[at] })
+}
+
+// Returns none if the text will do as it is.
+pub fn replaced(text: [u8]) -> List<u8>? {
+  claim (result else text) == as_lfs(text)
+
+  if not may_have_any(text) { return none }
+  var changed = copy text, at = 0
+  while text[at..].find('\r') is some(offset) {
+    start = at + offset
+    at = text.skip(start, crs)
+    if not begins_with_lf(text[at..]) { changed[start..at].fill('\n') }
+  }
+
+  changed
+}
+
+// Leaves off the end of a window if only the bytes after it can tell whether a CR there is alone.
+pub fn settled(window: [u8]) -> [u8] { window.trim_end_chars(before_lf) }
+
+simd fn may_have_any(text: [u8]) -> Bool {
+  var found: u8 = 0
+  for at in 1..text.size {
+    found |= u8((text[at - 1] == '\r') & (text[at] != '\n') & (text[at] != '\r'))
+  }
+
+  found != 0 or text.last() == '\r'
+}
+
+expect replaced("a\rb\r\r\n\n\r\rc\r \r\n\r") == "a\nb\r\r\n\n\n\nc\n \r\n\n".bytes
+expect replaced(each("", "a\n", "a\r\n\r\r\n")) is none
