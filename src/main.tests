@@ -1895,3 +1895,60 @@ test "a CR alone ends a line, in PBN and in LIN" with scenarios {
       == CommandResult { exit_code: 1, stdout }
   })
 }
+
+test "a stray quote that hides a deal is one problem, and later lines are read" with scenarios {
+  with_tool(() => {
+    write_file("tonight.pbn", concat([
+      "[Board \"1\"] [Deal \"N:A932.KJT4.AT742. KT6.Q63.Q653.987 54.A98.K98.KJ542 QJ87.752.J.AQT63\"]\n\n",
+      "[Site \"C:\\Bridge\\\"] [Board \"2\"] [Deal \"N:98653.K2.J976.T6 QJ.AQ94.T832.AK9 K4.87653.AK5.Q32 AT72.JT.Q4.J8754\"]\n\n",
+      "[Board \"3\"] [Deal \"N:9.QT75.Q986.AK62 AJ84.A963.743.85 KT53.J82.AT.JT73 Q762.K4.KJ52.Q94\"]\n",
+    ]))
+    write_file("past.pbn", numbered_from(1, [
+      "N:98653.K2.J976.T6 QJ.AQ94.T832.AK9 K4.87653.AK5.Q32 AT72.JT.Q4.J8754",
+      "N:9.QT75.Q986.AK62 AJ84.A963.743.85 KT53.J82.AT.JT73 Q762.K4.KJ52.Q94",
+    ]))
+    stdout = """
+      EXACT REPEATS: all 52 cards match
+
+      tonight.pbn board 3 repeats past.pbn board 2
+        exact: board 3 (line 5) is board 2 (line 5) unchanged
+
+      Checked 2 planned boards and 2 archived boards.
+      Planned boards that repeat exactly: 1
+      THE CHECK IS INCOMPLETE: 1 problem in reading the deals.
+
+      """
+    stderr = "repeats: tonight.pbn:3: a stray quote earlier on this line hides its deal\n"
+    expect run_command("tonight.pbn -a past.pbn") == CommandResult { exit_code: 2, stdout, stderr }
+  })
+}
+
+test "a stray quote on a line with no Deal tag is no problem, and nor is a last comment"
+    with scenarios {
+  with_tool(() => {
+    write_file("tonight.pbn", concat([
+      "[Event \"12\" Cup\"]\n",
+      "[Board \"1\"]\n",
+      "[Deal \"N:AJT62.83.KJ5.AJ7 953.Q94.T864.T64 K7.T7.A93.KQ9853 Q84.AKJ652.Q72.2\"]\n",
+      "[Site \"C:\\Bridge\\\"]",
+    ]))
+    write_file("past.pbn", concat([
+      "[Board \"4\"]\r\r\n",
+      "[Deal \"N:KT54.KT.K75.JT93 982.A4.T98.AQ752 763.J9753.Q43.K8 AQJ.Q862.AJ62.64\"]\r\r\n\r\r\n",
+      "[Board \"5\"]\r\n",
+      "[Deal \"N:AJT62.83.KJ5.AJ7 953.Q94.T864.T64 K7.T7.A93.KQ9853 Q84.AKJ652.Q72.2\"]\r\n\r\n",
+      "; see [1",
+    ]))
+    stdout = """
+      EXACT REPEATS: all 52 cards match
+
+      tonight.pbn board 1 repeats past.pbn board 5
+        exact: board 1 (line 3) is board 5 (line 5) unchanged
+
+      Checked 1 planned board and 2 archived boards.
+      Planned boards that repeat exactly: 1
+
+      """
+    expect run_command("tonight.pbn -a past.pbn") == CommandResult { exit_code: 1, stdout }
+  })
+}
