@@ -332,3 +332,33 @@ test "a file has the same boards and problems, however its lines end" (seed: u64
   text = written.replace("[Board \"{rng.below(4)}\"]\n", "")
   expect parse_file(samples.with_other_line_ends(text, edit rng)) == parse_file(text)
 }
+
+test "a quote that's lost or added before a deal never hides it in silence" (seed: u64) {
+  var rng = random.new(seed), tags = List<Text>()
+  others: List<Text> = [`[Event "12\" Cup"]`, `[Site "C:\\"]`, `[Dealer "N"]`, `[North ""]`]
+  for _ in 0..rng.below(3) { tags.push(others[rng.below(others.size)]) }
+  gaps: List<Text> = ["", " ", "\t "]
+  tags.insert(rng.below(tags.size + 1), "[Board \"2\"]")
+  var before = tags.join(gaps[rng.below(3)]).into_bytes()
+  places = List.filled_by(before.size, at => at).filter(at => before[at] is '"' | '\\')
+  match rng.below(3) {
+    0 => _ = before.remove(places[rng.below(places.size)])
+    1 => before.insert(places[rng.below(places.size)], '\\')
+    else => before.insert(rng.below(before.size + 1), '"')
+  }
+
+  name = if rng.below(2) == 0 { "Deal" } else { "dEAL" }
+  deal = deal_tag(2).replace("Deal ", "{gaps[rng.below(3)]}{name}{gaps[rng.below(3)]}")
+  end = if rng.below(2) == 0 { "\n" } else { "\n\n" }
+  contents = parse_file(concat([
+    "[Board \"1\"] {deal_tag(1)}{end}",
+    before,
+    "{deal}{end}[Board \"7\"] {deal_tag(3)}{end}[Board \"9\"] {deal_tag(4)}",
+  ]))
+
+  // The second deal is a board or one problem, and the others are as they were.
+  line = 1 + end.size
+  is_read = contents.boards.any(board => board.line == line)
+  expect contents.problems.map(problem => problem.line) == if is_read { [] } else { [line] }
+  expect contents.boards.filter(board => board.line != line).map(board => board.number) == [1, 7, 9]
+}
