@@ -1,5 +1,10 @@
 # Notes
 
+## Open questions
+- Should a stray quote be a problem on any line that has a Deal tag after it? It can also turn a `;` in a
+  later value into a comment, as in `[Site "C:\"] [Event "a;b"] [Deal "…"]`. No string closes at that Deal
+  tag, so for now it's passed over like any other deal in a comment.
+
 ## Rules that must always hold
 1. A deal is accepted only if it has every card once, and thirteen in each hand.
 2. No repeat is missed: whatever a plain search through all the allowed changes finds is reported.
@@ -15,7 +20,8 @@
 10. Leaving out a twin never hides a deal or a problem.
 11. A board that `--boards` skips is never listed as a repeat, or as what another board repeats.
 12. A deal that `--boards` chooses in any planned file is checked, whatever twins it has.
-13. I'm never given the all-clear for a PBN file that holds a zero byte or ends inside a tag.
+13. I'm never given the all-clear for a PBN file that holds a zero byte, ends inside a tag, or has a Deal
+    tag whose opening quote closes an earlier string.
 14. A file gives the same answer whether its lines end in LF, CR LF or CR.
 
 ## Other rules
@@ -46,6 +52,8 @@
   A tag is in UTF-16 (or UTF-32) if the character after its `[` is, so other zero bytes there are read past.
 - A Deal tag that's cut short is one problem, and its deal is still checked if it has its closing quote.
   A game that's cut in another tag, between its Board and its Deal, also has no deal, which is a second.
+- Each deal that a stray quote hides is one problem, ends its game, and is numbered like a misdeal. A
+  string that ends as in `[Event "A new [deal"]`, with a `]` after its quote, hides none.
 - A deal file is named `*.pbn`, `*.lin`, `*.dup` or `*.bri`, in either case. Other files in a folder are
   counted in the summary, and not read. One that's named on the command line is read as PBN. The format
   goes by the name that a file is first reached under, even if that's a link's.

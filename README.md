@@ -45,8 +45,9 @@ tag, or a game in a closed comment, is passed over without a word. So is a LIN d
 whose key is mistyped as two other letters. The way to notice that is the count of boards at the end
 of the report, so compare it with the number that you expect.
 
-A PBN file has a problem if it holds a zero byte, as a crash can leave, or ends inside a tag. The deals
-that can be read, before and after the damage, are still checked.
+A PBN file has a problem if it holds a zero byte, as a crash can leave, or ends inside a tag. So it does
+if a stray quote, as in `[Site "C:\Bridge\"]`, makes a Deal tag on the same line part of a string. The
+deals that can be read, before and after the damage, are still checked.
 
 | Option | What it does |
 |-|-|

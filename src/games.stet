@@ -2,9 +2,9 @@
 // record, which ends at a blank line. The text's lone CRs must have been turned into LFs.
 import masks
 import ./syntax {
-  Snag, blanks, board_label, closed_size, comment_size, first_number, is_wide_tag, line_ends, marks,
-  name_letters, past_deal_name, past_escape, past_string, quoted_value, string_size,
-  value_in_quotes,
+  Snag, blanks, board_label, closed_size, comment_size, first_number, hides_deal, is_wide_tag,
+  line_ends, marks, name_letters, past_deal_name, past_escape, past_string, quoted_value,
+  string_size, value_in_quotes,
 }
 import ./pbn_rules {
   Entry, Number, OpenGame, OpenTag, begin, breaks_in, cut_ending, ending, ending_with, entries_from,
@@ -17,7 +17,7 @@ part proofs/quiet_text, proofs/usual_games, proofs/windows
 // In PBN, "#" stands for the value in the game before.
 pub type Numbering = given(u32) | same | next
 
-pub type DealTag = quoted | unquoted | absent
+pub type DealTag = quoted | unquoted | hidden | absent
 
 // `line` is where the Deal tag is, or else the Board tag.
 pub data Game { numbering: Numbering, deal: DealTag, line: Int }
@@ -74,7 +74,7 @@ pub spec fn Extent.divides(self, rest: [u8], entries: [Entry], gap: Gap) -> Bool
 }
 
 // A Board tag's value is its label. A Deal tag's is none if it isn't in quotes.
-data Tag { line: Int, value: [u8]? }
+data Tag { line: Int, value: [u8]?, is_hidden: Bool = false }
 
 data Tags { board: Tag? = none, deal: Tag? = none }
 
@@ -131,7 +131,13 @@ pub fn find_games(bytes: [u8], extent: Extent, until: Int) -> Games {
         at = past_escape(text, at)
       }
       ';' => at += text[at..].find_in_or_end(line_ends)
-      '"' => at = past_string(text, at)
+      '"' => {
+        string = text[at..past_string(text, at)]
+        at += string.size
+        if hides_deal(string, text.get(at)) {
+          games.add_with(replace(edit tags, Tags {}), Tag { line, value: none, is_hidden: true })
+        }
+      }
       '{' => {
         size = comment_size(text[at..]) else {
           proof step_keeps_track(text, extent, from)
@@ -242,10 +248,12 @@ fn Games.add(edit self, tags: Tags) {
   tag = tags.deal else tags.board else return
   deal: DealTag = if tags.deal is none {
     :absent
-  } else if tag.value is none {
-    :unquoted
-  } else {
+  } else if tag.value is not none {
     :quoted
+  } else if tag.is_hidden {
+    :hidden
+  } else {
+    :unquoted
   }
 
   numbering = numbering_of(tags.board?.value else "")

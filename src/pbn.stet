@@ -198,6 +198,7 @@ fn Collector.untidy_deal(edit self, game: Game, value: [u8]) -> Deal? {
   message = match game.deal {
     :absent => "board {@last_number} has no Deal tag"
     :unquoted => "board {@last_number}: the deal isn't in quotes"
+    :hidden => "a stray quote earlier on this line hides its deal"
     :quoted if value == "#" and @last_deal is not none => return @last_deal
     :quoted => { return notation.parse_deal(value) } catch e { "board {@last_number}: {e}" }
   }

@@ -359,6 +359,23 @@ test "a quote that's lost or added before a deal never hides it in silence" (see
   // The second deal is a board or one problem, and the others are as they were.
   line = 1 + end.size
   is_read = contents.boards.any(board => board.line == line)
-  expect contents.problems.map(problem => problem.line) == if is_read { [] } else { [line] }
+
+  // A quote in the middle of "Dealer" makes another Deal tag, which is a problem of its own.
+  problems = Int(not is_read) + Int(before.contains("[Deal\""))
+  expect contents.problems.map(problem => problem.line) == List.filled(problems, line)
   expect contents.boards.filter(board => board.line != line).map(board => board.number) == [1, 7, 9]
+}
+
+test "a hidden deal is its own game's one problem, and takes a number" {
+  (stray, hidden) = (
+    each(`[Site "C:\Bridge\"]`, `[Event "12" Cup"]`),
+    "a stray quote earlier on this line hides its deal",
+  )
+  expect outline("[Board \"4\"]\n{stray} {deal_tag(1)}\n{deal_tag(2)}") == "5@3, 2: {hidden}"
+  expect outline("{deal_tag(1)} {stray} {deal_tag(2)} \" {deal_tag(3)}") == "1@1, 3@1, 1: {hidden}"
+}
+
+test "a string that only speaks of a Deal tag hides none" {
+  tag = each(`[Event "A new [deal"]`, `[Event "see [Deal \"N:\"]"]`, `[Site "C:\"] [Dealer "N"]`)
+  expect outline("{tag}\n{deal_tag(1)}") == "1@2"
 }

@@ -4,8 +4,8 @@ import ./cards { Layout }
 import ./lone_crs
 import ./notation
 import ./syntax {
-  blanks, digits, escape_size, label_in, has_overrun, is_wide_tag, line_ends, name_letters,
-  past_deal_name, string_size, tag_ends, value_in_quotes,
+  blanks, digits, escape_size, label_in, has_overrun, hides_deal, is_wide_tag, line_ends,
+  name_letters, past_deal_name, string_size, tag_ends, value_in_quotes,
 }
 
 // A Board tag's value is its label. A Deal tag's is none if it isn't in quotes.
@@ -103,6 +103,16 @@ pub spec fn tag_step(rest: [u8], line: Int, open: OpenGame) -> Step {
   }
 }
 
+// A deal that a string hides is a game with no deal in quotes. That game ends at once, since its
+// Board tag may be hidden too, and it would otherwise take the next game's.
+pub spec fn string_step(rest: [u8], line: Int, open: OpenGame) -> Step {
+  require rest.size > 0
+
+  size = 1 + string_size(rest[1..])
+  if not hides_deal(rest[1..size], rest.get(size)) { return Step { size, line, open, ended: [] } }
+  Step { size, line, open: no_game(), ended: ending_with(open, OpenTag { line, value: none }) }
+}
+
 // Whether the file ends inside the tag that `rest` begins with.
 pub spec fn is_cut(rest: [u8]) -> Bool {
   every byte in rest { not tag_ends.has(byte) }
@@ -134,7 +144,7 @@ pub spec fn step(rest: [u8], line: Int, open: OpenGame) -> Step {
     }
     '[' => tag_step(rest, line, open)
     ';' => Step { size: 1 + rest[1..].find_in_or_end(line_ends), line, open, ended: [] }
-    '"' => Step { size: 1 + string_size(rest[1..]), line, open, ended: [] }
+    '"' => string_step(rest, line, open)
     else => Step { size: 1, line, open, ended: [] }
   }
 }

@@ -9,13 +9,13 @@ import ./pbn_rules {
   reading_of, scan, step,
 }
 import ./syntax {
-  Snag, blanks, board_label, comment_size, first_number, is_wide_tag, line_ends, marks,
+  Snag, blanks, board_label, comment_size, first_number, hides_deal, is_wide_tag, line_ends, marks,
   name_letters, past_deal_name, past_escape, past_string, quoted_value, tag_ends,
 }
 import ./zero_bytes
 
 // A Board tag's value is its label. A Deal tag's is none if it isn't in quotes.
-data Tag { line: Int, value: [u8]? }
+data Tag { line: Int, value: [u8]?, is_hidden: Bool = false }
 
 // PBN calls a board's record a game. It ends at a blank line.
 data Game { board: Tag? = none, deal: Tag? = none }
@@ -89,7 +89,17 @@ pub fn plain_parse_games(bytes: [u8]) -> Contents {
         at = past_escape(text, at)
       }
       ';' => at += text[at..].find_in_or_end(line_ends)
-      '"' => at = past_string(text, at)
+      '"' => {
+        string = text[at..past_string(text, at)]
+        at += string.size
+        if hides_deal(string, text.get(at)) {
+          collector.add_with(replace(edit game, Game {}), Tag {
+            line,
+            value: none,
+            is_hidden: true,
+          })
+        }
+      }
       '{' => {
         size = comment_size(text[at..]) else {
           collector.halt(game, line, :open_comment)
@@ -174,7 +184,14 @@ fn Collector.add(edit self, game: Game) {
   is_same_board = number == replace(edit @last_number, number)
 
   tag = game.deal else return @refuse(first_tag.line, "board {number} has no Deal tag")
-  value = tag.value else return @refuse(tag.line, "board {number}: the deal isn't in quotes")
+  value = tag.value else {
+    if tag.is_hidden {
+      return @refuse(tag.line, "a stray quote earlier on this line hides its deal")
+    }
+
+    return @refuse(tag.line, "board {number}: the deal isn't in quotes")
+  }
+
   deal = if value == "#" and earlier_deal is some(same) {
     same
   } else {

@@ -225,6 +225,7 @@ const damage: List<Text> = [
   "[ board\"#\"]",
   "\n[Deal \"#\"]\n",
   "[\tDeal \"\"]",
+  "[Site \"C:\\\"] [Deal \"",
   "\n[Play \"N\"]\n",
 ]
 

@@ -111,6 +111,17 @@ pub fn past_deal_name(rest: [u8]) -> Int? {
   if rest[start..end].equals_no_case_ascii("Deal") { end } else { none }
 }
 
+// After a stray quote, the quote that should open a Deal tag's value closes a string instead. Takes
+// a string, from just after its opening quote, and the byte after it. If that's a `]`, the quote
+// does end a value, as in `[Event "A new [deal"]`.
+pub fn hides_deal(string: [u8], next: u8?) -> Bool {
+  if next == ']' { return false }
+  bracket = string.find_last('[') else return false
+  tag = string[bracket + 1..]
+  name_end = past_deal_name(tag) else return false
+  tag.get(tag.skip(name_end, blanks)) == '"'
+}
+
 // Returns the size of the text up to its last `]` or line end. A tag that opens later is cut short.
 pub fn closed_size(text: [u8]) -> Int {
   claim 0 <= result <= text.size and (result == 0 or tag_ends.has(text[result - 1]))
