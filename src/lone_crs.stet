@@ -1,5 +1,6 @@
 // Old Macs end their lines with a CR alone. Those are turned into LFs before a PBN or LIN file is
 // read, so that only an LF ends a line from then on. Every byte keeps its place.
+import masks
 
 const crs = ascii_set("\r")
 const before_lf = ascii_set("\r\u{0}")
@@ -42,12 +43,23 @@ pub fn replaced(text: [u8]) -> List<u8>? {
 pub fn settled(window: [u8]) -> [u8] { window.trim_end_chars(before_lf) }
 
 simd fn may_have_any(text: [u8]) -> Bool {
-  var found: u8 = 0
-  for at in 1..text.size {
-    found |= u8((text[at - 1] == '\r') & (text[at] != '\n') & (text[at] != '\r'))
+  var at: Size = 0
+  while at + 64 < text.size {
+    block = text[at..at + 65]
+    if masks.bitmask_x64(k => may_be_alone(block[k], block[k + 1])) != 0 { return true }
+    at += 64
   }
 
-  found != 0 or text.last() == '\r'
+  for next in at + 1..text.size {
+    if may_be_alone(text[next - 1], text[next]) { return true }
+  }
+
+  text.last() == '\r'
+}
+
+// Of CRs in a row, only the last has to be looked at.
+inline fn may_be_alone(byte: u8, next: u8) -> Bool {
+  (byte == '\r') & (next != '\n') & (next != '\r')
 }
 
 expect replaced("a\rb\r\r\n\n\r\rc\r \r\n\r") == "a\nb\r\r\n\n\n\nc\n \r\n\n".bytes

@@ -2,7 +2,7 @@
 // in which of those each deal is checked.
 import ./board_range { BoardRange, is_chosen }
 import ./formats { Format }
-import ./pbn { Contents }
+import ./pbn { Board, Contents }
 import ./sources { FileId }
 
 pub data Namesake { id: FileId, format: Format, contents: Contents }
@@ -132,7 +132,16 @@ fn Namesake.stands_for(self, other: Namesake) -> Bool {
   Int(@format) < Int(other.format)
     and @is_flawless()
     and other.is_flawless()
-    and @contents.boards.map(board => board.deal) == other.contents.boards.map(board => board.deal)
+    and are_same_deals(@contents.boards, other.contents.boards)
+}
+
+fn are_same_deals(first: [Board], second: [Board]) -> Bool {
+  if first.size != second.size { return false }
+  for at, board in first {
+    if board.deal != second[at].deal { return false }
+  }
+
+  true
 }
 
 // Having no deals is a problem too.
