@@ -123,6 +123,9 @@ pub fn parse_stretch(bytes: [u8], start: Mark, until: Size, ends_file: Bool) -> 
   prove every rest: List<u8> {
     if begin(bytes, rest, ends_file) { contents.lie_between(start, end, rest) }
   } by {
+    if not ends_file { lone_crs.start_is_alike(settled, rest) }
+    lone_crs.rest_is_alike(rest, found.end.at)
+    prove begin(changed else settled, lone_crs.as_lfs(rest), ends_file)
     later = entries_from(lone_crs.as_lfs(rest[found.end.at..]), end.line, end.at == 0)
     pbn_rules.reads_in_turn(before, entries, later)
     pbn_rules.reading_adds_on(after_all(before, entries), later)

@@ -88,10 +88,86 @@ pub fn share_out(files: [Namesake], range: BoardRange?) -> List<Share> {
     }
   }
 
-  files.filter_map(file => share_of(file, files, range))
+  var shares = List<Share>()
+  for done, file in files {
+    invariant every share in shares { files.has(share.file) and share.is_right(files, range) }
+    invariant shares.map(share => share.file)
+      == files[..done].filter(each => is_needed(each, files, range))
+
+    if share_of(file, files, range) is some(share) { shares.push(share) }
+  }
+
+  prove every file in files {
+    if is_needed(file, files, range) {
+      any share in shares { share.file == file }
+    }
+  } by {
+    prove shares.map(share => share.file).has(file)
+  }
+
+  prove every file in files {
+    any first in files {
+      have_same_deals(first.contents, file.contents) and not has_earlier_twin(first, files)
+    }
+  } by {
+    some_twin_is_first(file, files)
+  }
+
+  prove every file in files {
+    every at, board in file.contents.boards {
+      if is_chosen(board.number, range) {
+        any first in files {
+          have_same_deals(first.contents, file.contents)
+            and is_first_to_choose(first, at, files, range)
+        }
+      }
+    }
+  } by {
+    some_twin_chooses_first(file, at, files, range)
+  }
+
+  prove every first in files {
+    every at in 0..first.contents.boards.size {
+      if is_first_to_choose(first, at, files, range) {
+        any share in shares { share.file == first and share.roles.get(at) == :checked }
+      }
+    }
+  } by {
+    prove is_needed(first, files, range)
+  }
+
+  shares
+}
+
+proof fn some_twin_is_first(file: Namesake, files: [Namesake]) {
+  require files.has(file)
+  decreases Int(file.format)
+  claim any first in files {
+    have_same_deals(first.contents, file.contents) and not has_earlier_twin(first, files)
+  }
+
+  if files.first_where(other => is_earlier_twin(other, file)) is some(earlier) {
+    some_twin_is_first(earlier, files)
+  }
+}
+
+proof fn some_twin_chooses_first(file: Namesake, at: Int, files: [Namesake], range: BoardRange?) {
+  require files.has(file), chooses(file, at, range)
+  decreases Int(file.format)
+  claim any first in files {
+    have_same_deals(first.contents, file.contents) and is_first_to_choose(first, at, files, range)
+  }
+
+  if files.first_where(other => is_earlier_twin(other, file) and chooses(other, at, range))
+      is some(earlier) {
+    some_twin_chooses_first(earlier, at, files, range)
+  }
 }
 
 fn share_of(file: Namesake, files: [Namesake], range: BoardRange?) -> Share? {
+  claim (result is not none) == is_needed(file, files, range)
+  claim if result is some(share) { share.file == file and share.is_right(files, range) }
+
   earlier = numbers_where(files, other => other.stands_for(file))
   later = numbers_where(files, other => file.stands_for(other))
   roles = List.filled_by(

@@ -35,12 +35,24 @@ spec fn is_board_tag(rest: [u8], number: Int) -> Bool {
   rest.get(end) == '"' and number_in(rest[8..end]) == :given(number)
 }
 
-proof fn quiet_step(rest: [u8], line: Int, open: OpenGame, do_blanks_matter: Bool) {
-  require is_quiet_at(rest, 0, do_blanks_matter), do_blanks_matter or open == no_game()
+proof fn quiet_step(rest: [u8], end: Int, line: Int, open: OpenGame, do_blanks_matter: Bool) {
+  require 0 < end < rest.size, rest[end] == '\n', is_quiet(rest, 0, end, do_blanks_matter)
+  require do_blanks_matter or open == no_game()
 
   spec next = step(rest, line, open)
   claim next.open == open and next.ended == [] and next.line == line + Int(rest[0] == '\n')
   claim every at in 1..next.size { rest[at] != '\n' }
+
+  prove is_quiet_at(rest, 0, do_blanks_matter) and not pbn_rules.is_cut(rest)
+  if rest[0] == '"' {
+    size = 1 + string_size(rest[1..])
+    prove size <= end
+    if rest[1..size].find_last('[') is some(bracket) {
+      prove is_quiet_at(rest, 1 + bracket, do_blanks_matter)
+      prove past_deal_name(rest[1..size][bracket + 1..]) is none
+        or not hides_deal(rest[1..size], rest.get(size))
+    }
+  }
 }
 
 proof fn passes_quiet_text(
@@ -60,7 +72,7 @@ proof fn passes_quiet_text(
 
   if at < end {
     next = step(whole[at..], line, open)
-    quiet_step(whole[at..], line, open, do_blanks_matter)
+    quiet_step(whole[at..], end - at, line, open, do_blanks_matter)
     takes_a_step(whole, at, line, open)
     passes_quiet_text(whole, at + next.size, end, next.line, open, do_blanks_matter)
   }
@@ -113,7 +125,7 @@ spec fn is_plain_string(rest: [u8], size: Int) -> Bool {
 }
 
 proof fn plain_string_is_read(rest: [u8], size: Int, line: Int, open: OpenGame) {
-  require is_plain_string(rest, size)
+  require is_plain_string(rest, size), rest.get(size + 3) == ']'
   claim value_in_quotes(rest) == rest[2..2 + size]
   claim scan(rest, line, open) == scan(rest[size + 3..], line, open)
 
@@ -123,6 +135,7 @@ proof fn plain_string_is_read(rest: [u8], size: Int, line: Int, open: OpenGame) 
 
 proof fn board_tag_is_read(rest: [u8], size: Int, line: Int) {
   require rest.starts_with(board_opening), is_plain_string(rest[6..], size)
+  require not pbn_rules.is_cut(rest)
   claim scan(rest, line, no_game()) == scan(rest[6..], line, OpenGame {
     board: OpenTag { line, value: rest[8..8 + size] },
     deal: none,
@@ -135,6 +148,7 @@ proof fn board_tag_is_read(rest: [u8], size: Int, line: Int) {
 
 proof fn deal_tag_is_read(rest: [u8], line: Int, board: OpenTag) {
   require rest.starts_with(deal_opening), is_plain_string(rest[5..], tidy_size)
+  require rest.get(77) == ']'
 
   spec both = OpenGame { board, deal: OpenTag { line, value: rest[7..76] } }
   claim scan(rest, line, OpenGame { board, deal: none })
@@ -146,12 +160,13 @@ proof fn deal_tag_is_read(rest: [u8], line: Int, board: OpenTag) {
 }
 
 proof fn usual_game_leads(text: [u8], first: Progress, number: Int, deal_at: Int, deal_line: Int) {
-  require 0 <= first.at < deal_at, deal_at + 76 < text.size, first.open == no_game()
+  require 0 <= first.at < deal_at, deal_at + 77 < text.size, first.open == no_game()
   require is_board_tag(text[first.at..], number), is_quiet(text, first.at + 1, deal_at, true)
   require deal_line == first.line + breaks_in(text[first.at + 1..deal_at])
   require text[deal_at - 1] == '\n',
     text[deal_at..].starts_with(deal_opening),
-    text[deal_at + 76] == '"'
+    text[deal_at + 76] == '"',
+    text[deal_at + 77] == ']'
   require every byte in text[deal_at + 7..deal_at + 76] { not syntax.string_marks.has(byte) }
 
   spec then = between_games(
@@ -169,6 +184,7 @@ proof fn usual_game_leads(text: [u8], first: Progress, number: Int, deal_at: Int
   prove every whole: List<u8> {
     if text.is_prefix_of(whole) { outcome(whole, first) == outcome(whole, past_name) }
   } by {
+    prove whole[first.at..][deal_at - 1 - first.at] == '\n'
     board_tag_is_read(whole[first.at..], size, first.line)
   }
 
