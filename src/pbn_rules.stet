@@ -243,6 +243,38 @@ pub proof fn only_braces_hide_a_line(rest: [u8], line: Int, open: OpenGame) {
   claim every at in 1..opening_size(rest) { rest[at] is not '\r' | '\n' }
 }
 
+// If reading comes to a tag that the file ends in, or to a string that closes on a Deal tag's first
+// quote, the file has a problem on that line, whatever comes before and after.
+pub proof fn damage_is_a_problem(before: Reading, rest: [u8], line: Int, open: OpenGame) {
+  require rest.size > 0
+
+  spec size = 1 + string_size(rest[1..])
+  spec ends_in_tag = rest[0] == '[' and every byte in rest { byte is not ']' | '\r' | '\n' }
+  spec has_stray_quote =
+    rest[0] == '"' and rest[1..size].ends_with("[Deal \"") and rest.get(size) != ']'
+  claim if ends_in_tag or has_stray_quote {
+    after_all(before, scan(rest, line, open)).problems.has(line)
+  }
+
+  next = step(rest, line, open)
+  later = scan(rest[next.size..], next.line, next.open)
+  takes_a_step(rest, 0, line, open)
+  reads_in_turn(before, next.ended, later)
+  reading_adds_on(after_all(before, next.ended), later)
+  prove if has_stray_quote { hides_deal(rest[1..size], rest.get(size)) } by {
+    prove rest[1..size].find_last('[') == size - 8
+    prove past_deal_name(rest[1..size][size - 7..]) == 4
+  }
+}
+
+// A file reads the same if all its lines end with a CR, and not an LF.
+pub proof fn crs_read_as_lfs(file: [u8], with_crs: [u8]) {
+  require not file.has('\r'), with_crs == file.map(byte => if byte == '\n' { '\r' } else { byte })
+  claim reading_of(with_crs) == reading_of(file)
+
+  prove lone_crs.as_lfs(with_crs) == file and lone_crs.as_lfs(file) == file
+}
+
 pub proof fn takes_a_step(text: [u8], at: Int, line: Int, open: OpenGame) {
   require 0 <= at < text.size
 
