@@ -204,3 +204,39 @@ assert lines[2] == "tonight.pbn boards 5-16 repeat joined/all.pbn boards 21-32, 
 assert lines[-4:] == [report[-3], left_out.replace("43,800", "3"), *report[-2:]], lines
 lines = check(["joined/all.bri", "joined/all.dup", "tonight.pbn"], 1)
 assert lines[2] == "tonight.pbn boards 5-16 repeat joined/all.dup boards 252021-252032, a run of 12"
+
+# The DUP file numbers the deals by their records, so it checks those that its twins don't choose.
+lines = check(["joined", "--boards", "30-360000", "--archive", "tonight.pbn"], 1)
+chosen = sum(30 <= at % BOARDS + 1 or 30 <= at + 1 <= 360_000 for at in range(SESSIONS * BOARDS))
+assert lines[1:-1] == [
+    "joined/all.dup boards 252021-252029 repeat tonight.pbn boards 5-13, a run of 9",
+    "joined/all.pbn boards 30-32 repeat tonight.pbn boards 14-16, a run of 3",
+    f"Checked {chosen:,} planned boards and 36 archived boards.",
+    f"Skipped {SESSIONS * BOARDS - chosen:,} planned boards not chosen by --boards.",
+    left_out.replace("43,800", "2"),
+], lines
+
+
+def check_damaged(text):
+    """Checks tonight's boards against this export, and returns the report's lines and the problems."""
+    with open("damaged.pbn", "wb") as file:
+        file.write(text)
+    run = subprocess.run([os.environ["PROGRAM"], *tonight, "damaged.pbn"], capture_output=True, text=True)
+    assert run.returncode == (2 if run.stderr else 1), run
+    return run.stdout.splitlines(), run.stderr
+
+
+# The export gives the same report with CRs alone, and has a problem where it's cut or zeroed.
+with open("joined/all.pbn", "rb") as file:
+    export = file.read()
+whole, problems = check_damaged(export)
+assert problems == ""
+export = export.replace(b"\n", b"")
+assert check_damaged(export) == (whole, "")
+incomplete = whole + ["THE CHECK IS INCOMPLETE: 1 problem in reading the deals."]
+problem = f"repeats: damaged.pbn:{16 * BOARDS * SESSIONS + 1}: the file ends inside this tag\n"
+assert check_damaged(export + b'[Event "Club') == (incomplete, problem)
+at = export.index(b"The hall", len(export) // 2)
+line = 1 + export.count(b"\r", 0, at)
+problem = f"repeats: damaged.pbn:{line}: this line has a zero byte, so the file may be damaged\n"
+assert check_damaged(export[:at] + export[at:].replace(b"hall", bytes(4))) == (incomplete, problem)
