@@ -31,7 +31,6 @@ pub fn replaced(text: [u8]) -> List<u8>? {
   if not may_have_any(text) { return none }
   var changed = copy text, at = 0
   while text[at..].find('\r') is some(offset) {
-    invariant 0 <= at <= text.size and changed.size == text.size
     invariant every i in 0..text.size {
       changed[i] == if i < at { as_lfs(text)[i] } else { text[i] }
     }
@@ -59,16 +58,12 @@ pub spec fn is_settled(text: [u8]) -> Bool {
 pub proof fn start_is_alike(window: [u8], text: [u8]) {
   require window.is_prefix_of(text), is_settled(window)
   claim as_lfs(window).is_prefix_of(as_lfs(text))
-
-  prove every at in 0..window.size { is_alone(window, at) == is_alone(text, at) }
 }
 
 // So has the rest of a file, from any place on.
 pub proof fn rest_is_alike(text: [u8], start: Int) {
   require 0 <= start <= text.size
   claim as_lfs(text[start..]) == as_lfs(text)[start..]
-
-  prove every at in start..text.size { is_alone(text[start..], at - start) == is_alone(text, at) }
 }
 
 spec fn is_followed_well(text: [u8], at: Int) -> Bool {
@@ -80,8 +75,6 @@ simd fn may_have_any(text: [u8]) -> Bool {
 
   var at: Size = 0
   while at + 64 < text.size {
-    invariant at <= text.size and every done in 0..at { is_followed_well(text, done) }
-
     block = text[at..at + 65]
     if masks.bitmask_x64(k => may_be_alone(block[k], block[k + 1])) != 0 { return true }
     at += 64

@@ -123,6 +123,7 @@ pub fn parse_stretch(bytes: [u8], start: Mark, until: Size, ends_file: Bool) -> 
   prove every rest: List<u8> {
     if begin(bytes, rest, ends_file) { contents.lie_between(start, end, rest) }
   } by {
+    // The window, and what follows the stretch, have the line ends that they have in the whole.
     if not ends_file { lone_crs.start_is_alike(settled, rest) }
     lone_crs.rest_is_alike(rest, found.end.at)
     prove begin(changed else settled, lone_crs.as_lfs(rest), ends_file)

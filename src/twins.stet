@@ -89,20 +89,8 @@ pub fn share_out(files: [Namesake], range: BoardRange?) -> List<Share> {
   }
 
   var shares = List<Share>()
-  for done, file in files {
-    invariant every share in shares { files.has(share.file) and share.is_right(files, range) }
-    invariant shares.map(share => share.file)
-      == files[..done].filter(each => is_needed(each, files, range))
-
+  for file in files {
     if share_of(file, files, range) is some(share) { shares.push(share) }
-  }
-
-  prove every file in files {
-    if is_needed(file, files, range) {
-      any share in shares { share.file == file }
-    }
-  } by {
-    prove shares.map(share => share.file).has(file)
   }
 
   prove every file in files {
@@ -132,8 +120,6 @@ pub fn share_out(files: [Namesake], range: BoardRange?) -> List<Share> {
         any share in shares { share.file == first and share.roles.get(at) == :checked }
       }
     }
-  } by {
-    prove is_needed(first, files, range)
   }
 
   shares

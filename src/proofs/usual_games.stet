@@ -73,7 +73,6 @@ proof fn passes_quiet_text(
   if at < end {
     next = step(whole[at..], line, open)
     quiet_step(whole[at..], end - at, line, open, do_blanks_matter)
-    takes_a_step(whole, at, line, open)
     passes_quiet_text(whole, at + next.size, end, next.line, open, do_blanks_matter)
   }
 }
