@@ -30,7 +30,7 @@ Planned boards that repeat only if cards from 2 to 9 are ignored: 1
 ```
 
 Name files, or folders, which are searched at any depth for these endings, in either case. A named
-file with any other ending is read as PBN.
+file with any other ending is read as PBN. Lines may end with LF, CR LF or CR.
 
 | Ending | Format | A board is shown with its |
 |-|-|-|
@@ -84,6 +84,18 @@ counts once as skipped. A later twin is left out just when it has no deal to che
 It exits with 0 if there are no repeats, and 1 if there are some. If a file or a deal can't be read,
 it says which on standard error, checks the rest, and exits with 2, as it does for a wrong option.
 
+## Limits
+These can still end in a wrong "No repeats.", so compare the counts of boards with what you expect.
+
+- A PBN file that's cut between tags can look whole. So can one that's cut in a `;` or `%` comment, or
+  after a `]` in a tag's value.
+- DUP and BRI boards always count from 1, so `--boards 25-48` skips a second session that's saved only in
+  those formats.
+- A LIN heading numbers the deal before it, so a file with each `ah` before its `md`, and no `qx`, is
+  numbered one too high.
+- A stray quote can hide a Board tag on a line with no Deal tag, and that board then takes the next number.
+  It can also make a comment of a `;` in a later value, which hides the rest of its line.
+
 ## Speed
 These times are for 400 years of daily sessions (5,256,000 deals, 2.3 GB of PBN) on four cores with
 AVX-512, with the files in the system's cache. Forty years take about a tenth as long, and under
@@ -91,16 +103,17 @@ AVX-512, with the files in the system's cache. Forty years take about a tenth as
 
 | Checking | As 146,000 files | As one file |
 |-|-|-|
-| An evening's 36 boards against it | 0.45 s, 8 MB | 0.21 s, 4 MB |
-| A year's 13,140 boards against it | 0.47 s, 8 MB | 0.21 s, 5 MB |
-| The archive against itself | 0.47 s, 45 MB | 0.27 s, 41 MB |
+| An evening's 36 boards against it | 0.49 s, 8 MB | 0.23 s, 4 MB |
+| A year's 13,140 boards against it | 0.49 s, 8 MB | 0.22 s, 5 MB |
+| The archive against itself | 0.52 s, 45 MB | 0.24 s, 41 MB |
 
 Over half of that time is the system's, in opening and copying the files.
 
 1. Folders are listed and read on all cores (src/sources.stet, src/reading.stet). So is a large
    PBN file, a window at a time (src/large_files.stet).
-2. Vector code finds the games (src/games.stet), and checks eight deals at once, packing each card's
-   owner into two bits (src/tidy_deals.stet). Unusual text takes a slower, general path.
+2. Lone CRs are turned into LFs (src/lone_crs.stet). Vector code then finds the games (src/games.stet),
+   and checks eight deals at once, packing each card's owner into two bits (src/tidy_deals.stet).
+   Unusual text takes a slower, general path.
 3. Vector shuffles rotate each deal's seats and sort its suits to reach a standard form
    (src/standard_form.stet), which is boiled down to a fingerprint of five bytes. Ignored low cards are
    put in order of seat, so that the form keeps just how many each hand has.
@@ -130,16 +143,23 @@ and its place there, is only tested. So "no repeat is missed" isn't proved of th
 - **PBN files.** Each game is a board, a problem, or the board before at another table. A game needs a
   Board or a Deal tag outside any comment or string, and other text is passed over. A string, or a `;`
   or `%` comment, never hides a tag that begins a later line. The fast reader and the plain one both
-  follow these rules (src/pbn_rules.stet), and find the same boards, and problems on the same lines.
-- **Large PBN files.** Reading a file in pieces finds the same as reading it whole, wherever it's cut. If
-  the file doesn't change meanwhile, the pieces hold its real bytes, with no gap or overlap.
+  follow these rules (src/pbn_rules.stet), and find the same boards, and problems among the games on
+  the same lines. Those are the same if every line ends with CR as if it ends with LF. For CR LF, for a
+  mixture and for LIN, that's only tested.
+- **Damaged PBN files.** If the reader comes to a tag that the file ends in, or to a string that closes on
+  the quote of `[Deal "` with no `]` next, there's a problem on that line. A file with a zero byte has a
+  problem if it's read whole. For one that's read in pieces, and for the zero's line, that's only tested.
+- **Large PBN files.** Reading a file in pieces finds the same games as reading it whole, wherever it's
+  divided. If the file doesn't change meanwhile, the pieces hold its real bytes, with no gap or overlap.
 - **Other files.** Each record of a DUP or BRI file, even a short last one, is a board or a problem
   under its own number, and a board comes only from a whole record. Unless a LIN file has a problem,
   each `md` among its `key|value|` pairs is the deal of one of its boards. Finding the pairs is only tested.
-- **Twins.** Among the files that are compared, one is left out just when another in an earlier format
-  has exactly the same deals in the same order, and neither has a problem. So every deal is still in a
-  file that's kept, though `--boards` may skip it under its number there. A problem is recorded if any of
-  the files has one or can't be read. Choosing the files to compare, by folder and name, is only tested.
+- **Twins.** Among the files that are compared, two are twins just when they're in different formats, have
+  exactly the same deals in the same order, and have no problem. A deal that's chosen in any file is
+  marked to be checked in the first twin that chooses it, and in no later one. One that none chooses is
+  marked as skipped just in the first. A file is left out just when it has an earlier twin and no deal to
+  check. A problem is recorded if any of the files has one or can't be read. Choosing the files to
+  compare, by folder and name, and acting on the marks, are only tested.
 - **Standard forms.** Two deals have the same standard form just when an allowed change of seats and
   suits matches all the cards that count and all sixteen suit lengths. They then have the same
   fingerprint too. The vector code gives the same forms and fingerprints as the plain version.
@@ -154,9 +174,10 @@ and its place there, is only tested. So "no repeat is missed" isn't proved of th
   other and numbered one after another, and no run mixes exact and near repeats. No two runs could be
   joined, provided that no pair of boards was found twice.
 - **Chosen boards.** In every pair that's handed to the report, the repeat is in the range of `--boards`,
-  and the board that it repeats is in the range or archived. The steps that skip boards and count them
-  take just those outside the range. A problem is recorded if some are counted as skipped and none as
-  checked. That no chosen board is lost elsewhere, and that the printed counts are right, is only tested.
+  and the board that it repeats is in the range or archived. Twins aside, the steps that skip boards and
+  count them take just those outside the range. A problem is recorded if some are counted as skipped and
+  none as checked. That no chosen board is lost elsewhere, and that the printed counts are right, is only
+  tested.
 - **The all-clear.** The check ends with 0, and chooses "No repeats." as its last line, just when no
   repeat was found and no problem was recorded. A recorded problem makes it end with 2. The step that
   takes in a whole file's boards records one if there are none, or if the file's reader found a problem.
@@ -181,11 +202,12 @@ The whole command is compared with a plain version that tries every change on ev
   files, spells their names in several ways, and works out from the rules which have to be left out.
 - That with `--boards` the whole command still finds every chosen board's repeats and runs, searches
   all of the archive, and prints the right counts. One test draws board numbers and a range, and
-  compares those with the plain version's.
+  compares those with the plain version's. Another draws twins that are numbered differently.
 - That each pair is reported once, that no board repeats itself, and that the change shown is the
   simplest. (A planned file that's named again does repeat itself.)
 - Noticing a comment that has lost its closing brace, or a part of a file that's in UTF-16. The tests
-  write known deals, damage or join the files, and expect every deal or a problem.
+  write known deals, damage or join the files, and expect every deal or a problem. Others cut or zero a
+  file at every place, or draw stray quotes, and expect the deals around the damage too.
 - The report's words: its labels and totals, and that following the printed changes turns the earlier
   deal into the planned one.
 - That src/pbn_rules.stet is what PBN means, that both PBN readers word a problem alike, and that usual

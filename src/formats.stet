@@ -3,7 +3,8 @@ import ./lin
 import ./pbn { Contents }
 import ./records
 
-// Twins take their turns in this order. `unit` is what a place in a file is counted in.
+// A deal is checked in the first of its twins, in this order, that chooses it. `unit` is what a
+// place in a file is counted in.
 pub table Format | ending: Str | unit: Unit {
   pbn            | ".pbn"      | :line
   lin            | ".lin"      | :line
