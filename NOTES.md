@@ -4,6 +4,8 @@
 - Should a stray quote be a problem on any line that has a Deal tag after it? It can also turn a `;` in a
   later value into a comment, as in `[Site "C:\"] [Event "a;b"] [Deal "…"]`. No string closes at that Deal
   tag, so for now it's passed over like any other deal in a comment.
+- Should a Board tag that a stray quote hides be read, or be a problem? For now its deal is numbered as if
+  it had none, so `--boards` may skip it.
 
 ## Rules that must always hold
 1. A deal is accepted only if it has every card once, and thirteen in each hand.

@@ -93,8 +93,9 @@ These can still end in a wrong "No repeats.", so compare the counts of boards wi
   those formats.
 - A LIN heading numbers the deal before it, so a file with each `ah` before its `md`, and no `qx`, is
   numbered one too high.
-- A stray quote can hide a Board tag on a line with no Deal tag, and that board then takes the next number.
-  It can also make a comment of a `;` in a later value, which hides the rest of its line.
+- A stray quote can hide just a Board tag. Its deal then takes the next number, or the next game's tag if
+  no blank line parts them. A stray quote can also make a comment of a `;` in a later value, which hides
+  the rest of its line.
 
 ## Speed
 These times are for 400 years of daily sessions (5,256,000 deals, 2.3 GB of PBN) on four cores with

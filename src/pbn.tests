@@ -356,14 +356,23 @@ test "a quote that's lost or added before a deal never hides it in silence" (see
     "{deal}{end}[Board \"7\"] {deal_tag(3)}{end}[Board \"9\"] {deal_tag(4)}",
   ]))
 
-  // The second deal is a board or one problem, and the others are as they were.
+  // The second deal is a board or one problem.
   line = 1 + end.size
   is_read = contents.boards.any(board => board.line == line)
 
   // A quote in the middle of "Dealer" makes another Deal tag, which is a problem of its own.
   problems = Int(not is_read) + Int(before.contains("[Deal\""))
   expect contents.problems.map(problem => problem.line) == List.filled(problems, line)
-  expect contents.boards.filter(board => board.line != line).map(board => board.number) == [1, 7, 9]
+
+  // The others keep their numbers, unless it's a board that has lost its own tag to the quote.
+  takes_next_tag = is_read and end == "\n" and not outline(before).contains("has no Deal tag")
+  expect contents.boards.filter(board => board.line != line).map(board => board.number)
+    == if takes_next_tag { [1, 9, 10] } else { [1, 7, 9] }
+}
+
+test "a deal whose Board tag is lost to a stray quote is read like one that never had any" {
+  rest = "{deal_tag(1)}{each("\n", "\n\n")}[Board \"7\"] {deal_tag(2)}"
+  expect outline(`[B"oard "2"] [Event "12\" Cup"]` + rest) == outline(rest)
 }
 
 test "a hidden deal is its own game's one problem, and takes a number" {
