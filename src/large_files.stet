@@ -5,9 +5,8 @@
 // just before its own. The jobs are then joined in order, and any that guessed wrong is done again.
 import cores
 import io
-import ./changes { Equivalence }
 import ./deal { Deal }
-import ./parts { Goal, Part }
+import ./parts { Part, Request }
 import ./pbn { Board, Contents, Mark }
 import ./pbn_rules { begin }
 import ./sources { FileId }
@@ -66,8 +65,7 @@ pub type Reader { file: io.File, size: Size, sizes: Sizes }
 // Returns each file's parts in order, or none if it failed or changed while it was being read.
 pub fn read_all(
   files: [LargeFile],
-  goal: Goal,
-  equivalence: Equivalence,
+  request: Request,
   sizes: Sizes = Sizes {},
 ) -> List<List<Part>?> {
   var jobs = List<Job>(), first_jobs = List<Int>()
@@ -77,13 +75,11 @@ pub fn read_all(
   }
 
   first_jobs.push(jobs.size)
-  var attempts = cores.map(
-    jobs,
-    job => attempt(files[job.file], job.start, goal, equivalence, sizes) catch _ { none },
-  )
+  var attempts =
+    cores.map(jobs, job => attempt(files[job.file], job.start, request, sizes) catch _ { none })
   joined = cores.map(List.filled_by(files.size, file => file), file => {
     own = attempts[first_jobs[file]..first_jobs[file + 1]]
-    some(join(files[file], own, goal, equivalence, sizes)) catch _ { none }
+    some(join(files[file], own, request, sizes)) catch _ { none }
   })
 
   var results = List<List<Part>?>()
@@ -99,13 +95,7 @@ pub fn read_all(
 
 // A job gives up on a game or a comment that's longer than itself. Otherwise every job in a file of
 // unclosed comments would read to the end.
-fn attempt(
-  large: LargeFile,
-  from: Size,
-  goal: Goal,
-  equivalence: Equivalence,
-  sizes: Sizes,
-) -> Attempt? {
+fn attempt(large: LargeFile, from: Size, request: Request, sizes: Sizes) -> Attempt? {
   reader = Reader.open(large.path, sizes)
 
   // With no board to go by, the guess is unlikely to be right.
@@ -120,17 +110,11 @@ fn attempt(
   )
 
   if from > 0 and (start.at < from or not has_seen_board) { return none }
-  (part, end) = reader.read_part(large.id, start, from + sizes.job, sizes.job, goal, equivalence)
+  (part, end) = reader.read_part(large.id, start, from + sizes.job, sizes.job, request)
   Attempt { start, end, part }
 }
 
-fn join(
-  large: LargeFile,
-  attempts: [Attempt?],
-  goal: Goal,
-  equivalence: Equivalence,
-  sizes: Sizes,
-) -> List<Piece> {
+fn join(large: LargeFile, attempts: [Attempt?], request: Request, sizes: Sizes) -> List<Piece> {
   // However the jobs guessed, the pieces cover the file with no gap and no overlap.
   claim if succeeds {
     end_of_chain(result, attempts) is some(end)
@@ -145,7 +129,7 @@ fn join(
     invariant end_of_chain(pieces, attempts) == joint_at(mark, 0)
 
     tried = outcome else continue
-    catch_up(reader, large.id, edit mark, tried.start.at, goal, equivalence, edit pieces)
+    catch_up(reader, large.id, edit mark, tried.start.at, request, edit pieces)
     if mark == Mark { ..tried.start, line: mark.line } {
       line_shift = mark.line - tried.start.line
       pieces.push(:attempt(number, line_shift))
@@ -153,7 +137,7 @@ fn join(
     }
   }
 
-  catch_up(reader, large.id, edit mark, reader.size, goal, equivalence, edit pieces)
+  catch_up(reader, large.id, edit mark, reader.size, request, edit pieces)
   if io.stat(large.path) != large.details { fail reader.file.error(:changed) }
   pieces
 }
@@ -163,8 +147,7 @@ fn catch_up(
   id: FileId,
   edit mark: Mark,
   until: Size,
-  goal: Goal,
-  equivalence: Equivalence,
+  request: Request,
   edit pieces: List<Piece>,
 ) {
   claim if succeeds and until >= reader.size { mark.at >= reader.size }
@@ -177,7 +160,7 @@ fn catch_up(
   }
 
   if mark.at >= until { return }
-  (part, end) = reader.read_part(id, mark, until, reader.size, goal, equivalence)
+  (part, end) = reader.read_part(id, mark, until, reader.size, request)
   pieces.push(:missed(Attempt { start: mark, end, part }))
   mark = end
 }
@@ -235,15 +218,14 @@ fn Reader.read_part(
   start: Mark,
   until: Size,
   longest: Size,
-  goal: Goal,
-  equivalence: Equivalence,
+  request: Request,
 ) -> (Part, Mark) {
   claim if succeeds and min(until, longest) >= @size { result.1.at >= @size }
 
   var part = Part { first_file: id }
   end = @read(start, until, longest, (mark, text, contents) => {
     part.zero_line = part.zero_line else zero_bytes.find(text, mark.line)
-    part.add_stretch(mark, contents, goal, equivalence)
+    part.add_stretch(mark, contents, request)
   })
 
   part.finish_at(end)

@@ -1,12 +1,16 @@
 import random
 import system { FakeDisk }
+import ./changes { Equivalence }
 import ./model
+import ./parts { Goal }
 import ./plain_pbn
 import ./samples
 
 with Fs, Disk, FileInfo, FileControl = FakeDisk.new()
 
 const exact_only = Equivalence { rotates_seats: true, exchanges_suits: true, low_ranks: 0 }
+
+fn keeping(goal: Goal) -> Request { Request { goal, equivalence: exact_only } }
 
 fn saved(text: [u8]) -> LargeFile {
   Fs.files["large"] = copy text
@@ -15,7 +19,7 @@ fn saved(text: [u8]) -> LargeFile {
 }
 
 fn parts_of(text: [u8], goal: Goal, sizes: Sizes) -> List<Part> {
-  read_all([saved(text)], goal, exact_only, sizes)[0] else panic("the file didn't change")
+  read_all([saved(text)], keeping(goal), sizes)[0] else panic("the file didn't change")
 }
 
 fn any_sizes(edit rng: random.Rng) -> Sizes {
@@ -32,7 +36,7 @@ test "a file's parts have what the plain reader finds, however it's divided" (se
   var rng = random.new(seed)
   text = any_text(edit rng)
   expected = plain_pbn.plain_parse_file(text)
-  found = parts_of(text, :fingerprints_and_boards(none), any_sizes(edit rng))
+  found = parts_of(text, :fingerprints_and_boards, any_sizes(edit rng))
   expect found.flat_map(part => part.picked).map(pick => (pick.placed.position, pick.placed.board))
     == List.filled_by(expected.boards.size, at => (at, expected.boards[at]))
 
@@ -48,7 +52,7 @@ test "each stretch can be read again from its marks" (seed: u64) {
   var rng = random.new(seed), boards = List<Board>()
   text = any_text(edit rng)
   sizes = any_sizes(edit rng)
-  for part in parts_of(text, :fingerprints(none), sizes) {
+  for part in parts_of(text, :fingerprints, sizes) {
     expect part.first_position == boards.size
     for stretch in 0..part.ends.size {
       again =
@@ -75,14 +79,14 @@ test "every job guesses right in a usual file, even of several tables' results" 
   (large, sizes) = (saved(text), Sizes { window: 1500, margin: 1000, job: 2000 })
   attempts = List.filled_by(
     large.details.size.ceil_div(sizes.job),
-    job => attempt(large, job * sizes.job, :fingerprints(none), exact_only, sizes),
+    job => attempt(large, job * sizes.job, keeping(:fingerprints), sizes),
   )
-  pieces = join(large, attempts, :fingerprints(none), exact_only, sizes)
+  pieces = join(large, attempts, keeping(:fingerprints), sizes)
   expect pieces.size == attempts.size and pieces.all(piece => piece is :attempt(_, _))
 }
 
 test "a file that changes or goes missing has no parts" {
   large = saved(usual_export())
   if each(true, false) { io.save("large", usual_export() + "\n") } else { io.remove("large") }
-  expect read_all([large], :fingerprints(none), exact_only)[0] is none
+  expect read_all([large], keeping(:fingerprints))[0] is none
 }

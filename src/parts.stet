@@ -8,18 +8,11 @@ import ./sieve { Sieve }
 import ./sources { FileId }
 import ./twins { Role }
 
-// What to keep of the boards. The plan's goals may have a range, and the archive's can't.
-pub type Goal =
-  | fingerprints(BoardRange?)
-  | fingerprints_and_boards(BoardRange?)
-  | boards_through(read Sieve)
+// What to keep of the boards.
+pub type Goal = fingerprints | fingerprints_and_boards | boards_through(read Sieve)
 
-pub fn Goal.range(self) -> BoardRange? {
-  match self {
-    :fingerprints(range) | :fingerprints_and_boards(range) => range
-    :boards_through(_) => none
-  }
-}
+// How to read a listing. Only the plan's request can have a range.
+pub data Request { goal: Goal, equivalence: Equivalence, range: BoardRange? = none }
 
 pub data Picked { file: FileId, placed: Placed, print: Fingerprint }
 
@@ -46,13 +39,7 @@ pub data Part {
   left_out: Int = 0,
 }
 
-pub fn Part.add_file(
-  edit self,
-  file: FileId,
-  contents: Contents,
-  goal: Goal,
-  equivalence: Equivalence,
-) {
+pub fn Part.add_file(edit self, file: FileId, contents: Contents, request: Request) {
   // A file with a problem, or with no boards, leaves a flaw.
   claim if contents.problems.size > 0 or contents.boards.is_empty() {
     @flaws.size > old @flaws.size
@@ -62,21 +49,15 @@ pub fn Part.add_file(
 
   if contents.boards.is_empty() and contents.problems.is_empty() { @flaws.push((file, :no_deals)) }
   for problem in contents.problems { @flaws.push((file, :at_line(problem))) }
-  @add_boards(file, 0, contents.boards, goal, equivalence)
+  @add_boards(file, 0, contents.boards, request)
 }
 
-pub fn Part.add_stretch(
-  edit self,
-  start: Mark,
-  contents: Contents,
-  goal: Goal,
-  equivalence: Equivalence,
-) {
+pub fn Part.add_stretch(edit self, start: Mark, contents: Contents, request: Request) {
   claim @flaws.size == old @flaws.size + contents.problems.size
 
-  if goal is :fingerprints(_) { @marks.push(start) }
+  if request.goal is :fingerprints { @marks.push(start) }
   for problem in contents.problems { @flaws.push((@first_file, :at_line(problem))) }
-  @add_boards(@first_file, @boards, contents.boards, goal, equivalence)
+  @add_boards(@first_file, @boards, contents.boards, request)
 }
 
 // Takes the roles of the boards in a part that has just one file.
@@ -95,47 +76,46 @@ fn Part.add_boards(
   file: FileId,
   first_position: Int,
   boards: [Board],
-  goal: Goal,
-  equivalence: Equivalence,
+  request: Request,
 ) {
   // Each board leaves its fingerprint, unless it's being sifted.
   claim @prints.items()
     == (old self).prints.items()
-      + if goal is :boards_through(_) {
+      + if request.goal is :boards_through(_) {
         []
       } else {
-        boards.map(board => fingerprint_of(board.deal.layout, equivalence))
+        boards.map(board => fingerprint_of(board.deal.layout, request.equivalence))
       }
 
   // Each board that the goal wants is kept, with its file, its position and its fingerprint.
   claim (old @picked).is_prefix_of(@picked)
   claim every at, board in boards {
-    if goal.wants(fingerprint_of(board.deal.layout, equivalence)) {
+    if request.goal.wants(fingerprint_of(board.deal.layout, request.equivalence)) {
       has_pick(
         @picked,
         file,
         first_position + at,
         board,
-        fingerprint_of(board.deal.layout, equivalence),
+        fingerprint_of(board.deal.layout, request.equivalence),
       )
     }
   }
 
   claim @boards == old @boards + boards.size and @flaws == old @flaws
-  claim @skipped == old @skipped + boards.count(board => not is_chosen(board.number, goal.range()))
+  claim @skipped == old @skipped + boards.count(board => not is_chosen(board.number, request.range))
 
-  prints = fingerprints_of(boards, equivalence)
+  prints = fingerprints_of(boards, request.equivalence)
   @boards += boards.size
-  if goal.range() is some(range) {
+  if request.range is some(range) {
     @skipped += boards.count(board => not range.has(board.number))
   }
 
-  match goal {
+  match request.goal {
     :boards_through(sieve) => for at, print in prints {
       if sieve.may_have(print) { @pick(file, first_position + at, boards[at], print) }
     }
-    :fingerprints(_) => @add_prints(prints)
-    :fingerprints_and_boards(_) => {
+    :fingerprints => @add_prints(prints)
+    :fingerprints_and_boards => {
       @add_prints(prints)
       for at, print in prints { @pick(file, first_position + at, boards[at], print) }
     }
@@ -144,8 +124,8 @@ fn Part.add_boards(
 
 spec fn Goal.wants(self, print: Fingerprint) -> Bool {
   match self {
-    :fingerprints(_) => false
-    :fingerprints_and_boards(_) => true
+    :fingerprints => false
+    :fingerprints_and_boards => true
     :boards_through(sieve) => sieve.passes(print)
   }
 }

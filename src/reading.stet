@@ -5,7 +5,7 @@ import ./changes { Equivalence }
 import ./formats { Format }
 import ./large_files { LargeFile }
 import ./namesakes
-import ./parts { Goal, Part, Picked }
+import ./parts { Part, Picked, Request }
 import ./pbn { Board }
 import ./repeats { Placed }
 import ./sources { Batch, FileId, Listing, Source }
@@ -18,14 +18,12 @@ pub data Changed {}
 const largest_small_file = 256 << 10
 
 // A file's parts are in order, but those of large files and of namesakes come after the others.
-pub fn read_all(listing: Listing, goal: Goal, equivalence: Equivalence) -> List<Part> {
+pub fn read_all(listing: Listing, request: Request) -> List<Part> {
   groups = namesakes.find(listing)
   in_groups = Set.of(groups.flatten())
   numbers = List.filled_by(listing.batches.size, number => number)
-  batches = cores.map(
-    numbers,
-    number => read_batch(listing.batches[number], number, in_groups, goal, equivalence),
-  )
+  batches =
+    cores.map(numbers, number => read_batch(listing.batches[number], number, in_groups, request))
   var all = List<Part>(), large = List<LargeFile>()
   all.reserve(batches.size)
   for (part, left) in take batches {
@@ -33,7 +31,7 @@ pub fn read_all(listing: Listing, goal: Goal, equivalence: Equivalence) -> List<
     large.append(left)
   }
 
-  outcomes = large_files.read_all(large, goal, equivalence)
+  outcomes = large_files.read_all(large, request)
   for at, outcome in take outcomes {
     match take outcome {
       some(file_parts) => all.append(file_parts)
@@ -41,25 +39,20 @@ pub fn read_all(listing: Listing, goal: Goal, equivalence: Equivalence) -> List<
       // A whole read says what's wrong, and copes with a file that's being written.
       none => {
         var part = Part { first_file: large[at].id }
-        read_whole(edit part, large[at].id, large[at].path, :pbn, goal, equivalence)
+        read_whole(edit part, large[at].id, large[at].path, :pbn, request)
         all.push(part)
       }
     }
   }
 
-  grouped = cores.map(groups, group => read_namesakes(listing, group, goal, equivalence))
+  grouped = cores.map(groups, group => read_namesakes(listing, group, request))
   for group_parts in take grouped { all.append(group_parts) }
   all
 }
 
 // The boards that are kept come from the reading that's compared, since a file could change before
 // a second one, and a pipe would be empty.
-fn read_namesakes(
-  listing: Listing,
-  group: [FileId],
-  goal: Goal,
-  equivalence: Equivalence,
-) -> List<Part> {
+fn read_namesakes(listing: Listing, group: [FileId], request: Request) -> List<Part> {
   require not group.is_empty()
 
   // A file that can't be read, or that has a problem, leaves a flaw.
@@ -71,14 +64,14 @@ fn read_namesakes(
 
   // All that was read is compared, and all that's kept is checked.
   claim before twins.share_out(compared, range) {
-    range == goal.range()
+    range == request.range
       and every Format.parse_file(_, _) returned contents {
         any file in compared { file.contents == contents }
       }
   }
 
   claim last twins.share_out returned kept and every share in kept {
-    Part.add_file(_, share.file.id, share.file.contents, goal, equivalence) called
+    Part.add_file(_, share.file.id, share.file.contents, request) called
   }
 
   var all = List<Part>(), files = List<Namesake>()
@@ -102,7 +95,7 @@ fn read_namesakes(
     files.push(Namesake { id, format, contents: format.parse_file(bytes) })
   }
 
-  shares = twins.share_out(files, goal.range())
+  shares = twins.share_out(files, request.range)
   for done, share in shares {
     invariant if every part in all { part.flaws.is_empty() } {
       not io.read failed _
@@ -110,11 +103,11 @@ fn read_namesakes(
     }
 
     invariant every added in shares[..done] {
-      Part.add_file(_, added.file.id, added.file.contents, goal, equivalence) called
+      Part.add_file(_, added.file.id, added.file.contents, request) called
     }
 
     var part = Part { first_file: share.file.id }
-    part.add_file(share.file.id, share.file.contents, goal, equivalence)
+    part.add_file(share.file.id, share.file.contents, request)
     part.assign(share.roles)
     part.finish()
     all.push(part)
@@ -129,13 +122,12 @@ fn read_batch(
   batch: Batch,
   number: Int,
   in_groups: Set<FileId>,
-  goal: Goal,
-  equivalence: Equivalence,
+  request: Request,
 ) -> (Part, List<LargeFile>) {
   var part = Part { first_file: FileId { batch: number, index: 0 } }, large = List<LargeFile>()
   match batch {
     :lone(_) if in_groups.has(part.first_file) => part.skip_file()
-    :lone(source) => read_file(edit part, edit large, part.first_file, source, goal, equivalence)
+    :lone(source) => read_file(edit part, edit large, part.first_file, source, request)
     :in_folder(folder, names) => {
       // A name is quicker to find in an open folder, but its whole path gives the right message.
       opened = some(io.Folder.open_to_read(folder.path)) catch _ { none }
@@ -145,9 +137,9 @@ fn read_batch(
           part.skip_file()
         } else if opened is some(open)
             and (some(open.read(name, largest_small_file)) catch _ { none }) is some(bytes) {
-          part.add_file(file, formats.of(name).parse_file(bytes), goal, equivalence)
+          part.add_file(file, formats.of(name).parse_file(bytes), request)
         } else {
-          read_file(edit part, edit large, file, folder.below(name), goal, equivalence)
+          read_file(edit part, edit large, file, folder.below(name), request)
         }
       }
     }
@@ -162,8 +154,7 @@ fn read_file(
   edit large: List<LargeFile>,
   id: FileId,
   source: Source,
-  goal: Goal,
-  equivalence: Equivalence,
+  request: Request,
 ) {
   (path, format) = (source.path, formats.of(source.name))
   if format is :pbn
@@ -173,20 +164,13 @@ fn read_file(
     large.push(LargeFile { id, path, details })
     part.skip_file()
   } else {
-    read_whole(edit part, id, path, format, goal, equivalence)
+    read_whole(edit part, id, path, format, request)
   }
 }
 
-fn read_whole(
-  edit part: Part,
-  file: FileId,
-  path: Path,
-  format: Format,
-  goal: Goal,
-  equivalence: Equivalence,
-) {
+fn read_whole(edit part: Part, file: FileId, path: Path, format: Format, request: Request) {
   claim if io.read failed _ { part.flaws.size > old part.flaws.size } else { Part.add_file called }
-  claim before Part.add_file(_, _, contents, _, _) {
+  claim before Part.add_file(_, _, contents, _) {
     last io.read returned bytes
       and last Format.parse_file(format, bytes) returned parsed
       and contents == parsed
@@ -197,7 +181,7 @@ fn read_whole(
     return part.skip_file()
   }
 
-  part.add_file(file, format.parse_file(bytes), goal, equivalence)
+  part.add_file(file, format.parse_file(bytes), request)
 }
 
 // Returns some of the boards whose fingerprints a part has, given their places among those in

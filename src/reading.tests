@@ -2,6 +2,7 @@ import random
 import system { FakeDisk }
 import ./large_files { Sizes }
 import ./model
+import ./parts { Goal }
 import ./plain_pbn
 import ./samples
 import ./sources { Source }
@@ -9,6 +10,8 @@ import ./sources { Source }
 with Fs, Disk, FileInfo, FileControl = FakeDisk.new()
 
 const exact_only = Equivalence { rotates_seats: true, exchanges_suits: true, low_ranks: 0 }
+
+fn keeping(goal: Goal) -> Request { Request { goal, equivalence: exact_only } }
 
 fn saved(text: [u8]) -> Listing {
   Fs.files["deals"] = copy text
@@ -25,7 +28,7 @@ test "a large file is read whole if one of its windows can't be read" {
   listing = saved(text)
   Disk.read_at_yielding.answer_next(each(:failed(:busy), :ok(0)))
   Disk.read_at_yielding.answer_next(each(:failed(:busy), :ok(0)))
-  found = read_all(listing, :fingerprints_and_boards(none), exact_only)
+  found = read_all(listing, keeping(:fingerprints_and_boards))
   expect found.flat_map(part => part.picked).map(pick => pick.placed) == plain_boards(text)
   expect found.all(part => part.flaws.is_empty())
 }
@@ -35,7 +38,7 @@ test "a large file that can't be opened has a flaw" {
   Disk.open.answer_next(:failed(:denied))
   Disk.open.answer_next(:failed(:denied))
   Fs.read.answer_next(:failed(:denied))
-  expect read_all(listing, :fingerprints(none), exact_only).flat_map(part => part.flaws)
+  expect read_all(listing, keeping(:fingerprints)).flat_map(part => part.flaws)
     == [(FileId { batch: 0, index: 0 }, :unreadable("deals: access is denied"))]
 }
 
@@ -48,8 +51,7 @@ test "boards that are recalled from a file's pieces have their places in the who
   details = io.stat("deals") else panic("it was just saved")
   large = LargeFile { id: FileId { batch: 0, index: 0 }, path: "deals", details }
   sizes = Sizes { window: 1 + rng.below(1500), margin: 1000, job: 500 + rng.below(1500) }
-  pieces =
-    large_files.read_all([large], :fingerprints(none), exact_only, sizes)[0] else panic("no parts")
+  pieces = large_files.read_all([large], keeping(:fingerprints), sizes)[0] else panic("no parts")
 
   var before = 0
   for part in pieces {
@@ -64,7 +66,7 @@ test "boards that are recalled from a file's pieces have their places in the who
 
 test "a large file's boards aren't recalled once they have changed" {
   listing = saved(samples.large_export([1, 2, 3]))
-  part = read_all(listing, :fingerprints(none), exact_only)[1]
+  part = read_all(listing, keeping(:fingerprints))[1]
   expect recall(listing, part, [0], exact_only).size == 1
 
   Fs.files["deals"] = each(samples.large_export([4, 2, 3]), [])
@@ -88,7 +90,7 @@ test "boards are recalled from their own files, among large and missing ones in 
   // If their windows can't be read, both large files are read whole.
   for _ in 0..each(0, 4) { Disk.read_at_yielding.answer_next(:failed(:busy)) }
   var recalled = List<(Int, Placed)>(), expected = List<(Int, Placed)>()
-  for part in read_all(listing, :fingerprints(none), exact_only) {
+  for part in read_all(listing, keeping(:fingerprints)) {
     picks = recall(listing, part, List.filled_by(part.boards, at => at), exact_only)
     recalled.extend(picks.map(pick => (pick.file.index, pick.placed)))
   }

@@ -9,7 +9,7 @@ import ./board_range { BoardRange, is_chosen }
 import ./changes { Equivalence }
 import ./fingerprints { Fingerprints, copies_in }
 import ./formats
-import ./parts { Flaw, Goal, Part, Picked }
+import ./parts { Flaw, Part, Picked, Request }
 import ./reading
 import ./repeats { BoardSet }
 import ./sieve { Sieve }
@@ -50,32 +50,29 @@ pub fn screen(
   claim if result.0.skipped > 0 and result.0.boards == 0 { not result.0.problems.is_empty() }
 
   // With a pipe, there's one try, which keeps every board and so needn't read any again.
-  claim before screen_by(goal, _, _, _) {
+  claim before screen_by(request, _, _) {
     if planned.has_pipe or archive.has_pipe {
-      goal is :fingerprints_and_boards(_) and not screen_by called
+      request.goal is :fingerprints_and_boards and not screen_by called
     }
   }
 
   if not planned.has_pipe and not archive.has_pipe {
     {
-      return screen_by(:fingerprints(range), planned, archive, equivalence)
+      return screen_by(Request { goal: :fingerprints, equivalence, range }, planned, archive)
     } catch _ {}
   }
 
-  screen_by(:fingerprints_and_boards(range), planned, archive, equivalence) catch _ {
+  keeping_boards = Request { goal: :fingerprints_and_boards, equivalence, range }
+  screen_by(keeping_boards, planned, archive) catch _ {
     panic("boards that are kept aren't read again")
   }
 }
 
-fn screen_by(
-  goal: Goal,
-  planned: Listing,
-  archive: Listing,
-  equivalence: Equivalence,
-) -> (Screened, Screened) fails reading.Changed {
+fn screen_by(request: Request, planned: Listing, archive: Listing) -> (Screened, Screened)
+    fails reading.Changed {
   // The archive is sifted by a sieve that passes every planned fingerprint.
-  claim before reading.read_all(_, asked, _) {
-    if asked is :boards_through(sieve) and goal is not :boards_through(_) {
+  claim before reading.read_all(_, asked) {
+    if asked.goal is :boards_through(sieve) and request.goal is not :boards_through(_) {
       last reading.read_all returned parts and every part in parts {
         every print in part.prints.items() { sieve.passes(print) }
       }
@@ -84,21 +81,22 @@ fn screen_by(
 
   // Every flaw that either reading met is among the problems.
   claim if succeeds and result.0.problems.is_empty() and result.1.problems.is_empty() {
-    every reading.read_all(_, _, _) returned parts {
+    every reading.read_all(_, _) returned parts {
       every part in parts { part.flaws.is_empty() }
     }
   }
 
-  claim if succeeds { are_all_chosen(result.0.sets, goal.range()) }
+  claim if succeeds { are_all_chosen(result.0.sets, request.range) }
   claim if succeeds and result.0.skipped > 0 and result.0.boards == 0 {
     not result.0.problems.is_empty()
   }
 
-  plan_parts = reading.read_all(planned, goal, equivalence)
+  plan_parts = reading.read_all(planned, request)
   plan_prints = prints_of(plan_parts)
   (sieve, echoes) = Sieve.of(plan_prints, sieve_bits_each)
 
-  archive_parts = reading.read_all(archive, :boards_through(sieve), equivalence)
+  sifting = Request { goal: :boards_through(sieve), equivalence: request.equivalence }
+  archive_parts = reading.read_all(archive, sifting)
   archive_picks = archive_parts.flat_map(part => part.picked)
   var archive_prints = Fingerprints()
   archive_prints.extend(archive_picks.map(pick => pick.print))
@@ -120,11 +118,11 @@ fn screen_by(
       planned,
       part,
       wanted[at].filter(board => not part.ceded.has(board)),
-      equivalence,
+      request.equivalence,
     )
   })
 
-  plan_picks = chosen(recalled.flatten(), goal.range())
+  plan_picks = chosen(recalled.flatten(), request.range)
   (gather(planned, plan_parts, plan_picks), gather(archive, archive_parts, archive_picks))
 }
 
