@@ -1,12 +1,12 @@
 // What's kept from one core's turn at reading, which is far less than the boards that it read.
-import ./board_range { BoardRange, is_chosen }
+import ./board_range { BoardRange }
 import ./changes { Equivalence }
+import ./choices { Choice, Counts }
 import ./fingerprints { Fingerprint, Fingerprints, fingerprint_of, fingerprints_of }
 import ./pbn { Board, Contents, Mark }
 import ./repeats { Placed }
 import ./sieve { Sieve }
 import ./sources { FileId }
-import ./twins { Role }
 
 // What to keep of the boards.
 pub type Goal = fingerprints | fingerprints_and_boards | boards_through(read Sieve)
@@ -20,17 +20,16 @@ pub type Flaw = unreadable(Text) | no_deals | at_line(pbn.Problem)
 
 // A part is read in stretches, which are either the files from `first_file` on, or else the pieces
 // of that file between `marks`. If it keeps fingerprints, `ends` counts those up to each stretch's
-// end. `left_out` counts the twins that were read with it, and aren't in any part. `skipped`
-// counts those of its boards that aren't chosen, and `ceded` has the positions of those that a twin
-// answers for. Both kinds are kept like the others, so that every board has its place. `zero_line`
-// is where the pieces of a file have their first zero byte.
+// end. `left_out` counts the twins that were read with it, and aren't in any part. `ceded` flags
+// the boards that a twin answers for. Boards that aren't checked are kept like the others, so that
+// every board has its place. `zero_line` is where the pieces of a file have their first zero byte.
 pub data Part {
   first_file: FileId,
   first_position: Int = 0,
   marks: List<Mark> = [],
   boards: Int = 0,
-  skipped: Int = 0,
-  ceded: Set<Int> = Set(),
+  counts: Counts = Counts {},
+  ceded: List<Bool> = [],
   prints: Fingerprints = Fingerprints(),
   ends: List<u32> = [],
   picked: List<Picked> = [],
@@ -60,13 +59,7 @@ pub fn Part.add_stretch(edit self, start: Mark, contents: Contents, request: Req
   @add_boards(@first_file, @boards, contents.boards, request)
 }
 
-// Takes the roles of the boards in a part that has just one file.
-pub fn Part.assign(edit self, roles: [Role]) {
-  @skipped = roles.count(role => role is :skipped)
-  for at, role in roles {
-    if role is :ceded { @ceded.add(at) }
-  }
-}
+pub fn Part.choice(self, range: BoardRange?) -> Choice { Choice { range, ceded: @ceded } }
 
 // Keeps the place of a file whose boards aren't in this part.
 pub fn Part.skip_file(edit self) { @ends.push(u32(@prints.size())) }
@@ -102,14 +95,12 @@ fn Part.add_boards(
   }
 
   claim @boards == old @boards + boards.size and @flaws == old @flaws
-  claim @skipped == old @skipped + boards.count(board => not is_chosen(board.number, request.range))
+  claim @counts.skipped
+    == old @counts.skipped + @choice(request.range).count_of(:skipped, first_position, boards)
 
   prints = fingerprints_of(boards, request.equivalence)
   @boards += boards.size
-  if request.range is some(range) {
-    @skipped += boards.count(board => not range.has(board.number))
-  }
-
+  @counts.add(@choice(request.range).count(first_position, boards))
   match request.goal {
     :boards_through(sieve) => for at, print in prints {
       if sieve.may_have(print) { @pick(file, first_position + at, boards[at], print) }

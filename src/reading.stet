@@ -106,9 +106,8 @@ fn read_namesakes(listing: Listing, group: [FileId], request: Request) -> List<P
       Part.add_file(_, added.file.id, added.file.contents, request) called
     }
 
-    var part = Part { first_file: share.file.id }
+    var part = Part { first_file: share.file.id, ceded: share.ceded }
     part.add_file(share.file.id, share.file.contents, request)
-    part.assign(share.roles)
     part.finish()
     all.push(part)
   }

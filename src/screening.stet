@@ -1,12 +1,13 @@
 // Narrows the planned and archived boards down to those that may be repeats, or be repeated.
 //
 // Only the planned boards' fingerprints are kept at first. The archive is sifted by those, and then
-// the few planned boards whose fingerprints turn out to be shared are read again, unless they're
-// ceded to a twin. Any of those that are outside the chosen range are then dropped.
+// the few planned boards whose fingerprints turn out to be shared are read again. Any of those
+// that aren't to be checked are then dropped.
 import cores
 import printf
 import ./board_range { BoardRange, is_chosen }
 import ./changes { Equivalence }
+import ./choices { Choice }
 import ./fingerprints { Fingerprints, copies_in }
 import ./formats
 import ./parts { Flaw, Part, Picked, Request }
@@ -112,25 +113,35 @@ fn screen_by(request: Request, planned: Listing, archive: Listing) -> (Screened,
   }
 
   with_suspects = List.filled_by(wanted.size, at => at).filter(at => not wanted[at].is_empty())
-  recalled = cores.map(with_suspects, at => {
-    part = plan_parts[at]
-    reading.recall(
-      planned,
-      part,
-      wanted[at].filter(board => not part.ceded.has(board)),
-      request.equivalence,
-    )
-  })
+  recalled =
+    cores.map(with_suspects, at => checked_boards(planned, plan_parts[at], wanted[at], request))
 
-  plan_picks = chosen(recalled.flatten(), request.range)
-  (gather(planned, plan_parts, plan_picks), gather(archive, archive_parts, archive_picks))
+  var plan = gather(planned, plan_parts, recalled.flatten())
+  if plan.skipped > 0 and plan.boards == 0 {
+    plan.problems.push("no planned board is chosen by --boards")
+  }
+
+  (plan, gather(archive, archive_parts, archive_picks))
 }
 
-// The boards keep their positions, so a skipped one still parts its neighbors.
-fn chosen(take picks: List<Picked>, range: BoardRange?) -> List<Picked> {
-  claim result == (old picks).filter(pick => is_chosen(pick.placed.board.number, range))
+// Returns those of a part's wanted boards that it has to check. They keep their positions, so a
+// skipped board still parts its neighbors.
+fn checked_boards(listing: Listing, part: Part, wanted: [Int], request: Request) -> List<Picked>
+    fails reading.Changed {
+  choice = part.choice(request.range)
 
-  if range is some(numbers) { picks.retain(pick => numbers.has(pick.placed.board.number)) }
+  // A twin isn't read again for the sake of boards that it cedes.
+  own = wanted.filter(position => not choice.cedes(position))
+  checked_among(reading.recall(listing, part, own, request.equivalence), choice)
+}
+
+fn checked_among(take picks: List<Picked>, choice: Choice) -> List<Picked> {
+  claim result == (old picks).filter(
+    pick => is_chosen(pick.placed.board.number, choice.range)
+      and choice.ceded.get(pick.placed.position) != true
+  )
+
+  picks.retain(pick => choice.role(pick.placed.position, pick.placed.board) is :checked)
   picks
 }
 
@@ -144,16 +155,12 @@ fn prints_of(parts: [Part]) -> List<read Fingerprints> {
 }
 
 fn gather(listing: Listing, parts: [Part], take picks: List<Picked>) -> Screened {
-  boards = parts.sum(part => part.boards - part.skipped - part.ceded.size)
-  skipped = parts.sum(part => part.skipped)
-  var problems = problems_in(listing, parts)
-  if skipped > 0 and boards == 0 { problems.push("no planned board is chosen by --boards") }
   Screened {
     sets: sets_of(listing, picks),
-    boards,
-    skipped,
+    boards: parts.sum(part => part.counts.checked),
+    skipped: parts.sum(part => part.counts.skipped),
     left_out: parts.sum(part => part.left_out),
-    problems,
+    problems: problems_in(listing, parts),
   }
 }
 

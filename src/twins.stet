@@ -1,17 +1,20 @@
 // Decides which files of one name and folder are only another's deals, saved in a later format, and
 // in which of those each deal is checked.
 import ./board_range { BoardRange, is_chosen }
+import ./choices { Choice, Role }
 import ./formats { Format }
 import ./pbn { Board, Contents }
 import ./sources { FileId }
 
 pub data Namesake { id: FileId, format: Format, contents: Contents }
 
-// A board is ceded if its deal is checked, or counted as skipped, in a twin.
-pub type Role = checked | skipped | ceded
+// A file that isn't left out, and whether it cedes each of its boards to a twin.
+pub data Share { file: Namesake, ceded: List<Bool> }
 
-// A file that isn't left out, and the role of each of its boards.
-pub data Share { file: Namesake, roles: List<Role> }
+spec fn Share.role(self, at: Int, range: BoardRange?) -> Role? {
+  board = @file.contents.boards.get(at) else return none
+  Choice { range, ceded: @ceded }.role(at, board)
+}
 
 pub spec fn has_problem(contents: Contents) -> Bool {
   contents.problems.size > 0 or contents.boards.size == 0
@@ -45,9 +48,9 @@ spec fn is_first_to_choose(file: Namesake, at: Int, files: [Namesake], range: Bo
 
 // A deal is checked in the first twin that chooses it. If none does, it's skipped in the first.
 spec fn Share.is_right(self, files: [Namesake], range: BoardRange?) -> Bool {
-  @roles.size == @file.contents.boards.size and every at, role in @roles {
-    (role is :checked) == is_first_to_choose(@file, at, files, range)
-      and (role is :skipped)
+  every at in 0..@file.contents.boards.size {
+    (@role(at, range) == :checked) == is_first_to_choose(@file, at, files, range)
+      and (@role(at, range) == :skipped)
         == (not chooses(@file, at, range)
           and not has_earlier_twin(@file, files)
           and every other in files {
@@ -82,7 +85,7 @@ pub fn share_out(files: [Namesake], range: BoardRange?) -> List<Share> {
     every at, board in file.contents.boards {
       if is_chosen(board.number, range) {
         any share in result {
-          have_same_deals(share.file.contents, file.contents) and share.roles.get(at) == :checked
+          have_same_deals(share.file.contents, file.contents) and share.role(at, range) == :checked
         }
       }
     }
@@ -117,7 +120,7 @@ pub fn share_out(files: [Namesake], range: BoardRange?) -> List<Share> {
   prove every first in files {
     every at in 0..first.contents.boards.size {
       if is_first_to_choose(first, at, files, range) {
-        any share in shares { share.file == first and share.roles.get(at) == :checked }
+        any share in shares { share.file == first and share.role(at, range) == :checked }
       }
     }
   }
@@ -156,9 +159,9 @@ fn share_of(file: Namesake, files: [Namesake], range: BoardRange?) -> Share? {
 
   earlier = numbers_where(files, other => other.stands_for(file))
   later = numbers_where(files, other => file.stands_for(other))
-  roles = List.filled_by(
+  ceded = List.filled_by(
     file.contents.boards.size,
-    at => role_of(
+    at => is_ceded(
       is_first: earlier.is_empty(),
       is_chosen_earlier: earlier.any(twin => files[twin].has_chosen(at, range)),
       is_chosen_here: file.has_chosen(at, range),
@@ -166,18 +169,19 @@ fn share_of(file: Namesake, files: [Namesake], range: BoardRange?) -> Share? {
     ),
   )
 
-  if earlier.is_empty() or roles.has(:checked) { Share { file, roles } } else { none }
+  if earlier.is_empty() or ceded.has(false) { Share { file, ceded } } else { none }
 }
 
-table role_of(
+// A board that isn't ceded is checked if it's chosen here, and otherwise skipped.
+table is_ceded(
   is_first: Bool,
   is_chosen_earlier: Bool,
   is_chosen_here: Bool,
   is_chosen_later: Bool,
-) -> Role {
-  _    | false | true  | _     => :checked
-  true | _     | false | false => :skipped
-  _    | _     | _     | _     => :ceded
+) -> Bool {
+  _    | false | true  | _     => false
+  true | _     | false | false => false
+  _    | _     | _     | _     => true
 }
 
 fn numbers_where(files: [Namesake], is_wanted: fn(Namesake) -> Bool) -> List<Int> {
