@@ -6,8 +6,8 @@
 import cores
 import io
 import ./deal { Deal }
-import ./parts { Part, Request }
-import ./pbn { Board, Contents, Mark }
+import ./parts { Haul, Part, Request }
+import ./pbn { Board, Contents, Mark, Problem }
 import ./pbn_rules { begin }
 import ./sources { FileId }
 import ./zero_bytes
@@ -23,8 +23,14 @@ type Positive = Size where it > 0
 
 data Job { file: Int, start: Size }
 
-// The lines are counted from wherever the job's guess began.
-data Attempt { start: Mark, end: Mark, part: Part }
+// The lines are counted from wherever the job's guess began. `zero_line` has the first zero byte.
+data Attempt {
+  start: Mark,
+  end: Mark,
+  part: Part,
+  problems: List<Problem> = [],
+  zero_line: Int? = none,
+}
 
 // A file's boards come from attempts, whose lines have to be shifted, and from what they missed.
 type Piece = attempt(Int, line_shift: Int) | missed(Attempt)
@@ -63,11 +69,7 @@ spec fn end_of_chain(pieces: [Piece], attempts: [Attempt?]) -> Joint? {
 pub type Reader { file: io.File, size: Size, sizes: Sizes }
 
 // Returns each file's parts in order, or none if it failed or changed while it was being read.
-pub fn read_all(
-  files: [LargeFile],
-  request: Request,
-  sizes: Sizes = Sizes {},
-) -> List<List<Part>?> {
+pub fn read_all(files: [LargeFile], request: Request, sizes: Sizes = Sizes {}) -> List<Haul?> {
   var jobs = List<Job>(), first_jobs = List<Int>()
   for file, large in files {
     first_jobs.push(jobs.size)
@@ -82,10 +84,11 @@ pub fn read_all(
     some(join(files[file], own, request, sizes)) catch _ { none }
   })
 
-  var results = List<List<Part>?>()
+  var results = List<Haul?>()
   for file, outcome in take joined {
     results.push(match take outcome {
-      some(pieces) => put_together(pieces, edit attempts[first_jobs[file]..first_jobs[file + 1]])
+      some(pieces) =>
+        put_together(files[file].id, pieces, edit attempts[first_jobs[file]..first_jobs[file + 1]])
       none => none
     })
   }
@@ -110,8 +113,7 @@ fn attempt(large: LargeFile, from: Size, request: Request, sizes: Sizes) -> Atte
   )
 
   if from > 0 and (start.at < from or not has_seen_board) { return none }
-  (part, end) = reader.read_part(large.id, start, from + sizes.job, sizes.job, request)
-  Attempt { start, end, part }
+  reader.read_part(large.id, start, from + sizes.job, sizes.job, request)
 }
 
 fn join(large: LargeFile, attempts: [Attempt?], request: Request, sizes: Sizes) -> List<Piece> {
@@ -160,44 +162,35 @@ fn catch_up(
   }
 
   if mark.at >= until { return }
-  (part, end) = reader.read_part(id, mark, until, reader.size, request)
-  pieces.push(:missed(Attempt { start: mark, end, part }))
-  mark = end
+  missed = reader.read_part(id, mark, until, reader.size, request)
+  mark = missed.end
+  pieces.push(:missed(missed))
 }
 
-fn put_together(take pieces: List<Piece>, edit attempts: [Attempt?]) -> List<Part> {
-  var whole = List<Part>(), position = 0
+fn put_together(file: FileId, take pieces: List<Piece>, edit attempts: [Attempt?]) -> Haul {
+  var haul = Haul {}, position = 0, problems = List<Problem>(), zero_line: Int? = none
   for piece in take pieces {
-    var (part, line_shift) = match take piece {
-      :missed(missed) => (missed.part, 0)
+    var (read, line_shift) = match take piece {
+      :missed(missed) => (missed, 0)
       :attempt(number, shift) =>
-        ((attempts[number].take() else panic("only a finished attempt is joined")).part, shift)
+        (attempts[number].take() else panic("only a finished attempt is joined"), shift)
     }
 
-    part.shift(line_shift, position)
-    position += part.boards
-    whole.push(part)
+    read.part.shift(line_shift, position)
+    position += read.part.boards
+    for edit problem in read.problems { problem.line += line_shift }
+    problems.append(take read.problems)
+    zero_line = zero_line else read.zero_line.map(line => line + line_shift)
+    haul.add_part(take read.part)
   }
 
-  if zero_problem(whole) is some(problem) and edit whole.last() is some(part) {
-    part.flaws.push((part.first_file, :at_line(problem)))
+  if zero_line is some(line) and zero_bytes.problem_at(line, problems) is some(problem) {
+    problems.push(problem)
   }
 
-  if position == 0
-      and whole.all(part => part.flaws.is_empty())
-      and edit whole.first() is some(part) {
-    part.flaws.push((part.first_file, :no_deals))
-  }
-
-  whole
-}
-
-fn zero_problem(whole: [Part]) -> pbn.Problem? {
-  line = try whole.filter_map(part => part.zero_line).first()
-  others = whole
-    .flat_map(part => part.flaws)
-    .filter_map(((_, flaw)) => if flaw is :at_line(problem) { problem } else { none })
-  zero_bytes.problem_at(line, others)
+  if position == 0 and problems.is_empty() { haul.flaws.push((file, :no_deals)) }
+  for problem in take problems { haul.flaws.push((file, :at_line(problem))) }
+  haul
 }
 
 pub fn Reader.open(path: Path, sizes: Sizes = Sizes {}) -> Reader {
@@ -219,17 +212,25 @@ fn Reader.read_part(
   until: Size,
   longest: Size,
   request: Request,
-) -> (Part, Mark) {
-  claim if succeeds and min(until, longest) >= @size { result.1.at >= @size }
+) -> Attempt {
+  claim if succeeds and min(until, longest) >= @size { result.end.at >= @size }
 
-  var part = Part { first_file: id }
+  var read = Attempt { start, end: start, part: Part { first_file: id } }
   end = @read(start, until, longest, (mark, text, contents) => {
-    part.zero_line = part.zero_line else zero_bytes.find(text, mark.line)
-    part.add_stretch(mark, contents, request)
+    read.add_stretch(mark, text, contents, request)
   })
 
-  part.finish_at(end)
-  (part, end)
+  read.end = end
+  read.part.finish_at(end)
+  read
+}
+
+fn Attempt.add_stretch(edit self, start: Mark, text: [u8], contents: Contents, request: Request) {
+  claim @problems.size == old @problems.size + contents.problems.size
+
+  @zero_line = @zero_line else zero_bytes.find(text, start.line)
+  @problems.extend(contents.problems)
+  @part.add_stretch(start, contents.boards, request)
 }
 
 // Visits the stretches that have the games from `start` up to the offset `until`, and returns the

@@ -18,7 +18,7 @@ fn saved(text: [u8]) -> LargeFile {
   LargeFile { id: FileId { batch: 0, index: 0 }, path: "large", details }
 }
 
-fn parts_of(text: [u8], goal: Goal, sizes: Sizes) -> List<Part> {
+fn haul_of(text: [u8], goal: Goal, sizes: Sizes) -> Haul {
   read_all([saved(text)], keeping(goal), sizes)[0] else panic("the file didn't change")
 }
 
@@ -36,11 +36,13 @@ test "a file's parts have what the plain reader finds, however it's divided" (se
   var rng = random.new(seed)
   text = any_text(edit rng)
   expected = plain_pbn.plain_parse_file(text)
-  found = parts_of(text, :fingerprints_and_boards, any_sizes(edit rng))
-  expect found.flat_map(part => part.picked).map(pick => (pick.placed.position, pick.placed.board))
+  found = haul_of(text, :fingerprints_and_boards, any_sizes(edit rng))
+  expect found.parts
+      .flat_map(part => part.picked)
+      .map(pick => (pick.placed.position, pick.placed.board))
     == List.filled_by(expected.boards.size, at => (at, expected.boards[at]))
 
-  flaws = found.flat_map(part => part.flaws).map(((_, flaw)) => flaw)
+  flaws = found.flaws.map(((_, flaw)) => flaw)
   if expected == Contents {} {
     expect flaws == [:no_deals]
   } else {
@@ -52,7 +54,7 @@ test "each stretch can be read again from its marks" (seed: u64) {
   var rng = random.new(seed), boards = List<Board>()
   text = any_text(edit rng)
   sizes = any_sizes(edit rng)
-  for part in parts_of(text, :fingerprints, sizes) {
+  for part in haul_of(text, :fingerprints, sizes).parts {
     expect part.first_position == boards.size
     for stretch in 0..part.ends.size {
       again =

@@ -18,11 +18,13 @@ pub data Picked { file: FileId, placed: Placed, print: Fingerprint }
 
 pub type Flaw = unreadable(Text) | no_deals | at_line(pbn.Problem)
 
+// All that was read of some files. `left_out` counts the twins that aren't in any part.
+pub data Haul { parts: List<Part> = [], flaws: List<(FileId, Flaw)> = [], left_out: Int = 0 }
+
 // A part is read in stretches, which are either the files from `first_file` on, or else the pieces
 // of that file between `marks`. If it keeps fingerprints, `ends` counts those up to each stretch's
-// end. `left_out` counts the twins that were read with it, and aren't in any part. `ceded` flags
-// the boards that a twin answers for. Boards that aren't checked are kept like the others, so that
-// every board has its place. `zero_line` is where the pieces of a file have their first zero byte.
+// end. `ceded` flags the boards that a twin answers for. Boards that aren't checked are kept like
+// the others, so that every board has its place.
 pub data Part {
   first_file: FileId,
   first_position: Int = 0,
@@ -33,12 +35,22 @@ pub data Part {
   prints: Fingerprints = Fingerprints(),
   ends: List<u32> = [],
   picked: List<Picked> = [],
-  flaws: List<(FileId, Flaw)> = [],
-  zero_line: Int? = none,
-  left_out: Int = 0,
 }
 
-pub fn Part.add_file(edit self, file: FileId, contents: Contents, request: Request) {
+pub fn Haul.append(edit self, take more: Haul) {
+  @parts.append(take more.parts)
+  @flaws.append(take more.flaws)
+  @left_out += more.left_out
+}
+
+// Takes in a file that was read whole, as the next stretch of a part that's being filled.
+pub fn Haul.add_file(
+  edit self,
+  edit part: Part,
+  file: FileId,
+  contents: Contents,
+  request: Request,
+) {
   // A file with a problem, or with no boards, leaves a flaw.
   claim if contents.problems.size > 0 or contents.boards.is_empty() {
     @flaws.size > old @flaws.size
@@ -48,15 +60,17 @@ pub fn Part.add_file(edit self, file: FileId, contents: Contents, request: Reque
 
   if contents.boards.is_empty() and contents.problems.is_empty() { @flaws.push((file, :no_deals)) }
   for problem in contents.problems { @flaws.push((file, :at_line(problem))) }
-  @add_boards(file, 0, contents.boards, request)
+  part.add_boards(file, 0, contents.boards, request)
 }
 
-pub fn Part.add_stretch(edit self, start: Mark, contents: Contents, request: Request) {
-  claim @flaws.size == old @flaws.size + contents.problems.size
+pub fn Haul.add_part(edit self, take part: Part) {
+  part.finish()
+  @parts.push(part)
+}
 
+pub fn Part.add_stretch(edit self, start: Mark, boards: [Board], request: Request) {
   if request.goal is :fingerprints { @marks.push(start) }
-  for problem in contents.problems { @flaws.push((@first_file, :at_line(problem))) }
-  @add_boards(@first_file, @boards, contents.boards, request)
+  @add_boards(@first_file, @boards, boards, request)
 }
 
 pub fn Part.choice(self, range: BoardRange?) -> Choice { Choice { range, ceded: @ceded } }
@@ -94,7 +108,7 @@ fn Part.add_boards(
     }
   }
 
-  claim @boards == old @boards + boards.size and @flaws == old @flaws
+  claim @boards == old @boards + boards.size
   claim @counts.skipped
     == old @counts.skipped + @choice(request.range).count_of(:skipped, first_position, boards)
 
@@ -146,7 +160,7 @@ fn Part.add_prints(edit self, prints: [Fingerprint]) {
 }
 
 // Gives back the lists' spare room, since there may be thousands of parts.
-pub fn Part.finish(edit self) {
+fn Part.finish(edit self) {
   @prints.shrink_to_fit()
   @ends.shrink_to_fit()
 }
@@ -160,15 +174,10 @@ pub fn Part.finish_at(edit self, end: Mark) {
 // Moves a piece of a file down by the lines and the boards that have turned out to come before it.
 pub fn Part.shift(edit self, lines: Int, boards: Int) {
   @first_position += boards
-  @zero_line = @zero_line.map(line => line + lines)
   for edit mark in @marks { mark.line += lines }
   for edit pick in @picked {
     pick.placed.position += boards
     pick.placed.board.line += lines
-  }
-
-  for edit entry in @flaws {
-    if edit entry.1 is :at_line(problem) { problem.line += lines }
   }
 }
 

@@ -5,7 +5,7 @@ import ./changes { Equivalence }
 import ./formats { Format }
 import ./large_files { LargeFile }
 import ./namesakes
-import ./parts { Part, Picked, Request }
+import ./parts { Haul, Part, Picked, Request }
 import ./pbn { Board }
 import ./repeats { Placed }
 import ./sources { Batch, FileId, Listing, Source }
@@ -18,45 +18,42 @@ pub data Changed {}
 const largest_small_file = 256 << 10
 
 // A file's parts are in order, but those of large files and of namesakes come after the others.
-pub fn read_all(listing: Listing, request: Request) -> List<Part> {
+pub fn read_all(listing: Listing, request: Request) -> Haul {
   groups = namesakes.find(listing)
   in_groups = Set.of(groups.flatten())
   numbers = List.filled_by(listing.batches.size, number => number)
   batches =
     cores.map(numbers, number => read_batch(listing.batches[number], number, in_groups, request))
-  var all = List<Part>(), large = List<LargeFile>()
-  all.reserve(batches.size)
-  for (part, left) in take batches {
-    all.push(part)
+  var all = Haul {}, large = List<LargeFile>()
+  all.parts.reserve(batches.size)
+  for (haul, left) in take batches {
+    all.append(haul)
     large.append(left)
   }
 
-  outcomes = large_files.read_all(large, request)
-  for at, outcome in take outcomes {
+  for at, outcome in take large_files.read_all(large, request) {
     match take outcome {
-      some(file_parts) => all.append(file_parts)
+      some(haul) => all.append(haul)
 
       // A whole read says what's wrong, and copes with a file that's being written.
       none => {
         var part = Part { first_file: large[at].id }
-        read_whole(edit part, large[at].id, large[at].path, :pbn, request)
-        all.push(part)
+        read_whole(edit all, edit part, large[at].id, large[at].path, :pbn, request)
+        all.add_part(part)
       }
     }
   }
 
   grouped = cores.map(groups, group => read_namesakes(listing, group, request))
-  for group_parts in take grouped { all.append(group_parts) }
+  for haul in take grouped { all.append(haul) }
   all
 }
 
 // The boards that are kept come from the reading that's compared, since a file could change before
 // a second one, and a pipe would be empty.
-fn read_namesakes(listing: Listing, group: [FileId], request: Request) -> List<Part> {
-  require not group.is_empty()
-
+fn read_namesakes(listing: Listing, group: [FileId], request: Request) -> Haul {
   // A file that can't be read, or that has a problem, leaves a flaw.
-  claim if every part in result { part.flaws.is_empty() } {
+  claim if result.flaws.is_empty() {
     not io.read failed _
       and Format.parse_file.calls.size == group.size
       and every Format.parse_file(_, _) returned contents { not twins.has_problem(contents) }
@@ -71,23 +68,20 @@ fn read_namesakes(listing: Listing, group: [FileId], request: Request) -> List<P
   }
 
   claim last twins.share_out returned kept and every share in kept {
-    Part.add_file(_, share.file.id, share.file.contents, request) called
+    Haul.add_file(_, _, share.file.id, share.file.contents, request) called
   }
 
-  var all = List<Part>(), files = List<Namesake>()
+  var haul = Haul {}, files = List<Namesake>()
   for done, id in group {
     invariant io.read failed _ or Format.parse_file.calls.size == done
-    invariant if io.read failed _ {
-      any part in all { not part.flaws.is_empty() }
-    }
-
+    invariant if io.read failed _ { not haul.flaws.is_empty() }
     invariant every Format.parse_file(_, _) returned contents {
       any file in files { file.contents == contents }
     }
 
     source = listing.source(id)
     bytes = io.read(source.path) catch e {
-      all.push(Part { first_file: id, flaws: [(id, :unreadable(e.unquoted()))] })
+      haul.flaws.push((id, :unreadable(e.unquoted())))
       continue
     }
 
@@ -97,23 +91,22 @@ fn read_namesakes(listing: Listing, group: [FileId], request: Request) -> List<P
 
   shares = twins.share_out(files, request.range)
   for done, share in shares {
-    invariant if every part in all { part.flaws.is_empty() } {
+    invariant if haul.flaws.is_empty() {
       not io.read failed _
         and every added in shares[..done] { not twins.has_problem(added.file.contents) }
     }
 
     invariant every added in shares[..done] {
-      Part.add_file(_, added.file.id, added.file.contents, request) called
+      Haul.add_file(_, _, added.file.id, added.file.contents, request) called
     }
 
     var part = Part { first_file: share.file.id, ceded: share.ceded }
-    part.add_file(share.file.id, share.file.contents, request)
-    part.finish()
-    all.push(part)
+    haul.add_file(edit part, share.file.id, share.file.contents, request)
+    haul.add_part(part)
   }
 
-  all[0].left_out = group.size - all.size
-  all
+  haul.left_out = files.size - shares.size
+  haul
 }
 
 // Leaves unread the files that are `in_groups`, and the large ones, which it also returns.
@@ -122,11 +115,12 @@ fn read_batch(
   number: Int,
   in_groups: Set<FileId>,
   request: Request,
-) -> (Part, List<LargeFile>) {
+) -> (Haul, List<LargeFile>) {
+  var haul = Haul {}
   var part = Part { first_file: FileId { batch: number, index: 0 } }, large = List<LargeFile>()
   match batch {
     :lone(_) if in_groups.has(part.first_file) => part.skip_file()
-    :lone(source) => read_file(edit part, edit large, part.first_file, source, request)
+    :lone(source) => read_file(edit haul, edit part, edit large, part.first_file, source, request)
     :in_folder(folder, names) => {
       // A name is quicker to find in an open folder, but its whole path gives the right message.
       opened = some(io.Folder.open_to_read(folder.path)) catch _ { none }
@@ -136,19 +130,20 @@ fn read_batch(
           part.skip_file()
         } else if opened is some(open)
             and (some(open.read(name, largest_small_file)) catch _ { none }) is some(bytes) {
-          part.add_file(file, formats.of(name).parse_file(bytes), request)
+          haul.add_file(edit part, file, formats.of(name).parse_file(bytes), request)
         } else {
-          read_file(edit part, edit large, file, folder.below(name), request)
+          read_file(edit haul, edit part, edit large, file, folder.below(name), request)
         }
       }
     }
   }
 
-  part.finish()
-  (part, large)
+  haul.add_part(part)
+  (haul, large)
 }
 
 fn read_file(
+  edit haul: Haul,
   edit part: Part,
   edit large: List<LargeFile>,
   id: FileId,
@@ -163,24 +158,31 @@ fn read_file(
     large.push(LargeFile { id, path, details })
     part.skip_file()
   } else {
-    read_whole(edit part, id, path, format, request)
+    read_whole(edit haul, edit part, id, path, format, request)
   }
 }
 
-fn read_whole(edit part: Part, file: FileId, path: Path, format: Format, request: Request) {
-  claim if io.read failed _ { part.flaws.size > old part.flaws.size } else { Part.add_file called }
-  claim before Part.add_file(_, _, contents, _) {
+fn read_whole(
+  edit haul: Haul,
+  edit part: Part,
+  file: FileId,
+  path: Path,
+  format: Format,
+  request: Request,
+) {
+  claim if io.read failed _ { haul.flaws.size > old haul.flaws.size } else { Haul.add_file called }
+  claim before Haul.add_file(_, _, _, contents, _) {
     last io.read returned bytes
       and last Format.parse_file(format, bytes) returned parsed
       and contents == parsed
   }
 
   bytes = io.read(path) catch e {
-    part.flaws.push((file, :unreadable(e.unquoted())))
+    haul.flaws.push((file, :unreadable(e.unquoted())))
     return part.skip_file()
   }
 
-  part.add_file(file, format.parse_file(bytes), request)
+  haul.add_file(edit part, file, format.parse_file(bytes), request)
 }
 
 // Returns some of the boards whose fingerprints a part has, given their places among those in

@@ -29,8 +29,8 @@ test "a large file is read whole if one of its windows can't be read" {
   Disk.read_at_yielding.answer_next(each(:failed(:busy), :ok(0)))
   Disk.read_at_yielding.answer_next(each(:failed(:busy), :ok(0)))
   found = read_all(listing, keeping(:fingerprints_and_boards))
-  expect found.flat_map(part => part.picked).map(pick => pick.placed) == plain_boards(text)
-  expect found.all(part => part.flaws.is_empty())
+  expect found.parts.flat_map(part => part.picked).map(pick => pick.placed) == plain_boards(text)
+  expect found.flaws.is_empty()
 }
 
 test "a large file that can't be opened has a flaw" {
@@ -38,7 +38,7 @@ test "a large file that can't be opened has a flaw" {
   Disk.open.answer_next(:failed(:denied))
   Disk.open.answer_next(:failed(:denied))
   Fs.read.answer_next(:failed(:denied))
-  expect read_all(listing, keeping(:fingerprints)).flat_map(part => part.flaws)
+  expect read_all(listing, keeping(:fingerprints)).flaws
     == [(FileId { batch: 0, index: 0 }, :unreadable("deals: access is denied"))]
 }
 
@@ -54,7 +54,7 @@ test "boards that are recalled from a file's pieces have their places in the who
   pieces = large_files.read_all([large], keeping(:fingerprints), sizes)[0] else panic("no parts")
 
   var before = 0
-  for part in pieces {
+  for part in pieces.parts {
     wanted = List.filled_by(part.boards, at => at).filter(_ => rng.below(3) > 0)
     expect recall(listing, part, wanted, exact_only).map(pick => pick.placed)
       == wanted.map(at => expected[before + at])
@@ -66,7 +66,7 @@ test "boards that are recalled from a file's pieces have their places in the who
 
 test "a large file's boards aren't recalled once they have changed" {
   listing = saved(samples.large_export([1, 2, 3]))
-  part = read_all(listing, keeping(:fingerprints))[1]
+  part = read_all(listing, keeping(:fingerprints)).parts[1]
   expect recall(listing, part, [0], exact_only).size == 1
 
   Fs.files["deals"] = each(samples.large_export([4, 2, 3]), [])
@@ -90,7 +90,7 @@ test "boards are recalled from their own files, among large and missing ones in 
   // If their windows can't be read, both large files are read whole.
   for _ in 0..each(0, 4) { Disk.read_at_yielding.answer_next(:failed(:busy)) }
   var recalled = List<(Int, Placed)>(), expected = List<(Int, Placed)>()
-  for part in read_all(listing, keeping(:fingerprints)) {
+  for part in read_all(listing, keeping(:fingerprints)).parts {
     picks = recall(listing, part, List.filled_by(part.boards, at => at), exact_only)
     recalled.extend(picks.map(pick => (pick.file.index, pick.placed)))
   }

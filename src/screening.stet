@@ -10,7 +10,7 @@ import ./changes { Equivalence }
 import ./choices { Choice }
 import ./fingerprints { Fingerprints, copies_in }
 import ./formats
-import ./parts { Flaw, Part, Picked, Request }
+import ./parts { Flaw, Haul, Part, Picked, Request }
 import ./reading
 import ./repeats { BoardSet }
 import ./sieve { Sieve }
@@ -74,7 +74,7 @@ fn screen_by(request: Request, planned: Listing, archive: Listing) -> (Screened,
   // The archive is sifted by a sieve that passes every planned fingerprint.
   claim before reading.read_all(_, asked) {
     if asked.goal is :boards_through(sieve) and request.goal is not :boards_through(_) {
-      last reading.read_all returned parts and every part in parts {
+      last reading.read_all returned haul and every part in haul.parts {
         every print in part.prints.items() { sieve.passes(print) }
       }
     }
@@ -82,9 +82,7 @@ fn screen_by(request: Request, planned: Listing, archive: Listing) -> (Screened,
 
   // Every flaw that either reading met is among the problems.
   claim if succeeds and result.0.problems.is_empty() and result.1.problems.is_empty() {
-    every reading.read_all(_, _) returned parts {
-      every part in parts { part.flaws.is_empty() }
-    }
+    every reading.read_all(_, _) returned haul { haul.flaws.is_empty() }
   }
 
   claim if succeeds { are_all_chosen(result.0.sets, request.range) }
@@ -92,20 +90,20 @@ fn screen_by(request: Request, planned: Listing, archive: Listing) -> (Screened,
     not result.0.problems.is_empty()
   }
 
-  plan_parts = reading.read_all(planned, request)
-  plan_prints = prints_of(plan_parts)
+  plan_haul = reading.read_all(planned, request)
+  plan_prints = prints_of(plan_haul.parts)
   (sieve, echoes) = Sieve.of(plan_prints, sieve_bits_each)
 
   sifting = Request { goal: :boards_through(sieve), equivalence: request.equivalence }
-  archive_parts = reading.read_all(archive, sifting)
-  archive_picks = archive_parts.flat_map(part => part.picked)
+  archive_haul = reading.read_all(archive, sifting)
+  archive_picks = archive_haul.parts.flat_map(part => part.picked)
   var archive_prints = Fingerprints()
   archive_prints.extend(archive_picks.map(pick => pick.print))
 
   wanted = suspects.find(plan_prints, echoes, archive_prints)
 
   // A planned board is wanted just if its fingerprint is planned twice, or came through the sieve.
-  prove every at, part in plan_parts {
+  prove every at, part in plan_haul.parts {
     every place, print in part.prints.items() {
       wanted[at].has(place)
         == (copies_in(plan_prints, print) >= 2 or archive_picks.any(pick => pick.print == print))
@@ -113,15 +111,17 @@ fn screen_by(request: Request, planned: Listing, archive: Listing) -> (Screened,
   }
 
   with_suspects = List.filled_by(wanted.size, at => at).filter(at => not wanted[at].is_empty())
-  recalled =
-    cores.map(with_suspects, at => checked_boards(planned, plan_parts[at], wanted[at], request))
+  recalled = cores.map(
+    with_suspects,
+    at => checked_boards(planned, plan_haul.parts[at], wanted[at], request),
+  )
 
-  var plan = gather(planned, plan_parts, recalled.flatten())
+  var plan = gather(planned, plan_haul, recalled.flatten())
   if plan.skipped > 0 and plan.boards == 0 {
     plan.problems.push("no planned board is chosen by --boards")
   }
 
-  (plan, gather(archive, archive_parts, archive_picks))
+  (plan, gather(archive, archive_haul, archive_picks))
 }
 
 // Returns those of a part's wanted boards that it has to check. They keep their positions, so a
@@ -154,13 +154,13 @@ fn prints_of(parts: [Part]) -> List<read Fingerprints> {
   sets
 }
 
-fn gather(listing: Listing, parts: [Part], take picks: List<Picked>) -> Screened {
+fn gather(listing: Listing, haul: Haul, take picks: List<Picked>) -> Screened {
   Screened {
     sets: sets_of(listing, picks),
-    boards: parts.sum(part => part.counts.checked),
-    skipped: parts.sum(part => part.counts.skipped),
-    left_out: parts.sum(part => part.left_out),
-    problems: problems_in(listing, parts),
+    boards: haul.parts.sum(part => part.counts.checked),
+    skipped: haul.parts.sum(part => part.counts.skipped),
+    left_out: haul.left_out,
+    problems: problems_in(listing, haul.flaws),
   }
 }
 
@@ -193,11 +193,10 @@ fn sets_of(listing: Listing, take picks: List<Picked>) -> List<BoardSet> {
   sets
 }
 
-fn problems_in(listing: Listing, parts: [Part]) -> List<Text> {
-  claim result.size == parts.sum(part => part.flaws.size)
+fn problems_in(listing: Listing, flaws: [(FileId, Flaw)]) -> List<Text> {
+  claim result.size == flaws.size
 
-  parts
-    .flat_map(part => part.flaws)
+  flaws
     .sorted_by(((file, _)) => file)
     .map(((file, flaw)) => describe(flaw, shown_name(listing, file)))
 }
