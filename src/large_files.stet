@@ -5,8 +5,10 @@
 // just before its own. The jobs are then joined in order, and any that guessed wrong is done again.
 import cores
 import io
+import ./choices { Choice }
 import ./deal { Deal }
-import ./parts { Haul, Part, Request }
+import ./kept { Kept, Request }
+import ./parts { Haul, Part }
 import ./pbn { Board, Contents, Mark, Problem }
 import ./pbn_rules { begin }
 import ./sources { FileId }
@@ -27,7 +29,9 @@ data Job { file: Int, start: Size }
 data Attempt {
   start: Mark,
   end: Mark,
-  part: Part,
+  marks: List<Mark> = [],
+  kept: Kept = Kept {},
+  boards: Int = 0,
   problems: List<Problem> = [],
   zero_line: Int? = none,
 }
@@ -176,12 +180,13 @@ fn put_together(file: FileId, take pieces: List<Piece>, edit attempts: [Attempt?
         (attempts[number].take() else panic("only a finished attempt is joined"), shift)
     }
 
-    read.part.shift(line_shift, position)
-    position += read.part.boards
+    read.kept.shift(line_shift, position)
+    for edit mark in read.marks { mark.line += line_shift }
+    haul.parts.push(Part { span: :piece(file, position, take read.marks), kept: take read.kept })
+    position += read.boards
     for edit problem in read.problems { problem.line += line_shift }
     problems.append(take read.problems)
     zero_line = zero_line else read.zero_line.map(line => line + line_shift)
-    haul.add_part(take read.part)
   }
 
   if zero_line is some(line) and zero_bytes.problem_at(line, problems) is some(problem) {
@@ -215,22 +220,33 @@ fn Reader.read_part(
 ) -> Attempt {
   claim if succeeds and min(until, longest) >= @size { result.end.at >= @size }
 
-  var read = Attempt { start, end: start, part: Part { first_file: id } }
+  var read = Attempt { start, end: start }
   end = @read(start, until, longest, (mark, text, contents) => {
-    read.add_stretch(mark, text, contents, request)
+    read.add_stretch(id, mark, text, contents, request)
   })
 
   read.end = end
-  read.part.finish_at(end)
+  if not read.marks.is_empty() { read.marks.push(end) }
+  read.marks.shrink_to_fit()
+  read.kept.shrink_to_fit()
   read
 }
 
-fn Attempt.add_stretch(edit self, start: Mark, text: [u8], contents: Contents, request: Request) {
+fn Attempt.add_stretch(
+  edit self,
+  file: FileId,
+  start: Mark,
+  text: [u8],
+  contents: Contents,
+  request: Request,
+) {
   claim @problems.size == old @problems.size + contents.problems.size
 
   @zero_line = @zero_line else zero_bytes.find(text, start.line)
   @problems.extend(contents.problems)
-  @part.add_stretch(start, contents.boards, request)
+  if request.goal is :fingerprints { @marks.push(start) }
+  @kept.add_stretch(file, @boards, contents.boards, Choice { range: request.range }, request)
+  @boards += contents.boards.size
 }
 
 // Visits the stretches that have the games from `start` up to the offset `until`, and returns the

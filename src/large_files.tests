@@ -1,8 +1,8 @@
 import random
 import system { FakeDisk }
 import ./changes { Equivalence }
+import ./kept { Goal }
 import ./model
-import ./parts { Goal }
 import ./plain_pbn
 import ./samples
 
@@ -38,7 +38,7 @@ test "a file's parts have what the plain reader finds, however it's divided" (se
   expected = plain_pbn.plain_parse_file(text)
   found = haul_of(text, :fingerprints_and_boards, any_sizes(edit rng))
   expect found.parts
-      .flat_map(part => part.picked)
+      .flat_map(part => part.kept.picked)
       .map(pick => (pick.placed.position, pick.placed.board))
     == List.filled_by(expected.boards.size, at => (at, expected.boards[at]))
 
@@ -55,11 +55,11 @@ test "each stretch can be read again from its marks" (seed: u64) {
   text = any_text(edit rng)
   sizes = any_sizes(edit rng)
   for part in haul_of(text, :fingerprints, sizes).parts {
-    expect part.first_position == boards.size
-    for stretch in 0..part.ends.size {
-      again =
-        Reader.open("large", sizes).boards_between(part.marks[stretch], part.marks[stretch + 1])
-      expect part.has_stretch(stretch, again, exact_only)
+    :piece(_, first_position, marks) = part.span else panic("a large file's parts are pieces")
+    expect first_position == boards.size
+    for stretch in 0..part.kept.ends.size {
+      again = Reader.open("large", sizes).boards_between(marks[stretch], marks[stretch + 1])
+      expect part.kept.has_stretch(stretch, again, exact_only)
       boards.extend(again)
     }
   }

@@ -3,9 +3,10 @@ import cores
 import io
 import ./changes { Equivalence }
 import ./formats { Format }
+import ./kept { Kept, Picked, Request }
 import ./large_files { LargeFile }
 import ./namesakes
-import ./parts { Haul, Part, Picked, Request }
+import ./parts { Haul, Part }
 import ./pbn { Board }
 import ./repeats { Placed }
 import ./sources { Batch, FileId, Listing, Source }
@@ -37,7 +38,7 @@ pub fn read_all(listing: Listing, request: Request) -> Haul {
 
       // A whole read says what's wrong, and copes with a file that's being written.
       none => {
-        var part = Part { first_file: large[at].id }
+        var part = Part { span: :files(large[at].id) }
         read_whole(edit all, edit part, large[at].id, large[at].path, :pbn, request)
         all.add_part(part)
       }
@@ -100,7 +101,7 @@ fn read_namesakes(listing: Listing, group: [FileId], request: Request) -> Haul {
       Haul.add_file(_, _, added.file.id, added.file.contents, request) called
     }
 
-    var part = Part { first_file: share.file.id, ceded: share.ceded }
+    var part = Part { span: :namesake(share.file.id, share.ceded) }
     haul.add_file(edit part, share.file.id, share.file.contents, request)
     haul.add_part(part)
   }
@@ -116,18 +117,18 @@ fn read_batch(
   in_groups: Set<FileId>,
   request: Request,
 ) -> (Haul, List<LargeFile>) {
-  var haul = Haul {}
-  var part = Part { first_file: FileId { batch: number, index: 0 } }, large = List<LargeFile>()
+  first = FileId { batch: number, index: 0 }
+  var haul = Haul {}, part = Part { span: :files(first) }, large = List<LargeFile>()
   match batch {
-    :lone(_) if in_groups.has(part.first_file) => part.skip_file()
-    :lone(source) => read_file(edit haul, edit part, edit large, part.first_file, source, request)
+    :lone(_) if in_groups.has(first) => part.kept.skip_stretch()
+    :lone(source) => read_file(edit haul, edit part, edit large, first, source, request)
     :in_folder(folder, names) => {
       // A name is quicker to find in an open folder, but its whole path gives the right message.
       opened = some(io.Folder.open_to_read(folder.path)) catch _ { none }
       for index, name in names.split('/').list() {
         file = FileId { batch: number, index }
         if in_groups.has(file) {
-          part.skip_file()
+          part.kept.skip_stretch()
         } else if opened is some(open)
             and (some(open.read(name, largest_small_file)) catch _ { none }) is some(bytes) {
           haul.add_file(edit part, file, formats.of(name).parse_file(bytes), request)
@@ -156,7 +157,7 @@ fn read_file(
       and details.kind is :file
       and details.size > largest_small_file {
     large.push(LargeFile { id, path, details })
-    part.skip_file()
+    part.kept.skip_stretch()
   } else {
     read_whole(edit haul, edit part, id, path, format, request)
   }
@@ -179,38 +180,39 @@ fn read_whole(
 
   bytes = io.read(path) catch e {
     haul.flaws.push((file, :unreadable(e.unquoted())))
-    return part.skip_file()
+    return part.kept.skip_stretch()
   }
 
   haul.add_file(edit part, file, format.parse_file(bytes), request)
 }
 
 // Returns some of the boards whose fingerprints a part has, given their places among those in
-// rising order. Unless the part has kept its boards, their stretches are read again.
-pub fn recall(listing: Listing, part: Part, wanted: [Int], equivalence: Equivalence) -> List<Picked>
+// rising order. Unless the request had its boards kept, their stretches are read again.
+pub fn recall(listing: Listing, part: Part, wanted: [Int], request: Request) -> List<Picked>
     fails Changed {
-  if not part.picked.is_empty() { return wanted.map(board => part.picked[board]) }
+  kept = part.kept
+  if request.goal is :fingerprints_and_boards { return wanted.map(board => kept.picked[board]) }
 
   {
-    if part.marks.is_empty() {
-      return recall_by(part, wanted, equivalence, stretch => {
-        file = FileId { ..part.first_file, index: part.first_file.index + stretch }
-        source = listing.source(file)
-        (file, 0, formats.of(source.name).parse_file(io.read(source.path)).boards)
-      })
+    match part.span {
+      :files(first) | :namesake(first, _) => recall_by(
+        kept,
+        wanted,
+        request.equivalence,
+        stretch => {
+          file = FileId { ..first, index: first.index + stretch }
+          source = listing.source(file)
+          (file, 0, formats.of(source.name).parse_file(io.read(source.path)).boards)
+        },
+      )
+      :piece(file, first_position, marks) => {
+        reader = large_files.Reader.open(listing.source(file).path)
+        recall_by(kept, wanted, request.equivalence, stretch => {
+          boards = reader.boards_between(marks[stretch], marks[stretch + 1])
+          (file, first_position + kept.start_of(stretch), boards)
+        })
+      }
     }
-
-    reader = large_files.Reader.open(listing.source(part.first_file).path)
-    recall_by(
-      part,
-      wanted,
-      equivalence,
-      stretch => (
-        part.first_file,
-        part.first_position + part.start_of(stretch),
-        reader.boards_between(part.marks[stretch], part.marks[stretch + 1]),
-      ),
-    )
   } catch _ {
     fail Changed {}
   }
@@ -218,20 +220,20 @@ pub fn recall(listing: Listing, part: Part, wanted: [Int], equivalence: Equivale
 
 // `read_stretch` returns a stretch's file, the position there of its first board, and its boards.
 fn recall_by(
-  part: Part,
+  kept: Kept,
   wanted: [Int],
   equivalence: Equivalence,
   read_stretch: fn(Int) -> (FileId, Int, List<Board>) fails io.Error,
 ) -> List<Picked> {
   var picked = List<Picked>()
-  for group in wanted.chunks_by(board => part.stretch_of(board)) {
-    stretch = part.stretch_of(group[0])
+  for group in wanted.chunks_by(board => kept.stretch_of(board)) {
+    stretch = kept.stretch_of(group[0])
     (file, first_position, boards) = read_stretch(stretch)
-    if not part.has_stretch(stretch, boards, equivalence) { fail Changed {} }
+    if not kept.has_stretch(stretch, boards, equivalence) { fail Changed {} }
     for board in group {
-      at = board - part.start_of(stretch)
+      at = board - kept.start_of(stretch)
       placed = Placed { position: first_position + at, board: boards[at] }
-      picked.push(Picked { file, placed, print: part.prints.at(board) })
+      picked.push(Picked { file, placed, print: kept.prints.at(board) })
     }
   }
 

@@ -1,8 +1,8 @@
 import random
 import system { FakeDisk }
 import ./large_files { Sizes }
+import ./kept { Goal }
 import ./model
-import ./parts { Goal }
 import ./plain_pbn
 import ./samples
 import ./sources { Source }
@@ -29,7 +29,8 @@ test "a large file is read whole if one of its windows can't be read" {
   Disk.read_at_yielding.answer_next(each(:failed(:busy), :ok(0)))
   Disk.read_at_yielding.answer_next(each(:failed(:busy), :ok(0)))
   found = read_all(listing, keeping(:fingerprints_and_boards))
-  expect found.parts.flat_map(part => part.picked).map(pick => pick.placed) == plain_boards(text)
+  expect found.parts.flat_map(part => part.kept.picked).map(pick => pick.placed)
+    == plain_boards(text)
   expect found.flaws.is_empty()
 }
 
@@ -55,10 +56,10 @@ test "boards that are recalled from a file's pieces have their places in the who
 
   var before = 0
   for part in pieces.parts {
-    wanted = List.filled_by(part.boards, at => at).filter(_ => rng.below(3) > 0)
-    expect recall(listing, part, wanted, exact_only).map(pick => pick.placed)
+    wanted = List.filled_by(part.kept.counts.checked, at => at).filter(_ => rng.below(3) > 0)
+    expect recall(listing, part, wanted, keeping(:fingerprints)).map(pick => pick.placed)
       == wanted.map(at => expected[before + at])
-    before += part.boards
+    before += part.kept.counts.checked
   }
 
   expect before == expected.size
@@ -67,10 +68,10 @@ test "boards that are recalled from a file's pieces have their places in the who
 test "a large file's boards aren't recalled once they have changed" {
   listing = saved(samples.large_export([1, 2, 3]))
   part = read_all(listing, keeping(:fingerprints)).parts[1]
-  expect recall(listing, part, [0], exact_only).size == 1
+  expect recall(listing, part, [0], keeping(:fingerprints)).size == 1
 
   Fs.files["deals"] = each(samples.large_export([4, 2, 3]), [])
-  expect recall(listing, part, [0], exact_only) fails Changed {}
+  expect recall(listing, part, [0], keeping(:fingerprints)) fails Changed {}
 }
 
 test "boards are recalled from their own files, among large and missing ones in a folder" {
@@ -91,7 +92,12 @@ test "boards are recalled from their own files, among large and missing ones in 
   for _ in 0..each(0, 4) { Disk.read_at_yielding.answer_next(:failed(:busy)) }
   var recalled = List<(Int, Placed)>(), expected = List<(Int, Placed)>()
   for part in read_all(listing, keeping(:fingerprints)).parts {
-    picks = recall(listing, part, List.filled_by(part.boards, at => at), exact_only)
+    picks = recall(
+      listing,
+      part,
+      List.filled_by(part.kept.counts.checked, at => at),
+      keeping(:fingerprints),
+    )
     recalled.extend(picks.map(pick => (pick.file.index, pick.placed)))
   }
 

@@ -10,7 +10,8 @@ import ./changes { Equivalence }
 import ./choices { Choice }
 import ./fingerprints { Fingerprints, copies_in }
 import ./formats
-import ./parts { Flaw, Haul, Part, Picked, Request }
+import ./kept { Picked, Request }
+import ./parts { Flaw, Haul, Part }
 import ./reading
 import ./repeats { BoardSet }
 import ./sieve { Sieve }
@@ -75,7 +76,7 @@ fn screen_by(request: Request, planned: Listing, archive: Listing) -> (Screened,
   claim before reading.read_all(_, asked) {
     if asked.goal is :boards_through(sieve) and request.goal is not :boards_through(_) {
       last reading.read_all returned haul and every part in haul.parts {
-        every print in part.prints.items() { sieve.passes(print) }
+        every print in part.kept.prints.items() { sieve.passes(print) }
       }
     }
   }
@@ -96,7 +97,7 @@ fn screen_by(request: Request, planned: Listing, archive: Listing) -> (Screened,
 
   sifting = Request { goal: :boards_through(sieve), equivalence: request.equivalence }
   archive_haul = reading.read_all(archive, sifting)
-  archive_picks = archive_haul.parts.flat_map(part => part.picked)
+  archive_picks = archive_haul.parts.flat_map(part => part.kept.picked)
   var archive_prints = Fingerprints()
   archive_prints.extend(archive_picks.map(pick => pick.print))
 
@@ -104,7 +105,7 @@ fn screen_by(request: Request, planned: Listing, archive: Listing) -> (Screened,
 
   // A planned board is wanted just if its fingerprint is planned twice, or came through the sieve.
   prove every at, part in plan_haul.parts {
-    every place, print in part.prints.items() {
+    every place, print in part.kept.prints.items() {
       wanted[at].has(place)
         == (copies_in(plan_prints, print) >= 2 or archive_picks.any(pick => pick.print == print))
     }
@@ -128,11 +129,11 @@ fn screen_by(request: Request, planned: Listing, archive: Listing) -> (Screened,
 // skipped board still parts its neighbors.
 fn checked_boards(listing: Listing, part: Part, wanted: [Int], request: Request) -> List<Picked>
     fails reading.Changed {
-  choice = part.choice(request.range)
+  choice = part.span.choice(request.range)
 
   // A twin isn't read again for the sake of boards that it cedes.
   own = wanted.filter(position => not choice.cedes(position))
-  checked_among(reading.recall(listing, part, own, request.equivalence), choice)
+  checked_among(reading.recall(listing, part, own, request), choice)
 }
 
 fn checked_among(take picks: List<Picked>, choice: Choice) -> List<Picked> {
@@ -147,18 +148,18 @@ fn checked_among(take picks: List<Picked>, choice: Choice) -> List<Picked> {
 
 fn prints_of(parts: [Part]) -> List<read Fingerprints> {
   claim result.size == parts.size
-  claim every at, part in parts { result[at].items() == part.prints.items() }
+  claim every at, part in parts { result[at].items() == part.kept.prints.items() }
 
   var sets = List<read Fingerprints>()
-  for part in parts { sets.push(part.prints) }
+  for part in parts { sets.push(part.kept.prints) }
   sets
 }
 
 fn gather(listing: Listing, haul: Haul, take picks: List<Picked>) -> Screened {
   Screened {
     sets: sets_of(listing, picks),
-    boards: haul.parts.sum(part => part.counts.checked),
-    skipped: haul.parts.sum(part => part.counts.skipped),
+    boards: haul.parts.sum(part => part.kept.counts.checked),
+    skipped: haul.parts.sum(part => part.kept.counts.skipped),
     left_out: haul.left_out,
     problems: problems_in(listing, haul.flaws),
   }
