@@ -2,29 +2,19 @@
 import file_details
 import random
 import server/scenarios { CommandResult, run_command, start_command, write_file }
+import ./behavior/deal_files {
+  DealFile, SavedBoard, endings, pbn_text, records_of, shuffles, tonight, wandering_numbers,
+  write_deals,
+}
+import ./behavior/pairs { Pair, pairs_in, plain_pairs }
 import ./model { PlainChange, PlainDeal, PlainRules, shuffled_deal }
 import ./samples
-
-fn pbn_text(deals: [PlainDeal]) -> Text {
-  var text = ""
-  for at, deal in deals {
-    text.add("[Board \"{at + 1}\"]\n[Deal \"{deal.written(at % 4)}\"]\n\n")
-  }
-
-  text
-}
-
-fn numbered_from(first: Int, deals: [Text]) -> Text {
-  var text = ""
-  for at, deal in deals { text.add("[Board \"{first + at}\"]\n[Deal \"{deal}\"]\n\n") }
-  text
-}
 
 // Runs a test's commands on a machine where old.pbn has deals 1 to 3, and fresh.pbn has 4 and 5.
 fn with_tool(scene: fn()) {
   scenarios.run(main, autostart: false, scene: () => {
-    write_file("old.pbn", pbn_text([shuffled_deal(1), shuffled_deal(2), shuffled_deal(3)]))
-    write_file("fresh.pbn", pbn_text([shuffled_deal(4), shuffled_deal(5)]))
+    write_deals("old.pbn", shuffles([1, 2, 3]))
+    write_deals("fresh.pbn", shuffles([4, 5]))
     scene()
   })
 }
@@ -38,7 +28,7 @@ test "fresh deals get the all-clear" with scenarios {
 
 test "repeats of the archive and of another planned file are reported" with scenarios {
   with_tool(() => {
-    write_file("new.pbn", pbn_text([shuffled_deal(2), shuffled_deal(3), shuffled_deal(4)]))
+    write_deals("new.pbn", shuffles([2, 3, 4]))
     stdout = """
       EXACT REPEATS: all 52 cards match
 
@@ -60,12 +50,12 @@ test "repeats of the archive and of another planned file are reported" with scen
 
 test "each option turns just its own equivalence on or off" with scenarios {
   with_tool(() => {
-    write_file("turned", pbn_text([
+    write_deals("turned", [
       shuffled_deal(1).changed(PlainChange { turns: 2, new_suits: [0, 1, 2, 3] }),
-    ]))
-    write_file("exchanged", pbn_text([
+    ])
+    write_deals("exchanged", [
       shuffled_deal(1).changed(PlainChange { turns: 0, new_suits: [1, 0, 2, 3] }),
-    ]))
+    ])
     expect run_command("turned -a old.pbn --fixed-suits").exit_code == 1
     expect run_command("turned -a old.pbn --fixed-seats").exit_code == 0
     expect run_command("exchanged -a old.pbn --fixed-seats").exit_code == 1
@@ -73,9 +63,9 @@ test "each option turns just its own equivalence on or off" with scenarios {
 
     // The ten and the three of spades change hands.
     var deal = PlainDeal { owners: List.filled_by(52, card => card % 4) }
-    write_file("freak", pbn_text([deal]))
+    write_deals("freak", [deal])
     deal.owners.swap(8, 1)
-    write_file("near", pbn_text([deal]))
+    write_deals("near", [deal])
     for options in ["", " -l 2", " -l 9"] {
       expect run_command("near -a freak{options}").exit_code == 0
     }
@@ -89,10 +79,10 @@ test "each option turns just its own equivalence on or off" with scenarios {
 
 test "the same high cards in another shape aren't a near repeat" with scenarios {
   with_tool(() => {
-    write_file("tonight.pbn", numbered_from(1, [
+    write_file("tonight.pbn", pbn_text(1, [
       "N:T96.J7.KJ974.AQ8 A853.K6.A865.753 K742.AQ932.3.J94 QJ.T854.QT2.KT62",
     ]))
-    write_file("past.pbn", numbered_from(1, [
+    write_file("past.pbn", pbn_text(1, [
       "N:T9.J7.KJ9874.AQ8 A8653.K6.A65.753 K742.AQ932.3.J94 QJ.T854.QT2.KT62",
     ]))
     stdout = "Checked 1 planned board and 1 archived board.\nNo repeats.\n"
@@ -102,14 +92,14 @@ test "the same high cards in another shape aren't a near repeat" with scenarios 
 
 test "a board whose shape has changed splits a run of near repeats" with scenarios {
   with_tool(() => {
-    write_file("tonight.pbn", numbered_from(1, [
+    write_file("tonight.pbn", pbn_text(1, [
       "N:T9.J4.KJ9874.AQ8 A8653.K6.A65.753 K742.AQ932.3.J94 QJ.T875.QT2.KT62",
       "N:J87654.9.7432.A4 K92.AT.T65.KQ983 Q.KQ2.KQJ98.J652 AT3.J876543.A.T7",
       "N:74.AKQ986.Q763.J KJT8.5.J842.K764 AQ532.4.AK.QT532 96.JT732.T95.A98",
       "N:A982.K53.JT8.AK6 KJ76.2.K9752.732 Q53.AJT74.AQ.T95 T4.Q986.643.QJ84",
       "N:A43.7.QJT2.AQJT5 T6.AQ53.87653.84 8752.KJT984.K.72 KQJ9.62.A94.K963",
     ]))
-    write_file("past.pbn", numbered_from(11, [
+    write_file("past.pbn", pbn_text(11, [
       "N:T9.J7.KJ9874.AQ8 A8653.K6.A65.753 K742.AQ932.3.J94 QJ.T854.QT2.KT62",
       "N:AT.K82.T65.KQ983 KQ2.Q.KQJ98.J652 J876543.AT3.A.T7 9.J97654.7432.A4",
       "N:74.AKQ86.Q763.J2 KJT8.5.J842.K764 AQ532.94.AK.QT53 96.JT732.T95.A98",
@@ -148,10 +138,10 @@ test "a board whose shape has changed splits a run of near repeats" with scenari
 test "the change that's shown keeps the shape, though a simpler one fits the high cards"
     with scenarios {
   with_tool(() => {
-    write_file("tonight.pbn", numbered_from(1, [
+    write_file("tonight.pbn", pbn_text(1, [
       "N:96.9764.KQ73.987 A742.AK32.A54.AQ KJT85.85.J96.T54 Q3.QJT.T82.KJ632",
     ]))
-    write_file("past.pbn", numbered_from(1, [
+    write_file("past.pbn", pbn_text(1, [
       "N:Q976.64.KQ73.987 AJ42.AK72.A54.AQ 85.T9853.J96.T54 KT3.QJ.T82.KJ632",
     ]))
     stdout = """
@@ -171,37 +161,23 @@ test "the change that's shown keeps the shape, though a simpler one fits the hig
   })
 }
 
-// Returns how the report has to begin its line about this pair, if it's a repeat.
-fn pair_line(
-  deals: [PlainDeal],
-  at: Int,
-  earlier: [PlainDeal],
-  earlier_at: Int,
-  rules: PlainRules,
-) -> Text? {
-  moved = try model.fewest_moved(earlier[earlier_at], deals[at], rules)
-  "  {if moved == 0 { "exact" } else { "near" }}: board {at + 1} (line {3 * at + 2})"
-    + " is board {earlier_at + 1} (line {3 * earlier_at + 2}"
-}
-
 test "the command reports just the pairs that the plain version finds" (
   seed: u64,
   equivalence: Equivalence,
 ) with scenarios {
   var rng = random.new(seed)
-  planned = samples.related_deals(seed, edit rng) + [samples.base_deal(seed)]
-  archived = samples.related_deals(seed, edit rng) + [shuffled_deal(seed +% 3)]
-  rules = samples.plain_rules(equivalence)
-  var expected = List<Text>()
-  for at in 0..planned.size {
-    for earlier_at in 0..archived.size {
-      if pair_line(planned, at, archived, earlier_at, rules) is some(line) { expected.push(line) }
-    }
-
-    for earlier_at in 0..at {
-      if pair_line(planned, at, planned, earlier_at, rules) is some(line) { expected.push(line) }
-    }
+  planned = DealFile {
+    name: "planned",
+    deals: samples.related_deals(seed, edit rng) + [samples.base_deal(seed)],
   }
+
+  archived = DealFile {
+    name: "archived",
+    deals: samples.related_deals(seed, edit rng) + [shuffled_deal(seed +% 3)],
+  }
+
+  rules = samples.plain_rules(equivalence)
+  expected = plain_pairs(planned.boards(), archived.boards(), rules).map(pair => pair.shown())
 
   var arguments = "planned -a archived"
   if not rules.rotates_seats { arguments.add(" --fixed-seats") }
@@ -211,13 +187,10 @@ test "the command reports just the pairs that the plain version finds" (
   }
 
   with_tool(() => {
-    write_file("planned", pbn_text(planned))
-    write_file("archived", pbn_text(archived))
+    planned.write()
+    archived.write()
     run = run_command(arguments)
-    pairs = run.stdout.lines()
-      .filter(line => line.contains("(line "))
-      .map(line => "{line.cut_last(')').0}")
-    expect pairs.sorted() == expected.sorted()
+    expect pairs_in(run.stdout).sorted() == expected.sorted()
     expect run.exit_code == if expected.is_empty() { 0 } else { 1 }
   })
 }
@@ -225,7 +198,7 @@ test "the command reports just the pairs that the plain version finds" (
 test "a remark hides no deals in a file whose lines end with a bare CR" with scenarios {
   with_tool(() => {
     remark = each("; a flat board", "% second session", `[Site "C:\"]`)
-    text = "{pbn_text([shuffled_deal(1)])}{remark}\n{pbn_text([shuffled_deal(5)])}"
+    text = "{pbn_text(1, [shuffled_deal(1).written()])}{remark}\n{pbn_text(1, [shuffled_deal(5).written()])}"
     write_file("mac.pbn", text.replace("\n", "\r"))
     run = run_command("fresh.pbn -a mac.pbn")
     expect run.exit_code == 1
@@ -238,9 +211,9 @@ test "a comment that lacks its closing brace can't hide deals up to the next one
     write_file(
       "notes.pbn",
       [
-        pbn_text([shuffled_deal(1)]),
+        pbn_text(1, [shuffled_deal(1).written()]),
         "\{ 3NT makes )\n\n",
-        pbn_text([shuffled_deal(5)]),
+        pbn_text(1, [shuffled_deal(5).written()]),
         "\{ a flat board }\n",
       ].join(""),
     )
@@ -252,8 +225,8 @@ test "a comment that lacks its closing brace can't hide deals up to the next one
 
 test "a session that was added to a file in UTF-16 makes the check incomplete" with scenarios {
   with_tool(() => {
-    added = pbn_text([shuffled_deal(5)]).bytes.flat_map(byte => [byte, 0])
-    write_file("all.pbn", concat([pbn_text([shuffled_deal(1)]), added]))
+    added = pbn_text(1, [shuffled_deal(5).written()]).bytes.flat_map(byte => [byte, 0])
+    write_file("all.pbn", concat([pbn_text(1, [shuffled_deal(1).written()]), added]))
     expect run_command("fresh.pbn -a all.pbn") == CommandResult {
       exit_code: 2,
       stdout: "Checked 2 planned boards and 1 archived board.\n"
@@ -266,7 +239,7 @@ test "a session that was added to a file in UTF-16 makes the check incomplete" w
 test "what can't be read makes the check incomplete, and the rest is still checked" with scenarios {
   with_tool(() => {
     write_file("empty", "")
-    write_file("bad", "[Deal \"N:... ... ... ...\"]\n" + pbn_text([shuffled_deal(5)]))
+    write_file("bad", "[Deal \"N:... ... ... ...\"]\n" + pbn_text(1, [shuffled_deal(5).written()]))
     expect run_command("fresh.pbn -a gone") == CommandResult {
       exit_code: 2,
       stdout: "Checked 2 planned boards and 0 archived boards.\n"
@@ -284,7 +257,7 @@ test "what can't be read makes the check incomplete, and the rest is still check
 
 test "each kind of problem rules out the all-clear, in the plan or in the archive" with scenarios {
   with_tool(() => {
-    good = pbn_text([shuffled_deal(6)])
+    good = pbn_text(1, [shuffled_deal(6).written()])
     write_file("notes/tea.txt", "milk")
     write_file("mixed/good.pbn", good)
     write_file("mixed/locked/june.pbn", good)
@@ -327,10 +300,10 @@ test "each kind of problem rules out the all-clear, in the plan or in the archiv
 test "whichever calls the disk fails, the report is whole or says that it isn't" with scenarios {
   set_time_limit(120s)
   with_tool(() => {
-    write_file("new/small.pbn", pbn_text([shuffled_deal(1), shuffled_deal(7)]))
+    write_deals("new/small.pbn", shuffles([1, 7]))
     write_file("new/more/large.pbn", samples.large_export([8, 9]))
     write_file("past/large.pbn", samples.large_export([7, 10]))
-    write_file("past/small.pbn", pbn_text([shuffled_deal(9)]))
+    write_deals("past/small.pbn", shuffles([9]))
     arguments = "new -a past -a old.pbn"
     whole = run_command(arguments)
     expect whole.stdout.ends_with("Planned boards that repeat exactly: 3\n")
@@ -351,8 +324,8 @@ test "whichever calls the disk fails, the report is whole or says that it isn't"
 
 test "folders are searched for deal files at any depth" with scenarios {
   with_tool(() => {
-    write_file("past/2025/june.PBN", pbn_text([shuffled_deal(5)]))
-    write_file("past/2026/may.pbn", pbn_text([shuffled_deal(6)]))
+    write_deals("past/2025/june.PBN", shuffles([5]))
+    write_deals("past/2026/may.pbn", shuffles([6]))
     write_file("past/notes/tea.txt", "milk")
     run = run_command("fresh.pbn -a past/")
     expect run.exit_code == 1
@@ -369,20 +342,14 @@ test "folders are searched for deal files at any depth" with scenarios {
   })
 }
 
-const tonight: List<Text> = [
-  "N:T9.J7.KJ9874.AQ8 A8653.K6.A65.753 K742.AQ932.3.J94 QJ.T854.QT2.KT62",
-  "N:AT.K82.T65.KQ983 KQ2.Q.KQJ98.J652 J876543.AT3.A.T7 9.J97654.7432.A4",
-  "N:A43.7.QJT2.AQJT5 T6.AQ53.87653.84 8752.KJT984.K.72 KQJ9.62.A94.K963",
-]
-
 test "a folder that's in the archive twice is read once" with scenarios {
   with_tool(() => {
-    write_file("tonight.pbn", numbered_from(1, tonight))
-    write_file("past/2024/may.pbn", numbered_from(1, [
+    write_file("tonight.pbn", pbn_text(1, tonight))
+    write_file("past/2024/may.pbn", pbn_text(1, [
       "N:74.AKQ86.Q763.J2 KJT8.5.J842.K764 AQ532.94.AK.QT53 96.JT732.T95.A98",
       "N:A982.K53.JT8.AK6 KJ76.2.K9752.732 Q53.AJT74.AQ.T94 T4.Q986.643.QJ85",
     ]))
-    write_file("past/2025/june.pbn", numbered_from(7, tonight[..2]))
+    write_file("past/2025/june.pbn", pbn_text(7, tonight[..2]))
     stdout = """
       EXACT REPEATS: all 52 cards match
 
@@ -402,9 +369,9 @@ test "a folder that's in the archive twice is read once" with scenarios {
 test "a file keeps its first name and has its problems once, but a copy is another" with scenarios {
   with_tool(() => {
     misdeal = "N:74.KKQ86.Q763.J2 KJT8.5.J842.K764 AQ532.94.AK.QT53 96.JT732.T95.A98"
-    write_file("tonight.pbn", numbered_from(1, tonight))
-    write_file("past/june.pbn", numbered_from(7, tonight[..2]) + numbered_from(9, [misdeal]))
-    write_file("past/copy.pbn", numbered_from(7, tonight[..2]))
+    write_file("tonight.pbn", pbn_text(1, tonight))
+    write_file("past/june.pbn", pbn_text(7, tonight[..2]) + pbn_text(9, [misdeal]))
+    write_file("past/copy.pbn", pbn_text(7, tonight[..2]))
     stdout = """
       EXACT REPEATS: all 52 cards match
 
@@ -429,7 +396,7 @@ test "a file keeps its first name and has its problems once, but a copy is anoth
 
 test "a file that's planned and archived, or planned twice, repeats itself once" with scenarios {
   with_tool(() => {
-    write_file("past/june.pbn", numbered_from(7, tonight[..2]))
+    write_file("past/june.pbn", pbn_text(7, tonight[..2]))
     stdout = """
       EXACT REPEATS: all 52 cards match
 
@@ -506,7 +473,7 @@ test "each archived file counts once, under the name and in the place where it's
   with_tool(() => {
     // Every file has the same text, which leaves a line in the report and one among the problems.
     for file in archive_files {
-      write_file(file, pbn_text([shuffled_deal(4)]) + "[Board \"2\"]")
+      write_file(file, pbn_text(1, [shuffled_deal(4).written()]) + "[Board \"2\"]")
     }
 
     var rng = random.new(seed), arguments = "fresh.pbn"
@@ -545,12 +512,12 @@ test "each archived file counts once, under the name and in the place where it's
 
 test "naming part of the archive again changes nothing, whatever is wrong with it" with scenarios {
   with_tool(() => {
-    write_file("past/june.pbn", pbn_text([shuffled_deal(5)]))
+    write_deals("past/june.pbn", shuffles([5]))
     write_file("past/empty.pbn", "")
     write_file("past/large.pbn", samples.large_export([4, 6]))
-    write_file("past/locked.pbn", pbn_text([shuffled_deal(4)]))
-    write_file("past/locked/may.pbn", pbn_text([shuffled_deal(4)]))
-    write_file("past/shut/may.pbn", pbn_text([shuffled_deal(4)]))
+    write_deals("past/locked.pbn", shuffles([4]))
+    write_deals("past/locked/may.pbn", shuffles([4]))
+    write_deals("past/shut/may.pbn", shuffles([4]))
     write_file("past/notes/tea.txt", "milk")
     write_file("notes/tea.txt", "milk")
     make_link("june.pbn", "past/latest.pbn")
@@ -581,8 +548,8 @@ test "naming part of the archive again changes nothing, whatever is wrong with i
 test "a folder with no deal files is a problem, unless all its files were reached before"
     with scenarios {
   with_tool(() => {
-    write_file("notes/old.txt", pbn_text([shuffled_deal(6)]))
-    write_file("notes/more/old.txt", pbn_text([shuffled_deal(7)]))
+    write_deals("notes/old.txt", shuffles([6]))
+    write_deals("notes/more/old.txt", shuffles([7]))
     problem = "repeats: notes: no .pbn, .lin, .dup or .bri files in this folder\n"
     expect run_command("fresh.pbn -a notes/old.txt -a notes/more/old.txt -a notes")
       == CommandResult { stdout: "Checked 2 planned boards and 2 archived boards.\nNo repeats.\n" }
@@ -593,8 +560,8 @@ test "a folder with no deal files is a problem, unless all its files were reache
 
 test "a file is read by its own name if its folder can't be listed" with scenarios {
   with_tool(() => {
-    write_file("past/locked/june.pbn", pbn_text([shuffled_deal(5)]))
-    write_file("past/may.pbn", pbn_text([shuffled_deal(6)]))
+    write_deals("past/locked/june.pbn", shuffles([5]))
+    write_deals("past/may.pbn", shuffles([6]))
     set_mode("past/locked", 0o100)
     run = run_command("fresh.pbn -a past -a past/locked/june.pbn")
     expect run.stderr == "repeats: past/locked: access is denied\n"
@@ -621,7 +588,7 @@ test "a folder's files are taken in order of name, around its folders" with scen
 
 test "a file's name can't add a line to the report" with scenarios {
   with_tool(() => {
-    write_file("past/a\nNo repeats.\n.pbn", pbn_text([shuffled_deal(4)]))
+    write_deals("past/a\nNo repeats.\n.pbn", shuffles([4]))
     run = run_command("fresh.pbn -a past")
     expect run.exit_code == 1 and not run.stdout.lines().has("No repeats.")
   })
@@ -629,8 +596,8 @@ test "a file's name can't add a line to the report" with scenarios {
 
 test "a folder that can't be read makes the check incomplete" with scenarios {
   with_tool(() => {
-    write_file("past/locked/june.pbn", pbn_text([shuffled_deal(5)]))
-    write_file("past/may.pbn", pbn_text([shuffled_deal(6)]))
+    write_deals("past/locked/june.pbn", shuffles([5]))
+    write_deals("past/may.pbn", shuffles([6]))
     scenarios.main_host().edit_disk((edit disk) => { disk.denied = ["past/locked"] })
     run = run_command("fresh.pbn -a past")
     expect run.exit_code == 2 and run.stdout.contains("1 archived board.\nTHE CHECK IS INCOMPLETE")
@@ -639,9 +606,9 @@ test "a folder that can't be read makes the check incomplete" with scenarios {
 }
 
 fn write_matching_old_files() {
-  write_file("tonight.pbn", numbered_from(1, [tonight[2]]))
-  write_file("next.pbn", numbered_from(1, [tonight[1]]))
-  for name in ["old/a.pbn", "old/b.pbn"] { write_file(name, numbered_from(1, [tonight[0]])) }
+  write_file("tonight.pbn", pbn_text(1, [tonight[2]]))
+  write_file("next.pbn", pbn_text(1, [tonight[1]]))
+  for name in ["old/a.pbn", "old/b.pbn"] { write_file(name, pbn_text(1, [tonight[0]])) }
 }
 
 const not_together = CommandResult {
@@ -673,7 +640,7 @@ test "a command is refused just if an archive option comes between planned names
     var order = ""
     for at in 0..=rng.below(6) {
       name = "{at}.pbn"
-      write_file(name, pbn_text([shuffled_deal(u64(at))]))
+      write_deals(name, [shuffled_deal(u64(at))])
       if rng.below(3) == 0 {
         words.push(["--fixed-seats", "-l 9", "--ignore-low=5"][rng.below(3)])
       }
@@ -720,14 +687,9 @@ test "a reader that goes away ends the tool with 141" with scenarios {
   })
 }
 
-// Fills out each record after its cards.
-fn records_of(size: Int, cards: [Text]) -> Text {
-  cards.map(record => record.pad_end(size)).join("")
-}
-
 test "a team match in LIN has each board once" with scenarios {
   with_tool(() => {
-    write_file("tonight.pbn", numbered_from(1, [
+    write_file("tonight.pbn", pbn_text(1, [
       "N:A872.9874.J.A942 J3.AKT53.A5.Q873 K954.J.T8764.JT5 QT6.Q62.KQ932.K6",
       "N:J74.AQJ75.J.AQJ8 Q52.T9832.T7.KT2 A983.K64.A653.96 KT6..KQ9842.7543",
       "N:AQ8.A976.QT.KT74 J954.K4.K8765.AJ KT6.QT53.J32.652 732.J82.A94.Q983",
@@ -770,7 +732,7 @@ test "a planned LIN file is numbered by its qx and ah pairs" with scenarios {
       "qx|o20,BOARD 20|rh||ah|Board 5|md|2SQT974HQ2DQJ4CJ53,S8HAT873D652CAT82,S62HK65DA873CKQ96,|pg||\n",
       "qx|o21|md|3SK976HT82D8432CA4,S4HJ7DJT975CK9862,SAQJT532H43DAQCQJ,|ah|Board 6|pg||\n",
     ]))
-    write_file("past.pbn", numbered_from(1, [
+    write_file("past.pbn", pbn_text(1, [
       "N:QJ6.AK4.9763.AK2 T432.6.A8.JT9853 8.J8752.KQJ542.Q AK975.QT93.T.764",
       "N:Q976542.A.7.AQJ5 A.KQ963.54.T8762 T3.T852.AT832.43 KJ8.J74.KQJ96.K9",
       "N:62.K65.A873.KQ96 AKJ53.J94.KT9.74 QT974.Q2.QJ4.J53 8.AT873.652.AT82",
@@ -833,7 +795,7 @@ test "a dealing machine's boards are shown by their records" with scenarios {
 
 test "a bad record and a short one are a problem each" with scenarios {
   with_tool(() => {
-    write_file("tonight.pbn", numbered_from(1, [
+    write_file("tonight.pbn", pbn_text(1, [
       "N:Q2.A95.AK7532.93 975.J74.T98.AQJ7 AT64.QT82.6.KT64 KJ83.K63.QJ4.852",
       "N:Q98.A5.AQJ4.J983 T654.K32.T8762.5 J3.QJ97.5.AKQT76 AK72.T864.K93.42",
       "N:K954.72.T653.K64 J.JT653.AQ2.T875 Q73.A4.J87.AQ932 AT862.KQ98.K94.J",
@@ -872,7 +834,7 @@ test "a bad record and a short one are a problem each" with scenarios {
 
 test "a LIN file is checked up to a bad key" with scenarios {
   with_tool(() => {
-    write_file("tonight.pbn", numbered_from(1, [
+    write_file("tonight.pbn", pbn_text(1, [
       "N:Q3.K62.QT97.T962 T98742.7.K62.Q85 KJ65.QJT43.A85.4 A.A985.J43.AKJ73",
       "N:QT754.AK74.T72.K 2.QJT96.A84.A975 KJ963.32.953.QT6 A8.85.KQJ6.J8432",
       "N:QT85.T87.K53.A63 K62.A9.A64.JT942 J.KQJ62.QJT.K875 A9743.543.9872.Q",
@@ -903,18 +865,6 @@ test "a LIN file is checked up to a bad key" with scenarios {
   })
 }
 
-const endings: List<Text> = ["pbn", "lin", "dup", "bri"]
-
-// Numbers the boards from 1.
-fn saved_as(ending: Str, deals: [PlainDeal], edit rng: random.Rng) -> List<u8> {
-  match ending.lower_ascii() {
-    "lin" => deals.map(deal => "md|{samples.lin_deal(deal, edit rng)}|pg||\n").join("").into_bytes()
-    "dup" => deals.flat_map(deal => samples.machine_record(deal, 156, edit rng))
-    "bri" => deals.flat_map(deal => samples.machine_record(deal, 128, edit rng))
-    else => pbn_text(deals).into_bytes()
-  }
-}
-
 // Leaves out the files' endings, and the lines and records, which are all that's in brackets.
 fn without_formats(report: Str) -> Text {
   var text = report.split('(').map(piece => piece.cut(')').1 else piece).join("")
@@ -929,8 +879,8 @@ test "the same boards give the same repeats and runs in any formats" (seed: u64)
     for name in ["new/a", "new/b", "past/a", "past/b"] {
       deals = samples.related_deals(seed, edit rng) + [samples.base_deal(seed)]
       ending = endings[rng.below(4)]
-      write_file("{name}.pbn", pbn_text(deals))
-      write_file("mixed/{name}.{ending}", saved_as(ending, deals, edit rng))
+      write_deals("{name}.pbn", deals)
+      DealFile { name: "mixed/{name}.{ending}", deals, seed }.write()
     }
 
     plain = run_command("new -a past{options}")
@@ -943,35 +893,38 @@ test "the same boards give the same repeats and runs in any formats" (seed: u64)
 test "a folder needs just one file of any format, however large" with scenarios {
   set_time_limit(120s)
   with_tool(() => {
-    var rng = random.new(1)
-    ending = each("LIN", "dup", "Bri")
-    write_file("set/big.{ending}", saved_as(ending, [shuffled_deal(6), shuffled_deal(5)], edit rng))
-    expect run_command("fresh.pbn -a set").stdout.contains("repeats set/big.{ending} board 2\n")
+    name = "set/big.{each("LIN", "dup", "Bri")}"
+    write_deals(name, shuffles([6, 5]))
+    expect run_command("fresh.pbn -a set").stdout.contains("repeats {name} board 2\n")
 
     // A PBN file of this size would be read a window at a time.
+    repeat = DealFile { name, deals: shuffles([5]) }.bytes()
     write_file(
-      "set/big.{ending}",
-      if ending == "LIN" {
-        concat(["nt|{"-".repeat(300_000)}|", saved_as(ending, [shuffled_deal(5)], edit rng)])
+      name,
+      if name.ends_with("LIN") {
+        concat(["nt|{"-".repeat(300_000)}|", repeat])
       } else {
-        saved_as(ending, [shuffled_deal(5)], edit rng)
-          + saved_as(ending, [shuffled_deal(6)], edit rng).repeat(2100)
+        repeat + DealFile { name, deals: shuffles([6]) }.bytes().repeat(2100)
       },
     )
 
-    expect run_command("fresh.pbn -a set").stdout.contains("repeats set/big.{ending} board 1\n")
+    expect run_command("fresh.pbn -a set").stdout.contains("repeats {name} board 1\n")
   })
 }
 
 test "a file of any format that can't all be read rules out the all-clear" with scenarios {
   with_tool(() => {
-    var rng = random.new(1)
     ending = each("lin", "dup", "bri")
-    (name, good) =
-      ("set/may.{ending}", saved_as(ending, [shuffled_deal(6), shuffled_deal(7)], edit rng))
+    name = "set/may.{ending}"
+    good = DealFile { name, deals: shuffles([6, 7]) }.bytes()
     write_file(
       name,
-      each([], copy good[..good.size - 2], good + [0], pbn_text([shuffled_deal(6)]).into_bytes()),
+      each(
+        [],
+        copy good[..good.size - 2],
+        good + [0],
+        pbn_text(1, [shuffled_deal(6).written()]).into_bytes(),
+      ),
     )
     for arguments in ["{name} -a old.pbn", "set", "fresh.pbn -a {name}", "fresh.pbn -a set"] {
       run = run_command(arguments)
@@ -996,7 +949,7 @@ test "a set that's saved in several formats counts once" with scenarios {
       "020509141619222329303844490106101218213233363945464707111524252628343541424852",
       "030607131516172124304144510409192031323336383943454901021018222325293437475052",
     ]))
-    write_file("tonight.pbn", numbered_from(13, [
+    write_file("tonight.pbn", pbn_text(13, [
       "N:KT6.AQ965.QJ3.T5 A953.T7.9852.987 84.K432.K76.KQ62 QJ72.J8.AT4.AJ43",
       "N:Q982.KQJ74.J.KT3 J6.98.T98532.J95 AK5.T653.Q74.742 T743.A2.AK6.AQ86",
     ]))
@@ -1023,10 +976,10 @@ test "a set that's saved in several formats counts once" with scenarios {
 
 test "a set that's turned, cut short or in another folder isn't a twin" with scenarios {
   with_tool(() => {
-    write_file("tonight.pbn", numbered_from(1, [
+    write_file("tonight.pbn", pbn_text(1, [
       "N:T9873.T2.J432.93 KJ642.J975.9.K65 5.Q86.AQT8765.Q7 AQ.AK43.K.AJT842",
     ]))
-    write_file("past/may.pbn", numbered_from(1, [
+    write_file("past/may.pbn", pbn_text(1, [
       "N:T9873.T2.J432.93 KJ642.J975.9.K65 5.Q86.AQT8765.Q7 AQ.AK43.K.AJT842",
       "N:J.J85.KJ75.AJ642 K976.AT73.Q3.T95 AQ432.K942.96.73 T85.Q6.AT842.KQ8",
     ]))
@@ -1076,7 +1029,7 @@ test "a file with a problem isn't a twin, and nor are a planned and an archived 
       "020812212631323840434451520104061719222428363739454703101113151620253034424849",
       "021516172021273134384648510103061118192335404143444907080910142628303336424547",
     ]))
-    write_file("may.pbn", numbered_from(1, [
+    write_file("may.pbn", pbn_text(1, [
       "N:K73.72.T93.AJT32 AJ9.J964.K542.97 Q542.KQ83.J7.Q65 T86.AT5.AQ86.K84",
       "N:K.KQJ87.AT73.863 AQ94.T95.6.AKJT5 8765.A2.KJ85.Q97 JT32.643.Q942.42",
     ]))
@@ -1149,7 +1102,8 @@ test "just the later twins are left out, and the rest keep their places" (seed: 
         kind = if rng.below(3) == 0 { rng.below(6) } else { 0 }
         file = Saved { stem, ending, kind, has_problem: rng.below(6) == 0 }
         damage = if file.has_problem { "\{" } else { "" }
-        write_file(file.path(), concat([saved_as(ending, set_of_kind(kind), edit rng), damage]))
+        whole = DealFile { name: file.path(), deals: set_of_kind(kind), seed }.bytes()
+        write_file(file.path(), concat([whole, damage]))
         files.push(file)
       }
     }
@@ -1167,7 +1121,7 @@ test "just the later twins are left out, and the rest keep their places" (seed: 
     }
 
     is_planned = rng.below(2) == 0
-    write_file("probe.pbn", pbn_text([shuffled_deal(4)]))
+    write_deals("probe.pbn", shuffles([4]))
     run = run_command(
       if is_planned {
         "{named.join(" ")} -a probe.pbn -l K"
@@ -1194,14 +1148,11 @@ test "just the later twins are left out, and the rest keep their places" (seed: 
 test "a twin is known by where it really is, and may be named outright with any ending"
     with scenarios {
   with_tool(() => {
-    var rng = random.new(1)
-    deals = [shuffled_deal(6), shuffled_deal(7)]
-    for ending in ["lin", "bri"] {
-      write_file("past/may.{ending}", saved_as(ending, deals, edit rng))
-    }
+    deals = shuffles([6, 7])
+    for ending in ["lin", "bri"] { write_deals("past/may.{ending}", deals) }
 
     name = each("past/may.txt", "past/may")
-    write_file(name, pbn_text(deals))
+    write_deals(name, deals)
     make_link("past/may.bri", "latest.bri")
     make_link("past", "shelf")
     stdout = "Checked 2 planned boards and 2 archived boards.\n"
@@ -1213,10 +1164,9 @@ test "a twin is known by where it really is, and may be named outright with any 
 
 test "files with no deals, or that can't be read, are never left out as twins" with scenarios {
   with_tool(() => {
-    var rng = random.new(1)
     for ending in endings {
       write_file("past/empty.{ending}", "")
-      write_file("past/may.{ending}", saved_as(ending, [shuffled_deal(5)], edit rng))
+      write_deals("past/may.{ending}", shuffles([5]))
     }
 
     set_mode("past/may.pbn", 0)
@@ -1231,10 +1181,9 @@ test "files with no deals, or that can't be read, are never left out as twins" w
 test "whichever calls the disk fails, a twin hides no deal" with scenarios {
   set_time_limit(120s)
   with_tool(() => {
-    var rng = random.new(1)
     for ending in ["pbn", "dup"] {
-      write_file("new/june.{ending}", saved_as(ending, [shuffled_deal(7)], edit rng))
-      write_file("past/may.{ending}", saved_as(ending, [shuffled_deal(7)], edit rng))
+      write_deals("new/june.{ending}", shuffles([7]))
+      write_deals("past/may.{ending}", shuffles([7]))
     }
 
     whole = run_command("new -a past")
@@ -1252,13 +1201,13 @@ test "whichever calls the disk fails, a twin hides no deal" with scenarios {
 
 test "the boards that were played and archived can be skipped" with scenarios {
   with_tool(() => {
-    write_file("event.pbn", numbered_from(1, [
+    write_file("event.pbn", pbn_text(1, [
       "N:975.AJ95.QJ9.AQ9 J8643.63.52.J652 AK2.KQT4.AKT6.KT QT.872.8743.8743",
       "N:T542.AQ2.75.AQ86 Q986.KT7.642.K72 3.J863.QJT3.JT54 AKJ7.954.AK98.93",
       "N:JT9.KQT.Q73.AT76 AQ74.AJ62.J52.85 863.54.K4.KQJ432 K52.9873.AT986.9",
       "N:T843.52.T97643.A AQ7.A873.AJ5.843 KJ96.K64.Q.KJ975 52.QJT9.K82.QT62",
     ]))
-    write_file("past/afternoon.pbn", numbered_from(1, [
+    write_file("past/afternoon.pbn", pbn_text(1, [
       "N:975.AJ95.QJ9.AQ9 J8643.63.52.J652 AK2.KQT4.AKT6.KT QT.872.8743.8743",
       "N:T542.AQ2.75.AQ86 Q986.KT7.642.K72 3.J863.QJT3.JT54 AKJ7.954.AK98.93",
     ]))
@@ -1276,14 +1225,14 @@ test "the boards that were played and archived can be skipped" with scenarios {
 
 test "a run covers only chosen boards, which keep their numbers and lines" with scenarios {
   with_tool(() => {
-    write_file("tonight.pbn", numbered_from(1, [
+    write_file("tonight.pbn", pbn_text(1, [
       "N:975.AJ95.QJ9.AQ9 J8643.63.52.J652 AK2.KQT4.AKT6.KT QT.872.8743.8743",
       "N:T542.AQ2.75.AQ86 Q986.KT7.642.K72 3.J863.QJT3.JT54 AKJ7.954.AK98.93",
       "N:K52.9873.AT986.9 JT9.KQT.Q73.AT76 AQ74.AJ62.J52.85 863.54.K4.KQJ432",
       "N:T843.52.T97643.A AQ7.A873.AJ5.843 KJ96.K64.Q.KJ975 52.QJT9.K82.QT62",
       "N:KJ53.A8.KQ62.KJT AT942.76.T9743.9 87.KJT52.A85.Q42 Q6.Q943.J.A87653",
     ]))
-    write_file("past.pbn", numbered_from(11, [
+    write_file("past.pbn", pbn_text(11, [
       "N:975.AJ95.QJ9.AQ9 J8643.63.52.J652 AK2.KQT4.AKT6.KT QT.872.8743.8743",
       "N:T542.AQ2.75.AQ86 Q986.KT7.642.K72 3.J863.QJT3.JT54 AKJ7.954.AK98.93",
       "N:JT9.KQT.Q73.AT76 AQ74.AJ62.J52.85 863.54.K4.KQJ432 K52.9873.AT986.9",
@@ -1312,7 +1261,7 @@ test "a run covers only chosen boards, which keep their numbers and lines" with 
 test "boards are chosen in every planned file, and aren't compared with skipped ones"
     with scenarios {
   with_tool(() => {
-    write_file("a.pbn", numbered_from(8, [
+    write_file("a.pbn", pbn_text(8, [
       "N:AJ87632.KT.AKT6. Q9.8762.Q753.Q42 KT4.AQ94.4.AK983 5.J53.J982.JT765",
       "N:AJ87632.KT.AKT6. Q9.8762.Q753.Q42 KT4.AQ94.4.AK983 5.J53.J982.JT765",
       "N:KT85.Q985.A.J652 J42.762.KJT72.AK AQ93.KJ43.43.QT7 76.AT.Q9865.9843",
@@ -1344,7 +1293,7 @@ test "a single number chooses one board, which keeps its record" with scenarios 
       "020307142226273441424548520108101113182021303343445004051617192329323637464749",
       "060711121617202426272830360304051314152329323538424502080918192225343743465052",
     ]))
-    write_file("past.pbn", numbered_from(5, [
+    write_file("past.pbn", pbn_text(5, [
       "N:KQ8.A62.A7.KQ962 A7542.T87.J8.JT4 JT.QJ95.Q954.875 963.K43.KT632.A3",
       "N:9842.QJ842.AKJ5. QJT3.AK5.Q963.Q9 K76.T963.74.J842 A5.7.T82.AKT7653",
     ]))
@@ -1369,11 +1318,11 @@ test "a single number chooses one board, which keeps its record" with scenarios 
 test "a skipped board parts the chosen ones on either side of it" with scenarios {
   with_tool(() => {
     write_file("tonight.pbn", concat([
-      numbered_from(1, ["N:6.AT864.T9.T9832 AKQ92.J5.AK72.Q5 JT853.K.QJ63.AK4 74.Q9732.854.J76"]),
-      numbered_from(30, ["N:Q42.KJT2.62.A874 976.753.A95.KQ93 JT853.AQ8.J8.JT5 AK.964.KQT743.62"]),
-      numbered_from(2, ["N:AK852.5.J9874.Q4 QT6.AQJT62.A.K83 J73.K84.KQ32.AJ7 94.973.T65.T9652"]),
+      pbn_text(1, ["N:6.AT864.T9.T9832 AKQ92.J5.AK72.Q5 JT853.K.QJ63.AK4 74.Q9732.854.J76"]),
+      pbn_text(30, ["N:Q42.KJT2.62.A874 976.753.A95.KQ93 JT853.AQ8.J8.JT5 AK.964.KQT743.62"]),
+      pbn_text(2, ["N:AK852.5.J9874.Q4 QT6.AQJT62.A.K83 J73.K84.KQ32.AJ7 94.973.T65.T9652"]),
     ]))
-    write_file("past.pbn", numbered_from(1, [
+    write_file("past.pbn", pbn_text(1, [
       "N:6.AT864.T9.T9832 AKQ92.J5.AK72.Q5 JT853.K.QJ63.AK4 74.Q9732.854.J76",
       "N:AK852.5.J9874.Q4 QT6.AQJT62.A.K83 J73.K84.KQ32.AJ7 94.973.T65.T9652",
     ]))
@@ -1398,11 +1347,11 @@ test "a skipped board parts the chosen ones on either side of it" with scenarios
 
 test "a range may reach beyond a file's boards" with scenarios {
   with_tool(() => {
-    write_file("tonight.pbn", numbered_from(1, [
+    write_file("tonight.pbn", pbn_text(1, [
       "N:975.AJ95.QJ9.AQ9 J8643.63.52.J652 AK2.KQT4.AKT6.KT QT.872.8743.8743",
       "N:T542.AQ2.75.AQ86 Q986.KT7.642.K72 3.J863.QJT3.JT54 AKJ7.954.AK98.93",
     ]))
-    write_file("past.pbn", numbered_from(1, [
+    write_file("past.pbn", pbn_text(1, [
       "N:9843.JT43.K852.T KJT5.872.Q.98532 62.AKQ65.6.AQJ76 AQ7.9.AJT9743.K4",
     ]))
     stdout = """
@@ -1417,7 +1366,7 @@ test "a range may reach beyond a file's boards" with scenarios {
 
 test "a range that runs backward is refused" with scenarios {
   with_tool(() => {
-    write_file("tonight.pbn", numbered_from(3, [
+    write_file("tonight.pbn", pbn_text(3, [
       "N:975.AJ95.QJ9.AQ9 J8643.63.52.J652 AK2.KQT4.AKT6.KT QT.872.8743.8743",
       "N:T542.AQ2.75.AQ86 Q986.KT7.642.K72 3.J863.QJT3.JT54 AKJ7.954.AK98.93",
     ]))
@@ -1428,11 +1377,11 @@ test "a range that runs backward is refused" with scenarios {
 
 test "it's a problem if boards are skipped and none is chosen" with scenarios {
   with_tool(() => {
-    write_file("tonight.pbn", numbered_from(1, [
+    write_file("tonight.pbn", pbn_text(1, [
       "N:975.AJ95.QJ9.AQ9 J8643.63.52.J652 AK2.KQT4.AKT6.KT QT.872.8743.8743",
       "N:T542.AQ2.75.AQ86 Q986.KT7.642.K72 3.J863.QJT3.JT54 AKJ7.954.AK98.93",
     ]))
-    write_file("past.pbn", numbered_from(25, [
+    write_file("past.pbn", pbn_text(25, [
       "N:975.AJ95.QJ9.AQ9 J8643.63.52.J652 AK2.KQT4.AKT6.KT QT.872.8743.8743",
     ]))
     stdout = """
@@ -1459,40 +1408,18 @@ test "no board being chosen is one problem for the whole plan, and only if some 
   })
 }
 
-data Written { file: Text, position: Int, number: Int, deal: PlainDeal }
-
-// The numbers mostly follow on, but may jump either way, and so come twice.
-fn write_related(file: Str, seed: u64, edit rng: random.Rng) -> List<Written> {
-  var boards = List<Written>(), number = rng.below(3)
-  for position, deal in samples.related_deals(seed, edit rng) + [samples.base_deal(seed)] {
-    boards.push(Written { file, position, number, deal })
-    number = (number + 1 + if rng.below(4) == 0 { rng.below(9) } else { 0 }) % 10
-  }
-
-  write_file(
-    file,
-    boards.map(board => numbered_from(board.number, [board.deal.written()])).join(""),
-  )
-  boards
-}
-
-fn Written.shown(self) -> Text { "board {@number} (line {3 * @position + 2})" }
-
-fn Written.follows(self, before: Written) -> Bool {
-  (@file, @position, @number) == (before.file, before.position + 1, before.number + 1)
-}
-
-data Pair { planned: Written, earlier: Written, label: Text }
-
-fn Pair.follows(self, before: Pair) -> Bool {
-  @label == before.label and @planned.follows(before.planned) and @earlier.follows(before.earlier)
+fn write_related(name: Str, seed: u64, edit rng: random.Rng) -> List<SavedBoard> {
+  deals = samples.related_deals(seed, edit rng) + [samples.base_deal(seed)]
+  file = DealFile { name, deals, numbers: wandering_numbers(rng.below(3), deals.size, edit rng) }
+  file.write()
+  file.boards()
 }
 
 test "the chosen boards have just the pairs, runs and counts that the plain version finds" (
   seed: u64,
 ) with scenarios {
   with_tool(() => {
-    var rng = random.new(seed), pairs = List<Pair>()
+    var rng = random.new(seed)
     planned = write_related("a", seed, edit rng) + write_related("b", seed, edit rng)
     archived = write_related("past", seed, edit rng)
     from = rng.below(8)
@@ -1510,26 +1437,10 @@ test "the chosen boards have just the pairs, runs and counts that the plain vers
     ][rng.below(3)]
 
     chosen = planned.filter(board => board.number >= from and board.number <= to)
-    for at, board in chosen {
-      for earlier in archived + chosen[..at] {
-        moved = model.fewest_moved(earlier.deal, board.deal, rules) else continue
-        pairs.push(Pair {
-          planned: board,
-          earlier,
-          label: if moved == 0 { "exact" } else { "near" },
-        })
-      }
-    }
-
+    pairs = plain_pairs(chosen, archived, rules)
     run = run_command("a --boards {from}-{to} b -a past {options}".trim())
     lines = run.stdout.lines()
-    expect lines
-        .filter(line => line.contains("(line "))
-        .map(line => "{line.cut_last(')').0})")
-        .sorted()
-      == pairs
-        .map(pair => "  {pair.label}: {pair.planned.shown()} is {pair.earlier.shown()}")
-        .sorted()
+    expect pairs_in(run.stdout).sorted() == pairs.map(pair => pair.shown()).sorted()
     expect lines.count(line => line.starts_with("a board") or line.starts_with("b board"))
       == pairs.count(pair => not pairs.any(before => pair.follows(before)))
 
@@ -1546,7 +1457,7 @@ test "the chosen boards have just the pairs, runs and counts that the plain vers
 
 test "a board that can't be read rules out the all-clear, even outside the range" with scenarios {
   with_tool(() => {
-    write_file("event.pbn", numbered_from(1, [
+    write_file("event.pbn", pbn_text(1, [
       tonight[0].replace_first("A", "K"),
       tonight[1],
       tonight[2],
@@ -1564,10 +1475,9 @@ test "a board that can't be read rules out the all-clear, even outside the range
 
 test "twins are found by all their deals, and go by the numbers in each" with scenarios {
   with_tool(() => {
-    var rng = random.new(1)
-    deals = [shuffled_deal(6), shuffled_deal(7), shuffled_deal(8)]
-    write_file("new/may.pbn", numbered_from(25, deals.map(deal => deal.written())))
-    write_file("new/may.dup", saved_as("dup", deals, edit rng))
+    deals = shuffles([6, 7, 8])
+    DealFile { name: "new/may.pbn", deals, numbers: [25, 26, 27] }.write()
+    write_deals("new/may.dup", deals)
     stdout = """
       Checked 2 planned boards and 0 archived boards.
       Skipped 1 planned board not chosen by --boards.
@@ -1581,7 +1491,7 @@ test "twins are found by all their deals, and go by the numbers in each" with sc
     expect run_command("new --boards 4-24").exit_code == 2
 
     // These two differ only in a board that's skipped.
-    write_file("new/may.pbn", pbn_text([shuffled_deal(9), deals[1], deals[2]]))
+    write_deals("new/may.pbn", [shuffled_deal(9), deals[1], deals[2]])
     expect run_command("new --boards 2-3").stdout
       .contains("new/may.pbn boards 2-3 repeat new/may.dup boards 2-3, a run of 2\n")
   })
@@ -1605,7 +1515,7 @@ test "a large file's boards are chosen by the numbers that they're shown with" w
 
 test "a later twin checks the deals that only it chooses" with scenarios {
   with_tool(() => {
-    write_file("next/t.pbn", numbered_from(3, [
+    write_file("next/t.pbn", pbn_text(3, [
       "N:975.AJ95.QJ9.AQ9 J8643.63.52.J652 AK2.KQT4.AKT6.KT QT.872.8743.8743",
       "N:T542.AQ2.75.AQ86 Q986.KT7.642.K72 3.J863.QJT3.JT54 AKJ7.954.AK98.93",
       "N:JT9.KQT.Q73.AT76 AQ74.AJ62.J52.85 863.54.K4.KQJ432 K52.9873.AT986.9",
@@ -1621,7 +1531,7 @@ test "a later twin checks the deals that only it chooses" with scenarios {
       "020410121420282935394143440105061113212231323437384507081517182326273336425052",
       "010407080912131518272831350306202122262934363842505202051114161924374041454651",
     ]))
-    write_file("past.pbn", numbered_from(11, [
+    write_file("past.pbn", pbn_text(11, [
       "N:JT9.KQT.Q73.AT76 AQ74.AJ62.J52.85 863.54.K4.KQJ432 K52.9873.AT986.9",
       "N:T843.52.T97643.A AQ7.A873.AJ5.843 KJ96.K64.Q.KJ975 52.QJT9.K82.QT62",
     ]))
@@ -1644,7 +1554,7 @@ test "a later twin checks the deals that only it chooses" with scenarios {
 test "a deal is checked in the first twin that chooses it, and a twin with none is left out"
     with scenarios {
   with_tool(() => {
-    write_file("next/t.pbn", numbered_from(3, [
+    write_file("next/t.pbn", pbn_text(3, [
       "N:KT85.Q985.A.J652 J42.762.KJT72.AK AQ93.KJ43.43.QT7 76.AT.Q9865.9843",
       "N:QT2.652.Q87.KQ96 98.AJ983.A943.J8 AJ74.Q4.K.AT7532 K653.KT7.JT652.4",
       "N:KQ8.A62.A7.KQ962 A7542.T87.J8.JT4 JT.QJ95.Q954.875 963.K43.KT632.A3",
@@ -1662,7 +1572,7 @@ test "a deal is checked in the first twin that chooses it, and a twin with none 
       "020307142226273441424548520108101113182021303343445004051617192329323637464749",
       "060711131617202426272830360304051214152329323538424502080918192225343743465052",
     ]))
-    write_file("past.pbn", numbered_from(11, [
+    write_file("past.pbn", pbn_text(11, [
       "N:QT2.652.Q87.KQ96 98.AJ983.A943.J8 AJ74.Q4.K.AT7532 K653.KT7.JT652.4",
       "N:KQ8.A62.A7.KQ962 A7542.T87.J8.JT4 JT.QJ95.Q954.875 963.K43.KT632.A3",
     ]))
@@ -1684,63 +1594,33 @@ test "a deal is checked in the first twin that chooses it, and a twin with none 
   })
 }
 
-data Twin { name: Text, numbers: List<Int> }
-
-// A PBN or LIN file's numbers mostly follow on, but may jump either way.
-fn write_twin(ending: Str, deals: [PlainDeal], edit rng: random.Rng) -> Twin {
-  name = "new/may.{ending}"
-  if ending == "dup" or ending == "bri" {
-    write_file(name, saved_as(ending, deals, edit rng))
-    return Twin { name, numbers: List.filled_by(deals.size, at => at + 1) }
-  }
-
-  var numbers = List<Int>(), text = "", number = rng.below(10)
-  for deal in deals {
-    numbers.push(number)
-    text.add(
-      if ending == "lin" {
-        "qx|o{number}|md|{samples.lin_deal(deal, edit rng)}|\n"
-      } else {
-        numbered_from(number, [deal.written()])
-      }
-    )
-
-    number = (number + 1 + if rng.below(4) == 0 { rng.below(9) } else { 0 }) % 10
-  }
-
-  write_file(name, text)
-  Twin { name, numbers }
-}
-
-fn Twin.pair_line(self, at: Int) -> Text {
-  place = match @name.cut_last('.').1 {
-    some("pbn") => "line {3 * at + 2}"
-    some("lin") => "line {at + 1}"
-    else => "record {at + 1}"
-  }
-
-  "  exact: board {@numbers[at]} ({place}) is board {at + 1} (line {3 * at + 2}) unchanged"
-}
-
 test "each deal that any twin chooses is checked once, in the first that does" (seed: u64)
     with scenarios {
   with_tool(() => {
     // Every deal is archived, so the report shows where each was checked.
     var rng = random.new(seed)
     deals = List.filled_by(1 + rng.below(6), at => shuffled_deal(u64(at)))
-    write_file("past.pbn", pbn_text(deals))
+    past = DealFile { name: "past.pbn", deals }
+    past.write()
     absent = [rng.below(6), rng.below(6)].map(at => endings.get(at) else "")
-    twins = endings
-      .filter(ending => not absent.has(ending))
-      .map(ending => write_twin(ending, deals, edit rng))
+    var twins = List<DealFile>()
+    for ending in endings.filter(ending => not absent.has(ending)) {
+      var twin = DealFile { name: "new/may.{ending}", deals, seed }
+      if ending == "pbn" or ending == "lin" {
+        twin.numbers = wandering_numbers(rng.below(10), deals.size, edit rng)
+      }
+
+      twin.write()
+      twins.push(twin)
+    }
+
     from = rng.below(8)
     to = from + rng.below(6)
-    var checked = List<(Twin, Int)>()
-    for at in 0..deals.size {
-      if twins.first_where(twin => from <= twin.numbers[at] <= to) is some(twin) {
-        checked.push((twin, at))
-      }
-    }
+    checked = past.boards().filter_map(earlier => {
+      copies = twins.map(twin => twin.boards()[earlier.position])
+      first = try copies.first_where(board => from <= board.number <= to)
+      some(Pair { planned: first, earlier, label: "exact" })
+    })
 
     var names = twins.map(twin => twin.name)
     rng.shuffle(edit names)
@@ -1748,13 +1628,12 @@ test "each deal that any twin chooses is checked once, in the first that does" (
     run = run_command("{planned} -a past.pbn --boards {from}-{to}")
     lines = run.stdout.lines().map(line => "{line}")
     expect lines.filter(line => line.starts_with("  ")).sorted()
-      == checked.map(((twin, at)) => twin.pair_line(at)).sorted()
-    for twin in twins {
-      expect run.stdout.contains(twin.name) == checked.any(((used, _)) => used == twin)
-    }
+      == checked.map(pair => "{pair.shown()} unchanged").sorted()
+    used = checked.map(pair => pair.planned.file)
+    for twin in twins { expect run.stdout.contains(twin.name) == used.has(twin.name) }
 
     skipped = deals.size - checked.size
-    left_out = twins[1..].count(twin => not checked.any(((used, _)) => used == twin))
+    left_out = twins[1..].count(twin => not used.has(twin.name))
     expect run.stdout.contains("Checked {checked.size} planned board")
     expect run.stdout.contains("Skipped {skipped} planned board") == (skipped > 0)
     expect run.stdout.contains("Skipped") == (skipped > 0)
@@ -1766,10 +1645,9 @@ test "each deal that any twin chooses is checked once, in the first that does" (
 
 test "a deal that's twice in a set is a repeat, though two twins check it" with scenarios {
   with_tool(() => {
-    var rng = random.new(1)
-    deals = [shuffled_deal(6), shuffled_deal(7), shuffled_deal(6)]
-    write_file("new/may.pbn", numbered_from(3, deals.map(deal => deal.written())))
-    write_file("new/may.dup", saved_as("dup", deals, edit rng))
+    deals = shuffles([6, 7, 6])
+    DealFile { name: "new/may.pbn", deals, numbers: [3, 4, 5] }.write()
+    write_deals("new/may.dup", deals)
     expect run_command("new --boards 3").stdout.lines().filter(line => line.starts_with("new/"))
       == ["new/may.pbn board 3 repeats new/may.dup board 3"]
   })
@@ -1777,7 +1655,7 @@ test "a deal that's twice in a set is a repeat, though two twins check it" with 
 
 test "a file that ends inside a tag makes the check incomplete" with scenarios {
   with_tool(() => {
-    write_file("tonight.pbn", numbered_from(1, [
+    write_file("tonight.pbn", pbn_text(1, [
       "N:Q42.KJT2.62.A874 976.753.A95.KQ93 JT853.AQ8.J8.JT5 AK.964.KQT743.62",
     ]))
     write_file("past.pbn", concat([
@@ -1801,7 +1679,7 @@ test "a file that ends inside a tag makes the check incomplete" with scenarios {
 
 test "zero bytes make the check incomplete, and the deals after them are checked" with scenarios {
   with_tool(() => {
-    write_file("tonight.pbn", numbered_from(1, [
+    write_file("tonight.pbn", pbn_text(1, [
       "N:AKJT53.6.JT54.53 94.AKQ532.AQ93.Q 86.JT.86.AT87642 Q72.9874.K72.KJ9",
       "N:T82.J85432.K.T53 A3..JT9872.AJ974 765.AT76.Q65.KQ2 KQJ94.KQ9.A43.86",
     ]))
@@ -1903,7 +1781,7 @@ test "a stray quote that hides a deal is one problem, and later lines are read" 
       "[Site \"C:\\Bridge\\\"] [Board \"2\"] [Deal \"N:98653.K2.J976.T6 QJ.AQ94.T832.AK9 K4.87653.AK5.Q32 AT72.JT.Q4.J8754\"]\n\n",
       "[Board \"3\"] [Deal \"N:9.QT75.Q986.AK62 AJ84.A963.743.85 KT53.J82.AT.JT73 Q762.K4.KJ52.Q94\"]\n",
     ]))
-    write_file("past.pbn", numbered_from(1, [
+    write_file("past.pbn", pbn_text(1, [
       "N:98653.K2.J976.T6 QJ.AQ94.T832.AK9 K4.87653.AK5.Q32 AT72.JT.Q4.J8754",
       "N:9.QT75.Q986.AK62 AJ84.A963.743.85 KT53.J82.AT.JT73 Q762.K4.KJ52.Q94",
     ]))
