@@ -1,7 +1,5 @@
 import ./model
-import ./samples
-
-fn deal_tag(seed: u64) -> Text { "[Deal \"{model.shuffled_deal(seed).written()}\"]" }
+import ./samples { deal_tag }
 
 test "the usual tags are skipped, as far as the next deal" {
   usual = "[Date \"2026.01.05\"]\n[Dealer \"N\"]\n[Declarer \"\"]\n[Vulnerable \"None\"]\n"

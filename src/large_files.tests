@@ -1,16 +1,10 @@
 import random
 import system { FakeDisk }
-import ./changes { Equivalence }
 import ./kept { Goal }
-import ./model
 import ./plain_pbn
-import ./samples
+import ./samples { exact_only, export_of, keeping }
 
 with Fs, Disk, FileInfo, FileControl = FakeDisk.new()
-
-const exact_only = Equivalence { rotates_seats: true, exchanges_suits: true, low_ranks: 0 }
-
-fn keeping(goal: Goal) -> Request { Request { goal, equivalence: exact_only } }
 
 fn saved(text: [u8]) -> LargeFile {
   Fs.files["large"] = copy text
@@ -67,17 +61,8 @@ test "each stretch can be read again from its marks" (seed: u64) {
   expect boards == plain_pbn.plain_parse_file(text).boards
 }
 
-fn usual_export() -> Text {
-  List
-    .filled_by(
-      40,
-      at => samples.exported_game(at / 2 + 1, model.shuffled_deal(u64(at / 2)), at % 3 == 0),
-    )
-    .join("")
-}
-
 test "every job guesses right in a usual file, even of several tables' results" {
-  text = usual_export().replace("\n", each("\n", "\r"))
+  text = export_of(List.filled_by(20, at => u64(at)), tables: 2).replace("\n", each("\n", "\r"))
   (large, sizes) = (saved(text), Sizes { window: 1500, margin: 1000, job: 2000 })
   attempts = List.filled_by(
     large.details.size.ceil_div(sizes.job),
@@ -88,7 +73,8 @@ test "every job guesses right in a usual file, even of several tables' results" 
 }
 
 test "a file that changes or goes missing has no parts" {
-  large = saved(usual_export())
-  if each(true, false) { io.save("large", usual_export() + "\n") } else { io.remove("large") }
+  text = export_of([1, 2, 3])
+  large = saved(text)
+  if each(true, false) { io.save("large", text + ['\n']) } else { io.remove("large") }
   expect read_all([large], keeping(:fingerprints))[0] is none
 }

@@ -2,9 +2,7 @@ import random
 import ./cards { Layout }
 import ./lin
 import ./model
-import ./samples
-
-fn deal_tag(seed: u64) -> Text { "[Deal \"{model.shuffled_deal(seed).written()}\"]" }
+import ./samples { deal_tag, export_of }
 
 // Returns each board's number and line, and then each problem.
 fn outline(text: [u8]) -> Text {
@@ -223,13 +221,6 @@ test "a file that's read in stretches reads as it does whole" (seed: u64) {
   expect read_so_far == plain_pbn.plain_parse_games(text)
 }
 
-// Three exported games, with the deals of shuffles 1 to 3.
-fn three_games(line_end: Str) -> List<u8> {
-  games =
-    [1, 2, 3].map(number => samples.exported_game(number, model.shuffled_deal(u64(number)), false))
-  games.join("").replace("\n", line_end).into_bytes()
-}
-
 // A CR that has lost its LF still ends a line.
 fn problems_on_last_line_of(start: [u8], line_end: Str, contents: Contents) -> Int {
   contents.problems.count(problem => problem.line == 1 + start.count(byte => byte == line_end[0]))
@@ -246,7 +237,7 @@ fn has_each_written_as(form: fn(Text) -> Text, text: [u8], contents: Contents) -
 
 test "a cut inside any tag is one problem on its line, and loses no deal before it" {
   line_end = each("\n", "\r\n", "\r")
-  whole = three_games(line_end)
+  whole = export_of([1, 2, 3]).replace("\n", line_end)
   for size in 1..whole.size {
     text = whole[..size]
     contents = parse_file(text)
@@ -261,7 +252,7 @@ test "a cut inside any tag is one problem on its line, and loses no deal before 
 
 test "zero bytes anywhere are a problem on their line, and lose no deal outside them" {
   (line_end, zeros) = (each("\n", "\r\n", "\r"), each(1, 3, 64, 1000))
-  whole = three_games(line_end)
+  whole = export_of([1, 2, 3]).replace("\n", line_end)
   for start in 0..whole.size {
     var text = copy whole
     text[start..].first_items(zeros).fill(0)

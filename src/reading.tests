@@ -1,17 +1,11 @@
 import random
 import system { FakeDisk }
 import ./large_files { Sizes }
-import ./kept { Goal }
-import ./model
 import ./plain_pbn
-import ./samples
+import ./samples { export_of, keeping }
 import ./sources { Source }
 
 with Fs, Disk, FileInfo, FileControl = FakeDisk.new()
-
-const exact_only = Equivalence { rotates_seats: true, exchanges_suits: true, low_ranks: 0 }
-
-fn keeping(goal: Goal) -> Request { Request { goal, equivalence: exact_only } }
 
 fn saved(text: [u8]) -> Listing {
   Fs.files["deals"] = copy text
@@ -76,11 +70,11 @@ test "a large file's boards aren't recalled once they have changed" {
 
 test "boards are recalled from their own files, among large and missing ones in a folder" {
   contents = [
-    samples.exported_game(1, model.shuffled_deal(1), false).into_bytes(),
+    export_of([1]),
     samples.large_export([2, 3]),
     [],
     samples.large_export([4]),
-    samples.exported_game(1, model.shuffled_deal(5), false).into_bytes(),
+    export_of([5]),
   ]
   for index, text in contents {
     if not text.is_empty() { Fs.files["new/{index}"] = text }

@@ -1,12 +1,17 @@
-// Makes deals for the tests that are likely to repeat each other, or nearly to.
+// Makes deals and files for the tests. The deals are likely to repeat each other, or nearly to.
 import random
 import ./cards { Layout }
 import ./changes { Equivalence }
 import ./deal { Deal }
+import ./kept { Goal, Request }
 import ./model { PlainDeal, PlainRules }
 import ./notation
 import ./pbn { Board }
 import ./repeats { Placed }
+
+pub const exact_only = Equivalence { rotates_seats: true, exchanges_suits: true, low_ranks: 0 }
+
+pub fn keeping(goal: Goal) -> Request { Request { goal, equivalence: exact_only } }
 
 fn checked(plain: PlainDeal) -> Deal {
   notation.parse_deal(plain.written()) catch e { panic("a sample was refused: {e}") }
@@ -68,6 +73,8 @@ pub fn related_deals(seed: u64, edit rng: random.Rng) -> List<PlainDeal> {
   deals
 }
 
+pub fn deal_tag(seed: u64) -> Text { "[Deal \"{model.shuffled_deal(seed).written()}\"]" }
+
 // A game as a dealing program exports it, with a double-dummy table if `has_table`.
 pub fn exported_game(number: Int, deal: PlainDeal, has_table: Bool) -> Text {
   var text = """
@@ -90,14 +97,20 @@ pub fn exported_game(number: Int, deal: PlainDeal, has_table: Bool) -> Text {
   text + "\n"
 }
 
-// These shuffles' deals, with enough comments among them that the file is read a window at a time.
-pub fn large_export(seeds: [u64]) -> List<u8> {
-  comments = "; {"-".repeat(997)}\n".repeat(300 / seeds.size)
-  games = List.filled_by(
-    seeds.size,
-    at => exported_game(at + 1, model.shuffled_deal(seeds[at]), false) + comments,
-  )
+// These shuffles' deals, numbered from 1, with `between` after each game. A file of results has a
+// game for each of several `tables`, and a double-dummy table in every third game.
+pub fn export_of(seeds: [u64], tables: Int = 1, between: Str = "") -> List<u8> {
+  games = List.filled_by(seeds.size * tables, at => {
+    deal = model.shuffled_deal(seeds[at / tables])
+    exported_game(at / tables + 1, deal, tables > 1 and at % 3 == 0) + between
+  })
+
   games.join("").into_bytes()
+}
+
+// This has enough comments that it's read a window at a time.
+pub fn large_export(seeds: [u64]) -> List<u8> {
+  export_of(seeds, between: "; {"-".repeat(997)}\n".repeat(300 / seeds.size))
 }
 
 // A dealing machine's record, with each hand in any order, and then any bytes.
@@ -135,12 +148,12 @@ pub fn lin_deal(deal: PlainDeal, edit rng: random.Rng) -> Text {
 }
 
 // A file's lines, and the deals that its writer put in it.
-pub data Written { lines: List<Text> = [], deals: List<Layout> = [] }
+pub data RemarkedFile { lines: List<Text> = [], deals: List<Layout> = [] }
 
 // Up to six games, among remarks that look like tags, comments and strings. One file in three has
 // no Board tags.
-pub fn remarked_games(edit rng: random.Rng) -> Written {
-  var written = Written {}
+pub fn remarked_games(edit rng: random.Rng) -> RemarkedFile {
+  var written = RemarkedFile {}
   has_board_tags = rng.below(3) > 0
   for number in 1..=1 + rng.below(6) {
     dealt = model.shuffled_deal(u64(rng.below(1000)))
@@ -157,7 +170,7 @@ pub fn remarked_games(edit rng: random.Rng) -> Written {
 }
 
 fn remarks(edit rng: random.Rng) -> List<Text> {
-  quoted = "[Deal \"{model.shuffled_deal(1000).written()}\"]"
+  quoted = deal_tag(1000)
   choices: List<List<Text>> = [
     ["% PBN 2.1"],
     [`% a { and a "`],
@@ -178,7 +191,7 @@ fn remarks(edit rng: random.Rng) -> List<Text> {
 }
 
 // Ends the lines with LF, CR LF or CR, or with a mixture of those.
-pub fn Written.text(self, edit rng: random.Rng) -> Text {
+pub fn RemarkedFile.text(self, edit rng: random.Rng) -> Text {
   ends: List<Text> = ["\n", "\r\n", "\r"]
   style = rng.below(4)
   @lines.map(line => line + ends[if style < 3 { style } else { rng.below(3) }]).join("")

@@ -1,19 +1,8 @@
 import system { FakeDisk }
-import ./model
-import ./samples
+import ./samples { exact_only, export_of }
 import ./sources { Source }
 
 with Fs, Disk, FileInfo, FileControl = FakeDisk.new()
-
-const exact_only = Equivalence { rotates_seats: true, exchanges_suits: true, low_ranks: 0 }
-
-fn export_of(seeds: [u64]) -> List<u8> {
-  games = List.filled_by(
-    seeds.size,
-    at => samples.exported_game(at + 1, model.shuffled_deal(seeds[at]), false),
-  )
-  games.join("").into_bytes()
-}
 
 fn folder(name: Str, files: Str) -> Listing {
   Listing { batches: [:in_folder(Source { name, path: "./{name}" }, files)] }
