@@ -61,6 +61,37 @@ test "a comment that lacks its closing brace can't hide deals up to the next one
   })
 }
 
+test "the deals before a comment that's never closed are checked" with scenarios {
+  with_tool(() => {
+    write_file("tonight.pbn", pbn_text(1, [
+      "N:KT85.Q985.A.J652 J42.762.KJT72.AK AQ93.KJ43.43.QT7 76.AT.Q9865.9843",
+      "N:QT2.652.Q87.KQ96 98.AJ983.A943.J8 AJ74.Q4.K.AT7532 K653.KT7.JT652.4",
+    ]))
+    write_file("past.pbn", concat([
+      "[Board \"1\"]\n",
+      "[Deal \"N:KT85.Q985.A.J652 J42.762.KJT72.AK AQ93.KJ43.43.QT7 76.AT.Q9865.9843\"]\n\n",
+      "\{ 3NT makes\n\n",
+      "[Board \"2\"]\n",
+      "[Deal \"N:QT2.652.Q87.KQ96 98.AJ983.A943.J8 AJ74.Q4.K.AT7532 K653.KT7.JT652.4\"]\n\n",
+      "\{ A flat board }\n",
+    ]))
+    stdout = """
+      EXACT REPEATS: all 52 cards match
+
+      tonight.pbn board 1 repeats past.pbn board 1
+        exact: board 1 (line 2) is board 1 (line 2) unchanged
+
+      Checked 2 planned boards and 1 archived board.
+      Planned boards that repeat exactly: 1
+      THE CHECK IS INCOMPLETE: 1 problem in reading the deals.
+
+      """
+    stderr =
+      "repeats: past.pbn:4: this comment is never closed, so the rest of the file is unread\n"
+    expect run_command("tonight.pbn -a past.pbn") == CommandResult { exit_code: 2, stdout, stderr }
+  })
+}
+
 test "a comment may have a deal or a second opening brace, but with both it isn't closed" {
   (tag, unclosed) =
     (deal_tag(1), "1: this comment is never closed, so the rest of the file is unread")
@@ -80,6 +111,39 @@ test "a session that was added to a file in UTF-16 makes the check incomplete" w
         + "THE CHECK IS INCOMPLETE: 1 problem in reading the deals.\n",
       stderr: "repeats: all.pbn:4: this looks like UTF-16, so the rest of the file is unread\n",
     }
+  })
+}
+
+test "a session in UTF-16 is one problem, at its first tag, and the deals before it are checked"
+    with scenarios {
+  with_tool(() => {
+    write_file("tonight.pbn", pbn_text(1, [
+      "N:KQ8.A62.A7.KQ962 A7542.T87.J8.JT4 JT.QJ95.Q954.875 963.K43.KT632.A3",
+      "N:9842.QJ842.AKJ5. QJT3.AK5.Q963.Q9 K76.T963.74.J842 A5.7.T82.AKT7653",
+    ]))
+    added = concat([
+      "% PBN 2.1\n",
+      "[Board \"2\"]\n",
+      "[Deal \"N:9842.QJ842.AKJ5. QJT3.AK5.Q963.Q9 K76.T963.74.J842 A5.7.T82.AKT7653\"]\n\n",
+    ])
+    write_file("past.pbn", concat([
+      "[Board \"1\"]\n",
+      "[Deal \"N:KQ8.A62.A7.KQ962 A7542.T87.J8.JT4 JT.QJ95.Q954.875 963.K43.KT632.A3\"]\n\n",
+      added.flat_map(byte => [byte, 0]),
+    ]))
+    stdout = """
+      EXACT REPEATS: all 52 cards match
+
+      tonight.pbn board 1 repeats past.pbn board 1
+        exact: board 1 (line 2) is board 1 (line 2) unchanged
+
+      Checked 2 planned boards and 1 archived board.
+      Planned boards that repeat exactly: 1
+      THE CHECK IS INCOMPLETE: 1 problem in reading the deals.
+
+      """
+    stderr = "repeats: past.pbn:5: this looks like UTF-16, so the rest of the file is unread\n"
+    expect run_command("tonight.pbn -a past.pbn") == CommandResult { exit_code: 2, stdout, stderr }
   })
 }
 
@@ -126,6 +190,36 @@ test "a file that ends inside a tag makes the check incomplete" with scenarios {
 
       """
     stderr = "repeats: past.pbn:9: the file ends inside this tag\n"
+    expect run_command("tonight.pbn -a past.pbn") == CommandResult { exit_code: 2, stdout, stderr }
+  })
+}
+
+test "a Deal tag that's cut after its closing quote is a problem, and is still checked"
+    with scenarios {
+  with_tool(() => {
+    write_file("tonight.pbn", pbn_text(1, [
+      "N:6.AT864.T9.T9832 AKQ92.J5.AK72.Q5 JT853.K.QJ63.AK4 74.Q9732.854.J76",
+      "N:AK852.5.J9874.Q4 QT6.AQJT62.A.K83 J73.K84.KQ32.AJ7 94.973.T65.T9652",
+    ]))
+    write_file("past.pbn", concat([
+      "[Board \"7\"]\n",
+      "[Deal \"N:6.AT864.T9.T9832 AKQ92.J5.AK72.Q5 JT853.K.QJ63.AK4 74.Q9732.854.J76\"]\n\n",
+      "[Board \"8\"]\n",
+      "[Deal \"N:AK852.5.J9874.Q4 QT6.AQJT62.A.K83 J73.K84.KQ32.AJ7 94.973.T65.T9652\"",
+    ]))
+    stdout = """
+      EXACT REPEATS: all 52 cards match
+
+      tonight.pbn boards 1-2 repeat past.pbn boards 7-8, a run of 2
+        exact: board 1 (line 2) is board 7 (line 2) unchanged
+        exact: board 2 (line 5) is board 8 (line 5) unchanged
+
+      Checked 2 planned boards and 2 archived boards.
+      Planned boards that repeat exactly: 2
+      THE CHECK IS INCOMPLETE: 1 problem in reading the deals.
+
+      """
+    stderr = "repeats: past.pbn:5: the file ends inside this tag\n"
     expect run_command("tonight.pbn -a past.pbn") == CommandResult { exit_code: 2, stdout, stderr }
   })
 }

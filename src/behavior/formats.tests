@@ -6,6 +6,44 @@ import ../model { shuffled_deal }
 import ../samples
 import ./deal_files { DealFile, endings, pbn_text, records_of, shuffles, write_deals }
 
+test "a file of results has each board once, and none from its comments" with scenarios {
+  with_tool(() => {
+    write_file("tonight.pbn", pbn_text(1, [
+      "N:975.AJ95.QJ9.AQ9 J8643.63.52.J652 AK2.KQT4.AKT6.KT QT.872.8743.8743",
+      "N:T542.AQ2.75.AQ86 Q986.KT7.642.K72 3.J863.QJT3.JT54 AKJ7.954.AK98.93",
+      "N:JT9.KQT.Q73.AT76 AQ74.AJ62.J52.85 863.54.K4.KQJ432 K52.9873.AT986.9",
+    ]))
+    write_file("past.pbn", concat([
+      "% PBN 2.1\n",
+      "[Board \"1\"]\n",
+      "[Deal \"N:975.AJ95.QJ9.AQ9 J8643.63.52.J652 AK2.KQT4.AKT6.KT QT.872.8743.8743\"]\n",
+      "[Result \"9\"]\n\n",
+      "[Board \"#\"]\n",
+      "[Deal \"#\"]\n",
+      "[Result \"10\"]\n\n",
+      "\{ Compare last week:\n",
+      "[Deal \"N:JT9.KQT.Q73.AT76 AQ74.AJ62.J52.85 863.54.K4.KQJ432 K52.9873.AT986.9\"] }\n",
+      "; [Deal \"N:JT9.KQT.Q73.AT76 AQ74.AJ62.J52.85 863.54.K4.KQJ432 K52.9873.AT986.9\"]\n",
+      "[Board \"2\"]\n",
+      "[Deal \"N:T542.AQ2.75.AQ86 Q986.KT7.642.K72 3.J863.QJT3.JT54 AKJ7.954.AK98.93\"]\n\n",
+      "[Board \"2\"]\n",
+      "[Deal \"N:T542.AQ2.75.AQ86 Q986.KT7.642.K72 3.J863.QJT3.JT54 AKJ7.954.AK98.93\"]\n",
+    ]))
+    stdout = """
+      EXACT REPEATS: all 52 cards match
+
+      tonight.pbn boards 1-2 repeat past.pbn boards 1-2, a run of 2
+        exact: board 1 (line 2) is board 1 (line 3) unchanged
+        exact: board 2 (line 5) is board 2 (line 14) unchanged
+
+      Checked 3 planned boards and 2 archived boards.
+      Planned boards that repeat exactly: 2
+
+      """
+    expect run_command("tonight.pbn -a past.pbn") == CommandResult { exit_code: 1, stdout }
+  })
+}
+
 test "a board takes the first number in its Board tag" with scenarios {
   with_tool(() => {
     write_file("tonight.pbn", concat([

@@ -25,6 +25,31 @@ test "what can't be read makes the check incomplete, and the rest is still check
   })
 }
 
+test "each empty file is a problem, and so is a folder with no deal files" with scenarios {
+  with_tool(() => {
+    write_file("tonight.pbn", pbn_text(1, [
+      "N:Q42.KJT2.62.A874 976.753.A95.KQ93 JT853.AQ8.J8.JT5 AK.964.KQT743.62",
+    ]))
+    write_file("past/may.pbn", "")
+    write_file("past/may.dup", "")
+    write_file("past/may.lin", concat([
+      "qx|o1|md|3S62HAKQ65D6CAQJ76,SAQ7H9DAJT9743CK4,S9843HJT43DK852CT,|rh||ah|Board 1|sv|o|pg||\n",
+    ]))
+    write_file("notes/tea.txt", "Milk\n")
+    stdout = """
+      Checked 1 planned board and 1 archived board.
+      Passed over 1 file not named *.pbn, *.lin, *.dup or *.bri.
+      THE CHECK IS INCOMPLETE: 3 problems in reading the deals.
+
+      """
+    stderr = "repeats: notes: no .pbn, .lin, .dup or .bri files in this folder\n"
+      + "repeats: past/may.dup: no DUP deals in this file\n"
+      + "repeats: past/may.pbn: no PBN deals in this file\n"
+    expect run_command("tonight.pbn -a past -a notes")
+      == CommandResult { exit_code: 2, stdout, stderr }
+  })
+}
+
 test "each kind of problem rules out the all-clear, in the plan or in the archive" with scenarios {
   with_tool(() => {
     good = pbn_text(1, [shuffled_deal(6).written()])

@@ -37,6 +37,43 @@ test "repeats of the archive and of another planned file are reported" with scen
   })
 }
 
+test "a mirror image is no repeat, and a board with both kinds of match counts as exact"
+    with scenarios {
+  with_tool(() => {
+    write_file("tonight.pbn", pbn_text(1, [
+      "N:T843.52.T97643.A AQ7.A873.AJ5.843 KJ96.K64.Q.KJ975 52.QJT9.K82.QT62",
+      "N:KJ53.A8.KQ62.KJT AT942.76.T9743.9 87.KJT52.A85.Q42 Q6.Q943.J.A87653",
+      "N:AJ87632.KT.AKT6. Q9.8762.Q753.Q42 KT4.AQ94.4.AK983 5.J53.J982.JT765",
+    ]))
+    write_file("past.pbn", pbn_text(11, [
+      "N:T842.52.T97643.A AQ7.A873.AJ5.843 KJ96.K64.Q.KJ975 53.QJT9.K82.QT62",
+      "N:KJ53.A8.KQ62.KJT Q6.Q943.J.A87653 87.KJT52.A85.Q42 AT942.76.T9743.9",
+      "N:KT.AJ87632.AKT6. 8762.Q9.Q753.Q42 AQ94.KT4.4.AK983 J53.5.J982.JT765",
+      "N:KJ96.K64.Q.KJ975 52.QJT9.K82.QT62 T843.52.T97643.A AQ7.A873.AJ5.843",
+    ]))
+    stdout = """
+      EXACT REPEATS: all 52 cards match
+
+      tonight.pbn board 1 repeats past.pbn board 14
+        exact: board 1 (line 2) is board 14 (line 11) with these changes
+          seats: North to South, East to West, South to North, West to East
+
+      NEAR REPEATS: these match only if cards from 2 to 9 are ignored
+
+      tonight.pbn board 1 repeats past.pbn board 11
+        near: board 1 (line 2) is board 11 (line 2) with these changes
+          low cards: S3 West to North, S2 North to West
+
+      Checked 3 planned boards and 4 archived boards.
+      Planned boards that repeat exactly: 1
+      Planned boards that repeat only if cards from 2 to 9 are ignored: 0
+
+      """
+    expect run_command("tonight.pbn -a past.pbn -l 9 --fixed-suits")
+      == CommandResult { exit_code: 1, stdout }
+  })
+}
+
 test "the same high cards in another shape aren't a near repeat" with scenarios {
   with_tool(() => {
     write_file("tonight.pbn", pbn_text(1, [

@@ -232,6 +232,39 @@ test "a twin is known by where it really is, and may be named outright with any 
   })
 }
 
+test "a twin that's named outright is the one that's checked, and isn't passed over"
+    with scenarios {
+  with_tool(() => {
+    write_file("tonight.dup", concat([
+      "060810141719232930324042450407091112222536394348495201021315161824272831354144",
+      "\u{6}975\u{3}AJ95\u{4}QJ9\u{5}AQ9\u{6}J8643\u{3}63\u{4}52\u{5}J652\u{6}AK2\u{3}KQT4\u{4}AKT6\u{5}KT\u{6}QT\u{3}872\u{4}8743\u{5}8743YN1  0  2 ",
+      "051011131416263436404246480306070915182135373941475212172022252930313843444950",
+      "\u{6}T542\u{3}AQ2\u{4}75\u{5}AQ86\u{6}Q986\u{3}KT7\u{4}642\u{5}K72\u{6}3\u{3}J863\u{4}QJT3\u{5}JT54\u{6}AKJ7\u{3}954\u{4}AK98\u{5}93YN1  0  2 ",
+    ]))
+    write_file("past/may.txt", pbn_text(5, [
+      "N:JT.AQ984.953.K63 764.KJ32.J42.A72 Q9852.T.KQT6.Q54 AK3.765.A87.JT98",
+      "N:T542.AQ2.75.AQ86 Q986.KT7.642.K72 3.J863.QJT3.JT54 AKJ7.954.AK98.93",
+    ]))
+    write_file("past/may.lin", concat([
+      "qx|o1|md|3SQ9852HTDKQT6CQ54,SAK3H765DA87CJT98,SJTHAQ984D953CK63,|rh||ah|Board 1|sv|o|pg||\n",
+      "qx|o2|md|4S3HJ863DQJT3CJT54,SAKJ7H954DAK98C93,ST542HAQ2D75CAQ86,|rh||ah|Board 2|sv|o|pg||\n",
+    ]))
+    stdout = """
+      EXACT REPEATS: all 52 cards match
+
+      tonight.dup board 2 repeats past/may.txt board 6
+        exact: board 2 (record 2) is board 6 (line 5) unchanged
+
+      Checked 2 planned boards and 2 archived boards.
+      Left out 1 file with the same name and deals as another.
+      Planned boards that repeat exactly: 1
+
+      """
+    expect run_command("tonight.dup -a past -a past/may.txt")
+      == CommandResult { exit_code: 1, stdout }
+  })
+}
+
 test "files with no deals, or that can't be read, are never left out as twins" with scenarios {
   with_tool(() => {
     for ending in endings {
@@ -371,6 +404,67 @@ test "a deal is checked in the first twin that chooses it, and a twin with none 
 
       """
     expect run_command("next -a past.pbn --boards 1-4") == CommandResult { exit_code: 1, stdout }
+  })
+}
+
+test "a LIN file that's numbered from 2 leaves just one deal to its DUP twin" with scenarios {
+  with_tool(() => {
+    write_file("next/t.lin", concat([
+      "qx|o2|md|4S86HJTD86CAT87642,SQ72H9874DK72CKJ9,SAKJT53H6DJT54C53,|rh||ah|Board 2|sv|o|pg||\n",
+      "qx|o3|md|1S765HAT76DQ65CKQ2,SKQJ94HKQ9DA43C86,ST82HJ85432DKCT53,|rh||ah|Board 3|sv|o|pg||\n",
+      "qx|o4|md|2SAK9864H8DA52C873,SJ2HAK632DKT3CT64,SQ73HT9754DQJCQJ2,|rh||ah|Board 4|sv|o|pg||\n",
+      "qx|o5|md|3ST92H86DQ862CJ932,S65HAKJ7DK43CAKT4,SAKQ743HQ54DA7C85,|rh||ah|Board 5|sv|o|pg||\n",
+      "qx|o6|md|4S8763HT63DT8CKJ42,SK9HQ4DAKJ963CQ53,SQJ52HKJD754CAT87,|rh||ah|Board 6|sv|o|pg||\n",
+    ]))
+    write_file("next/t.dup", concat([
+      "010204051012223031363749510611141516232526272932384207091718333540444647485052",
+      "\u{6}AKJT53\u{3}6\u{4}JT54\u{5}53\u{6}94\u{3}AKQ532\u{4}AQ93\u{5}Q\u{6}86\u{3}JT\u{4}86\u{5}AT87642\u{6}Q72\u{3}9874\u{4}K72\u{5}KJ9YN1  0  5 ",
+      "050713172023242526284449510112303132333439404345475008091014182122293536414252",
+      "\u{6}T82\u{3}J85432\u{4}K\u{5}T53\u{6}A3\u{3}\u{4}JT9872\u{5}AJ974\u{6}765\u{3}AT76\u{4}Q65\u{5}KQ2\u{6}KQJ94\u{3}KQ9\u{4}A43\u{5}86YN1  0  5 ",
+      "030812181921232429304243520510161732333435374041454901020607091120273639464751",
+      "\u{6}Q73\u{3}T9754\u{4}QJ\u{5}QJ2\u{6}T5\u{3}QJ\u{4}98764\u{5}AK95\u{6}AK9864\u{3}8\u{4}A52\u{5}873\u{6}J2\u{3}AK632\u{4}KT3\u{5}T64YN1  0  5 ",
+      "010203081112162324273446490407181925263031323642474805061320222933353943455152",
+      "\u{6}AKQ743\u{3}Q54\u{4}A7\u{5}85\u{6}J8\u{3}T932\u{4}JT95\u{5}Q76\u{6}T92\u{3}86\u{4}Q862\u{5}J932\u{6}65\u{3}AKJ7\u{4}K43\u{5}AKT4YN1  0  5 ",
+      "030410131517343637404446470105111419202123262939454807080912182225313341435052",
+      "\u{6}QJ52\u{3}KJ\u{4}754\u{5}AT87\u{6}AT4\u{3}A98752\u{4}Q2\u{5}96\u{6}8763\u{3}T63\u{4}T8\u{5}KJ42\u{6}K9\u{3}Q4\u{4}AKJ963\u{5}Q53YN1  0  5 ",
+    ]))
+    write_file(
+      "next/t.bri",
+      [
+        "010204051012223031363749510611141516232526272932384207091718333540444647485052",
+        "050713172023242526284449510112303132333439404345475008091014182122293536414252",
+        "030812181921232429304243520510161732333435374041454901020607091120273639464751",
+        "010203081112162324273446490407181925263031323642474805061320222933353943455152",
+        "030410131517343637404446470105111419202123262939454807080912182225313341435052",
+      ]
+        .map(cards => cards.pad_end(110) + "\u{0}".repeat(18))
+        .join(""),
+    )
+    write_file("past.pbn", pbn_text(21, [
+      "N:AKJT53.6.JT54.53 94.AKQ532.AQ93.Q 86.JT.86.AT87642 Q72.9874.K72.KJ9",
+      "N:T82.J85432.K.T53 A3..JT9872.AJ974 765.AT76.Q65.KQ2 KQJ94.KQ9.A43.86",
+      "N:Q73.T9754.QJ.QJ2 T5.QJ.98764.AK95 AK9864.8.A52.873 J2.AK632.KT3.T64",
+      "N:AKQ743.Q54.A7.85 J8.T932.JT95.Q76 T92.86.Q862.J932 65.AKJ7.K43.AKT4",
+      "N:QJ52.KJ.754.AT87 AT4.A98752.Q2.96 8763.T63.T8.KJ42 K9.Q4.AKJ963.Q53",
+    ]))
+    stdout = """
+      EXACT REPEATS: all 52 cards match
+
+      next/t.dup board 4 repeats past.pbn board 24
+        exact: board 4 (record 4) is board 24 (line 11) unchanged
+
+      next/t.lin boards 2-4 repeat past.pbn boards 21-23, a run of 3
+        exact: board 2 (line 1) is board 21 (line 2) unchanged
+        exact: board 3 (line 2) is board 22 (line 5) unchanged
+        exact: board 4 (line 3) is board 23 (line 8) unchanged
+
+      Checked 4 planned boards and 5 archived boards.
+      Skipped 1 planned board not chosen by --boards.
+      Left out 1 file with the same name and deals as another.
+      Planned boards that repeat exactly: 4
+
+      """
+    expect run_command("next -a past.pbn --boards 2-4") == CommandResult { exit_code: 1, stdout }
   })
 }
 
