@@ -1,7 +1,7 @@
 // Decides which of a file's boards are checked. Both the counts and the boards that go on to the
 // search follow `Choice.role`.
 import ./board_range { BoardRange, is_chosen }
-import ./pbn { Board }
+import ./contents { Board }
 
 // A board is ceded if its deal is checked, or counted as skipped, in a twin.
 pub type Role = checked | skipped | ceded

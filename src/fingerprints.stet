@@ -3,7 +3,7 @@
 import masks
 import ./cards { Layout }
 import ./changes { Equivalence }
-import ./pbn { Board }
+import ./contents { Board }
 import ./standard_form { StandardForm, eight_forms, form_of, same_form_means_repeat, standard_form }
 
 // Among five million boards, about a dozen pairs share 40 bits by chance.

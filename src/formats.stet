@@ -1,18 +1,16 @@
 // The kinds of file that hold deals, which are told apart by their names' endings.
 import ./lin
-import ./pbn { Contents }
+import ./contents { Contents, Unit }
+import ./pbn
 import ./records
 
-// A deal is checked in the first of its twins, in this order, that chooses it. `unit` is what a
-// place in a file is counted in.
+// A deal is checked in the first of its twins, in this order, that chooses it.
 pub table Format | ending: Str | unit: Unit {
   pbn            | ".pbn"      | :line
   lin            | ".lin"      | :line
   dup            | ".dup"      | :record
   bri            | ".bri"      | :record
 }
-
-pub type Unit = line | record
 
 pub fn is_deal_file(name: Str) -> Bool { by_ending(name) is not none }
 

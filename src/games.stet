@@ -1,10 +1,11 @@
 // Finds the games in PBN text, and leaves their deals unparsed. A game is PBN's word for a board's
 // record, which ends at a blank line. The text's lone CRs must have been turned into LFs.
 import masks
+import ./contents { first_number }
 import ./syntax {
-  Snag, blanks, board_label, closed_size, comment_size, first_number, hides_deal, is_wide_tag,
-  line_ends, marks, name_letters, past_deal_name, past_escape, past_string, quoted_value,
-  string_size, value_in_quotes,
+  Snag, blanks, board_label, closed_size, comment_size, hides_deal, is_wide_tag, line_ends, marks,
+  name_letters, past_deal_name, past_escape, past_string, quoted_value, string_size,
+  value_in_quotes,
 }
 import ./pbn_rules {
   Entry, Number, OpenGame, OpenTag, begin, breaks_in, cut_ending, ending, ending_with, entries_from,

@@ -2,8 +2,8 @@
 import ./board_range { BoardRange }
 import ./changes { Equivalence }
 import ./choices { Choice, Counts }
+import ./contents { Board }
 import ./fingerprints { Fingerprint, Fingerprints, fingerprint_of, fingerprints_of }
-import ./pbn { Board }
 import ./repeats { Placed }
 import ./sieve { Sieve }
 import ./sources { FileId }
@@ -119,7 +119,7 @@ pub fn Kept.skip_stretch(edit self) { @ends.push(u32(@prints.size())) }
 pub fn Kept.shift(edit self, lines: Int, boards: Int) {
   for edit pick in @picked {
     pick.placed.position += boards
-    pick.placed.board.line += lines
+    pick.placed.board.location += lines
   }
 }
 

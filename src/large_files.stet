@@ -6,10 +6,11 @@
 import cores
 import io
 import ./choices { Choice }
+import ./contents { Board, Contents, Problem }
 import ./deal { Deal }
 import ./kept { Kept, Request }
 import ./parts { Haul, Part }
-import ./pbn { Board, Contents, Mark, Problem }
+import ./pbn { Mark }
 import ./pbn_rules { begin }
 import ./sources { FileId }
 import ./zero_bytes
@@ -184,7 +185,7 @@ fn put_together(file: FileId, take pieces: List<Piece>, edit attempts: [Attempt?
     for edit mark in read.marks { mark.line += line_shift }
     haul.parts.push(Part { span: :piece(file, position, take read.marks), kept: take read.kept })
     position += read.boards
-    for edit problem in read.problems { problem.line += line_shift }
+    for edit problem in read.problems { problem.location += line_shift }
     problems.append(take read.problems)
     zero_line = zero_line else read.zero_line.map(line => line + line_shift)
   }
@@ -194,7 +195,7 @@ fn put_together(file: FileId, take pieces: List<Piece>, edit attempts: [Attempt?
   }
 
   if position == 0 and problems.is_empty() { haul.flaws.push((file, :no_deals)) }
-  for problem in take problems { haul.flaws.push((file, :at_line(problem))) }
+  for problem in take problems { haul.flaws.push((file, :problem(problem))) }
   haul
 }
 

@@ -40,7 +40,7 @@ test "a file's parts have what the plain reader finds, however it's divided" (se
   if expected == Contents {} {
     expect flaws == [:no_deals]
   } else {
-    expect flaws == expected.problems.map(problem => parts.Flaw.at_line(problem))
+    expect flaws == expected.problems.map(problem => parts.Flaw.problem(problem))
   }
 }
 

@@ -1,10 +1,9 @@
 // Reads the boards in a LIN file, which is made of `key|value|` pairs. Only three keys matter here.
 // The other values are passed over as bytes, so a file can be in UTF-8 or in Latin-1.
+import ./contents { Board, Contents, Problem, first_number }
 import ./deal { Deal }
 import ./lin_notation
 import ./lone_crs
-import ./pbn { Board, Contents, Problem }
-import ./syntax { first_number }
 
 const spaces = ascii_set_where(c => c.is_space())
 
@@ -130,9 +129,9 @@ fn Collector.add(edit self, game: Game) {
 
   // A match has the deal again for each room that played the board.
   if is_same_board and earlier_deal == deal { return }
-  @contents.boards.push(Board { number, line: game.line, deal })
+  @contents.boards.push(Board { number, location: game.line, deal })
 }
 
 fn Collector.refuse(edit self, line: Int, take message: Text) {
-  @contents.problems.push(Problem { line, message })
+  @contents.problems.push(Problem { location: line, message })
 }

@@ -8,7 +8,7 @@ const md: Str = "md|3SAKQHJT9D876C5432,SJT9H876D5432CAKQ,S876H5432DAKQCJT9,|"
 fn numbers(text: Str) -> List<Int> { parse_file(text).boards.map(board => board.number) }
 
 fn complaints(text: [u8]) -> List<Text> {
-  parse_file(text).problems.map(problem => "{problem.line}: {problem.message}")
+  parse_file(text).problems.map(problem => "{problem.location}: {problem.message}")
 }
 
 test "a deal is numbered by its own qx, else by a later heading, else by the one before" {
@@ -26,7 +26,7 @@ test "deals in a row with one number and the same cards are one board" {
 
 test "a key may be in either case, among white space, and after a byte order mark" {
   found = parse_file("\u{feff} \r\nQX |o3|nt|two\nlines|\n\t Md\n{md[2..]}\r\n\n")
-  expect found.boards.map(board => (board.number, board.line)) == [(3, 4)]
+  expect found.boards.map(board => (board.number, board.location)) == [(3, 4)]
   expect found.problems == []
 }
 
@@ -112,8 +112,8 @@ test "any pairs give the plain version's boards and problems" (seed: u64) {
 
   found = parse_file(text)
   (boards, problems) = plain_reading(meant, lines)
-  expect found.boards.map(board => (board.number, board.line, board.deal.layout)) == boards
-  expect found.problems.map(problem => problem.line) == problems
+  expect found.boards.map(board => (board.number, board.location, board.deal.layout)) == boards
+  expect found.problems.map(problem => problem.location) == problems
 }
 
 test "a bar that's lost or added anywhere is a problem" {

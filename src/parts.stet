@@ -1,8 +1,9 @@
 // What reading a listing leaves: a part for each core's turn, and the files' flaws.
 import ./board_range { BoardRange }
 import ./choices { Choice }
+import ./contents { Contents, Problem }
 import ./kept { Kept, Request }
-import ./pbn { Contents, Mark }
+import ./pbn { Mark }
 import ./sources { FileId }
 
 // Where a part's boards are from.
@@ -16,7 +17,7 @@ pub type Span =
 
 pub data Part { span: Span, kept: Kept = Kept {} }
 
-pub type Flaw = unreadable(Text) | no_deals | at_line(pbn.Problem)
+pub type Flaw = unreadable(Text) | no_deals | problem(Problem)
 
 // All that was read of some files. `left_out` counts the twins that aren't in any part.
 pub data Haul { parts: List<Part> = [], flaws: List<(FileId, Flaw)> = [], left_out: Int = 0 }
@@ -50,7 +51,7 @@ pub fn Haul.add_file(
   claim (old @flaws).is_prefix_of(@flaws)
 
   if contents.boards.is_empty() and contents.problems.is_empty() { @flaws.push((file, :no_deals)) }
-  for problem in contents.problems { @flaws.push((file, :at_line(problem))) }
+  for problem in contents.problems { @flaws.push((file, :problem(problem))) }
   part.kept.add_stretch(file, 0, contents.boards, part.span.choice(request.range), request)
 }
 

@@ -1,29 +1,16 @@
 // Reads the boards in a file of Portable Bridge Notation. Only the Board and Deal tags matter here.
 // The rest is passed over as bytes, so a file can be in UTF-8 or in Latin-1.
+import ./contents { Board, Contents, Problem }
 import ./deal { Deal }
 import ./games { Game, Games }
 import ./lone_crs
 import ./notation
-import ./pbn_rules { Reading, Seen, after, after_all, begin, entries_from, fresh, reading_of }
+import ./pbn_rules {
+  Reading, after, after_all, agree, begin, entries_from, fresh, reading_of, seen,
+}
 import ./plain_pbn
 import ./tidy_deals
 import ./zero_bytes
-
-// `line` is where the deal is. Here and in a Problem, it counts records if the file has those.
-pub data Board { number: Int, line: Int, deal: Deal }
-
-// Something that couldn't be read, and so wasn't checked.
-pub data Problem { line: Int, message: Text }
-
-pub data Contents { boards: List<Board> = [], problems: List<Problem> = [] }
-
-pub spec fn Board.seen(self) -> Seen { Seen { number: @number, line: @line, deal: @deal.layout } }
-
-// These are the reading's boards, and there's a problem for each line that it couldn't read.
-pub spec fn Contents.are(self, reading: Reading) -> Bool {
-  @boards.map(board => board.seen()) == reading.boards
-    and @problems.map(problem => problem.line) == reading.problems
-}
 
 // A place between two games, with all that's needed to read on from there. The default is a file's
 // start.
@@ -40,19 +27,19 @@ pub spec fn Mark.reading(self, rest: [u8]) -> Reading {
 }
 
 // Reading from `start` gives these contents, and then whatever reading from `end` gives.
-pub spec fn Contents.lie_between(self, start: Mark, end: Mark, rest: [u8]) -> Bool {
+pub spec fn lie_between(contents: Contents, start: Mark, end: Mark, rest: [u8]) -> Bool {
   if not (0 <= end.at - start.at <= rest.size) { return false }
   (all, later) = (start.reading(rest), end.reading(rest[end.at - start.at..]))
-  all.boards == @boards.map(board => board.seen()) + later.boards
-    and all.problems == @problems.map(problem => problem.line) + later.problems
+  all.boards == contents.boards.map(board => seen(board)) + later.boards
+    and all.problems == contents.problems.map(problem => problem.location) + later.problems
 }
 
 type Collector { contents: Contents = Contents {}, last_number: Int, last_deal: Deal? }
 
 spec fn Collector.reading(self) -> Reading {
   Reading {
-    boards: @contents.boards.map(board => board.seen()),
-    problems: @contents.problems.map(problem => problem.line),
+    boards: @contents.boards.map(board => seen(board)),
+    problems: @contents.problems.map(problem => problem.location),
     last_number: @last_number,
     last_deal: @last_deal?.layout,
   }
@@ -79,7 +66,7 @@ pub fn parse_file(bytes: [u8]) -> Contents {
 }
 
 fn parse_games(bytes: [u8]) -> Contents {
-  claim result.are(reading_of(bytes))
+  claim agree(result, reading_of(bytes))
 
   // Beside that, this says that the problems are worded alike, and that this reader doesn't panic.
   tested claim same as plain_pbn.plain_parse_games
@@ -93,7 +80,8 @@ fn parse_games(bytes: [u8]) -> Contents {
 pub proof fn readers_agree(bytes: [u8]) {
   claim if parse_games(bytes) returns fast and plain_pbn.plain_parse_games(bytes) returns plain {
     fast.boards == plain.boards
-      and fast.problems.map(problem => problem.line) == plain.problems.map(problem => problem.line)
+      and fast.problems.map(problem => problem.location)
+        == plain.problems.map(problem => problem.location)
   }
 }
 
@@ -109,7 +97,7 @@ pub fn parse_stretch(bytes: [u8], start: Mark, until: Size, ends_file: Bool) -> 
 
   // So however a file is cut into stretches, they add up to what it has when it's read whole.
   claim every rest: List<u8> {
-    if begin(bytes, rest, ends_file) { result.0.lie_between(start, result.1, rest) }
+    if begin(bytes, rest, ends_file) { lie_between(result.0, start, result.1, rest) }
   }
 
   settled = if ends_file { bytes } else { lone_crs.settled(bytes) }
@@ -121,7 +109,7 @@ pub fn parse_stretch(bytes: [u8], start: Mark, until: Size, ends_file: Bool) -> 
   spec (before, entries) =
     (fresh(start.last_number, start.last_deal?.layout), found.entries() + found.last_entry())
   prove every rest: List<u8> {
-    if begin(bytes, rest, ends_file) { contents.lie_between(start, end, rest) }
+    if begin(bytes, rest, ends_file) { lie_between(contents, start, end, rest) }
   } by {
     // The window, and what follows the stretch, have the line ends that they have in the whole.
     if not ends_file { lone_crs.start_is_alike(settled, rest) }
@@ -171,7 +159,7 @@ fn Collector.refuse(edit self, line: Int, take message: Text) {
   claim @reading()
     == Reading { ..(old self).reading(), problems: (old self).reading().problems + [line] }
 
-  @contents.problems.push(Problem { line, message })
+  @contents.problems.push(Problem { location: line, message })
 }
 
 inline fn Collector.add(edit self, game: Game, value: [u8], tidy: Deal?) {
@@ -194,7 +182,7 @@ inline fn Collector.add(edit self, game: Game, value: [u8], tidy: Deal?) {
   // A file of results can have a game for each table that played the board.
   if is_same_board and @last_deal == deal { return }
   @last_deal = deal
-  @contents.boards.push(Board { number, line: game.line, deal })
+  @contents.boards.push(Board { number, location: game.line, deal })
 }
 
 // Returns the deal of the game that's being added, or else records what's wrong with it.

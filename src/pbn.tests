@@ -8,8 +8,8 @@ import ./samples { deal_tag }
 // Returns each board's number and line, and then each problem.
 pub fn outline(text: [u8]) -> Text {
   contents = parse_file(text)
-  boards = contents.boards.map(board => "{board.number}@{board.line}")
-  (boards + contents.problems.map(problem => "{problem.line}: {problem.message}")).join(", ")
+  boards = contents.boards.map(board => "{board.number}@{board.location}")
+  (boards + contents.problems.map(problem => "{problem.location}: {problem.message}")).join(", ")
 }
 
 test "a dealing program's export" {

@@ -1,6 +1,7 @@
 // What a PBN file says, as rules for claims to use. Nothing here is built. The plain reader and the
 // fast one are both proved to follow them.
 import ./cards { Layout }
+import ./contents { Board, Contents }
 import ./lone_crs
 import ./notation
 import ./syntax {
@@ -186,6 +187,16 @@ pub spec data Reading {
   problems: List<Int>,
   last_number: Int,
   last_deal: Layout?,
+}
+
+pub spec fn seen(board: Board) -> Seen {
+  Seen { number: board.number, line: board.location, deal: board.deal.layout }
+}
+
+// These are the reading's boards, and there's a problem for each line that it couldn't read.
+pub spec fn agree(contents: Contents, reading: Reading) -> Bool {
+  contents.boards.map(board => seen(board)) == reading.boards
+    and contents.problems.map(problem => problem.location) == reading.problems
 }
 
 pub spec fn fresh(last_number: Int, last_deal: Layout?) -> Reading {

@@ -1,16 +1,16 @@
 // The plain reader of a file, which says what pbn.stet's has to return. It goes from one mark to
 // the next, and parses each deal as it comes to it.
+import ./contents { Board, Contents, Problem, first_number }
 import ./deal { Deal }
 import ./lone_crs
 import ./notation
-import ./pbn { Board, Contents, Problem }
 import ./pbn_rules {
-  Entry, OpenGame, OpenTag, Reading, after, after_all, cut_ending, ending, ending_with, fresh,
-  reading_of, scan, step,
+  Entry, OpenGame, OpenTag, Reading, after, after_all, agree, cut_ending, ending, ending_with,
+  fresh, reading_of, scan, seen, step,
 }
 import ./syntax {
-  Snag, blanks, board_label, comment_size, first_number, hides_deal, is_wide_tag, line_ends, marks,
-  name_letters, past_deal_name, past_escape, past_string, quoted_value, tag_ends,
+  Snag, blanks, board_label, comment_size, hides_deal, is_wide_tag, line_ends, marks, name_letters,
+  past_deal_name, past_escape, past_string, quoted_value, tag_ends,
 }
 import ./zero_bytes
 
@@ -33,8 +33,8 @@ spec fn Game.open(self) -> OpenGame { OpenGame { board: open_tag(@board), deal: 
 
 spec fn Collector.reading(self) -> Reading {
   Reading {
-    boards: @contents.boards.map(board => board.seen()),
-    problems: @contents.problems.map(problem => problem.line),
+    boards: @contents.boards.map(board => seen(board)),
+    problems: @contents.problems.map(problem => problem.location),
     last_number: @last_number,
     last_deal: @last_deal?.layout,
   }
@@ -51,7 +51,7 @@ pub fn plain_parse_file(bytes: [u8]) -> Contents {
 }
 
 pub fn plain_parse_games(bytes: [u8]) -> Contents {
-  claim result.are(reading_of(bytes))
+  claim agree(result, reading_of(bytes))
 
   changed = lone_crs.replaced(bytes)
   file: [u8] = changed else bytes
@@ -147,7 +147,7 @@ fn Collector.refuse(edit self, line: Int, take message: Text) {
   claim @reading()
     == Reading { ..(old self).reading(), problems: (old self).reading().problems + [line] }
 
-  @contents.problems.push(Problem { line, message })
+  @contents.problems.push(Problem { location: line, message })
 }
 
 fn Collector.halt(edit self, game: Game, line: Int, snag: Snag) {
@@ -202,7 +202,7 @@ fn Collector.add(edit self, game: Game) {
 
   // A file of results can have a game for each table that played the board.
   if is_same_board and earlier_deal == deal { return }
-  @contents.boards.push(Board { number, line: tag.line, deal })
+  @contents.boards.push(Board { number, location: tag.line, deal })
 }
 
 // In PBN, "#" stands for the value in the game before.

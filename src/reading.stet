@@ -2,12 +2,12 @@
 import cores
 import io
 import ./changes { Equivalence }
+import ./contents { Board }
 import ./formats { Format }
 import ./kept { Kept, Picked, Request }
 import ./large_files { LargeFile }
 import ./namesakes
 import ./parts { Haul, Part }
-import ./pbn { Board }
 import ./repeats { Placed }
 import ./sources { Batch, FileId, Listing, Source }
 import ./twins { Namesake }

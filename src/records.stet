@@ -2,9 +2,9 @@
 // A record begins with North's, East's and South's cards, as two digits each.
 import ./cards { Card, Layout, Seat, Suit }
 import ./changes { owner_at }
+import ./contents { Board, Contents, Problem }
 import ./deal { Deal }
 import ./dealing { Held }
-import ./pbn { Board, Contents, Problem }
 
 const written_cards = 39
 
@@ -51,18 +51,18 @@ spec fn spells(record: [u8], layout: Layout) -> Bool {
 
 spec fn accounts_for(contents: Contents, number: Int) -> Bool {
   contents.boards.any(board => board.number == number)
-    or contents.problems.any(problem => problem.line == number)
+    or contents.problems.any(problem => problem.location == number)
 }
 
 // The board is that of the record with its number, which is whole.
 spec fn is_read_from(board: Board, bytes: [u8], size: Int) -> Bool {
   start = (board.number - 1) * size
-  board.line == board.number
+  board.location == board.number
     and 0 <= start <= start + size <= bytes.size
     and spells(bytes[start..start + size], board.deal.layout)
 }
 
-// A record's number is its board's, and stands in for a line too.
+// A record's number is its board's too.
 pub fn parse_file(bytes: [u8], size: RecordSize) -> Contents {
   // Each record, even a short last one, is a board or a problem under its own number.
   claim result.boards.size + result.problems.size == bytes.size.ceil_div(size)
@@ -75,11 +75,11 @@ pub fn parse_file(bytes: [u8], size: RecordSize) -> Contents {
 
     (number, record) = (at + 1, bytes[at * size..].first_items(size))
     deal = parse_record(record, size) catch e {
-      contents.problems.push(Problem { line: number, message: "{e}" })
+      contents.problems.push(Problem { location: number, message: "{e}" })
       continue
     }
 
-    contents.boards.push(Board { number, line: number, deal })
+    contents.boards.push(Board { number, location: number, deal })
   }
 
   contents

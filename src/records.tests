@@ -6,14 +6,14 @@ import ./samples
 const sample: Str = "020812212631323840434451520104061719222428363739454703101113151620253034424849"
 
 fn complaints(bytes: [u8]) -> List<Text> {
-  parse_file(bytes, 128).problems.map(problem => "{problem.line}: {problem.message}")
+  parse_file(bytes, 128).problems.map(problem => "{problem.location}: {problem.message}")
 }
 
 test "a record's cards are numbered down from the spade ace, and West holds the rest" {
   deal =
     notation.parse_deal("N:K73.72.T93.AJT32 AJ9.J964.K542.97 Q542.KQ83.J7.Q65 T86.AT5.AQ86.K84")
   expect parse_file(sample.pad_end(128), 128)
-    == Contents { boards: [Board { number: 1, line: 1, deal }] }
+    == Contents { boards: [Board { number: 1, location: 1, deal }] }
 }
 
 test "a refusal says what's wrong" {
@@ -55,6 +55,6 @@ test "each record is its own board or one problem, and the others keep their num
   }
 
   found = parse_file(bytes, size)
-  expect found.boards.map(board => (board.number, board.line, board.deal.layout)) == boards
-  expect found.problems.map(problem => problem.line) == problems
+  expect found.boards.map(board => (board.number, board.location, board.deal.layout)) == boards
+  expect found.problems.map(problem => problem.location) == problems
 }

@@ -1,8 +1,8 @@
 // Indexes the planned boards by their standard forms, and looks earlier boards up among them.
 import ./cards { Layout }
 import ./changes { Change, Equivalence }
+import ./contents { Board }
 import ./links { Link }
-import ./pbn { Board }
 import ./standard_form { StandardForm, form_of, same_form_means_repeat, standard_form }
 
 // A board, and its position among all those of its file.

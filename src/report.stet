@@ -1,8 +1,9 @@
 // Words the findings for the director.
 import ./cards { Seat, Suit, rank_letters }
 import ./changes { LowRanks }
+import ./contents { Unit }
 import ./findings { Finding }
-import ./formats { Unit }
+import ./formats
 import ./links { Closeness }
 import ./repeats { BoardSet, Repeat }
 
@@ -81,9 +82,8 @@ fn describe_pair(repeat: Repeat, planned_unit: Unit, earlier_unit: Unit) -> Text
   (planned, earlier) = (repeat.planned.board, repeat.earlier.board)
   steps = connecting_steps(repeat)
   ending = if steps.is_empty() { "unchanged" } else { "with these changes" }
-  var text =
-    "  {repeat.link.closeness.name}: board {planned.number} ({planned_unit.name} {planned.line})"
-      + " is board {earlier.number} ({earlier_unit.name} {earlier.line}) {ending}\n"
+  var text = "  {repeat.link.closeness.name}: board {planned.number} ({planned_unit.name} {planned.location})"
+    + " is board {earlier.number} ({earlier_unit.name} {earlier.location}) {ending}\n"
   for step in steps { text.add("    {step}\n") }
   text
 }

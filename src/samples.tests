@@ -2,11 +2,11 @@
 import random
 import ./cards { Layout }
 import ./changes { Equivalence }
+import ./contents { Board }
 import ./deal { Deal }
 import ./kept { Goal, Request }
 import ./model { PlainDeal, PlainRules }
 import ./notation
-import ./pbn { Board }
 import ./repeats { Placed }
 
 pub const exact_only = Equivalence { rotates_seats: true, exchanges_suits: true, low_ranks: 0 }
@@ -23,7 +23,7 @@ pub fn packed(plain: PlainDeal) -> Layout { checked(plain).layout }
 pub fn boards(deals: [PlainDeal]) -> List<Placed> {
   List.filled_by(deals.size, at => Placed {
     position: at,
-    board: Board { number: at + 1, line: at + 1, deal: checked(deals[at]) },
+    board: Board { number: at + 1, location: at + 1, deal: checked(deals[at]) },
   })
 }
 

@@ -207,9 +207,9 @@ fn describe(flaw: Flaw, name: Str) -> Text {
   match flaw {
     :unreadable(message) => message
     :no_deals => "{name}: no {format.name.upper_ascii()} deals in this file"
-    :at_line(problem) => match format.unit {
-      :line => "{name}:{problem.line}: {problem.message}"
-      :record => "{name}: record {problem.line}: {problem.message}"
+    :problem(problem) => match format.unit {
+      :line => "{name}:{problem.location}: {problem.message}"
+      :record => "{name}: record {problem.location}: {problem.message}"
     }
   }
 }

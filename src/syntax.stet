@@ -145,9 +145,3 @@ pub fn board_label(text: [u8], at: Int) -> [u8] {
 
   quoted_value(text, at) else text[at..].cut_in(label_ends).0
 }
-
-// Numbers a board by its label, here and in LIN. One that's too large for a u32 counts as none.
-pub fn first_number(label: [u8]) -> u32? {
-  start = try label.find_in(digits)
-  u32.of(try label[start..label.skip(start, digits)].parse_digits(10))
-}

@@ -2,8 +2,8 @@
 // in which of those each deal is checked.
 import ./board_range { BoardRange, is_chosen }
 import ./choices { Choice, Role }
+import ./contents { Board, Contents }
 import ./formats { Format }
-import ./pbn { Board, Contents }
 import ./sources { FileId }
 
 pub data Namesake { id: FileId, format: Format, contents: Contents }

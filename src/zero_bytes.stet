@@ -1,7 +1,7 @@
 // A crash can leave zero bytes in place of a PBN file's games. They're looked for apart from the
 // games, since they count anywhere, even in a comment or a string.
+import ./contents { Problem }
 import ./lone_crs
-import ./pbn { Problem }
 import ./syntax { Snag }
 
 // Takes text that begins on `first_line`, and returns the line of its first zero byte.
@@ -18,9 +18,9 @@ pub fn find(text: [u8], first_line: Int) -> Int? {
 pub fn problem_at(line: Int, others: [Problem]) -> Problem? {
   claim result is not none or not others.is_empty()
 
-  if others.any(other => other.line == line or other.message == Snag.wide_text.message) {
+  if others.any(other => other.location == line or other.message == Snag.wide_text.message) {
     return none
   }
 
-  Problem { line, message: "this line has a zero byte, so the file may be damaged" }
+  Problem { location: line, message: "this line has a zero byte, so the file may be damaged" }
 }

@@ -3,9 +3,10 @@
 import random
 import server/scenarios { CommandResult, run_command, write_file }
 import ../cards { Layout }
+import ../contents { Contents }
 import ../main { with_tool }
 import ../model { shuffled_deal }
-import ../pbn { Contents, outline, parse_file }
+import ../pbn { outline, parse_file }
 import ../samples { deal_tag, export_of }
 import ./deal_files { pbn_text }
 
@@ -246,7 +247,9 @@ test "a file that's cut short never hides the deals of one that's added to it" (
 
 // A CR that has lost its LF still ends a line.
 fn problems_on_last_line_of(start: [u8], line_end: Str, contents: Contents) -> Int {
-  contents.problems.count(problem => problem.line == 1 + start.count(byte => byte == line_end[0]))
+  contents.problems.count(
+    problem => problem.location == 1 + start.count(byte => byte == line_end[0])
+  )
 }
 
 // Whether each deal that's still written out like this is among the boards.
@@ -420,15 +423,15 @@ test "a quote that's lost or added before a deal never hides it in silence" (see
 
   // The second deal is a board or one problem.
   line = 1 + end.size
-  is_read = contents.boards.any(board => board.line == line)
+  is_read = contents.boards.any(board => board.location == line)
 
   // A quote in the middle of "Dealer" makes another Deal tag, which is a problem of its own.
   problems = Int(not is_read) + Int(before.contains("[Deal\""))
-  expect contents.problems.map(problem => problem.line) == List.filled(problems, line)
+  expect contents.problems.map(problem => problem.location) == List.filled(problems, line)
 
   // The others keep their numbers, unless it's a board that has lost its own tag to the quote.
   takes_next_tag = is_read and end == "\n" and not outline(before).contains("has no Deal tag")
-  expect contents.boards.filter(board => board.line != line).map(board => board.number)
+  expect contents.boards.filter(board => board.location != line).map(board => board.number)
     == if takes_next_tag { [1, 9, 10] } else { [1, 7, 9] }
 }
 
