@@ -1,19 +1,19 @@
 // Compares every set of boards with the plan, on all cores.
 import parallel
-import ./repeats { BoardSet, Placed, Plan, Repeat, has_pair }
+import ./repeats { BoardSet, Placed, Plan, Repeat, ShownFile, has_pair }
 import ./runs { Run }
 
-pub data Finding { earlier_name: Text, run: Run }
+pub data Finding { earlier_file: ShownFile, run: Run }
 
 spec fn reports(
   findings: [Finding],
-  earlier_name: Str,
+  earlier_file: ShownFile,
   earlier: Placed,
   set: Int,
   planned: Placed,
 ) -> Bool {
   any finding in findings {
-    finding.earlier_name == earlier_name and has_pair(finding.run.repeats, earlier, set, planned)
+    finding.earlier_file == earlier_file and has_pair(finding.run.repeats, earlier, set, planned)
   }
 }
 
@@ -23,7 +23,7 @@ spec fn cover_archived(findings: [Finding], plan: Plan, past: BoardSet) -> Bool 
     every set, upcoming in plan.sets {
       every planned in upcoming.boards {
         if plan.equivalence.is_repeat(earlier.layout(), planned.layout()) {
-          reports(findings, past.name, earlier, set, planned)
+          reports(findings, past.file, earlier, set, planned)
         }
       }
     }
@@ -39,7 +39,7 @@ spec fn cover_planned(findings: [Finding], plan: Plan, own: Int) -> Bool {
       every later, planned in upcoming.boards {
         if (own, index) < (set, later)
             and plan.equivalence.is_repeat(earlier.layout(), planned.layout()) {
-          reports(findings, plan.sets[own].name, earlier, set, planned)
+          reports(findings, plan.sets[own].file, earlier, set, planned)
         }
       }
     }
@@ -122,20 +122,20 @@ fn findings_at(plan: Plan, archived: [BoardSet], at: Int) -> List<Finding> {
   }
 
   if archived.get(at) is some(set) {
-    return findings_in(set.name, plan.repeats_of_archived(set.boards))
+    return findings_in(set.file, plan.repeats_of_archived(set.boards))
   }
 
   own = at - archived.size
-  findings_in(plan.sets[own].name, plan.repeats_of_planned(own))
+  findings_in(plan.sets[own].file, plan.repeats_of_planned(own))
 }
 
-fn findings_in(earlier_name: Str, take found: List<Repeat>) -> List<Finding> {
+fn findings_in(earlier_file: ShownFile, take found: List<Repeat>) -> List<Finding> {
   claim every finding in result {
     every repeat in finding.run.repeats { (old found).has(repeat) }
   }
 
   claim every repeat in old found {
-    reports(result, earlier_name, repeat.earlier, repeat.planned_set, repeat.planned)
+    reports(result, earlier_file, repeat.earlier, repeat.planned_set, repeat.planned)
   }
 
   all_runs = runs.find_runs(found)
@@ -143,5 +143,5 @@ fn findings_in(earlier_name: Str, take found: List<Repeat>) -> List<Finding> {
     every repeat in run.repeats { all_runs.flat_map(each => each.repeats).has(repeat) }
   }
 
-  all_runs.map(run => Finding { earlier_name, run })
+  all_runs.map(run => Finding { earlier_file, run })
 }

@@ -1,44 +1,33 @@
 // Finds the files that could be twins, going by their names alone.
 import cores
 import io
-import ./formats { Format }
-import ./sources { Batch, FileId, Listing, Source }
+import ./sources { FileId, Files, Listing, Source }
 
 // Returns the groups of files that are in one folder, have the same name before the ending, and
 // aren't all in one format.
 pub fn find(listing: Listing) -> List<List<FileId>> {
   // This spares an archive of PBN alone from looking up any paths.
-  if listing.batches.all(batch => is_all_pbn(batch)) { return [] }
+  if listing.batches.all(batch => batch.formats.all(format => format is :pbn)) { return [] }
 
-  var groups = Map<Text, List<(FileId, Format)>>()
-  for batch, files in cores.map(listing.batches, batch => stems_and_formats(batch)) {
-    for index, (stem, format) in files {
-      groups.get_or_insert(stem, []).push((FileId { batch, index }, format))
-    }
+  var groups = Map<Text, List<FileId>>()
+  for batch, stems in cores.map(listing.batches, batch => stems_of(batch.files)) {
+    for index, stem in stems { groups.get_or_insert(stem, []).push(FileId { batch, index }) }
   }
 
-  groups.filter_map((_, group) => if group.any(((_, format)) => format != group[0].1) {
-    group.map(((file, _)) => file)
-  } else {
-    none
-  })
+  groups.filter_map((_, group) => if is_mixed(group, listing) { group } else { none })
 }
 
-fn is_all_pbn(batch: Batch) -> Bool {
-  match batch {
-    :lone(source) => formats.of(source.name) is :pbn
-    :in_folder(_, names) => names.split('/').all(name => formats.of(name) is :pbn)
-  }
+fn is_mixed(group: [FileId], listing: Listing) -> Bool {
+  group.any(file => listing.format(file) != listing.format(group[0]))
 }
 
 // A file's stem is its real path, without the ending.
-fn stems_and_formats(batch: Batch) -> List<(Text, Format)> {
-  match batch {
-    :lone(source) => [(without_ending(real_path(source)), formats.of(source.name))]
+fn stems_of(files: Files) -> List<Text> {
+  match files {
+    :lone(source) => [without_ending(real_path(source))]
     :in_folder(folder, names) => {
       above = real_path(folder)
-      names.split('/')
-        .map(name => (without_ending("{above.trim_suffix("/")}/{name}"), formats.of(name)))
+      names.split('/').map(name => without_ending("{above.trim_suffix("/")}/{name}"))
     }
   }
 }

@@ -86,7 +86,7 @@ fn read_namesakes(listing: Listing, group: [FileId], request: Request) -> Haul {
       continue
     }
 
-    format = formats.of(source.name)
+    format = listing.format(id)
     files.push(Namesake { id, format, contents: format.parse_file(bytes) })
   }
 
@@ -119,21 +119,22 @@ fn read_batch(
 ) -> (Haul, List<LargeFile>) {
   first = FileId { batch: number, index: 0 }
   var haul = Haul {}, part = Part { span: :files(first) }, large = List<LargeFile>()
-  match batch {
+  match batch.files {
     :lone(_) if in_groups.has(first) => part.kept.skip_stretch()
-    :lone(source) => read_file(edit haul, edit part, edit large, first, source, request)
+    :lone(source) =>
+      read_file(edit haul, edit part, edit large, first, source, batch.formats[0], request)
     :in_folder(folder, names) => {
       // A name is quicker to find in an open folder, but its whole path gives the right message.
       opened = some(io.Folder.open_to_read(folder.path)) catch _ { none }
       for index, name in names.split('/').list() {
-        file = FileId { batch: number, index }
+        (file, format) = (FileId { batch: number, index }, batch.formats[index])
         if in_groups.has(file) {
           part.kept.skip_stretch()
         } else if opened is some(open)
             and (some(open.read(name, largest_small_file)) catch _ { none }) is some(bytes) {
-          haul.add_file(edit part, file, formats.of(name).parse_file(bytes), request)
+          haul.add_file(edit part, file, format.parse_file(bytes), request)
         } else {
-          read_file(edit haul, edit part, edit large, file, folder.below(name), request)
+          read_file(edit haul, edit part, edit large, file, folder.below(name), format, request)
         }
       }
     }
@@ -149,9 +150,10 @@ fn read_file(
   edit large: List<LargeFile>,
   id: FileId,
   source: Source,
+  format: Format,
   request: Request,
 ) {
-  (path, format) = (source.path, formats.of(source.name))
+  path = source.path
   if format is :pbn
       and (io.stat(path) catch _ { none }) is some(details)
       and details.kind is :file
@@ -202,7 +204,7 @@ pub fn recall(listing: Listing, part: Part, wanted: [Int], request: Request) -> 
         stretch => {
           file = FileId { ..first, index: first.index + stretch }
           source = listing.source(file)
-          (file, 0, formats.of(source.name).parse_file(io.read(source.path)).boards)
+          (file, 0, listing.format(file).parse_file(io.read(source.path)).boards)
         },
       )
       :piece(file, first_position, marks) => {

@@ -9,7 +9,7 @@ with Fs, Disk, FileInfo, FileControl = FakeDisk.new()
 
 fn saved(text: [u8]) -> Listing {
   Fs.files["deals"] = copy text
-  Listing { batches: [:lone(Source { name: "deals", path: "deals" })] }
+  Listing { batches: [Batch(:lone(Source { name: "deals", path: "deals" }))] }
 }
 
 fn plain_boards(text: [u8]) -> List<Placed> {
@@ -80,7 +80,9 @@ test "boards are recalled from their own files, among large and missing ones in 
     if not text.is_empty() { Fs.files["new/{index}"] = text }
   }
 
-  listing = Listing { batches: [:in_folder(Source { name: "new", path: "new" }, "0/1/2/3/4")] }
+  listing = Listing {
+    batches: [Batch(:in_folder(Source { name: "new", path: "new" }, "0/1/2/3/4"))],
+  }
 
   // If their windows can't be read, both large files are read whole.
   for _ in 0..each(0, 4) { Disk.read_at_yielding.answer_next(:failed(:busy)) }

@@ -1,15 +1,18 @@
 // Indexes the planned boards by their standard forms, and looks earlier boards up among them.
 import ./cards { Layout }
 import ./changes { Change, Equivalence }
-import ./contents { Board }
+import ./contents { Board, Unit }
 import ./links { Link }
 import ./standard_form { StandardForm, form_of, same_form_means_repeat, standard_form }
 
 // A board, and its position among all those of its file.
 pub data Placed { position: Int, board: Board }
 
+// A file as the report shows it. Its name has been made safe for printing.
+pub data ShownFile { name: Text, unit: Unit }
+
 // Some of a file's boards, in order.
-pub data BoardSet { name: Text, boards: List<Placed> }
+pub data BoardSet { file: ShownFile, boards: List<Placed> }
 
 // `planned_set` is a position in the plan's sets.
 pub data Repeat { planned_set: Int, planned: Placed, earlier: Placed, link: Link }

@@ -33,7 +33,7 @@ fn compare_every_pair(
 }
 
 fn plan_of(planned: [List<PlainDeal>], equivalence: Equivalence) -> Plan {
-  Plan(planned.map(deals => BoardSet { name: "", boards: samples.boards(deals) }), equivalence)
+  Plan(planned.map(deals => samples.board_set("", samples.boards(deals))), equivalence)
 }
 
 test "an archive's repeats are those that comparing every pair finds" (

@@ -3,7 +3,6 @@ import ./cards { Seat, Suit, rank_letters }
 import ./changes { LowRanks }
 import ./contents { Unit }
 import ./findings { Finding }
-import ./formats
 import ./links { Closeness }
 import ./repeats { BoardSet, Repeat }
 
@@ -58,8 +57,9 @@ fn Report.ignored_cards(self) -> Text {
 
 fn Report.describe(self, finding: Finding) -> Text {
   (first, last) = (finding.run.first(), finding.run.last())
-  planned = "{@planned[first.planned_set].name} {boards(first.planned.board.number, last.planned.board.number)}"
-  earlier = "{finding.earlier_name} {boards(first.earlier.board.number, last.earlier.board.number)}"
+  (planned_file, earlier_file) = (@planned[first.planned_set].file, finding.earlier_file)
+  planned = "{planned_file.name} {boards(first.planned.board.number, last.planned.board.number)}"
+  earlier = "{earlier_file.name} {boards(first.earlier.board.number, last.earlier.board.number)}"
   size = finding.run.repeats.size
   var text = if size == 1 {
     "{planned} repeats {earlier}\n"
@@ -67,9 +67,10 @@ fn Report.describe(self, finding: Finding) -> Text {
     "{planned} repeat {earlier}, a run of {size}\n"
   }
 
-  planned_unit = formats.of(@planned[first.planned_set].name).unit
-  earlier_unit = formats.of(finding.earlier_name).unit
-  for repeat in finding.run.repeats { text.add(describe_pair(repeat, planned_unit, earlier_unit)) }
+  for repeat in finding.run.repeats {
+    text.add(describe_pair(repeat, planned_file.unit, earlier_file.unit))
+  }
+
   text
 }
 

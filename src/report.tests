@@ -11,8 +11,8 @@ fn report_text(
   problems: Int = 0,
 ) -> Text {
   equivalence = Equivalence { rotates_seats: true, exchanges_suits: true, low_ranks }
-  plan = Plan([BoardSet { name: "new", boards: samples.boards(planned) }], equivalence)
-  found = findings.find_all(plan, [BoardSet { name: "old", boards: samples.boards(archived) }])
+  plan = Plan([samples.board_set("new", samples.boards(planned))], equivalence)
+  found = findings.find_all(plan, [samples.board_set("old", samples.boards(archived))])
   var output = List<u8>()
   Report {
     planned: plan.sets,

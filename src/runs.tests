@@ -1,7 +1,7 @@
 import random
 import ./changes { Equivalence }
 import ./model
-import ./repeats { BoardSet, Plan }
+import ./repeats { Plan }
 import ./samples
 
 const loosest = Equivalence { rotates_seats: true, exchanges_suits: true, low_ranks: 8 }
@@ -10,7 +10,7 @@ fn boards_of(seeds: [u64]) -> List<Placed> { samples.boards(seeds.map(model.shuf
 
 fn runs_between(planned: [List<Placed>], earlier: [Placed]) -> List<Run> {
   find_runs(
-    Plan(planned.map(boards => BoardSet { name: "", boards }), loosest).repeats_of_archived(earlier)
+    Plan(planned.map(boards => samples.board_set("", boards)), loosest).repeats_of_archived(earlier)
   )
 }
 
@@ -52,7 +52,7 @@ test "every repeat is in one run, which is in order and as long as it can be" (s
   var rng = random.new(seed)
   planned = samples.boards(samples.related_deals(seed, edit rng))
   earlier = samples.boards(samples.related_deals(seed, edit rng))
-  expected = Plan([BoardSet { name: "", boards: planned }], loosest)
+  expected = Plan([samples.board_set("", planned)], loosest)
     .repeats_of_archived(earlier)
     .map(
       repeat => (repeat.planned.position, repeat.earlier.position, repeat.link.closeness is :exact)

@@ -7,7 +7,7 @@ import ./deal { Deal }
 import ./kept { Goal, Request }
 import ./model { PlainDeal, PlainRules }
 import ./notation
-import ./repeats { Placed }
+import ./repeats { BoardSet, Placed, ShownFile }
 
 pub const exact_only = Equivalence { rotates_seats: true, exchanges_suits: true, low_ranks: 0 }
 
@@ -25,6 +25,10 @@ pub fn boards(deals: [PlainDeal]) -> List<Placed> {
     position: at,
     board: Board { number: at + 1, location: at + 1, deal: checked(deals[at]) },
   })
+}
+
+pub fn board_set(name: Str, take boards: List<Placed>) -> BoardSet {
+  BoardSet { file: ShownFile { name, unit: :line }, boards }
 }
 
 pub fn plain_rules(equivalence: Equivalence) -> PlainRules {

@@ -9,11 +9,11 @@ import ./board_range { BoardRange, is_chosen }
 import ./changes { Equivalence }
 import ./choices { Choice }
 import ./fingerprints { Fingerprints, copies_in }
-import ./formats
+import ./formats { Format }
 import ./kept { Picked, Request }
 import ./parts { Flaw, Haul, Part }
 import ./reading
-import ./repeats { BoardSet }
+import ./repeats { BoardSet, ShownFile }
 import ./sieve { Sieve }
 import ./sources { FileId, Listing }
 import ./suspects
@@ -183,7 +183,7 @@ fn sets_of(listing: Listing, take picks: List<Picked>) -> List<BoardSet> {
   }
 
   sets = groups.map(group => BoardSet {
-    name: shown_name(listing, group[0].file),
+    file: shown(listing, group[0].file),
     boards: group.map(pick => pick.placed),
   })
 
@@ -199,11 +199,10 @@ fn problems_in(listing: Listing, flaws: [(FileId, Flaw)]) -> List<Text> {
 
   flaws
     .sorted_by(((file, _)) => file)
-    .map(((file, flaw)) => describe(flaw, shown_name(listing, file)))
+    .map(((file, flaw)) => describe(flaw, shown(listing, file).name, listing.format(file)))
 }
 
-fn describe(flaw: Flaw, name: Str) -> Text {
-  format = formats.of(name)
+fn describe(flaw: Flaw, name: Str, format: Format) -> Text {
   match flaw {
     :unreadable(message) => message
     :no_deals => "{name}: no {format.name.upper_ascii()} deals in this file"
@@ -214,6 +213,7 @@ fn describe(flaw: Flaw, name: Str) -> Text {
   }
 }
 
-fn shown_name(listing: Listing, file: FileId) -> Text {
-  printf.replace_control_chars(listing.source(file).name)
+fn shown(listing: Listing, file: FileId) -> ShownFile {
+  name = printf.replace_control_chars(listing.source(file).name)
+  ShownFile { name, unit: listing.format(file).unit }
 }

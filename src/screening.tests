@@ -1,16 +1,16 @@
 import system { FakeDisk }
 import ./samples { exact_only, export_of }
-import ./sources { Source }
+import ./sources { Batch, Source }
 
 with Fs, Disk, FileInfo, FileControl = FakeDisk.new()
 
 fn folder(name: Str, files: Str) -> Listing {
-  Listing { batches: [:in_folder(Source { name, path: "./{name}" }, files)] }
+  Listing { batches: [Batch(:in_folder(Source { name, path: "./{name}" }, files))] }
 }
 
 // Returns the number of boards, and then the names and positions of those that were kept.
 fn outline(screened: Screened) -> Text {
-  sets = screened.sets.map(set => " {set.name} {set.boards.map(placed => placed.position)}")
+  sets = screened.sets.map(set => " {set.file.name} {set.boards.map(placed => placed.position)}")
   "{screened.boards}{sets.join("")}"
 }
 

@@ -4,14 +4,17 @@ import cores
 import file_details
 import io
 import system
-import ./formats { is_deal_file }
+import ./formats { Format, is_deal_file }
 import ./places { Place, Places }
 
 pub data Source { name: Text, path: Path }
 
-// The files that one core reads at a time. A folder's have their names in one text, with slashes
-// between them, which takes a fraction of the memory that a Source for each would.
-pub type Batch = lone(Source) | in_folder(Source, Text)
+// A folder's files have their names in one text, with slashes between them, which takes a fraction
+// of the memory that a Source for each would.
+pub type Files = lone(Source) | in_folder(Source, Text)
+
+// The files that one core reads at a time, and the format of each.
+pub type Batch { pub readonly files: Files, pub readonly formats: List<Format> }
 
 // `passed_over` counts the files in folders that aren't named as deal files. A device counts as a
 // pipe, since neither can be read twice.
@@ -55,8 +58,20 @@ pub fn Source.below(self, name: Str) -> Source {
   Source { name: "{@name.trim_suffix("/")}/{name}", path: "{@path}/{name}" }
 }
 
+// A file's format goes by the name that it's reached under.
+pub fn Batch.new(take files: Files) -> Batch {
+  by_name = match files {
+    :lone(source) => [formats.of(source.name)]
+    :in_folder(_, names) => names.split('/').map(name => formats.of(name))
+  }
+
+  Batch { files, formats: by_name }
+}
+
+pub fn Listing.format(self, file: FileId) -> Format { @batches[file.batch].formats[file.index] }
+
 pub fn Listing.source(self, file: FileId) -> Source {
-  match @batches[file.batch] {
+  match @batches[file.batch].files {
     :lone(source) => source
     :in_folder(folder, names) =>
       folder.below(names.split('/').get(file.index) else panic("a file's id comes from its batch"))
@@ -87,7 +102,7 @@ fn gather(take reached: List<Reached>, names: Size) -> Listing {
       :folder(_) => panic("every folder has been opened")
       :files(batch) => listing.batches.push(batch)
       :pipe(source) => {
-        listing.batches.push(:lone(source))
+        listing.batches.push(Batch(:lone(source)))
         listing.has_pipe = true
       }
       :problem(message) => listing.problems.push(message)
@@ -104,8 +119,10 @@ fn gather(take reached: List<Reached>, names: Size) -> Listing {
 fn Tally.add(edit self, item: Item, is_new: Bool) {
   match item {
     :folder(_) | :other_files(0) | :end_of_named(_) => return
-    :files(:in_folder(_, _)) => @has_deal_file = true
-    :files(:lone(source)) | :pipe(source) => if is_deal_file(source.name) { @has_deal_file = true }
+    :files(Batch { files: :in_folder(_, _), .. }) => @has_deal_file = true
+    :files(Batch { files: :lone(source), .. }) | :pipe(source) => if is_deal_file(source.name) {
+      @has_deal_file = true
+    }
     :problem(_) | :other_files(_) => {}
   }
 
@@ -128,7 +145,7 @@ fn named_item(take source: Source, take real_path: Text?) -> Item {
 }
 
 fn lone_item(take source: Source, kind: system.FileKind) -> Item {
-  if kind is :file { :files(:lone(source)) } else { :pipe(source) }
+  if kind is :file { :files(Batch(:lone(source))) } else { :pipe(source) }
 }
 
 // Opens all the folders of one depth, on several cores.
@@ -168,7 +185,7 @@ fn items_in(folder: Folder, from: Int, place: Int, places: Places) -> List<Reach
     if fits_a_batch(run[0], named) {
       for batch in run.chunks(batch_size) {
         names = batch.map(entry => entry.name[..]).join("/")
-        reached.push(Reached { from, place, item: :files(:in_folder(folder.source, names)) })
+        reached.push(Reached { from, place, item: :files(Batch(:in_folder(folder.source, names))) })
       }
 
       continue
