@@ -10,7 +10,10 @@ pub type Unit = line | record
 pub data Board { number: Int, location: Int, deal: Deal }
 
 // Something that couldn't be read, and so wasn't checked.
-pub data Problem { location: Int, message: Text }
+pub data Problem { location: Int, message: Text, cause: Cause = :damage }
+
+// A text in the wrong encoding, such as UTF-16, may be sound in itself.
+pub type Cause = damage | encoding
 
 pub data Contents { boards: List<Board> = [], problems: List<Problem> = [] }
 

@@ -1,6 +1,6 @@
 // Reads the boards in a file of Portable Bridge Notation. Only the Board and Deal tags matter here.
 // The rest is passed over as bytes, so a file can be in UTF-8 or in Latin-1.
-import ./contents { Board, Contents, Problem }
+import ./contents { Board, Cause, Contents, Problem }
 import ./deal { Deal }
 import ./games { Game, Games }
 import ./lone_crs
@@ -150,16 +150,18 @@ inline fn collect(found: Games, start: Mark) -> Collector {
     }
   }
 
-  if found.halt is some(halt) { collector.refuse(halt.line, halt.snag.message) }
+  if found.halt is some(halt) {
+    collector.refuse(halt.line, halt.snag.message, halt.snag.cause)
+  }
 
   collector
 }
 
-fn Collector.refuse(edit self, line: Int, take message: Text) {
+fn Collector.refuse(edit self, line: Int, take message: Text, cause: Cause = :damage) {
   claim @reading()
     == Reading { ..(old self).reading(), problems: (old self).reading().problems + [line] }
 
-  @contents.problems.push(Problem { location: line, message })
+  @contents.problems.push(Problem { location: line, message, cause })
 }
 
 inline fn Collector.add(edit self, game: Game, value: [u8], tidy: Deal?) {

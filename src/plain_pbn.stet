@@ -1,6 +1,6 @@
 // The plain reader of a file, which says what pbn.stet's has to return. It goes from one mark to
 // the next, and parses each deal as it comes to it.
-import ./contents { Board, Contents, Problem, first_number }
+import ./contents { Board, Cause, Contents, Problem, first_number }
 import ./deal { Deal }
 import ./lone_crs
 import ./notation
@@ -143,18 +143,18 @@ pub fn plain_parse_games(bytes: [u8]) -> Contents {
   collector.contents
 }
 
-fn Collector.refuse(edit self, line: Int, take message: Text) {
+fn Collector.refuse(edit self, line: Int, take message: Text, cause: Cause = :damage) {
   claim @reading()
     == Reading { ..(old self).reading(), problems: (old self).reading().problems + [line] }
 
-  @contents.problems.push(Problem { location: line, message })
+  @contents.problems.push(Problem { location: line, message, cause })
 }
 
 fn Collector.halt(edit self, game: Game, line: Int, snag: Snag) {
   claim @reading() == after_all((old self).reading(), ending(game.open()) + [:unread_rest(line)])
 
   @add(game)
-  @refuse(line, snag.message)
+  @refuse(line, snag.message, snag.cause)
 }
 
 // Takes what follows the bracket of the tag that the file ends in.

@@ -1,4 +1,5 @@
 // PBN's strings and comments, and the text that can't be read past.
+import ./contents { Cause }
 
 pub const line_ends = ascii_set("\r\n")
 pub const marks = ascii_set("[\{;\"\n")
@@ -11,10 +12,10 @@ const indents = ascii_set(" \t")
 pub const name_letters = ascii_set_where(c => c is 'a'..='z' | 'A'..='Z' | '0'..='9' | '_')
 
 // What can stop a file from being read any further.
-pub table Snag | message: Str {
-  open_comment | "this comment is never closed, so the rest of the file is unread"
-  wide_text    | "this looks like UTF-16, so the rest of the file is unread"
-  cut_tag      | "the file ends inside this tag"
+pub table Snag | cause: Cause | message: Str {
+  open_comment | :damage      | "this comment is never closed, so the rest of the file is unread"
+  wide_text    | :encoding    | "this looks like UTF-16, so the rest of the file is unread"
+  cut_tag      | :damage      | "the file ends inside this tag"
 }
 
 pub spec fn escape_size(rest: [u8]) -> Int {

@@ -2,7 +2,6 @@
 // games, since they count anywhere, even in a comment or a string.
 import ./contents { Problem }
 import ./lone_crs
-import ./syntax { Snag }
 
 // Takes text that begins on `first_line`, and returns the line of its first zero byte.
 pub fn find(text: [u8], first_line: Int) -> Int? {
@@ -18,9 +17,7 @@ pub fn find(text: [u8], first_line: Int) -> Int? {
 pub fn problem_at(line: Int, others: [Problem]) -> Problem? {
   claim result is not none or not others.is_empty()
 
-  if others.any(other => other.location == line or other.message == Snag.wide_text.message) {
-    return none
-  }
+  if others.any(other => other.location == line or other.cause is :encoding) { return none }
 
   Problem { location: line, message: "this line has a zero byte, so the file may be damaged" }
 }
