@@ -6,10 +6,11 @@
 import cores
 import io
 import ./choices { Choice }
-import ./contents { Board, Contents, Problem }
+import ./contents { Board, Contents }
 import ./deal { Deal }
+import ./flaws { Survey }
 import ./kept { Kept, Request }
-import ./parts { Haul, Part }
+import ./parts { Haul, Part, Span }
 import ./pbn { Mark }
 import ./pbn_rules { begin }
 import ./sources { FileId }
@@ -26,15 +27,13 @@ type Positive = Size where it > 0
 
 data Job { file: Int, start: Size }
 
-// The lines are counted from wherever the job's guess began. `zero_line` has the first zero byte.
+// The lines are counted from wherever the job's guess began.
 data Attempt {
   start: Mark,
   end: Mark,
   marks: List<Mark> = [],
   kept: Kept = Kept {},
-  boards: Int = 0,
-  problems: List<Problem> = [],
-  zero_line: Int? = none,
+  survey: Survey = Survey {},
 }
 
 // A file's boards come from attempts, whose lines have to be shifted, and from what they missed.
@@ -173,7 +172,7 @@ fn catch_up(
 }
 
 fn put_together(file: FileId, take pieces: List<Piece>, edit attempts: [Attempt?]) -> Haul {
-  var haul = Haul {}, position = 0, problems = List<Problem>(), zero_line: Int? = none
+  var haul = Haul {}, survey = Survey {}
   for piece in take pieces {
     var (read, line_shift) = match take piece {
       :missed(missed) => (missed, 0)
@@ -181,21 +180,15 @@ fn put_together(file: FileId, take pieces: List<Piece>, edit attempts: [Attempt?
         (attempts[number].take() else panic("only a finished attempt is joined"), shift)
     }
 
-    read.kept.shift(line_shift, position)
+    first_position = survey.boards
+    read.kept.shift(line_shift, first_position)
     for edit mark in read.marks { mark.line += line_shift }
-    haul.parts.push(Part { span: :piece(file, position, take read.marks), kept: take read.kept })
-    position += read.boards
-    for edit problem in read.problems { problem.location += line_shift }
-    problems.append(take read.problems)
-    zero_line = zero_line else read.zero_line.map(line => line + line_shift)
+    span: Span = :piece(file, first_position, take read.marks)
+    haul.parts.push(Part { span, kept: take read.kept })
+    survey.append(take read.survey, line_shift)
   }
 
-  if zero_line is some(line) and zero_bytes.problem_at(line, problems) is some(problem) {
-    problems.push(problem)
-  }
-
-  if position == 0 and problems.is_empty() { haul.flaws.push((file, :no_deals)) }
-  for problem in take problems { haul.flaws.push((file, :problem(problem))) }
+  haul.add_flaws(file, survey.flaws())
   haul
 }
 
@@ -241,13 +234,12 @@ fn Attempt.add_stretch(
   contents: Contents,
   request: Request,
 ) {
-  claim @problems.size == old @problems.size + contents.problems.size
+  claim @survey.problems.size == old @survey.problems.size + contents.problems.size
 
-  @zero_line = @zero_line else zero_bytes.find(text, start.line)
-  @problems.extend(contents.problems)
   if request.goal is :fingerprints { @marks.push(start) }
-  @kept.add_stretch(file, @boards, contents.boards, Choice { range: request.range }, request)
-  @boards += contents.boards.size
+  @kept.add_stretch(file, @survey.boards, contents.boards, Choice { range: request.range }, request)
+  zero_line = @survey.zero_line else zero_bytes.find(text, start.line)
+  @survey.append(Survey { boards: contents.boards.size, problems: contents.problems, zero_line })
 }
 
 // Visits the stretches that have the games from `start` up to the offset `until`, and returns the

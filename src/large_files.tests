@@ -1,5 +1,6 @@
 import random
 import system { FakeDisk }
+import ./flaws { Flaw }
 import ./kept { Goal }
 import ./plain_pbn
 import ./samples { exact_only, export_of, keeping }
@@ -40,7 +41,7 @@ test "a file's parts have what the plain reader finds, however it's divided" (se
   if expected == Contents {} {
     expect flaws == [:no_deals]
   } else {
-    expect flaws == expected.problems.map(problem => parts.Flaw.problem(problem))
+    expect flaws == expected.problems.map(problem => Flaw.problem(problem))
   }
 }
 

@@ -1,7 +1,7 @@
 // What reading a listing leaves: a part for each core's turn, and the files' flaws.
 import ./board_range { BoardRange }
 import ./choices { Choice }
-import ./contents { Contents, Problem }
+import ./flaws { Flaw, WholeFile }
 import ./kept { Kept, Request }
 import ./pbn { Mark }
 import ./sources { FileId }
@@ -16,8 +16,6 @@ pub type Span =
   | namesake(FileId, ceded: List<Bool>)
 
 pub data Part { span: Span, kept: Kept = Kept {} }
-
-pub type Flaw = unreadable(Text) | no_deals | problem(Problem)
 
 // All that was read of some files. `left_out` counts the twins that aren't in any part.
 pub data Haul { parts: List<Part> = [], flaws: List<(FileId, Flaw)> = [], left_out: Int = 0 }
@@ -36,23 +34,17 @@ pub fn Haul.append(edit self, take more: Haul) {
 }
 
 // Takes in a file that was read whole, as the next stretch of a part that's being filled.
-pub fn Haul.add_file(
-  edit self,
-  edit part: Part,
-  file: FileId,
-  contents: Contents,
-  request: Request,
-) {
+pub fn Haul.add_file(edit self, edit part: Part, id: FileId, whole: WholeFile, request: Request) {
   // A file with a problem, or with no boards, leaves a flaw.
-  claim if contents.problems.size > 0 or contents.boards.is_empty() {
-    @flaws.size > old @flaws.size
-  }
-
+  claim if whole.flaws.size > 0 or whole.boards.is_empty() { @flaws.size > old @flaws.size }
   claim (old @flaws).is_prefix_of(@flaws)
 
-  if contents.boards.is_empty() and contents.problems.is_empty() { @flaws.push((file, :no_deals)) }
-  for problem in contents.problems { @flaws.push((file, :problem(problem))) }
-  part.kept.add_stretch(file, 0, contents.boards, part.span.choice(request.range), request)
+  @add_flaws(id, whole.flaws)
+  part.kept.add_stretch(id, 0, whole.boards, part.span.choice(request.range), request)
+}
+
+pub fn Haul.add_flaws(edit self, id: FileId, more: [Flaw]) {
+  for flaw in more { @flaws.push((id, flaw)) }
 }
 
 pub fn Haul.add_part(edit self, take part: Part) {

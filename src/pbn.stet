@@ -10,7 +10,6 @@ import ./pbn_rules {
 }
 import ./plain_pbn
 import ./tidy_deals
-import ./zero_bytes
 
 // A place between two games, with all that's needed to read on from there. The default is a file's
 // start.
@@ -45,27 +44,8 @@ spec fn Collector.reading(self) -> Reading {
   }
 }
 
-pub fn parse_file(bytes: [u8]) -> Contents {
-  // A zero byte is always a problem, and changes nothing else.
-  claim if bytes.has(0) { not result.problems.is_empty() }
-  claim last parse_games(bytes) returned found
-    and result.boards == found.boards
-    and if bytes.has(0) {
-      found.problems.is_prefix_of(result.problems)
-    } else {
-      result.problems == found.problems
-    }
-
-  var contents = parse_games(bytes)
-  if zero_bytes.find(bytes, 1) is some(line)
-      and zero_bytes.problem_at(line, contents.problems) is some(problem) {
-    contents.problems.push(problem)
-  }
-
-  contents
-}
-
-fn parse_games(bytes: [u8]) -> Contents {
+// Reads a whole file. Its zero bytes are left to zero_bytes.stet.
+pub fn parse_games(bytes: [u8]) -> Contents {
   claim agree(result, reading_of(bytes))
 
   // Beside that, this says that the problems are worded alike, and that this reader doesn't panic.

@@ -1,13 +1,21 @@
 // What the PBN reader finds, and that its fast paths agree with the plain version. The tests of
 // damaged files are in behavior/damaged_pbn.tests.
 import random
+import ./formats { Format }
 import ./lin
 import ./model
 import ./samples { deal_tag }
 
+// Reads a file as the command does, so that the problems include any zero byte's.
+pub fn read_pbn(text: [u8]) -> Contents {
+  whole = Format.pbn.parse_file(text)
+  problems = whole.flaws.filter_map(flaw => if flaw is :problem(problem) { problem } else { none })
+  Contents { boards: whole.boards, problems }
+}
+
 // Returns each board's number and line, and then each problem.
 pub fn outline(text: [u8]) -> Text {
-  contents = parse_file(text)
+  contents = read_pbn(text)
   boards = contents.boards.map(board => "{board.number}@{board.location}")
   (boards + contents.problems.map(problem => "{problem.location}: {problem.message}")).join(", ")
 }
@@ -27,7 +35,7 @@ test "a dealing program's export" {
     """
   expect outline(text) == "7@5, 8@8"
   expect outline("\u{feff}" + text.replace("\n", "\r\n")) == "7@5, 8@8"
-  expect parse_file(text).boards[1].deal == notation.parse_deal(model.shuffled_deal(2).written())
+  expect read_pbn(text).boards[1].deal == notation.parse_deal(model.shuffled_deal(2).written())
 }
 
 test "tags may share a line, come in any order and lack blank lines between games" {
@@ -65,7 +73,7 @@ test "nothing in a string or a line's comment hides a later deal" {
 test "just the deals that were written are read, whatever the remarks and line ends" (seed: u64) {
   var rng = random.new(seed)
   written = samples.remarked_games(edit rng)
-  contents = parse_file(written.text(edit rng))
+  contents = read_pbn(written.text(edit rng))
   expect contents.boards.map(board => board.deal.layout) == written.deals
   expect contents.problems == []
 }
@@ -103,7 +111,7 @@ test "a board's label gives the same number in PBN as in LIN, which is its first
   }
 
   expect lin.parse_file(lin_text).boards.map(board => board.number) == expected
-  expect parse_file(pbn_text).boards.map(board => board.number) == expected
+  expect read_pbn(pbn_text).boards.map(board => board.number) == expected
 }
 
 test "a file has the same boards and problems, however its lines end" (seed: u64) {
@@ -116,7 +124,7 @@ test "a file has the same boards and problems, however its lines end" (seed: u64
 
   // Without some of its Board tags, a file needs its blank lines to part the games.
   text = written.replace("[Board \"{rng.below(4)}\"]\n", "")
-  expect parse_file(samples.with_other_line_ends(text, edit rng)) == parse_file(text)
+  expect read_pbn(samples.with_other_line_ends(text, edit rng)) == read_pbn(text)
 }
 
 test "skipping lines changes nothing" (seed: u64) {
@@ -147,13 +155,13 @@ test "skipping lines changes nothing" (seed: u64) {
   ]
   var rng = random.new(seed), text = ""
   for _ in 0..rng.below(80) { text.add(pieces[rng.below(pieces.size)]) }
-  expect parse_file(text) == plain_pbn.plain_parse_file(text)
+  expect read_pbn(text) == plain_pbn.plain_parse_file(text)
 }
 
 test "a damaged export reads as it does in the plain version" (seed: u64) {
   var rng = random.new(seed)
   text = samples.damaged_export(edit rng, 12)
-  expect parse_file(text) == plain_pbn.plain_parse_file(text)
+  expect read_pbn(text) == plain_pbn.plain_parse_file(text)
 }
 
 test "no mark in a usual game goes unnoticed, wherever it is" {
@@ -162,7 +170,7 @@ test "no mark in a usual game goes unnoticed, wherever it is" {
   for at in 0..games[0].size + games[1].size {
     var text = games.join("").into_bytes()
     text[at] = mark
-    expect parse_file(text) == plain_pbn.plain_parse_file(text)
+    expect read_pbn(text) == plain_pbn.plain_parse_file(text)
   }
 }
 

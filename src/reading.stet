@@ -3,13 +3,14 @@ import cores
 import io
 import ./changes { Equivalence }
 import ./contents { Board }
+import ./flaws { WholeFile }
 import ./formats { Format }
 import ./kept { Kept, Picked, Request }
 import ./large_files { LargeFile }
 import ./namesakes
 import ./parts { Haul, Part }
 import ./repeats { Placed }
-import ./sources { Batch, FileId, Listing, Source }
+import ./sources { FileId, Files, Listing }
 import ./twins { Namesake }
 
 // A file no longer has the boards that it had when it was first read.
@@ -23,8 +24,7 @@ pub fn read_all(listing: Listing, request: Request) -> Haul {
   groups = namesakes.find(listing)
   in_groups = Set.of(groups.flatten())
   numbers = List.filled_by(listing.batches.size, number => number)
-  batches =
-    cores.map(numbers, number => read_batch(listing.batches[number], number, in_groups, request))
+  batches = cores.map(numbers, number => read_batch(listing, number, in_groups, request))
   var all = Haul {}, large = List<LargeFile>()
   all.parts.reserve(batches.size)
   for (haul, left) in take batches {
@@ -39,7 +39,7 @@ pub fn read_all(listing: Listing, request: Request) -> Haul {
       // A whole read says what's wrong, and copes with a file that's being written.
       none => {
         var part = Part { span: :files(large[at].id) }
-        read_whole(edit all, edit part, large[at].id, large[at].path, :pbn, request)
+        read_whole(edit all, edit part, listing, large[at].id, request)
         all.add_part(part)
       }
     }
@@ -54,89 +54,75 @@ pub fn read_all(listing: Listing, request: Request) -> Haul {
 // a second one, and a pipe would be empty.
 fn read_namesakes(listing: Listing, group: [FileId], request: Request) -> Haul {
   // A file that can't be read, or that has a problem, leaves a flaw.
+  claim load.calls.size == group.size
   claim if result.flaws.is_empty() {
-    not io.read failed _
-      and Format.parse_file.calls.size == group.size
-      and every Format.parse_file(_, _) returned contents { not twins.has_problem(contents) }
+    every load(_, _) returned whole { not twins.has_problem(whole) }
   }
 
   // All that was read is compared, and all that's kept is checked.
   claim before twins.share_out(compared, range) {
-    range == request.range
-      and every Format.parse_file(_, _) returned contents {
-        any file in compared { file.contents == contents }
-      }
+    range == request.range and every load(_, _) returned whole {
+      any file in compared { file.whole == whole }
+    }
   }
 
-  claim last twins.share_out returned kept and every share in kept {
-    Haul.add_file(_, _, share.file.id, share.file.contents, request) called
+  claim last twins.share_out returned shares and every share in shares {
+    Haul.add_file(_, _, share.file.id, share.file.whole, request) called
   }
 
-  var haul = Haul {}, files = List<Namesake>()
+  var files = List<Namesake>()
   for done, id in group {
-    invariant io.read failed _ or Format.parse_file.calls.size == done
-    invariant if io.read failed _ { not haul.flaws.is_empty() }
-    invariant every Format.parse_file(_, _) returned contents {
-      any file in files { file.contents == contents }
+    invariant load.calls.size == done
+    invariant every load(_, _) returned whole {
+      any file in files { file.whole == whole }
     }
 
-    source = listing.source(id)
-    bytes = io.read(source.path) catch e {
-      haul.flaws.push((id, :unreadable(e.unquoted())))
-      continue
-    }
-
-    format = listing.format(id)
-    files.push(Namesake { id, format, contents: format.parse_file(bytes) })
+    files.push(Namesake { id, format: listing.format(id), whole: load(listing, id) })
   }
 
   shares = twins.share_out(files, request.range)
+  var haul = Haul { left_out: files.size - shares.size }
   for done, share in shares {
     invariant if haul.flaws.is_empty() {
-      not io.read failed _
-        and every added in shares[..done] { not twins.has_problem(added.file.contents) }
+      every added in shares[..done] { not twins.has_problem(added.file.whole) }
     }
 
     invariant every added in shares[..done] {
-      Haul.add_file(_, _, added.file.id, added.file.contents, request) called
+      Haul.add_file(_, _, added.file.id, added.file.whole, request) called
     }
 
     var part = Part { span: :namesake(share.file.id, share.ceded) }
-    haul.add_file(edit part, share.file.id, share.file.contents, request)
+    haul.add_file(edit part, share.file.id, share.file.whole, request)
     haul.add_part(part)
   }
 
-  haul.left_out = files.size - shares.size
   haul
 }
 
 // Leaves unread the files that are `in_groups`, and the large ones, which it also returns.
 fn read_batch(
-  batch: Batch,
+  listing: Listing,
   number: Int,
   in_groups: Set<FileId>,
   request: Request,
 ) -> (Haul, List<LargeFile>) {
-  first = FileId { batch: number, index: 0 }
-  var haul = Haul {}, part = Part { span: :files(first) }, large = List<LargeFile>()
-  match batch.files {
-    :lone(_) if in_groups.has(first) => part.kept.skip_stretch()
-    :lone(source) =>
-      read_file(edit haul, edit part, edit large, first, source, batch.formats[0], request)
-    :in_folder(folder, names) => {
-      // A name is quicker to find in an open folder, but its whole path gives the right message.
-      opened = some(io.Folder.open_to_read(folder.path)) catch _ { none }
-      for index, name in names.split('/').list() {
-        (file, format) = (FileId { batch: number, index }, batch.formats[index])
-        if in_groups.has(file) {
-          part.kept.skip_stretch()
-        } else if opened is some(open)
-            and (some(open.read(name, largest_small_file)) catch _ { none }) is some(bytes) {
-          haul.add_file(edit part, file, format.parse_file(bytes), request)
-        } else {
-          read_file(edit haul, edit part, edit large, file, folder.below(name), format, request)
-        }
-      }
+  batch = listing.batches[number]
+  var haul = Haul {}, large = List<LargeFile>()
+  var part = Part { span: :files(FileId { batch: number, index: 0 }) }
+
+  // A name is quicker to find in an open folder, but its whole path gives the right message.
+  opened = open_folder(batch.files)
+  for index, format in batch.formats {
+    id = FileId { batch: number, index }
+    if in_groups.has(id) {
+      part.kept.skip_stretch()
+    } else if opened is some(folder) and folder.read_small(index) is some(bytes) {
+      haul.add_file(edit part, id, format.parse_file(bytes), request)
+    } else if as_large(listing, id) is some(file) {
+      large.push(file)
+      part.kept.skip_stretch()
+    } else {
+      read_whole(edit haul, edit part, listing, id, request)
     }
   }
 
@@ -144,48 +130,44 @@ fn read_batch(
   (haul, large)
 }
 
-fn read_file(
-  edit haul: Haul,
-  edit part: Part,
-  edit large: List<LargeFile>,
-  id: FileId,
-  source: Source,
-  format: Format,
-  request: Request,
-) {
-  path = source.path
-  if format is :pbn
-      and (io.stat(path) catch _ { none }) is some(details)
-      and details.kind is :file
-      and details.size > largest_small_file {
-    large.push(LargeFile { id, path, details })
-    part.kept.skip_stretch()
-  } else {
-    read_whole(edit haul, edit part, id, path, format, request)
-  }
+type OpenFolder { folder: io.Folder, names: List<Str> }
+
+fn open_folder(files: Files) -> OpenFolder? {
+  :in_folder(source, names) = files else return none
+  folder = io.Folder.open_to_read(source.path) catch _ { return none }
+  OpenFolder { folder, names: names.split('/').list() }
 }
 
-fn read_whole(
-  edit haul: Haul,
-  edit part: Part,
-  file: FileId,
-  path: Path,
-  format: Format,
-  request: Request,
-) {
-  claim if io.read failed _ { haul.flaws.size > old haul.flaws.size } else { Haul.add_file called }
-  claim before Haul.add_file(_, _, _, contents, _) {
+fn OpenFolder.read_small(self, index: Int) -> List<u8>? {
+  some(@folder.read(@names[index], largest_small_file)) catch _ { none }
+}
+
+fn as_large(listing: Listing, id: FileId) -> LargeFile? {
+  if listing.format(id) is not :pbn { return none }
+  path = listing.source(id).path
+  details = try (io.stat(path) catch _ { none })
+  if details.kind is not :file or details.size <= largest_small_file { return none }
+  LargeFile { id, path, details }
+}
+
+fn read_whole(edit haul: Haul, edit part: Part, listing: Listing, id: FileId, request: Request) {
+  claim if io.read failed _ { haul.flaws.size > old haul.flaws.size }
+  claim last load(_, id) returned whole and Haul.add_file(_, _, id, whole, _) called
+
+  haul.add_file(edit part, id, load(listing, id), request)
+}
+
+fn load(listing: Listing, id: FileId) -> WholeFile {
+  claim if io.read failed _ {
+    not result.flaws.is_empty()
+  } else {
     last io.read returned bytes
-      and last Format.parse_file(format, bytes) returned parsed
-      and contents == parsed
+      and last Format.parse_file(listing.format(id), bytes) returned parsed
+      and result == parsed
   }
 
-  bytes = io.read(path) catch e {
-    haul.flaws.push((file, :unreadable(e.unquoted())))
-    return part.kept.skip_stretch()
-  }
-
-  haul.add_file(edit part, file, format.parse_file(bytes), request)
+  bytes = io.read(listing.source(id).path) catch e { return WholeFile.unreadable(e.unquoted()) }
+  listing.format(id).parse_file(bytes)
 }
 
 // Returns some of the boards whose fingerprints a part has, given their places among those in

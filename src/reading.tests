@@ -3,7 +3,7 @@ import system { FakeDisk }
 import ./large_files { Sizes }
 import ./plain_pbn
 import ./samples { export_of, keeping }
-import ./sources { Source }
+import ./sources { Batch, Source }
 
 with Fs, Disk, FileInfo, FileControl = FakeDisk.new()
 

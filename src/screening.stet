@@ -9,9 +9,10 @@ import ./board_range { BoardRange, is_chosen }
 import ./changes { Equivalence }
 import ./choices { Choice }
 import ./fingerprints { Fingerprints, copies_in }
+import ./flaws { Flaw }
 import ./formats { Format }
 import ./kept { Picked, Request }
-import ./parts { Flaw, Haul, Part }
+import ./parts { Haul, Part }
 import ./reading
 import ./repeats { BoardSet, ShownFile }
 import ./sieve { Sieve }

@@ -2,38 +2,37 @@
 // in which of those each deal is checked.
 import ./board_range { BoardRange, is_chosen }
 import ./choices { Choice, Role }
-import ./contents { Board, Contents }
+import ./contents { Board }
+import ./flaws { WholeFile }
 import ./formats { Format }
 import ./sources { FileId }
 
-pub data Namesake { id: FileId, format: Format, contents: Contents }
+pub data Namesake { id: FileId, format: Format, whole: WholeFile }
 
 // A file that isn't left out, and whether it cedes each of its boards to a twin.
 pub data Share { file: Namesake, ceded: List<Bool> }
 
 spec fn Share.role(self, at: Int, range: BoardRange?) -> Role? {
-  board = @file.contents.boards.get(at) else return none
+  board = @file.whole.boards.get(at) else return none
   Choice { range, ceded: @ceded }.role(at, board)
 }
 
-pub spec fn has_problem(contents: Contents) -> Bool {
-  contents.problems.size > 0 or contents.boards.size == 0
-}
+pub spec fn has_problem(whole: WholeFile) -> Bool { whole.flaws.size > 0 or whole.boards.size == 0 }
 
-pub spec fn have_same_deals(a: Contents, b: Contents) -> Bool {
+pub spec fn have_same_deals(a: WholeFile, b: WholeFile) -> Bool {
   a.boards.size == b.boards.size
     and every at, board in a.boards { board.deal.layout == b.boards[at].deal.layout }
 }
 
 spec fn is_earlier_twin(first: Namesake, later: Namesake) -> Bool {
   (first.format, later.format) is (:pbn, :lin | :dup | :bri) | (:lin, :dup | :bri) | (:dup, :bri)
-    and not has_problem(first.contents)
-    and not has_problem(later.contents)
-    and have_same_deals(first.contents, later.contents)
+    and not has_problem(first.whole)
+    and not has_problem(later.whole)
+    and have_same_deals(first.whole, later.whole)
 }
 
 spec fn chooses(file: Namesake, at: Int, range: BoardRange?) -> Bool {
-  file.contents.boards.get(at) is some(board) and is_chosen(board.number, range)
+  file.whole.boards.get(at) is some(board) and is_chosen(board.number, range)
 }
 
 spec fn has_earlier_twin(file: Namesake, files: [Namesake]) -> Bool {
@@ -48,7 +47,7 @@ spec fn is_first_to_choose(file: Namesake, at: Int, files: [Namesake], range: Bo
 
 // A deal is checked in the first twin that chooses it. If none does, it's skipped in the first.
 spec fn Share.is_right(self, files: [Namesake], range: BoardRange?) -> Bool {
-  every at in 0..@file.contents.boards.size {
+  every at in 0..@file.whole.boards.size {
     (@role(at, range) == :checked) == is_first_to_choose(@file, at, files, range)
       and (@role(at, range) == :skipped)
         == (not chooses(@file, at, range)
@@ -62,7 +61,7 @@ spec fn Share.is_right(self, files: [Namesake], range: BoardRange?) -> Bool {
 // A later twin is left out just when it has no deal to check.
 spec fn is_needed(file: Namesake, files: [Namesake], range: BoardRange?) -> Bool {
   not has_earlier_twin(file, files)
-    or any at in 0..file.contents.boards.size { is_first_to_choose(file, at, files, range) }
+    or any at in 0..file.whole.boards.size { is_first_to_choose(file, at, files, range) }
 }
 
 pub fn share_out(files: [Namesake], range: BoardRange?) -> List<Share> {
@@ -71,21 +70,21 @@ pub fn share_out(files: [Namesake], range: BoardRange?) -> List<Share> {
 
   // Leaving out a twin hides no problem and no deal.
   claim every file in files {
-    if has_problem(file.contents) {
+    if has_problem(file.whole) {
       any share in result { share.file == file }
     }
   }
 
   claim every file in files {
-    any share in result { have_same_deals(share.file.contents, file.contents) }
+    any share in result { have_same_deals(share.file.whole, file.whole) }
   }
 
   // A deal that's chosen in any file is checked, whatever twins that has.
   claim every file in files {
-    every at, board in file.contents.boards {
+    every at, board in file.whole.boards {
       if is_chosen(board.number, range) {
         any share in result {
-          have_same_deals(share.file.contents, file.contents) and share.role(at, range) == :checked
+          have_same_deals(share.file.whole, file.whole) and share.role(at, range) == :checked
         }
       }
     }
@@ -98,18 +97,17 @@ pub fn share_out(files: [Namesake], range: BoardRange?) -> List<Share> {
 
   prove every file in files {
     any first in files {
-      have_same_deals(first.contents, file.contents) and not has_earlier_twin(first, files)
+      have_same_deals(first.whole, file.whole) and not has_earlier_twin(first, files)
     }
   } by {
     some_twin_is_first(file, files)
   }
 
   prove every file in files {
-    every at, board in file.contents.boards {
+    every at, board in file.whole.boards {
       if is_chosen(board.number, range) {
         any first in files {
-          have_same_deals(first.contents, file.contents)
-            and is_first_to_choose(first, at, files, range)
+          have_same_deals(first.whole, file.whole) and is_first_to_choose(first, at, files, range)
         }
       }
     }
@@ -118,7 +116,7 @@ pub fn share_out(files: [Namesake], range: BoardRange?) -> List<Share> {
   }
 
   prove every first in files {
-    every at in 0..first.contents.boards.size {
+    every at in 0..first.whole.boards.size {
       if is_first_to_choose(first, at, files, range) {
         any share in shares { share.file == first and share.role(at, range) == :checked }
       }
@@ -132,7 +130,7 @@ proof fn some_twin_is_first(file: Namesake, files: [Namesake]) {
   require files.has(file)
   decreases Int(file.format)
   claim any first in files {
-    have_same_deals(first.contents, file.contents) and not has_earlier_twin(first, files)
+    have_same_deals(first.whole, file.whole) and not has_earlier_twin(first, files)
   }
 
   if files.first_where(other => is_earlier_twin(other, file)) is some(earlier) {
@@ -144,7 +142,7 @@ proof fn some_twin_chooses_first(file: Namesake, at: Int, files: [Namesake], ran
   require files.has(file), chooses(file, at, range)
   decreases Int(file.format)
   claim any first in files {
-    have_same_deals(first.contents, file.contents) and is_first_to_choose(first, at, files, range)
+    have_same_deals(first.whole, file.whole) and is_first_to_choose(first, at, files, range)
   }
 
   if files.first_where(other => is_earlier_twin(other, file) and chooses(other, at, range))
@@ -160,7 +158,7 @@ fn share_of(file: Namesake, files: [Namesake], range: BoardRange?) -> Share? {
   earlier = numbers_where(files, other => other.stands_for(file))
   later = numbers_where(files, other => file.stands_for(other))
   ceded = List.filled_by(
-    file.contents.boards.size,
+    file.whole.boards.size,
     at => is_ceded(
       is_first: earlier.is_empty(),
       is_chosen_earlier: earlier.any(twin => files[twin].has_chosen(at, range)),
@@ -189,16 +187,16 @@ fn numbers_where(files: [Namesake], is_wanted: fn(Namesake) -> Bool) -> List<Int
 }
 
 fn Namesake.has_chosen(self, at: Int, range: BoardRange?) -> Bool {
-  if range is some(numbers) { numbers.has(@contents.boards[at].number) } else { true }
+  if range is some(numbers) { numbers.has(@whole.boards[at].number) } else { true }
 }
 
 fn Namesake.stands_for(self, other: Namesake) -> Bool {
   claim result == is_earlier_twin(self, other)
 
   Int(@format) < Int(other.format)
-    and @is_flawless()
-    and other.is_flawless()
-    and are_same_deals(@contents.boards, other.contents.boards)
+    and @whole.flaws.is_empty()
+    and other.whole.flaws.is_empty()
+    and are_same_deals(@whole.boards, other.whole.boards)
 }
 
 fn are_same_deals(first: [Board], second: [Board]) -> Bool {
@@ -208,9 +206,4 @@ fn are_same_deals(first: [Board], second: [Board]) -> Bool {
   }
 
   true
-}
-
-// Having no deals is a problem too.
-fn Namesake.is_flawless(self) -> Bool {
-  @contents.problems.is_empty() and not @contents.boards.is_empty()
 }

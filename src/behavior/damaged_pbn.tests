@@ -6,7 +6,7 @@ import ../cards { Layout }
 import ../contents { Contents }
 import ../main { with_tool }
 import ../model { shuffled_deal }
-import ../pbn { outline, parse_file }
+import ../pbn { outline, read_pbn }
 import ../samples { deal_tag, export_of }
 import ./deal_files { pbn_text }
 
@@ -24,12 +24,12 @@ test "what can't be read is a problem, and the other boards are still read" {
 test "one damaged byte never loses a board in silence" (position: u16, new_byte: u8) {
   var text = "[Board \"1\"]\n{deal_tag(1)}\n\n[Board \"2\"]\n{deal_tag(2)}\n".into_bytes()
   text[Int(position) % text.size] = new_byte
-  contents = parse_file(text)
+  contents = read_pbn(text)
   expect contents.boards.size == 2 or not contents.problems.is_empty()
 }
 
 fn has_all_or_a_problem(text: [u8], deals: [Layout]) -> Bool {
-  contents = parse_file(text)
+  contents = read_pbn(text)
   not contents.problems.is_empty()
     or deals.all(layout => contents.boards.any(board => board.deal.layout == layout))
 }
@@ -228,7 +228,7 @@ test "a Deal tag that's cut after its closing quote is a problem, and is still c
 test "a file can be cut off anywhere" {
   text = "% a\n[Board \"1\"] \{ b }\n[Site \"\\\"\"] ; c\n{deal_tag(1)}"
   size = each(0..text.size)
-  expect parse_file(text.bytes[..size]).boards.size == Int(size == text.size - 1)
+  expect read_pbn(text.bytes[..size]).boards.size == Int(size == text.size - 1)
 }
 
 test "a bracket in a comment or a string, or with a bracket or a line end after it, isn't cut" {
@@ -266,7 +266,7 @@ test "a cut inside any tag is one problem on its line, and loses no deal before 
   whole = export_of([1, 2, 3]).replace("\n", line_end)
   for size in 1..whole.size {
     text = whole[..size]
-    contents = parse_file(text)
+    contents = read_pbn(text)
     expect has_each_written_as(deal => "[Deal \"{deal}\"", text, contents)
     if text.count(byte => byte == '[') > text.count(byte => byte == ']') {
       expect problems_on_last_line_of(text, line_end, contents) == 1
@@ -314,7 +314,7 @@ test "zero bytes anywhere are a problem on their line, and lose no deal outside 
   for start in 0..whole.size {
     var text = copy whole
     text[start..].first_items(zeros).fill(0)
-    contents = parse_file(text)
+    contents = read_pbn(text)
     expect has_each_written_as(deal => "{line_end}[Deal \"{deal}\"]", text, contents)
     expect problems_on_last_line_of(text[..start], line_end, contents) >= 1
   }
@@ -415,7 +415,7 @@ test "a quote that's lost or added before a deal never hides it in silence" (see
   name = if rng.below(2) == 0 { "Deal" } else { "dEAL" }
   deal = deal_tag(2).replace("Deal ", "{gaps[rng.below(3)]}{name}{gaps[rng.below(3)]}")
   end = if rng.below(2) == 0 { "\n" } else { "\n\n" }
-  contents = parse_file(concat([
+  contents = read_pbn(concat([
     "[Board \"1\"] {deal_tag(1)}{end}",
     before,
     "{deal}{end}[Board \"7\"] {deal_tag(3)}{end}[Board \"9\"] {deal_tag(4)}",
