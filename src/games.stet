@@ -4,7 +4,7 @@ import masks
 import ./contents { first_number }
 import ./syntax {
   Snag, blanks, board_label, closed_size, comment_size, hides_deal, is_wide_tag, line_ends, marks,
-  name_letters, past_deal_name, past_escape, past_string, quoted_value, string_size,
+  name_letters, past_deal_name, past_percent_line, past_string, quoted_value, string_size,
   value_in_quotes,
 }
 import ./pbn_rules {
@@ -129,7 +129,7 @@ pub fn find_games(bytes: [u8], extent: Extent, until: Int) -> Games {
         at = text.skip(at + size, blanks)
         prove at == from.at + text[from.at..].skip(1, blanks)
         if text.get(at) == '\n' { games.add(replace(edit tags, Tags {})) }
-        at = past_escape(text, at)
+        at = past_percent_line(text, at)
       }
       ';' => at += text[at..].find_in_or_end(line_ends)
       '"' => {
@@ -237,7 +237,7 @@ pub fn find_games(bytes: [u8], extent: Extent, until: Int) -> Games {
 fn past_opening(text: [u8]) -> Int {
   claim result == pbn_rules.opening_size(text)
 
-  past_escape(text, if text.starts_with(byte_order_mark) { byte_order_mark.size } else { 0 })
+  past_percent_line(text, if text.starts_with(byte_order_mark) { byte_order_mark.size } else { 0 })
 }
 
 fn Games.add(edit self, tags: Tags) {

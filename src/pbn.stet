@@ -1,5 +1,6 @@
-// Reads the boards in a file of Portable Bridge Notation. Only the Board and Deal tags matter here.
-// The rest is passed over as bytes, so a file can be in UTF-8 or in Latin-1.
+// Reads the boards in a file of Portable Bridge Notation. They come from the Board and Deal tags.
+// The rest is only searched for comments, strings and damage, which can hide those. It's searched
+// as bytes, so a file can be in UTF-8 or in Latin-1.
 import ./contents { Board, Cause, Contents, Problem }
 import ./deal { Deal }
 import ./games { Game, Games }

@@ -5,7 +5,7 @@ import ./contents { Board, Contents }
 import ./lone_crs
 import ./notation
 import ./syntax {
-  blanks, digits, escape_size, label_in, has_overrun, hides_deal, is_wide_tag, line_ends,
+  blanks, digits, percent_line_size, label_in, has_overrun, hides_deal, is_wide_tag, line_ends,
   name_letters, past_deal_name, string_size, tag_ends, value_in_quotes,
 }
 
@@ -56,7 +56,7 @@ pub spec fn break_step(rest: [u8], line: Int, open: OpenGame) -> Step {
   require rest.size > 0
 
   first = rest.skip(1, blanks)
-  size = first + escape_size(rest[first..])
+  size = first + percent_line_size(rest[first..])
   if rest.get(first) == '\n' {
     return Step { size, line: line + 1, open: no_game(), ended: ending(open) }
   }
@@ -79,7 +79,7 @@ pub spec fn comment_step(rest: [u8], line: Int, open: OpenGame) -> Step {
   last_step(rest, line, open)
 }
 
-// So does a second tag of one kind.
+// A second Board tag, or a second Deal tag, ends the game that has the first.
 pub spec fn tag_step(rest: [u8], line: Int, open: OpenGame) -> Step {
   require rest.size > 0
 
@@ -166,7 +166,7 @@ pub spec fn opening_size(file: [u8]) -> Int {
   claim 0 <= result <= file.size
 
   mark_size = if file.starts_with("\u{feff}") { 3 } else { 0 }
-  mark_size + escape_size(file[mark_size..])
+  mark_size + percent_line_size(file[mark_size..])
 }
 
 // The entries in the rest of a file, from a place between two games.

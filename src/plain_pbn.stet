@@ -10,15 +10,16 @@ import ./pbn_rules {
 }
 import ./syntax {
   Snag, blanks, board_label, comment_size, hides_deal, is_wide_tag, line_ends, marks, name_letters,
-  past_deal_name, past_escape, past_string, quoted_value, tag_ends,
+  past_deal_name, past_percent_line, past_string, quoted_value, tag_ends,
 }
 import ./zero_bytes
 
 // A Board tag's value is its label. A Deal tag's is none if it isn't in quotes.
 data Tag { line: Int, value: [u8]?, is_hidden: Bool = false }
 
-// PBN calls a board's record a game. It ends at a blank line.
-data Game { board: Tag? = none, deal: Tag? = none }
+// The tags of the game that's being read. A game is PBN's word for a board's record, which ends at
+// a blank line.
+data Tags { board: Tag? = none, deal: Tag? = none }
 
 type Collector { contents: Contents = Contents {}, last_number: Int = 0, last_deal: Deal? = none }
 
@@ -29,7 +30,7 @@ spec fn open_tag(tag: Tag?) -> OpenTag? {
   held.open()
 }
 
-spec fn Game.open(self) -> OpenGame { OpenGame { board: open_tag(@board), deal: open_tag(@deal) } }
+spec fn Tags.open(self) -> OpenGame { OpenGame { board: open_tag(@board), deal: open_tag(@deal) } }
 
 spec fn Collector.reading(self) -> Reading {
   Reading {
@@ -56,11 +57,11 @@ pub fn plain_parse_games(bytes: [u8]) -> Contents {
   changed = lone_crs.replaced(bytes)
   file: [u8] = changed else bytes
   text = file.strip_prefix("\u{feff}") else file
-  var collector = Collector {}, game = Game {}, line = 1, at = past_escape(text, 0)
+  var collector = Collector {}, tags = Tags {}, line = 1, at = past_percent_line(text, 0)
   prove text[at..] == file[pbn_rules.opening_size(file)..]
   loop {
     invariant 0 <= at <= text.size
-    invariant after_all(collector.reading(), scan(text[at..], line, game.open()))
+    invariant after_all(collector.reading(), scan(text[at..], line, tags.open()))
       == reading_of(bytes)
 
     proof pbn_rules.passes_unmarked_bytes(
@@ -68,11 +69,11 @@ pub fn plain_parse_games(bytes: [u8]) -> Contents {
       at,
       at + text[at..].find_in_or_end(marks),
       line,
-      game.open(),
+      tags.open(),
     )
     at += text[at..].find_in(marks) else break
-    spec (start, before, next) = (at, collector.reading(), step(text[at..], line, game.open()))
-    proof pbn_rules.takes_a_step(text, at, line, game.open())
+    spec (start, before, next) = (at, collector.reading(), step(text[at..], line, tags.open()))
+    proof pbn_rules.takes_a_step(text, at, line, tags.open())
     proof pbn_rules.reads_in_turn(
       before,
       next.ended,
@@ -85,15 +86,15 @@ pub fn plain_parse_games(bytes: [u8]) -> Contents {
         line += 1
         at = text.skip(at, blanks)
         prove at == start + text[start..].skip(1, blanks)
-        if text.get(at) == '\n' { collector.add(replace(edit game, Game {})) }
-        at = past_escape(text, at)
+        if text.get(at) == '\n' { collector.add(replace(edit tags, Tags {})) }
+        at = past_percent_line(text, at)
       }
       ';' => at += text[at..].find_in_or_end(line_ends)
       '"' => {
         string = text[at..past_string(text, at)]
         at += string.size
         if hides_deal(string, text.get(at)) {
-          collector.add_with(replace(edit game, Game {}), Tag {
+          collector.add_with(replace(edit tags, Tags {}), Tag {
             line,
             value: none,
             is_hidden: true,
@@ -102,7 +103,7 @@ pub fn plain_parse_games(bytes: [u8]) -> Contents {
       }
       '{' => {
         size = comment_size(text[at..]) else {
-          collector.halt(game, line, :open_comment)
+          collector.halt(tags, line, :open_comment)
           return collector.contents
         }
 
@@ -110,11 +111,11 @@ pub fn plain_parse_games(bytes: [u8]) -> Contents {
         at += size
       }
       '[' if is_wide_tag(text[at..]) => {
-        collector.halt(game, line, :wide_text)
+        collector.halt(tags, line, :wide_text)
         return collector.contents
       }
       '[' if text[at..].find_in(tag_ends) is none => {
-        collector.add_cut(game, text[at..], line)
+        collector.add_cut(tags, text[at..], line)
         return collector.contents
       }
       else => {
@@ -126,20 +127,20 @@ pub fn plain_parse_games(bytes: [u8]) -> Contents {
 
         // A second tag of one kind also begins a game, for files that lack the blank lines.
         if name.equals_no_case_ascii("Board") {
-          if game.board is not none { collector.add(replace(edit game, Game {})) }
-          game.board = Tag { line, value: board_label(text, at) }
+          if tags.board is not none { collector.add(replace(edit tags, Tags {})) }
+          tags.board = Tag { line, value: board_label(text, at) }
         } else if name.equals_no_case_ascii("Deal") {
-          if game.deal is not none { collector.add(replace(edit game, Game {})) }
-          game.deal = Tag { line, value: quoted_value(text, at) }
+          if tags.deal is not none { collector.add(replace(edit tags, Tags {})) }
+          tags.deal = Tag { line, value: quoted_value(text, at) }
         }
       }
     }
 
-    prove at == start + next.size and line == next.line and game.open() == next.open
+    prove at == start + next.size and line == next.line and tags.open() == next.open
     prove collector.reading() == after_all(before, next.ended)
   }
 
-  collector.add(game)
+  collector.add(tags)
   collector.contents
 }
 
@@ -150,40 +151,40 @@ fn Collector.refuse(edit self, line: Int, take message: Text, cause: Cause = :da
   @contents.problems.push(Problem { location: line, message, cause })
 }
 
-fn Collector.halt(edit self, game: Game, line: Int, snag: Snag) {
-  claim @reading() == after_all((old self).reading(), ending(game.open()) + [:unread_rest(line)])
+fn Collector.halt(edit self, tags: Tags, line: Int, snag: Snag) {
+  claim @reading() == after_all((old self).reading(), ending(tags.open()) + [:unread_rest(line)])
 
-  @add(game)
+  @add(tags)
   @refuse(line, snag.message, snag.cause)
 }
 
 // Takes what follows the bracket of the tag that the file ends in.
-fn Collector.add_cut(edit self, game: Game, rest: [u8], line: Int) {
-  claim @reading() == after_all((old self).reading(), cut_ending(rest, line, game.open()))
+fn Collector.add_cut(edit self, tags: Tags, rest: [u8], line: Int) {
+  claim @reading() == after_all((old self).reading(), cut_ending(rest, line, tags.open()))
 
-  name_end = past_deal_name(rest) else return @halt(game, line, :cut_tag)
+  name_end = past_deal_name(rest) else return @halt(tags, line, :cut_tag)
   deal = Tag { line, value: quoted_value(rest, name_end) }
-  @add_with(game, deal)
+  @add_with(tags, deal)
   if deal.value is not none { @refuse(line, Snag.cut_tag.message) }
 }
 
-fn Collector.add_with(edit self, game: Game, deal: Tag) {
-  claim @reading() == after_all((old self).reading(), ending_with(game.open(), deal.open()))
+fn Collector.add_with(edit self, tags: Tags, deal: Tag) {
+  claim @reading() == after_all((old self).reading(), ending_with(tags.open(), deal.open()))
 
-  if game.deal is none { return @add(Game { ..game, deal }) }
-  @add(game)
-  @add(Game { deal })
+  if tags.deal is none { return @add(Tags { ..tags, deal }) }
+  @add(tags)
+  @add(Tags { deal })
 }
 
-fn Collector.add(edit self, game: Game) {
-  claim @reading() == after_all((old self).reading(), ending(game.open()))
+fn Collector.add(edit self, tags: Tags) {
+  claim @reading() == after_all((old self).reading(), ending(tags.open()))
 
-  first_tag = game.board else game.deal else return
-  number = @number_of(game)
+  first_tag = tags.board else tags.deal else return
+  number = @number_of(tags)
   earlier_deal = @last_deal.take()
   is_same_board = number == replace(edit @last_number, number)
 
-  tag = game.deal else return @refuse(first_tag.line, "board {number} has no Deal tag")
+  tag = tags.deal else return @refuse(first_tag.line, "board {number} has no Deal tag")
   value = tag.value else {
     if tag.is_hidden {
       return @refuse(tag.line, "a stray quote earlier on this line hides its deal")
@@ -206,8 +207,8 @@ fn Collector.add(edit self, game: Game) {
 }
 
 // In PBN, "#" stands for the value in the game before.
-fn Collector.number_of(self, game: Game) -> Int {
-  if game.board?.value is some(value) {
+fn Collector.number_of(self, tags: Tags) -> Int {
+  if tags.board?.value is some(value) {
     if value == "#" { return @last_number }
     if first_number(value) is some(number) { return number }
   }

@@ -17,23 +17,24 @@ pub data BoardSet { file: ShownFile, boards: List<Placed> }
 // `planned_set` is a position in the plan's sets.
 pub data Repeat { planned_set: Int, planned: Placed, earlier: Placed, link: Link }
 
-data Place { set: Int, index: Int }
+// Which of the plan's sets has a board, and where among that set's boards it is.
+data Slot { set: Int, index: Int }
 
-type Index = Map<StandardForm, List<Place>>
+type Index = Map<StandardForm, List<Slot>>
 
 pub type Plan {
   pub readonly sets: List<BoardSet>,
   pub readonly equivalence: Equivalence,
   allowed: List<Change>,
-  places: Index,
+  slots: Index,
 }
   claim every change: Change { @allowed.has(change) == @equivalence.allows(change) }
   claim every set, board_set in @sets {
     every index, placed in board_set.boards {
-      is_filed(@places, placed.form(@equivalence), Place { set, index })
+      is_filed(@slots, placed.form(@equivalence), Slot { set, index })
     }
   }
-  claim has_no_strays(@places, @sets, @equivalence)
+  claim has_no_strays(@slots, @sets, @equivalence)
 
 pub spec fn Placed.layout(self) -> Layout { @board.deal.layout }
 
@@ -41,16 +42,16 @@ spec fn Placed.form(self, equivalence: Equivalence) -> StandardForm {
   form_of(@layout(), equivalence)
 }
 
-spec fn is_filed(places: Index, form: StandardForm, place: Place) -> Bool {
-  places.get(form) is some(list) and list.has(place)
+spec fn is_filed(slots: Index, form: StandardForm, slot: Slot) -> Bool {
+  slots.get(form) is some(list) and list.has(slot)
 }
 
-spec fn has_no_strays(places: Index, sets: [BoardSet], equivalence: Equivalence) -> Bool {
-  every form, list in places {
-    every place in list {
-      0 <= place.set < sets.size
-        and 0 <= place.index < sets[place.set].boards.size
-        and sets[place.set].boards[place.index].form(equivalence) == form
+spec fn has_no_strays(slots: Index, sets: [BoardSet], equivalence: Equivalence) -> Bool {
+  every form, list in slots {
+    every slot in list {
+      0 <= slot.set < sets.size
+        and 0 <= slot.index < sets[slot.set].boards.size
+        and sets[slot.set].boards[slot.index].form(equivalence) == form
     }
   }
 }
@@ -72,33 +73,33 @@ pub spec fn Plan.bears_out(self, repeat: Repeat, boards: [Placed]) -> Bool {
 pub fn Plan.new(take sets: List<BoardSet>, equivalence: Equivalence) -> Plan {
   claim result.sets == old sets and result.equivalence == equivalence
 
-  var places = Index()
+  var slots = Index()
   for set, board_set in sets {
-    invariant has_no_strays(places, sets, equivalence)
+    invariant has_no_strays(slots, sets, equivalence)
     invariant every done in 0..set {
       every index, placed in sets[done].boards {
-        is_filed(places, placed.form(equivalence), Place { set: done, index })
+        is_filed(slots, placed.form(equivalence), Slot { set: done, index })
       }
     }
 
     for index, placed in board_set.boards {
-      invariant has_no_strays(places, sets, equivalence)
+      invariant has_no_strays(slots, sets, equivalence)
       invariant every done in 0..set {
         every at, other in sets[done].boards {
-          is_filed(places, other.form(equivalence), Place { set: done, index: at })
+          is_filed(slots, other.form(equivalence), Slot { set: done, index: at })
         }
       }
 
       invariant every at in 0..index {
-        is_filed(places, board_set.boards[at].form(equivalence), Place { set, index: at })
+        is_filed(slots, board_set.boards[at].form(equivalence), Slot { set, index: at })
       }
 
       form = standard_form(placed.board.deal.layout, equivalence)
-      places.get_or_insert(form, []).push(Place { set, index })
+      slots.get_or_insert(form, []).push(Slot { set, index })
     }
   }
 
-  Plan { sets, equivalence, allowed: equivalence.changes(), places }
+  Plan { sets, equivalence, allowed: equivalence.changes(), slots }
 }
 
 // Finds the planned boards that repeat any of these archived ones.
@@ -136,9 +137,9 @@ pub fn Plan.repeats_of_planned(self, set: Int) -> List<Repeat> {
 }
 
 // If the boards are one of the plan's own sets, each is only paired with those after it.
-fn is_wanted(own_set: Int?, index: Int, place: Place) -> Bool {
+fn is_wanted(own_set: Int?, index: Int, slot: Slot) -> Bool {
   set = own_set else return true
-  (set, index) < (place.set, place.index)
+  (set, index) < (slot.set, slot.index)
 }
 
 spec fn Plan.has_pairs_of(
@@ -150,7 +151,7 @@ spec fn Plan.has_pairs_of(
 ) -> Bool {
   every set, board_set in @sets {
     every at, planned in board_set.boards {
-      if is_wanted(own_set, index, Place { set, index: at })
+      if is_wanted(own_set, index, Slot { set, index: at })
           and @equivalence.is_repeat(earlier.layout(), planned.layout()) {
         has_pair(repeats, earlier, set, planned)
       }
@@ -182,17 +183,17 @@ fn Plan.add_repeats(self, edit repeats: List<Repeat>, earlier: Placed, own_set: 
     same_form_means_repeat(earlier.layout(), planned.layout(), @equivalence)
   }
 
-  places = @places.get(standard_form(earlier.board.deal.layout, @equivalence)) else return
-  for done, place in places {
-    invariant every seen in places[..done] {
+  slots = @slots.get(standard_form(earlier.board.deal.layout, @equivalence)) else return
+  for done, slot in slots {
+    invariant every seen in slots[..done] {
       if is_wanted(own_set, index, seen) {
         has_pair(repeats, earlier, seen.set, @sets[seen.set].boards[seen.index])
       }
     }
 
-    if not is_wanted(own_set, index, place) { continue }
-    planned = @sets[place.set].boards[place.index]
-    repeats.push(Repeat { planned_set: place.set, planned, earlier, link: @link(earlier, planned) })
+    if not is_wanted(own_set, index, slot) { continue }
+    planned = @sets[slot.set].boards[slot.index]
+    repeats.push(Repeat { planned_set: slot.set, planned, earlier, link: @link(earlier, planned) })
   }
 }
 

@@ -18,7 +18,7 @@ pub table Snag | cause: Cause | message: Str {
   cut_tag      | :damage      | "the file ends inside this tag"
 }
 
-pub spec fn escape_size(rest: [u8]) -> Int {
+pub spec fn percent_line_size(rest: [u8]) -> Int {
   claim 0 <= result <= rest.size
 
   if rest.get(rest.skip(0, indents)) == '%' { rest.find_in_or_end(line_ends) } else { 0 }
@@ -51,10 +51,10 @@ pub spec fn label_in(rest: [u8]) -> List<u8> {
   value_in_quotes(rest) else rest[..rest.find_in_or_end(label_ends)]
 }
 
-// A line that begins with %, after any indent, is a comment.
-pub fn past_escape(text: [u8], at: Int) -> Int {
+// A line that begins with %, after any indent, is a comment. `at` is where a line begins.
+pub fn past_percent_line(text: [u8], at: Int) -> Int {
   require 0 <= at <= text.size
-  claim result == at + escape_size(text[at..])
+  claim result == at + percent_line_size(text[at..])
 
   rest = text[at..]
   if rest.get(rest.skip(0, indents)) == '%' { at + rest.find_in_or_end(line_ends) } else { at }
