@@ -18,10 +18,11 @@ part proofs/quiet_text, proofs/usual_games, proofs/windows
 // In PBN, "#" stands for the value in the game before.
 pub type Numbering = given(u32) | same | next
 
-pub type DealTag = quoted | unquoted | hidden | absent
+// What a Deal tag holds. It's hidden if a stray quote has made the tag part of a string.
+pub type DealValue = quoted([u8]) | unquoted | hidden
 
-// `line` is where the Deal tag is, or else the Board tag.
-pub data Game { numbering: Numbering, deal: DealTag, line: Int }
+// `deal` is none if there's no Deal tag. `line` is where that tag is, or else the Board tag.
+pub data Game { numbering: Numbering, deal: DealValue?, line: Int }
 
 // A place that's outside any game, string or comment, so that a search can start there.
 pub data Gap { at: Size, line: Int }
@@ -29,31 +30,29 @@ pub data Gap { at: Size, line: Int }
 // Where the search had to give up on the rest of the file.
 pub data Halt { line: Int, snag: Snag }
 
-// `values` has each game's deal as it's written, or nothing if it has none in quotes.
-pub data Games { list: List<Game> = [], values: List<[u8]> = [], end: Gap, halt: Halt? = none }
+pub data Games { list: List<Game> = [], end: Gap, halt: Halt? = none }
+
+// Returns the deal as it's written, or nothing if there's none in quotes.
+pub inline fn Game.spelling(self) -> [u8] {
+  if @deal is some(:quoted(text)) { text } else { "" }
+}
 
 // The games in the terms of pbn_rules.stet.
 pub spec fn Games.entries(self) -> [Entry] {
   opaque
 
   claim result.size == @list.size
-  claim every at, game in @list { result[at] == game.entry(@values.get(at) else []) }
+  claim every at, game in @list { result[at] == game.entry() }
 
-  range_list(0, @list.size).map(at => @list[at].entry(@values.get(at) else []))
-}
-
-// Each game has a value, which is empty unless its deal is in quotes.
-pub spec fn Games.is_well_formed(self) -> Bool {
-  @list.size == @values.size
-    and every at, game in @list { game.deal is :quoted or @values[at].size == 0 }
+  range_list(0, @list.size).map(at => @list[at].entry())
 }
 
 pub spec fn Games.last_entry(self) -> [Entry] {
   if @halt is some(halt) { [:unread_rest(halt.line)] } else { [] }
 }
 
-pub spec fn Game.entry(self, value: [u8]) -> Entry {
-  :game(@numbering.as_rule(), @line, if @deal is :quoted { value } else { none })
+pub spec fn Game.entry(self) -> Entry {
+  :game(@numbering.as_rule(), @line, if @deal is some(:quoted(text)) { text } else { none })
 }
 
 spec fn Numbering.as_rule(self) -> Number {
@@ -74,10 +73,12 @@ pub spec fn Extent.divides(self, rest: [u8], entries: [Entry], gap: Gap) -> Bool
       == entries + entries_from(rest[gap.at..], gap.line, @starts_file and gap.at == 0)
 }
 
-// A Board tag's value is its label. A Deal tag's is none if it isn't in quotes.
-data Tag { line: Int, value: [u8]?, is_hidden: Bool = false }
+data BoardTag { line: Int, label: [u8] }
 
-data Tags { board: Tag? = none, deal: Tag? = none }
+data DealTag { line: Int, value: DealValue }
+
+// The tags of the game that's being read.
+data Tags { board: BoardTag? = none, deal: DealTag? = none }
 
 // An exported game seldom has fewer bytes than this.
 const usual_game_size = 256
@@ -85,7 +86,7 @@ const usual_game_size = 256
 // Finds the games that begin before `until`, and the gap after them. If the file goes on, a game
 // that may go on too is left for a later search.
 pub fn find_games(bytes: [u8], extent: Extent, until: Int) -> Games {
-  claim result.is_well_formed() and result.end.at <= bytes.size
+  claim result.end.at <= bytes.size
   claim if extent.ends_file and until >= bytes.size { result.end.at == bytes.size }
 
   // Whatever follows these bytes, what's found and what's left are all that's there.
@@ -103,7 +104,6 @@ pub fn find_games(bytes: [u8], extent: Extent, until: Int) -> Games {
 
   var games = Games { end: Gap { at: 0, line: extent.first_line } }, finished = 0
   games.list.reserve(text.size / usual_game_size)
-  games.values.reserve(text.size / usual_game_size)
   var tags = Tags {}
   var line = extent.first_line
   var at = if extent.starts_file { past_opening(text) } else { 0 }
@@ -111,7 +111,7 @@ pub fn find_games(bytes: [u8], extent: Extent, until: Int) -> Games {
   proof starts_on_track(text, extent)
   loop {
     invariant 0 <= at <= text.size and games.end.at <= text.size and games.halt is none
-    invariant 0 <= finished <= games.list.size and games.is_well_formed()
+    invariant 0 <= finished <= games.list.size
     invariant is_gap(text, extent, games.entries()[..finished], games.end)
     invariant is_on_track_or_over(text, extent, games.at(at, line, tags))
 
@@ -136,7 +136,7 @@ pub fn find_games(bytes: [u8], extent: Extent, until: Int) -> Games {
         string = text[at..past_string(text, at)]
         at += string.size
         if hides_deal(string, text.get(at)) {
-          games.add_with(replace(edit tags, Tags {}), Tag { line, value: none, is_hidden: true })
+          games.add_with(replace(edit tags, Tags {}), DealTag { line, value: :hidden })
         }
       }
       '{' => {
@@ -184,7 +184,7 @@ pub fn find_games(bytes: [u8], extent: Extent, until: Int) -> Games {
         if not is_board and not name.equals_no_case_ascii("Deal") { continue }
 
         // A second tag of one kind also begins a game, for files that lack the blank lines.
-        if (if is_board { tags.board } else { tags.deal }) is not none {
+        if if is_board { tags.board is not none } else { tags.deal is not none } {
           games.add(replace(edit tags, Tags {}))
         }
 
@@ -204,9 +204,9 @@ pub fn find_games(bytes: [u8], extent: Extent, until: Int) -> Games {
         }
 
         if is_board {
-          tags.board = Tag { line, value: board_label(text, at) }
+          tags.board = BoardTag { line, label: board_label(text, at) }
         } else {
-          tags.deal = Tag { line, value: quoted_value(text, at) }
+          tags.deal = DealTag { line, value: deal_value(text, at) }
         }
       }
     }
@@ -226,7 +226,6 @@ pub fn find_games(bytes: [u8], extent: Extent, until: Int) -> Games {
   } else {
     spec kept = games.entries()[..finished]
     games.list.truncate(finished)
-    games.values.truncate(finished)
     prove games.entries() == kept
     games.halt = none
   }
@@ -242,31 +241,17 @@ fn past_opening(text: [u8]) -> Int {
 
 fn Games.add(edit self, tags: Tags) {
   from tags
-  proved require @is_well_formed()
-  claim @is_well_formed() and @entries() == (old self).entries() + ending(tags.open())
+  claim @entries() == (old self).entries() + ending(tags.open())
   claim @end == old @end and @halt == old @halt
 
-  tag = tags.deal else tags.board else return
-  deal: DealTag = if tags.deal is none {
-    :absent
-  } else if tag.value is not none {
-    :quoted
-  } else if tag.is_hidden {
-    :hidden
-  } else {
-    :unquoted
-  }
-
-  numbering = numbering_of(tags.board?.value else "")
-  @push(Game { numbering, deal, line: tag.line }, tags.deal?.value else "")
+  line = tags.deal?.line else tags.board?.line else return
+  @push(Game { numbering: numbering_of(tags.board?.label else ""), deal: tags.deal?.value, line })
 }
 
 // Adds the games that there are if this Deal tag comes next, and ends its game.
-fn Games.add_with(edit self, tags: Tags, deal: Tag) {
+fn Games.add_with(edit self, tags: Tags, deal: DealTag) {
   from tags, deal
-  proved require @is_well_formed()
-  claim @is_well_formed()
-    and @entries() == (old self).entries() + ending_with(tags.open(), deal.open())
+  claim @entries() == (old self).entries() + ending_with(tags.open(), deal.open())
   claim @end == old @end and @halt == old @halt
 
   if tags.deal is none { return @add(Tags { ..tags, deal }) }
@@ -277,21 +262,28 @@ fn Games.add_with(edit self, tags: Tags, deal: Tag) {
 // Takes what follows the bracket of the tag that the file ends in.
 fn Games.add_cut(edit self, tags: Tags, rest: [u8], line: Int) {
   from tags, rest
-  proved require @is_well_formed() and @halt is none
-  claim @is_well_formed() and @end == old @end
+  proved require @halt is none
+  claim @end == old @end
   claim @entries() + @last_entry() == (old self).entries() + cut_ending(rest, line, tags.open())
 
   if past_deal_name(rest) is some(name_end) {
-    deal = Tag { line, value: quoted_value(rest, name_end) }
+    deal = DealTag { line, value: deal_value(rest, name_end) }
     @add_with(tags, deal)
 
     // A deal that isn't in quotes is a problem already.
-    if deal.value is none { return }
+    if deal.value is :unquoted { return }
   } else {
     @add(tags)
   }
 
   @halt = Halt { line, snag: :cut_tag }
+}
+
+// `at` is just after a Deal tag's name.
+fn deal_value(text: [u8], at: Int) -> DealValue {
+  require 0 <= at <= text.size
+
+  :quoted(quoted_value(text, at) else return :unquoted)
 }
 
 fn numbering_of(value: [u8]) -> Numbering {
@@ -310,8 +302,8 @@ const deal_opening: Str = "[Deal \""
 // between them. Starts at `end`, moves it past them, and returns whether there were any.
 simd fn Games.add_usual(edit self, text: [u8], until: Int) -> Bool {
   from text
-  proved require @is_well_formed() and @end.at <= text.size
-  claim @is_well_formed() and old @end.at <= @end.at <= text.size
+  proved require @end.at <= text.size
+  claim old @end.at <= @end.at <= text.size
   claim @halt == old @halt
   claim leads(text, (old self).progress(), @progress())
   claim if result {
@@ -324,7 +316,7 @@ simd fn Games.add_usual(edit self, text: [u8], until: Int) -> Bool {
   games_before = @list.size
   var at = @end.at, lines = @end.line
   while board_number(text[at..]) is some(number) {
-    invariant @is_well_formed() and start.at <= @end.at <= at <= text.size
+    invariant start.at <= @end.at <= at <= text.size
 
     // The end moves just when a game is added.
     invariant if @list.size > games_before {
@@ -344,7 +336,7 @@ simd fn Games.add_usual(edit self, text: [u8], until: Int) -> Bool {
     if has_string_mark(value) { break }
 
     proof usual_game_leads(text, at_board, number, at, lines)
-    @push(Game { numbering: :given(number), deal: :quoted, line: lines }, value)
+    @push(Game { numbering: :given(number), deal: :quoted(value), line: lines })
     @end = Gap { at: value_end + 1, line: lines }
     spec past_deal = @progress()
     proof leads_on(text, start, at_board, past_deal)
@@ -369,13 +361,11 @@ simd fn Games.add_usual(edit self, text: [u8], until: Int) -> Bool {
   @list.size > games_before
 }
 
-inline fn Games.push(edit self, game: Game, value: [u8]) {
-  from value
-  proved require @is_well_formed() and (game.deal is :quoted or value.size == 0)
-  claim @is_well_formed() and @entries() == (old self).entries() + [game.entry(value)]
+inline fn Games.push(edit self, game: Game) {
+  from game
+  claim @entries() == (old self).entries() + [game.entry()]
 
   @list.push(game)
-  @values.push(value)
 }
 
 // Whether `opening` is at `at`, and begins a line. Strings and comments end with their line, apart

@@ -3,7 +3,7 @@
 // as bytes, so a file can be in UTF-8 or in Latin-1.
 import ./contents { Board, Cause, Contents, Problem }
 import ./deal { Deal }
-import ./games { Game, Games }
+import ./games { Game, Games, Halt }
 import ./lone_crs
 import ./notation
 import ./pbn_rules {
@@ -105,7 +105,6 @@ pub fn parse_stretch(bytes: [u8], start: Mark, until: Size, ends_file: Bool) -> 
 }
 
 inline fn collect(found: Games, start: Mark) -> Collector {
-  proved require found.is_well_formed()
   spec before = fresh(start.last_number, start.last_deal?.layout)
   claim result.reading() == after_all(before, found.entries() + found.last_entry())
 
@@ -116,24 +115,25 @@ inline fn collect(found: Games, start: Mark) -> Collector {
       == after_all(before, found.entries()[..min(8 * eight, found.list.size)])
 
     first = 8 * eight
-    values = found.values[first..].first_items(8)
-    deals = tidy_deals.parse_eight(values)
-    for k, value in values {
+    group = found.list[first..].first_items(8)
+    var values: [[u8]; 8] = [""; 8]
+    for k, game in group { values[k] = game.spelling() }
+    deals = tidy_deals.parse_eight(values[..group.size])
+    for k, game in group {
       invariant collector.reading() == after_all(before, found.entries()[..first + k])
 
+      spec value = game.spelling()
       prove if deals.get(k) is some(deal) {
         value.size > 1 and notation.spelled_by(value) == deal.layout
       } by {
         if deals.get(k) is some(deal) { notation.spelling_is_found(value, deal.layout) }
       }
 
-      collector.add(found.list[first + k], value, deals.get(k))
+      collector.add(game, deals.get(k))
     }
   }
 
-  if found.halt is some(halt) {
-    collector.refuse(halt.line, halt.snag.message, halt.snag.cause)
-  }
+  if found.halt is some(Halt { line, snag }) { collector.refuse(line, snag.message, snag.cause) }
 
   collector
 }
@@ -145,10 +145,12 @@ fn Collector.refuse(edit self, line: Int, take message: Text, cause: Cause = :da
   @contents.problems.push(Problem { location: line, message, cause })
 }
 
-inline fn Collector.add(edit self, game: Game, value: [u8], tidy: Deal?) {
+inline fn Collector.add(edit self, game: Game, tidy: Deal?) {
   proved require tidy is none
-    or game.deal is :quoted and value != "#" and tidy?.layout == notation.spelled_by(value)
-  claim @reading() == after((old self).reading(), game.entry(value))
+    or game.deal is some(:quoted(value))
+      and value != "#"
+      and tidy?.layout == notation.spelled_by(value)
+  claim @reading() == after((old self).reading(), game.entry())
 
   number = match game.numbering {
     :given(given) => Int(given)
@@ -157,7 +159,7 @@ inline fn Collector.add(edit self, game: Game, value: [u8], tidy: Deal?) {
   }
 
   is_same_board = number == replace(edit @last_number, number)
-  deal = tidy else @untidy_deal(game, value) else {
+  deal = tidy else @untidy_deal(game) else {
     @last_deal = none
     return
   }
@@ -169,13 +171,17 @@ inline fn Collector.add(edit self, game: Game, value: [u8], tidy: Deal?) {
 }
 
 // Returns the deal of the game that's being added, or else records what's wrong with it.
-fn Collector.untidy_deal(edit self, game: Game, value: [u8]) -> Deal? {
+fn Collector.untidy_deal(edit self, game: Game) -> Deal? {
   message = match game.deal {
-    :absent => "board {@last_number} has no Deal tag"
-    :unquoted => "board {@last_number}: the deal isn't in quotes"
-    :hidden => "a stray quote earlier on this line hides its deal"
-    :quoted if value == "#" and @last_deal is not none => return @last_deal
-    :quoted => { return notation.parse_deal(value) } catch e { "board {@last_number}: {e}" }
+    none => "board {@last_number} has no Deal tag"
+    some(:unquoted) => "board {@last_number}: the deal isn't in quotes"
+    some(:hidden) => "a stray quote earlier on this line hides its deal"
+    some(:quoted(value)) if value == "#" and @last_deal is not none => return @last_deal
+    some(:quoted(value)) => {
+      return notation.parse_deal(value)
+    } catch e {
+      "board {@last_number}: {e}"
+    }
   }
 
   @refuse(game.line, message)

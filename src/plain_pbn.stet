@@ -14,23 +14,30 @@ import ./syntax {
 }
 import ./zero_bytes
 
-// A Board tag's value is its label. A Deal tag's is none if it isn't in quotes.
-data Tag { line: Int, value: [u8]?, is_hidden: Bool = false }
+data BoardTag { line: Int, label: [u8] }
+
+data DealTag { line: Int, value: DealValue }
+
+type DealValue = quoted([u8]) | unquoted | hidden
 
 // The tags of the game that's being read. A game is PBN's word for a board's record, which ends at
 // a blank line.
-data Tags { board: Tag? = none, deal: Tag? = none }
+data Tags { board: BoardTag? = none, deal: DealTag? = none }
 
 type Collector { contents: Contents = Contents {}, last_number: Int = 0, last_deal: Deal? = none }
 
-spec fn Tag.open(self) -> OpenTag { OpenTag { line: @line, value: @value } }
+spec fn BoardTag.open(self) -> OpenTag { OpenTag { line: @line, value: @label } }
 
-spec fn open_tag(tag: Tag?) -> OpenTag? {
-  held = tag else return none
-  held.open()
+spec fn DealTag.open(self) -> OpenTag {
+  OpenTag { line: @line, value: if @value is :quoted(text) { text } else { none } }
 }
 
-spec fn Tags.open(self) -> OpenGame { OpenGame { board: open_tag(@board), deal: open_tag(@deal) } }
+spec fn Tags.open(self) -> OpenGame {
+  OpenGame {
+    board: if @board is some(tag) { tag.open() } else { none },
+    deal: if @deal is some(tag) { tag.open() } else { none },
+  }
+}
 
 spec fn Collector.reading(self) -> Reading {
   Reading {
@@ -94,11 +101,7 @@ pub fn plain_parse_games(bytes: [u8]) -> Contents {
         string = text[at..past_string(text, at)]
         at += string.size
         if hides_deal(string, text.get(at)) {
-          collector.add_with(replace(edit tags, Tags {}), Tag {
-            line,
-            value: none,
-            is_hidden: true,
-          })
+          collector.add_with(replace(edit tags, Tags {}), DealTag { line, value: :hidden })
         }
       }
       '{' => {
@@ -128,10 +131,10 @@ pub fn plain_parse_games(bytes: [u8]) -> Contents {
         // A second tag of one kind also begins a game, for files that lack the blank lines.
         if name.equals_no_case_ascii("Board") {
           if tags.board is not none { collector.add(replace(edit tags, Tags {})) }
-          tags.board = Tag { line, value: board_label(text, at) }
+          tags.board = BoardTag { line, label: board_label(text, at) }
         } else if name.equals_no_case_ascii("Deal") {
           if tags.deal is not none { collector.add(replace(edit tags, Tags {})) }
-          tags.deal = Tag { line, value: quoted_value(text, at) }
+          tags.deal = deal_tag(text, at, line)
         }
       }
     }
@@ -142,6 +145,13 @@ pub fn plain_parse_games(bytes: [u8]) -> Contents {
 
   collector.add(tags)
   collector.contents
+}
+
+fn deal_tag(text: [u8], name_end: Int, line: Int) -> DealTag {
+  require 0 <= name_end <= text.size
+
+  value = quoted_value(text, name_end) else return DealTag { line, value: :unquoted }
+  DealTag { line, value: :quoted(value) }
 }
 
 fn Collector.refuse(edit self, line: Int, take message: Text, cause: Cause = :damage) {
@@ -163,12 +173,12 @@ fn Collector.add_cut(edit self, tags: Tags, rest: [u8], line: Int) {
   claim @reading() == after_all((old self).reading(), cut_ending(rest, line, tags.open()))
 
   name_end = past_deal_name(rest) else return @halt(tags, line, :cut_tag)
-  deal = Tag { line, value: quoted_value(rest, name_end) }
+  deal = deal_tag(rest, name_end, line)
   @add_with(tags, deal)
-  if deal.value is not none { @refuse(line, Snag.cut_tag.message) }
+  if deal.value is :quoted(_) { @refuse(line, Snag.cut_tag.message) }
 }
 
-fn Collector.add_with(edit self, tags: Tags, deal: Tag) {
+fn Collector.add_with(edit self, tags: Tags, deal: DealTag) {
   claim @reading() == after_all((old self).reading(), ending_with(tags.open(), deal.open()))
 
   if tags.deal is none { return @add(Tags { ..tags, deal }) }
@@ -179,18 +189,16 @@ fn Collector.add_with(edit self, tags: Tags, deal: Tag) {
 fn Collector.add(edit self, tags: Tags) {
   claim @reading() == after_all((old self).reading(), ending(tags.open()))
 
-  first_tag = tags.board else tags.deal else return
+  first_line = tags.board?.line else tags.deal?.line else return
   number = @number_of(tags)
   earlier_deal = @last_deal.take()
   is_same_board = number == replace(edit @last_number, number)
 
-  tag = tags.deal else return @refuse(first_tag.line, "board {number} has no Deal tag")
-  value = tag.value else {
-    if tag.is_hidden {
-      return @refuse(tag.line, "a stray quote earlier on this line hides its deal")
-    }
-
-    return @refuse(tag.line, "board {number}: the deal isn't in quotes")
+  tag = tags.deal else return @refuse(first_line, "board {number} has no Deal tag")
+  value = match tag.value {
+    :quoted(text) => text
+    :unquoted => return @refuse(tag.line, "board {number}: the deal isn't in quotes")
+    :hidden => return @refuse(tag.line, "a stray quote earlier on this line hides its deal")
   }
 
   deal = if value == "#" and earlier_deal is some(same) {
@@ -208,9 +216,9 @@ fn Collector.add(edit self, tags: Tags) {
 
 // In PBN, "#" stands for the value in the game before.
 fn Collector.number_of(self, tags: Tags) -> Int {
-  if tags.board?.value is some(value) {
-    if value == "#" { return @last_number }
-    if first_number(value) is some(number) { return number }
+  if tags.board?.label is some(label) {
+    if label == "#" { return @last_number }
+    if first_number(label) is some(number) { return number }
   }
 
   @last_number + 1

@@ -2,14 +2,18 @@
 // looks past its line's end, apart from a line break's, or a brace's.
 part of games
 
-spec fn Tag.open(self) -> OpenTag { OpenTag { line: @line, value: @value } }
+spec fn BoardTag.open(self) -> OpenTag { OpenTag { line: @line, value: @label } }
 
-spec fn open_tag(tag: Tag?) -> OpenTag? {
-  held = tag else return none
-  held.open()
+spec fn DealTag.open(self) -> OpenTag {
+  OpenTag { line: @line, value: if @value is :quoted(text) { text } else { none } }
 }
 
-spec fn Tags.open(self) -> OpenGame { OpenGame { board: open_tag(@board), deal: open_tag(@deal) } }
+spec fn Tags.open(self) -> OpenGame {
+  OpenGame {
+    board: if @board is some(tag) { tag.open() } else { none },
+    deal: if @deal is some(tag) { tag.open() } else { none },
+  }
+}
 
 spec fn Games.at(self, at: Int, line: Int, tags: Tags) -> Progress {
   Progress { at, line, open: tags.open(), entries: @entries() }
