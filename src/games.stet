@@ -8,7 +8,7 @@ import ./syntax {
   value_in_quotes,
 }
 import ./pbn_rules {
-  Entry, Number, OpenGame, OpenTag, begin, breaks_in, cut_ending, ending, ending_with, entries_from,
+  Entry, Number, OpenGame, OpenTag, Step, begin, breaks_in, ending, entries_from, is_cut, last_step,
   no_game, number_in, scan, step, takes_a_step,
 }
 import ./tidy_deals { tidy_size }
@@ -80,6 +80,19 @@ data DealTag { line: Int, value: DealValue }
 // The tags of the game that's being read.
 data Tags { board: BoardTag? = none, deal: DealTag? = none }
 
+// How far the search of some text has got. The first `finished` games end before `games.end`.
+type Search {
+  text: [u8],
+  extent: Extent,
+  at: Int,
+  line: Int,
+  tags: Tags = Tags {},
+  games: Games,
+  finished: Int = 0,
+}
+
+type TagKind = board | deal
+
 // An exported game seldom has fewer bytes than this.
 const usual_game_size = 256
 
@@ -96,141 +109,243 @@ pub fn find_games(bytes: [u8], extent: Extent, until: Int) -> Games {
     }
   }
 
-  text = if extent.ends_file {
-    bytes
-  } else {
-    bytes[..bytes.find_last('\n').map(at => at + 1) else 0]
-  }
-
-  var games = Games { end: Gap { at: 0, line: extent.first_line } }, finished = 0
-  games.list.reserve(text.size / usual_game_size)
-  var tags = Tags {}
-  var line = extent.first_line
-  var at = if extent.starts_file { past_opening(text) } else { 0 }
-  closed = closed_size(text)
-  proof starts_on_track(text, extent)
+  text = if extent.ends_file { bytes } else { whole_lines(bytes) }
+  cut_tags_from = closed_size(text)
+  var search = Search(text, extent)
   loop {
-    invariant 0 <= at <= text.size and games.end.at <= text.size and games.halt is none
-    invariant 0 <= finished <= games.list.size
-    invariant is_gap(text, extent, games.entries()[..finished], games.end)
-    invariant is_on_track_or_over(text, extent, games.at(at, line, tags))
+    invariant search.is_sound() and search.text == text and search.extent == extent
 
-    proof unmarked_bytes_keep_track(text, extent, games.at(at, line, tags))
-    at += text[at..].find_in(marks) else break
-    spec var from = games.at(at, line, tags)
-    mark = text[at]
-    at += 1
-    match mark {
+    match search.next_mark() else break {
       '\n' => {
-        (size, lines) = other_lines(text[at - 1..])
-        proof other_lines_keep_track(text, extent, from, size)
-        spec from = games.at(at - 1 + size, line + lines, tags)
-        line += lines + 1
-        at = text.skip(at + size, blanks)
-        prove at == from.at + text[from.at..].skip(1, blanks)
-        if text.get(at) == '\n' { games.add(replace(edit tags, Tags {})) }
-        at = past_percent_line(text, at)
+        search.skip_other_lines()
+        search.pass_line_break()
       }
-      ';' => at += text[at..].find_in_or_end(line_ends)
-      '"' => {
-        string = text[at..past_string(text, at)]
-        at += string.size
-        if hides_deal(string, text.get(at)) {
-          games.add_with(replace(edit tags, Tags {}), DealTag { line, value: :hidden })
-        }
-      }
-      '{' => {
-        size = comment_size(text[at..]) else {
-          proof step_keeps_track(text, extent, from)
-          prove stepped(text, from) == between_games(
-            text.size,
-            line,
-            games.entries() + ending(tags.open()) + [:unread_rest(line)],
-          )
-          games.halt = Halt { line, snag: :open_comment }
-          break
-        }
-
-        line += text[at..at + size].count(byte => byte == '\n')
-        at += size
-      }
-      '[' if is_wide_tag(text[at..]) => {
-        proof step_keeps_track(text, extent, from)
-        prove stepped(text, from) == between_games(
-          text.size,
-          line,
-          games.entries() + ending(tags.open()) + [:unread_rest(line)],
-        )
-        games.halt = Halt { line, snag: :wide_text }
-        break
-      }
-      '[' if at > closed => {
-        proof step_keeps_track(text, extent, from)
-        games.add_cut(replace(edit tags, Tags {}), text[at..], line)
-        break
-      }
-      else => {
-        tag_start = at - 1
-        name_start = text.skip(at, blanks)
-        at = text.skip(name_start, name_letters)
-        name = text[name_start..at]
-        prove name_start == tag_start + text[tag_start..].skip(1, blanks)
-        prove at == tag_start + text[tag_start..].skip(name_start - tag_start, name_letters)
-        prove name == text[tag_start..][name_start - tag_start..at - tag_start]
-        prove stepped(text, from).at == at and (extent.ends_file or at < text.size)
-        proof step_keeps_track(text, extent, from)
-
-        is_board = name.equals_no_case_ascii("Board")
-        if not is_board and not name.equals_no_case_ascii("Deal") { continue }
-
-        // A second tag of one kind also begins a game, for files that lack the blank lines.
-        if if is_board { tags.board is not none } else { tags.deal is not none } {
-          games.add(replace(edit tags, Tags {}))
-        }
-
-        prove stepped(text, games.at(tag_start, line, tags)) == stepped(text, from)
-        spec from = games.at(tag_start, line, tags)
-        proof step_keeps_track(text, extent, from)
-        if tags.board is none and tags.deal is none {
-          proof track_gives_a_gap(text, extent, from)
-          (games.end, finished) = (Gap { at: tag_start, line }, games.list.size)
-          if tag_start >= until { return games }
-          if games.add_usual(text, until) {
-            proof leading_keeps_track(text, extent, from, games.progress())
-            proof track_gives_a_gap(text, extent, games.progress())
-            (at, line, finished) = (games.end.at, games.end.line, games.list.size)
-            continue
-          }
-        }
-
-        if is_board {
-          tags.board = BoardTag { line, label: board_label(text, at) }
-        } else {
-          tags.deal = DealTag { line, value: deal_value(text, at) }
-        }
-      }
+      ';' => search.pass_line_comment()
+      '"' => search.pass_string()
+      '{' => search.pass_braces()
+      '[' if is_wide_tag(text[search.at + 1..]) => search.give_up(:wide_text)
+      '[' if search.at >= cut_tags_from => search.take_cut_tag()
+      else => if not search.take_tag(until) { return search.games }
     }
-
-    prove games.at(at, line, tags) == stepped(text, from)
-    proof step_keeps_track(text, extent, from)
   }
 
-  if extent.ends_file {
-    prove is_on_track(
-      text,
-      extent,
-      between_games(text.size, line, games.entries() + ending(tags.open()) + games.last_entry()),
-    )
-    games.add(tags)
-    games.end = Gap { at: text.size, line }
+  search.finish()
+}
+
+fn whole_lines(bytes: [u8]) -> [u8] { bytes[..bytes.find_last('\n').map(at => at + 1) else 0] }
+
+inline fn Search.new(text: [u8], extent: Extent) -> Search {
+  proved require is_window(text, extent)
+  claim result.is_sound() and result.text == text and result.extent == extent
+
+  var games = Games { end: Gap { at: 0, line: extent.first_line } }
+  games.list.reserve(text.size / usual_game_size)
+  at = if extent.starts_file { past_opening(text) } else { 0 }
+  proof starts_on_track(text, extent)
+  Search { text, extent, at, line: extent.first_line, games }
+}
+
+// Moves to the next byte that begins something, and returns it.
+inline fn Search.next_mark(edit self) -> u8? {
+  proved require @is_sound()
+  claim @is_sound()
+  claim if result is some(mark) { @is_at(mark) and marks.has(mark) } else { @at == @text.size }
+
+  proof unmarked_bytes_keep_track(@text, @extent, @progress())
+  @at += @text[@at..].find_in_or_end(marks)
+  @text.get(@at)
+}
+
+// Moves from a line break to the one before the next line that may matter.
+inline fn Search.skip_other_lines(edit self) {
+  proved require @is_sound() and @is_at('\n')
+  claim @is_sound() and @is_at('\n')
+
+  (size, lines) = other_lines(@text[@at..])
+  proof other_lines_keep_track(@text, @extent, @progress(), size)
+  @at += size
+  @line += lines
+}
+
+// A blank line ends a game.
+inline fn Search.pass_line_break(edit self) {
+  proved require @is_sound() and @is_at('\n')
+  claim @is_sound()
+
+  spec before = self
+  first = @text.skip(@at + 1, blanks)
+  prove first == @at + @text[@at..].skip(1, blanks)
+  if @text.get(first) == '\n' { @end_game() }
+  @at = past_percent_line(@text, first)
+  @line += 1
+  proof step_is_sound(before, self)
+}
+
+inline fn Search.pass_line_comment(edit self) {
+  proved require @is_sound() and @is_at(';')
+  claim @is_sound()
+
+  spec before = self
+  @at += 1 + @text[@at + 1..].find_in_or_end(line_ends)
+  proof step_is_sound(before, self)
+}
+
+inline fn Search.pass_string(edit self) {
+  proved require @is_sound() and @is_at('"')
+  claim @is_sound()
+
+  spec before = self
+  string = @text[@at + 1..past_string(@text, @at + 1)]
+  @at += 1 + string.size
+  if hides_deal(string, @text.get(@at)) { @end_game_with(DealTag { line: @line, value: :hidden }) }
+  proof step_is_sound(before, self)
+}
+
+inline fn Search.pass_braces(edit self) {
+  proved require @is_sound() and @is_at('{')
+  claim @is_sound()
+
+  spec before = self
+  rest = @text[@at + 1..]
+  size = comment_size(rest) else return @give_up(:open_comment)
+  @line += rest[..size].count(byte => byte == '\n')
+  @at += 1 + size
+  proof step_is_sound(before, self)
+}
+
+// Leaves the rest of the text unread.
+inline fn Search.give_up(edit self, snag: Snag) {
+  proved require @is_sound() and @at < @text.size
+  proved require @next_step() == last_step(@text[@at..], @line, @tags.open())
+  claim @is_sound()
+
+  spec before = self
+  @end_game()
+  @games.halt = Halt { line: @line, snag }
+  @at = @text.size
+  proof step_is_sound(before, self)
+}
+
+// The file ends inside this tag. A Deal tag may still have its whole deal.
+inline fn Search.take_cut_tag(edit self) {
+  proved require @is_sound() and @is_at('[')
+  proved require not is_wide_tag(@text[@at + 1..]) and is_cut(@text[@at..])
+  claim @is_sound()
+
+  spec before = self
+  rest = @text[@at + 1..]
+  name_end = past_deal_name(rest) else return @give_up(:cut_tag)
+  value = deal_value(rest, name_end)
+  @end_game_with(DealTag { line: @line, value })
+
+  // A deal that isn't in quotes is a problem already.
+  if value is :quoted(_) { @games.halt = Halt { line: @line, snag: :cut_tag } }
+  @at = @text.size
+  proof step_is_sound(before, self)
+}
+
+// Returns false, with every game finished, if this tag begins a game that isn't before `until`.
+inline fn Search.take_tag(edit self, until: Int) -> Bool {
+  proved require @is_sound() and @is_at_whole_tag()
+  claim @is_sound()
+  claim result or @finished == @games.list.size and @games.halt is none and until < @text.size
+
+  spec before = self
+  (found, name_end) = tag_name(@text, @at)
+  kind = found else {
+    @at = name_end
+    proof step_is_sound(before, self)
+    return true
+  }
+
+  // A second tag of one kind also begins a game, for files that lack the blank lines.
+  if @tags.has(kind) { @end_game() }
+  proof same_step_is_sound(before, self)
+  if @tags.board is none and @tags.deal is none {
+    @mark_gap()
+    if @at >= until { return false }
+    if @take_usual_games(until) { return true }
+  }
+
+  spec at_tag = self
+  match kind {
+    :board => @tags.board = BoardTag { line: @line, label: board_label(@text, name_end) }
+    :deal => @tags.deal = DealTag { line: @line, value: deal_value(@text, name_end) }
+  }
+
+  @at = name_end
+  proof step_is_sound(at_tag, self)
+  true
+}
+
+// Takes where a tag's bracket is. Returns its kind, if that matters, and where its name ends.
+inline fn tag_name(text: [u8], bracket: Int) -> (TagKind?, Int) {
+  require 0 <= bracket < text.size
+
+  start = text.skip(bracket + 1, blanks)
+  end = text.skip(start, name_letters)
+  name = text[start..end]
+  if name.equals_no_case_ascii("Board") { return (:board, end) }
+  (if name.equals_no_case_ascii("Deal") { :deal } else { none }, end)
+}
+
+fn Tags.has(self, kind: TagKind) -> Bool {
+  match kind {
+    :board => @board is not none
+    :deal => @deal is not none
+  }
+}
+
+// A game begins here, so a later search could start from here.
+inline fn Search.mark_gap(edit self) {
+  proved require @is_sound() and @is_at('[') and @tags.open() == no_game()
+  claim @is_sound() and @is_at_gap() and @progress() == (old self).progress()
+
+  proof track_gives_a_gap(@text, @extent, @progress())
+  @games.end = Gap { at: @at, line: @line }
+  @finished = @games.list.size
+}
+
+// Returns whether there were any.
+inline fn Search.take_usual_games(edit self, until: Int) -> Bool {
+  proved require @is_sound() and @is_at('[') and @is_at_gap()
+  claim @is_sound() and (result or @progress() == (old self).progress())
+
+  spec before = @progress()
+  if not @games.add_usual(@text, until) { return false }
+  proof leading_keeps_track(@text, @extent, before, @games.progress())
+  proof track_gives_a_gap(@text, @extent, @games.progress())
+  (@at, @line, @finished) = (@games.end.at, @games.end.line, @games.list.size)
+  true
+}
+
+inline fn Search.end_game(edit self) { @games.add(replace(edit @tags, Tags {})) }
+
+// Takes a Deal tag that ends its game at once.
+inline fn Search.end_game_with(edit self, take deal: DealTag) {
+  if @tags.deal is not none { @end_game() }
+  @tags.deal = deal
+  @end_game()
+}
+
+// If the file goes on, whatever follows the last gap is dropped.
+inline fn Search.finish(take self) -> Games {
+  proved require @is_sound() and @at == @text.size
+  claim result.end.at <= old @text.size
+    and (not old @extent.ends_file or result.end.at == old @text.size)
+  claim is_gap(old @text, old @extent, result.entries() + result.last_entry(), result.end)
+
+  if @extent.ends_file {
+    @end_game()
+    @games.end = Gap { at: @text.size, line: @line }
   } else {
-    spec kept = games.entries()[..finished]
-    games.list.truncate(finished)
-    prove games.entries() == kept
-    games.halt = none
+    spec kept = @games.entries()[..@finished]
+    @games.list.truncate(@finished)
+    prove @games.entries() == kept
+    @games.halt = none
   }
 
-  games
+  take @games
 }
 
 fn past_opening(text: [u8]) -> Int {
@@ -246,37 +361,6 @@ fn Games.add(edit self, tags: Tags) {
 
   line = tags.deal?.line else tags.board?.line else return
   @push(Game { numbering: numbering_of(tags.board?.label else ""), deal: tags.deal?.value, line })
-}
-
-// Adds the games that there are if this Deal tag comes next, and ends its game.
-fn Games.add_with(edit self, tags: Tags, deal: DealTag) {
-  from tags, deal
-  claim @entries() == (old self).entries() + ending_with(tags.open(), deal.open())
-  claim @end == old @end and @halt == old @halt
-
-  if tags.deal is none { return @add(Tags { ..tags, deal }) }
-  @add(tags)
-  @add(Tags { deal })
-}
-
-// Takes what follows the bracket of the tag that the file ends in.
-fn Games.add_cut(edit self, tags: Tags, rest: [u8], line: Int) {
-  from tags, rest
-  proved require @halt is none
-  claim @end == old @end
-  claim @entries() + @last_entry() == (old self).entries() + cut_ending(rest, line, tags.open())
-
-  if past_deal_name(rest) is some(name_end) {
-    deal = DealTag { line, value: deal_value(rest, name_end) }
-    @add_with(tags, deal)
-
-    // A deal that isn't in quotes is a problem already.
-    if deal.value is :unquoted { return }
-  } else {
-    @add(tags)
-  }
-
-  @halt = Halt { line, snag: :cut_tag }
 }
 
 // `at` is just after a Deal tag's name.

@@ -15,8 +15,46 @@ spec fn Tags.open(self) -> OpenGame {
   }
 }
 
-spec fn Games.at(self, at: Int, line: Int, tags: Tags) -> Progress {
-  Progress { at, line, open: tags.open(), entries: @entries() }
+spec fn Search.progress(self) -> Progress {
+  entries = @games.entries() + @games.last_entry()
+  Progress { at: @at, line: @line, open: @tags.open(), entries }
+}
+
+spec fn Search.is_at(self, mark: u8) -> Bool { @text.get(@at) == mark }
+
+spec fn Search.is_at_whole_tag(self) -> Bool {
+  @is_at('[') and not is_wide_tag(@text[@at + 1..]) and not is_cut(@text[@at..])
+}
+
+spec fn Search.is_at_gap(self) -> Bool {
+  @games.progress() == @progress() and @finished == @games.list.size
+}
+
+spec fn Search.next_step(self) -> Step {
+  require 0 <= @at < @text.size
+
+  step(@text[@at..], @line, @tags.open())
+}
+
+// What holds between a search's steps: its finished games are right, and so is going on from here.
+spec fn Search.is_sound(self) -> Bool {
+  is_window(@text, @extent)
+    and 0 <= @at <= @text.size
+    and @games.end.at <= @text.size
+    and 0 <= @finished <= @games.list.size
+    and (@games.halt is none or @at == @text.size and @tags.open() == no_game())
+    and is_gap(@text, @extent, @games.entries()[..@finished], @games.end)
+    and is_on_track_or_over(@text, @extent, @progress())
+}
+
+// This is the same search later on, with no new gap.
+spec fn Search.goes_on_from(self, before: Search) -> Bool {
+  @text == before.text
+    and @extent == before.extent
+    and @finished == before.finished
+    and @games.end == before.games.end
+    and before.games.entries().is_prefix_of(@games.entries())
+    and (@games.halt is none or @at == @text.size and @tags.open() == no_game())
 }
 
 spec fn stepped(text: [u8], from: Progress) -> Progress {
@@ -113,6 +151,25 @@ proof fn step_keeps_track(text: [u8], extent: Extent, from: Progress) {
       }
     }
   }
+}
+
+proof fn step_is_sound(before: Search, after: Search) {
+  require before.is_sound(), before.at < before.text.size, after.goes_on_from(before)
+  require after.progress() == stepped(before.text, before.progress())
+  claim after.is_sound()
+
+  step_keeps_track(before.text, before.extent, before.progress())
+}
+
+// A game may as well end just before the tag that ends it.
+proof fn same_step_is_sound(before: Search, after: Search) {
+  require before.is_sound(), before.is_at_whole_tag(), after.goes_on_from(before)
+  require after.at == before.at
+  require stepped(before.text, after.progress()) == stepped(before.text, before.progress())
+  claim after.is_sound()
+
+  step_keeps_track(before.text, before.extent, before.progress())
+  step_keeps_track(before.text, before.extent, after.progress())
 }
 
 proof fn leading_keeps_track(text: [u8], extent: Extent, from: Progress, then: Progress) {
