@@ -29,14 +29,18 @@ pub fn Choice.count(self, first_position: Int, boards: [Board]) -> Counts {
   // This spares the archive a pass over its boards.
   if @range is none and @ceded.is_empty() { return Counts { checked: boards.size } }
 
-  var counts = Counts {}
+  var checked = 0, skipped = 0
   for at, board in boards {
-    role = @role(first_position + at, board)
-    counts.checked += Int(role is :checked)
-    counts.skipped += Int(role is :skipped)
+    invariant checked + skipped <= at
+
+    match @role(first_position + at, board) {
+      :checked => checked += 1
+      :skipped => skipped += 1
+      :ceded => {}
+    }
   }
 
-  counts
+  Counts { checked, skipped }
 }
 
 pub spec fn Choice.count_of(self, role: Role, first_position: Int, boards: [Board]) -> Int {

@@ -123,7 +123,7 @@ pub fn find_games(bytes: [u8], extent: Extent, until: Int) -> Games {
       ';' => search.pass_line_comment()
       '"' => search.pass_string()
       '{' => search.pass_braces()
-      '[' if is_wide_tag(text[search.at + 1..]) => search.give_up(:wide_text)
+      '[' if is_wide_tag(search.text[search.at + 1..]) => search.give_up(:wide_text)
       '[' if search.at >= cut_tags_from => search.take_cut_tag()
       else => if not search.take_tag(until) { return search.games }
     }
@@ -149,11 +149,11 @@ inline fn Search.new(text: [u8], extent: Extent) -> Search {
 inline fn Search.next_mark(edit self) -> u8? {
   proved require @is_sound()
   claim @is_sound()
-  claim if result is some(mark) { @is_at(mark) and marks.has(mark) } else { @at == @text.size }
+  claim if result is some(mark) { @is_at(mark) and marks.has(mark) } else { @is_past_marks() }
 
   proof unmarked_bytes_keep_track(@text, @extent, @progress())
-  @at += @text[@at..].find_in_or_end(marks)
-  @text.get(@at)
+  @at += try @text[@at..].find_in(marks)
+  @text[@at]
 }
 
 // Moves from a line break to the one before the next line that may matter.
@@ -195,8 +195,9 @@ inline fn Search.pass_string(edit self) {
   claim @is_sound()
 
   spec before = self
-  string = @text[@at + 1..past_string(@text, @at + 1)]
-  @at += 1 + string.size
+  start = @at + 1
+  @at = past_string(@text, start)
+  string = @text[start..@at]
   if hides_deal(string, @text.get(@at)) { @end_game_with(DealTag { line: @line, value: :hidden }) }
   proof step_is_sound(before, self)
 }
@@ -264,7 +265,7 @@ inline fn Search.take_tag(edit self, until: Int) -> Bool {
   if @tags.board is none and @tags.deal is none {
     @mark_gap()
     if @at >= until { return false }
-    if @take_usual_games(until) { return true }
+    if kind is :board and @take_usual_games(until) { return true }
   }
 
   spec at_tag = self
@@ -285,8 +286,13 @@ inline fn tag_name(text: [u8], bracket: Int) -> (TagKind?, Int) {
   start = text.skip(bracket + 1, blanks)
   end = text.skip(start, name_letters)
   name = text[start..end]
-  if name.equals_no_case_ascii("Board") { return (:board, end) }
-  (if name.equals_no_case_ascii("Deal") { :deal } else { none }, end)
+
+  // The first letter rules out most names, and costs less than comparing them.
+  match name {
+    ['B' | 'b', ..] if name.equals_no_case_ascii("Board") => (:board, end)
+    ['D' | 'd', ..] if name.equals_no_case_ascii("Deal") => (:deal, end)
+    else => (none, end)
+  }
 }
 
 fn Tags.has(self, kind: TagKind) -> Bool {
@@ -330,11 +336,12 @@ inline fn Search.end_game_with(edit self, take deal: DealTag) {
 
 // If the file goes on, whatever follows the last gap is dropped.
 inline fn Search.finish(take self) -> Games {
-  proved require @is_sound() and @at == @text.size
+  proved require @is_sound() and @is_past_marks()
   claim result.end.at <= old @text.size
     and (not old @extent.ends_file or result.end.at == old @text.size)
   claim is_gap(old @text, old @extent, result.entries() + result.last_entry(), result.end)
 
+  proof unmarked_bytes_keep_track(@text, @extent, @progress())
   if @extent.ends_file {
     @end_game()
     @games.end = Gap { at: @text.size, line: @line }
@@ -354,7 +361,7 @@ fn past_opening(text: [u8]) -> Int {
   past_percent_line(text, if text.starts_with(byte_order_mark) { byte_order_mark.size } else { 0 })
 }
 
-fn Games.add(edit self, tags: Tags) {
+inline fn Games.add(edit self, tags: Tags) {
   from tags
   claim @entries() == (old self).entries() + ending(tags.open())
   claim @end == old @end and @halt == old @halt
@@ -364,7 +371,7 @@ fn Games.add(edit self, tags: Tags) {
 }
 
 // `at` is just after a Deal tag's name.
-fn deal_value(text: [u8], at: Int) -> DealValue {
+inline fn deal_value(text: [u8], at: Int) -> DealValue {
   require 0 <= at <= text.size
 
   :quoted(quoted_value(text, at) else return :unquoted)

@@ -43,8 +43,8 @@ pub fn Haul.add_file(edit self, edit part: Part, id: FileId, whole: WholeFile, r
   part.kept.add_stretch(id, 0, whole.boards, part.span.choice(request.range), request)
 }
 
-pub fn Haul.add_flaws(edit self, id: FileId, more: [Flaw]) {
-  for flaw in more { @flaws.push((id, flaw)) }
+pub fn Haul.add_flaws(edit self, id: FileId, take more: List<Flaw>) {
+  for flaw in take more { @flaws.push((id, flaw)) }
 }
 
 pub fn Haul.add_part(edit self, take part: Part) {

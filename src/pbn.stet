@@ -109,6 +109,7 @@ inline fn collect(found: Games, start: Mark) -> Collector {
   claim result.reading() == after_all(before, found.entries() + found.last_entry())
 
   var collector = Collector { last_number: start.last_number, last_deal: start.last_deal }
+  var values: [[u8]; 8] = [""; 8]
   collector.contents.boards.reserve(found.list.size)
   for eight in 0..found.list.size.ceil_div(8) {
     invariant collector.reading()
@@ -116,7 +117,6 @@ inline fn collect(found: Games, start: Mark) -> Collector {
 
     first = 8 * eight
     group = found.list[first..].first_items(8)
-    var values: [[u8]; 8] = [""; 8]
     for k, game in group { values[k] = game.spelling() }
     deals = tidy_deals.parse_eight(values[..group.size])
     for k, game in group {

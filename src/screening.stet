@@ -156,13 +156,13 @@ fn prints_of(parts: [Part]) -> List<read Fingerprints> {
   sets
 }
 
-fn gather(listing: Listing, haul: Haul, take picks: List<Picked>) -> Screened {
+fn gather(listing: Listing, take haul: Haul, take picks: List<Picked>) -> Screened {
   Screened {
     sets: sets_of(listing, picks),
     boards: haul.parts.sum(part => part.kept.counts.checked),
     skipped: haul.parts.sum(part => part.kept.counts.skipped),
     left_out: haul.left_out,
-    problems: problems_in(listing, haul.flaws),
+    problems: problems_in(listing, take haul.flaws),
   }
 }
 
@@ -195,12 +195,11 @@ fn sets_of(listing: Listing, take picks: List<Picked>) -> List<BoardSet> {
   sets
 }
 
-fn problems_in(listing: Listing, flaws: [(FileId, Flaw)]) -> List<Text> {
-  claim result.size == flaws.size
+fn problems_in(listing: Listing, take flaws: List<(FileId, Flaw)>) -> List<Text> {
+  claim result.size == old flaws.size
 
-  flaws
-    .sorted_by(((file, _)) => file)
-    .map(((file, flaw)) => describe(flaw, shown(listing, file).name, listing.format(file)))
+  flaws.sort_by(((file, _)) => file)
+  flaws.map(((file, flaw)) => describe(flaw, shown(listing, file).name, listing.format(file)))
 }
 
 fn describe(flaw: Flaw, name: Str, format: Format) -> Text {

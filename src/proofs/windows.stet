@@ -22,6 +22,10 @@ spec fn Search.progress(self) -> Progress {
 
 spec fn Search.is_at(self, mark: u8) -> Bool { @text.get(@at) == mark }
 
+spec fn Search.is_past_marks(self) -> Bool {
+  0 <= @at <= @text.size and @text[@at..].find_in(marks) is none
+}
+
 spec fn Search.is_at_whole_tag(self) -> Bool {
   @is_at('[') and not is_wide_tag(@text[@at + 1..]) and not is_cut(@text[@at..])
 }
