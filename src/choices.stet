@@ -11,9 +11,21 @@ pub data Choice { range: BoardRange?, ceded: [Bool] = [] }
 
 pub data Counts { checked: Int = 0, skipped: Int = 0 }
 
+pub spec fn Choice.gives(self, role: Role, position: Int, board: Board) -> Bool {
+  is_ceded = 0 <= position < @ceded.size and @ceded[position]
+  match role {
+    :checked => not is_ceded and is_chosen(board.number, @range)
+    :skipped => not is_ceded and not is_chosen(board.number, @range)
+    :ceded => is_ceded
+  }
+}
+
+pub spec fn Choice.count_of(self, role: Role, first_position: Int, boards: [Board]) -> Int {
+  range_list(0, boards.size).count(at => @gives(role, first_position + at, boards[at]))
+}
+
 pub fn Choice.role(self, position: Int, board: Board) -> Role {
-  claim (result is :ceded) == (@ceded.get(position) == true)
-  claim result is :ceded or (result is :checked) == is_chosen(board.number, @range)
+  claim @gives(result, position, board)
 
   if @cedes(position) { return :ceded }
   if @range is some(numbers) and not numbers.has(board.number) { :skipped } else { :checked }
@@ -41,10 +53,6 @@ pub fn Choice.count(self, first_position: Int, boards: [Board]) -> Counts {
   }
 
   Counts { checked, skipped }
-}
-
-pub spec fn Choice.count_of(self, role: Role, first_position: Int, boards: [Board]) -> Int {
-  range_list(0, boards.size).count(at => @role(first_position + at, boards[at]) == role)
 }
 
 pub fn Counts.add(edit self, more: Counts) {

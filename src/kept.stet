@@ -34,6 +34,8 @@ pub fn Kept.add_stretch(
   choice: Choice,
   request: Request,
 ) {
+  proved require choice.range == request.range
+
   // Each board leaves its fingerprint, unless it's being sifted.
   claim @prints.items()
     == (old self).prints.items()

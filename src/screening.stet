@@ -35,6 +35,10 @@ pub spec fn are_all_chosen(sets: [BoardSet], range: BoardRange?) -> Bool {
   }
 }
 
+spec fn are_chosen(picks: [Picked], range: BoardRange?) -> Bool {
+  every pick in picks { is_chosen(pick.placed.board.number, range) }
+}
+
 // More bits would make fewer false suspects, but a large plan's sieve would outgrow the caches.
 const sieve_bits_each = 8
 
@@ -112,13 +116,8 @@ fn screen_by(request: Request, planned: Listing, archive: Listing) -> (Screened,
     }
   }
 
-  with_suspects = List.filled_by(wanted.size, at => at).filter(at => not wanted[at].is_empty())
-  recalled = cores.map(
-    with_suspects,
-    at => checked_boards(planned, plan_haul.parts[at], wanted[at], request),
-  )
-
-  var plan = gather(planned, plan_haul, recalled.flatten())
+  plan_picks = recall_all(planned, plan_haul.parts, wanted, request)
+  var plan = gather(planned, plan_haul, plan_picks)
   if plan.skipped > 0 and plan.boards == 0 {
     plan.problems.push("no planned board is chosen by --boards")
   }
@@ -126,10 +125,27 @@ fn screen_by(request: Request, planned: Listing, archive: Listing) -> (Screened,
   (plan, gather(archive, archive_haul, archive_picks))
 }
 
+// Takes each part's wanted boards, as places among its fingerprints.
+fn recall_all(
+  listing: Listing,
+  parts: [Part],
+  wanted: [List<Int>],
+  request: Request,
+) -> List<Picked> fails reading.Changed {
+  claim if succeeds { are_chosen(result, request.range) }
+
+  with_suspects = List.filled_by(wanted.size, at => at).filter(at => not wanted[at].is_empty())
+  recalled = cores.map(with_suspects, at => checked_boards(listing, parts[at], wanted[at], request))
+  prove every picks in recalled { are_chosen(picks, request.range) }
+  recalled.flatten()
+}
+
 // Returns those of a part's wanted boards that it has to check. They keep their positions, so a
 // skipped board still parts its neighbors.
 fn checked_boards(listing: Listing, part: Part, wanted: [Int], request: Request) -> List<Picked>
     fails reading.Changed {
+  claim if succeeds { are_chosen(result, request.range) }
+
   choice = part.span.choice(request.range)
 
   // A twin isn't read again for the sake of boards that it cedes.
@@ -138,10 +154,8 @@ fn checked_boards(listing: Listing, part: Part, wanted: [Int], request: Request)
 }
 
 fn checked_among(take picks: List<Picked>, choice: Choice) -> List<Picked> {
-  claim result == (old picks).filter(
-    pick => is_chosen(pick.placed.board.number, choice.range)
-      and choice.ceded.get(pick.placed.position) != true
-  )
+  claim result
+    == (old picks).filter(pick => choice.gives(:checked, pick.placed.position, pick.placed.board))
 
   picks.retain(pick => choice.role(pick.placed.position, pick.placed.board) is :checked)
   picks
