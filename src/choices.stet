@@ -43,7 +43,7 @@ pub fn Choice.count(self, first_position: Int, boards: [Board]) -> Counts {
 
   var checked = 0, skipped = 0
   for at, board in boards {
-    invariant checked + skipped <= at
+    invariant checked + skipped <= at  // This spares both sums their overflow guards.
 
     match @role(first_position + at, board) {
       :checked => checked += 1

@@ -143,7 +143,6 @@ inline fn Search.new(text: [u8], extent: Extent) -> Search {
   var games = Games { end: Gap { at: 0, line: extent.first_line } }
   games.list.reserve(text.size / usual_game_size)
   at = if extent.starts_file { past_opening(text) } else { 0 }
-  proof starts_on_track(text, extent)
   Search { text, extent, at, line: extent.first_line, games }
 }
 
@@ -176,7 +175,6 @@ inline fn Search.pass_line_break(edit self) {
 
   spec before = self
   first = @text.skip(@at + 1, blanks)
-  prove first == @at + @text[@at..].skip(1, blanks)
   if @text.get(first) == '\n' { @end_game() }
   @at = past_percent_line(@text, first)
   @line += 1
@@ -309,7 +307,6 @@ inline fn Search.mark_gap(edit self) {
   proved require @is_sound() and @is_at('[') and @tags.open() == no_game()
   claim @is_sound() and @is_at_gap() and @progress() == (old self).progress()
 
-  proof track_gives_a_gap(@text, @extent, @progress())
   @games.end = Gap { at: @at, line: @line }
   @finished = @games.list.size
 }
@@ -322,7 +319,6 @@ inline fn Search.take_usual_games(edit self, until: Int) -> Bool {
   spec before = @progress()
   if not @games.add_usual(@text, until) { return false }
   proof leading_keeps_track(@text, @extent, before, @games.progress())
-  proof track_gives_a_gap(@text, @extent, @games.progress())
   (@at, @line, @finished) = (@games.end.at, @games.end.line, @games.list.size)
   true
 }
@@ -348,9 +344,7 @@ inline fn Search.finish(take self) -> Games {
     @end_game()
     @games.end = Gap { at: @text.size, line: @line }
   } else {
-    spec kept = @games.entries()[..@finished]
     @games.list.truncate(@finished)
-    prove @games.entries() == kept
     @games.halt = none
   }
 

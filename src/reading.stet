@@ -71,8 +71,7 @@ fn read_namesakes(listing: Listing, group: [FileId], request: Request) -> Haul {
   }
 
   var files = List<Namesake>()
-  for done, id in group {
-    invariant load.calls.size == done
+  for id in group {
     invariant every load(_, _) returned whole {
       any file in files { file.whole == whole }
     }

@@ -130,14 +130,6 @@ proof fn step_is_alike(text: [u8], rest: [u8], line: Int, open: OpenGame) {
   }
 }
 
-proof fn starts_on_track(text: [u8], extent: Extent) {
-  require is_window(text, extent)
-
-  spec at = if extent.starts_file { pbn_rules.opening_size(text) } else { 0 }
-  claim is_on_track_or_over(text, extent, between_games(at, extent.first_line, []))
-  claim is_gap(text, extent, [], Gap { at: 0, line: extent.first_line })
-}
-
 proof fn step_keeps_track(text: [u8], extent: Extent, from: Progress) {
   require is_window(text, extent), 0 <= from.at < text.size
 
@@ -207,12 +199,4 @@ proof fn other_lines_keep_track(text: [u8], extent: Extent, from: Progress, size
   claim is_on_track(text, extent, then)
 
   quiet_text_leads(text, from, then.at, true)
-}
-
-proof fn track_gives_a_gap(text: [u8], extent: Extent, from: Progress) {
-  require is_on_track(text, extent, from), from.open == no_game(), 0 <= from.at <= text.size
-  require from.at > 0 or text.first() == '['
-  claim every gap: Gap {
-    if gap.at == from.at and gap.line == from.line { is_gap(text, extent, from.entries, gap) }
-  }
 }
