@@ -54,7 +54,7 @@ These are the rules that neither SPEC.md nor README.md gives.
 - A board with no number, or one of 2^32 or more, takes the number after the one before it. A sign is no part of
   a number. A misdeal, a hidden deal or a board with no deal is a problem, and is numbered like any other board.
 - Deals in a row with the same number and the same cards are one board that was played at several tables, unless
-  a problem comes between them.
+  a board that can't be read comes between them.
 
 ### PBN
 - The dealer, the vulnerability and every other tag but Board and Deal play no part in a board. A Board tag's

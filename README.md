@@ -1,8 +1,13 @@
 # Repeated Bridge Deal Finder
 
-Checks a club's upcoming deals against its archive and against each other. It finds a repeat even if
-the seats were rotated or the suits exchanged, groups reused boards into runs, and says what to do
-to the earlier deal to get the planned one.
+This command is for the director of a bridge club. It checks the deals that are planned for a session against
+the club's archive and against each other, so that nobody plays a deal that they've seen before. It finds a
+repeat even if the seats were rotated or the suits exchanged. It groups reused boards into runs, and says what
+to do to the earlier deal to get the planned one.
+
+## Checking an evening's deals
+Run these in the project's folder. The first builds the command, and the second checks the sample evening
+against the sample archive.
 
     stet build -o tmp/repeats
     tmp/repeats demo/tonight.pbn --archive demo/archive --ignore-low 9
@@ -29,44 +34,49 @@ Planned boards that repeat exactly: 3
 Planned boards that repeat only if cards from 2 to 9 are ignored: 1
 ```
 
-Name files, or folders, which are searched at any depth for these endings, in either case. A named
-file with any other ending is read as PBN. Lines may end with LF, CR LF or CR.
+The command exits with 0 if there are no repeats, and with 1 if there are some, as there are here. If a file or a
+deal can't be read, it says which on standard error, checks the rest, says that the check is incomplete, and
+exits with 2. It also exits with 2 for a wrong option.
 
-| Ending | Format | A board is shown with its |
-|-|-|-|
-| `.pbn` | Portable Bridge Notation | line |
-| `.lin` | An online evening. Only the keys `md`, `qx` and `ah` matter | line |
-| `.dup`, `.bri` | A dealing machine's set, with 156 or 128 bytes for each board | record |
+Before you trust "No repeats.", compare the counts of boards with what you expect. [Limits](#limits) says why.
 
-The least that a PBN file needs is a line for each deal, such as
-`[Deal "N:AKQ.JT9.876.5432 JT9.876.5432.AKQ 876.5432.AKQ.JT9 5432.AKQ.JT9.876"]`.
-Text outside a Deal tag isn't a deal. So a mistyped tag such as `[Dael "N:…"]` in a game with no Board
-tag, or a game in a closed comment, is passed over without a word. So is a LIN deal with no `qx`
-whose key is mistyped as two other letters. The way to notice that is the count of boards at the end
-of the report, so compare it with the number that you expect.
-
-A PBN file has a problem if it holds a zero byte, as a crash can leave, or ends inside a tag. So it does
-if a stray quote, as in `[Site "C:\Bridge\"]`, makes a Deal tag on the same line part of a string. The
-deals that can be read, before and after the damage, are still checked.
-
+## Options
 | Option | What it does |
 |-|-|
-| `-a`, `--archive PATH` | Names one file or folder of past deals, and can be repeated. Past deals aren't compared with each other. To do that, name them as planned: `tmp/repeats demo/archive` |
+| `-a`, `--archive PATH` | Names one file or folder of past deals, and can be repeated. Past deals aren't compared with each other. To do that, name them as planned, as in `tmp/repeats demo/archive` |
 | `--boards FROM-TO` | Checks only the planned boards with these numbers, both ends included, in every planned file. A single number, as in `--boards 7`, chooses just that one |
 | `--fixed-seats` | Doesn't look for rotated seats |
 | `--fixed-suits` | Doesn't look for exchanged suits |
 | `-l`, `--ignore-low RANK` | Also finds near repeats, in which the cards from 2 up to RANK may differ, but every hand has as many cards in every suit, as in "AKxx". So `-l 2` finds none. With `Q` or `K`, expect some matches by pure chance in a large archive |
 
-The planned names must stand together. So `tonight.pbn -a old/*.pbn` is refused, where `-a old` was
-meant. But `-a old/*.pbn tonight.pbn` can't be told from a real request, and checks all the old files
-but the first as planned.
+The planned names must stand together, or else nothing is read. So `tonight.pbn -a old/*.pbn` is refused, where
+`-a old` was meant. But `-a old/*.pbn tonight.pbn` can't be told from a real request, and checks all the old
+files but the first as planned.
 
 With `--boards 25-48`, the other planned boards are skipped. They're never listed as repeats, or as what
 another board repeats, and the summary counts them on a line of their own. A board's number is the one
-that the report would show, which in PBN is the first in its Board tag, so `A13` is board 13. The range
+that the report would show. In PBN that's the first number in its Board tag, so `A13` is board 13. The range
 may reach beyond a file's boards. A skipped board that stands between two chosen ones still parts a run.
 The archive is searched in full, whatever its numbers. The check is incomplete if boards were skipped and
 none was chosen, or if any deal can't be read, even one outside the range.
+
+## Files
+You can name files or folders. A folder is searched at any depth for the endings below, in either case, and its
+other files are only counted in the summary. A file that you name with any other ending is read as PBN. Lines
+may end with LF, CR LF or CR, and a file may mix them.
+
+| Ending | Format | A board is shown with its |
+|-|-|-|
+| `.pbn` | Portable Bridge Notation | line |
+| `.lin` | An online evening, of which only the keys `md`, `qx` and `ah` matter | line |
+| `.dup`, `.bri` | A dealing machine's set, with 156 or 128 bytes for each board, numbered from 1 | record |
+
+The least that a PBN file needs is a line for each deal, such as
+`[Deal "N:AKQ.JT9.876.5432 JT9.876.5432.AKQ 876.5432.AKQ.JT9 5432.AKQ.JT9.876"]`.
+
+A PBN file has a problem if it holds a zero byte, as a crash can leave, or if it ends inside a tag. It also has
+one if a stray quote, as in `[Site "C:\Bridge\"]`, makes a Deal tag on the same line part of a string. The
+deals that can be read, before and after the damage, are still checked.
 
 An archived file is read once, however often it's reached and however its path is spelled, so
 `-a past -a past/2025` is the same as `-a past`. A copy is another file.
@@ -81,61 +91,39 @@ Twins may number their deals differently. A deal that `--boards` chooses in any 
 counted once, in the first that chooses it, with that file's name and number. A deal that none chooses
 counts once as skipped. A later twin is left out just when it has no deal to check.
 
-It exits with 0 if there are no repeats, and 1 if there are some. If a file or a deal can't be read,
-it says which on standard error, checks the rest, and exits with 2, as it does for a wrong option.
-
 ## Limits
-These can still end in a wrong "No repeats.", so compare the counts of boards with what you expect.
+Each of these can end in a wrong "No repeats." The first three kinds usually show in the counts of boards.
 
-- A PBN file that's cut between tags can look whole. So can one that's cut in a `;` or `%` comment, or
-  after a `]` in a tag's value.
+**A deal can be passed over without a word.**
+- In PBN, text outside a Deal tag isn't a deal. That goes for a game in a closed comment, and for a mistyped tag
+  such as `[Dael "N:…"]` in a game with no Board tag.
+- If a comment has lost its closing brace, a later `}` can stand in for it, as in `[Event "Pairs :-}"]`. The
+  deals between the two then count as part of the comment, unless another `{` stands among them.
+- A stray quote can make a comment of a `;` in a later value, which hides the rest of its line, as in
+  `[Site "C:\"] [Event "a;b"] [Deal "…"]`.
+- A LIN deal with no `qx` is passed over if its key is mistyped as two other letters.
+
+**A PBN file that was cut short can look whole.** That happens if it's cut between tags, in a `;` or `%` comment,
+or after a `]` in a tag's value.
+
+**A board can have a number that you don't expect, so that `--boards` skips it.**
 - DUP and BRI boards always count from 1, so `--boards 25-48` skips a second session that's saved only in
   those formats.
 - A LIN heading numbers the deal before it, so a file with each `ah` before its `md`, and no `qx`, is
   numbered one too high.
 - A stray quote can hide just a Board tag. Its deal then takes the next number, or the next game's tag if
-  no blank line parts them. A stray quote can also make a comment of a `;` in a later value, which hides
-  the rest of its line.
+  no blank line parts them.
 
-## Speed
-These times are for 400 years of daily sessions (5,256,000 deals, 2.3 GB of PBN) on four cores with
-AVX-512, with the files in the system's cache. Forty years take about a tenth as long, and under
-8 MB. `--ignore-low 9` adds about a tenth at most, and a processor with only AVX2 about a third.
-
-| Checking | As 146,000 files | As one file |
-|-|-|-|
-| An evening's 36 boards against it | 0.49 s, 8 MB | 0.23 s, 4 MB |
-| A year's 13,140 boards against it | 0.49 s, 8 MB | 0.22 s, 5 MB |
-| The archive against itself | 0.52 s, 45 MB | 0.24 s, 41 MB |
-
-Over half of that time is the system's, in opening and copying the files.
-
-1. Folders are listed and read on all cores (src/sources.stet, src/reading.stet). So is a large
-   PBN file, a window at a time (src/large_files.stet).
-2. Lone CRs are turned into LFs (src/lone_crs.stet). Vector code then finds the games (src/games.stet),
-   and checks eight deals at once, packing each card's owner into two bits (src/tidy_deals.stet).
-   Unusual text takes a slower, general path.
-3. Vector shuffles rotate each deal's seats and sort its suits to reach a standard form
-   (src/standard_form.stet), which is boiled down to a fingerprint of five bytes. Ignored low cards are
-   put in order of seat, so that the form keeps just how many each hand has.
-4. Only the planned boards' fingerprints are kept, and the archive is sifted by them. The few planned
-   boards whose fingerprints are shared are read again (src/screening.stet). Those that `--boards`
-   skips are only dropped then, so the option saves no reading.
-5. The boards that are left are matched by their whole standard forms (src/repeats.stet).
-
-A LIN, DUP or BRI file is read whole, on one core, and so is a PBN file that has one of those beside it
-under the same name (src/namesakes.stet). Forty years saved in all four formats take 0.4 s and 20 MB as
-58,400 files, or 1.3 s and 240 MB as one file in each.
-
-A pipe is read whole, and makes the program keep every planned board. Every matching pair is held
-until it's printed. Forty years against themselves take well under a second up to `-l Q`. With `-l K`,
-they have about 200,000 chance matches, which take under 2 s and 150 MB, and print 200 MB. That grows
-with the square of the archive.
+**Some changes during a check go unnoticed,** so leave the files alone until it ends.
+- A file that's moved from one of the archive's folders to another can be missed.
+- A planned file that's only renumbered can be cleared, though the boards that were counted weren't checked.
+- A large PBN file that's swapped for another, and then swapped back, can lose deals.
 
 ## What's proved
 Each proof is about one step of the check, and says that its answer is right if it gives one, not that it
 never crashes. That every board and problem is carried from one step to the next, with its own file's name
 and its place there, is only tested. So "no repeat is missed" isn't proved of the command as a whole.
+A *fingerprint* and a *standard form* are explained under [How it works](#how-it-works).
 `stet prove --list-claims` lists the claims, and the longer arguments are in src/proofs.
 
 - **Deals.** A deal is accepted only if it has every card once and thirteen in each hand, and each card is
@@ -175,10 +163,10 @@ and its place there, is only tested. So "no repeat is missed" isn't proved of th
   other and numbered one after another, and no run mixes exact and near repeats. No two runs could be
   joined, provided that no pair of boards was found twice.
 - **Chosen boards.** In every pair that's handed to the report, the repeat is in the range of `--boards`,
-  and the board that it repeats is in the range or archived. Twins aside, the steps that skip boards and
-  count them take just those outside the range. A problem is recorded if some are counted as skipped and
-  none as checked. That no chosen board is lost elsewhere, and that the printed counts are right, is only
-  tested.
+  and the board that it repeats is in the range or archived. The steps that count boards and drop them treat
+  each as checked if it's in the range, and as skipped if it isn't, unless it's marked as left to a twin.
+  A problem is recorded if some are counted as skipped and none as checked. That no chosen board is lost
+  elsewhere, and that the printed counts are right, is only tested.
 - **The all-clear.** The check ends with 0, and chooses "No repeats." as its last line, just when no
   repeat was found and no problem was recorded. A recorded problem makes it end with 2. The step that
   takes in a whole file's boards records one if there are none, or if the file's reader found a problem.
@@ -215,8 +203,47 @@ The whole command is compared with a plain version that tries every change on ev
   files take the fast paths.
 
 ## What's checked as it runs
-- Planned boards that are read again must still have the fingerprints that they had.
-- A large PBN file's size, identity and time of change must be the same after it's read as before.
+Planned boards that are read again must still have the fingerprints that they had. A large PBN file's size,
+identity and time of change must be the same after it's read as before.
 
-These checks miss a planned file that's only renumbered meanwhile, and a large file that's swapped out
-and back. Either can give a wrong "No repeats.", so leave the files alone until the check ends.
+## How it works
+1. The names are turned into a list of files, each with its format (src/sources.stet). The files are read on
+   all cores (src/reading.stet), and so is a large PBN file, a window at a time (src/large_files.stet).
+2. Each format's reader returns boards and problems (src/contents.stet). In PBN, lone CRs are first turned into
+   LFs (src/lone_crs.stet). Vector code then finds the games (src/games.stet, src/fast_games.stet), and checks
+   eight deals at once, packing each card's owner into two bits (src/tidy_deals.stet). Unusual text takes a
+   slower, general path. Once all of a file has been read, src/flaws.stet decides what's wrong with it.
+3. Vector shuffles rotate each deal's seats and sort its suits to reach a standard form
+   (src/standard_form.stet), which is boiled down to a fingerprint of five bytes. Ignored low cards are
+   put in order of seat, so that the form keeps just how many each hand has.
+4. Only the planned boards' fingerprints are kept (src/kept.stet), and the archive is sifted by them. The few
+   planned boards whose fingerprints are shared are read again (src/screening.stet). Those that `--boards`
+   skips are only dropped then (src/choices.stet), so the option saves no reading.
+5. The boards that are left are matched by their whole standard forms (src/repeats.stet), joined into runs
+   (src/runs.stet) and reported (src/report.stet).
+
+A module's tests are in the .tests file beside it. Those of the whole command are in src/behavior, with a file
+for each subject, apart from the command line's, which are in src/main.tests. The scripts in test/ run the built
+program. `stet prove` proves the claims, and `stet test --scripts` runs all the tests. NOTES.md has the finer rules.
+
+## Speed
+These times are for 400 years of daily sessions (5,256,000 deals, 2.3 GB of PBN) on four cores with
+AVX-512, with the files in the system's cache. Forty years take about a tenth as long, and under
+8 MB. `--ignore-low 9` adds about a tenth at most, and a processor with only AVX2 about a third.
+
+| Checking | As 146,000 files | As one file |
+|-|-|-|
+| An evening's 36 boards against it | 0.49 s, 8 MB | 0.23 s, 4 MB |
+| A year's 13,140 boards against it | 0.49 s, 8 MB | 0.22 s, 5 MB |
+| The archive against itself | 0.52 s, 45 MB | 0.24 s, 41 MB |
+
+Over half of that time is the system's, in opening and copying the files.
+
+A LIN, DUP or BRI file is read whole, on one core, and so is a PBN file that has one of those beside it
+under the same name (src/namesakes.stet). Forty years saved in all four formats take 0.4 s and 20 MB as
+58,400 files, or 1.3 s and 240 MB as one file in each.
+
+A pipe is read whole, and makes the program keep every planned board. Every matching pair is held
+until it's printed. Forty years against themselves take well under a second up to `-l Q`. With `-l K`,
+they have about 200,000 chance matches, which take under 2 s and 150 MB, and print 200 MB. That grows
+with the square of the archive.
