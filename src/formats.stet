@@ -1,7 +1,7 @@
 // The kinds of file that hold deals, which are told apart by their names' endings.
+import ./contents { Contents, Unit }
 import ./flaws { WholeFile }
 import ./lin
-import ./contents { Contents, Unit }
 import ./pbn
 import ./pbn_rules
 import ./records

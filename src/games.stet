@@ -112,6 +112,8 @@ pub fn find_games(bytes: [u8], extent: Extent, until: Int) -> Games {
   }
 
   text = if extent.ends_file { bytes } else { whole_lines(bytes) }
+
+  // A tag that opens from here on has no `]` or line end after it, so the file ends inside it.
   cut_tags_from = closed_size(text)
   var search = Search(text, extent)
   loop {

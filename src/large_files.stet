@@ -27,6 +27,7 @@ type Positive = Size where it > 0
 
 data Job { file: Int, start: Size }
 
+// What was read between two marks, with the marks of its stretches if those are to be read again.
 // The lines are counted from wherever the job's guess began.
 data Attempt {
   start: Mark,

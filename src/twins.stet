@@ -12,9 +12,9 @@ pub data Namesake { id: FileId, format: Format, whole: WholeFile }
 // A file that isn't left out, and whether it cedes each of its boards to a twin.
 pub data Share { file: Namesake, ceded: List<Bool> }
 
-spec fn Share.role(self, at: Int, range: BoardRange?) -> Role? {
-  board = @file.whole.boards.get(at) else return none
-  Choice { range, ceded: @ceded }.role(at, board)
+spec fn Share.gives(self, role: Role, at: Int, range: BoardRange?) -> Bool {
+  board = @file.whole.boards.get(at) else return false
+  Choice { range, ceded: @ceded }.gives(role, at, board)
 }
 
 pub spec fn has_problem(whole: WholeFile) -> Bool { whole.flaws.size > 0 or whole.boards.size == 0 }
@@ -48,8 +48,8 @@ spec fn is_first_to_choose(file: Namesake, at: Int, files: [Namesake], range: Bo
 // A deal is checked in the first twin that chooses it. If none does, it's skipped in the first.
 spec fn Share.is_right(self, files: [Namesake], range: BoardRange?) -> Bool {
   every at in 0..@file.whole.boards.size {
-    (@role(at, range) == :checked) == is_first_to_choose(@file, at, files, range)
-      and (@role(at, range) == :skipped)
+    @gives(:checked, at, range) == is_first_to_choose(@file, at, files, range)
+      and @gives(:skipped, at, range)
         == (not chooses(@file, at, range)
           and not has_earlier_twin(@file, files)
           and every other in files {
@@ -84,7 +84,7 @@ pub fn share_out(files: [Namesake], range: BoardRange?) -> List<Share> {
     every at, board in file.whole.boards {
       if is_chosen(board.number, range) {
         any share in result {
-          have_same_deals(share.file.whole, file.whole) and share.role(at, range) == :checked
+          have_same_deals(share.file.whole, file.whole) and share.gives(:checked, at, range)
         }
       }
     }
@@ -118,7 +118,7 @@ pub fn share_out(files: [Namesake], range: BoardRange?) -> List<Share> {
   prove every first in files {
     every at in 0..first.whole.boards.size {
       if is_first_to_choose(first, at, files, range) {
-        any share in shares { share.file == first and share.role(at, range) == :checked }
+        any share in shares { share.file == first and share.gives(:checked, at, range) }
       }
     }
   }
